@@ -1,0 +1,37 @@
+# Notes
+
+## Open questions about the spec
+- **May a dated reservation be made on top of someone's lesson?** The brief only says who wins a *new* clash. Here it's refused, even for the secretary, since anyone could otherwise take a colleague's period. The teacher can move or skip that one lesson to make room.
+- **What becomes of a moved lesson when the days shift again?** Here the move is dropped if its date gets another number, since the lesson is no longer on that date. Its teacher is told.
+- **What becomes of a dated reservation on a day that's closed?** Here it stays on its date, and its holder is told. It counts again if the day is reopened.
+
+## Rules that always hold
+### Who may see and do what
+- A visitor sees only the sign-in form. Nobody joins without the secretary's invitation.
+- Everyone who is signed in sees the calendar, both rooms' reservations, who holds them, and the clashes.
+- Only a secretary changes closures, the school year, the cycle or the periods.
+- Only a secretary invites people, gives roles, disables accounts or sees email addresses.
+- Teachers and secretaries reserve only in their own names.
+- Only its holder renames a reservation, or moves or skips one of its lessons. Its holder or a secretary may cancel it.
+- Only you see or dismiss your notices.
+
+### The book
+- Closed days never use up a cycle number. The first school day is Day 1, and each school day has the number after the last one's.
+- Dated reservations never move with the cycle. No change to the calendar adds, removes or alters one.
+- A room never has two classes in one period.
+- Nobody takes a period that someone else already has, whether by reserving it or by moving a lesson there.
+- In a clash, the dated reservation keeps the room, for that day only. The rotating reservation keeps all its other days.
+- No lesson loses its room without being listed as a clash.
+- Moving a lesson changes that one lesson, to a free period of the same room on the same day.
+
+## Other rules that a user would notice
+- Saturdays and Sundays are never school days. A school year is at most a year long, a cycle has 2 to 10 days, and a day has 1 to 12 periods.
+- "Today" is the date in the school's time zone. A period can be reserved, or a lesson moved into or out of it, until it ends.
+- The secretary may close or reopen a day that has passed, since a snow day is often entered afterward. Only clashes that are still to come are listed.
+- A rotating reservation starts on the day it's made, and lasts until it's canceled, even into the next school year. Canceling it takes it off past weeks too.
+- A rotating reservation may be made although some of its dates are taken. Those dates are shown first, and become its holder's clashes.
+- A teacher may move or skip any of their lessons, and not only one that clashes. That frees its usual period for that date.
+- A moved lesson stays moved if the dated reservation is canceled. Its teacher can move it back.
+- One person may hold both rooms at once. The free periods that they're offered say when they have the other room.
+- The cycle or the day can't be shortened while a reservation needs the part that would go.
+- A disabled person's reservations stay until the secretary cancels them.
