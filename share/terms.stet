@@ -1,0 +1,14 @@
+// The words of the room book, for both the server and the page. A form shows the message that
+// follows each `where`.
+import time { TimeOfDay }
+
+pub const max_cycle_length = 10
+pub const max_periods = 12
+
+pub type CycleLength = Int where 2 <= it <= max_cycle_length, "A cycle has 2 to 10 days."
+
+pub type SchoolName = Text
+  where not it.is_blank() and it.char_count() <= 80, "Enter a name of up to 80 characters."
+
+// When one period starts and ends.
+pub data Bell { starts: TimeOfDay, ends: TimeOfDay }

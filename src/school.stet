@@ -1,0 +1,12 @@
+// The school's own facts: its name, its clock, its periods and its calendar.
+import ../share/terms { Bell, SchoolName, max_periods }
+import ./calendar { Calendar }
+
+pub type Bells = List<Bell> where 1 <= it.size <= max_periods
+
+pub data School {
+  name: SchoolName,
+  zone: Text,    // such as America/Chicago
+  bells: Bells,  // Period 1 is first.
+  calendar: Calendar,
+}
