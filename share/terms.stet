@@ -7,6 +7,11 @@ pub const max_periods = 12
 
 pub type CycleLength = Int where 2 <= it <= max_cycle_length, "A cycle has 2 to 10 days."
 
+pub type CycleDay = Int where 1 <= it <= max_cycle_length
+
+pub type Reason = Text
+  where not it.is_blank() and it.char_count() <= 60, "Give a reason of up to 60 characters."
+
 pub type SchoolName = Text
   where not it.is_blank() and it.char_count() <= 80, "Enter a name of up to 80 characters."
 
