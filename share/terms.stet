@@ -1,6 +1,6 @@
 // The words of the room book, for both the server and the page. A form shows the message that
 // follows each `where`.
-import time { TimeOfDay }
+import time { Date, TimeOfDay }
 
 pub const max_cycle_length = 10
 pub const max_periods = 12
@@ -17,3 +17,8 @@ pub type SchoolName = Text
 
 // When one period starts and ends.
 pub data Bell { starts: TimeOfDay, ends: TimeOfDay }
+
+// What a date is to the school. `no_school` is a weekend, or a date outside the school year.
+pub type DayKind = school(CycleDay) | closed(Reason) | no_school
+
+pub data Day { key date: Date, kind: DayKind }

@@ -3,7 +3,32 @@
 /* The build works out the page's colors from this one. */
 @palette { color: #2457a6; gray: warm }
 
-:root { --radius: 10px }
+:root {
+  --radius: 10px;
+  --hatching: repeating-linear-gradient(135deg, var(--muted) 0 6px, transparent 6px 12px);
+}
+
+/* Each day of the cycle has a color, and neighbors are far apart. */
+[class*="cycle-"] {
+  --day-fill: light-dark(oklch(92% .06 var(--day-hue)), oklch(35% .06 var(--day-hue)));
+  --day-ink: light-dark(oklch(37% .1 var(--day-hue)), oklch(90% .07 var(--day-hue)));
+}
+.cycle-1 { --day-hue: 250 }
+.cycle-2 { --day-hue: 150 }
+.cycle-3 { --day-hue: 350 }
+.cycle-4 { --day-hue: 90 }
+.cycle-5 { --day-hue: 305 }
+.cycle-6 { --day-hue: 195 }
+.cycle-7 { --day-hue: 50 }
+.cycle-8 { --day-hue: 275 }
+.cycle-9 { --day-hue: 120 }
+.cycle-10 { --day-hue: 20 }
+.day-badge { display: inline-block; padding: .1em .6em; border-radius: 999px; background: var(--day-fill); color: var(--day-ink); font-weight: 700; white-space: nowrap }
+
+/* Dialogs */
+dialog.titled { width: min(32rem, 100vw - 1.5rem) }
+dialog.titled hgroup { padding-inline-end: 2rem; overflow-wrap: anywhere }
+dialog.titled .dismiss { position: absolute; inset-block-start: .75rem; inset-inline-end: .75rem }
 
 /* Signing in */
 .entrance { display: grid; gap: 1.25rem; align-content: center; min-height: 100dvh; width: min(26rem, 100%); margin-inline: auto; padding: 1.5rem }
@@ -21,4 +46,5 @@
 .settings { display: grid; grid-template-columns: repeat(auto-fit, minmax(min(22rem, 100%), 1fr)); gap: 1.25rem; align-items: start; max-width: none }
 .settings > :not(.card) { grid-column: 1 / -1 }
 .pair { display: grid; grid-template-columns: 1fr 1fr; gap: 1rem }
+.settings input { width: 100% }
 .bell { display: grid; grid-template-columns: 4.5rem 1fr auto 1fr; gap: .5rem; align-items: center }

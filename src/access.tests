@@ -4,12 +4,15 @@ import server/two_worlds
 import ./account { signed_in }
 import ./main { play }
 import ./people { invited }
+import ./setup { open_school }
 
 // This fails if a user can see or change what's another's, or use what's only for a secretary. It
 // finds each export by itself. What the app is meant to share is listed here.
 test "each route keeps users apart" with scenarios {
   set_time_limit(5m)
-  access_test.run(play, set_up_users, [:shared("/_calls/reset/*")])
+  access_test.run(play_in_open_school, set_up_users, [
+    :shared("/_calls/reset/*"), :shared("/_calls/closures/year"),
+  ])
 }
 
 // The test above lets a `:shared` route send anything. This one plays a scene twice, changing only
@@ -27,6 +30,13 @@ test "only a secretary can tell what someone's email address is" with scenarios 
   })
 }
 
+fn play_in_open_school(scene: fn()) {
+  play(() => {
+    _ = open_school()
+    scene()
+  })
+}
+
 // This is called for each of two teachers, on one server.
 fn set_up_users(name: Str) -> Customer {
   ((teacher, _), (signed_out, _)) = (invited(name), invited("old-{name}"))
@@ -35,7 +45,9 @@ fn set_up_users(name: Str) -> Customer {
   Customer {
     people: [teacher],
     staff: [copy office],
-    staff_only: ["/_calls/people/*", "/_calls/setup/*"],
+    staff_only: [
+      "/_calls/people/*", "/_calls/setup/*", "/_calls/closures/close", "/_calls/closures/reopen",
+    ],
     refused: [(signed_out, "/_calls/account/me")],
     leavers: [(leaver, office.new_call(Server.people.set_disabled(leaver_id, true)))],
   }

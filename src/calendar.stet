@@ -1,7 +1,7 @@
 // Which dates are school days, and which number in the cycle each one has. No number is ever saved
 // with a date, so a closure renumbers the following days just by being here.
 import time { Date, DayNumber }
-import ../share/terms { CycleDay, CycleLength, Reason }
+import ../share/terms { CycleDay, CycleLength, Day, Reason }
 
 pub data Calendar {
   first_day: Date,
@@ -27,6 +27,22 @@ pub fn Calendar.cycle_day(self, date: Date) -> CycleDay? {
   if not @is_school_day(date) { return none }
   @school_days_before(date.day_number()) % @cycle_length + 1
 }
+
+pub fn Calendar.day(self, date: Date) -> Day {
+  if @cycle_day(date) is some(number) { return Day { date, kind: :school(number) } }
+  if @is_in_session(date) and @closures.get(date) is some(reason) {
+    return Day { date, kind: :closed(reason) }
+  }
+
+  Day { date, kind: :no_school }
+}
+
+// The weekdays of the school year from `first` through `last`, whether they're open or closed.
+pub fn Calendar.session_dates(self, first: Date, last: Date) -> List<Date> {
+  max(first, @first_day).through(min(last, @last_day)).filter(date => @is_in_session(date))
+}
+
+pub fn Calendar.all_session_dates(self) -> List<Date> { @session_dates(@first_day, @last_day) }
 
 fn Calendar.school_days_before(self, end: DayNumber) -> Size {
   claim result == count_before(self, end)

@@ -1,4 +1,6 @@
 // The school's own facts: its name, its clock, its periods and its calendar.
+import tzdata
+import zone { LocalTime }
 import ../share/terms { Bell, SchoolName, max_periods }
 import ./calendar { Calendar }
 
@@ -9,4 +11,9 @@ pub data School {
   zone: Text,    // such as America/Chicago
   bells: Bells,  // Period 1 is first.
   calendar: Calendar,
+}
+
+// What the school's clock and calendar show at this moment.
+pub fn School.local_time(self, moment: Moment) -> LocalTime {
+  (tzdata.load(@zone) else panic("the zone was checked when it was saved")).to_local(moment)
 }

@@ -1,5 +1,5 @@
 import test_tabs { css }
-import server/scenarios
+import server/scenarios { TestClient }
 import ./account { signed_in }
 import ./main { play }
 import ./people { invited }
@@ -11,12 +11,21 @@ pub fn sample_settings() -> Settings {
   Settings { name, zone, first_day, last_day, cycle_length, bells }
 }
 
+// Sets up the sample school, and returns its secretary.
+pub fn open_school() -> TestClient {
+  office = signed_in("office")
+  office.send(Server.setup.start(sample_settings()))
+  office
+}
+
 test "the secretary sets up the school, while a teacher waits" with scenarios, test_tabs {
   play(() => {
-    teacher = invited("Ann").0.open_tab("/settings")
-    expect teacher.count(css("form")) == 0
+    teacher = invited("Ann").0.open_tab("/calendar")
+    expect teacher.is_visible("The room book isn't open yet")
+      and not teacher.is_visible("Set it up")
 
-    tab = signed_in("office").open_tab("/settings")
+    tab = signed_in("office").open_tab("/calendar")
+    tab.click("Set it up")
     tab.type("School's name", "Birch Lane")
     tab.type("First day", "2027-03-01")
     tab.type("Last day", "2027-02-01")

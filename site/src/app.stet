@@ -1,8 +1,10 @@
 // The page. Each screen is a view with an address, in one of the files that's imported here.
 import calls { CallError }
 import site
+import ../../src/account
 import ./layout { Entrance, Layout }
 import ./account_screen
+import ./calendar_screen
 import ./people_screen
 import ./reset_screens
 import ./settings_screen
@@ -17,9 +19,26 @@ view ErrorPage(error: CallError) at else in Layout {
     // If a session has just ended, the layout is already offering a sign-in.
     if error.kind is :signed_out and not Server.session_ended {
       <SignInForm/>
+    } else if error.code == "not_set_up" {
+      <NotSetUp/>
     } else {
       <h1>{error.message}</h1>
       <a href="/">"Go to this week"</a>
     }
   </Entrance>
+}
+
+view NotSetUp() {
+  live me = Server.account.me()
+
+  <div class="card stack">
+    <h1>"The room book isn't open yet"</h1>
+    if @me?.is_secretary == true {
+      <p>"Enter the school year, the cycle and the periods, and teachers can start reserving."</p>
+      <a class="button primary" href="/settings">"Set it up"</a>
+    } else {
+      <p>"The school office still has to enter the school year. Please come back later."</p>
+    }
+    <button on.click={Server.sign_out("/")}>"Sign out"</button>
+  </div>
 }

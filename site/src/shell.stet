@@ -19,6 +19,9 @@ pub view Shell(children: view()) in Layout {
         <Icon name={icons.volleyball}/>{@me.school_name else "Room book"}
       </a>
       <nav aria-label="Main">
+        <NavLink to="/calendar" section="calendar">
+          <Icon name={icons.snowflake}/>"Calendar"
+        </NavLink>
         if @me.is_secretary {
           <NavLink to="/people" section="people"><Icon name={icons.users}/>"People"</NavLink>
           <NavLink to="/settings" section="settings">

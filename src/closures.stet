@@ -1,0 +1,86 @@
+// The year's calendar, and the secretary's closing and reopening of days.
+import calls { Seen }
+import time { Date }
+import server/backend { Now, Staff, User }
+import ../share/terms { Day, Reason }
+import ./access
+import ./calendar { Calendar }
+import ./roles
+import ./school { School }
+import ./state { State }
+
+// A run of days that are closed for the same reason.
+pub data Closure { key first: Date, last: Date, reason: Reason }
+
+pub data Year { today: Date, days: List<Day>, closures: List<Closure>, may_change: Bool }
+
+export query year(user: User, db: State, now: Now) -> Year {
+  school = access.school(db)
+  days = school.calendar.all_session_dates().map(date => school.calendar.day(date))
+  Year {
+    today: school.local_time(now).date,
+    closures: closures_among(days),
+    days,
+    may_change: roles.is_secretary(user.role),
+  }
+}
+
+// A weekend doesn't end a run, since it isn't among the days.
+fn closures_among(days: [Day]) -> List<Closure> {
+  var closures = List<Closure>()
+  for i, day in days {
+    :closed(reason) = day.kind else continue
+    if i > 0 and days[i - 1].kind == day.kind {
+      closures[closures.size - 1].last = day.date
+    } else {
+      closures.push(Closure { first: day.date, last: day.date, reason })
+    }
+  }
+
+  closures
+}
+
+// Without `last`, this closes one day.
+export mutation close(_: Staff, edit db: State, first: Date, last: Date?, reason: Reason) {
+  school = access.school(db)
+  calendar = with_closed(school.calendar, first, last else first, reason)
+  db.school = School { ..school, calendar }
+}
+
+// This takes a whole closure or any part of one.
+export mutation reopen(_: Staff, edit db: State, seen: Seen<Closure>) {
+  school = access.school(db)
+  db.school = School { ..school, calendar: with_reopened(school.calendar, seen.value) }
+}
+
+// Days in the range that are already closed keep their own reasons.
+fn with_closed(take calendar: Calendar, first: Date, last: Date, reason: Reason) -> Calendar {
+  if last < first {
+    fail calls.invalid("The last day can't be before the first.", field: "last")
+  }
+
+  dates = calendar.session_dates(first, last)
+  if dates.is_empty() {
+    fail calls.invalid("There's no school then anyway: it's a weekend, or outside the school year.")
+  }
+
+  if dates.all(date => calendar.closures.has(date)) {
+    fail calls.invalid("School is already closed then.")
+  }
+
+  for date in dates {
+    if not calendar.closures.has(date) { calendar.closures[date] = reason }
+  }
+
+  calendar
+}
+
+fn with_reopened(take calendar: Calendar, closure: Closure) -> Calendar {
+  dates = calendar.session_dates(closure.first, closure.last)
+  if dates.is_empty() or dates.any(date => calendar.closures.get(date) != closure.reason) {
+    fail calls.invalid("That closure has changed since you saw it. Check the calendar again.")
+  }
+
+  calendar.closures.retain((date, _) => not dates.has(date))
+  calendar
+}
