@@ -9,6 +9,24 @@ pub type CycleLength = Int where 2 <= it <= max_cycle_length, "A cycle has 2 to 
 
 pub type CycleDay = Int where 1 <= it <= max_cycle_length
 
+pub type Period = Int where 1 <= it <= max_periods
+
+pub table Room | label: Str {
+  gym          | "Gym"
+  library      | "Library"
+}
+
+// What a rotating reservation holds, such as the gym in period 2 of every Day 4.
+pub data Slot { cycle_day: CycleDay, room: Room, period: Period }
+
+// A table's key can't hold a variant, so it has the room's name.
+pub type SlotId = (CycleDay, Text, Period)
+
+pub fn Slot.id(self) -> SlotId { (@cycle_day, @room.name, @period) }
+
+pub type Title = Text
+  where not it.is_blank() and it.char_count() <= 60, "Say what it's for, in up to 60 characters."
+
 pub type Reason = Text
   where not it.is_blank() and it.char_count() <= 60, "Give a reason of up to 60 characters."
 
@@ -22,3 +40,6 @@ pub data Bell { starts: TimeOfDay, ends: TimeOfDay }
 pub type DayKind = school(CycleDay) | closed(Reason) | no_school
 
 pub data Day { key date: Date, kind: DayKind }
+
+// Who has a reservation and what for, as one person sees it.
+pub data Label { title: Title, holder: Text, is_mine: Bool, may_cancel: Bool }

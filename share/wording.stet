@@ -1,5 +1,6 @@
 // How dates and times are written, so that the screens and the server's messages agree.
 import time { Date, TimeOfDay }
+import ./terms { Bell, Slot }
 
 const weekdays: [Str; 7] = [
   "Monday", "Tuesday", "Wednesday", "Thursday", "Friday", "Saturday", "Sunday",
@@ -20,4 +21,14 @@ pub fn long_date(date: Date) -> Text { "{weekday(date)}, {month(date)} {date.day
 
 pub fn date_range(first: Date, last: Date) -> Text {
   if first == last { short_date(first) } else { "{short_date(first)} to {short_date(last)}" }
+}
+
+// 1:05. A school day is short enough to need no AM or PM.
+pub fn clock(at: TimeOfDay) -> Text { "{(at.hour + 11) % 12 + 1}:{at.minute.zero_pad(2)}" }
+
+pub fn bell(times: Bell) -> Text { "{clock(times.starts)}–{clock(times.ends)}" }
+
+// Gym, every Day 4, period 2
+pub fn slot(held: Slot) -> Text {
+  "{held.room.label}, every Day {held.cycle_day}, period {held.period}"
 }

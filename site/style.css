@@ -42,6 +42,29 @@ dialog.titled .dismiss { position: absolute; inset-block-start: .75rem; inset-in
 /* The frame */
 .account-link { display: flex; gap: .6rem; align-items: center; color: inherit; text-decoration: none }
 
+/* The timetable. On a narrow screen it scrolls sideways, under the periods. */
+.timetable { display: grid; grid-auto-flow: column; grid-template-columns: max-content; grid-auto-columns: minmax(8rem, 1fr); gap: 6px; overflow-x: auto; padding: 0 2px 6px 0 }
+.day { display: grid; grid-row: 1 / -1; grid-template-rows: subgrid; grid-template-columns: minmax(0, 1fr) }
+.day > h2 { display: grid; gap: .3rem; align-content: start; justify-items: center; padding: .5rem .25rem; border-radius: var(--radius); font-size: 1rem }
+.day > h2 small { color: var(--muted-foreground); font-weight: 400 }
+.bells { position: sticky; inset-inline-start: 0; z-index: 1; padding-inline-end: .5rem; background: var(--background) }
+.bells p { display: grid; align-content: center }
+.bells small { color: var(--muted-foreground); font-size: .75rem }
+
+.tile { display: grid; gap: 1px; align-content: center; width: 100%; height: 100%; min-height: 4rem; padding: .45rem .65rem; border: 1px solid var(--border); border-radius: var(--radius); text-align: start; line-height: 1.25; white-space: normal; overflow-wrap: anywhere }
+.tile:focus-visible { outline-offset: -2px }
+.tile.free { justify-items: center; border-style: dashed; color: var(--muted-foreground) }
+.tile.free > span { display: flex; gap: .25rem; align-items: center; font-size: .85rem }
+.tile.free:enabled:hover { border-color: var(--primary); color: var(--primary-text) }
+.tile.held { background: var(--card); box-shadow: 0 1px 2px #0001 }
+.tile.held:hover { border-color: var(--primary) }
+.tile.held b { font-weight: 600 }
+.tile.held small { color: var(--muted-foreground) }
+.tile.mine { border-color: var(--primary); background: color-mix(in oklab, var(--primary) 14%, var(--card)) }
+.tile.mine > small { color: var(--primary-text); font-weight: 600 }
+
+.rename { display: grid; grid-template-columns: 1fr auto; gap: .5rem; align-items: end }
+
 /* Settings */
 .settings { display: grid; grid-template-columns: repeat(auto-fit, minmax(min(22rem, 100%), 1fr)); gap: 1.25rem; align-items: start; max-width: none }
 .settings > :not(.card) { grid-column: 1 / -1 }

@@ -1,11 +1,48 @@
 // Who may see and do what. Everyone who is signed in may read the whole book, so most of this is
 // about who may change a row. An export that's only for a secretary takes `Staff`.
 import calls
+import server/backend { Tx, User }
+import ../share/terms { Label, Slot, Title }
+import ./account
+import ./roles
 import ./school { School }
-import ./state { State }
+import ./state { Rotating, State }
 
 // The page offers the secretary the setup form when a query is refused with this code.
 pub fn school(db: State) -> School {
   db.school
     else fail calls.not_found("The room book hasn't been set up yet.").with_code("not_set_up")
+}
+
+pub type Action = change | cancel
+
+// The screens ask this too, so they offer only what the server would allow.
+table may(action: Action, is_holder: Bool, is_secretary: Bool) -> Bool {
+  _       | true | _    => true
+  :cancel | _    | true => true
+  _       | _    | _    => false
+}
+
+pub fn label(db: State, user: User, holder_id: Str, title: Title) -> Label {
+  is_mine = holder_id == user.id
+  Label {
+    title,
+    holder: account.name_of(db, holder_id),
+    is_mine,
+    may_cancel: may(:cancel, is_mine, roles.is_secretary(user.role)),
+  }
+}
+
+// Returns the reservation if the caller may do `action` to it.
+pub fn rotating(db: State, tx: Tx, slot: Slot, action: Action) -> Rotating {
+  saved =
+    db.rotating.get(slot.id()) else fail calls.not_found("That reservation has been canceled.")
+  permit(db, tx, saved.holder_id, action)
+  saved
+}
+
+fn permit(db: State, tx: Tx, holder_id: Str, action: Action) {
+  if not may(action, holder_id == tx.user_id, roles.is_secretary(tx.role)) {
+    fail calls.forbidden("That reservation belongs to {account.name_of(db, holder_id)}.")
+  }
 }

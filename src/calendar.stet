@@ -44,6 +44,10 @@ pub fn Calendar.session_dates(self, first: Date, last: Date) -> List<Date> {
 
 pub fn Calendar.all_session_dates(self) -> List<Date> { @session_dates(@first_day, @last_day) }
 
+pub fn Calendar.dates_numbered(self, number: CycleDay, since: Date) -> List<Date> {
+  @session_dates(since, @last_day).filter(date => @cycle_day(date) == number)
+}
+
 fn Calendar.school_days_before(self, end: DayNumber) -> Size {
   claim result == count_before(self, end)
 

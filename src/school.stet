@@ -1,7 +1,7 @@
 // The school's own facts: its name, its clock, its periods and its calendar.
 import tzdata
 import zone { LocalTime }
-import ../share/terms { Bell, SchoolName, max_periods }
+import ../share/terms { Bell, Period, SchoolName, Slot, max_periods }
 import ./calendar { Calendar }
 
 pub type Bells = List<Bell> where 1 <= it.size <= max_periods
@@ -16,4 +16,10 @@ pub data School {
 // What the school's clock and calendar show at this moment.
 pub fn School.local_time(self, moment: Moment) -> LocalTime {
   (tzdata.load(@zone) else panic("the zone was checked when it was saved")).to_local(moment)
+}
+
+pub fn School.periods(self) -> List<Period> { List.filled_by(@bells.size, i => Period(i + 1)) }
+
+pub fn School.has_slot(self, slot: Slot) -> Bool {
+  slot.cycle_day <= @calendar.cycle_length and slot.period <= @bells.size
 }

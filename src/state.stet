@@ -1,8 +1,10 @@
 // What the server saves, and the rules that every change has to follow. Rows are held in memory,
 // and each change is synced to a log on disk before the reply is sent.
+import time { Date }
 import server/members
 import server/saved_state
 import server/store
+import ../share/terms { SlotId, Title }
 import ./roles { Role }
 import ./school { School }
 
@@ -10,10 +12,14 @@ import ./school { School }
 pub type UserName = Text
   where not it.is_blank() and it.char_count() <= 100, "Enter a name of up to 100 characters."
 
+// It has a lesson on each date from `since` on that has its slot's number.
+pub data Rotating { holder_id: Text, title: Title, since: Date }
+
 pub type State {
   // By user id. Show these to others, and not email addresses.
   pub names: store.Table<Text, UserName> = store.Table(),
   pub school: School? = none,  // This is none until the secretary has set it up.
+  pub rotating: store.Table<SlotId, Rotating> = store.Table(),
 }
 
 pub State is store.Tables
@@ -36,7 +42,7 @@ pub State is saved_state.Stored {
 
   // This runs after every change. If a rule is broken, nothing is saved.
   fn rules(before: State, after: State, edit tx: saved_state.Tx) {
-    State { names, school } = after
+    State { names, school, rotating } = after
     is_secretary = roles.is_secretary(tx.role)
 
     only_own_name = names.all_changes(before.names, (member_id, _, _) => member_id == tx.user_id)
@@ -47,5 +53,22 @@ pub State is saved_state.Stored {
       is_secretary or school == before.school,
     )
     proved require kept_school
+
+    only_own_rotating = rotating.all_changes(before.rotating, (_, old_row, new_row) => {
+      may_change(tx, old_row?.holder_id, new_row?.holder_id)
+    })
+
+    kept_own_rotating = tx.keeps_rule("a rotating reservation is its holder's", only_own_rotating)
+    proved require kept_own_rotating
+  }
+}
+
+// A reservation is made and edited only by its holder, and canceled by them or a secretary.
+fn may_change(tx: saved_state.Tx, old_holder: Text?, new_holder: Text?) -> Bool {
+  was_own = old_holder is none or old_holder == tx.user_id
+  if new_holder is none {
+    was_own or roles.is_secretary(tx.role)
+  } else {
+    was_own and new_holder == tx.user_id
   }
 }

@@ -1,10 +1,22 @@
 // These tests break each rule in `State.rules` on purpose. The mutations never do, so nothing else
 // would notice if a rule were weakened or removed.
-import ./school { sample_school }
+import ../share/terms { Slot }
+import ./school { march, sample_school }
+
+const day_four = Slot { cycle_day: 4, room: :gym, period: 2 }
+
+fn lessons_for(holder_id: Str) -> Rotating { Rotating { holder_id, title: "PE", since: march(1) } }
+
+// Ann has the gym in period 2 of Day 4.
+fn sample_state() -> State {
+  var sample = State { school: sample_school() }
+  sample.rotating.put(day_four.id(), lessons_for("ann"))
+  sample
+}
 
 // Returns whether the rules let this user make this edit. "office" is the secretary.
 fn is_allowed(user_id: Str, make_edit: fn(edit State)) -> Bool {
-  before = State { school: sample_school() }
+  before = sample_state()
   role: Role = if user_id == "office" { :secretary } else { :teacher }
   var after = copy before, tx = saved_state.fake_tx(user_id, Moment.epoch(), role.rank())
   make_edit(edit after)
@@ -22,4 +34,19 @@ test "only a secretary changes the calendar or the periods" {
   changed.calendar.cycle_length = 5
   expect is_allowed("office", current => { current.school = changed })
   expect not is_allowed(each("ann", ""), current => { current.school = changed })
+}
+
+test "a rotating reservation is its holder's" {
+  free = Slot { ..day_four, period: 3 }
+  expect is_allowed("bo", current => current.rotating.put(free.id(), lessons_for("bo")))
+  expect not is_allowed(
+    each("bo", "office"),
+    current => current.rotating.put(free.id(), lessons_for("ann")),
+  )
+  expect not is_allowed(
+    "office",
+    current => current.rotating.put(day_four.id(), lessons_for("office")),
+  )
+  expect is_allowed(each("ann", "office"), current => current.rotating.remove(day_four.id()))
+  expect not is_allowed("bo", current => current.rotating.remove(day_four.id()))
 }

@@ -1,0 +1,57 @@
+// What's shown of one reservation, with the ways to rename or cancel it.
+import avatar { Avatar }
+import calls
+import editing { Draft }
+import widgets/dialog
+import ../../share/terms { Label }
+import ../../src/rotation
+import ./layout { Field }
+
+pub view RotatingDetails(reservation: rotation.Reservation, on.done) {
+  live slot = reservation.slot
+  live decision = calls.deciding_on(reservation)
+  var draft = Draft.of(reservation.label.title)
+
+  <Holder label={reservation.label}/>
+  if reservation.label.is_mine {
+    <form
+      class="rename"
+      edits={edit @draft}
+      key={@slot}
+      on.submit={await Server.rotation.rename(@slot, form)}
+    >
+      <Field label="What's it for?" value={edit @draft} required/>
+      <button>"Rename"</button>
+    </form>
+  }
+  if reservation.label.may_cancel {
+    <button
+      class="danger"
+      on.click={
+        if await confirm_cancel(
+          reservation.label,
+          "The period becomes free on every Day {@slot.cycle_day}.",
+        ) {
+          await Server.rotation.cancel(@decision.seen)
+          await on.done()
+        }
+      }
+    >
+      "Cancel this reservation"
+    </button>
+  }
+}
+
+pub view Holder(label: Label) {
+  <p class="row"><Avatar name={label.holder}/>"Reserved by {label.holder}"</p>
+}
+
+fn confirm_cancel(label: Label, detail: Str) -> Bool {
+  await dialog.confirm(
+    "Cancel {label.title}?",
+    detail,
+    accept: "Yes, cancel it",
+    decline: "Keep it",
+    is_destructive: true,
+  )
+}

@@ -1,0 +1,64 @@
+// Rotating reservations, which hold a room for one period on every date that has their number.
+import calls { Edit, Seen }
+import time { Date }
+import server/backend { Now, Tx, User }
+import ../share/terms { Bell, CycleDay, Label, Room, Slot, Title }
+import ./access
+import ./account
+import ./state { Rotating, State }
+
+pub data Reservation { key slot: Slot, label: Label }
+
+// `next_date` is today or later, and is none once the year has no more days with this number.
+pub data Column { key cycle_day: CycleDay, next_date: Date?, cells: List<Cell> }
+pub data Cell { key slot: Slot, label: Label? }
+pub data Board { bells: List<Bell>, columns: List<Column> }
+
+export query board(user: User, db: State, now: Now, room: Room) -> Board {
+  school = access.school(db)
+  today = school.local_time(now).date
+  columns = List.filled_by(school.calendar.cycle_length, i => {
+    cycle_day = CycleDay(i + 1)
+    Column {
+      cycle_day,
+      next_date: school.calendar.dates_numbered(cycle_day, today).first(),
+      cells: school.periods().map(period => cell(db, user, Slot { cycle_day, room, period })),
+    }
+  })
+
+  Board { bells: school.bells, columns }
+}
+
+fn cell(db: State, user: User, slot: Slot) -> Cell {
+  label =
+    db.rotating.get(slot.id()).map(saved => access.label(db, user, saved.holder_id, saved.title))
+  Cell { slot, label }
+}
+
+export mutation reserve(edit db: State, edit tx: Tx, slot: Slot, title: Title) {
+  school = access.school(db)
+  if not school.has_slot(slot) { fail calls.invalid("The school has no such day or period.") }
+
+  if db.rotating.get(slot.id()) is some(other) {
+    holder = account.name_of(db, other.holder_id)
+    fail calls.invalid("{holder} already has that period every Day {slot.cycle_day}.")
+  }
+
+  since = school.local_time(tx.now).date
+  db.rotating.insert(slot.id(), Rotating { holder_id: tx.user_id, title, since })
+}
+
+export mutation rename(edit db: State, edit tx: Tx, slot: Slot, title: Edit<Title>) -> Title {
+  saved = access.rotating(db, tx, slot, :change)
+  new_title = title.over(saved.title)
+  db.rotating.put(slot.id(), Rotating { ..saved, title: new_title })
+  new_title
+}
+
+export mutation cancel(user: User, edit db: State, edit tx: Tx, seen: Seen<Reservation>) {
+  slot = seen.value.slot
+  saved = access.rotating(db, tx, slot, :cancel)
+  label = access.label(db, user, saved.holder_id, saved.title)
+  seen.check_unchanged(Reservation { slot, label })
+  db.rotating.remove(slot.id())
+}
