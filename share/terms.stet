@@ -24,6 +24,21 @@ pub type SlotId = (CycleDay, Text, Period)
 
 pub fn Slot.id(self) -> SlotId { (@cycle_day, @room.name, @period) }
 
+// What a dated reservation holds, such as the library in period 3 on March 9.
+pub data Place { date: Date, room: Room, period: Period }
+
+pub type PlaceId = (Date, Text, Period)
+
+pub fn Place.id(self) -> PlaceId {
+  claim Place.with_id(result) == self
+
+  (@date, @room.name, @period)
+}
+
+pub fn Place.with_id(id: PlaceId) -> Place? {
+  Place { date: id.0, room: try Room.from_name(id.1), period: id.2 }
+}
+
 pub type Title = Text
   where not it.is_blank() and it.char_count() <= 60, "Say what it's for, in up to 60 characters."
 

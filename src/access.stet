@@ -2,11 +2,11 @@
 // about who may change a row. An export that's only for a secretary takes `Staff`.
 import calls
 import server/backend { Tx, User }
-import ../share/terms { Label, Slot, Title }
+import ../share/terms { Label, Place, Slot, Title }
 import ./account
 import ./roles
 import ./school { School }
-import ./state { Rotating, State }
+import ./state { Dated, Rotating, State }
 
 // The page offers the secretary the setup form when a query is refused with this code.
 pub fn school(db: State) -> School {
@@ -37,6 +37,12 @@ pub fn label(db: State, user: User, holder_id: Str, title: Title) -> Label {
 pub fn rotating(db: State, tx: Tx, slot: Slot, action: Action) -> Rotating {
   saved =
     db.rotating.get(slot.id()) else fail calls.not_found("That reservation has been canceled.")
+  permit(db, tx, saved.holder_id, action)
+  saved
+}
+
+pub fn dated(db: State, tx: Tx, place: Place, action: Action) -> Dated {
+  saved = db.dated.get(place.id()) else fail calls.not_found("That reservation has been canceled.")
   permit(db, tx, saved.holder_id, action)
   saved
 }

@@ -44,7 +44,10 @@ export mutation reserve(edit db: State, edit tx: Tx, slot: Slot, title: Title) {
     fail calls.invalid("{holder} already has that period every Day {slot.cycle_day}.")
   }
 
-  since = school.local_time(tx.now).date
+  // If today's period is over, the first lesson mustn't be one that never took place.
+  now = school.local_time(tx.now)
+  tomorrow = now.date.plus_days(1) else now.date
+  since = if school.is_over(now.date, slot.period, now) { tomorrow } else { now.date }
   db.rotating.insert(slot.id(), Rotating { holder_id: tx.user_id, title, since })
 }
 

@@ -4,6 +4,7 @@ import server/http
 import ./account
 import ./account_mail
 import ./closures
+import ./dated
 import ./people
 import ./reset
 import ./rotation
@@ -21,6 +22,7 @@ pub fn config() -> http.Config {
 pub fn add(edit router: backend.Router) {
   account.add_routes(edit router)
   closures.add_routes(edit router)
+  dated.add_routes(edit router)
   people.add_routes(edit router)
   reset.add_routes(edit router)
   rotation.add_routes(edit router)

@@ -1,4 +1,5 @@
 // The school's own facts: its name, its clock, its periods and its calendar.
+import time { Date }
 import tzdata
 import zone { LocalTime }
 import ../share/terms { Bell, Period, SchoolName, Slot, max_periods }
@@ -22,4 +23,8 @@ pub fn School.periods(self) -> List<Period> { List.filled_by(@bells.size, i => P
 
 pub fn School.has_slot(self, slot: Slot) -> Bool {
   slot.cycle_day <= @calendar.cycle_length and slot.period <= @bells.size
+}
+
+pub fn School.is_over(self, date: Date, period: Period, now: LocalTime) -> Bool {
+  date < now.date or (date == now.date and @bells[period - 1].ends <= now.time)
 }

@@ -4,7 +4,8 @@ import time { Date }
 import server/members
 import server/saved_state
 import server/store
-import ../share/terms { SlotId, Title }
+import ../share/terms { Place, PlaceId, SlotId, Title }
+import ./book
 import ./roles { Role }
 import ./school { School }
 
@@ -15,11 +16,14 @@ pub type UserName = Text
 // It has a lesson on each date from `since` on that has its slot's number.
 pub data Rotating { holder_id: Text, title: Title, since: Date }
 
+pub data Dated { holder_id: Text, title: Title }
+
 pub type State {
   // By user id. Show these to others, and not email addresses.
   pub names: store.Table<Text, UserName> = store.Table(),
   pub school: School? = none,  // This is none until the secretary has set it up.
   pub rotating: store.Table<SlotId, Rotating> = store.Table(),
+  pub dated: store.Table<PlaceId, Dated> = store.Table(),
 }
 
 pub State is store.Tables
@@ -42,7 +46,7 @@ pub State is saved_state.Stored {
 
   // This runs after every change. If a rule is broken, nothing is saved.
   fn rules(before: State, after: State, edit tx: saved_state.Tx) {
-    State { names, school, rotating } = after
+    State { names, school, rotating, dated } = after
     is_secretary = roles.is_secretary(tx.role)
 
     only_own_name = names.all_changes(before.names, (member_id, _, _) => member_id == tx.user_id)
@@ -60,6 +64,29 @@ pub State is saved_state.Stored {
 
     kept_own_rotating = tx.keeps_rule("a rotating reservation is its holder's", only_own_rotating)
     proved require kept_own_rotating
+
+    only_own_dated = dated.all_changes(before.dated, (_, old_row, new_row) => {
+      may_change(tx, old_row?.holder_id, new_row?.holder_id)
+    })
+
+    kept_own_dated = tx.keeps_rule("a dated reservation is its holder's", only_own_dated)
+    proved require kept_own_dated
+
+    // A dated reservation's key is its date, room and period, so to move it is to change a row.
+    is_untouched = dated.all_changes(before.dated, (_, _, _) => false)
+    kept_dates = tx.keeps_rule(
+      "dated reservations never move with the cycle",
+      school == before.school or is_untouched,
+    )
+    proved require kept_dates
+
+    takes_free_period = dated.all_changes(before.dated, (id, old_row, _) => {
+      old_row is not none or (Place.with_id(id) is some(place) and book.is_free(before, place))
+    })
+
+    kept_free_period =
+      tx.keeps_rule("a dated reservation only takes a free period", takes_free_period)
+    proved require kept_free_period
   }
 }
 

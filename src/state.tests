@@ -7,10 +7,15 @@ const day_four = Slot { cycle_day: 4, room: :gym, period: 2 }
 
 fn lessons_for(holder_id: Str) -> Rotating { Rotating { holder_id, title: "PE", since: march(1) } }
 
-// Ann has the gym in period 2 of Day 4.
+fn gym_on(day: Int, period: Int) -> PlaceId { Place { date: march(day), room: :gym, period }.id() }
+
+fn event_for(holder_id: Str) -> Dated { Dated { holder_id, title: "Picture day" } }
+
+// Ann has the gym in period 2 of Day 4, which March 4 is. Bo has it in period 3 of that date.
 fn sample_state() -> State {
   var sample = State { school: sample_school() }
   sample.rotating.put(day_four.id(), lessons_for("ann"))
+  sample.dated.put(gym_on(4, 3), event_for("bo"))
   sample
 }
 
@@ -49,4 +54,27 @@ test "a rotating reservation is its holder's" {
   )
   expect is_allowed(each("ann", "office"), current => current.rotating.remove(day_four.id()))
   expect not is_allowed("bo", current => current.rotating.remove(day_four.id()))
+}
+
+test "a dated reservation is its holder's" {
+  expect is_allowed("ann", current => current.dated.put(gym_on(5, 1), event_for("ann")))
+  expect not is_allowed("ann", current => current.dated.put(gym_on(5, 1), event_for("bo")))
+  expect not is_allowed("ann", current => current.dated.put(gym_on(4, 3), event_for("ann")))
+  expect is_allowed(each("bo", "office"), current => current.dated.remove(gym_on(4, 3)))
+  expect not is_allowed("ann", current => current.dated.remove(gym_on(4, 3)))
+}
+
+test "dated reservations never move with the cycle" {
+  var snowed_in = sample_school()
+  snowed_in.calendar.closures[march(4)] = "Snow day"
+  expect not is_allowed("office", current => {
+    current.school = snowed_in
+    current.dated.remove(gym_on(4, 3))
+  })
+}
+
+test "a dated reservation only takes a free period" {
+  // These are Ann's lesson, a Saturday, and a period that the school doesn't have.
+  id = each(gym_on(4, 2), gym_on(6, 1), gym_on(4, 5))
+  expect not is_allowed("office", current => current.dated.put(id, event_for("office")))
 }

@@ -1,0 +1,80 @@
+// Dated reservations, which hold a room for one period of one date, whatever the cycle does.
+import calls { Edit, Seen }
+import time { Date }
+import server/backend { Tx, User }
+import ../share/terms { Label, Period, Place, PlaceId, Room, Title }
+import ./access
+import ./book
+import ./state { Dated, State }
+
+pub data Reservation { key place: Place, label: Label }
+
+// Reserves all of the periods or none of them.
+export mutation reserve(
+  edit db: State,
+  edit tx: Tx,
+  date: Date,
+  room: Room,
+  periods: List<Period>,
+  title: Title,
+) {
+  if periods.is_empty() { fail calls.invalid("Choose at least one period.") }
+
+  for checked, period in periods {
+    invariant every earlier in periods[..checked] {
+      book.is_free(db, Place { date, room, period: earlier })
+    }
+
+    check_available(db, Place { date, room, period }, tx.now)
+  }
+
+  reservation = Dated { holder_id: tx.user_id, title }
+  spec before = db
+  for period in periods {
+    invariant every id: PlaceId {
+      db.dated.row(id) == before.dated.row(id)
+        or (db.dated.row(id) == reservation
+          and before.dated.row(id) is none
+          and Place.with_id(id) is some(place)
+          and book.is_free(before, place))
+    }
+
+    db.dated.put(Place { date, room, period }.id(), reservation)
+  }
+}
+
+pub fn check_available(db: State, place: Place, now: Moment) {
+  claim if succeeds { book.is_free(db, place) }
+
+  school = access.school(db)
+  if not school.calendar.is_school_day(place.date) {
+    fail calls.invalid("There's no school that day.")
+  }
+
+  if place.period > school.bells.size {
+    fail calls.invalid("The school has no period {place.period}.")
+  }
+
+  if school.is_over(place.date, place.period, school.local_time(now)) {
+    fail calls.invalid("Period {place.period} of that day is already over.")
+  }
+
+  if not book.is_free(db, place) {
+    fail calls.invalid("The {place.room.name} is already taken in period {place.period} that day.")
+  }
+}
+
+export mutation rename(edit db: State, edit tx: Tx, place: Place, title: Edit<Title>) -> Title {
+  saved = access.dated(db, tx, place, :change)
+  new_title = title.over(saved.title)
+  db.dated.put(place.id(), Dated { ..saved, title: new_title })
+  new_title
+}
+
+export mutation cancel(user: User, edit db: State, edit tx: Tx, seen: Seen<Reservation>) {
+  place = seen.value.place
+  saved = access.dated(db, tx, place, :cancel)
+  label = access.label(db, user, saved.holder_id, saved.title)
+  seen.check_unchanged(Reservation { place, label })
+  db.dated.remove(place.id())
+}

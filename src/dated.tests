@@ -1,0 +1,78 @@
+import tasks
+import server/scenarios { TestClient, wait }
+import ./closures { snow_day }
+import ./main { play }
+import ./people { invited }
+import ./rotation { gym_every, reserve_every }
+import ./school { march }
+import ./setup { open_school, sample_settings }
+import ./account { signed_in }
+
+pub fn gym_on(day: Int, period: Int) -> Place { Place { date: march(day), room: :gym, period } }
+
+pub fn reserve_once(teacher: TestClient, place: Place, title: Title) {
+  teacher.send(Server.dated.reserve(place.date, place.room, [place.period], title))
+}
+
+fn refusal(teacher: TestClient, place: Place) -> Text {
+  reserve_once(teacher, place, "Play") catch e { return e.message }
+  "accepted"
+}
+
+test "only a free period of a school day can be reserved" with scenarios {
+  play(() => {
+    (office, (ann, _)) = (open_school(), invited("Ann"))
+    snow_day(office, 2)
+    reserve_every(ann, gym_every(4, 2), "2B PE")
+
+    // The snow day has taken Day 4 from March 4 to March 5.
+    expect refusal(office, gym_on(5, 2)) == "The gym is already taken in period 2 that day."
+    expect refusal(office, Place { ..gym_on(5, 2), room: :library }) == "accepted"
+    expect refusal(office, gym_on(4, 2)) == "accepted"
+    expect refusal(ann, gym_on(4, 2)) == "The gym is already taken in period 2 that day."
+    expect refusal(ann, gym_on(2, 2)) == "There's no school that day."
+    expect refusal(ann, gym_on(6, 2)) == "There's no school that day."
+    expect refusal(ann, gym_on(4, 5)) == "The school has no period 5."
+  })
+}
+
+test "a period can be reserved until it ends" with scenarios {
+  play(() => {
+    office = open_school()
+    wait(30m)
+    expect refusal(office, gym_on(1, 1)) == "Period 1 of that day is already over."
+    expect refusal(office, gym_on(1, 2)) == "accepted"
+    wait(23h)
+    expect refusal(office, gym_on(1, 4)) == "Period 4 of that day is already over."
+  })
+}
+
+test "whether a period is over goes by the school's clock" with scenarios {
+  play(() => {
+    office = signed_in("office")
+    office.send(Server.setup.start(setup.Settings { ..sample_settings(), zone: "America/Chicago" }))
+    expect refusal(office, gym_on(1, 1)) == "accepted"  // It's 3 in the morning there.
+  })
+}
+
+test "of several periods, none is reserved if one is taken" with scenarios {
+  play(() => {
+    office = open_school()
+    reserve_once(office, gym_on(9, 3), "Picture day")
+    expect office.send(Server.dated.reserve(march(9), :gym, [2, 3], "Play")) fails e
+      and e.message.contains("period 3")
+    expect office.send(Server.dated.reserve(march(9), :gym, [], "Play")) fails e
+      and e.message == "Choose at least one period."
+    expect refusal(office, gym_on(9, 2)) == "accepted"
+  })
+}
+
+test "three teachers race for one date, and exactly one gets it" with scenarios {
+  play(() => {
+    _ = open_school()
+    teachers = ["Ann", "Bo", "Cy"].map(name => invited(name).0)
+    call = Server.dated.reserve(march(9), :library, [2, 3], "Author's visit")
+    replies = simulate(only: [], () => tasks.map_index(3, i => teachers[i].post_call(call)))
+    expect replies.count(reply => reply.status() == 200) == 1
+  })
+}
