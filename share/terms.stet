@@ -39,6 +39,16 @@ pub fn Place.with_id(id: PlaceId) -> Place? {
   Place { date: id.0, room: try Room.from_name(id.1), period: id.2 }
 }
 
+// One lesson of a rotating reservation.
+pub data LessonId { date: Date, slot: Slot }
+
+pub type MoveId = (Date, CycleDay, Text, Period)
+
+pub fn LessonId.move_id(self) -> MoveId { (@date, @slot.cycle_day, @slot.room.name, @slot.period) }
+
+// Where a lesson is. In a clash it has no room, until its teacher moves or skips it.
+pub type Standing = as_usual | moved(Period) | skipped | clash
+
 pub type Title = Text
   where not it.is_blank() and it.char_count() <= 60, "Say what it's for, in up to 60 characters."
 

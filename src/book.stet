@@ -1,7 +1,7 @@
 // Who has a room in each period of a school day. Clashes are never saved, but are worked out here
 // from the reservations and the day's number, so they can't fall behind the calendar.
 import time { Date }
-import ../share/terms { CycleDay, Period, Place, Room, Slot }
+import ../share/terms { CycleDay, LessonId, Period, Place, Room, Slot, Standing, max_periods }
 import ./calendar { Calendar }
 import ./state { Rotating, State }
 
@@ -18,6 +18,10 @@ pub fn RoomDay.slot(self, period: Period) -> Slot {
   Slot { cycle_day: @cycle_day, room: @room, period }
 }
 
+pub fn RoomDay.lesson_id(self, usual: Period) -> LessonId {
+  LessonId { date: @date, slot: @slot(usual) }
+}
+
 // A day's lessons are known by their usual periods.
 pub type Keeper = dated | lesson(Period)
 
@@ -27,12 +31,47 @@ pub fn lesson(db: State, day: RoomDay, usual: Period) -> Rotating? {
   if saved.since <= day.date { saved } else { none }
 }
 
-// Who has the room, or none if it's free.
+// The period that a lesson would have if nothing were in its way.
+fn wanted_period(db: State, day: RoomDay, usual: Period) -> Period? {
+  if lesson(db, day, usual) is none { return none }
+  match db.moves.get(day.lesson_id(usual).move_id()) {
+    some(move) => move.to
+    none => usual
+  }
+}
+
+// Who has the room, or none if it's free. A dated reservation comes first. A lesson that was moved
+// here comes next, since the period was free then, and so was promised to it.
 pub fn keeper(db: State, day: RoomDay, period: Period) -> Keeper? {
-  claim (result == some(:dated)) == (db.dated.row(day.place(period).id()) is not none)
+  spec is_dated = db.dated.row(day.place(period).id()) is not none
+  claim (result == some(:dated)) == is_dated
+  claim if result is some(:lesson(usual)) { wanted_period(db, day, usual) == period }
+  claim (result is none)
+    == (not is_dated and every usual: Period { wanted_period(db, day, usual) != period })
 
   if db.dated.has(day.place(period).id()) { return :dated }
-  if lesson(db, day, period) is not none { :lesson(period) } else { none }
+  for usual in 1..=max_periods {
+    if usual != period and wanted_period(db, day, usual) == period { return :lesson(usual) }
+  }
+
+  if wanted_period(db, day, period) == period { :lesson(period) } else { none }
+}
+
+// This is none if there's no such lesson.
+pub fn standing(db: State, day: RoomDay, usual: Period) -> Standing? {
+  if lesson(db, day, usual) is none { return none }
+  wanted = wanted_period(db, day, usual) else return :skipped
+  if keeper(db, day, wanted) != some(:lesson(usual)) { return :clash }
+  if wanted == usual { :as_usual } else { :moved(wanted) }
+}
+
+// The period in which a lesson has the room, if it has it.
+pub fn period_held(db: State, day: RoomDay, usual: Period) -> Period? {
+  match try standing(db, day, usual) {
+    :as_usual => usual
+    :moved(period) => period
+    :skipped | :clash => none
+  }
 }
 
 // Whether this is a period of a school day in which nobody has the room.
@@ -40,4 +79,25 @@ pub fn is_free(db: State, place: Place) -> Bool {
   school = db.school else return false
   day = RoomDay.on(school.calendar, place.date, place.room) else return false
   place.period <= school.bells.size and keeper(db, day, place.period) is none
+}
+
+// ## What's proved of any reservations at all
+
+// The harm would be two classes at one door.
+pub proof fn a_room_never_has_two_classes(db: State, day: RoomDay, a: Period, b: Period) {
+  claim if period_held(db, day, a) is some(period) {
+    db.dated.row(day.place(period).id()) is none and (a == b or period_held(db, day, b) != period)
+  }
+}
+
+// A lesson that its teacher has left alone clashes if a dated reservation has its place on that
+// very date. On any other date it keeps the room, unless another lesson had been moved there first.
+pub proof fn a_dated_reservation_wins_that_day_only(db: State, day: RoomDay, usual: Period) {
+  require db.rotating.row(day.slot(usual).id()) is some(saved) and saved.since <= day.date
+  require db.moves.row(day.lesson_id(usual).move_id()) is none
+
+  spec is_dated = db.dated.row(day.place(usual).id()) is not none
+  spec has_guest = any other: Period { db.moves.row(day.lesson_id(other).move_id())?.to == usual }
+  claim if is_dated { standing(db, day, usual) == some(:clash) }
+  claim if not is_dated and not has_guest { standing(db, day, usual) == some(:as_usual) }
 }

@@ -64,4 +64,5 @@ export mutation cancel(user: User, edit db: State, edit tx: Tx, seen: Seen<Reser
   label = access.label(db, user, saved.holder_id, saved.title)
   seen.check_unchanged(Reservation { slot, label })
   db.rotating.remove(slot.id())
+  db.drop_moves(((_, cycle_day, room, period)) => (cycle_day, room, period) == slot.id())
 }

@@ -5,6 +5,7 @@ import ./account
 import ./account_mail
 import ./closures
 import ./dated
+import ./lessons
 import ./people
 import ./reset
 import ./rotation
@@ -23,6 +24,7 @@ pub fn add(edit router: backend.Router) {
   account.add_routes(edit router)
   closures.add_routes(edit router)
   dated.add_routes(edit router)
+  lessons.add_routes(edit router)
   people.add_routes(edit router)
   reset.add_routes(edit router)
   rotation.add_routes(edit router)

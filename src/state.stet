@@ -4,7 +4,7 @@ import time { Date }
 import server/members
 import server/saved_state
 import server/store
-import ../share/terms { Place, PlaceId, SlotId, Title }
+import ../share/terms { MoveId, Period, Place, PlaceId, SlotId, Title }
 import ./book
 import ./roles { Role }
 import ./school { School }
@@ -18,15 +18,30 @@ pub data Rotating { holder_id: Text, title: Title, since: Date }
 
 pub data Dated { holder_id: Text, title: Title }
 
+// A change to one lesson. It's skipped if `to` is none.
+pub data Move { to: Period? }
+
 pub type State {
   // By user id. Show these to others, and not email addresses.
   pub names: store.Table<Text, UserName> = store.Table(),
   pub school: School? = none,  // This is none until the secretary has set it up.
   pub rotating: store.Table<SlotId, Rotating> = store.Table(),
   pub dated: store.Table<PlaceId, Dated> = store.Table(),
+  pub moves: store.Table<MoveId, Move> = store.Table(),
 }
 
 pub State is store.Tables
+
+pub fn State.drop_moves(edit self, is_stale: fn(MoveId) -> Bool) {
+  for id in @moves.all().keys() {
+    invariant every other: MoveId {
+      @moves.row(other) == (old @moves).row(other)
+        or (is_stale(other) and @moves.row(other) is none)
+    }
+
+    if is_stale(id) { @moves.remove(id) }
+  }
+}
 
 pub const database = saved_state.Database<State>.new()
 
@@ -46,7 +61,7 @@ pub State is saved_state.Stored {
 
   // This runs after every change. If a rule is broken, nothing is saved.
   fn rules(before: State, after: State, edit tx: saved_state.Tx) {
-    State { names, school, rotating, dated } = after
+    State { names, school, rotating, dated, moves } = after
     is_secretary = roles.is_secretary(tx.role)
 
     only_own_name = names.all_changes(before.names, (member_id, _, _) => member_id == tx.user_id)
@@ -87,6 +102,25 @@ pub State is saved_state.Stored {
     kept_free_period =
       tx.keeps_rule("a dated reservation only takes a free period", takes_free_period)
     proved require kept_free_period
+
+    // A secretary's change can drop a move, by taking away its lesson.
+    only_own_lessons = moves.all_changes(before.moves, (id, _, move) => {
+      (_, cycle_day, room, period) = id
+      before.rotating.get((cycle_day, room, period))?.holder_id == tx.user_id
+        or (move is none and is_secretary)
+    })
+
+    kept_own_lessons = tx.keeps_rule("only its teacher moves a lesson", only_own_lessons)
+    proved require kept_own_lessons
+
+    moves_to_free_period = moves.all_changes(before.moves, (id, _, move) => {
+      (date, _, room, _) = id
+      period = move?.to else return true
+      Place.with_id((date, room, period)) is some(place) and book.is_free(before, place)
+    })
+
+    kept_free_moves = tx.keeps_rule("a lesson only moves to a free period", moves_to_free_period)
+    proved require kept_free_moves
   }
 }
 

@@ -1,6 +1,6 @@
 // These tests break each rule in `State.rules` on purpose. The mutations never do, so nothing else
 // would notice if a rule were weakened or removed.
-import ../share/terms { Slot }
+import ../share/terms { LessonId, Slot }
 import ./school { march, sample_school }
 
 const day_four = Slot { cycle_day: 4, room: :gym, period: 2 }
@@ -28,6 +28,8 @@ fn is_allowed(user_id: Str, make_edit: fn(edit State)) -> Bool {
   saved_state.run_rules(before, after, edit tx)
   tx.broken_rule is none
 }
+
+const anns_lesson = LessonId { date: march(4), slot: day_four }.move_id()
 
 test "only a secretary sets someone else's name" {
   expect is_allowed(each("ann", "office"), current => current.names.put("ann", "Ann"))
@@ -77,4 +79,14 @@ test "a dated reservation only takes a free period" {
   // These are Ann's lesson, a Saturday, and a period that the school doesn't have.
   id = each(gym_on(4, 2), gym_on(6, 1), gym_on(4, 5))
   expect not is_allowed("office", current => current.dated.put(id, event_for("office")))
+}
+
+test "only its teacher moves a lesson" {
+  move = Move { to: each(some(Period(4)), none) }
+  expect is_allowed("ann", current => current.moves.put(anns_lesson, move))
+  expect not is_allowed(each("bo", "office"), current => current.moves.put(anns_lesson, move))
+}
+
+test "a lesson only moves to a free period" {
+  expect not is_allowed("ann", current => current.moves.put(anns_lesson, Move { to: 3 }))
 }

@@ -1,0 +1,112 @@
+// Single lessons of a rotating reservation: where one stands, and moving or skipping it.
+import calls { Seen }
+import zone { LocalTime }
+import server/backend { Tx, User }
+import ../share/terms { Bell, Label, LessonId, Period, Place, Room, Standing, Title }
+import ./access
+import ./book { RoomDay }
+import ./dated
+import ./state { Move, State }
+
+// A free period that a lesson can move to. `busy_with` is what its teacher has in the other room.
+pub data Offer { key period: Period, bell: Bell, busy_with: Title? }
+
+pub data Lesson {
+  key id: LessonId,
+  label: Label,
+  standing: Standing,
+  rival: Label?,  // what has the room in the lesson's usual period, if that's something else
+  may_move: Bool,
+  offers: List<Offer>,  // This is empty unless `may_move`.
+}
+
+pub fn describe(db: State, user: User, now: LocalTime, day: RoomDay, usual: Period) -> Lesson? {
+  saved = try book.lesson(db, day, usual)
+  label = access.label(db, user, saved.holder_id, saved.title)
+  may_move = label.is_mine and not is_over(db, now, day, usual)
+  is_in_place = book.period_held(db, day, usual) == usual
+  Lesson {
+    id: day.lesson_id(usual),
+    label,
+    standing: try book.standing(db, day, usual),
+    rival: if is_in_place { none } else { keeper_label(db, user, day, usual) },
+    may_move,
+    offers: if may_move { offers(db, user, now, day) } else { [] },
+  }
+}
+
+fn keeper_label(db: State, user: User, day: RoomDay, period: Period) -> Label? {
+  match try book.keeper(db, day, period) {
+    :dated => {
+      saved = try db.dated.get(day.place(period).id())
+      access.label(db, user, saved.holder_id, saved.title)
+    }
+    :lesson(usual) => {
+      saved = try book.lesson(db, day, usual)
+      access.label(db, user, saved.holder_id, saved.title)
+    }
+  }
+}
+
+fn offers(db: State, user: User, now: LocalTime, day: RoomDay) -> List<Offer> {
+  school = access.school(db)
+  school.periods()
+    .filter(
+      period => book.keeper(db, day, period) is none and not school.is_over(day.date, period, now)
+    )
+    .map(period => Offer {
+      period,
+      bell: school.bells[period - 1],
+      busy_with: busy_with(db, user, day, period),
+    })
+}
+
+fn busy_with(db: State, user: User, day: RoomDay, period: Period) -> Title? {
+  for room in Room.all {
+    label = keeper_label(db, user, RoomDay { ..day, room }, period) else continue
+    if label.is_mine { return label.title }
+  }
+
+  none
+}
+
+// A lesson that lost its room wasn't taught, so it can still be given a later period that day.
+fn is_over(db: State, now: LocalTime, day: RoomDay, usual: Period) -> Bool {
+  period = book.period_held(db, day, usual) else return day.date < now.date
+  access.school(db).is_over(day.date, period, now)
+}
+
+// Moves one lesson to another period of its day, or skips it if `to` is none.
+export mutation move(edit db: State, edit tx: Tx, id: LessonId, seen: Seen<Standing>, to: Period?) {
+  claim identical(db, State { ..old db, moves: db.moves })
+  claim db.moves.differs_only_at((old db).moves, id.move_id())
+
+  LessonId { date, slot } = id
+  seen.check_unchanged(movable_standing(db, tx, id))
+  if to is some(period) {
+    dated.check_available(db, Place { date, room: slot.room, period }, tx.now)
+  }
+
+  if to == slot.period {
+    db.moves.remove(id.move_id())
+  } else {
+    db.moves.put(id.move_id(), Move { to })
+  }
+}
+
+// Fails unless the lesson is the caller's, is on that date, and is still to come.
+fn movable_standing(db: State, tx: Tx, id: LessonId) -> Standing {
+  LessonId { date, slot } = id
+  _ = access.rotating(db, tx, slot, :change)
+  school = access.school(db)
+  if school.calendar.cycle_day(date) != slot.cycle_day {
+    fail calls.invalid("The calendar has changed, so that date is no longer Day {slot.cycle_day}.")
+  }
+
+  day = RoomDay { date, cycle_day: slot.cycle_day, room: slot.room }
+  if is_over(db, school.local_time(tx.now), day, slot.period) {
+    fail calls.invalid("That lesson is already over.")
+  }
+
+  book.standing(db, day, slot.period) else fail calls.not_found("There's no such lesson.")
+}

@@ -1,0 +1,115 @@
+import tasks
+import server/scenarios { TestClient, wait }
+import ./closures { snow_day }
+import ./dated { gym_on, reserve_once }
+import ./main { play }
+import ./people { invited }
+import ./rotation { cancel_every, gym_every, reserve_every }
+import ./school { march }
+import ./setup { open_school }
+
+pub data Staffroom { office: TestClient, ann: TestClient, bo: TestClient }
+
+// Ann has the gym in period 2 of Day 4, which is March 4. Bo has it in that period on March 5.
+pub fn before_the_snow() -> Staffroom {
+  people = Staffroom { office: open_school(), ann: invited("Ann").0, bo: invited("Bo").0 }
+  reserve_every(people.ann, gym_every(4, 2), "2B PE")
+  reserve_once(people.bo, gym_on(5, 2), "Picture day")
+  people
+}
+
+// A snow day on March 2 has put Ann's lesson on March 5, where it clashes with Bo's picture day.
+pub fn after_the_snow() -> Staffroom {
+  people = before_the_snow()
+  snow_day(people.office, 2)
+  people
+}
+
+pub fn anns_lesson(day: Int) -> LessonId { LessonId { date: march(day), slot: gym_every(4, 2) } }
+
+pub fn move_lesson(teacher: TestClient, id: LessonId, seen: Standing, to: Period?) {
+  teacher.send(Server.lessons.move(id, Seen.of(seen), to))
+}
+
+test "only its teacher moves a lesson, and only to a free period" with scenarios {
+  play(() => {
+    Staffroom { office, ann, bo } = after_the_snow()
+    reserve_every(bo, gym_every(4, 3), "4A PE")
+    for other in [copy bo, office] {
+      expect move_lesson(other, anns_lesson(5), :clash, 4) fails e and e.kind is :forbidden
+    }
+
+    expect move_lesson(ann, anns_lesson(5), :clash, 2) fails e
+      and e.message.contains("already taken")
+    expect move_lesson(ann, anns_lesson(5), :clash, 3) fails e
+      and e.message.contains("already taken")
+    move_lesson(ann, anns_lesson(5), :clash, 4)
+    expect reserve_once(bo, gym_on(5, 4), "Retakes") fails e and e.message.contains("already taken")
+  })
+}
+
+test "a screen that's out of date can't move a lesson" with scenarios {
+  play(() => {
+    Staffroom { office, ann, .. } = after_the_snow()
+    move_lesson(ann, anns_lesson(5), :clash, 4)
+    expect move_lesson(ann, anns_lesson(5), :clash, none) fails e and e.code == "changed_elsewhere"
+    snow_day(office, 3)
+    expect move_lesson(ann, anns_lesson(5), :moved(4), 3) fails e
+      and e.message == "The calendar has changed, so that date is no longer Day 4."
+  })
+}
+
+test "skipping a lesson frees its period, and it can't then be put back over someone"
+    with scenarios {
+  play(() => {
+    Staffroom { ann, bo, .. } = before_the_snow()
+    move_lesson(ann, anns_lesson(4), :as_usual, none)
+    move_lesson(ann, anns_lesson(4), :skipped, 2)
+    move_lesson(ann, anns_lesson(4), :as_usual, none)
+    reserve_once(bo, gym_on(4, 2), "Science fair")
+    expect move_lesson(ann, anns_lesson(4), :skipped, 2) fails e
+      and e.message.contains("already taken")
+    expect reserve_once(bo, gym_on(12, 2), "Science fair") fails e
+      and e.message.contains("already taken")
+  })
+}
+
+test "a lesson that lost its room can move later that day, but one that was taught can't"
+    with scenarios {
+  play(() => {
+    Staffroom { ann, .. } = after_the_snow()
+    wait(24h * 4 + 2h + 30m)  // It's 11:30 on March 5.
+    expect move_lesson(ann, anns_lesson(5), :clash, 3) fails e
+      and e.message.contains("already over")
+    move_lesson(ann, anns_lesson(5), :clash, 4)
+    wait(3h)
+    expect move_lesson(ann, anns_lesson(5), :moved(4), none) fails e
+      and e.message == "That lesson is already over."
+  })
+}
+
+test "a slot's next holder doesn't inherit the last one's moves" with scenarios {
+  play(() => {
+    Staffroom { office, ann, bo } = before_the_snow()
+    move_lesson(ann, anns_lesson(4), :as_usual, none)
+    cancel_every(office, gym_every(4, 2))
+    reserve_every(bo, gym_every(4, 2), "4A PE")
+    expect reserve_once(ann, gym_on(4, 2), "Play") fails e and e.message.contains("already taken")
+  })
+}
+
+test "two moves and a dated reservation race for one period, and exactly one gets it"
+    with scenarios {
+  play(() => {
+    Staffroom { office, ann, bo } = after_the_snow()
+    reserve_every(bo, gym_every(4, 3), "4A PE")
+    bos_lesson = LessonId { date: march(5), slot: gym_every(4, 3) }
+    attempts = [
+      ann.new_call(Server.lessons.move(anns_lesson(5), Seen.of(Standing.clash), 4)),
+      bo.new_call(Server.lessons.move(bos_lesson, Seen.of(Standing.as_usual), 4)),
+      office.new_call(Server.dated.reserve(march(5), :gym, [4], "Assembly")),
+    ]
+    replies = simulate(only: [], () => tasks.map_index(3, i => attempts[i].send()))
+    expect replies.count(reply => reply.status() == 200) == 1
+  })
+}
