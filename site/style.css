@@ -63,6 +63,22 @@ dialog.titled .dismiss { position: absolute; inset-block-start: .75rem; inset-in
 .tile.mine { border-color: var(--primary); background: color-mix(in oklab, var(--primary) 14%, var(--card)) }
 .tile.mine > small { color: var(--primary-text); font-weight: 600 }
 
+.tile.dated { border-color: light-dark(#d9a93c, #8a6a1e); background: light-dark(#fdf3d7, #3a2f12) }
+.tile.blank { border-color: transparent; background: color-mix(in oklab, var(--muted) 60%, transparent) }
+.tag { display: flex; gap: .25rem; align-items: center; color: var(--muted-foreground); font-size: .75rem }
+.tag svg { flex: none; width: 1em; height: 1em }
+
+/* The week */
+.week-bar { display: flex; flex-wrap: wrap; gap: .75rem 1.5rem; align-items: end; justify-content: space-between }
+.week-picker b { min-width: 7.5rem; text-align: center }
+.today > h2 { background: var(--card); box-shadow: inset 0 0 0 1.5px var(--primary) }
+.shut .tile.blank { background: var(--hatching) }
+.closed-badge { display: flex; gap: .3rem; align-items: center; padding-block: .1em; color: var(--muted-foreground); text-align: center; overflow-wrap: anywhere }
+.cell { display: grid; grid-template-rows: 1fr; grid-template-columns: minmax(0, 1fr) }
+.cell.over .held { box-shadow: none; filter: saturate(.4); opacity: .75 }
+.absent { margin-block-start: 2px; padding: .2rem .65rem; border-radius: 6px; background: var(--muted); color: var(--muted-foreground); font-size: .78rem; text-align: start; white-space: normal; overflow-wrap: anywhere }
+.absent.clash { background: light-dark(#b3261e, #f2b8b5); color: light-dark(#fff, #410e0b); font-weight: 600 }
+
 .rename { display: grid; grid-template-columns: 1fr auto; gap: .5rem; align-items: end }
 
 /* Settings */

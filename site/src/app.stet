@@ -10,6 +10,7 @@ import ./reset_screens
 import ./rotation_screen
 import ./settings_screen
 import ./sign_in { SignInForm }
+import ./week_screen
 
 const config = site.Config {}
 

@@ -19,6 +19,7 @@ pub view Shell(children: view()) in Layout {
         <Icon name={icons.volleyball}/>{@me.school_name else "Room book"}
       </a>
       <nav aria-label="Main">
+        <NavLink to="/" section=""><Icon name={icons.calendar_days}/>"Week"</NavLink>
         <NavLink to="/rotation" section="rotation"><Icon name={icons.repeat}/>"Rotation"</NavLink>
         <NavLink to="/calendar" section="calendar">
           <Icon name={icons.snowflake}/>"Calendar"

@@ -1,0 +1,62 @@
+// One date's column in the week's timetable.
+import icons { Icon }
+import ../../share/terms { Day }
+import ../../share/wording
+import ../../src/lessons { Lesson }
+import ../../src/week { Cell, Column }
+import ./parts { DayBadge }
+import ./timetable { FreeTile, HeldTile }
+
+pub view WeekColumn(column: Column, is_today: Bool) {
+  live day = column.day
+
+  <div class="day" class.today={is_today} class.shut={@day.kind is not :school(_)}>
+    <h2 aria-current={if is_today { "date" }}>
+      <span>{wording.short_date(@day.date)}</span>
+      match @day.kind {
+        :school(number) => <DayBadge number={number}/>
+        :closed(reason) => <span class="closed-badge"><Icon name={icons.snowflake}/>{reason}</span>
+        :no_school => <small>"No school"</small>
+      }
+    </h2>
+    for cell in column.cells { <WeekCell cell={cell} day={@day}/> }
+  </div>
+}
+
+view WeekCell(cell: Cell, day: Day) {
+  live time = "{wording.short_date(day.date)}, period {cell.place.period}"
+  live is_open = day.kind is :school(_)
+
+  <div class="cell" class.over={cell.is_over}>
+    if cell.dated is some(label) {
+      <HeldTile time={@time} label={label} class="dated">
+        <span class="tag">
+          <Icon name={icons.pin}/>if @is_open { "This date only" } else { "School is closed" }
+        </span>
+      </HeldTile>
+    } else if cell.lesson is some(lesson) {
+      <HeldTile time={@time} label={lesson.label}>
+        if lesson.standing is :moved(_) {
+          <span class="tag">
+            <Icon name={icons.arrow_up_down}/>"From period {lesson.id.slot.period}"
+          </span>
+        }
+      </HeldTile>
+    } else if @is_open and not cell.is_over {
+      <FreeTile time={@time}/>
+    } else {
+      <div class="tile blank"></div>
+    }
+    if cell.absent is some(lesson) { <AbsentNote lesson={lesson}/> }
+  </div>
+}
+
+view AbsentNote(lesson: Lesson, ...button) {
+  <button class="plain absent" class.clash={lesson.standing is :clash} ...>
+    match lesson.standing {
+      :moved(period) => "{lesson.label.title} moved to period {period}"
+      :skipped => "{lesson.label.title} skipped"
+      else => "Clash: {lesson.label.title}"
+    }
+  </button>
+}

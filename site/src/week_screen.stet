@@ -1,0 +1,68 @@
+// The first screen: one room's week, on the real dates.
+import icons { Icon }
+import time { Date }
+import ../../share/terms { Day, Room }
+import ../../share/wording
+import ../../src/week { Week }
+import ./parts { DayBadge }
+import ./shell { Shell }
+import ./timetable { RoomTabs, Timetable }
+import ./week_column { WeekColumn }
+
+view WeekScreen(edit room: Room = :gym, edit date: Date? = none) at "/" in Shell {
+  live week = await Server.week.around(@room, @date)
+
+  <title>"{@room.label} this week"</title>
+  <header>
+    <Today day={@week.today}/>
+  </header>
+  <div class="week-bar">
+    <RoomTabs room={edit @room}/>
+    <WeekPicker week={@week} date={edit @date}/>
+  </div>
+  <Timetable bells={@week.bells}>
+    for column in @week.columns key column.day.date {
+      <WeekColumn column={column} is_today={column.day.date == @week.today.date}/>
+    }
+  </Timetable>
+}
+
+view Today(day: Day) {
+  <hgroup>
+    <h1>
+      match day.kind {
+        :school(number) => { "Today is " <DayBadge number={number}/> }
+        :closed(reason) => "Closed today: {reason}"
+        :no_school => "No school today"
+      }
+    </h1>
+    <p>{wording.long_date(day.date)}</p>
+  </hgroup>
+}
+
+view WeekPicker(week: Week, edit date: Date?) {
+  <div class="row week-picker">
+    if @date is not none {
+      <button class="ghost" on.click={@date = none}>"This week"</button>
+    }
+    <button
+      class="icon"
+      aria-label="Previous week"
+      disabled={week.previous is none}
+      on.click={@date = week.previous}
+    >
+      <Icon name={icons.chevron_left}/>
+    </button>
+    if (week.columns.first(), week.columns.last()) is (some(monday), some(friday)) {
+      <b>"{wording.month_and_day(monday.day.date)} – {wording.month_and_day(friday.day.date)}"</b>
+    }
+    <button
+      class="icon"
+      aria-label="Next week"
+      disabled={week.next is none}
+      on.click={@date = week.next}
+    >
+      <Icon name={icons.chevron_right}/>
+    </button>
+  </div>
+}

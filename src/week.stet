@@ -1,0 +1,73 @@
+// One room's week, with the rotation laid over the real dates.
+import time { Date }
+import zone { LocalTime }
+import server/backend { Now, User }
+import ../share/terms { Bell, Day, Label, Period, Place, Room }
+import ./access
+import ./book { RoomDay }
+import ./lessons { Lesson }
+import ./state { State }
+
+pub data Cell {
+  key place: Place,
+  dated: Label?,
+  lesson: Lesson?,  // the lesson that has the room, which may have been moved here
+  absent: Lesson?,  // the lesson that's usually here, if it clashes or was moved or skipped
+  is_over: Bool,
+}
+
+pub data Column { day: Day, cells: List<Cell> }
+
+// `previous` and `next` are dates in the neighboring weeks, if those are in the school year.
+pub data Week { today: Day, bells: List<Bell>, columns: List<Column>, previous: Date?, next: Date? }
+
+// Without a date, this gives the week that's under way, or on a weekend the one that's coming.
+export query around(user: User, db: State, now: Now, room: Room, date: Date?) -> Week {
+  school = access.school(db)
+  calendar = school.calendar
+  local = school.local_time(now)
+  wanted = min(max(date else local.date, calendar.first_day), calendar.last_day)
+  monday = days_after(wanted, 2).monday()
+  columns = List.filled_by(5, i => column(db, user, local, days_after(monday, i), room))
+  Week {
+    today: calendar.day(local.date),
+    bells: school.bells,
+    columns,
+    previous: if days_after(monday, -3) >= calendar.first_day {
+      days_after(monday, -3)
+    } else {
+      none
+    },
+    next: if days_after(monday, 7) <= calendar.last_day { days_after(monday, 7) } else { none },
+  }
+}
+
+fn days_after(date: Date, days: Int) -> Date { date.plus_days(days) else date }
+
+fn column(db: State, user: User, now: LocalTime, date: Date, room: Room) -> Column {
+  school = access.school(db)
+  open_day = RoomDay.on(school.calendar, date, room)
+  cells = school.periods().map(period => {
+    place = Place { date, room, period }
+    Cell {
+      place,
+      dated: db.dated.get(place.id())
+        .map(saved => access.label(db, user, saved.holder_id, saved.title)),
+      lesson: if open_day is some(day) { lesson_in(db, user, now, day, period) } else { none },
+      absent: if open_day is some(day) { absent_from(db, user, now, day, period) } else { none },
+      is_over: school.is_over(date, period, now),
+    }
+  })
+
+  Column { day: school.calendar.day(date), cells }
+}
+
+fn lesson_in(db: State, user: User, now: LocalTime, day: RoomDay, period: Period) -> Lesson? {
+  some(:lesson(usual)) = book.keeper(db, day, period) else return none
+  lessons.describe(db, user, now, day, usual)
+}
+
+fn absent_from(db: State, user: User, now: LocalTime, day: RoomDay, period: Period) -> Lesson? {
+  if book.period_held(db, day, period) == period { return none }
+  lessons.describe(db, user, now, day, period)
+}
