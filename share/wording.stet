@@ -1,6 +1,6 @@
 // How dates and times are written, so that the screens and the server's messages agree.
 import time { Date, TimeOfDay }
-import ./terms { Bell, Slot }
+import ./terms { Bell, Place, Slot }
 
 const weekdays: [Str; 7] = [
   "Monday", "Tuesday", "Wednesday", "Thursday", "Friday", "Saturday", "Sunday",
@@ -31,4 +31,9 @@ pub fn bell(times: Bell) -> Text { "{clock(times.starts)}–{clock(times.ends)}"
 // Gym, every Day 4, period 2
 pub fn slot(held: Slot) -> Text {
   "{held.room.label}, every Day {held.cycle_day}, period {held.period}"
+}
+
+// Gym, Thu, Mar 4, period 2
+pub fn place(held: Place) -> Text {
+  "{held.room.label}, {short_date(held.date)}, period {held.period}"
 }

@@ -79,6 +79,14 @@ dialog.titled .dismiss { position: absolute; inset-block-start: .75rem; inset-in
 .absent { margin-block-start: 2px; padding: .2rem .65rem; border-radius: 6px; background: var(--muted); color: var(--muted-foreground); font-size: .78rem; text-align: start; white-space: normal; overflow-wrap: anywhere }
 .absent.clash { background: light-dark(#b3261e, #f2b8b5); color: light-dark(#fff, #410e0b); font-weight: 600 }
 
+/* Reserving and moving */
+.kinds { display: grid; grid-template-columns: 1fr 1fr; width: 100% }
+fieldset.periods { display: flex; flex-flow: row wrap; gap: .5rem 1.25rem }
+.this-lesson { --gap: .6rem; padding: 1rem; border-radius: var(--radius); background: var(--muted) }
+.offers { display: flex; flex-wrap: wrap; gap: .5rem; align-items: center }
+.offer { display: grid; gap: 0; justify-items: center; align-content: center; align-self: stretch; height: auto; padding: .45rem .9rem; border: 1px solid var(--primary); background: var(--card); color: var(--primary-text); line-height: 1.3 }
+.offer:hover { background: color-mix(in oklab, var(--primary) 14%, var(--card)) }
+.offer small { font-weight: 400 }
 .rename { display: grid; grid-template-columns: 1fr auto; gap: .5rem; align-items: end }
 
 /* Settings */

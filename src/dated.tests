@@ -7,11 +7,18 @@ import ./rotation { gym_every, reserve_every }
 import ./school { march }
 import ./setup { open_school, sample_settings }
 import ./account { signed_in }
+import ./week
 
 pub fn gym_on(day: Int, period: Int) -> Place { Place { date: march(day), room: :gym, period } }
 
 pub fn reserve_once(teacher: TestClient, place: Place, title: Title) {
   teacher.send(Server.dated.reserve(place.date, place.room, [place.period], title))
+}
+
+pub fn cancel_once(user: TestClient, place: Place) {
+  columns = user.send(Server.week.around(place.room, place.date)).columns
+  label = columns[place.date.weekday() - 1].cells[place.period - 1].dated else panic("it's free")
+  user.send(Server.dated.cancel(Seen.of(Reservation { place, label })))
 }
 
 fn refusal(teacher: TestClient, place: Place) -> Text {

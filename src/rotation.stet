@@ -2,9 +2,11 @@
 import calls { Edit, Seen }
 import time { Date }
 import server/backend { Now, Tx, User }
-import ../share/terms { Bell, CycleDay, Label, Room, Slot, Title }
+import ../share/terms { Bell, CycleDay, Label, Place, Room, Slot, Title }
 import ./access
 import ./account
+import ./book
+import ./school { School }
 import ./state { Rotating, State }
 
 pub data Reservation { key slot: Slot, label: Label }
@@ -35,19 +37,38 @@ fn cell(db: State, user: User, slot: Slot) -> Cell {
   Cell { slot, label }
 }
 
+// The dates that a new reservation's lessons would have, and those on which the room is taken.
+pub data Outlook { dates: List<Date>, taken: List<Date> }
+
+export query outlook(_: User, db: State, now: Now, slot: Slot) -> Outlook {
+  school = access.school(db)
+  check_exists(school, slot)
+  dates = school.calendar.dates_numbered(slot.cycle_day, starting_date(school, slot, now))
+  taken =
+    dates.filter(date => not book.is_free(db, Place { date, room: slot.room, period: slot.period }))
+  Outlook { dates, taken }
+}
+
+fn check_exists(school: School, slot: Slot) {
+  if not school.has_slot(slot) { fail calls.invalid("The school has no such day or period.") }
+}
+
+// If today's period is over, the first lesson mustn't be one that never took place.
+fn starting_date(school: School, slot: Slot, moment: Moment) -> Date {
+  now = school.local_time(moment)
+  tomorrow = now.date.plus_days(1) else now.date
+  if school.is_over(now.date, slot.period, now) { tomorrow } else { now.date }
+}
+
 export mutation reserve(edit db: State, edit tx: Tx, slot: Slot, title: Title) {
   school = access.school(db)
-  if not school.has_slot(slot) { fail calls.invalid("The school has no such day or period.") }
-
+  check_exists(school, slot)
   if db.rotating.get(slot.id()) is some(other) {
     holder = account.name_of(db, other.holder_id)
     fail calls.invalid("{holder} already has that period every Day {slot.cycle_day}.")
   }
 
-  // If today's period is over, the first lesson mustn't be one that never took place.
-  now = school.local_time(tx.now)
-  tomorrow = now.date.plus_days(1) else now.date
-  since = if school.is_over(now.date, slot.period, now) { tomorrow } else { now.date }
+  since = starting_date(school, slot, tx.now)
   db.rotating.insert(slot.id(), Rotating { holder_id: tx.user_id, title, since })
 }
 

@@ -46,7 +46,7 @@ test "a teacher reserves the library for Day 4, renames it and cancels it"
     tab.type("What's it for?", "2B reading")
     tab.click("Rename")
     expect titles(tab) == ["2B reading"]
-    tab.click("Cancel this reservation")
+    tab.click("Cancel every Day 4")
     tab.click("Yes, cancel it")
     expect titles(tab) == [] and tab.count(css("dialog")) == 0
   })
@@ -72,7 +72,7 @@ test "a colleague can't take, rename or cancel a reservation, but the secretary 
     reserve_every(ann, slot, "2B PE")
     tab = bo.open_tab("/rotation")
     tab.click("Day 4, period 2: 2B PE, Ann")
-    expect not tab.is_visible("Rename") and not tab.is_visible("Cancel this reservation")
+    expect not tab.is_visible("Rename") and not tab.is_visible("Cancel every Day 4")
 
     expect reserve_every(bo, slot, "4A PE") fails e
       and e.message == "Ann already has that period every Day 4."

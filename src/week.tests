@@ -1,9 +1,11 @@
+import calls { Edit }
 import test_tabs { BrowserTab, css }
 import server/scenarios { becomes_true, wait }
 import ./closures { snow_day }
-import ./dated { gym_on, reserve_once }
+import ./dated { cancel_once, gym_on, reserve_once }
 import ./lessons { Staffroom, after_the_snow, anns_lesson, before_the_snow, move_lesson }
 import ./main { play }
+import ./people { invited }
 import ./rotation { gym_every, reserve_every }
 import ./setup { open_school }
 
@@ -83,5 +85,112 @@ test "a weekend shows the coming week, and the weeks end with the year" with sce
     tab.visit("/?date=9999-12-31")
     expect headings(tab) == "Day 3, Day 4, Day 5, No school, No school"
       and tab.is_disabled("Next week")
+  })
+}
+
+// ## The dialogs
+
+test "a teacher reserves two periods of one date, renames one and cancels the other"
+    with scenarios, test_tabs {
+  play(() => {
+    _ = open_school()
+    tab = invited("Ann").0.open_tab("/?room=library")
+    tab.click("Reserve Wed, Mar 3, period 2")
+    tab.type("What's it for?", "Author")
+    tab.click("Period 3")
+    tab.click("Reserve Mar 3")
+    tab.click("Wed, Mar 3, period 2: Author, Ann")
+    tab.type("What's it for?", "Poet")
+    tab.click("Rename")
+    tab.click("Close")
+    expect tab.texts(css(".held b")) == ["Poet", "Author"]
+
+    tab.click("Wed, Mar 3, period 3: Author, Ann")
+    tab.click("Cancel this reservation")
+    tab.click("Yes, cancel it")
+    expect tab.texts(css(".held b")) == ["Poet"] and tab.count(css("dialog")) == 0
+  })
+}
+
+test "a rotating reservation is offered with its dates, and those that are taken"
+    with scenarios, test_tabs {
+  play(() => {
+    office = open_school()
+    reserve_once(office, gym_on(12, 2), "Picture day")
+    tab = invited("Ann").0.open_tab("/")
+    tab.click("Reserve Thu, Mar 4, period 2")
+    tab.click("Every Day 4")
+    expect tab.has_text(css("dialog"), "4 lessons this year, from Thu, Mar 4.")
+    expect tab.has_text(css("dialog"), "The room is already taken on Mar 12.")
+    tab.type("What's it for?", "2B PE")
+    tab.click("Reserve every Day 4")
+    tab.click("Next week")
+    expect tab.texts(css(".held b")) == ["Picture day"] and tab.is_visible("Clash: 2B PE")
+  })
+}
+
+test "the teacher in a clash is offered that day's free periods, and a colleague isn't"
+    with scenarios, test_tabs {
+  play(() => {
+    Staffroom { ann, bo, .. } = after_the_snow()
+    reserve_every(bo, gym_every(4, 1), "4A PE")
+    reserve_once(ann, Place { ..gym_on(5, 3), room: :library }, "Story time")
+    (tab, other) = (ann.open_tab("/"), bo.open_tab("/"))
+    other.click("Clash: 2B PE")
+    expect other.is_visible("Picture day (Bo) has the gym in period 2 that day.")
+    expect other.count(css(".offers")) == 0
+
+    tab.click("Clash: 2B PE")
+    expect tab.texts(css(".offer b")) == ["Period 3", "Period 4"]
+    expect tab.texts(css(".offer small")) == ["10:15–11:00", "You have Story time", "1:00–1:45"]
+    tab.click("Move 2B PE on Fri, Mar 5 to period 4")
+    expect tab.is_visible("Fri, Mar 5, period 4: 2B PE, Ann") and tab.count(css("dialog")) == 0
+  })
+}
+
+test "a period that's taken while the form is open is refused, and the typing stays"
+    with scenarios, test_tabs {
+  play(() => {
+    office = open_school()
+    tab = invited("Ann").0.open_tab("/")
+    tab.click("Reserve Wed, Mar 3, period 2")
+    tab.type("What's it for?", "Play")
+    reserve_once(office, gym_on(3, 2), "Assembly")
+    wait(15s)
+    tab.click("Reserve Mar 3")
+    expect tab.is_visible("The gym is already taken in period 2 that day.")
+    expect tab.value("What's it for?") == "Play"
+  })
+}
+
+test "a reservation whose request or reply is lost is made once, with no refusal"
+    with scenarios, test_tabs {
+  play(() => {
+    tab = open_school().open_tab("/")
+    tab.click("Reserve Wed, Mar 3, period 2")
+    tab.type("What's it for?", "Play")
+    tab.set_network(each(:lost_request(1), :lost_reply(1), :repeat(5s)))
+    tab.click("Reserve Mar 3")
+    wait(45s)
+    expect tab.texts(css(".held b")) == ["Play"] and tab.count(css("dialog")) == 0
+  })
+}
+
+test "a colleague can't rename or cancel a dated reservation, but the secretary can cancel it"
+    with scenarios, test_tabs {
+  play(() => {
+    Staffroom { office, ann, .. } = after_the_snow()
+    tab = ann.open_tab("/")
+    tab.click("Fri, Mar 5, period 2: Picture day, Bo")
+    expect not tab.is_visible("Rename") and not tab.is_visible("Cancel this reservation")
+
+    place = gym_on(5, 2)
+    expect ann.send(Server.dated.rename(place, Edit.of("Picture day", "PE"))) fails e
+      and e.kind is :forbidden
+    expect cancel_once(ann, place) fails e and e.message == "That reservation belongs to Bo."
+    cancel_once(office, place)
+    expect becomes_true(15s, () => tab.is_visible("This reservation has been canceled."))
+    tab.click("Close")
+    expect tab.is_visible("Fri, Mar 5, period 2: 2B PE, Ann")
   })
 }

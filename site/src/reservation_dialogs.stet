@@ -4,6 +4,7 @@ import calls
 import editing { Draft }
 import widgets/dialog
 import ../../share/terms { Label }
+import ../../src/dated
 import ../../src/rotation
 import ./layout { Field }
 
@@ -37,12 +38,49 @@ pub view RotatingDetails(reservation: rotation.Reservation, on.done) {
         }
       }
     >
+      "Cancel every Day {@slot.cycle_day}"
+    </button>
+  }
+}
+
+pub view DatedDetails(reservation: dated.Reservation, on.done) {
+  live place = reservation.place
+  live decision = calls.deciding_on(reservation)
+  var draft = Draft.of(reservation.label.title)
+
+  <Holder label={reservation.label}/>
+  if reservation.label.is_mine {
+    <form
+      class="rename"
+      edits={edit @draft}
+      key={@place}
+      on.submit={await Server.dated.rename(@place, form)}
+    >
+      <Field label="What's it for?" value={edit @draft} required/>
+      <button>"Rename"</button>
+    </form>
+  }
+  if reservation.label.may_cancel {
+    <button
+      class="danger"
+      on.click={
+        if await confirm_cancel(
+          reservation.label,
+          "This gives up period {@place.period} of that date.",
+        ) {
+          await Server.dated.cancel(@decision.seen)
+          await on.done()
+        }
+      }
+    >
       "Cancel this reservation"
     </button>
   }
 }
 
-pub view Holder(label: Label) {
+pub view Gone() { <p>"This reservation has been canceled."</p> }
+
+view Holder(label: Label) {
   <p class="row"><Avatar name={label.holder}/>"Reserved by {label.holder}"</p>
 }
 

@@ -1,11 +1,14 @@
 // The forms that make a reservation.
 import widgets/toasts
-import ../../share/terms { Slot }
+import ../../share/terms { Period, Place, Slot }
 import ../../share/wording
-import ../../src/rotation
+import ../../src/dated
+import ../../src/rotation { Outlook }
 import ./layout { Field }
 
 pub view RotatingForm(slot: Slot, on.done) {
+  live outlook = Server.rotation.outlook(slot)
+
   <form
     key={slot}
     on.submit={
@@ -21,6 +24,53 @@ pub view RotatingForm(slot: Slot, on.done) {
       required
       autofocus
     />
+    if @outlook is some(known) { <OutlookNote outlook={known}/> }
     <footer><button class="primary">"Reserve every Day {slot.cycle_day}"</button></footer>
+  </form>
+}
+
+view OutlookNote(outlook: Outlook) {
+  if outlook.dates.first() is some(first) {
+    <p class="muted">
+      "{outlook.dates.size.with_noun("lesson", "lessons")} this year, from {wording.short_date(first)}. They follow the cycle if a closure shifts it."
+    </p>
+  }
+  if not outlook.taken.is_empty() {
+    <p class="alert warning">
+      "The room is already taken on {outlook.taken.map(wording.month_and_day).join(", ")}. You can move or skip your lesson then."
+    </p>
+  }
+}
+
+// `free` has the day's free periods, since a visit often takes more than one.
+pub view DatedForm(place: Place, free: List<Period>, on.done) {
+  // A period stays listed if it's taken meanwhile, so that the server can say what happened.
+  var offered = free
+
+  <form
+    key={place}
+    on.submit={
+      await Server.dated.reserve(place.date, place.room, form)
+      toasts.show(
+        "The {place.room.name} is reserved on {wording.short_date(place.date)}.",
+        kind: :success,
+      )
+      on.done()
+    }
+  >
+    <Field label="What's it for?" name="title" placeholder="Author's visit" required autofocus/>
+    <fieldset class="periods">
+      <legend>"Free periods that day"</legend>
+      for period in @offered {
+        <label>
+          <input type="checkbox" name="periods" value="{period}" checked={period == place.period}/>
+          "Period {period}"
+        </label>
+      }
+    </fieldset>
+    <p class="muted">
+      "It stays on this date, and keeps the room even if a closure shifts the cycle."
+    </p>
+    <footer><button class="primary">"Reserve {wording.month_and_day(place.date)}"</button></footer>
   </form>
 }

@@ -1,9 +1,9 @@
 // The repeating timetable: who has each room on each day of the cycle.
 import ../../share/terms { Room, Slot }
 import ../../share/wording
-import ../../src/rotation { Cell, Column, Reservation }
+import ../../src/rotation { Column, Reservation }
 import ./parts { DayBadge, TitledDialog }
-import ./reservation_dialogs { RotatingDetails }
+import ./reservation_dialogs { Gone, RotatingDetails }
 import ./reserve_forms { RotatingForm }
 import ./shell { Shell }
 import ./timetable { FreeTile, HeldTile, RoomTabs, Timetable }
@@ -38,9 +38,18 @@ view RotationScreen(edit room: Room = :gym) at "/rotation" in Shell {
       <RotatingForm slot={slot} on.done={@reserving = none}/>
     </TitledDialog>
   }
-  if @cells.first_where(cell => cell.slot == @viewing) is some(Cell { slot, label: some(label) }) {
-    <TitledDialog title={label.title} subtitle={wording.slot(slot)} on.close={@viewing = none}>
-      <RotatingDetails reservation={Reservation { slot, label }} on.done={@viewing = none}/>
+  if @viewing is some(slot) {
+    found = @cells.first_where(cell => cell.slot == slot)?.label
+    <TitledDialog
+      title={found?.title else "Reservation"}
+      subtitle={wording.slot(slot)}
+      on.close={@viewing = none}
+    >
+      if found is some(label) {
+        <RotatingDetails reservation={Reservation { slot, label }} on.done={@viewing = none}/>
+      } else {
+        <Gone/>
+      }
     </TitledDialog>
   }
 }

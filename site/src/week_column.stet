@@ -6,8 +6,9 @@ import ../../src/lessons { Lesson }
 import ../../src/week { Cell, Column }
 import ./parts { DayBadge }
 import ./timetable { FreeTile, HeldTile }
+import ./week_dialogs { Opened }
 
-pub view WeekColumn(column: Column, is_today: Bool) {
+pub view WeekColumn(column: Column, is_today: Bool, on.open: Opened) {
   live day = column.day
 
   <div class="day" class.today={is_today} class.shut={@day.kind is not :school(_)}>
@@ -19,35 +20,39 @@ pub view WeekColumn(column: Column, is_today: Bool) {
         :no_school => <small>"No school"</small>
       }
     </h2>
-    for cell in column.cells { <WeekCell cell={cell} day={@day}/> }
+    for cell in column.cells {
+      <WeekCell cell={cell} day={@day} on.open={on.open(value)}/>
+    }
   </div>
 }
 
-view WeekCell(cell: Cell, day: Day) {
+view WeekCell(cell: Cell, day: Day, on.open: Opened) {
   live time = "{wording.short_date(day.date)}, period {cell.place.period}"
   live is_open = day.kind is :school(_)
 
   <div class="cell" class.over={cell.is_over}>
     if cell.dated is some(label) {
-      <HeldTile time={@time} label={label} class="dated">
+      <HeldTile time={@time} label={label} class="dated" on.click={on.open(:dated(cell.place))}>
         <span class="tag">
           <Icon name={icons.pin}/>if @is_open { "This date only" } else { "School is closed" }
         </span>
       </HeldTile>
     } else if cell.lesson is some(lesson) {
-      <HeldTile time={@time} label={lesson.label}>
+      <HeldTile time={@time} label={lesson.label} on.click={on.open(:lesson(lesson.id))}>
         if lesson.standing is :moved(_) {
           <span class="tag">
             <Icon name={icons.arrow_up_down}/>"From period {lesson.id.slot.period}"
           </span>
         }
       </HeldTile>
-    } else if @is_open and not cell.is_over {
-      <FreeTile time={@time}/>
+    } else if day.kind is :school(number) and not cell.is_over {
+      <FreeTile time={@time} on.click={on.open(:free(cell.place, number))}/>
     } else {
       <div class="tile blank"></div>
     }
-    if cell.absent is some(lesson) { <AbsentNote lesson={lesson}/> }
+    if cell.absent is some(lesson) {
+      <AbsentNote lesson={lesson} on.click={on.open(:lesson(lesson.id))}/>
+    }
   </div>
 }
 

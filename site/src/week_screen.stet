@@ -8,9 +8,11 @@ import ./parts { DayBadge }
 import ./shell { Shell }
 import ./timetable { RoomTabs, Timetable }
 import ./week_column { WeekColumn }
+import ./week_dialogs { Opened, WeekDialog }
 
 view WeekScreen(edit room: Room = :gym, edit date: Date? = none) at "/" in Shell {
   live week = await Server.week.around(@room, @date)
+  var opened: Opened? = none
 
   <title>"{@room.label} this week"</title>
   <header>
@@ -22,9 +24,20 @@ view WeekScreen(edit room: Room = :gym, edit date: Date? = none) at "/" in Shell
   </div>
   <Timetable bells={@week.bells}>
     for column in @week.columns key column.day.date {
-      <WeekColumn column={column} is_today={column.day.date == @week.today.date}/>
+      <WeekColumn
+        column={column}
+        is_today={column.day.date == @week.today.date}
+        on.open={@opened = value}
+      />
     }
   </Timetable>
+  if @opened is some(opened) {
+    <WeekDialog
+      opened={opened}
+      cells={@week.columns.flat_map(column => column.cells)}
+      on.close={@opened = none}
+    />
+  }
 }
 
 view Today(day: Day) {

@@ -1,0 +1,98 @@
+// What a tile of the week opens. Each dialog finds its subject in the latest week, so that it
+// follows other people's changes.
+import ../../share/terms { CycleDay, LessonId, Place, Slot }
+import ../../share/wording
+import ../../src/dated
+import ../../src/rotation
+import ../../src/week { Cell }
+import ./lesson_mover { LessonMover }
+import ./parts { TitledDialog }
+import ./reservation_dialogs { DatedDetails, Gone, RotatingDetails }
+import ./reserve_forms { DatedForm, RotatingForm }
+
+pub type Opened = free(Place, CycleDay) | dated(Place) | lesson(LessonId)
+
+pub view WeekDialog(opened: Opened, cells: List<Cell>, on.close) {
+  match opened {
+    :free(place, cycle_day) => <ReserveDialog
+      place={place}
+      cycle_day={cycle_day}
+      cells={cells}
+      on.close={on.close()}
+    />
+    :dated(place) => <DatedDialog place={place} cells={cells} on.close={on.close()}/>
+    :lesson(id) => <LessonDialog id={id} cells={cells} on.close={on.close()}/>
+  }
+}
+
+view ReserveDialog(place: Place, cycle_day: CycleDay, cells: List<Cell>, on.close) {
+  var repeats = false
+  live free = cells
+    .filter(
+      cell => cell.place.date == place.date
+        and not cell.is_over
+        and cell.dated is none
+        and cell.lesson is none
+    )
+    .map(cell => cell.place.period)
+
+  <TitledDialog
+    title="Reserve the {place.room.name}"
+    subtitle="{wording.long_date(place.date)}, period {place.period}"
+    on.close={on.close()}
+  >
+    <div class="segmented kinds" role="group" aria-label="How often">
+      <button aria-pressed={not @repeats} on.click={@repeats = false}>"This date only"</button>
+      <button aria-pressed={@repeats} on.click={@repeats = true}>"Every Day {cycle_day}"</button>
+    </div>
+    if @repeats {
+      <RotatingForm
+        slot={Slot { cycle_day, room: place.room, period: place.period }}
+        on.done={on.close()}
+      />
+    } else {
+      <DatedForm place={place} free={@free} on.done={on.close()}/>
+    }
+  </TitledDialog>
+}
+
+view DatedDialog(place: Place, cells: List<Cell>, on.close) {
+  live found = cells.first_where(cell => cell.place == place)?.dated
+
+  <TitledDialog
+    title={@found?.title else "Reservation"}
+    subtitle={wording.place(place)}
+    on.close={on.close()}
+  >
+    if @found is some(label) {
+      <DatedDetails reservation={dated.Reservation { place, label }} on.done={on.close()}/>
+    } else {
+      <Gone/>
+    }
+  </TitledDialog>
+}
+
+view LessonDialog(id: LessonId, cells: List<Cell>, on.close) {
+  live found = (
+    cells.filter_map(cell => cell.lesson) + cells.filter_map(cell => cell.absent)
+  ).first_where(lesson => lesson.id == id)
+
+  <TitledDialog
+    title={@found?.label.title else "Lesson"}
+    subtitle={wording.slot(id.slot)}
+    on.close={on.close()}
+  >
+    if @found is some(lesson) {
+      <div class="this-lesson stack">
+        <h3>{wording.long_date(id.date)}</h3>
+        <LessonMover lesson={lesson} on.done={on.close()}/>
+      </div>
+      <RotatingDetails
+        reservation={rotation.Reservation { slot: id.slot, label: lesson.label }}
+        on.done={on.close()}
+      />
+    } else {
+      <p>"This lesson is no longer on {wording.long_date(id.date)}."</p>
+    }
+  </TitledDialog>
+}
