@@ -46,6 +46,11 @@ pub type MoveId = (Date, CycleDay, Text, Period)
 
 pub fn LessonId.move_id(self) -> MoveId { (@date, @slot.cycle_day, @slot.room.name, @slot.period) }
 
+pub fn LessonId.with_move_id(id: MoveId) -> LessonId? {
+  (date, cycle_day, room, period) = id
+  LessonId { date, slot: Slot { cycle_day, room: try Room.from_name(room), period } }
+}
+
 // Where a lesson is. In a clash it has no room, until its teacher moves or skips it.
 pub type Standing = as_usual | moved(Period) | skipped | clash
 

@@ -89,6 +89,11 @@ fieldset.periods { display: flex; flex-flow: row wrap; gap: .5rem 1.25rem }
 .offer small { font-weight: 400 }
 .rename { display: grid; grid-template-columns: 1fr auto; gap: .5rem; align-items: end }
 
+/* Tables */
+.two-lines { display: grid; line-height: 1.3 }
+.two-lines b { font-weight: 600 }
+.two-lines small { color: var(--muted-foreground) }
+
 /* Settings */
 .settings { display: grid; grid-template-columns: repeat(auto-fit, minmax(min(22rem, 100%), 1fr)); gap: 1.25rem; align-items: start; max-width: none }
 .settings > :not(.card) { grid-column: 1 / -1 }

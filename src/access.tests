@@ -11,8 +11,9 @@ import ./setup { open_school }
 test "each route keeps users apart" with scenarios {
   set_time_limit(5m)
   access_test.run(play_in_open_school, set_up_users, [
-    :shared("/_calls/reset/*"), :shared("/_calls/closures/year"), :shared("/_calls/rotation/board"),
-    :shared("/_calls/rotation/outlook"), :shared("/_calls/week/around"),
+    :shared("/_calls/reset/*"), :shared("/_calls/clashes/report"), :shared("/_calls/closures/year"),
+    :shared("/_calls/rotation/board"), :shared("/_calls/rotation/outlook"),
+    :shared("/_calls/week/around"),
   ])
 }
 

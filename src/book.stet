@@ -12,6 +12,10 @@ pub fn RoomDay.on(calendar: Calendar, date: Date, room: Room) -> RoomDay? {
   RoomDay { date, cycle_day: try calendar.cycle_day(date), room }
 }
 
+pub fn RoomDay.of_lesson(id: LessonId) -> RoomDay {
+  RoomDay { date: id.date, cycle_day: id.slot.cycle_day, room: id.slot.room }
+}
+
 pub fn RoomDay.place(self, period: Period) -> Place { Place { date: @date, room: @room, period } }
 
 pub fn RoomDay.slot(self, period: Period) -> Slot {

@@ -1,10 +1,12 @@
 // The year's calendar, and the secretary's closing and reopening of days.
 import calls { Seen }
 import time { Date }
-import server/backend { Now, Staff, User }
+import server/backend { Now, Staff, Tx, User }
 import ../share/terms { Day, Reason }
+import ../share/wording
 import ./access
 import ./calendar { Calendar }
+import ./renumbering
 import ./roles
 import ./school { School }
 import ./state { State }
@@ -41,16 +43,26 @@ fn closures_among(days: [Day]) -> List<Closure> {
 }
 
 // Without `last`, this closes one day.
-export mutation close(_: Staff, edit db: State, first: Date, last: Date?, reason: Reason) {
+export mutation close(
+  _: Staff,
+  edit db: State,
+  edit tx: Tx,
+  first: Date,
+  last: Date?,
+  reason: Reason,
+) {
   school = access.school(db)
   calendar = with_closed(school.calendar, first, last else first, reason)
-  db.school = School { ..school, calendar }
+  summary = "School is closed {wording.date_range(first, last else first)} ({reason})."
+  renumbering.save(edit db, edit tx, School { ..school, calendar }, summary)
 }
 
 // This takes a whole closure or any part of one.
-export mutation reopen(_: Staff, edit db: State, seen: Seen<Closure>) {
-  school = access.school(db)
-  db.school = School { ..school, calendar: with_reopened(school.calendar, seen.value) }
+export mutation reopen(_: Staff, edit db: State, edit tx: Tx, seen: Seen<Closure>) {
+  (school, closure) = (access.school(db), seen.value)
+  calendar = with_reopened(school.calendar, closure)
+  summary = "School is open after all {wording.date_range(closure.first, closure.last)}."
+  renumbering.save(edit db, edit tx, School { ..school, calendar }, summary)
 }
 
 // Days in the range that are already closed keep their own reasons.

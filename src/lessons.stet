@@ -103,7 +103,7 @@ fn movable_standing(db: State, tx: Tx, id: LessonId) -> Standing {
     fail calls.invalid("The calendar has changed, so that date is no longer Day {slot.cycle_day}.")
   }
 
-  day = RoomDay { date, cycle_day: slot.cycle_day, room: slot.room }
+  day = RoomDay.of_lesson(id)
   if is_over(db, school.local_time(tx.now), day, slot.period) {
     fail calls.invalid("That lesson is already over.")
   }

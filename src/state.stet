@@ -4,7 +4,7 @@ import time { Date }
 import server/members
 import server/saved_state
 import server/store
-import ../share/terms { MoveId, Period, Place, PlaceId, SlotId, Title }
+import ../share/terms { LessonId, MoveId, Period, Place, PlaceId, SlotId, Title }
 import ./book
 import ./roles { Role }
 import ./school { School }
@@ -21,10 +21,13 @@ pub data Dated { holder_id: Text, title: Title }
 // A change to one lesson. It's skipped if `to` is none.
 pub data Move { to: Period? }
 
+pub data CalendarChange { summary: Text, new_clashes: List<LessonId> }
+
 pub type State {
   // By user id. Show these to others, and not email addresses.
   pub names: store.Table<Text, UserName> = store.Table(),
   pub school: School? = none,  // This is none until the secretary has set it up.
+  pub latest_change: CalendarChange? = none,
   pub rotating: store.Table<SlotId, Rotating> = store.Table(),
   pub dated: store.Table<PlaceId, Dated> = store.Table(),
   pub moves: store.Table<MoveId, Move> = store.Table(),
@@ -61,7 +64,7 @@ pub State is saved_state.Stored {
 
   // This runs after every change. If a rule is broken, nothing is saved.
   fn rules(before: State, after: State, edit tx: saved_state.Tx) {
-    State { names, school, rotating, dated, moves } = after
+    State { names, school, latest_change, rotating, dated, moves } = after
     is_secretary = roles.is_secretary(tx.role)
 
     only_own_name = names.all_changes(before.names, (member_id, _, _) => member_id == tx.user_id)
@@ -69,7 +72,7 @@ pub State is saved_state.Stored {
 
     kept_school = tx.keeps_rule(
       "only a secretary changes the calendar or the periods",
-      is_secretary or school == before.school,
+      is_secretary or (school == before.school and latest_change == before.latest_change),
     )
     proved require kept_school
 

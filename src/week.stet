@@ -19,7 +19,15 @@ pub data Cell {
 pub data Column { day: Day, cells: List<Cell> }
 
 // `previous` and `next` are dates in the neighboring weeks, if those are in the school year.
-pub data Week { today: Day, bells: List<Bell>, columns: List<Column>, previous: Date?, next: Date? }
+pub data Week {
+  today: Day,
+  monday: Date,
+  friday: Date,
+  bells: List<Bell>,
+  columns: List<Column>,
+  previous: Date?,
+  next: Date?,
+}
 
 // Without a date, this gives the week that's under way, or on a weekend the one that's coming.
 export query around(user: User, db: State, now: Now, room: Room, date: Date?) -> Week {
@@ -31,6 +39,8 @@ export query around(user: User, db: State, now: Now, room: Room, date: Date?) ->
   columns = List.filled_by(5, i => column(db, user, local, days_after(monday, i), room))
   Week {
     today: calendar.day(local.date),
+    monday,
+    friday: days_after(monday, 4),
     bells: school.bells,
     columns,
     previous: if days_after(monday, -3) >= calendar.first_day {

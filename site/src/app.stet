@@ -5,6 +5,7 @@ import ../../src/account
 import ./layout { Entrance, Layout }
 import ./account_screen
 import ./calendar_screen
+import ./clashes_screen
 import ./people_screen
 import ./reset_screens
 import ./rotation_screen

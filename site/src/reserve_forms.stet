@@ -50,6 +50,7 @@ pub view DatedForm(place: Place, free: List<Period>, on.done) {
   <form
     key={place}
     on.submit={
+      // allow(unchecked-edit): this only adds, and the ticked period is the tile that was pressed.
       await Server.dated.reserve(place.date, place.room, form)
       toasts.show(
         "The {place.room.name} is reserved on {wording.short_date(place.date)}.",

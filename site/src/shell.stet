@@ -24,6 +24,9 @@ pub view Shell(children: view()) in Layout {
         <NavLink to="/calendar" section="calendar">
           <Icon name={icons.snowflake}/>"Calendar"
         </NavLink>
+        <NavLink to="/clashes" section="clashes">
+          <Icon name={icons.triangle_alert}/>"Clashes"
+        </NavLink>
         if @me.is_secretary {
           <NavLink to="/people" section="people"><Icon name={icons.users}/>"People"</NavLink>
           <NavLink to="/settings" section="settings">

@@ -66,9 +66,7 @@ view WeekPicker(week: Week, edit date: Date?) {
     >
       <Icon name={icons.chevron_left}/>
     </button>
-    if (week.columns.first(), week.columns.last()) is (some(monday), some(friday)) {
-      <b>"{wording.month_and_day(monday.day.date)} – {wording.month_and_day(friday.day.date)}"</b>
-    }
+    <b>"{wording.month_and_day(week.monday)} – {wording.month_and_day(week.friday)}"</b>
     <button
       class="icon"
       aria-label="Next week"

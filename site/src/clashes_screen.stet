@@ -1,0 +1,101 @@
+// Every clash that's still to come, and whether its teacher has dealt with it.
+import fields
+import icons { Icon }
+import time { Date }
+import extra/data_table { DataTable }
+import ../../share/wording
+import ../../src/clashes { Clash }
+import ./shell { Shell }
+
+data Row {
+  date: Date,
+  room: Text,
+  period: Int,
+  lesson: Text,
+  teacher: Text,
+  rival: Text,
+  rival_holder: Text,
+  status: Text,
+  is_waiting: Bool,
+  is_new: Bool,
+}
+
+Row is fields.Fields
+
+fn Row.new(clash: Clash) -> Row {
+  lesson = clash.lesson
+  Row {
+    date: lesson.id.date,
+    room: lesson.id.slot.room.label,
+    period: lesson.id.slot.period,
+    lesson: lesson.label.title,
+    teacher: lesson.label.holder,
+    rival: lesson.rival?.title else "Another lesson",
+    rival_holder: lesson.rival?.holder else "",
+    status: match lesson.standing {
+      :moved(period) => "Moved to period {period}"
+      :skipped => "Skipped"
+      else => "Needs a period"
+    },
+    is_waiting: lesson.standing is :clash,
+    is_new: clash.is_new,
+  }
+}
+
+view ClashesScreen() at "/clashes" in Shell {
+  live report = await Server.clashes.report()
+  live rows = @report.clashes.map(Row.new)
+  live columns = [
+    data_table.column("date", "Date"),
+    data_table.column("room", "Room", filter: true),
+    data_table.column("lesson", "Lesson", also_shows: ["teacher"]),
+    data_table.column("rival", "Who keeps the room", also_shows: ["rival_holder"]),
+    data_table.column("status", "Status", filter: true),
+  ]
+  live table = data_table.table(
+    @rows,
+    row => "{row.date} {row.room} {row.period}",
+    @columns,
+    default_sort: "date",
+  )
+
+  <title>"Clashes"</title>
+  <hgroup>
+    <h1>"Clashes"</h1>
+    <p>
+      "A dated reservation keeps the room for that day only. The lesson's teacher picks another period."
+    </p>
+  </hgroup>
+  <dl class="stats">
+    <div><dt>"New from the latest change"</dt><dd>"{@rows.count(row => row.is_new)}"</dd></div>
+    <div><dt>"Still need a period"</dt><dd>"{@rows.count(row => row.is_waiting)}"</dd></div>
+    <div><dt>"Moved or skipped"</dt><dd>"{@rows.count(row => not row.is_waiting)}"</dd></div>
+  </dl>
+  if @report.latest_change is some(summary) {
+    <p class="alert"><Icon name={icons.snowflake}/>"Latest change: {summary}"</p>
+  }
+  <DataTable
+    table={@table}
+    label="Clashes"
+    empty="There are no clashes. Every lesson has its room."
+  >
+    view cell(row, field) { <ClashCell row={row} field={field}/> }
+  </DataTable>
+}
+
+view ClashCell(row: Row, field: Str) {
+  match field {
+    "date" => {
+      <a href="/?date={row.date}&room={row.room.lower_ascii()}">{wording.short_date(row.date)}</a>
+      if row.is_new { " " <span class="badge primary">"New"</span> }
+    }
+    "room" => "{row.room}, period {row.period}"
+    "lesson" => <div class="two-lines"><b>{row.lesson}</b><small>{row.teacher}</small></div>
+    "rival" => <div class="two-lines">
+      <span>{row.rival}</span><small>{row.rival_holder}</small>
+    </div>
+    else => <span class="status" class.danger={row.is_waiting} class.success={not row.is_waiting}>
+      {row.status}
+    </span>
+  }
+}

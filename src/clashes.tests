@@ -1,0 +1,76 @@
+import test_tabs { BrowserTab, css }
+import server/scenarios { TestClient, becomes_true, wait }
+import ./closures { snow_day, undo_snow_day }
+import ./dated { gym_on, reserve_once }
+import ./lessons { Staffroom, after_the_snow, anns_lesson, before_the_snow, move_lesson }
+import ./main { play }
+import ./rotation { gym_every, reserve_every }
+
+// How many are new, how many still need a period, and how many are settled.
+fn figures(tab: BrowserTab) -> Text { tab.texts(css(".stats dd")).join(" ") }
+
+fn standings(user: TestClient) -> List<(LessonId, Standing)> {
+  user.send(Server.clashes.report()).clashes.map(clash => (clash.lesson.id, clash.lesson.standing))
+}
+
+test "the secretary sees which clashes are new, and who has dealt with theirs"
+    with scenarios, test_tabs {
+  play(() => {
+    Staffroom { office, ann, bo } = before_the_snow()
+    tab = office.open_tab("/clashes")
+    expect figures(tab) == "0 0 0"
+      and tab.is_visible("There are no clashes. Every lesson has its room.")
+
+    // Bo's Day 1 clashes on March 1, before the snow day, so that clash isn't new.
+    reserve_once(office, gym_on(1, 4), "Assembly")
+    reserve_every(bo, gym_every(1, 4), "4A PE")
+    snow_day(office, 2)
+    expect becomes_true(15s, () => figures(tab) == "1 2 0")
+    expect tab.is_visible("Latest change: School is closed Tue, Mar 2 (Snow day).")
+    expect tab.texts(css("td .two-lines > *"))
+      == ["4A PE", "Bo", "Assembly", "School office", "2B PE", "Ann", "Picture day", "Bo"]
+    expect tab.is_visible("Fri, Mar 5 New") and tab.is_visible("Gym, period 2")
+
+    move_lesson(ann, anns_lesson(5), :clash, 4)
+    expect becomes_true(15s, () => figures(tab) == "1 1 1")
+    expect tab.texts(css("td .status")) == ["Needs a period", "Moved to period 4"]
+  })
+}
+
+test "a clash is listed until its day has passed" with scenarios {
+  play(() => {
+    Staffroom { ann, .. } = after_the_snow()
+    wait(24h * 4 + 12h)
+    expect standings(ann) == [(anns_lesson(5), :clash)]
+    wait(12h)
+    expect standings(ann) == []
+  })
+}
+
+test "a move lasts through a later closure, but not through one that shifts its day"
+    with scenarios {
+  play(() => {
+    Staffroom { office, ann, bo } = after_the_snow()
+    move_lesson(ann, anns_lesson(5), :clash, 4)
+    snow_day(office, 8)
+    expect standings(ann) == [(anns_lesson(5), :moved(4))]
+
+    snow_day(office, 3)
+    expect standings(ann) == []
+    reserve_once(bo, gym_on(5, 4), "Retakes")
+    undo_snow_day(office, 3)
+    expect standings(ann) == [(anns_lesson(5), :clash)]
+    move_lesson(ann, anns_lesson(5), :clash, 3)
+  })
+}
+
+test "a moved lesson keeps its period when someone reserves that period for every cycle"
+    with scenarios {
+  play(() => {
+    Staffroom { ann, bo, .. } = after_the_snow()
+    move_lesson(ann, anns_lesson(5), :clash, 4)
+    reserve_every(bo, gym_every(4, 4), "4A PE")
+    bos_lesson = LessonId { ..anns_lesson(5), slot: gym_every(4, 4) }
+    expect standings(ann) == [(anns_lesson(5), :moved(4)), (bos_lesson, :clash)]
+  })
+}

@@ -1,0 +1,46 @@
+// What a change to the calendar does to the book. Every such change is saved through here.
+import time { Date }
+import server/backend { Tx }
+import ../share/terms { LessonId, Place }
+import ./access
+import ./calendar { Calendar }
+import ./clashes
+import ./school { School }
+import ./state { CalendarChange, State }
+
+// These leave out the days that have passed.
+pub data Effects {
+  new_clashes: List<LessonId>,
+  ended_clashes: List<LessonId>,
+  dropped_moves: List<LessonId>,  // lessons that were moved or skipped on a date that they've left
+  stranded: List<Place>,          // dated reservations whose day no longer has school
+  restored: List<Place>,          // and those whose day has school again
+}
+
+pub fn effects(db: State, after: Calendar, today: Date) -> Effects {
+  before = access.school(db).calendar
+  old_clashes = clashes.unsettled(db, before, today)
+  clashes_after = clashes.unsettled(db, after, today)
+  moved = db.moves.all().keys().filter_map(LessonId.with_move_id).filter(id => id.date >= today)
+  places = db.dated.all().keys().filter_map(Place.with_id).filter(place => place.date >= today)
+  Effects {
+    new_clashes: clashes_after.filter(id => not old_clashes.has(id)),
+    ended_clashes: old_clashes.filter(id => not clashes_after.has(id)),
+    dropped_moves: moved.filter(id => after.cycle_day(id.date) != id.slot.cycle_day),
+    stranded: places.filter(
+      it => before.is_school_day(it.date) and not after.is_school_day(it.date)
+    ),
+    restored: places.filter(
+      it => after.is_school_day(it.date) and not before.is_school_day(it.date)
+    ),
+  }
+}
+
+pub fn save(edit db: State, edit tx: Tx, school: School, summary: Text) {
+  found = effects(db, school.calendar, school.local_time(tx.now).date)
+
+  // If a stale move were kept, a later shift could bring it back to a period that's taken by then.
+  db.drop_moves(((date, cycle_day, _, _)) => school.calendar.cycle_day(date) != cycle_day)
+  db.school = school
+  db.latest_change = CalendarChange { summary, new_clashes: found.new_clashes }
+}
