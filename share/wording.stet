@@ -1,6 +1,6 @@
 // How dates and times are written, so that the screens and the server's messages agree.
 import time { Date, TimeOfDay }
-import ./terms { Bell, Place, Slot }
+import ./terms { Bell, Day, Place, Slot }
 
 const weekdays: [Str; 7] = [
   "Monday", "Tuesday", "Wednesday", "Thursday", "Friday", "Saturday", "Sunday",
@@ -21,6 +21,10 @@ pub fn long_date(date: Date) -> Text { "{weekday(date)}, {month(date)} {date.day
 
 pub fn date_range(first: Date, last: Date) -> Text {
   if first == last { short_date(first) } else { "{short_date(first)} to {short_date(last)}" }
+}
+
+pub fn day_name(day: Day) -> Text {
+  if day.kind is :school(number) { "Day {number}" } else { "closed" }
 }
 
 // 1:05. A school day is short enough to need no AM or PM.

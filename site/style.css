@@ -89,6 +89,15 @@ fieldset.periods { display: flex; flex-flow: row wrap; gap: .5rem 1.25rem }
 .offer small { font-weight: 400 }
 .rename { display: grid; grid-template-columns: 1fr auto; gap: .5rem; align-items: end }
 
+/* What a closure would do */
+.effects { --gap: .6rem; padding: 1rem; border-radius: var(--radius); background: var(--muted) }
+.shifts { display: grid; grid-template-columns: repeat(auto-fill, minmax(4.9rem, 1fr)); gap: .5rem .25rem; margin: 0; padding: 0; list-style: none }
+.shifts li { display: grid; gap: .15rem; justify-items: center; margin: 0; white-space: nowrap }
+.consequences { max-height: 13rem; margin: 0; padding-inline-start: 1.1rem; overflow-y: auto }
+.consequences b { font-weight: 600 }
+.consequences small { display: block; color: var(--muted-foreground) }
+.shifts:empty, .consequences:empty { display: none }
+
 /* Tables */
 .two-lines { display: grid; line-height: 1.3 }
 .two-lines b { font-weight: 600 }

@@ -33,6 +33,16 @@ pub fn label(db: State, user: User, holder_id: Str, title: Title) -> Label {
   }
 }
 
+pub fn dated_label(db: State, user: User, place: Place) -> Label? {
+  saved = try db.dated.get(place.id())
+  label(db, user, saved.holder_id, saved.title)
+}
+
+pub fn rotating_label(db: State, user: User, slot: Slot) -> Label? {
+  saved = try db.rotating.get(slot.id())
+  label(db, user, saved.holder_id, saved.title)
+}
+
 // Returns the reservation if the caller may do `action` to it.
 pub fn rotating(db: State, tx: Tx, slot: Slot, action: Action) -> Rotating {
   saved =

@@ -48,6 +48,22 @@ pub fn Calendar.dates_numbered(self, number: CycleDay, since: Date) -> List<Date
   @session_dates(since, @last_day).filter(date => @cycle_day(date) == number)
 }
 
+// Days in the range that are already closed keep their own reasons.
+pub fn Calendar.with_closed(self, first: Date, last: Date, reason: Reason) -> Calendar {
+  var closures = @closures
+  for date in @session_dates(first, last) {
+    if not closures.has(date) { closures[date] = reason }
+  }
+
+  Calendar { ..self, closures }
+}
+
+pub fn Calendar.with_reopened(self, first: Date, last: Date) -> Calendar {
+  var closures = @closures
+  closures.retain((date, _) => date < first or date > last)
+  Calendar { ..self, closures }
+}
+
 fn Calendar.school_days_before(self, end: DayNumber) -> Size {
   claim result == count_before(self, end)
 

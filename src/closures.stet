@@ -42,7 +42,7 @@ fn closures_among(days: [Day]) -> List<Closure> {
   closures
 }
 
-// Without `last`, this closes one day.
+// Without `last`, this closes one day. It returns how many new clashes there are.
 export mutation close(
   _: Staff,
   edit db: State,
@@ -50,23 +50,15 @@ export mutation close(
   first: Date,
   last: Date?,
   reason: Reason,
-) {
-  school = access.school(db)
-  calendar = with_closed(school.calendar, first, last else first, reason)
-  summary = "School is closed {wording.date_range(first, last else first)} ({reason})."
+) -> Int {
+  (school, through) = (access.school(db), last else first)
+  check_can_close(school.calendar, first, through)
+  calendar = school.calendar.with_closed(first, through, reason)
+  summary = "School is closed {wording.date_range(first, through)} ({reason})."
   renumbering.save(edit db, edit tx, School { ..school, calendar }, summary)
 }
 
-// This takes a whole closure or any part of one.
-export mutation reopen(_: Staff, edit db: State, edit tx: Tx, seen: Seen<Closure>) {
-  (school, closure) = (access.school(db), seen.value)
-  calendar = with_reopened(school.calendar, closure)
-  summary = "School is open after all {wording.date_range(closure.first, closure.last)}."
-  renumbering.save(edit db, edit tx, School { ..school, calendar }, summary)
-}
-
-// Days in the range that are already closed keep their own reasons.
-fn with_closed(take calendar: Calendar, first: Date, last: Date, reason: Reason) -> Calendar {
+fn check_can_close(calendar: Calendar, first: Date, last: Date) {
   if last < first {
     fail calls.invalid("The last day can't be before the first.", field: "last")
   }
@@ -79,20 +71,18 @@ fn with_closed(take calendar: Calendar, first: Date, last: Date, reason: Reason)
   if dates.all(date => calendar.closures.has(date)) {
     fail calls.invalid("School is already closed then.")
   }
-
-  for date in dates {
-    if not calendar.closures.has(date) { calendar.closures[date] = reason }
-  }
-
-  calendar
 }
 
-fn with_reopened(take calendar: Calendar, closure: Closure) -> Calendar {
-  dates = calendar.session_dates(closure.first, closure.last)
-  if dates.is_empty() or dates.any(date => calendar.closures.get(date) != closure.reason) {
+// This takes a whole closure or any part of one, and returns how many new clashes there are.
+export mutation reopen(_: Staff, edit db: State, edit tx: Tx, seen: Seen<Closure>) -> Int {
+  school = access.school(db)
+  Closure { first, last, reason } = seen.value
+  dates = school.calendar.session_dates(first, last)
+  if dates.is_empty() or dates.any(date => school.calendar.closures.get(date) != reason) {
     fail calls.invalid("That closure has changed since you saw it. Check the calendar again.")
   }
 
-  calendar.closures.retain((date, _) => not dates.has(date))
-  calendar
+  calendar = school.calendar.with_reopened(first, last)
+  summary = "School is open after all {wording.date_range(first, last)}."
+  renumbering.save(edit db, edit tx, School { ..school, calendar }, summary)
 }

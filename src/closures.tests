@@ -6,11 +6,11 @@ import ./school { march }
 import ./setup { open_school }
 
 pub fn snow_day(office: TestClient, day: Int) {
-  office.send(Server.closures.close(march(day), none, "Snow day"))
+  _ = office.send(Server.closures.close(march(day), none, "Snow day"))
 }
 
 pub fn undo_snow_day(office: TestClient, day: Int) {
-  office.send(Server.closures.reopen(Seen.of(snow_on(day))))
+  _ = office.send(Server.closures.reopen(Seen.of(snow_on(day))))
 }
 
 fn snow_on(day: Int) -> Closure {

@@ -21,8 +21,7 @@ pub data Lesson {
 }
 
 pub fn describe(db: State, user: User, now: LocalTime, day: RoomDay, usual: Period) -> Lesson? {
-  saved = try book.lesson(db, day, usual)
-  label = access.label(db, user, saved.holder_id, saved.title)
+  label = try access.rotating_label(db, user, day.slot(usual))
   may_move = label.is_mine and not is_over(db, now, day, usual)
   is_in_place = book.period_held(db, day, usual) == usual
   Lesson {
@@ -37,14 +36,8 @@ pub fn describe(db: State, user: User, now: LocalTime, day: RoomDay, usual: Peri
 
 fn keeper_label(db: State, user: User, day: RoomDay, period: Period) -> Label? {
   match try book.keeper(db, day, period) {
-    :dated => {
-      saved = try db.dated.get(day.place(period).id())
-      access.label(db, user, saved.holder_id, saved.title)
-    }
-    :lesson(usual) => {
-      saved = try book.lesson(db, day, usual)
-      access.label(db, user, saved.holder_id, saved.title)
-    }
+    :dated => access.dated_label(db, user, day.place(period))
+    :lesson(usual) => access.rotating_label(db, user, day.slot(usual))
   }
 }
 

@@ -36,11 +36,13 @@ pub fn effects(db: State, after: Calendar, today: Date) -> Effects {
   }
 }
 
-pub fn save(edit db: State, edit tx: Tx, school: School, summary: Text) {
+// Returns how many new clashes there are.
+pub fn save(edit db: State, edit tx: Tx, school: School, summary: Text) -> Int {
   found = effects(db, school.calendar, school.local_time(tx.now).date)
 
   // If a stale move were kept, a later shift could bring it back to a period that's taken by then.
   db.drop_moves(((date, cycle_day, _, _)) => school.calendar.cycle_day(date) != cycle_day)
   db.school = school
   db.latest_change = CalendarChange { summary, new_clashes: found.new_clashes }
+  found.new_clashes.size
 }

@@ -32,9 +32,7 @@ export query board(user: User, db: State, now: Now, room: Room) -> Board {
 }
 
 fn cell(db: State, user: User, slot: Slot) -> Cell {
-  label =
-    db.rotating.get(slot.id()).map(saved => access.label(db, user, saved.holder_id, saved.title))
-  Cell { slot, label }
+  Cell { slot, label: access.rotating_label(db, user, slot) }
 }
 
 // The dates that a new reservation's lessons would have, and those on which the room is taken.

@@ -8,6 +8,7 @@ import ./closures
 import ./dated
 import ./lessons
 import ./people
+import ./preview
 import ./reset
 import ./rotation
 import ./setup
@@ -29,6 +30,7 @@ pub fn add(edit router: backend.Router) {
   dated.add_routes(edit router)
   lessons.add_routes(edit router)
   people.add_routes(edit router)
+  preview.add_routes(edit router)
   reset.add_routes(edit router)
   rotation.add_routes(edit router)
   setup.add_routes(edit router)

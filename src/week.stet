@@ -61,8 +61,7 @@ fn column(db: State, user: User, now: LocalTime, date: Date, room: Room) -> Colu
     place = Place { date, room, period }
     Cell {
       place,
-      dated: db.dated.get(place.id())
-        .map(saved => access.label(db, user, saved.holder_id, saved.title)),
+      dated: access.dated_label(db, user, place),
       lesson: if open_day is some(day) { lesson_in(db, user, now, day, period) } else { none },
       absent: if open_day is some(day) { absent_from(db, user, now, day, period) } else { none },
       is_over: school.is_over(date, period, now),

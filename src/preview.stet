@@ -1,0 +1,53 @@
+// What the secretary is shown before closing or reopening days. Nothing is saved.
+import time { Date }
+import server/backend { Now, Staff, User }
+import ../share/terms { Day, Label, Place }
+import ./access
+import ./calendar { Calendar }
+import ./clashes
+import ./closures { Closure }
+import ./lessons { Lesson }
+import ./renumbering
+import ./state { State }
+
+pub data Shift { before: Day, after: Day }
+pub data Stranded { key place: Place, label: Label }
+
+pub data Preview {
+  shifts: List<Shift>,  // the first few dates that change, from today on
+  new_clashes: List<Lesson>,
+  stranded: List<Stranded>,
+  ended_clashes: Int,
+  dropped_moves: Int,
+}
+
+const shifts_shown = 5
+
+export query closing(staff: Staff, db: State, now: Now, first: Date, last: Date) -> Preview {
+  after = access.school(db).calendar.with_closed(first, last, "Closed")
+  compare(db, User.of_staff(staff), now, after)
+}
+
+export query reopening(staff: Staff, db: State, now: Now, closure: Closure) -> Preview {
+  after = access.school(db).calendar.with_reopened(closure.first, closure.last)
+  compare(db, User.of_staff(staff), now, after)
+}
+
+fn compare(db: State, user: User, now: Moment, after: Calendar) -> Preview {
+  school = access.school(db)
+  local = school.local_time(now)
+  effects = renumbering.effects(db, after, local.date)
+  var shifts = after.session_dates(local.date, after.last_day)
+    .map(date => Shift { before: school.calendar.day(date), after: after.day(date) })
+  shifts.retain(shift => shift.before != shift.after)
+  shifts.truncate(shifts_shown)
+  Preview {
+    shifts,
+    new_clashes: clashes.describe_all(db, user, local, effects.new_clashes),
+    stranded: effects.stranded.filter_map(place => {
+      Stranded { place, label: try access.dated_label(db, user, place) }
+    }),
+    ended_clashes: effects.ended_clashes.size,
+    dropped_moves: effects.dropped_moves.size,
+  }
+}

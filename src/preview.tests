@@ -1,0 +1,52 @@
+import test_tabs { BrowserTab, css }
+import server/scenarios { becomes_true }
+import ./dated { gym_on, reserve_once }
+import ./lessons { Staffroom, after_the_snow, anns_lesson, before_the_snow, move_lesson }
+import ./main { play }
+import ./school { march }
+
+fn consequences(tab: BrowserTab) -> List<Text> { tab.texts(css(".consequences li")) }
+
+test "the secretary sees what a snow day would do, and then gets the list of clashes"
+    with scenarios, test_tabs {
+  play(() => {
+    Staffroom { office, ann, bo } = before_the_snow()
+    reserve_once(bo, gym_on(2, 1), "Yoga")
+    tab = office.open_tab("/calendar")
+    tab.click("Tuesday, March 2: Day 2")
+    expect tab.texts(css(".shifts li > :nth-child(2)"))
+      == ["Closed", "Day 2", "Day 3", "Day 4", "Day 5"]
+    expect tab.texts(css(".shifts .muted"))
+      == ["was Day 2", "was Day 3", "was Day 4", "was Day 5", "was Day 6"]
+    expect tab.is_visible("This makes 1 new clash")
+    expect consequences(tab) == [
+      "2B PE (Ann) gives way to Picture day Gym, Fri, Mar 5, period 2",
+      "Yoga (Bo) stays on a closed day Gym, Tue, Mar 2, period 1",
+    ]
+    expect ann.send(Server.closures.year()).closures.is_empty()
+
+    // A second day would take Day 4 past the picture day.
+    tab.type("Through (optional)", "2027-03-03")
+    expect tab.is_visible("This makes no new clashes")
+    tab.type("Through (optional)", "")
+    tab.click("Close school")
+    expect tab.address() == "/clashes"
+      and tab.is_visible("The calendar is updated, with 1 new clash.")
+  })
+}
+
+test "reopening a day is previewed too, with the clashes and moves that it would end"
+    with scenarios, test_tabs {
+  play(() => {
+    Staffroom { office, ann, .. } = after_the_snow()
+    tab = office.open_tab("/calendar")
+    tab.click("Reopen Tue, Mar 2")
+    expect consequences(tab) == ["1 clash goes away"]
+    move_lesson(ann, anns_lesson(5), :clash, 4)
+    expect becomes_true(
+      15s,
+      () => consequences(tab) == ["1 moved or skipped lesson goes back to the rotation"],
+    )
+    expect ann.send(Server.preview.closing(march(3), march(3))) fails e and e.kind is :forbidden
+  })
+}
