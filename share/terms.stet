@@ -24,6 +24,10 @@ pub type SlotId = (CycleDay, Text, Period)
 
 pub fn Slot.id(self) -> SlotId { (@cycle_day, @room.name, @period) }
 
+pub fn Slot.with_id(id: SlotId) -> Slot? {
+  Slot { cycle_day: id.0, room: try Room.from_name(id.1), period: id.2 }
+}
+
 // What a dated reservation holds, such as the library in period 3 on March 9.
 pub data Place { date: Date, room: Room, period: Period }
 
@@ -48,7 +52,7 @@ pub fn LessonId.move_id(self) -> MoveId { (@date, @slot.cycle_day, @slot.room.na
 
 pub fn LessonId.with_move_id(id: MoveId) -> LessonId? {
   (date, cycle_day, room, period) = id
-  LessonId { date, slot: Slot { cycle_day, room: try Room.from_name(room), period } }
+  LessonId { date, slot: try Slot.with_id((cycle_day, room, period)) }
 }
 
 // Where a lesson is. In a clash it has no room, until its teacher moves or skips it.

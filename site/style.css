@@ -5,6 +5,8 @@
 
 :root {
   --radius: 10px;
+  --clash-fill: light-dark(#b3261e, #f2b8b5);
+  --clash-ink: light-dark(#fff, #410e0b);
   --hatching: repeating-linear-gradient(135deg, var(--muted) 0 6px, transparent 6px 12px);
 }
 
@@ -40,6 +42,8 @@ dialog.titled .dismiss { position: absolute; inset-block-start: .75rem; inset-in
 .sign-in-again::backdrop { background: var(--background) }
 
 /* The frame */
+.shell nav a { position: relative }
+.count { min-width: 1.25rem; margin-inline-start: auto; padding-inline: .3rem; border-radius: 999px; background: var(--clash-fill); color: var(--clash-ink); font-size: .75rem; font-weight: 700; line-height: 1.25rem; text-align: center }
 .account-link { display: flex; gap: .6rem; align-items: center; color: inherit; text-decoration: none }
 
 /* The timetable. On a narrow screen it scrolls sideways, under the periods. */
@@ -77,7 +81,7 @@ dialog.titled .dismiss { position: absolute; inset-block-start: .75rem; inset-in
 .cell { display: grid; grid-template-rows: 1fr; grid-template-columns: minmax(0, 1fr) }
 .cell.over .held { box-shadow: none; filter: saturate(.4); opacity: .75 }
 .absent { margin-block-start: 2px; padding: .2rem .65rem; border-radius: 6px; background: var(--muted); color: var(--muted-foreground); font-size: .78rem; text-align: start; white-space: normal; overflow-wrap: anywhere }
-.absent.clash { background: light-dark(#b3261e, #f2b8b5); color: light-dark(#fff, #410e0b); font-weight: 600 }
+.absent.clash { background: var(--clash-fill); color: var(--clash-ink); font-weight: 600 }
 
 /* Reserving and moving */
 .kinds { display: grid; grid-template-columns: 1fr 1fr; width: 100% }

@@ -4,6 +4,7 @@ import site
 import ../../src/account
 import ./layout { Entrance, Layout }
 import ./account_screen
+import ./agenda_screen
 import ./calendar_screen
 import ./clashes_screen
 import ./people_screen

@@ -5,10 +5,12 @@ import router
 import widgets/dialog
 import widgets/toasts
 import ../../src/account
+import ../../src/agenda
 import ./layout { Layout }
 
 pub view Shell(children: view()) in Layout {
   live me = await Server.account.me()
+  live clash_count = await Server.agenda.clash_count()
 
   // A snow day changes everyone's screens, so they follow what other people do.
   task live { await Server.follow_changes() }
@@ -20,6 +22,10 @@ pub view Shell(children: view()) in Layout {
       </a>
       <nav aria-label="Main">
         <NavLink to="/" section=""><Icon name={icons.calendar_days}/>"Week"</NavLink>
+        <NavLink to="/mine" section="mine">
+          <Icon name={icons.backpack}/>"My lessons"
+          if @clash_count > 0 { <span class="count">"{@clash_count}"</span> }
+        </NavLink>
         <NavLink to="/rotation" section="rotation"><Icon name={icons.repeat}/>"Rotation"</NavLink>
         <NavLink to="/calendar" section="calendar">
           <Icon name={icons.snowflake}/>"Calendar"

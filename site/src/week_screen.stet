@@ -3,6 +3,7 @@ import icons { Icon }
 import time { Date }
 import ../../share/terms { Day, Room }
 import ../../share/wording
+import ../../src/agenda
 import ../../src/week { Week }
 import ./parts { DayBadge }
 import ./shell { Shell }
@@ -12,11 +13,18 @@ import ./week_dialogs { Opened, WeekDialog }
 
 view WeekScreen(edit room: Room = :gym, edit date: Date? = none) at "/" in Shell {
   live week = await Server.week.around(@room, @date)
+  live clash_count = await Server.agenda.clash_count()
   var opened: Opened? = none
 
   <title>"{@room.label} this week"</title>
   <header>
     <Today day={@week.today}/>
+    if @clash_count > 0 {
+      <a class="button danger" href="/mine">
+        <Icon name={icons.triangle_alert}/>
+        "Settle your {@clash_count.with_noun("clash", "clashes")}"
+      </a>
+    }
   </header>
   <div class="week-bar">
     <RoomTabs room={edit @room}/>

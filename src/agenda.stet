@@ -1,0 +1,102 @@
+// One person's part of the book: their clashes, what they have next, and all that they hold.
+import time { Date }
+import server/backend { Now, User }
+import ../share/terms { Bell, CycleDay, LessonId, Place, Room, Slot, Standing, Title }
+import ./access
+import ./book { RoomDay }
+import ./clashes
+import ./lessons { Lesson }
+import ./rotation
+import ./state { State }
+
+// `standing` is none for a dated reservation. A moved lesson's `place` is the one that it has now.
+pub data Entry { place: Place, bell: Bell, title: Title, standing: Standing? }
+pub data AgendaDay { key date: Date, cycle_day: CycleDay, entries: List<Entry> }
+pub data Event { key place: Place, title: Title, has_school: Bool }
+
+pub data Agenda {
+  clashes: List<Lesson>,
+  days: List<AgendaDay>,  // one turn of the cycle, without the days on which they have nothing
+  rotating: List<rotation.Reservation>,
+  events: List<Event>,
+}
+
+export query mine(user: User, db: State, now: Now) -> Agenda {
+  local = access.school(db).local_time(now)
+  Agenda {
+    clashes: clashes.describe_all(db, user, local, own_clashes(db, user, local.date)),
+    days: next_turn(db, user, local.date),
+    rotating: own_rotating(db, user),
+    events: own_events(db, user, local.date),
+  }
+}
+
+// The frame shows this on every screen, even before the school is set up.
+export query clash_count(user: User, db: State, now: Now) -> Int {
+  school = db.school else return 0
+  own_clashes(db, user, school.local_time(now).date).size
+}
+
+fn own_clashes(db: State, user: User, today: Date) -> List<LessonId> {
+  clashes.unsettled(db, access.school(db).calendar, today)
+    .filter(id => access.rotating_label(db, user, id.slot)?.is_mine == true)
+}
+
+fn next_turn(db: State, user: User, today: Date) -> List<AgendaDay> {
+  calendar = access.school(db).calendar
+  var dates =
+    calendar.session_dates(today, calendar.last_day).filter(date => calendar.is_school_day(date))
+  dates.truncate(calendar.cycle_length)
+  dates.filter_map(date => {
+    cycle_day = try calendar.cycle_day(date)
+    entries = Room.all.flat_map(room => own_entries(db, user, RoomDay { date, cycle_day, room }))
+    if entries.is_empty() { return none }
+    AgendaDay { date, cycle_day, entries: entries.sorted_by(entry => entry.place.period) }
+  })
+}
+
+fn own_entries(db: State, user: User, day: RoomDay) -> List<Entry> {
+  school = access.school(db)
+  var entries = List<Entry>()
+  for period in school.periods() {
+    if access.dated_label(db, user, day.place(period)) is some(label) and label.is_mine {
+      entries.push(Entry {
+        place: day.place(period),
+        bell: school.bells[period - 1],
+        title: label.title,
+        standing: none,
+      })
+    }
+
+    standing = book.standing(db, day, period) else continue
+    if access.rotating_label(db, user, day.slot(period)) is some(label) and label.is_mine {
+      held = book.period_held(db, day, period) else period
+      entries.push(Entry {
+        place: day.place(held),
+        bell: school.bells[held - 1],
+        title: label.title,
+        standing,
+      })
+    }
+  }
+
+  entries
+}
+
+fn own_rotating(db: State, user: User) -> List<rotation.Reservation> {
+  db.rotating.all().keys().filter_map(id => {
+    slot = try Slot.with_id(id)
+    label = try access.rotating_label(db, user, slot)
+    if label.is_mine { rotation.Reservation { slot, label } } else { none }
+  })
+}
+
+fn own_events(db: State, user: User, today: Date) -> List<Event> {
+  calendar = access.school(db).calendar
+  db.dated.all().keys().filter_map(id => {
+    place = try Place.with_id(id)
+    label = try access.dated_label(db, user, place)
+    if not label.is_mine or place.date < today { return none }
+    Event { place, title: label.title, has_school: calendar.is_school_day(place.date) }
+  })
+}
