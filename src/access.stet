@@ -2,6 +2,7 @@
 // about who may change a row. An export that's only for a secretary takes `Staff`.
 import calls
 import server/backend { Tx, User }
+import server/private_rows { Private }
 import ../share/terms { Label, Place, Slot, Title }
 import ./account
 import ./roles
@@ -12,6 +13,15 @@ import ./state { Dated, Rotating, State }
 pub fn school(db: State) -> School {
   db.school
     else fail calls.not_found("The room book hasn't been set up yet.").with_code("not_set_up")
+}
+
+// Returns none if the row is someone else's.
+pub fn own<T>(user: User, stored: Private<T>) -> read T? {
+  from stored
+
+  claim if result is not none { stored.owner == user.id }
+
+  stored.read(private_rows.read_as(user.id))
 }
 
 pub type Action = change | cancel

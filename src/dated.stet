@@ -3,8 +3,10 @@ import calls { Edit, Seen }
 import time { Date }
 import server/backend { Tx, User }
 import ../share/terms { Label, Period, Place, PlaceId, Room, Title }
+import ../share/wording
 import ./access
 import ./book
+import ./notices
 import ./state { Dated, State }
 
 pub data Reservation { key place: Place, label: Label }
@@ -77,4 +79,5 @@ export mutation cancel(user: User, edit db: State, edit tx: Tx, seen: Seen<Reser
   label = access.label(db, user, saved.holder_id, saved.title)
   seen.check_unchanged(Reservation { place, label })
   db.dated.remove(place.id())
+  notices.send_canceled(edit db, edit tx, saved.holder_id, saved.title, wording.place(place))
 }

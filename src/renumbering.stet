@@ -5,6 +5,7 @@ import ../share/terms { LessonId, Place }
 import ./access
 import ./calendar { Calendar }
 import ./clashes
+import ./notices
 import ./school { School }
 import ./state { CalendarChange, State }
 
@@ -39,6 +40,9 @@ pub fn effects(db: State, after: Calendar, today: Date) -> Effects {
 // Returns how many new clashes there are.
 pub fn save(edit db: State, edit tx: Tx, school: School, summary: Text) -> Int {
   found = effects(db, school.calendar, school.local_time(tx.now).date)
+  for holder_id, lines in notices.lines_for(db, found) {
+    notices.send(edit db, edit tx, holder_id, summary, lines)
+  }
 
   // If a stale move were kept, a later shift could bring it back to a period that's taken by then.
   db.drop_moves(((date, cycle_day, _, _)) => school.calendar.cycle_day(date) != cycle_day)

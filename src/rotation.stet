@@ -3,9 +3,11 @@ import calls { Edit, Seen }
 import time { Date }
 import server/backend { Now, Tx, User }
 import ../share/terms { Bell, CycleDay, Label, Place, Room, Slot, Title }
+import ../share/wording
 import ./access
 import ./account
 import ./book
+import ./notices
 import ./school { School }
 import ./state { Rotating, State }
 
@@ -84,4 +86,5 @@ export mutation cancel(user: User, edit db: State, edit tx: Tx, seen: Seen<Reser
   seen.check_unchanged(Reservation { slot, label })
   db.rotating.remove(slot.id())
   db.drop_moves(((_, cycle_day, room, period)) => (cycle_day, room, period) == slot.id())
+  notices.send_canceled(edit db, edit tx, saved.holder_id, saved.title, wording.slot(slot))
 }

@@ -8,6 +8,7 @@ import ./clashes
 import ./closures
 import ./dated
 import ./lessons
+import ./notices
 import ./people
 import ./preview
 import ./reset
@@ -31,6 +32,7 @@ pub fn add(edit router: backend.Router) {
   closures.add_routes(edit router)
   dated.add_routes(edit router)
   lessons.add_routes(edit router)
+  notices.add_routes(edit router)
   people.add_routes(edit router)
   preview.add_routes(edit router)
   reset.add_routes(edit router)

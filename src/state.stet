@@ -2,6 +2,7 @@
 // and each change is synced to a log on disk before the reply is sent.
 import time { Date }
 import server/members
+import server/private_rows { Private }
 import server/saved_state
 import server/store
 import ../share/terms { LessonId, MoveId, Period, Place, PlaceId, SlotId, Title }
@@ -23,6 +24,8 @@ pub data Move { to: Period? }
 
 pub data CalendarChange { summary: Text, new_clashes: List<LessonId> }
 
+pub data Notice { sent_on: Date, heading: Text, lines: List<Text> }
+
 pub type State {
   // By user id. Show these to others, and not email addresses.
   pub names: store.Table<Text, UserName> = store.Table(),
@@ -31,6 +34,7 @@ pub type State {
   pub rotating: store.Table<SlotId, Rotating> = store.Table(),
   pub dated: store.Table<PlaceId, Dated> = store.Table(),
   pub moves: store.Table<MoveId, Move> = store.Table(),
+  pub notices: store.Table<(Text, Text), Private<Notice>> = store.Table(),  // by user and id
 }
 
 pub State is store.Tables
@@ -64,7 +68,7 @@ pub State is saved_state.Stored {
 
   // This runs after every change. If a rule is broken, nothing is saved.
   fn rules(before: State, after: State, edit tx: saved_state.Tx) {
-    State { names, school, latest_change, rotating, dated, moves } = after
+    State { names, school, latest_change, rotating, dated, moves, notices } = after
     is_secretary = roles.is_secretary(tx.role)
 
     only_own_name = names.all_changes(before.names, (member_id, _, _) => member_id == tx.user_id)
@@ -124,6 +128,19 @@ pub State is saved_state.Stored {
 
     kept_free_moves = tx.keeps_rule("a lesson only moves to a free period", moves_to_free_period)
     proved require kept_free_moves
+
+    only_own_notices = notices.all_changes(before.notices, ((user_id, _), old_row, new_row) => {
+      if old_row is none {
+        is_secretary and new_row?.owner == user_id
+      } else {
+        user_id == tx.user_id and new_row is none
+      }
+    })
+
+    tx.guard_rule(
+      "only a secretary sends a notice, and only its reader dismisses it",
+      only_own_notices,
+    )
   }
 }
 

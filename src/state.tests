@@ -11,11 +11,16 @@ fn gym_on(day: Int, period: Int) -> PlaceId { Place { date: march(day), room: :g
 
 fn event_for(holder_id: Str) -> Dated { Dated { holder_id, title: "Picture day" } }
 
+fn notice_for(user_id: Str) -> Private<Notice> {
+  Private(user_id, Notice { sent_on: march(1), heading: "Snow", lines: [] })
+}
+
 // Ann has the gym in period 2 of Day 4, which March 4 is. Bo has it in period 3 of that date.
 fn sample_state() -> State {
   var sample = State { school: sample_school() }
   sample.rotating.put(day_four.id(), lessons_for("ann"))
   sample.dated.put(gym_on(4, 3), event_for("bo"))
+  sample.notices.put(("ann", "1"), notice_for("ann"))
   sample
 }
 
@@ -89,4 +94,11 @@ test "only its teacher moves a lesson" {
 
 test "a lesson only moves to a free period" {
   expect not is_allowed("ann", current => current.moves.put(anns_lesson, Move { to: 3 }))
+}
+
+test "only a secretary sends a notice, and only its reader dismisses it" {
+  expect is_allowed("office", current => current.notices.put(("bo", "2"), notice_for("bo")))
+  expect not is_allowed("ann", current => current.notices.put(("bo", "2"), notice_for("bo")))
+  expect is_allowed("ann", current => current.notices.remove(("ann", "1")))
+  expect not is_allowed(each("bo", "office"), current => current.notices.remove(("ann", "1")))
 }

@@ -3,13 +3,16 @@ import icons { Icon }
 import ../../share/wording
 import ../../src/agenda { AgendaDay, Entry, Event }
 import ../../src/lessons { Lesson }
+import ../../src/notices
 import ../../src/rotation
 import ./lesson_mover { LessonMover }
+import ./notice_list { NoticeList }
 import ./parts { DayBadge }
 import ./shell { Shell }
 
 view AgendaScreen() at "/mine" in Shell {
   live agenda = await Server.agenda.mine()
+  live unread = await Server.notices.mine()
 
   <title>"My lessons"</title>
   <hgroup>
@@ -22,6 +25,7 @@ view AgendaScreen() at "/mine" in Shell {
       }
     </p>
   </hgroup>
+  <NoticeList unread={@unread}/>
   <div class="clash-cards" tabindex="-1">
     for lesson in @agenda.clashes { <ClashCard lesson={lesson}/> }
   </div>

@@ -23,6 +23,7 @@ pub view CloseDialog(date: Date, on.close) {
     <form
       key={date}
       on.submit={
+        // allow(unchecked-edit): this only adds, and the date is just the tile that was pressed.
         new_clashes = await Server.closures.close(form)
         on.close()
         report(new_clashes)

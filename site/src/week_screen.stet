@@ -4,6 +4,7 @@ import time { Date }
 import ../../share/terms { Day, Room }
 import ../../share/wording
 import ../../src/agenda
+import ../../src/notices
 import ../../src/week { Week }
 import ./parts { DayBadge }
 import ./shell { Shell }
@@ -14,6 +15,7 @@ import ./week_dialogs { Opened, WeekDialog }
 view WeekScreen(edit room: Room = :gym, edit date: Date? = none) at "/" in Shell {
   live week = await Server.week.around(@room, @date)
   live clash_count = await Server.agenda.clash_count()
+  live unread = await Server.notices.mine()
   var opened: Opened? = none
 
   <title>"{@room.label} this week"</title>
@@ -23,6 +25,11 @@ view WeekScreen(edit room: Room = :gym, edit date: Date? = none) at "/" in Shell
       <a class="button danger" href="/mine">
         <Icon name={icons.triangle_alert}/>
         "Settle your {@clash_count.with_noun("clash", "clashes")}"
+      </a>
+    } else if not @unread.is_empty() {
+      <a class="button primary" href="/mine">
+        <Icon name={icons.megaphone}/>
+        "Read {@unread.size.with_noun("notice", "notices")} from the office"
       </a>
     }
   </header>

@@ -1,0 +1,83 @@
+// Messages that tell a teacher what the office's changes have done to their reservations.
+import time { Date }
+import server/backend { Tx, User }
+import server/private_rows { Private }
+import ../share/terms { LessonId, Place }
+import ../share/wording
+import ./access
+import ./renumbering { Effects }
+import ./state { Notice, State }
+
+pub data Shown { key id: Text, sent_on: Date, heading: Text, lines: List<Text> }
+
+// The newest is first.
+export query mine(user: User, db: State) -> List<Shown> {
+  var shown = List<Shown>()
+  for row in db.notices.all().under(user.id).reversed() {
+    stored = row.value()
+    Notice { sent_on, heading, lines } = access.own(user, stored) else continue
+    shown.push(Shown { id: row.key().1, sent_on, heading, lines })
+  }
+
+  shown
+}
+
+// A notice never changes, so its id is all that this needs.
+export mutation dismiss(edit db: State, edit tx: Tx, id: Text) {
+  db.notices.remove((tx.user_id, id))
+}
+
+pub fn send(edit db: State, edit tx: Tx, to: Text, heading: Text, lines: List<Text>) {
+  sent_on = access.school(db).local_time(tx.now).date
+  db.notices.insert((to, tx.new_id()), Private(to, Notice { sent_on, heading, lines }))
+}
+
+// Tells the holder of a reservation that someone else has canceled it.
+pub fn send_canceled(edit db: State, edit tx: Tx, holder_id: Text, title: Str, time: Str) {
+  if holder_id == tx.user_id { return }
+  send(edit db, edit tx, holder_id, "The office canceled a reservation of yours.", [
+    "{title} ({time})",
+  ])
+}
+
+// What to tell each person whom a change to the calendar affects, by their id.
+pub fn lines_for(db: State, effects: Effects) -> Map<Text, List<Text>> {
+  var lines = Map<Text, List<Text>>()
+  for id in effects.new_clashes {
+    about_lesson(edit lines, db, id, "now clashes, and needs another period.")
+  }
+
+  for id in effects.ended_clashes {
+    about_lesson(edit lines, db, id, "is no longer on that date, so its clash is gone.")
+  }
+
+  for id in effects.dropped_moves {
+    about_lesson(edit lines, db, id, "is no longer on that date, so your move or skip is dropped.")
+  }
+
+  for place in effects.stranded {
+    about_event(
+      edit lines,
+      db,
+      place,
+      "is on a day with no school. It hasn't moved, so pick another date.",
+    )
+  }
+
+  for place in effects.restored {
+    about_event(edit lines, db, place, "is on a school day again.")
+  }
+
+  lines
+}
+
+fn about_lesson(edit lines: Map<Text, List<Text>>, db: State, id: LessonId, news: Str) {
+  saved = db.rotating.get(id.slot.id()) else panic("a lesson has a reservation")
+  place = Place { date: id.date, room: id.slot.room, period: id.slot.period }
+  lines.get_or_insert(saved.holder_id, []).push("{saved.title} ({wording.place(place)}) {news}")
+}
+
+fn about_event(edit lines: Map<Text, List<Text>>, db: State, place: Place, news: Str) {
+  saved = db.dated.get(place.id()) else panic("the effects only list saved reservations")
+  lines.get_or_insert(saved.holder_id, []).push("{saved.title} ({wording.place(place)}) {news}")
+}

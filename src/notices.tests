@@ -1,0 +1,67 @@
+import test_tabs { css }
+import server/scenarios { TestClient }
+import ./closures { snow_day, undo_snow_day }
+import ./dated { cancel_once, gym_on }
+import ./lessons { Staffroom, after_the_snow, anns_lesson, before_the_snow, move_lesson }
+import ./main { play }
+import ./rotation { cancel_every, gym_every }
+
+// The lines of all of someone's notices, newest first.
+fn told(user: TestClient) -> List<Text> {
+  user.send(Server.notices.mine()).flat_map(it => it.lines)
+}
+
+test "a teacher is told when a clash comes and goes, and when their move is dropped"
+    with scenarios {
+  play(() => {
+    Staffroom { office, ann, bo } = after_the_snow()
+    undo_snow_day(office, 2)
+    snow_day(office, 3)
+    move_lesson(ann, anns_lesson(5), :clash, 4)
+    snow_day(office, 9)  // This changes nothing of theirs that they'd have to act on.
+    snow_day(office, 4)
+    lesson = "2B PE (Gym, Fri, Mar 5, period 2)"
+    expect told(ann) == [
+      "{lesson} is no longer on that date, so your move or skip is dropped.",
+      "{lesson} now clashes, and needs another period.",
+      "{lesson} is no longer on that date, so its clash is gone.",
+      "{lesson} now clashes, and needs another period.",
+    ]
+    expect told(bo) == [] and told(office) == []
+  })
+}
+
+test "the holder of a dated reservation is told when its day closes and reopens"
+    with scenarios, test_tabs {
+  play(() => {
+    Staffroom { office, bo, .. } = before_the_snow()
+    snow_day(office, 5)
+    undo_snow_day(office, 5)
+    tab = bo.open_tab("/")
+    tab.click("Read 2 notices from the office")
+    expect tab.texts(css(".notice li")) == [
+      "Picture day (Gym, Fri, Mar 5, period 2) is on a school day again.",
+      "Picture day (Gym, Fri, Mar 5, period 2) is on a day with no school. It hasn't moved, so pick another date.",
+    ]
+    tab.click("Dismiss: School is closed Fri, Mar 5 (Snow day).")
+    expect tab.texts(css(".notice b")) == ["School is open after all Fri, Mar 5."]
+  })
+}
+
+test "a holder is told if the office cancels their reservation, but not if they do" with scenarios {
+  play(() => {
+    Staffroom { office, ann, bo } = before_the_snow()
+    cancel_every(office, gym_every(4, 2))
+    cancel_once(bo, gym_on(5, 2))
+    expect told(ann) == ["2B PE (Gym, every Day 4, period 2)"] and told(bo) == []
+  })
+}
+
+test "nobody dismisses someone else's notice" with scenarios {
+  play(() => {
+    Staffroom { office, ann, bo } = after_the_snow()
+    id = ann.send(Server.notices.mine())[0].id
+    for other in [copy bo, office] { other.send(Server.notices.dismiss(id)) }
+    expect told(ann).size == 1
+  })
+}
