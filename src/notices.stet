@@ -5,6 +5,7 @@ import server/private_rows { Private }
 import ../share/terms { LessonId, Place }
 import ../share/wording
 import ./access
+import ./notice_mail
 import ./renumbering { Effects }
 import ./state { Notice, State }
 
@@ -29,7 +30,9 @@ export mutation dismiss(edit db: State, edit tx: Tx, id: Text) {
 
 pub fn send(edit db: State, edit tx: Tx, to: Text, heading: Text, lines: List<Text>) {
   sent_on = access.school(db).local_time(tx.now).date
-  db.notices.insert((to, tx.new_id()), Private(to, Notice { sent_on, heading, lines }))
+  notice = Notice { sent_on, heading, lines }
+  notice_mail.enqueue(edit tx, to, notice)
+  db.notices.insert((to, tx.new_id()), Private(to, notice))
 }
 
 // Tells the holder of a reservation that someone else has canceled it.

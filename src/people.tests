@@ -14,7 +14,7 @@ pub fn invited(name: Str, role: Role = :teacher) -> (TestClient, Text) {
   (signed_in(name), id_of(office, name))
 }
 
-fn id_of(secretary: TestClient, name: Str) -> Text {
+pub fn id_of(secretary: TestClient, name: Str) -> Text {
   email = email_of(name)
   everyone = secretary.send(Server.people.list())
   copy (everyone.first_where(it => it.email == email) else panic("not listed")).id

@@ -8,6 +8,7 @@ import ./clashes
 import ./closures
 import ./dated
 import ./lessons
+import ./notice_mail
 import ./notices
 import ./people
 import ./preview
@@ -41,6 +42,7 @@ pub fn add(edit router: backend.Router) {
   week.add_routes(edit router)
   backend.add_sign_out(edit router, database)
   router.background(() => account_mail.send_links(database))
+  router.background(() => notice_mail.send_all())
 }
 
 // Says who sent each request.

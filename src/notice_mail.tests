@@ -1,0 +1,43 @@
+import server/scenarios { becomes_true, checkpoint, kill, last_as_reply, start, wait }
+import ./closures { snow_day }
+import ./lessons { Staffroom, before_the_snow }
+import ./main { play }
+import ./people { id_of }
+import ./school
+
+test "only the teacher with a new clash is mailed, even if the server stops right then"
+    with scenarios {
+  play(() => {
+    Staffroom { office, .. } = before_the_snow()
+    since = checkpoint()
+    snow_day(office, 2)
+    kill()
+    start([])
+    expect becomes_true(5m, () => not since.outgoing_calls("MAIL ann@example.com").is_empty())
+    body = last_as_reply(since.outgoing_calls("MAIL ann@example.com")).body
+    expect body.contains("2B PE (Gym, Fri, Mar 5, period 2) now clashes")
+    expect body.contains("https://app.example/mine")
+    expect since.outgoing_calls("MAIL bo@example.com").is_empty()
+  })
+}
+
+test "someone who has been disabled isn't mailed" with scenarios {
+  play(() => {
+    Staffroom { office, .. } = before_the_snow()
+    office.send(Server.people.set_disabled(id_of(office, "Ann"), true))
+    since = checkpoint()
+    snow_day(office, 2)
+    wait(5m)
+    expect since.outgoing_calls("MAIL ann@example.com").is_empty()
+  })
+}
+
+test "a line break in a closure's reason doesn't stop the mail" with scenarios {
+  play(() => {
+    Staffroom { office, .. } = before_the_snow()
+    since = checkpoint()
+    _ = office.send(Server.closures.close(school.march(2), none, "Snow\r\nBcc: mal@example.com"))
+    expect becomes_true(5m, () => not since.outgoing_calls("MAIL ann@example.com").is_empty())
+    expect since.outgoing_calls("MAIL mal@example.com").is_empty()
+  })
+}
