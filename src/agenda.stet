@@ -1,7 +1,9 @@
 // One person's part of the book: their clashes, what they have next, and all that they hold.
 import time { Date }
 import server/backend { Now, User }
-import ../share/terms { Bell, CycleDay, LessonId, Place, Room, Slot, Standing, Title }
+import ../share/terms {
+  Bell, CycleDay, Label, LessonId, Period, Place, Room, Slot, Standing, Title,
+}
 import ./access
 import ./book { RoomDay }
 import ./clashes
@@ -56,31 +58,29 @@ fn next_turn(db: State, user: User, today: Date) -> List<AgendaDay> {
 }
 
 fn own_entries(db: State, user: User, day: RoomDay) -> List<Entry> {
-  school = access.school(db)
-  var entries = List<Entry>()
-  for period in school.periods() {
-    if access.dated_label(db, user, day.place(period)) is some(label) and label.is_mine {
-      entries.push(Entry {
-        place: day.place(period),
-        bell: school.bells[period - 1],
-        title: label.title,
-        standing: none,
-      })
-    }
+  periods = access.school(db).periods()
+  periods.filter_map(period => own_dated_entry(db, user, day.place(period)))
+    + periods.filter_map(usual => own_lesson_entry(db, user, day, usual))
+}
 
-    standing = book.standing(db, day, period) else continue
-    if access.rotating_label(db, user, day.slot(period)) is some(label) and label.is_mine {
-      held = book.period_held(db, day, period) else period
-      entries.push(Entry {
-        place: day.place(held),
-        bell: school.bells[held - 1],
-        title: label.title,
-        standing,
-      })
-    }
+fn own_dated_entry(db: State, user: User, place: Place) -> Entry? {
+  own_entry(db, try access.dated_label(db, user, place), place, none)
+}
+
+fn own_lesson_entry(db: State, user: User, day: RoomDay, usual: Period) -> Entry? {
+  standing = try book.standing(db, day, usual)
+  place = day.place(book.period_held(db, day, usual) else usual)
+  own_entry(db, try access.rotating_label(db, user, day.slot(usual)), place, standing)
+}
+
+fn own_entry(db: State, label: Label, place: Place, standing: Standing?) -> Entry? {
+  if not label.is_mine { return none }
+  Entry {
+    place,
+    bell: try access.school(db).bells.get(place.period - 1),
+    title: label.title,
+    standing,
   }
-
-  entries
 }
 
 fn own_rotating(db: State, user: User) -> List<rotation.Reservation> {

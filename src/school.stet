@@ -25,6 +25,8 @@ pub fn School.has_slot(self, slot: Slot) -> Bool {
   slot.cycle_day <= @calendar.cycle_length and slot.period <= @bells.size
 }
 
+// A period that has been taken off the day counts as over.
 pub fn School.is_over(self, date: Date, period: Period, now: LocalTime) -> Bool {
-  date < now.date or (date == now.date and @bells[period - 1].ends <= now.time)
+  bell = @bells.get(period - 1) else return true
+  (date, bell.ends) <= (now.date, now.time)
 }

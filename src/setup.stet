@@ -1,10 +1,13 @@
 // The secretary's settings: the school year, the cycle and the periods.
-import calls
+import calls { Edit }
 import time { Date }
 import tzdata
-import server/backend { Staff }
-import ../share/terms { Bell, CycleLength, SchoolName }
+import server/backend { Staff, Tx }
+import ../share/terms { Bell, CycleLength, Place, SchoolName, Slot }
+import ../share/wording
+import ./access
 import ./calendar { Calendar }
+import ./renumbering
 import ./school { Bells, School }
 import ./state { State }
 
@@ -17,11 +20,60 @@ pub data Settings {
   bells: List<Bell>,
 }
 
+fn Settings.new(school: School) -> Settings {
+  School { name, zone, bells, calendar } = school
+  Calendar { first_day, last_day, cycle_length, .. } = calendar
+  Settings { name, zone, first_day, last_day, cycle_length, bells }
+}
+
+export query current(_: Staff, db: State) -> Settings? { db.school.map(school => Settings(school)) }
+
 export query zone_names(_: Staff) -> List<Text> { tzdata.names() }
 
 export mutation start(_: Staff, edit db: State, settings: Settings) {
   if db.school is not none { fail calls.invalid("The room book has already been set up.") }
   db.school = checked_school(settings)
+}
+
+export mutation update(
+  _: Staff,
+  edit db: State,
+  edit tx: Tx,
+  settings: Edit<Settings>,
+) -> Settings {
+  saved = access.school(db)
+  var school = checked_school(settings.over(Settings(saved)))
+  school.calendar.closures = saved.calendar.closures
+  check_reservations_fit(db, school, school.local_time(tx.now).date)
+  if school.calendar == saved.calendar {
+    db.school = school
+  } else {
+    _ = renumbering.save(edit db, edit tx, school, "The school year or its cycle has changed.")
+  }
+
+  Settings(school)
+}
+
+// A shorter cycle or day mustn't make a reservation vanish.
+fn check_reservations_fit(db: State, school: School, today: Date) {
+  slots = db.rotating.all().keys().filter_map(Slot.with_id)
+  if slots.first_where(slot => not school.has_slot(slot)) is some(slot) {
+    fail calls.invalid("A reservation would be lost ({wording.slot(slot)}). Cancel it first.")
+  }
+
+  places = db.dated.all().keys().filter_map(Place.with_id)
+  if places.first_where(it => it.date >= today and it.period > school.bells.size) is some(place) {
+    fail calls.invalid("A reservation would be lost ({wording.place(place)}). Cancel it first.")
+  }
+
+  for row in db.moves.all() {
+    date = row.key().0
+    if date >= today and row.value().to is some(period) and period > school.bells.size {
+      fail calls.invalid(
+        "A lesson has been moved to period {period} on {wording.short_date(date)}."
+      )
+    }
+  }
 }
 
 fn checked_school(settings: Settings) -> School {

@@ -1,15 +1,16 @@
 import test_tabs { css }
 import server/scenarios { TestClient }
 import ./account { signed_in }
+import ./dated { gym_on, reserve_once }
+import ./lessons { Staffroom, after_the_snow, anns_lesson, before_the_snow, move_lesson }
 import ./main { play }
 import ./people { invited }
 import ./school { bell, march, sample_school }
+import ./agenda
+import ./notices
+import ./clashes
 
-pub fn sample_settings() -> Settings {
-  School { name, zone, bells, calendar } = sample_school()
-  Calendar { first_day, last_day, cycle_length, .. } = calendar
-  Settings { name, zone, first_day, last_day, cycle_length, bells }
-}
+pub fn sample_settings() -> Settings { Settings(sample_school()) }
 
 // Sets up the sample school, and returns its secretary.
 pub fn open_school() -> TestClient {
@@ -64,5 +65,54 @@ test "settings that make no sense are refused, with the reason" with scenarios {
     expect invited("Ann").0.send(Server.setup.start(good)) fails e and e.kind is :forbidden
     office.send(Server.setup.start(good))
     expect office.send(Server.setup.start(good)) fails e and e.message.contains("already")
+  })
+}
+
+fn change_to(office: TestClient, settings: Settings) {
+  current = office.send(Server.setup.current()) else panic("it's set up")
+  _ = office.send(Server.setup.update(Edit.of(current, settings)))
+}
+
+test "a later first day renumbers the year, as a closure does" with scenarios, test_tabs {
+  play(() => {
+    Staffroom { office, ann, .. } = before_the_snow()
+    tab = office.open_tab("/settings")
+    tab.type("First day", "2027-03-02")
+    tab.click("Save settings")
+    expect ann.send(Server.agenda.mine()).clashes.map(lesson => lesson.id) == [anns_lesson(5)]
+    expect ann.send(Server.notices.mine()).size == 1
+  })
+}
+
+test "a new period keeps the closures and the latest change's new clashes"
+    with scenarios, test_tabs {
+  play(() => {
+    Staffroom { office, ann, .. } = after_the_snow()
+    tab = office.open_tab("/settings")
+    tab.click("Add a period")
+    tab.type("Period 5 starts", "14:00")
+    tab.type("Period 5 ends", "14:45")
+    tab.click("Save settings")
+    clash = copy ann.send(Server.clashes.report()).clashes[0]
+    expect clash.is_new and clash.lesson.offers.map(offer => Int(offer.period)) == [1, 3, 4, 5]
+  })
+}
+
+test "the cycle and the day can't be shortened from under a reservation" with scenarios {
+  play(() => {
+    Staffroom { office, ann, bo } = after_the_snow()
+    good = sample_settings()
+    expect change_to(ann, good) fails e and e.kind is :forbidden
+    expect change_to(office, Settings { ..good, cycle_length: 3 }) fails e
+      and e.message == "A reservation would be lost (Gym, every Day 4, period 2). Cancel it first."
+
+    shorter_day = Settings { ..good, bells: good.bells[..3] }
+    move_lesson(ann, anns_lesson(5), :clash, 4)
+    expect change_to(office, shorter_day) fails e and e.message.contains("moved to period 4")
+    move_lesson(ann, anns_lesson(5), :moved(4), 3)
+    reserve_once(bo, gym_on(1, 4), "Assembly")
+    expect change_to(office, shorter_day) fails e and e.message.contains("Mon, Mar 1, period 4")
+    scenarios.wait(24h)
+    change_to(office, Settings { ..shorter_day, cycle_length: 4 })
   })
 }

@@ -2,9 +2,11 @@
 import editing { Draft }
 import icons { Icon }
 import locale
+import router
 import text_search
 import time { TimeOfDay }
 import widgets/combobox
+import widgets/toasts
 import ../../share/terms { Bell, max_periods }
 import ../../src/setup { Settings }
 import ./layout { Field }
@@ -12,9 +14,38 @@ import ./shell { Shell }
 
 view SettingsScreen() at "/settings" in Shell {
   live zones = await Server.setup.zone_names()
+  live saved = await Server.setup.current()
 
   <title>"Settings"</title>
-  <SetupForm zones={@zones}/>
+  if @saved is some(settings) {
+    <SettingsForm settings={settings} zones={@zones}/>
+  } else {
+    <SetupForm zones={@zones}/>
+  }
+}
+
+view SettingsForm(settings: Settings, zones: List<Text>) {
+  var draft = Draft.of(settings)
+
+  <hgroup>
+    <h1>"Settings"</h1>
+    <p>
+      "A new first day or cycle renumbers the whole year. Teachers are told of any new clashes."
+    </p>
+  </hgroup>
+  <form
+    class="settings"
+    edits={edit @draft}
+    key={1}
+    on.submit={
+      await Server.setup.update(form)
+      toasts.show("The settings are saved.", kind: :success)
+    }
+  >
+    <SchoolFields draft={edit @draft} zones={zones} zone={settings.zone else ""}/>
+    <BellFields draft={edit @draft}/>
+    <footer><button class="primary">"Save settings"</button></footer>
+  </form>
 }
 
 view SetupForm(zones: List<Text>) {
@@ -29,7 +60,15 @@ view SetupForm(zones: List<Text>) {
     <h1>"Set up the room book"</h1>
     <p>"You can change all of this later."</p>
   </hgroup>
-  <form class="settings" edits={edit @draft} key={1} on.submit={await Server.setup.start(form)}>
+  <form
+    class="settings"
+    edits={edit @draft}
+    key={1}
+    on.submit={
+      await Server.setup.start(form)
+      router.push("/calendar")
+    }
+  >
     <SchoolFields draft={edit @draft} zones={zones} zone={@own_zone}/>
     <BellFields draft={edit @draft}/>
     <footer><button class="primary">"Open the room book"</button></footer>
