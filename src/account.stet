@@ -1,20 +1,31 @@
 // Signing in, and a user's own account. Nobody joins by themselves: see people.stet.
+import calls { Edit }
 import server/backend { Password, Session, User }
 import ./roles
 import ./state { database, State }
 
 pub type UserName = state.UserName
 
-pub data Me { name: Text, is_secretary: Bool, school_name: Text? }
+pub data Me { name: UserName, is_secretary: Bool, school_name: Text? }
 
 pub fn name_of(db: State, user_id: Str) -> Text { db.names.get(user_id) else "" }
 
+fn own_name(db: State, user: User) -> UserName {
+  db.names.get(user.id) else panic("every account is given a name")
+}
+
 export query me(user: User, db: State) -> Me {
   Me {
-    name: name_of(db, user.id),
+    name: own_name(db, user),
     is_secretary: roles.is_secretary(user.role),
     school_name: db.school?.name,
   }
+}
+
+export mutation rename(user: User, edit db: State, name: Edit<UserName>) -> UserName {
+  new_name = name.over(own_name(db, user))
+  db.names.put(user.id, new_name)
+  new_name
 }
 
 export mutation sign_in(edit session: Session, email: Text, password: Password) by anyone {

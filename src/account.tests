@@ -1,5 +1,5 @@
 // Scenes get their users from `signed_in`, and from `invited` in people.tests.
-import test_tabs { BrowserTab, open_tab }
+import test_tabs { BrowserTab, css, open_tab }
 import server/scenarios { Checkpoint, TestClient, anonymous, as_user, becomes_true, last_as_reply }
 import ./main { play }
 import ./people { invited }
@@ -36,5 +36,14 @@ test "signing in takes the right password, which its owner can change" with scen
     tab.type("New password", "another-password")
     tab.click("Change password")
     expect tab.is_visible("Your password has been changed.")
+  })
+}
+
+test "colleagues see the name that someone gives themselves" with scenarios, test_tabs {
+  play(() => {
+    tab = invited("ann").0.open_tab("/account")
+    tab.type("What colleagues see", "Ms. Rivera")
+    tab.click("Change name")
+    expect signed_in("office").open_tab("/people").has_text(css("tbody"), "Ms. Rivera")
   })
 }

@@ -25,6 +25,7 @@ test "a secretary invites another, makes them a teacher, and disables them"
   play(() => {
     (office, since) = (signed_in("office").open_tab("/account"), checkpoint())
     office.click("People")
+    office.click("Invite someone")
     office.type("Their name", "ann")
     office.type("Their email", "ann@example.com")
     office.type("Their role", "secretary")
@@ -33,9 +34,11 @@ test "a secretary invites another, makes them a teacher, and disables them"
 
     ann = signed_in("ann")
     expect ann.send(Server.people.list()).size == 2
-    office.click("Make ann@example.com teacher")
+    office.click("Change ann@example.com")
+    office.click("Make a teacher")
     expect ann.send(Server.people.list()) fails e and e.kind is :forbidden
-    office.click("Disable ann@example.com")
+    office.click("Change ann@example.com")
+    office.click("Disable")
     expect ann.send(Server.people.list()) fails e and e.kind is :signed_out
   })
 }

@@ -1,10 +1,12 @@
 // A user's own account.
+import editing { Draft }
+import widgets/toasts
 import ../../src/account
 import ./layout { Field }
 import ./shell { Shell }
 
 view AccountScreen() at "/account" in Shell {
-  var is_changed = false
+  live me = await Server.account.me()
 
   <title>"Your account"</title>
   <header>
@@ -12,15 +14,40 @@ view AccountScreen() at "/account" in Shell {
     // This waits for unfinished saves itself, and holds even if the tab is closed meanwhile.
     <button on.click={Server.sign_out("/")}>"Sign out"</button>
   </header>
+  <div class="settings">
+    <NameForm name={@me.name}/>
+    <PasswordForm/>
+  </div>
+}
+
+view NameForm(name: account.UserName) {
+  var draft = Draft.of(name)
+
+  <form
+    class="card"
+    edits={edit @draft}
+    key={1}
+    on.submit={
+      await Server.account.rename(form)
+      toasts.show("Your name has been changed.", kind: :success)
+    }
+  >
+    <h2>"Name"</h2>
+    <Field label="What colleagues see" value={edit @draft} required autocomplete="name"/>
+    <button>"Change name"</button>
+  </form>
+}
+
+view PasswordForm() {
   <form
     class="card"
     on.submit={
-      @is_changed = false
       await Server.account.change_password(form)
       form.reset()
-      @is_changed = true
+      toasts.show("Your password has been changed.", kind: :success)
     }
   >
+    <h2>"Password"</h2>
     <Field
       label="Current password"
       name="old_password"
@@ -35,9 +62,6 @@ view AccountScreen() at "/account" in Shell {
       required
       autocomplete="new-password"
     />
-    <button class="primary">"Change password"</button>
-    <p role="status">
-      if @is_changed { "Your password has been changed." }
-    </p>
+    <button>"Change password"</button>
   </form>
 }
