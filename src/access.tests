@@ -1,20 +1,40 @@
+import calls { Edit }
 import server/access_test { Customer }
-import server/scenarios { anonymous }
+import server/request_search
+import server/scenarios { TestClient, anonymous }
 import server/two_worlds
+import ../share/terms { LessonId, Place, Room, Slot }
 import ./account { signed_in }
+import ./dated { cancel_once, reserve_once }
+import ./lessons { move_lesson }
 import ./main { play }
 import ./people { invited }
+import ./rotation { cancel_every, reserve_every }
+import ./school { march }
 import ./setup { open_school }
 
-// This fails if a user can see or change what's another's, or use what's only for a secretary. It
-// finds each export by itself. What the app is meant to share is listed here.
+// This fails if a teacher can see or change what's another's, or use what's only for a secretary.
+// It finds each export by itself. The book is there for every teacher to read, so those reads are
+// listed as shared.
 test "each route keeps users apart" with scenarios {
   set_time_limit(5m)
   access_test.run(play_in_open_school, set_up_users, [
-    :shared("/_calls/reset/*"), :shared("/_calls/clashes/report"), :shared("/_calls/closures/year"),
-    :shared("/_calls/rotation/board"), :shared("/_calls/rotation/outlook"),
+    :shared("/_calls/reset/*"),
+    :shared("/_calls/clashes/report"),
+    :shared("/_calls/closures/year"),
+    :shared("/_calls/rotation/board"),
+    :shared("/_calls/rotation/outlook"),
     :shared("/_calls/week/around"),
+    // A refusal names a reservation's holder, as the timetable does.
+    :shared_reply("/_calls/dated/*"),
+    :shared_reply("/_calls/lessons/*"),
+    :shared_reply("/_calls/rotation/*"),
   ])
+}
+
+test "no request breaks a rule or panics" (seed: request_search.Seed) with scenarios {
+  set_time_limit(10m)
+  request_search.run(play_in_open_school, seed, set_up_users)
 }
 
 // The test above lets a `:shared` route send anything. This one plays a scene twice, changing only
@@ -42,6 +62,7 @@ fn play_in_open_school(scene: fn()) {
 // This is called for each of two teachers, on one server.
 fn set_up_users(name: Str) -> Customer {
   ((teacher, _), (signed_out, _)) = (invited(name), invited("old-{name}"))
+  use_the_book(teacher, name)
   expect signed_out.post("/_calls/sign_out", "").status() == 204
   (office, (leaver, leaver_id)) = (signed_in("office"), invited("left-{name}", :secretary))
   Customer {
@@ -54,4 +75,25 @@ fn set_up_users(name: Str) -> Customer {
     refused: [(signed_out, "/_calls/account/me")],
     leavers: [(leaver, office.new_call(Server.people.set_disabled(leaver_id, true)))],
   }
+}
+
+// Each teacher uses one room, and ends up with a reservation of each kind, a move and a notice.
+fn use_the_book(teacher: TestClient, name: Str) {
+  room: Room = if name == access_test.names[0] { :gym } else { :library }
+  for period in [1, 2] {
+    reserve_every(teacher, Slot { cycle_day: 4, room, period }, "{name}'s class")
+    reserve_once(teacher, Place { date: march(3), room, period }, "{name}'s visit")
+  }
+
+  cancel_every(teacher, Slot { cycle_day: 4, room, period: 1 })
+  cancel_once(teacher, Place { date: march(3), room, period: 1 })
+
+  (slot, place) =
+    (Slot { cycle_day: 4, room, period: 2 }, Place { date: march(3), room, period: 2 })
+  _ = teacher.send(Server.rotation.rename(slot, Edit.of("{name}'s class", "{name}'s lesson")))
+  _ = teacher.send(Server.dated.rename(place, Edit.of("{name}'s visit", "{name}'s guest")))
+  move_lesson(teacher, LessonId { date: march(4), slot }, :as_usual, 3)
+
+  reserve_once(teacher, Place { ..place, period: 3 }, "{name}'s party")
+  cancel_once(signed_in("office"), Place { ..place, period: 3 })
 }
