@@ -30,7 +30,8 @@
 /* Dialogs */
 dialog.titled { width: min(32rem, 100vw - 1.5rem) }
 dialog.titled hgroup { padding-inline-end: 2rem; overflow-wrap: anywhere }
-dialog.titled .dismiss { position: absolute; inset-block-start: .75rem; inset-inline-end: .75rem }
+dialog.titled > .stack { margin-block-end: 0 }
+dialog.titled .dismiss { margin: 0; position: absolute; inset-block-start: .75rem; inset-inline-end: .75rem }
 
 /* Signing in */
 .entrance { display: grid; gap: 1.25rem; align-content: center; min-height: 100dvh; width: min(26rem, 100%); margin-inline: auto; padding: 1.5rem }
@@ -46,8 +47,12 @@ dialog.titled .dismiss { position: absolute; inset-block-start: .75rem; inset-in
 .count { min-width: 1.25rem; margin-inline-start: auto; padding-inline: .3rem; border-radius: 999px; background: var(--clash-fill); color: var(--clash-ink); font-size: .75rem; font-weight: 700; line-height: 1.25rem; text-align: center }
 .account-link { display: flex; gap: .6rem; align-items: center; color: inherit; text-decoration: none }
 
+@media (max-width: 48rem) {
+  .count { position: absolute; inset-block-start: 0; inset-inline-start: 55% }
+}
+
 /* The timetable. On a narrow screen it scrolls sideways, under the periods. */
-.timetable { display: grid; grid-auto-flow: column; grid-template-columns: max-content; grid-auto-columns: minmax(8rem, 1fr); gap: 6px; overflow-x: auto; padding: 0 2px 6px 0 }
+.timetable { display: grid; grid-auto-flow: column; grid-template-columns: max-content; grid-auto-columns: minmax(7.5rem, 1fr); gap: 6px; overflow-x: auto; scroll-padding-inline-start: 5.5rem; padding: 0 2px 6px 0 }
 .day { display: grid; grid-row: 1 / -1; grid-template-rows: subgrid; grid-template-columns: minmax(0, 1fr) }
 .day > h2 { display: grid; gap: .3rem; align-content: start; justify-items: center; padding: .5rem .25rem; border-radius: var(--radius); font-size: 1rem }
 .day > h2 small { color: var(--muted-foreground); font-weight: 400 }
@@ -55,7 +60,7 @@ dialog.titled .dismiss { position: absolute; inset-block-start: .75rem; inset-in
 .bells p { display: grid; align-content: center }
 .bells small { color: var(--muted-foreground); font-size: .75rem }
 
-.tile { display: grid; gap: 1px; align-content: center; width: 100%; height: 100%; min-height: 4rem; padding: .45rem .65rem; border: 1px solid var(--border); border-radius: var(--radius); text-align: start; line-height: 1.25; white-space: normal; overflow-wrap: anywhere }
+.tile { display: grid; grid-template-columns: minmax(0, 1fr); gap: 1px; align-content: center; width: 100%; height: 100%; min-height: 3.9rem; padding: .45rem .65rem; border: 1px solid var(--border); border-radius: var(--radius); text-align: start; line-height: 1.25; white-space: normal; overflow-wrap: anywhere }
 .tile:focus-visible { outline-offset: -2px }
 .tile.free { justify-items: center; border-style: dashed; color: var(--muted-foreground) }
 .tile.free > span { display: flex; gap: .25rem; align-items: center; font-size: .85rem }
@@ -86,12 +91,14 @@ dialog.titled .dismiss { position: absolute; inset-block-start: .75rem; inset-in
 /* Reserving and moving */
 .kinds { display: grid; grid-template-columns: 1fr 1fr; width: 100% }
 fieldset.periods { display: flex; flex-flow: row wrap; gap: .5rem 1.25rem }
-.this-lesson { --gap: .6rem; padding: 1rem; border-radius: var(--radius); background: var(--muted) }
+.cancel { justify-self: start; align-self: start; color: var(--destructive) }
+.this-lesson { outline: none; --gap: .6rem; padding: 1rem; border-radius: var(--radius); background: var(--muted) }
 .offers { display: flex; flex-wrap: wrap; gap: .5rem; align-items: center }
 .offer { display: grid; gap: 0; justify-items: center; align-content: center; align-self: stretch; height: auto; padding: .45rem .9rem; border: 1px solid var(--primary); background: var(--card); color: var(--primary-text); line-height: 1.3 }
 .offer:hover { background: color-mix(in oklab, var(--primary) 14%, var(--card)) }
 .offer small { font-weight: 400 }
-.rename { display: grid; grid-template-columns: 1fr auto; gap: .5rem; align-items: end }
+.rename { display: grid; grid-template-columns: 1fr auto; gap: .5rem }
+.rename > button { align-self: end }
 
 /* What a closure would do */
 .effects { --gap: .6rem; padding: 1rem; border-radius: var(--radius); background: var(--muted) }
@@ -103,6 +110,7 @@ fieldset.periods { display: flex; flex-flow: row wrap; gap: .5rem 1.25rem }
 .shifts:empty, .consequences:empty { display: none }
 
 /* Tables */
+.latest-change { max-width: none; margin-block: 1.25rem }
 .two-lines { display: grid; line-height: 1.3 }
 .two-lines b { font-weight: 600 }
 .two-lines small { color: var(--muted-foreground) }
@@ -110,6 +118,7 @@ fieldset.periods { display: flex; flex-flow: row wrap; gap: .5rem 1.25rem }
 /* Settings */
 .settings { display: grid; grid-template-columns: repeat(auto-fit, minmax(min(22rem, 100%), 1fr)); gap: 1.25rem; align-items: start; max-width: none }
 .settings > :not(.card) { grid-column: 1 / -1 }
-.pair { display: grid; grid-template-columns: 1fr 1fr; gap: 1rem }
-.settings input { width: 100% }
-.bell { display: grid; grid-template-columns: 4.5rem 1fr auto 1fr; gap: .5rem; align-items: center }
+.settings label[for] { display: block; margin-block-end: .35rem }
+.pair { display: grid; grid-template-columns: repeat(auto-fit, minmax(9.5rem, 1fr)); gap: 1rem }
+.settings input, .settings label[for] + * { width: 100% }
+.bell { display: grid; grid-template-columns: auto minmax(0, 1fr) auto minmax(0, 1fr); gap: .5rem; align-items: center }

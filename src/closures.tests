@@ -71,7 +71,8 @@ test "only the secretary changes closures" with scenarios, test_tabs {
     snow_day(office, 3)
     tab = ann.open_tab("/calendar")
     expect not tab.is_visible("Enter a closure") and not tab.is_visible("Reopen Wed, Mar 3")
-    expect tab.is_disabled("Tuesday, March 2: Day 2")
+    tab.click("Tuesday, March 16: Day 5")
+    expect tab.is_visible("Mar 15 – Mar 19") and tab.count(css("dialog")) == 0
 
     expect snow_day(ann, 4) fails e and e.kind is :forbidden
     expect undo_snow_day(ann, 3) fails e and e.kind is :forbidden

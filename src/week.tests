@@ -194,3 +194,14 @@ test "a colleague can't rename or cancel a dated reservation, but the secretary 
     expect tab.is_visible("Fri, Mar 5, period 2: 2B PE, Ann")
   })
 }
+
+test "a screen that's left open overnight moves on to the new day" with scenarios, test_tabs {
+  play(() => {
+    office = open_school()
+    wait(14h + 50m)
+    tab = office.open_tab("/")
+    expect tab.texts(css("h1")) == ["Today is Day 1"]
+    wait(20m)
+    expect tab.texts(css("h1")) == ["Today is Day 2"]
+  })
+}

@@ -30,7 +30,7 @@ view AgendaScreen() at "/mine" in Shell {
     for lesson in @agenda.clashes { <ClashCard lesson={lesson}/> }
   </div>
   <div class="columns">
-    <section class="wide">
+    <section>
       <h2>"Coming up"</h2>
       if @agenda.days.is_empty() {
         <p class="empty">
@@ -40,21 +40,19 @@ view AgendaScreen() at "/mine" in Shell {
       }
       for day in @agenda.days { <ComingDay day={day}/> }
     </section>
-    <section>
-      <RotatingList reservations={@agenda.rotating}/>
-      <EventList events={@agenda.events}/>
-    </section>
+    <section><RotatingList reservations={@agenda.rotating}/></section>
+    <section><EventList events={@agenda.events}/></section>
   </div>
 }
 
 view ClashCard(lesson: Lesson) {
-  <article class="card stack clash-card">
+  <div class="card stack clash-card">
     <h2><Icon name={icons.triangle_alert}/>{lesson.label.title}</h2>
     <p class="row">
       <b>{wording.long_date(lesson.id.date)}</b><DayBadge number={lesson.id.slot.cycle_day}/>
     </p>
     <LessonMover lesson={lesson} on.done={}/>
-  </article>
+  </div>
 }
 
 view ComingDay(day: AgendaDay) {

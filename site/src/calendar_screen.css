@@ -4,9 +4,8 @@
 .month-grid { display: grid; grid-template-columns: repeat(5, minmax(0, 1fr)); gap: 4px }
 .month-grid > small { text-align: center; color: var(--muted-foreground) }
 
-.date-tile { display: grid; gap: 2px; padding: 3px; border: 1px solid var(--border); border-radius: 8px; background: var(--card); text-align: center }
-.date-tile:disabled { opacity: 1; cursor: default }
-.date-tile:enabled:hover { border-color: var(--primary) }
+.date-tile { display: grid; grid-template-columns: 1fr; gap: 2px; padding: 3px; border: 1px solid var(--border); border-radius: 8px; background: var(--card); text-align: center }
+.date-tile:hover { border-color: var(--primary) }
 .date-tile[aria-current] { border-color: var(--primary); box-shadow: 0 0 0 1.5px var(--primary); font-weight: 700 }
 .date-tile b { padding-block: 1px; border-radius: 5px; background: var(--day-fill); color: var(--day-ink); font-size: .75rem; font-weight: 600 }
 .date-tile b.shut { background: none; color: var(--foreground) }

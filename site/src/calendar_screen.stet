@@ -1,5 +1,7 @@
-// The school year, with each day's number. The secretary closes and reopens days here.
+// The school year, with each day's number. The secretary closes and reopens days here, and
+// for a teacher a day leads to its week.
 import icons { Icon }
+import router
 import time { Date, YearMonth }
 import ../../share/terms { Day }
 import ../../share/wording
@@ -17,6 +19,8 @@ view CalendarScreen(edit whole_year: Bool = false) at "/calendar" in Shell {
   var opened = Opened.nothing
 
   fn pick(day: Day) {
+    if not @year.may_change { return router.push("/?date={day.date}") }
+
     @opened = match day.kind {
       :closed(reason) => :reopening(Closure { first: day.date, last: day.date, reason })
       else => :closing(day.date)
@@ -33,7 +37,7 @@ view CalendarScreen(edit whole_year: Bool = false) at "/calendar" in Shell {
       <button class="ghost" on.click={@whole_year = true}>"Show earlier months"</button>
     }
     if @year.may_change {
-      <button class="primary" on.click={@opened = :closing(@year.today)}>
+      <button class="primary" on.click={@opened = :closing(next_school_day(@year))}>
         <Icon name={icons.snowflake}/>"Enter a closure"
       </button>
     }
@@ -58,6 +62,11 @@ fn months_of(days: [Day]) -> List<YearMonth> {
   first.date.year_month().through(last.date.year_month())
 }
 
+fn next_school_day(year: Year) -> Date {
+  year.days.first_where(day => day.date >= year.today and day.kind is :school(_))?.date
+    else year.today
+}
+
 fn summary(year: Year) -> Text {
   open = year.days.count(day => day.kind is :school(_))
   "{open.with_noun("school day", "school days")}, {year.days.size - open} closed. Closed days never use up a number."
@@ -76,7 +85,6 @@ view Month(month: YearMonth, year: Year, on.pick: Day) {
           aria-label="{wording.long_date(day.date)}: {describe(day)}"
           aria-current={if day.date == year.today { "date" }}
           title={describe(day)}
-          disabled={not year.may_change}
           on.click={on.pick(day)}
         >
           <span>{day.date.day}</span>
@@ -115,8 +123,12 @@ view ClosureList(year: Year, on.reopen: Closure) {
         </li>
       }
     </ul>
-    if not year.may_change {
-      <small class="muted">"Only the secretary changes closures."</small>
-    }
+    <small class="muted">
+      if year.may_change {
+        "Pick a day to close or reopen it. You'll see the new clashes before anything is saved."
+      } else {
+        "Only the secretary changes closures. Pick a day to see its week."
+      }
+    </small>
   </aside>
 }

@@ -3,13 +3,14 @@ import fields
 import icons { Icon }
 import time { Date }
 import extra/data_table { DataTable }
+import ../../share/terms { Room }
 import ../../share/wording
 import ../../src/clashes { Clash }
 import ./shell { Shell }
 
 data Row {
   date: Date,
-  room: Text,
+  room: Room,
   period: Int,
   lesson: Text,
   teacher: Text,
@@ -26,7 +27,7 @@ fn Row.new(clash: Clash) -> Row {
   lesson = clash.lesson
   Row {
     date: lesson.id.date,
-    room: lesson.id.slot.room.label,
+    room: lesson.id.slot.room,
     period: lesson.id.slot.period,
     lesson: lesson.label.title,
     teacher: lesson.label.holder,
@@ -45,16 +46,17 @@ fn Row.new(clash: Clash) -> Row {
 view ClashesScreen() at "/clashes" in Shell {
   live report = await Server.clashes.report()
   live rows = @report.clashes.map(Row.new)
+  live rooms = Room.all.map(room => data_table.FilterOption { value: room.name, label: room.label })
   live columns = [
     data_table.column("date", "Date"),
-    data_table.column("room", "Room", filter: true),
+    data_table.column("room", "Room", filter: true, options: @rooms),
     data_table.column("lesson", "Lesson", also_shows: ["teacher"]),
     data_table.column("rival", "Who keeps the room", also_shows: ["rival_holder"]),
     data_table.column("status", "Status", filter: true),
   ]
   live table = data_table.table(
     @rows,
-    row => "{row.date} {row.room} {row.period}",
+    row => "{row.date} {row.room.name} {row.period}",
     @columns,
     default_sort: "date",
   )
@@ -67,12 +69,12 @@ view ClashesScreen() at "/clashes" in Shell {
     </p>
   </hgroup>
   <dl class="stats">
-    <div><dt>"New from the latest change"</dt><dd>"{@rows.count(row => row.is_new)}"</dd></div>
+    <div><dt>"New"</dt><dd>"{@rows.count(row => row.is_new)}"</dd></div>
     <div><dt>"Still need a period"</dt><dd>"{@rows.count(row => row.is_waiting)}"</dd></div>
     <div><dt>"Moved or skipped"</dt><dd>"{@rows.count(row => not row.is_waiting)}"</dd></div>
   </dl>
   if @report.latest_change is some(summary) {
-    <p class="alert"><Icon name={icons.snowflake}/>"Latest change: {summary}"</p>
+    <p class="alert latest-change"><Icon name={icons.snowflake}/>"Latest change: {summary}"</p>
   }
   <DataTable
     table={@table}
@@ -86,10 +88,10 @@ view ClashesScreen() at "/clashes" in Shell {
 view ClashCell(row: Row, field: Str) {
   match field {
     "date" => {
-      <a href="/?date={row.date}&room={row.room.lower_ascii()}">{wording.short_date(row.date)}</a>
+      <a href="/?date={row.date}&room={row.room.name}">{wording.short_date(row.date)}</a>
       if row.is_new { " " <span class="badge primary">"New"</span> }
     }
-    "room" => "{row.room}, period {row.period}"
+    "room" => "{row.room.label}, period {row.period}"
     "lesson" => <div class="two-lines"><b>{row.lesson}</b><small>{row.teacher}</small></div>
     "rival" => <div class="two-lines">
       <span>{row.rival}</span><small>{row.rival_holder}</small>

@@ -1,5 +1,6 @@
 // What all the screens share, whether or not anyone is signed in.
 import icons { Icon }
+import ./parts { DayBadge }
 import ./sign_in { SignInAgain }
 
 pub view Layout(children: view()) {
@@ -18,7 +19,17 @@ pub view Lobby(children: view()) in Layout { <Entrance>children()</Entrance> }
 
 pub view Entrance(children: view()) {
   <main class="entrance">
-    <p class="wordmark"><Icon name={icons.volleyball}/>"Day Four in the Gym"</p>
+    <div class="stack">
+      <p class="wordmark"><Icon name={icons.volleyball}/>"Day Four in the Gym"</p>
+      <p class="muted">"The school's room book, which keeps up with snow days."</p>
+      <p class="row" aria-hidden="true">
+        <DayBadge number={2}/>
+        <DayBadge number={3}/>
+        <Icon name={icons.snowflake}/>
+        <DayBadge number={4}/>
+        <DayBadge number={5}/>
+      </p>
+    </div>
     children()
   </main>
 }

@@ -6,7 +6,7 @@ import ../../src/notices
 pub view NoticeList(unread: List<notices.Shown>) {
   <div class="notices" tabindex="-1">
     for notice in unread {
-      <article class="notice">
+      <div class="notice">
         <Icon name={icons.megaphone}/>
         <div>
           <p>
@@ -24,7 +24,7 @@ pub view NoticeList(unread: List<notices.Shown>) {
         >
           "Got it"
         </button>
-      </article>
+      </div>
     }
   </div>
 }

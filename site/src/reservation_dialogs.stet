@@ -27,7 +27,7 @@ pub view RotatingDetails(reservation: rotation.Reservation, on.done) {
   }
   if reservation.label.may_cancel {
     <button
-      class="danger"
+      class="cancel"
       on.click={
         if await confirm_cancel(
           reservation.label,
@@ -62,7 +62,7 @@ pub view DatedDetails(reservation: dated.Reservation, on.done) {
   }
   if reservation.label.may_cancel {
     <button
-      class="danger"
+      class="cancel"
       on.click={
         if await confirm_cancel(
           reservation.label,

@@ -120,7 +120,7 @@ view BellFields(edit draft: Draft<Settings>) {
     <h2>"Periods"</h2>
     for i, _ in @draft.bells key i {
       <div class="bell">
-        <span>"Period {i + 1}"</span>
+        <span><span class="wide-only">"Period "</span>"{i + 1}"</span>
         <div>
           <input
             type="time"

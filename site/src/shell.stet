@@ -15,6 +15,14 @@ pub view Shell(children: view()) in Layout {
   // A snow day changes everyone's screens, so they follow what other people do.
   task live { await Server.follow_changes() }
 
+  // Periods end and days turn over with nothing being saved.
+  task follow_clock {
+    loop {
+      await sleep(5m)
+      Server.refresh()
+    }
+  }
+
   <div class="shell side">
     <header>
       <a class="brand" href="/">

@@ -25,7 +25,7 @@ pub view Timetable(bells: List<Bell>, children: view()) {
   <tabs.Panel
     id="rooms"
     class="timetable"
-    style.grid-template-rows="auto repeat({bells.size}, 1fr)"
+    style.grid-template-rows="auto repeat({bells.size}, auto)"
   >
     <div class="day bells">
       <span></span>

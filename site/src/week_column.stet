@@ -12,7 +12,7 @@ pub view WeekColumn(column: Column, is_today: Bool, on.open: Opened) {
   live day = column.day
 
   <div class="day" class.today={is_today} class.shut={@day.kind is not :school(_)}>
-    <h2 aria-current={if is_today { "date" }}>
+    <h2 id="heading-{@day.date}" aria-current={if is_today { "date" }}>
       <span>{wording.short_date(@day.date)}</span>
       match @day.kind {
         :school(number) => <DayBadge number={number}/>

@@ -83,7 +83,8 @@ view LessonDialog(id: LessonId, cells: List<Cell>, on.close) {
     on.close={on.close()}
   >
     if @found is some(lesson) {
-      <div class="this-lesson stack">
+      // This takes the focus, so that a stray Enter doesn't move the lesson.
+      <div class="this-lesson stack" tabindex="-1" autofocus>
         <h3>{wording.long_date(id.date)}</h3>
         <LessonMover lesson={lesson} on.done={on.close()}/>
       </div>

@@ -18,7 +18,16 @@ view WeekScreen(edit room: Room = :gym, edit date: Date? = none) at "/" in Shell
   live unread = await Server.notices.mine()
   var opened: Opened? = none
 
-  <title>"{@room.label} this week"</title>
+  // A phone shows two days at a time. Coming back from Friday puts today first.
+  task show_today {
+    restart on @week.monday
+
+    Window.scroll_into_view("heading-{@week.friday}")
+    is_this_week = @week.monday <= @week.today.date <= @week.friday
+    Window.scroll_into_view("heading-{if is_this_week { @week.today.date } else { @week.monday }}")
+  }
+
+  <title>"{@room.label}, week of {wording.month_and_day(@week.monday)}"</title>
   <header>
     <Today day={@week.today}/>
     if @clash_count > 0 {
