@@ -38,15 +38,16 @@ fn cell(db: State, user: User, slot: Slot) -> Cell {
 }
 
 // The dates that a new reservation's lessons would have, and those on which the room is taken.
-pub data Outlook { dates: List<Date>, taken: List<Date> }
+// `holder` is whoever has the slot already.
+pub data Outlook { holder: Text?, dates: List<Date>, taken: List<Date> }
 
-export query outlook(_: User, db: State, now: Now, slot: Slot) -> Outlook {
+export query outlook(user: User, db: State, now: Now, slot: Slot) -> Outlook {
   school = access.school(db)
   check_exists(school, slot)
   dates = school.calendar.dates_numbered(slot.cycle_day, starting_date(school, slot, now))
   taken =
     dates.filter(date => not book.is_free(db, Place { date, room: slot.room, period: slot.period }))
-  Outlook { dates, taken }
+  Outlook { holder: access.rotating_label(db, user, slot)?.holder, dates, taken }
 }
 
 fn check_exists(school: School, slot: Slot) {

@@ -119,10 +119,10 @@ test "a rotating reservation is offered with its dates, and those that are taken
     reserve_once(office, gym_on(12, 2), "Picture day")
     tab = invited("Ann").0.open_tab("/")
     tab.click("Reserve Thu, Mar 4, period 2")
+    tab.type("What's it for?", "2B PE")
     tab.click("Every Day 4")
     expect tab.has_text(css("dialog"), "4 lessons this year, from Thu, Mar 4.")
     expect tab.has_text(css("dialog"), "The room is already taken on Mar 12.")
-    tab.type("What's it for?", "2B PE")
     tab.click("Reserve every Day 4")
     tab.click("Next week")
     expect tab.texts(css(".held b")) == ["Picture day"] and tab.is_visible("Clash: 2B PE")
@@ -203,5 +203,18 @@ test "a screen that's left open overnight moves on to the new day" with scenario
     expect tab.texts(css("h1")) == ["Today is Day 1"]
     wait(20m)
     expect tab.texts(css("h1")) == ["Today is Day 2"]
+  })
+}
+
+test "a skipped lesson's period is offered for that date, but not for every cycle"
+    with scenarios, test_tabs {
+  play(() => {
+    Staffroom { ann, bo, .. } = before_the_snow()
+    move_lesson(ann, anns_lesson(4), :as_usual, none)
+    tab = bo.open_tab("/")
+    expect tab.texts(css(".absent")) == ["2B PE skipped"]
+    tab.click("Reserve Thu, Mar 4, period 2")
+    tab.click("Every Day 4")
+    expect tab.is_visible("Ann already has this period every Day 4.")
   })
 }

@@ -1,4 +1,5 @@
-// The forms that make a reservation.
+// The forms that make a reservation. Their dialog keeps the title, so that it lasts through a
+// switch from one kind to the other.
 import widgets/toasts
 import ../../share/terms { Period, Place, Slot }
 import ../../share/wording
@@ -6,12 +7,13 @@ import ../../src/dated
 import ../../src/rotation { Outlook }
 import ./layout { Field }
 
-pub view RotatingForm(slot: Slot, on.done) {
+pub view RotatingForm(slot: Slot, edit title: Text, on.done) {
   live outlook = Server.rotation.outlook(slot)
 
   <form
     key={slot}
     on.submit={
+      // allow(unchecked-edit): this only adds, and the title is just what has been typed so far.
       await Server.rotation.reserve(slot, form)
       toasts.show("Reserved: {wording.slot(slot)}.", kind: :success)
       on.done()
@@ -20,11 +22,16 @@ pub view RotatingForm(slot: Slot, on.done) {
     <Field
       label="What's it for?"
       name="title"
+      value={edit @title}
       placeholder="2B physical education"
       required
       autofocus
     />
-    if @outlook is some(known) { <OutlookNote outlook={known}/> }
+    if @outlook?.holder is some(holder) {
+      <p class="alert warning">"{holder} already has this period every Day {slot.cycle_day}."</p>
+    } else if @outlook is some(known) {
+      <OutlookNote outlook={known}/>
+    }
     <footer><button class="primary">"Reserve every Day {slot.cycle_day}"</button></footer>
   </form>
 }
@@ -43,7 +50,7 @@ view OutlookNote(outlook: Outlook) {
 }
 
 // `free` has the day's free periods, since a visit often takes more than one.
-pub view DatedForm(place: Place, free: List<Period>, on.done) {
+pub view DatedForm(place: Place, free: List<Period>, edit title: Text, on.done) {
   // A period stays listed if it's taken meanwhile, so that the server can say what happened.
   var offered = free
 
@@ -59,7 +66,14 @@ pub view DatedForm(place: Place, free: List<Period>, on.done) {
       on.done()
     }
   >
-    <Field label="What's it for?" name="title" placeholder="Author's visit" required autofocus/>
+    <Field
+      label="What's it for?"
+      name="title"
+      value={edit @title}
+      placeholder="Author's visit"
+      required
+      autofocus
+    />
     <fieldset class="periods">
       <legend>"Free periods that day"</legend>
       for period in @offered {

@@ -30,13 +30,7 @@ view RotationScreen(edit room: Room = :gym) at "/rotation" in Shell {
     }
   </Timetable>
   if @reserving is some(slot) {
-    <TitledDialog
-      title="Reserve the {slot.room.name}"
-      subtitle="Every Day {slot.cycle_day}, period {slot.period}"
-      on.close={@reserving = none}
-    >
-      <RotatingForm slot={slot} on.done={@reserving = none}/>
-    </TitledDialog>
+    <ReserveDialog slot={slot} on.close={@reserving = none}/>
   }
   if @viewing is some(slot) {
     found = @cells.first_where(cell => cell.slot == slot)?.label
@@ -52,6 +46,18 @@ view RotationScreen(edit room: Room = :gym) at "/rotation" in Shell {
       }
     </TitledDialog>
   }
+}
+
+view ReserveDialog(slot: Slot, on.close) {
+  var title = ""
+
+  <TitledDialog
+    title="Reserve the {slot.room.name}"
+    subtitle="Every Day {slot.cycle_day}, period {slot.period}"
+    on.close={on.close()}
+  >
+    <RotatingForm slot={slot} title={edit @title} on.done={on.close()}/>
+  </TitledDialog>
 }
 
 view CycleColumn(column: Column, on.reserve: Slot, on.view: Slot) {

@@ -27,6 +27,7 @@ pub view WeekDialog(opened: Opened, cells: List<Cell>, on.close) {
 
 view ReserveDialog(place: Place, cycle_day: CycleDay, cells: List<Cell>, on.close) {
   var repeats = false
+  var title = ""
   live free = cells
     .filter(
       cell => cell.place.date == place.date
@@ -48,10 +49,11 @@ view ReserveDialog(place: Place, cycle_day: CycleDay, cells: List<Cell>, on.clos
     if @repeats {
       <RotatingForm
         slot={Slot { cycle_day, room: place.room, period: place.period }}
+        title={edit @title}
         on.done={on.close()}
       />
     } else {
-      <DatedForm place={place} free={@free} on.done={on.close()}/>
+      <DatedForm place={place} free={@free} title={edit @title} on.done={on.close()}/>
     }
   </TitledDialog>
 }
