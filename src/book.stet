@@ -50,6 +50,12 @@ pub fn keeper(db: State, day: RoomDay, period: Period) -> Keeper? {
   spec is_dated = db.dated.row(day.place(period).id()) is not none
   claim (result == some(:dated)) == is_dated
   claim if result is some(:lesson(usual)) { wanted_period(db, day, usual) == period }
+  claim every moved: Period {
+    if not is_dated and moved != period and wanted_period(db, day, moved) == period {
+      result is some(:lesson(usual)) and usual != period and usual <= moved
+    }
+  }
+
   claim (result is none)
     == (not is_dated and every usual: Period { wanted_period(db, day, usual) != period })
 
@@ -80,6 +86,17 @@ pub fn period_held(db: State, day: RoomDay, usual: Period) -> Period? {
 
 // Whether this is a period of a school day in which nobody has the room.
 pub fn is_free(db: State, place: Place) -> Bool {
+  // The rules and the mutations both call this, so only this claim would notice a mistake in it.
+  claim if result {
+    db.dated.row(place.id()) is none
+      and db.school is some(saved)
+      and saved.calendar.cycle_day(place.date) is some(cycle_day)
+      and every usual: Period {
+        period_held(db, RoomDay { date: place.date, cycle_day, room: place.room }, usual)
+          != place.period
+      }
+  }
+
   school = db.school else return false
   day = RoomDay.on(school.calendar, place.date, place.room) else return false
   place.period <= school.bells.size and keeper(db, day, place.period) is none

@@ -73,6 +73,17 @@ fn is_over(db: State, now: LocalTime, day: RoomDay, usual: Period) -> Bool {
 export mutation move(edit db: State, edit tx: Tx, id: LessonId, seen: Seen<Standing>, to: Period?) {
   claim identical(db, State { ..old db, moves: db.moves })
   claim db.moves.differs_only_at((old db).moves, id.move_id())
+  claim if succeeds {
+    book.period_held(db, RoomDay.of_lesson(id), id.slot.period) == to
+  }
+
+  // The harm would be that a colleague's lesson loses its room.
+  claim every other: Period {
+    if other != id.slot.period
+        and book.period_held(old db, RoomDay.of_lesson(id), other) is some(period) {
+      book.period_held(db, RoomDay.of_lesson(id), other) == period
+    }
+  }
 
   LessonId { date, slot } = id
   seen.check_unchanged(movable_standing(db, tx, id))

@@ -5,8 +5,8 @@ import server/members
 import server/private_rows { Private }
 import server/saved_state
 import server/store
-import ../share/terms { LessonId, MoveId, Period, Place, PlaceId, SlotId, Title }
-import ./book
+import ../share/terms { LessonId, MoveId, Period, PlaceId, SlotId, Title }
+import ./book_rules
 import ./roles { Role }
 import ./school { School }
 
@@ -68,88 +68,61 @@ pub State is saved_state.Stored {
 
   // This runs after every change. If a rule is broken, nothing is saved.
   fn rules(before: State, after: State, edit tx: saved_state.Tx) {
-    State { names, school, latest_change, rotating, dated, moves, notices } = after
-    is_secretary = roles.is_secretary(tx.role)
+    // A new table won't compile until it's listed here. The others' rules are in book_rules.stet.
+    State { names, school: _, latest_change: _, rotating: _, dated: _, moves: _, notices: _ } =
+      after
 
     only_own_name = names.all_changes(before.names, (member_id, _, _) => member_id == tx.user_id)
-    tx.guard_rule("only a secretary sets someone else's name", only_own_name or is_secretary)
+    tx.guard_rule(
+      "only a secretary sets someone else's name",
+      only_own_name or roles.is_secretary(tx.role),
+    )
 
     kept_school = tx.keeps_rule(
       "only a secretary changes the calendar or the periods",
-      is_secretary or (school == before.school and latest_change == before.latest_change),
+      book_rules.only_secretary_changes_school(before, after, tx),
     )
     proved require kept_school
 
-    only_own_rotating = rotating.all_changes(before.rotating, (_, old_row, new_row) => {
-      may_change(tx, old_row?.holder_id, new_row?.holder_id)
-    })
+    kept_reservations = tx.keeps_rule(
+      "dated reservations never move with the cycle",
+      book_rules.calendar_leaves_reservations(before, after),
+    )
+    proved require kept_reservations
 
-    kept_own_rotating = tx.keeps_rule("a rotating reservation is its holder's", only_own_rotating)
+    kept_own_rotating = tx.keeps_rule(
+      "a rotating reservation is its holder's",
+      book_rules.only_own_rotating(before, after, tx),
+    )
     proved require kept_own_rotating
 
-    only_own_dated = dated.all_changes(before.dated, (_, old_row, new_row) => {
-      may_change(tx, old_row?.holder_id, new_row?.holder_id)
-    })
-
-    kept_own_dated = tx.keeps_rule("a dated reservation is its holder's", only_own_dated)
+    kept_own_dated = tx.keeps_rule(
+      "a dated reservation is its holder's",
+      book_rules.only_own_dated(before, after, tx),
+    )
     proved require kept_own_dated
 
-    // A dated reservation's key is its date, room and period, so to move it is to change a row.
-    is_untouched = dated.all_changes(before.dated, (_, _, _) => false)
-    kept_dates = tx.keeps_rule(
-      "dated reservations never move with the cycle",
-      school == before.school or is_untouched,
+    kept_own_lessons = tx.keeps_rule(
+      "only its teacher moves a lesson",
+      book_rules.only_own_lessons(before, after, tx),
     )
-    proved require kept_dates
-
-    takes_free_period = dated.all_changes(before.dated, (id, old_row, _) => {
-      old_row is not none or (Place.with_id(id) is some(place) and book.is_free(before, place))
-    })
-
-    kept_free_period =
-      tx.keeps_rule("a dated reservation only takes a free period", takes_free_period)
-    proved require kept_free_period
-
-    // A secretary's change can drop a move, by taking away its lesson.
-    only_own_lessons = moves.all_changes(before.moves, (id, _, move) => {
-      (_, cycle_day, room, period) = id
-      before.rotating.get((cycle_day, room, period))?.holder_id == tx.user_id
-        or (move is none and is_secretary)
-    })
-
-    kept_own_lessons = tx.keeps_rule("only its teacher moves a lesson", only_own_lessons)
     proved require kept_own_lessons
 
-    moves_to_free_period = moves.all_changes(before.moves, (id, _, move) => {
-      (date, _, room, _) = id
-      period = move?.to else return true
-      Place.with_id((date, room, period)) is some(place) and book.is_free(before, place)
-    })
+    kept_free_dated = tx.keeps_rule(
+      "a dated reservation only takes a free period",
+      book_rules.dated_takes_free_period(before, after),
+    )
+    proved require kept_free_dated
 
-    kept_free_moves = tx.keeps_rule("a lesson only moves to a free period", moves_to_free_period)
+    kept_free_moves = tx.keeps_rule(
+      "a lesson only moves to a free period",
+      book_rules.move_takes_free_period(before, after),
+    )
     proved require kept_free_moves
-
-    only_own_notices = notices.all_changes(before.notices, ((user_id, _), old_row, new_row) => {
-      if old_row is none {
-        is_secretary and new_row?.owner == user_id
-      } else {
-        user_id == tx.user_id and new_row is none
-      }
-    })
 
     tx.guard_rule(
       "only a secretary sends a notice, and only its reader dismisses it",
-      only_own_notices,
+      book_rules.only_own_notices(before, after, tx),
     )
-  }
-}
-
-// A reservation is made and edited only by its holder, and canceled by them or a secretary.
-fn may_change(tx: saved_state.Tx, old_holder: Text?, new_holder: Text?) -> Bool {
-  was_own = old_holder is none or old_holder == tx.user_id
-  if new_holder is none {
-    was_own or roles.is_secretary(tx.role)
-  } else {
-    was_own and new_holder == tx.user_id
   }
 }

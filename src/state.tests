@@ -1,6 +1,6 @@
 // These tests break each rule in `State.rules` on purpose. The mutations never do, so nothing else
 // would notice if a rule were weakened or removed.
-import ../share/terms { LessonId, Slot }
+import ../share/terms { LessonId, Place, Slot }
 import ./school { march, sample_school }
 
 const day_four = Slot { cycle_day: 4, room: :gym, period: 2 }

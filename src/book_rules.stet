@@ -1,0 +1,73 @@
+// What each change to the book has to be like. `State.rules` names these, and has them proved.
+import server/saved_state { Tx }
+import ../share/terms { Place, PlaceId }
+import ./book
+import ./roles
+import ./state { State }
+
+pub fn only_secretary_changes_school(before: State, after: State, tx: Tx) -> Bool {
+  roles.is_secretary(tx.role)
+    or (after.school == before.school and after.latest_change == before.latest_change)
+}
+
+// A dated reservation's key is its date, room and period, so to move it is to change a row.
+pub fn calendar_leaves_reservations(before: State, after: State) -> Bool {
+  after.school == before.school
+    or (after.dated.all_changes(before.dated, (_, _, _) => false)
+      and after.rotating.all_changes(before.rotating, (_, _, _) => false))
+}
+
+pub fn only_own_rotating(before: State, after: State, tx: Tx) -> Bool {
+  after.rotating.all_changes(before.rotating, (_, old_row, new_row) => {
+    may_change(tx, old_row?.holder_id, new_row?.holder_id)
+  })
+}
+
+pub fn only_own_dated(before: State, after: State, tx: Tx) -> Bool {
+  after.dated.all_changes(before.dated, (_, old_row, new_row) => {
+    may_change(tx, old_row?.holder_id, new_row?.holder_id)
+  })
+}
+
+// A reservation is made and edited only by its holder, and canceled by them or a secretary.
+fn may_change(tx: Tx, old_holder: Text?, new_holder: Text?) -> Bool {
+  was_own = old_holder is none or old_holder == tx.user_id
+  if new_holder is none { return was_own or roles.is_secretary(tx.role) }
+  was_own and new_holder == tx.user_id
+}
+
+// A secretary's change can drop a move, by taking away its lesson.
+pub fn only_own_lessons(before: State, after: State, tx: Tx) -> Bool {
+  after.moves.all_changes(before.moves, ((_, cycle_day, room, period), _, move) => {
+    before.rotating.get((cycle_day, room, period))?.holder_id == tx.user_id
+      or (move is none and roles.is_secretary(tx.role))
+  })
+}
+
+pub fn dated_takes_free_period(before: State, after: State) -> Bool {
+  after.dated.all_changes(
+    before.dated,
+    (id, old_row, _) => old_row is not none or is_free(before, id),
+  )
+}
+
+pub fn move_takes_free_period(before: State, after: State) -> Bool {
+  after.moves.all_changes(before.moves, ((date, _, room, _), _, move) => {
+    period = move?.to else return true
+    is_free(before, (date, room, period))
+  })
+}
+
+fn is_free(db: State, id: PlaceId) -> Bool {
+  Place.with_id(id) is some(place) and book.is_free(db, place)
+}
+
+pub fn only_own_notices(before: State, after: State, tx: Tx) -> Bool {
+  after.notices.all_changes(before.notices, ((user_id, _), old_row, new_row) => {
+    if old_row is none {
+      return roles.is_secretary(tx.role) and new_row?.owner == user_id
+    }
+
+    user_id == tx.user_id and new_row is none
+  })
+}
