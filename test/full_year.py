@@ -1,0 +1,78 @@
+#!/usr/bin/env python3
+# Fills the built server with the largest book that it allows, in which every lesson of the year
+# clashes. Then it enters a snow day, and checks the clashes that are listed.
+import datetime, json, os, subprocess, tempfile, time, urllib.request, uuid
+
+URL = os.environ["URL"]
+ROOMS, PERIODS, CYCLE = ["gym", "library"], list(range(1, 13)), 10
+browser = urllib.request.build_opener(urllib.request.ProxyHandler({}), urllib.request.HTTPCookieProcessor())
+
+
+def call(name, **arguments):
+    headers = {"content-type": "application/json", "origin": URL, "idempotency-key": str(uuid.uuid4())}
+    request = urllib.request.Request(f"{URL}/_calls/{name}", json.dumps(arguments).encode(), headers)
+    return json.load(browser.open(request, timeout=30))
+
+
+def timed(name, **arguments):
+    start = time.monotonic()
+    result = call(name, **arguments)
+    print(f"{name}: {time.monotonic() - start:.3f} s")
+    return result
+
+
+def wait_until_serving():
+    for _ in range(200):
+        try:
+            return browser.open(f"{URL}/healthz", timeout=5)
+        except OSError:
+            time.sleep(0.1)
+    raise SystemExit("the server didn't start")
+
+
+def fill_the_book():
+    first = datetime.date.today() + datetime.timedelta(days=2)
+    year = [first + datetime.timedelta(days=i) for i in range(366)]
+    bells = [{"starts": f"{6 + p:02}:00", "ends": f"{6 + p:02}:45"} for p in PERIODS]
+    call("setup/start", settings={
+        "name": "Full House", "zone": "America/Chicago", "cycle_length": CYCLE, "bells": bells,
+        "first_day": str(year[0]), "last_day": str(year[-1]),
+    })
+
+    dates = [str(date) for date in year if date.weekday() < 5]
+    for room in ROOMS:
+        for date in dates:
+            call("dated/reserve", date=date, room=room, periods=PERIODS, title="Book fair")
+        for cycle_day in range(1, CYCLE + 1):
+            for period in PERIODS:
+                call("rotation/reserve", slot={"cycle_day": cycle_day, "room": room, "period": period}, title="Class")
+    return dates
+
+
+def check():
+    call("account/sign_in", email="office@example.com", password="a-password")
+    dates = fill_the_book()
+    lessons_a_day = len(ROOMS) * len(PERIODS)
+    assert timed("agenda/clash_count") == len(dates) * lessons_a_day
+
+    # Every date after the second gets another number, so each of its clashes is a new one.
+    new_clashes = (len(dates) - 2) * lessons_a_day
+    assert len(timed("preview/closing", first=dates[1], last=dates[1])["new_clashes"]) == new_clashes
+    assert timed("closures/close", first=dates[1], last=None, reason="Snow day") == new_clashes
+    clashes = timed("clashes/report")["clashes"]
+    assert len(clashes) == new_clashes + lessons_a_day
+    assert sum(clash["is_new"] for clash in clashes) == new_clashes
+    assert len(timed("closures/year")["days"]) == len(dates)
+    timed("agenda/mine")
+    timed("week/around", room="gym", date=dates[-1])
+
+
+with tempfile.TemporaryDirectory() as data:
+    settings = {"DATA": data, "ADMIN_EMAIL": "office@example.com", "ADMIN_PASSWORD": "a-password"}
+    server = subprocess.Popen([os.environ["PROGRAM"]], env=os.environ | settings, stderr=subprocess.DEVNULL)
+    try:
+        wait_until_serving()
+        check()
+    finally:
+        server.terminate()
+        server.wait()
