@@ -25,8 +25,10 @@ test "each route keeps users apart" with scenarios {
     :shared("/_calls/rotation/board"),
     :shared("/_calls/rotation/outlook"),
     :shared("/_calls/week/around"),
+    :shared("/_calls/dated/reserve"),  // Whoever comes first has a free period.
     // A refusal names a reservation's holder, as the timetable does.
-    :shared_reply("/_calls/dated/*"),
+    :shared_reply("/_calls/dated/cancel"),
+    :shared_reply("/_calls/dated/rename"),
     :shared_reply("/_calls/lessons/*"),
     :shared_reply("/_calls/rotation/*"),
   ])
