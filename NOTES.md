@@ -17,7 +17,7 @@
 
 ### The book
 - Closed days never use up a cycle number. The first school day is Day 1, and each school day has the number after the last one's.
-- Dated reservations never move with the cycle. No change to the calendar adds, removes or alters one.
+- Dated reservations never move with the cycle. No change to the calendar adds, removes or alters any reservation.
 - A room never has two classes in one period.
 - Nobody takes a period that someone else already has, whether by reserving it or by moving a lesson there.
 - In a clash, the dated reservation keeps the room, for that day only. The rotating reservation keeps all its other days.
@@ -26,12 +26,17 @@
 
 ## Other rules that a user would notice
 - Saturdays and Sundays are never school days. A school year is at most a year long, a cycle has 2 to 10 days, and a day has 1 to 12 periods.
-- "Today" is the date in the school's time zone. A period can be reserved, or a lesson moved into or out of it, until it ends.
-- The secretary may close or reopen a day that has passed, since a snow day is often entered afterward. Only clashes that are still to come are listed.
-- A rotating reservation starts on the day it's made, and lasts until it's canceled, even into the next school year. Canceling it takes it off past weeks too.
+- "Today" is the date in the school's time zone. A period can be reserved, or a lesson moved into or out of it, until it ends. A dated reservation may take several periods at once, and each is then renamed or canceled by itself.
+- The secretary may close or reopen a day that has passed, since a snow day is often entered afterward. A clash is listed until its day has passed, so a lesson that lost its morning period can still take an afternoon one.
+- A rotating reservation starts with the next period that it fits, and lasts until it's canceled, even into the next school year. Canceling it takes it off past weeks too.
 - A rotating reservation may be made although some of its dates are taken. Those dates are shown first, and become its holder's clashes.
 - A teacher may move or skip any of their lessons, and not only one that clashes. That frees its usual period for that date.
 - A moved lesson stays moved if the dated reservation is canceled. Its teacher can move it back.
+- A lesson that was moved into a free period keeps it if someone later reserves that period for every cycle. The newcomer has the clash.
+- A teacher gets a notice and an email when a calendar change gives them a clash, ends one, drops their move, or closes or reopens the day of their dated reservation. They also get one when the secretary cancels their reservation.
+- A clash is marked new until the next change to the calendar.
+- Closing a range of days keeps the reasons of those that were already closed.
+- A new first day or cycle length renumbers the year as a closure does, but with no preview.
 - One person may hold both rooms at once. The free periods that they're offered say when they have the other room.
 - The cycle or the day can't be shortened while a reservation needs the part that would go.
 - A disabled person's reservations stay until the secretary cancels them.
