@@ -1,5 +1,5 @@
 import test_tabs { css }
-import server/scenarios { becomes_true, kill, start }
+import server/scenarios { becomes_true, kill, start, wait }
 import ./closures { snow_day }
 import ./dated { gym_on, reserve_once }
 import ./lessons { Staffroom, after_the_snow, before_the_snow }
@@ -72,5 +72,27 @@ test "what's coming up is one turn of the cycle, in both rooms, and only one's o
       "Picture day Gym, Fri, Mar 5, period 2",
       "Dance Gym, Wed, Mar 10, period 1",
     ]
+  })
+}
+
+test "as the day goes on, only the periods that haven't ended are offered"
+    with scenarios, test_tabs {
+  play(() => {
+    Staffroom { ann, bo, .. } = after_the_snow()
+    reserve_once(bo, Place { ..gym_on(5, 4), room: :library }, "Book club")
+    wait(24h * 4 + 2h + 30m)  // It's 11:30 on March 5.
+    tab = ann.open_tab("/mine")
+
+    // There's no warning about the library, since it's Bo who has that.
+    expect tab.texts(css(".offer > *")) == ["Period 4", "1:00–1:45"]
+    tab.click("Move 2B PE on Fri, Mar 5 to period 4")
+    wait(3h)
+    tab.visit("/")
+    tab.click("Fri, Mar 5, period 4: 2B PE, Ann")
+    expect tab.is_visible("Friday, March 5") and tab.count(css(".offers")) == 0
+
+    expect bo.send(Server.agenda.mine()).events.size == 2
+    wait(24h)
+    expect bo.send(Server.agenda.mine()).events.is_empty()
   })
 }

@@ -74,3 +74,11 @@ test "a moved lesson keeps its period when someone reserves that period for ever
     expect standings(ann) == [(anns_lesson(5), :moved(4)), (bos_lesson, :clash)]
   })
 }
+
+test "a lesson that's moved with nothing in its way isn't a clash" with scenarios {
+  play(() => {
+    Staffroom { ann, .. } = before_the_snow()
+    move_lesson(ann, anns_lesson(4), :as_usual, 3)
+    expect standings(ann) == []
+  })
+}

@@ -1,9 +1,10 @@
 import test_tabs { BrowserTab, css }
 import server/scenarios { TestClient, anonymous, becomes_true, kill, start, wait }
+import ./account { signed_in }
 import ./main { play }
 import ./people { invited }
 import ./school { march }
-import ./setup { open_school }
+import ./setup { Settings, open_school, sample_settings }
 
 pub fn snow_day(office: TestClient, day: Int) {
   _ = office.send(Server.closures.close(march(day), none, "Snow day"))
@@ -102,5 +103,20 @@ test "a snow day can be entered afterward, and lasts through a restart" with sce
     start([])
     year = office.send(Server.closures.year())
     expect year.today == march(3) and year.days[2].kind == :school(2)
+  })
+}
+
+test "the calendar begins with this month, and has each date under its weekday"
+    with scenarios, test_tabs {
+  play(() => {
+    office = signed_in("office")
+    (first_day, last_day) = (Date.of(2027, 2, 24) else never, Date.of(2027, 4, 2) else never)
+    office.send(Server.setup.start(Settings { ..sample_settings(), first_day, last_day }))
+    tab = office.open_tab("/calendar")
+    expect tab.texts(css(".month h2")) == ["March 2027", "April 2027"]
+    expect tab.attribute("Thursday, April 1: Day 3", "style") is some(style)
+      and style.contains("grid-column-start: 4")
+    tab.click("Show earlier months")
+    expect tab.texts(css(".month h2")) == ["February 2027", "March 2027", "April 2027"]
   })
 }

@@ -16,9 +16,13 @@ pub fn reserve_once(teacher: TestClient, place: Place, title: Title) {
 }
 
 pub fn cancel_once(user: TestClient, place: Place) {
+  user.send(Server.dated.cancel(Seen.of(reservation_at(user, place))))
+}
+
+fn reservation_at(user: TestClient, place: Place) -> Reservation {
   columns = user.send(Server.week.around(place.room, place.date)).columns
   label = columns[place.date.weekday() - 1].cells[place.period - 1].dated else panic("it's free")
-  user.send(Server.dated.cancel(Seen.of(Reservation { place, label })))
+  Reservation { place, label }
 }
 
 fn refusal(teacher: TestClient, place: Place) -> Text {
@@ -81,5 +85,16 @@ test "three teachers race for one date, and exactly one gets it" with scenarios 
     call = Server.dated.reserve(march(9), :library, [2, 3], "Author's visit")
     replies = simulate(only: [], () => tasks.map_index(3, i => teachers[i].post_call(call)))
     expect replies.count(reply => reply.status() == 200) == 1
+  })
+}
+
+test "a screen that's out of date can't cancel the period's next holder" with scenarios {
+  play(() => {
+    (office, (ann, _), place) = (open_school(), invited("Ann"), gym_on(9, 3))
+    reserve_once(office, place, "Play")
+    seen = Seen.of(reservation_at(office, place))
+    cancel_once(office, place)
+    reserve_once(ann, place, "Play")
+    expect office.send(Server.dated.cancel(seen)) fails e and e.code == "changed_elsewhere"
   })
 }

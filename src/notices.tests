@@ -1,7 +1,7 @@
 import test_tabs { css }
-import server/scenarios { TestClient }
+import server/scenarios { TestClient, wait }
 import ./closures { snow_day, undo_snow_day }
-import ./dated { cancel_once, gym_on }
+import ./dated { cancel_once, gym_on, reserve_once }
 import ./lessons { Staffroom, after_the_snow, anns_lesson, before_the_snow, move_lesson }
 import ./main { play }
 import ./rotation { cancel_every, gym_every }
@@ -54,6 +54,9 @@ test "a holder is told if the office cancels their reservation, but not if they 
     cancel_every(office, gym_every(4, 2))
     cancel_once(bo, gym_on(5, 2))
     expect told(ann) == ["2B PE (Gym, every Day 4, period 2)"] and told(bo) == []
+    reserve_once(bo, gym_on(9, 1), "Yoga")
+    cancel_once(office, gym_on(9, 1))
+    expect told(bo) == ["Yoga (Gym, Tue, Mar 9, period 1)"]
   })
 }
 
@@ -63,5 +66,16 @@ test "nobody dismisses someone else's notice" with scenarios {
     id = ann.send(Server.notices.mine())[0].id
     for other in [copy bo, office] { other.send(Server.notices.dismiss(id)) }
     expect told(ann).size == 1
+  })
+}
+
+test "a snow day that's entered late tells nobody about days that have passed" with scenarios {
+  play(() => {
+    Staffroom { office, ann, bo } = before_the_snow()
+    move_lesson(ann, anns_lesson(4), :as_usual, 3)
+    reserve_once(bo, gym_on(3, 1), "Yoga")
+    wait(24h * 7)
+    snow_day(office, 3)
+    expect told(ann) == [] and told(bo) == []
   })
 }

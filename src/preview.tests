@@ -1,5 +1,5 @@
 import test_tabs { BrowserTab, css }
-import server/scenarios { becomes_true }
+import server/scenarios { becomes_true, wait }
 import ./dated { gym_on, reserve_once }
 import ./lessons { Staffroom, after_the_snow, anns_lesson, before_the_snow, move_lesson }
 import ./main { play }
@@ -48,5 +48,15 @@ test "reopening a day is previewed too, with the clashes and moves that it would
       () => consequences(tab) == ["1 moved or skipped lesson goes back to the rotation"],
     )
     expect ann.send(Server.preview.closing(march(3), march(3))) fails e and e.kind is :forbidden
+  })
+}
+
+test "a closure in the past is previewed from today on" with scenarios {
+  play(() => {
+    Staffroom { office, .. } = before_the_snow()
+    wait(24h * 7)
+    shift = copy office.send(Server.preview.closing(march(3), march(3))).shifts[0]
+    expect shift.before == Day { date: march(8), kind: :school(6) }
+      and shift.after.kind == :school(5)
   })
 }
