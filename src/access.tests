@@ -12,6 +12,9 @@ import ./people { invited }
 import ./rotation { cancel_every, reserve_every }
 import ./school { march }
 import ./setup { open_school }
+import ./clashes
+import ./closures
+import ./week
 
 // This fails if a teacher can see or change what's another's, or use what's only for a secretary.
 // It finds each export by itself. The book is there for every teacher to read, so those reads are
@@ -32,6 +35,23 @@ test "each route keeps users apart" with scenarios {
     :shared_reply("/_calls/lessons/*"),
     :shared_reply("/_calls/rotation/*"),
   ])
+}
+
+test "a visitor can't read what the teachers share, or reserve anything" with scenarios {
+  play_in_open_school(() => {
+    (visitor, slot) = (anonymous(), Slot { cycle_day: 4, room: :gym, period: 2 })
+    for call in [
+      visitor.new_call(Server.clashes.report()),
+      visitor.new_call(Server.closures.year()),
+      visitor.new_call(Server.rotation.board(:gym)),
+      visitor.new_call(Server.rotation.outlook(slot)),
+      visitor.new_call(Server.week.around(:gym, none)),
+      visitor.new_call(Server.rotation.reserve(slot, "Party")),
+      visitor.new_call(Server.dated.reserve(march(9), :gym, [2], "Party")),
+    ] {
+      expect call.send().status() == 401
+    }
+  })
 }
 
 test "no request breaks a rule or panics" (seed: request_search.Seed) with scenarios {
