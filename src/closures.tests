@@ -114,8 +114,7 @@ test "the calendar begins with this month, and has each date under its weekday"
     office.send(Server.setup.start(Settings { ..sample_settings(), first_day, last_day }))
     tab = office.open_tab("/calendar")
     expect tab.texts(css(".month h2")) == ["March 2027", "April 2027"]
-    expect tab.attribute("Thursday, April 1: Day 3", "style") is some(style)
-      and style.contains("grid-column-start: 4")
+    expect tab.texts(css(".weekday-4 span")) == ["4", "11", "18", "25", "1"]
     tab.click("Show earlier months")
     expect tab.texts(css(".month h2")) == ["February 2027", "March 2027", "April 2027"]
   })

@@ -4,6 +4,13 @@
 .month-grid { display: grid; grid-template-columns: repeat(5, minmax(0, 1fr)); gap: 4px }
 .month-grid > small { text-align: center; color: var(--muted-foreground) }
 
+/* A month may begin in the middle of a week. */
+.weekday-1 { grid-column-start: 1 }
+.weekday-2 { grid-column-start: 2 }
+.weekday-3 { grid-column-start: 3 }
+.weekday-4 { grid-column-start: 4 }
+.weekday-5 { grid-column-start: 5 }
+
 .date-tile { display: grid; grid-template-columns: 1fr; gap: 2px; padding: 3px; border: 1px solid var(--border); border-radius: 8px; background: var(--card); text-align: center }
 .date-tile:hover { border-color: var(--primary) }
 .date-tile[aria-current] { border-color: var(--primary); box-shadow: 0 0 0 1.5px var(--primary); font-weight: 700 }

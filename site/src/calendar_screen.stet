@@ -79,9 +79,8 @@ view Month(month: YearMonth, year: Year, on.pick: Day) {
       for name in ["Mon", "Tue", "Wed", "Thu", "Fri"] { <small aria-hidden="true">{name}</small> }
       for day in year.days if day.date.year_month() == month {
         <button
-          class="plain date-tile"
+          class="plain date-tile weekday-{day.date.weekday()}"
           class.past={day.date < year.today}
-          style.grid-column-start="{day.date.weekday()}"
           aria-label="{wording.long_date(day.date)}: {describe(day)}"
           aria-current={if day.date == year.today { "date" }}
           title={describe(day)}

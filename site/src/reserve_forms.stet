@@ -23,7 +23,7 @@ pub view RotatingForm(slot: Slot, edit title: Text, on.done) {
       label="What's it for?"
       name="title"
       value={edit @title}
-      placeholder="2B physical education"
+      placeholder={if slot.room is :gym { "2B physical education" } else { "2B reading" }}
       required
       autofocus
     />
