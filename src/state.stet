@@ -85,7 +85,7 @@ pub State is saved_state.Stored {
     proved require kept_school
 
     kept_reservations = tx.keeps_rule(
-      "dated reservations never move with the cycle",
+      "a change to the calendar leaves every reservation as it was",
       book_rules.calendar_leaves_reservations(before, after),
     )
     proved require kept_reservations

@@ -1,7 +1,7 @@
 // These tests break each rule in `State.rules` on purpose. The mutations never do, so nothing else
 // would notice if a rule were weakened or removed.
 import ../share/terms { LessonId, Place, Slot }
-import ./school { march, sample_school }
+import ./school { bell, march, sample_school }
 
 const day_four = Slot { cycle_day: 4, room: :gym, period: 2 }
 
@@ -15,6 +15,12 @@ fn notice_for(user_id: Str) -> Private<Notice> {
   Private(user_id, Notice { sent_on: march(1), heading: "Snow", lines: [] })
 }
 
+fn snowed_in(day: Int) -> School {
+  var school = sample_school()
+  school.calendar.closures[march(day)] = "Snow day"
+  school
+}
+
 // Ann has the gym in period 2 of Day 4, which March 4 is. Bo has it in period 3 of that date.
 fn sample_state() -> State {
   var sample = State { school: sample_school() }
@@ -24,81 +30,140 @@ fn sample_state() -> State {
   sample
 }
 
-// Returns whether the rules let this user make this edit. "office" is the secretary.
-fn is_allowed(user_id: Str, make_edit: fn(edit State)) -> Bool {
+// The name of the first rule that this user's edit breaks. "office" is the secretary. A test
+// expects its own rule's name, so that another rule's refusal can't stand in for it.
+fn broken_rule(user_id: Str, make_edit: fn(edit State)) -> Text? {
   before = sample_state()
   role: Role = if user_id == "office" { :secretary } else { :teacher }
   var after = copy before, tx = saved_state.fake_tx(user_id, Moment.epoch(), role.rank())
   make_edit(edit after)
   saved_state.run_rules(before, after, edit tx)
-  tx.broken_rule is none
+  tx.broken_rule.map(error => Text(error.text()))
+}
+
+fn is_allowed(user_id: Str, make_edit: fn(edit State)) -> Bool {
+  broken_rule(user_id, make_edit) is none
 }
 
 const anns_lesson = LessonId { date: march(4), slot: day_four }.move_id()
+const free_slot = Slot { ..day_four, period: 4 }
 
 test "only a secretary sets someone else's name" {
-  expect is_allowed(each("ann", "office"), current => current.names.put("ann", "Ann"))
-  expect not is_allowed("bo", current => current.names.put("ann", "Ann"))
+  rule = "only a secretary sets someone else's name"
+  expect is_allowed(each("ann", "office"), db => db.names.put("ann", "Ann"))
+  expect broken_rule("bo", db => db.names.put("ann", "Ann")) == rule
 }
 
 test "only a secretary changes the calendar or the periods" {
-  var changed = sample_school()
-  changed.calendar.cycle_length = 5
-  expect is_allowed("office", current => { current.school = changed })
-  expect not is_allowed(each("ann", ""), current => { current.school = changed })
+  rule = "only a secretary changes the calendar or the periods"
+  var shorter_cycle = sample_school(), shorter_day = sample_school()
+  shorter_cycle.calendar.cycle_length = 5
+  shorter_day.bells = [bell("08:00", "09:00"), bell("09:00", "10:00"), bell("10:00", "11:00")]
+  for changed in [shorter_cycle, shorter_day, snowed_in(9)] {
+    expect is_allowed("office", db => { db.school = changed })
+    expect broken_rule(each("ann", ""), db => { db.school = changed }) == rule
+  }
+
+  // This says which clashes are new.
+  change = CalendarChange { summary: "Snow", new_clashes: [] }
+  expect is_allowed("office", db => { db.latest_change = change })
+  expect broken_rule("ann", db => { db.latest_change = change }) == rule
 }
 
 test "a rotating reservation is its holder's" {
-  free = Slot { ..day_four, period: 3 }
-  expect is_allowed("bo", current => current.rotating.put(free.id(), lessons_for("bo")))
-  expect not is_allowed(
-    each("bo", "office"),
-    current => current.rotating.put(free.id(), lessons_for("ann")),
-  )
-  expect not is_allowed(
-    "office",
-    current => current.rotating.put(day_four.id(), lessons_for("office")),
-  )
-  expect is_allowed(each("ann", "office"), current => current.rotating.remove(day_four.id()))
-  expect not is_allowed("bo", current => current.rotating.remove(day_four.id()))
+  rule = "a rotating reservation is its holder's"
+  (held, free, other) = (day_four.id(), free_slot.id(), each("bo", "office"))
+  expect is_allowed("bo", db => db.rotating.put(free, lessons_for("bo")))
+  expect broken_rule(other, db => db.rotating.put(free, lessons_for("ann"))) == rule
+  expect broken_rule(other, db => db.rotating.put(held, lessons_for(other))) == rule
+  expect broken_rule("ann", db => db.rotating.put(held, lessons_for("bo"))) == rule
+
+  renamed = Rotating { ..lessons_for("ann"), title: "Dance" }
+  expect is_allowed("ann", db => db.rotating.put(held, renamed))
+  expect broken_rule(other, db => db.rotating.put(held, renamed)) == rule
+  expect is_allowed(each("ann", "office"), db => db.rotating.remove(held))
+  expect broken_rule("bo", db => db.rotating.remove(held)) == rule
 }
 
 test "a dated reservation is its holder's" {
-  expect is_allowed("ann", current => current.dated.put(gym_on(5, 1), event_for("ann")))
-  expect not is_allowed("ann", current => current.dated.put(gym_on(5, 1), event_for("bo")))
-  expect not is_allowed("ann", current => current.dated.put(gym_on(4, 3), event_for("ann")))
-  expect is_allowed(each("bo", "office"), current => current.dated.remove(gym_on(4, 3)))
-  expect not is_allowed("ann", current => current.dated.remove(gym_on(4, 3)))
+  rule = "a dated reservation is its holder's"
+  (held, free, other) = (gym_on(4, 3), gym_on(5, 1), each("ann", "office"))
+  expect is_allowed("ann", db => db.dated.put(free, event_for("ann")))
+  expect broken_rule(other, db => db.dated.put(free, event_for("bo"))) == rule
+  expect broken_rule(other, db => db.dated.put(held, event_for(other))) == rule
+  expect broken_rule("bo", db => db.dated.put(held, event_for("ann"))) == rule
+
+  renamed = Dated { ..event_for("bo"), title: "Retakes" }
+  expect is_allowed("bo", db => db.dated.put(held, renamed))
+  expect broken_rule(other, db => db.dated.put(held, renamed)) == rule
+  expect is_allowed(each("bo", "office"), db => db.dated.remove(held))
+  expect broken_rule("ann", db => db.dated.remove(held)) == rule
 }
 
-test "dated reservations never move with the cycle" {
-  var snowed_in = sample_school()
-  snowed_in.calendar.closures[march(4)] = "Snow day"
-  expect not is_allowed("office", current => {
-    current.school = snowed_in
-    current.dated.remove(gym_on(4, 3))
+// The secretary may make this edit by itself, but not in a change to the calendar.
+fn expect_refused_in_snow(make_edit: fn(edit State)) {
+  expect is_allowed("office", make_edit)
+  with_snow = broken_rule("office", db => {
+    db.school = snowed_in(9)
+    make_edit(edit db)
   })
+
+  expect with_snow == "a change to the calendar leaves every reservation as it was"
+}
+
+test "a change to the calendar neither adds nor removes a dated reservation" {
+  expect_refused_in_snow(db => db.dated.remove(gym_on(4, 3)))
+  expect_refused_in_snow(db => db.dated.put(gym_on(5, 3), event_for("office")))
+}
+
+test "a change to the calendar neither adds nor removes a rotating reservation" {
+  expect_refused_in_snow(db => db.rotating.remove(day_four.id()))
+  expect_refused_in_snow(db => db.rotating.put(free_slot.id(), lessons_for("office")))
+}
+
+test "a change to the calendar alters no reservation of either kind" {
+  renamings = [true, false].map(is_dated => broken_rule("office", db => {
+    db.school = snowed_in(9)
+    if is_dated {
+      db.dated.put(gym_on(4, 3), Dated { ..event_for("bo"), title: "Retakes" })
+    } else {
+      db.rotating.put(day_four.id(), Rotating { ..lessons_for("ann"), since: march(5) })
+    }
+  }))
+
+  expect renamings.all(it => it == "a change to the calendar leaves every reservation as it was")
 }
 
 test "a dated reservation only takes a free period" {
   // These are Ann's lesson, a Saturday, and a period that the school doesn't have.
   id = each(gym_on(4, 2), gym_on(6, 1), gym_on(4, 5))
-  expect not is_allowed("office", current => current.dated.put(id, event_for("office")))
+  expect broken_rule("office", db => db.dated.put(id, event_for("office")))
+    == "a dated reservation only takes a free period"
+
+  library = Place { date: march(4), room: :library, period: 2 }
+  expect is_allowed("office", db => db.dated.put(library.id(), event_for("office")))
 }
 
 test "only its teacher moves a lesson" {
   move = Move { to: each(some(Period(4)), none) }
-  expect is_allowed("ann", current => current.moves.put(anns_lesson, move))
-  expect not is_allowed(each("bo", "office"), current => current.moves.put(anns_lesson, move))
+  expect is_allowed("ann", db => db.moves.put(anns_lesson, move))
+  expect broken_rule(each("bo", "office"), db => db.moves.put(anns_lesson, move))
+    == "only its teacher moves a lesson"
 }
 
 test "a lesson only moves to a free period" {
-  expect not is_allowed("ann", current => current.moves.put(anns_lesson, Move { to: 3 }))
+  // Bo has the one, and the school doesn't have the other.
+  expect broken_rule("ann", db => db.moves.put(anns_lesson, Move { to: each(3, 5) }))
+    == "a lesson only moves to a free period"
 }
 
 test "only a secretary sends a notice, and only its reader dismisses it" {
-  expect is_allowed("office", current => current.notices.put(("bo", "2"), notice_for("bo")))
-  expect not is_allowed("ann", current => current.notices.put(("bo", "2"), notice_for("bo")))
-  expect is_allowed("ann", current => current.notices.remove(("ann", "1")))
-  expect not is_allowed(each("bo", "office"), current => current.notices.remove(("ann", "1")))
+  rule = "only a secretary sends a notice, and only its reader dismisses it"
+  expect is_allowed("office", db => db.notices.put(("bo", "2"), notice_for("bo")))
+  expect broken_rule("ann", db => db.notices.put(("bo", "2"), notice_for("bo"))) == rule
+  expect broken_rule("office", db => db.notices.put(("bo", "2"), notice_for("ann"))) == rule
+  expect broken_rule(each("ann", "office"), db => db.notices.put(("ann", "1"), notice_for("bo")))
+    == rule
+  expect is_allowed("ann", db => db.notices.remove(("ann", "1")))
+  expect broken_rule(each("bo", "office"), db => db.notices.remove(("ann", "1"))) == rule
 }
