@@ -11,8 +11,8 @@ import ./setup { open_school }
 pub data Staffroom { office: TestClient, ann: TestClient, bo: TestClient }
 
 // Ann has the gym in period 2 of Day 4, which is March 4. Bo has it in that period on March 5.
-pub fn before_the_snow() -> Staffroom {
-  people = Staffroom { office: open_school(), ann: invited("Ann").0, bo: invited("Bo").0 }
+pub fn before_the_snow(zone: Str = "UTC") -> Staffroom {
+  people = Staffroom { office: open_school(zone: zone), ann: invited("Ann").0, bo: invited("Bo").0 }
   reserve_every(people.ann, gym_every(4, 2), "2B PE")
   reserve_once(people.bo, gym_on(5, 2), "Picture day")
   people

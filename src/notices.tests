@@ -7,7 +7,7 @@ import ./main { play }
 import ./rotation { cancel_every, gym_every }
 
 // The lines of all of someone's notices, newest first.
-fn told(user: TestClient) -> List<Text> {
+pub fn told(user: TestClient) -> List<Text> {
   user.send(Server.notices.mine()).flat_map(it => it.lines)
 }
 

@@ -13,9 +13,9 @@ import ./clashes
 pub fn sample_settings() -> Settings { Settings(sample_school()) }
 
 // Sets up the sample school, and returns its secretary.
-pub fn open_school() -> TestClient {
+pub fn open_school(zone: Str = "UTC") -> TestClient {
   office = signed_in("office")
-  office.send(Server.setup.start(sample_settings()))
+  office.send(Server.setup.start(Settings { ..sample_settings(), zone: Text(zone) }))
   office
 }
 
@@ -68,7 +68,7 @@ test "settings that make no sense are refused, with the reason" with scenarios {
   })
 }
 
-fn change_to(office: TestClient, settings: Settings) {
+pub fn change_to(office: TestClient, settings: Settings) {
   current = office.send(Server.setup.current()) else panic("it's set up")
   _ = office.send(Server.setup.update(Edit.of(current, settings)))
 }
