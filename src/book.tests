@@ -1,75 +1,143 @@
 // Plays random terms against the real server and against a paper book, which shares no code with
-// it. After each step the two have to agree on what was refused, who has the gym, and what clashes.
+// it. After each step the two have to agree on what was refused, who has each room, what clashes,
+// which periods are offered, and what each person has been told.
 import calls { Seen }
-import server/scenarios { TestClient }
-import ./account { signed_in }
+import server/scenarios { TestClient, wait }
+import ../share/terms { CycleLength }
 import ./agenda
 import ./clashes
 import ./closures { snow_day, undo_snow_day }
-import ./dated { cancel_once, gym_on, reserve_once }
+import ./dated { cancel_once, reserve_once }
 import ./lessons { move_lesson }
 import ./main { play }
-import ./rotation { cancel_every, gym_every, reserve_every }
+import ./notices { told }
+import ./people { invited }
+import ./rotation { cancel_every, reserve_every }
 import ./school { march }
-import ./setup { Settings, sample_settings }
+import ./setup { Settings, change_to, open_school, sample_settings }
 import ./week
 
 // The book is small, so that steps often run into each other. March 6 and 7 are a weekend.
 type MarchDay = Int where 3 <= it <= 9
 type Number = Int where 1 <= it <= 2
 type Row = Int where 2 <= it <= 4
+type Person = office | ann | bo
 
+// A toggle cancels what's there, and otherwise reserves. A lesson is moved by its own teacher.
 type Step =
   | toggle_closure(MarchDay)
-  | toggle_rotating(Number, Row)
-  | toggle_dated(MarchDay, Row)
-  | move(MarchDay, Row, Row?)
+  | toggle_cycle_length
+  | toggle_rotating(Person, Room, Number, Row)
+  | toggle_dated(Person, Room, MarchDay, Row)
+  | move(Room, MarchDay, Row, Row?)
+  | let_time_pass
 
-data Paper {
-  closed: Set<Int> = Set(),
-  rotating: Map<(Int, Int), Text> = Map(),  // titles, by number and period
-  dated: Map<(Int, Int), Text> = Map(),     // titles, by day and period
-  moves: Map<(Int, Int), Int?> = Map(),     // new periods, by day and usual period
+// The school is in Chicago, so by the evening it's tomorrow in UTC.
+table Hour | periods_over: Int | minutes_to_next: Int {
+  morning  | 0                 | 185  // 7:00
+  recess   | 2                 | 535  // 10:05
+  evening  | 4                 | 720  // 19:00
 }
 
-// One day's page: the title in each period, and the usual periods of the lessons that didn't fit.
-data Page { titles: Map<Int, Text> = Map(), clashes: List<Int> = [] }
+data Booking { holder: Person, title: Text, since: Int = 1 }
+
+// A room, a day of March and a period. For a lesson, that's its usual period.
+type Spot = (Room, Int, Int)
+
+data Paper {
+  today: Int = 3,
+  hour: Hour = :morning,
+  cycle_length: CycleLength = 2,
+  closed: Set<Int> = Set(),
+  rotating: Map<(Room, Int, Int), Booking> = Map(),  // by room, number and period
+  dated: Map<Spot, Booking> = Map(),
+  moves: Map<Spot, Int?> = Map(),
+  new_clashes: List<LessonId> = [],
+  notices: List<(Person, Text)> = [],
+}
+
+// One room's day: what's in each period, and the usual periods of the lessons that didn't fit.
+data Page { bookings: Map<Int, Booking> = Map(), clashes: List<Int> = [] }
 
 fn is_weekend(day: Int) -> Bool { day % 7 == 6 or day % 7 == 0 }
 
 // This is 0 if there's no school.
 fn Paper.number(self, day: Int) -> Int {
   if is_weekend(day) or @closed.has(day) { return 0 }
-  var number = 2
+  var number = 0
   for earlier in 1..=day {
-    if not is_weekend(earlier) and not @closed.has(earlier) { number = 3 - number }
+    if is_weekend(earlier) or @closed.has(earlier) { continue }
+    number = if number == @cycle_length { 1 } else { number + 1 }
   }
 
   number
 }
 
+fn Paper.is_over(self, day: Int, period: Int) -> Bool {
+  day < @today or (day == @today and period <= @hour.periods_over)
+}
+
+fn Paper.lesson(self, room: Room, day: Int, usual: Int) -> Booking? {
+  booking = try @rotating.get((room, @number(day), usual))
+  if day < booking.since { none } else { booking }
+}
+
 // Dated reservations are inked in first, then the moved lessons, and then the rest where they fit.
-fn Paper.page(self, day: Int) -> Page {
+fn Paper.page(self, room: Room, day: Int) -> Page {
   var page = Page {}
   for period in 2..=4 {
-    if @dated.get((day, period)) is some(title) { page.titles[period] = title }
+    if @dated.get((room, day, period)) is some(booking) { page.bookings[period] = booking }
   }
 
   for is_moved in [true, false] {
     for usual in 2..=4 {
-      title = @rotating.get((@number(day), usual)) else continue
-      if @moves.has((day, usual)) != is_moved { continue }
-      period = (if is_moved { @moves[(day, usual)] } else { some(usual) }) else continue
-      if page.titles.has(period) { page.clashes.push(usual) } else { page.titles[period] = title }
+      booking = @lesson(room, day, usual) else continue
+      if @moves.has((room, day, usual)) != is_moved { continue }
+      period = (if is_moved { @moves[(room, day, usual)] } else { some(usual) }) else continue
+      if page.bookings.has(period) {
+        page.clashes.push(usual)
+      } else {
+        page.bookings[period] = booking
+      }
     }
   }
 
   page
 }
 
-fn Paper.is_free(self, day: Int, period: Int) -> Bool {
-  @number(day) != 0 and not @page(day).titles.has(period)
+fn Paper.can_have(self, room: Room, day: Int, period: Int) -> Bool {
+  @number(day) != 0 and not @is_over(day, period) and not @page(room, day).bookings.has(period)
 }
+
+fn Paper.standing(self, room: Room, day: Int, usual: Int) -> Standing {
+  if @page(room, day).clashes.has(usual) { return :clash }
+  match @moves.get((room, day, usual)) {
+    none => :as_usual
+    some(none) => :skipped
+    some(some(period)) => :moved(period)
+  }
+}
+
+fn Paper.lesson_id(self, room: Room, day: Int, usual: Int) -> LessonId {
+  LessonId { date: march(day), slot: Slot { cycle_day: max(1, @number(day)), room, period: usual } }
+}
+
+fn Paper.clashes(self) -> List<LessonId> {
+  var found = List<LessonId>()
+  for day in @today..10 {
+    for room in Room.all {
+      for usual in @page(room, day).clashes.sorted() { found.push(@lesson_id(room, day, usual)) }
+    }
+  }
+
+  found
+}
+
+fn Paper.teacher_of(self, id: LessonId) -> Person {
+  @lesson(id.slot.room, id.date.day, id.slot.period)?.holder else :office
+}
+
+// ## Steps on paper
 
 // Returns false if the step should be refused.
 fn Paper.apply(edit self, step: Step, title: Text) -> Bool {
@@ -78,127 +146,248 @@ fn Paper.apply(edit self, step: Step, title: Text) -> Bool {
     :toggle_closure(day) => {
       if is_weekend(day) { return false }
       if @closed.has(day) { _ = @closed.swap_remove(day) } else { _ = @closed.add(day) }
-      after = copy self
-      @moves.retain((key, _) => after.number(key.0) == before.number(key.0))
+      @renumber(before)
     }
-    :toggle_rotating(number, period) => {
-      if @rotating.swap_remove((number, period)) is none { @rotating[(number, period)] = title }
-      @moves.retain((key, _) => before.number(key.0) != number or key.1 != period)
+    :toggle_cycle_length => {
+      @cycle_length = if @cycle_length == 2 { 3 } else { 2 }
+      @renumber(before)
     }
-    :toggle_dated(day, period) => {
-      if @dated.swap_remove((day, period)) is not none { return true }
-      if not @is_free(day, period) { return false }
-      @dated[(day, period)] = title
-    }
-    :move(day, usual, to) => {
-      if not @rotating.has((@number(day), usual)) { return false }
-      if to is some(period) and not @is_free(day, period) { return false }
-      if to == usual {
-        _ = @moves.swap_remove((day, usual))
+    :toggle_rotating(who, room, number, period) => {
+      key: (Room, Int, Int) = (room, number, period)
+      if before.rotating.get(key) is some(booking) {
+        if not @cancel(who, booking, "{room_name(room)}, every Day {number}, period {period}") {
+          return false
+        }
+
+        _ = @rotating.swap_remove(key)
+        @moves.retain((spot, _) => (spot.0, before.number(spot.1), spot.2) != key)
       } else {
-        @moves[(day, usual)] = to.map(it => Int(it))
+        since = if @is_over(@today, period) { @today + 1 } else { @today }
+        @rotating[key] = Booking { holder: who, title, since }
       }
+    }
+    :toggle_dated(who, room, day, period) => {
+      spot: Spot = (room, day, period)
+      if before.dated.get(spot) is some(booking) {
+        if not @cancel(who, booking, spot_name(spot)) { return false }
+        _ = @dated.swap_remove(spot)
+      } else {
+        if not @can_have(room, day, period) { return false }
+        @dated[spot] = Booking { holder: who, title }
+      }
+    }
+    :move(room, day, usual, to) => return @move(room, day, usual, to.map(it => Int(it)))
+    :let_time_pass => {
+      if @hour is :evening { @today += 1 }
+      @hour = Hour.all[(Int(@hour) + 1) % 3]
     }
   }
 
   true
 }
 
-// `paper` is as it was before the step.
-fn send_step(user: TestClient, paper: Paper, step: Step, title: Text) {
+fn Paper.move(edit self, room: Room, day: Int, usual: Int, to: Int?) -> Bool {
+  if @lesson(room, day, usual) is none { return false }
+  is_taught = match @standing(room, day, usual) {
+    :as_usual => @is_over(day, usual)
+    :moved(period) => @is_over(day, period)
+    :clash | :skipped => day < @today
+  }
+
+  if is_taught or (to is some(period) and not @can_have(room, day, period)) { return false }
+  if to == usual {
+    _ = @moves.swap_remove((room, day, usual))
+  } else {
+    @moves[(room, day, usual)] = to
+  }
+
+  true
+}
+
+// Returns whether they may, and tells the holder if it's the office's doing.
+fn Paper.cancel(edit self, who: Person, booking: Booking, what: Str) -> Bool {
+  if who == booking.holder { return true }
+  if who is :office { @notices.push((booking.holder, "{booking.title} ({what})")) }
+  who is :office
+}
+
+fn Paper.renumber(edit self, before: Paper) {
+  after = copy self
+  @moves.retain((spot, _) => after.number(spot.1) == before.number(spot.1))
+  @new_clashes = @clashes().filter(id => not before.clashes().has(id))
+  for day in after.today..10 {
+    if after.number(day) == before.number(day) { continue }
+    for room in Room.all {
+      for period in 2..=4 { @tell_of_new_number(before, room, day, period) }
+    }
+  }
+}
+
+fn Paper.tell_of_new_number(edit self, before: Paper, room: Room, day: Int, period: Int) {
+  spot = (room, day, period)
+  if @lesson(room, day, period) is some(lesson) and @standing(room, day, period) is :clash {
+    @tell(lesson, spot, "now clashes, and needs another period.")
+  }
+
+  if before.lesson(room, day, period) is some(lesson) {
+    if before.standing(room, day, period) is :clash {
+      @tell(lesson, spot, "is no longer on that date, so its clash is gone.")
+    } else if before.moves.has(spot) {
+      @tell(lesson, spot, "is no longer on that date, so your move or skip is dropped.")
+    }
+  }
+
+  event = before.dated.get(spot) else return
+  if @number(day) == 0 {
+    @tell(event, spot, "is on a day with no school. It hasn't moved, so pick another date.")
+  } else if before.number(day) == 0 {
+    @tell(event, spot, "is on a school day again.")
+  }
+}
+
+fn Paper.tell(edit self, booking: Booking, spot: Spot, news: Str) {
+  @notices.push((booking.holder, "{booking.title} ({spot_name(spot)}) {news}"))
+}
+
+fn room_name(room: Room) -> Text {
+  if room is :gym { "Gym" } else { "Library" }
+}
+
+fn spot_name(spot: Spot) -> Text {
+  (room, day, period) = spot
+  weekdays: [Str] = ["Sun", "Mon", "Tue", "Wed", "Thu", "Fri", "Sat"]
+  "{room_name(room)}, {weekdays[day % 7]}, Mar {day}, period {period}"
+}
+
+// ## The same steps on the server
+
+const chicago = "America/Chicago"
+
+fn settings_with(cycle_length: CycleLength) -> Settings {
+  Settings { ..sample_settings(), zone: chicago, cycle_length }
+}
+
+// `paper` is as it was before the step, and `clients` are in the order of Person.
+fn send_step(clients: [TestClient], paper: Paper, step: Step, title: Text) {
+  office = clients[Int(Person.office)]
   match step {
     :toggle_closure(day) => if paper.closed.has(day) {
-      undo_snow_day(user, day)
+      undo_snow_day(office, day)
     } else {
-      snow_day(user, day)
+      snow_day(office, day)
     }
-    :toggle_rotating(number, period) => {
-      slot = gym_every(number, period)
-      if paper.rotating.has((number, period)) {
-        cancel_every(user, slot)
+    :toggle_cycle_length => change_to(office, settings_with(5 - paper.cycle_length))
+    :toggle_rotating(who, room, number, period) => {
+      slot = Slot { cycle_day: number, room, period }
+      if paper.rotating.has((room, number, period)) {
+        cancel_every(clients[Int(who)], slot)
       } else {
-        reserve_every(user, slot, title)
+        reserve_every(clients[Int(who)], slot, title)
       }
     }
-    :toggle_dated(day, period) => {
-      place = gym_on(day, period)
-      if paper.dated.has((day, period)) {
-        cancel_once(user, place)
+    :toggle_dated(who, room, day, period) => {
+      place = Place { date: march(day), room, period }
+      if paper.dated.has((room, day, period)) {
+        cancel_once(clients[Int(who)], place)
       } else {
-        reserve_once(user, place, title)
+        reserve_once(clients[Int(who)], place, title)
       }
     }
-    :move(day, usual, to) => {
-      id = LessonId { date: march(day), slot: gym_every(max(1, paper.number(day)), usual) }
-      move_lesson(user, id, standing_on_paper(paper, day, usual), to.map(it => Period(it)))
+    :move(room, day, usual, to) => {
+      (id, seen) = (paper.lesson_id(room, day, usual), paper.standing(room, day, usual))
+      move_lesson(clients[Int(paper.teacher_of(id))], id, seen, to.map(it => Period(it)))
     }
+    :let_time_pass => wait(1m * paper.hour.minutes_to_next)
   }
 }
 
-fn standing_on_paper(paper: Paper, day: Int, usual: Int) -> Standing {
-  if paper.page(day).clashes.has(usual) { return :clash }
-  match paper.moves.get((day, usual)) {
-    none => :as_usual
-    some(none) => :skipped
-    some(some(period)) => :moved(period)
-  }
-}
-
-fn Paper.clashes(self) -> List<LessonId> {
-  var found = List<LessonId>()
-  for day in 3..=9 {
-    for usual in @page(day).clashes.sorted() {
-      found.push(LessonId { date: march(day), slot: gym_every(@number(day), usual) })
-    }
-  }
-
-  found
-}
-
-fn expect_agreement(user: TestClient, paper: Paper) {
-  for column in [1, 8].flat_map(day => user.send(Server.week.around(:gym, march(day))).columns) {
-    page = paper.page(column.day.date.day)
+fn expect_same_weeks(office: TestClient, paper: Paper, room: Room) {
+  for column in [1, 8].flat_map(day => office.send(Server.week.around(room, march(day))).columns) {
+    page = paper.page(room, column.day.date.day)
     for cell in column.cells {
       expect cell.dated is none or cell.lesson is none
       shown: Text = cell.dated?.title else cell.lesson?.label.title else ""
-      expect shown == (page.titles.get(cell.place.period) else "")
+      expect shown == (page.bookings.get(cell.place.period)?.title else "")
     }
   }
+}
 
-  own = user.send(Server.agenda.mine()).clashes
-  expect own.map(lesson => lesson.id) == paper.clashes()
+fn expect_same_report(office: TestClient, paper: Paper) {
+  listed = office.send(Server.clashes.report()).clashes.filter(it => it.lesson.standing is :clash)
+  expect listed.map(clash => (clash.lesson.id, clash.is_new))
+    == paper.clashes().map(id => (id, paper.new_clashes.has(id)))
+}
+
+fn expect_same_news(client: TestClient, who: Person, paper: Paper) {
+  expect told(client).sorted() == paper.notices.filter(it => it.0 == who).map(it => it.1).sorted()
+  own = client.send(Server.agenda.mine()).clashes
+  expect own.map(lesson => lesson.id) == paper.clashes().filter(id => paper.teacher_of(id) == who)
   for lesson in own {
-    free = [1, 2, 3, 4].filter(period => paper.is_free(lesson.id.date.day, period))
-    expect lesson.offers.map(offer => Int(offer.period)) == free
+    (room, day) = (lesson.id.slot.room, lesson.id.date.day)
+    expect lesson.rival?.title == paper.page(room, day).bookings.get(lesson.id.slot.period)?.title
+    expect lesson.offers.map(offer => Int(offer.period))
+      == [1, 2, 3, 4].filter(period => paper.can_have(room, day, period))
+
+    other_room = paper.page(if room is :gym { :library } else { :gym }, day)
+    for offer in lesson.offers {
+      there = other_room.bookings.get(offer.period)
+      expect offer.busy_with == if there?.holder == who { there?.title } else { none }
+    }
   }
 }
 
-fn expect_new_clashes(user: TestClient, before: Paper, after: Paper) {
-  listed = user.send(Server.clashes.report()).clashes.filter(clash => clash.is_new)
-  expect listed.map(clash => clash.lesson.id)
-    == after.clashes().filter(id => not before.clashes().has(id))
-}
-
-// Each term starts with a clash or two about to happen.
+// Each term starts with a moved lesson, and with clashes about to happen in both rooms.
 const opening: List<Step> = [
-  :toggle_rotating(1, 2),
-  :toggle_rotating(2, 3),
-  :toggle_dated(5, 3),
-  :toggle_dated(8, 2),
+  :toggle_rotating(:ann, :gym, 1, 2),
+  :toggle_rotating(:bo, :gym, 2, 3),
+  :toggle_rotating(:bo, :library, 1, 4),
+  :toggle_rotating(:ann, :library, 2, 2),
+  :toggle_dated(:office, :gym, 5, 3),
+  :toggle_dated(:bo, :gym, 8, 2),
+  :toggle_dated(:ann, :library, 4, 4),
+  :toggle_dated(:bo, :library, 9, 2),
+  :move(:library, 8, 2, 3),
 ]
 
-test "the server agrees with a paper book" (steps: [Step; 14]) with scenarios {
-  set_time_limit(3m)
+fn play_term(steps: [Step]) {
   play(() => {
-    office = signed_in("office")
-    office.send(Server.setup.start(Settings { ..sample_settings(), cycle_length: 2 }))
+    clients = [open_school(zone: chicago), invited("Ann").0, invited("Bo").0]
+    change_to(clients[0], settings_with(2))
+    wait(52h)  // It's now 7:00 on March 3.
     var paper = Paper {}
-    for i, step in opening + steps.map(it => it) {
+    for i, step in opening + steps {
       before = copy paper
       is_accepted = paper.apply(step, "Step {i}")
-      expect is_accepted != (send_step(office, before, step, "Step {i}") fails _)
-      expect_agreement(office, paper)
-      if is_accepted and step is :toggle_closure(_) { expect_new_clashes(office, before, paper) }
+      expect is_accepted != (send_step(clients, before, step, "Step {i}") fails _)
+      for room in Room.all { expect_same_weeks(clients[0], paper, room) }
+      expect_same_report(clients[0], paper)
+      for who in Person.all { expect_same_news(clients[Int(who)], who, paper) }
     }
   })
+}
+
+test "the server agrees with a paper book" (steps: [Step; 18]) with scenarios {
+  set_time_limit(5m)
+  play_term(steps)
+}
+
+// A quick run draws few terms, so this one reaches each kind of notice in the library.
+test "the server agrees with a paper book through a snowy week" with scenarios {
+  play_term([
+    :toggle_closure(3),
+    :let_time_pass,
+    :let_time_pass,
+    :let_time_pass,
+    :move(:library, 4, 4, 3),
+    :move(:library, 9, 2, none),
+    :let_time_pass,
+    :let_time_pass,
+    :toggle_closure(3),
+    :toggle_closure(3),
+    :toggle_closure(4),
+    :toggle_closure(4),
+    :toggle_cycle_length,
+    :toggle_dated(:office, :library, 9, 2),
+    :toggle_rotating(:office, :library, 1, 4),
+  ])
 }
