@@ -39,6 +39,10 @@ pub fn Calendar.day(self, date: Date) -> Day {
 
 // The weekdays of the school year from `first` through `last`, whether they're open or closed.
 pub fn Calendar.session_dates(self, first: Date, last: Date) -> List<Date> {
+  claim every date: Date {
+    result.has(date) == (first <= date <= last and @is_in_session(date))
+  }
+
   max(first, @first_day).through(min(last, @last_day)).filter(date => @is_in_session(date))
 }
 
@@ -50,8 +54,16 @@ pub fn Calendar.dates_numbered(self, number: CycleDay, since: Date) -> List<Date
 
 // Days in the range that are already closed keep their own reasons.
 pub fn Calendar.with_closed(self, first: Date, last: Date, reason: Reason) -> Calendar {
+  claim closes_just(self, result, first, last, reason)
+
   var closures = @closures
-  for date in @session_dates(first, last) {
+  dates = @session_dates(first, last)
+  for done, date in dates {
+    invariant every day: Date {
+      is_added = dates[..done].has(day) and not @closures.has(day)
+      closures.get(day) == if is_added { some(reason) } else { @closures.get(day) }
+    }
+
     if not closures.has(date) { closures[date] = reason }
   }
 
@@ -59,6 +71,8 @@ pub fn Calendar.with_closed(self, first: Date, last: Date, reason: Reason) -> Ca
 }
 
 pub fn Calendar.with_reopened(self, first: Date, last: Date) -> Calendar {
+  claim reopens_just(self, result, first, last)
+
   var closures = @closures
   closures.retain((date, _) => date < first or date > last)
   Calendar { ..self, closures }
@@ -118,6 +132,88 @@ pub proof fn earlier_days_keep_their_numbers(before: Calendar, after: Calendar, 
   counts_agree(before, after, date.day_number())
 }
 
+// ## What closing and reopening do to the numbers
+
+// Each school day from `first` through `last` is closed for this reason, and nothing else differs.
+pub spec fn closes_just(
+  before: Calendar,
+  after: Calendar,
+  first: Date,
+  last: Date,
+  reason: Reason,
+) -> Bool {
+  have_one_year(before, after) and every date: Date {
+    if first <= date <= last and before.cycle_day(date) is not none {
+      after.closures.get(date) == reason
+    } else {
+      after.closures.get(date) == before.closures.get(date)
+    }
+  }
+}
+
+// No day from `first` through `last` is closed, and nothing else differs.
+pub spec fn reopens_just(before: Calendar, after: Calendar, first: Date, last: Date) -> Bool {
+  have_one_year(before, after) and every date: Date {
+    if first <= date <= last {
+      not after.closures.has(date)
+    } else {
+      after.closures.get(date) == before.closures.get(date)
+    }
+  }
+}
+
+spec fn have_one_year(a: Calendar, b: Calendar) -> Bool {
+  a.first_day == b.first_day and a.last_day == b.last_day and a.cycle_length == b.cycle_length
+}
+
+pub proof fn closing_takes_just_those_numbers(
+  before: Calendar,
+  after: Calendar,
+  first: Date,
+  last: Date,
+  reason: Reason,
+  date: Date,
+) {
+  require closes_just(before, after, first, last, reason)
+  claim (after.cycle_day(date) is none) == (first <= date <= last or before.cycle_day(date) is none)
+  claim if date < first { after.cycle_day(date) == before.cycle_day(date) }
+
+  if date < first { earlier_days_keep_their_numbers(before, after, date) }
+}
+
+pub proof fn reopening_numbers_just_those_days(
+  before: Calendar,
+  after: Calendar,
+  first: Date,
+  last: Date,
+  date: Date,
+) {
+  require reopens_just(before, after, first, last)
+  claim (after.cycle_day(date) is not none)
+    == if first <= date <= last { before.is_in_session(date) } else { before.is_school_day(date) }
+  claim if date < first { after.cycle_day(date) == before.cycle_day(date) }
+
+  if date < first { earlier_days_keep_their_numbers(before, after, date) }
+}
+
+pub proof fn a_snow_day_puts_each_later_day_one_back(
+  before: Calendar,
+  after: Calendar,
+  snow_day: Date,
+  reason: Reason,
+  date: Date,
+) {
+  require before.is_school_day(snow_day) and closes_just(before, after, snow_day, snow_day, reason)
+  require snow_day < date
+  claim if before.cycle_day(date) is some(number) {
+    after.cycle_day(date) == some(if number == 1 { before.cycle_length } else { number - 1 })
+  }
+
+  counts_differ_by_one(before, after, snow_day.day_number(), date.day_number())
+}
+
+// ## The lemmas behind those
+
 spec fn is_counted(calendar: Calendar, day: Int) -> Bool {
   calendar.is_school_day(time.date_of_epoch_day(day))
 }
@@ -144,4 +240,21 @@ proof fn counts_agree(a: Calendar, b: Calendar, end: Int) {
   decreases max(0, end - time.epoch_day(a.first_day))
 
   if end > time.epoch_day(a.first_day) { counts_agree(a, b, end - 1) }
+}
+
+proof fn counts_differ_by_one(a: Calendar, b: Calendar, closed: Int, end: Int) {
+  require a.first_day == b.first_day and time.epoch_day(a.first_day) <= closed < end
+  require is_counted(a, closed) and not is_counted(b, closed)
+  require every day in time.epoch_day(a.first_day)..end {
+    day == closed or is_counted(a, day) == is_counted(b, day)
+  }
+
+  claim count_before(a, end) == count_before(b, end) + 1
+  decreases end - closed
+
+  if end > closed + 1 {
+    counts_differ_by_one(a, b, closed, end - 1)
+  } else {
+    counts_agree(a, b, closed)
+  }
 }

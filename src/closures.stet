@@ -5,7 +5,7 @@ import server/backend { Now, Staff, Tx, User }
 import ../share/terms { Day, Reason }
 import ../share/wording
 import ./access
-import ./calendar { Calendar }
+import ./calendar { Calendar, closes_just, reopens_just }
 import ./renumbering
 import ./roles
 import ./school { School }
@@ -51,6 +51,13 @@ export mutation close(
   last: Date?,
   reason: Reason,
 ) -> Int {
+  claim if succeeds {
+    (old db).school is some(before)
+      and db.school is some(after)
+      and identical(after, School { ..before, calendar: after.calendar })
+      and closes_just(before.calendar, after.calendar, first, last else first, reason)
+  }
+
   (school, through) = (access.school(db), last else first)
   check_can_close(school.calendar, first, through)
   calendar = school.calendar.with_closed(first, through, reason)
@@ -59,6 +66,9 @@ export mutation close(
 }
 
 fn check_can_close(calendar: Calendar, first: Date, last: Date) {
+  // A closure is refused only if it would close nothing.
+  claim succeeds == any date: Date { first <= date <= last and calendar.is_school_day(date) }
+
   if last < first {
     fail calls.invalid("The last day can't be before the first.", field: "last")
   }
@@ -75,6 +85,13 @@ fn check_can_close(calendar: Calendar, first: Date, last: Date) {
 
 // This takes a whole closure or any part of one, and returns how many new clashes there are.
 export mutation reopen(_: Staff, edit db: State, edit tx: Tx, seen: Seen<Closure>) -> Int {
+  claim if succeeds {
+    (old db).school is some(before)
+      and db.school is some(after)
+      and identical(after, School { ..before, calendar: after.calendar })
+      and reopens_just(before.calendar, after.calendar, seen.value.first, seen.value.last)
+  }
+
   school = access.school(db)
   Closure { first, last, reason } = seen.value
   dates = school.calendar.session_dates(first, last)

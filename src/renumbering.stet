@@ -39,6 +39,9 @@ pub fn effects(db: State, after: Calendar, today: Date) -> Effects {
 
 // Returns how many new clashes there are.
 pub fn save(edit db: State, edit tx: Tx, school: School, summary: Text) -> Int {
+  claim if succeeds { db.school is some(saved) and identical(saved, school) }
+  claim identical(db.rotating, (old db).rotating) and identical(db.dated, (old db).dated)
+
   found = effects(db, school.calendar, school.local_time(tx.now).date)
   for holder_id, lines in notices.lines_for(db, found) {
     notices.send(edit db, edit tx, holder_id, summary, lines)

@@ -41,6 +41,11 @@ export mutation update(
   edit tx: Tx,
   settings: Edit<Settings>,
 ) -> Settings {
+  // No setting closes or reopens a day.
+  claim if succeeds {
+    db.school?.calendar.closures == (old db).school?.calendar.closures
+  }
+
   saved = access.school(db)
   var school = checked_school(settings.over(Settings(saved)))
   school.calendar.closures = saved.calendar.closures
