@@ -9,6 +9,8 @@ limits src/main.stet
   may edit ($DATA or data) including $MORE_DATA
   // That gives the date in UTC. Today is the school's date, which School.local_time has.
   nobody may use time.date
+  // The proofs about the saved book cover every change only if none skips them.
+  nobody may use saved_state.Tx.skip_proof
 
 // The sites that the page may load from or send to. It checks each address against this as it runs (stet doc NEEDS, Pages).
 limits site

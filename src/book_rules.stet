@@ -1,6 +1,6 @@
 // What each change to the book has to be like. `State.rules` names these, and has them proved.
 import server/saved_state { Tx }
-import ../share/terms { Place, PlaceId }
+import ../share/terms { MoveId, Place, PlaceId, Slot, SlotId }
 import ./book
 import ./roles
 import ./state { State }
@@ -36,11 +36,12 @@ fn may_change(tx: Tx, old_holder: Text?, new_holder: Text?) -> Bool {
   was_own and new_holder == tx.user_id
 }
 
-// A secretary's change can drop a move, by taking away its lesson.
+// A secretary's change can drop a move, but only by taking away its lesson.
 pub fn only_own_lessons(before: State, after: State, tx: Tx) -> Bool {
-  after.moves.all_changes(before.moves, ((_, cycle_day, room, period), _, move) => {
+  after.moves.all_changes(before.moves, (id, _, move) => {
+    (_, cycle_day, room, period) = id
     before.rotating.get((cycle_day, room, period))?.holder_id == tx.user_id
-      or (move is none and roles.is_secretary(tx.role))
+      or (move is none and roles.is_secretary(tx.role) and not has_lesson(after, id))
   })
 }
 
@@ -51,8 +52,14 @@ pub fn dated_takes_free_period(before: State, after: State) -> Bool {
   )
 }
 
+// A lesson whose move is removed goes back to its usual period, so that has to be free too.
 pub fn move_takes_free_period(before: State, after: State) -> Bool {
-  after.moves.all_changes(before.moves, ((date, _, room, _), _, move) => {
+  after.moves.all_changes(before.moves, (id, _, move) => {
+    (date, _, room, usual) = id
+    if move is none {
+      return not has_lesson(after, id) or is_free(before, (date, room, usual))
+    }
+
     period = move?.to else return true
     is_free(before, (date, room, period))
   })
@@ -70,4 +77,54 @@ pub fn only_own_notices(before: State, after: State, tx: Tx) -> Bool {
 
     user_id == tx.user_id and new_row is none
   })
+}
+
+// ## What's true of the saved rows
+// `State.invariants` names these. Each looks at all the rows only if the change could affect them
+// all.
+
+pub spec fn is_sound(db: State) -> Bool {
+  (every id: MoveId {
+    if db.moves.row(id) is not none { has_lesson(db, id) }
+  })
+    and every id: SlotId {
+      if db.rotating.row(id) is not none { has_slot(db, id) }
+    }
+}
+
+pub proof fn an_empty_book_is_sound() { claim is_sound(State {}) }
+
+pub fn moves_have_lessons(before: State, after: State) -> Bool {
+  if after.school == before.school and after.rotating.all_old_rows(before.rotating, _ => false) {
+    return after.moves.all_changes(
+      before.moves,
+      (id, _, move) => move is none or has_lesson(after, id),
+    )
+  }
+
+  after.moves.all().keys().all(id => has_lesson(after, id))
+}
+
+pub fn slots_exist(before: State, after: State) -> Bool {
+  if after.school == before.school {
+    return after.rotating.all_changes(
+      before.rotating,
+      (id, _, row) => row is none or has_slot(after, id),
+    )
+  }
+
+  after.rotating.all().keys().all(id => has_slot(after, id))
+}
+
+// Whether the date has this number, and a reservation has had the slot since then or earlier.
+fn has_lesson(db: State, id: MoveId) -> Bool {
+  (date, cycle_day, room, period) = id
+  db.rotating.get((cycle_day, room, period)) is some(saved)
+    and saved.since <= date
+    and db.school is some(school)
+    and school.calendar.cycle_day(date) == cycle_day
+}
+
+fn has_slot(db: State, id: SlotId) -> Bool {
+  db.school is some(school) and Slot.with_id(id) is some(slot) and school.has_slot(slot)
 }

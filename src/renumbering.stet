@@ -1,7 +1,7 @@
 // What a change to the calendar does to the book. Every such change is saved through here.
 import time { Date }
 import server/backend { Tx }
-import ../share/terms { LessonId, Place }
+import ../share/terms { LessonId, MoveId, Place }
 import ./access
 import ./calendar { Calendar }
 import ./clashes
@@ -41,6 +41,14 @@ pub fn effects(db: State, after: Calendar, today: Date) -> Effects {
 pub fn save(edit db: State, edit tx: Tx, school: School, summary: Text) -> Int {
   claim if succeeds { db.school is some(saved) and identical(saved, school) }
   claim identical(db.rotating, (old db).rotating) and identical(db.dated, (old db).dated)
+
+  // Just the moves are dropped whose dates get another number, or none.
+  claim if succeeds {
+    every id: MoveId {
+      db.moves.row(id)
+        == if school.calendar.cycle_day(id.0) == id.1 { (old db).moves.row(id) } else { none }
+    }
+  }
 
   found = effects(db, school.calendar, school.local_time(tx.now).date)
   for holder_id, lines in notices.lines_for(db, found) {

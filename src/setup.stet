@@ -3,7 +3,7 @@ import calls { Edit }
 import time { Date }
 import tzdata
 import server/backend { Staff, Tx }
-import ../share/terms { Bell, CycleLength, Place, SchoolName, Slot }
+import ../share/terms { Bell, CycleLength, Place, SchoolName, Slot, SlotId }
 import ../share/wording
 import ./access
 import ./calendar { Calendar }
@@ -61,6 +61,14 @@ export mutation update(
 
 // A shorter cycle or day mustn't make a reservation vanish.
 fn check_reservations_fit(db: State, school: School, today: Date) {
+  claim if succeeds {
+    every id: SlotId {
+      if db.rotating.row(id) is not none and Slot.with_id(id) is some(slot) {
+        school.has_slot(slot)
+      }
+    }
+  }
+
   slots = db.rotating.all().keys().filter_map(Slot.with_id)
   if slots.first_where(slot => not school.has_slot(slot)) is some(slot) {
     fail calls.invalid("A reservation would be lost ({wording.slot(slot)}). Cancel it first.")

@@ -40,10 +40,11 @@ pub type State {
 pub State is store.Tables
 
 pub fn State.drop_moves(edit self, is_stale: fn(MoveId) -> Bool) {
-  for id in @moves.all().keys() {
+  ids = @moves.all().keys()
+  for done, id in ids {
     invariant every other: MoveId {
-      @moves.row(other) == (old @moves).row(other)
-        or (is_stale(other) and @moves.row(other) is none)
+      is_dropped = ids[..done].has(other) and is_stale(other)
+      @moves.row(other) == if is_dropped { none } else { (old @moves).row(other) }
     }
 
     if is_stale(id) { @moves.remove(id) }
@@ -124,5 +125,28 @@ pub State is saved_state.Stored {
       "only a secretary sends a notice, and only its reader dismisses it",
       book_rules.only_own_notices(before, after, tx),
     )
+
+    // No change can trip the guards in `invariants`.
+    if not tx.skips_proof {
+      proved require if book_rules.is_sound(before) { book_rules.is_sound(after) }
+    }
+  }
+
+  // This runs after every change too, and on all the rows when another build has saved them.
+  fn invariants(before: State, after: State, edit checks: saved_state.Checks) {
+    checks.guard_rule(
+      "every move belongs to a lesson that's on that date",
+      book_rules.moves_have_lessons(before, after),
+    )
+
+    checks.guard_rule(
+      "every rotating reservation has a day and a period that the school has",
+      book_rules.slots_exist(before, after),
+    )
+
+    // So a proof may take any book that's being served to be sound.
+    proved require if book_rules.is_sound(before) and checks.have_passed() {
+      book_rules.is_sound(after)
+    }
   }
 }

@@ -33,7 +33,10 @@ fn sample_state() -> State {
 // The name of the first rule that this user's edit breaks. "office" is the secretary. A test
 // expects its own rule's name, so that another rule's refusal can't stand in for it.
 fn broken_rule(user_id: Str, make_edit: fn(edit State)) -> Text? {
-  before = sample_state()
+  broken_rule_from(sample_state(), user_id, make_edit)
+}
+
+fn broken_rule_from(before: State, user_id: Str, make_edit: fn(edit State)) -> Text? {
   role: Role = if user_id == "office" { :secretary } else { :teacher }
   var after = copy before, tx = saved_state.fake_tx(user_id, Moment.epoch(), role.rank())
   make_edit(edit after)
@@ -155,6 +158,68 @@ test "a lesson only moves to a free period" {
   // Bo has the one, and the school doesn't have the other.
   expect broken_rule("ann", db => db.moves.put(anns_lesson, Move { to: each(3, 5) }))
     == "a lesson only moves to a free period"
+}
+
+// Ann has moved her lesson of March 4 to period 4.
+fn after_anns_move() -> State {
+  var sample = sample_state()
+  sample.moves.put(anns_lesson, Move { to: 4 })
+  sample
+}
+
+test "a secretary's change drops a move only if its lesson has gone" {
+  (before, rule) = (after_anns_move(), "only its teacher moves a lesson")
+  expect broken_rule_from(before, each("bo", "office"), db => db.moves.remove(anns_lesson)) == rule
+
+  // A snow day on March 2 takes Day 4 off March 4, and one on March 9 doesn't.
+  (early, late) = (snow_drops_the_move(2), snow_drops_the_move(9))
+  expect early is none and late == rule
+
+  canceling = broken_rule_from(before, "office", db => {
+    db.rotating.remove(day_four.id())
+    db.moves.remove(anns_lesson)
+  })
+
+  expect canceling is none
+}
+
+fn snow_drops_the_move(day: Int) -> Text? {
+  broken_rule_from(after_anns_move(), "office", db => {
+    db.school = snowed_in(day)
+    db.moves.remove(anns_lesson)
+  })
+}
+
+test "a lesson only moves back if its usual period is free" {
+  var before = after_anns_move()
+  expect broken_rule_from(before, "ann", db => db.moves.remove(anns_lesson)) is none
+  before.dated.put(gym_on(4, 2), event_for("bo"))
+  expect broken_rule_from(before, "ann", db => db.moves.remove(anns_lesson))
+    == "a lesson only moves to a free period"
+}
+
+test "every move belongs to a lesson that's on that date" {
+  (before, rule) = (after_anns_move(), "every move belongs to a lesson that's on that date")
+  on_day_five = LessonId { date: march(5), slot: day_four }.move_id()
+  starts_later = Rotating { ..lessons_for("ann"), since: march(5) }
+  expect broken_rule("ann", db => db.moves.put(on_day_five, Move { to: none })) == rule
+  expect broken_rule_from(before, "office", db => { db.school = snowed_in(each(2, 4)) }) == rule
+  expect broken_rule_from(before, "office", db => db.rotating.remove(day_four.id())) == rule
+  expect broken_rule_from(before, "ann", db => db.rotating.put(day_four.id(), starts_later)) == rule
+  expect broken_rule_from(before, "office", db => { db.school = snowed_in(9) }) is none
+}
+
+test "every rotating reservation has a day and a period that the school has" {
+  rule = "every rotating reservation has a day and a period that the school has"
+  id: SlotId = each((7, "gym", 1), (1, "gym", 5), (1, "pool", 1))
+  expect broken_rule("bo", db => db.rotating.put(id, lessons_for("bo"))) == rule
+
+  var shorter_cycle = sample_school(), shorter_day = sample_school()
+  shorter_cycle.calendar.cycle_length = 3
+  shorter_day.bells = [bell("08:00", "09:00")]
+  for changed in [shorter_cycle, shorter_day] {
+    expect broken_rule("office", db => { db.school = changed }) == rule
+  }
 }
 
 test "only a secretary sends a notice, and only its reader dismisses it" {
