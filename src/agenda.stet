@@ -5,7 +5,9 @@ import ../share/terms {
   Bell, CycleDay, Label, LessonId, Period, Place, Room, Slot, Standing, Title,
 }
 import ./access
-import ./book { RoomDay }
+import ./book { RoomDay, is_clash }
+import ./book_rules { is_sound }
+import ./calendar { Calendar }
 import ./clashes
 import ./lessons { Lesson }
 import ./rotation
@@ -24,6 +26,14 @@ pub data Agenda {
 }
 
 export query mine(user: User, db: State, now: Now) -> Agenda {
+  // A teacher is shown each of their own clashes, and no one else's.
+  claim if succeeds and is_sound(db) and db.school is some(saved) {
+    every id: LessonId {
+      result.clashes.any(lesson => lesson.id == id)
+        == (id.date >= saved.local_time(now).date and is_own_clash(db, saved.calendar, user, id))
+    }
+  }
+
   local = access.school(db).local_time(now)
   Agenda {
     clashes: clashes.describe_all(db, user, local, own_clashes(db, user, local.date)),
@@ -39,7 +49,17 @@ export query clash_count(user: User, db: State, now: Now) -> Int {
   own_clashes(db, user, school.local_time(now).date).size
 }
 
+spec fn is_own_clash(db: State, calendar: Calendar, user: User, id: LessonId) -> Bool {
+  is_clash(db, calendar, id) and db.rotating.row(id.slot.id())?.holder_id == user.id
+}
+
 fn own_clashes(db: State, user: User, today: Date) -> List<LessonId> {
+  claim if succeeds and is_sound(db) and db.school is some(saved) {
+    every id: LessonId {
+      result.has(id) == (id.date >= today and is_own_clash(db, saved.calendar, user, id))
+    }
+  }
+
   clashes.unsettled(db, access.school(db).calendar, today)
     .filter(id => access.rotating_label(db, user, id.slot)?.is_mine == true)
 }

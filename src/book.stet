@@ -122,3 +122,27 @@ pub proof fn a_dated_reservation_wins_that_day_only(db: State, day: RoomDay, usu
   claim if is_dated { standing(db, day, usual) == some(:clash) }
   claim if not is_dated and not has_guest { standing(db, day, usual) == some(:as_usual) }
 }
+
+// Where a lesson stands under this calendar, which is none if it doesn't put the lesson on that
+// date.
+pub spec fn standing_under(db: State, calendar: Calendar, id: LessonId) -> Standing? {
+  if calendar.cycle_day(id.date) != id.slot.cycle_day { return none }
+  standing(db, RoomDay.of_lesson(id), id.slot.period)
+}
+
+pub spec fn is_clash(db: State, calendar: Calendar, id: LessonId) -> Bool {
+  standing_under(db, calendar, id) == some(:clash)
+}
+
+// The harm would be a class with nowhere to go, which the book doesn't call a clash.
+pub proof fn a_clash_is_a_lesson_with_no_room(db: State, calendar: Calendar, id: LessonId) {
+  spec is_due = calendar.cycle_day(id.date) == id.slot.cycle_day
+    and db.rotating.row(id.slot.id()) is some(saved)
+    and saved.since <= id.date
+  spec is_skipped = db.moves.row(id.move_id()) is some(move) and move.to is none
+  spec has_room = any period: Period {
+    keeper(db, RoomDay.of_lesson(id), period) == some(:lesson(id.slot.period))
+  }
+
+  claim is_clash(db, calendar, id) == (is_due and not is_skipped and not has_room)
+}

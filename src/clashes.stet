@@ -2,38 +2,102 @@
 import time { Date }
 import zone { LocalTime }
 import server/backend { Now, User }
-import ../share/terms { LessonId, Room, Standing }
+import ../share/terms { LessonId, Period, Room, Standing }
 import ./access
-import ./book { RoomDay }
+import ./book { RoomDay, is_clash, standing_under }
+import ./book_rules { is_sound }
 import ./calendar { Calendar }
 import ./lessons { Lesson }
 import ./state { State }
 
-// The lessons from `since` on that clash, or were moved or skipped, in the order of their dates.
-// The calendar may be one that the secretary is only considering.
-pub fn unusual_lessons(db: State, calendar: Calendar, since: Date) -> List<(LessonId, Standing)> {
-  var found = List<(LessonId, Standing)>()
-  periods = access.school(db).periods()
-  for date in calendar.session_dates(since, calendar.last_day) {
-    // Rotating reservations can't get in each other's way, so most dates need no closer look.
-    if db.dated.count_under(date) == 0 and db.moves.count_under(date) == 0 { continue }
-    for room in Room.all {
-      day = RoomDay.on(calendar, date, room) else continue
-      for usual in periods {
-        standing = book.standing(db, day, usual) else continue
-        if standing is not :as_usual { found.push((day.lesson_id(usual), standing)) }
-      }
+// Which lessons to list. One that clashes, or was moved or skipped, is unusual.
+type Choice = clashing | unusual
+
+table Choice.has(self, standing: Standing?) -> Bool {
+  _        | some(:clash)                      => true
+  :unusual | some(:moved(_)) or some(:skipped) => true
+  _        | _                                 => false
+}
+
+// The lessons from `since` on that have lost their room, in the order of their dates. The calendar
+// may be one that the secretary is only considering.
+pub fn unsettled(db: State, calendar: Calendar, since: Date) -> List<LessonId> {
+  claim if succeeds and is_sound(db) {
+    every id: LessonId {
+      result.has(id) == (id.date >= since and is_clash(db, calendar, id))
     }
   }
 
-  found
+  find(db, calendar, since, :clashing)
 }
 
-pub fn unsettled(db: State, calendar: Calendar, since: Date) -> List<LessonId> {
-  unusual_lessons(db, calendar, since).filter(it => it.1 is :clash).map(it => it.0)
+fn find(db: State, calendar: Calendar, since: Date, choice: Choice) -> List<LessonId> {
+  claim if succeeds and is_sound(db) {
+    every id: LessonId {
+      result.has(id) == (id.date >= since and choice.has(standing_under(db, calendar, id)))
+    }
+  }
+
+  periods = access.school(db).periods()
+  dates = calendar.session_dates(since, calendar.last_day)
+  prove every id: LessonId {
+    if is_sound(db) and id.date >= since and standing_under(db, calendar, id) is not none {
+      dates.has(id.date) and periods.has(id.slot.period)
+    }
+  }
+
+  dates.flat_map(date => find_on(db, calendar, date, periods, choice))
+}
+
+fn find_on(
+  db: State,
+  calendar: Calendar,
+  date: Date,
+  periods: [Period],
+  choice: Choice,
+) -> List<LessonId> {
+  claim every id: LessonId {
+    result.has(id)
+      == (id.date == date
+        and periods.has(id.slot.period)
+        and choice.has(standing_under(db, calendar, id)))
+  }
+
+  // Rotating reservations can't get in each other's way, so most dates need no closer look.
+  if db.dated.count_under(date) == 0 and db.moves.count_under(date) == 0 { return [] }
+  cycle_day = calendar.cycle_day(date) else return []
+  Room.all.flat_map(room => find_in(db, RoomDay { date, cycle_day, room }, periods, choice))
+}
+
+fn find_in(db: State, day: RoomDay, periods: [Period], choice: Choice) -> List<LessonId> {
+  claim every id: LessonId {
+    result.has(id)
+      == (RoomDay.of_lesson(id) == day
+        and periods.has(id.slot.period)
+        and choice.has(book.standing(db, day, id.slot.period)))
+  }
+
+  periods
+    .filter(usual => choice.has(book.standing(db, day, usual)))
+    .map(usual => day.lesson_id(usual))
 }
 
 pub fn describe_all(db: State, user: User, now: LocalTime, ids: [LessonId]) -> List<Lesson> {
+  claim if succeeds {
+    every lesson in result {
+      ids.has(lesson.id)
+        and book.standing(db, RoomDay.of_lesson(lesson.id), lesson.id.slot.period)
+          == lesson.standing
+    }
+  }
+
+  claim if succeeds {
+    every id in ids {
+      book.standing(db, RoomDay.of_lesson(id), id.slot.period) is none
+        or result.any(lesson => lesson.id == id)
+    }
+  }
+
   ids.filter_map(id => lessons.describe(db, user, now, RoomDay.of_lesson(id), id.slot.period))
 }
 
@@ -44,14 +108,48 @@ pub data Report { latest_change: Text?, clashes: List<Clash> }
 
 // A clash stays listed once its lesson is moved or skipped, so the secretary can see who has acted.
 export query report(user: User, db: State, now: Now) -> Report {
+  claim succeeds == (db.school is not none)
+
+  // No lesson loses its room without being listed, until its day has passed at the school.
+  claim if succeeds and is_sound(db) and db.school is some(saved) {
+    every id: LessonId {
+      if id.date >= saved.local_time(now).date and is_clash(db, saved.calendar, id) {
+        result.clashes.any(it => it.lesson.id == id)
+      }
+    }
+  }
+
+  claim if succeeds and is_sound(db) and db.school is some(saved) {
+    every it in result.clashes {
+      it.lesson.id.date >= saved.local_time(now).date
+        and standing_under(db, saved.calendar, it.lesson.id) == it.lesson.standing
+        and it.is_new == (db.latest_change is some(change) and change.new_clashes.has(it.lesson.id))
+    }
+  }
+
   school = access.school(db)
   local = school.local_time(now)
-  ids = unusual_lessons(db, school.calendar, local.date).map(it => it.0)
+  ids = find(db, school.calendar, local.date, :unusual)
+  listed = describe_all(db, user, local, ids)
+    .filter(lesson => lesson.standing is :clash or lesson.rival is not none)
+  prove if is_sound(db) {
+    every id: LessonId {
+      if id.date >= local.date and is_clash(db, school.calendar, id) {
+        listed.any(lesson => lesson.id == id)
+      }
+    }
+  }
+
+  prove if is_sound(db) {
+    every lesson in listed {
+      lesson.id.date >= local.date
+        and standing_under(db, school.calendar, lesson.id) == lesson.standing
+    }
+  }
+
   new_ids = db.latest_change?.new_clashes else []
   Report {
     latest_change: db.latest_change?.summary,
-    clashes: describe_all(db, user, local, ids)
-      .filter(lesson => lesson.standing is :clash or lesson.rival is not none)
-      .map(lesson => Clash { lesson, is_new: new_ids.has(lesson.id) }),
+    clashes: listed.map(lesson => Clash { lesson, is_new: new_ids.has(lesson.id) }),
   }
 }

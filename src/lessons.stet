@@ -21,6 +21,9 @@ pub data Lesson {
 }
 
 pub fn describe(db: State, user: User, now: LocalTime, day: RoomDay, usual: Period) -> Lesson? {
+  claim if succeeds { result?.standing == book.standing(db, day, usual) }
+  claim if succeeds and result is some(lesson) { lesson.id == day.lesson_id(usual) }
+
   label = try access.rotating_label(db, user, day.slot(usual))
   may_move = label.is_mine and not is_over(db, now, day, usual)
   is_in_place = book.period_held(db, day, usual) == usual

@@ -16,10 +16,16 @@ pub data School {
 
 // What the school's clock and calendar show at this moment.
 pub fn School.local_time(self, moment: Moment) -> LocalTime {
+  claim tzdata.load(@zone) is some(rules) and result == rules.to_local(moment)
+
   (tzdata.load(@zone) else panic("the zone was checked when it was saved")).to_local(moment)
 }
 
-pub fn School.periods(self) -> List<Period> { List.filled_by(@bells.size, i => Period(i + 1)) }
+pub fn School.periods(self) -> List<Period> {
+  claim every period: Period { result.has(period) == (period <= @bells.size) }
+
+  List.filled_by(@bells.size, i => Period(i + 1))
+}
 
 pub fn School.has_slot(self, slot: Slot) -> Bool {
   slot.cycle_day <= @calendar.cycle_length and slot.period <= @bells.size
