@@ -1,7 +1,9 @@
 // Who has a room in each period of a school day. Clashes are never saved, but are worked out here
 // from the reservations and the day's number, so they can't fall behind the calendar.
 import time { Date }
-import ../share/terms { CycleDay, LessonId, Period, Place, Room, Slot, Standing, max_periods }
+import ../share/terms {
+  CycleDay, LessonId, MoveId, Period, Place, Room, Slot, Standing, max_periods,
+}
 import ./calendar { Calendar }
 import ./state { Rotating, State }
 
@@ -145,4 +147,20 @@ pub proof fn a_clash_is_a_lesson_with_no_room(db: State, calendar: Calendar, id:
   }
 
   claim is_clash(db, calendar, id) == (is_due and not is_skipped and not has_room)
+}
+
+// A lesson's standing doesn't depend on the moves that were saved under another number.
+pub proof fn other_moves_are_ignored(a: State, b: State, calendar: Calendar, id: LessonId) {
+  require identical(a.rotating, b.rotating) and identical(a.dated, b.dated)
+  require every move: MoveId {
+    if calendar.cycle_day(move.0) == move.1 { a.moves.row(move) == b.moves.row(move) }
+  }
+
+  claim is_clash(a, calendar, id) == is_clash(b, calendar, id)
+
+  day = RoomDay.of_lesson(id)
+  if calendar.cycle_day(id.date) == id.slot.cycle_day {
+    prove every usual: Period { wanted_period(a, day, usual) == wanted_period(b, day, usual) }
+    prove every period: Period { keeper(a, day, period) == keeper(b, day, period) }
+  }
 }

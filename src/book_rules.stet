@@ -1,6 +1,7 @@
 // What each change to the book has to be like. `State.rules` names these, and has them proved.
+import time { Date }
 import server/saved_state { Tx }
-import ../share/terms { MoveId, Place, PlaceId, Slot, SlotId }
+import ../share/terms { LessonId, MoveId, Place, PlaceId, Slot, SlotId }
 import ./book
 import ./roles
 import ./state { State }
@@ -127,4 +128,21 @@ fn has_lesson(db: State, id: MoveId) -> Bool {
 
 fn has_slot(db: State, id: SlotId) -> Bool {
   db.school is some(school) and Slot.with_id(id) is some(slot) and school.has_slot(slot)
+}
+
+// ## What a change to the calendar has to leave behind
+
+// It's a clash now, on a day that hasn't passed at the school, and it wasn't one before.
+pub spec fn is_new_clash(before: State, after: State, today: Date, id: LessonId) -> Bool {
+  before.school is some(was)
+    and after.school is some(school)
+    and id.date >= today
+    and book.is_clash(after, school.calendar, id)
+    and not book.is_clash(before, was.calendar, id)
+}
+
+pub spec fn marks_the_new_clashes(before: State, after: State, today: Date) -> Bool {
+  after.latest_change is some(change) and every id: LessonId {
+    change.new_clashes.has(id) == is_new_clash(before, after, today, id)
+  }
 }

@@ -3,6 +3,8 @@ import time { Date }
 import server/backend { Tx }
 import ../share/terms { LessonId, MoveId, Place }
 import ./access
+import ./book { is_clash }
+import ./book_rules { is_sound, marks_the_new_clashes }
 import ./calendar { Calendar }
 import ./clashes
 import ./notices
@@ -19,6 +21,13 @@ pub data Effects {
 }
 
 pub fn effects(db: State, after: Calendar, today: Date) -> Effects {
+  claim if succeeds and is_sound(db) and db.school is some(saved) {
+    every id: LessonId {
+      result.new_clashes.has(id)
+        == (id.date >= today and is_clash(db, after, id) and not is_clash(db, saved.calendar, id))
+    }
+  }
+
   before = access.school(db).calendar
   old_clashes = clashes.unsettled(db, before, today)
   clashes_after = clashes.unsettled(db, after, today)
@@ -50,6 +59,12 @@ pub fn save(edit db: State, edit tx: Tx, school: School, summary: Text) -> Int {
     }
   }
 
+  claim if succeeds and is_sound(old db) {
+    marks_the_new_clashes(old db, db, school.local_time((old tx).now).date)
+  }
+
+  claim if succeeds { db.latest_change?.new_clashes.size == result }
+
   found = effects(db, school.calendar, school.local_time(tx.now).date)
   for holder_id, lines in notices.lines_for(db, found) {
     notices.send(edit db, edit tx, holder_id, summary, lines)
@@ -59,5 +74,11 @@ pub fn save(edit db: State, edit tx: Tx, school: School, summary: Text) -> Int {
   db.drop_moves(((date, cycle_day, _, _)) => school.calendar.cycle_day(date) != cycle_day)
   db.school = school
   db.latest_change = CalendarChange { summary, new_clashes: found.new_clashes }
+  prove every id: LessonId {
+    is_clash(db, school.calendar, id) == is_clash(old db, school.calendar, id)
+  } by {
+    book.other_moves_are_ignored(db, old db, school.calendar, id)
+  }
+
   found.new_clashes.size
 }

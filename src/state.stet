@@ -129,6 +129,14 @@ pub State is saved_state.Stored {
     // No change can trip the guards in `invariants`.
     if not tx.skips_proof {
       proved require if book_rules.is_sound(before) { book_rules.is_sound(after) }
+
+      // Whichever route changes the calendar, just the clashes that it causes are marked new.
+      proved require if book_rules.is_sound(before)
+          and before.school is some(was)
+          and after.school is some(school)
+          and school.calendar != was.calendar {
+        book_rules.marks_the_new_clashes(before, after, school.local_time(tx.now).date)
+      }
     }
   }
 
