@@ -34,6 +34,19 @@ export query mine(user: User, db: State, now: Now) -> Agenda {
     }
   }
 
+  // With each, they're offered just the periods that can be had in that room on that date.
+  claim if succeeds and is_sound(db) and db.school is some(saved) {
+    every lesson in result.clashes {
+      lesson.may_move and every period: Period {
+        lesson.offers.any(offer => offer.period == period) == book.is_available(
+          db,
+          RoomDay.of_lesson(lesson.id).place(period),
+          saved.local_time(now),
+        )
+      }
+    }
+  }
+
   local = access.school(db).local_time(now)
   Agenda {
     clashes: clashes.describe_all(db, user, local, own_clashes(db, user, local.date)),

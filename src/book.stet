@@ -1,6 +1,7 @@
 // Who has a room in each period of a school day. Clashes are never saved, but are worked out here
 // from the reservations and the day's number, so they can't fall behind the calendar.
 import time { Date }
+import zone { LocalTime }
 import ../share/terms {
   CycleDay, LessonId, MoveId, Period, Place, Room, Slot, Standing, max_periods,
 }
@@ -89,19 +90,27 @@ pub fn period_held(db: State, day: RoomDay, usual: Period) -> Period? {
 // Whether this is a period of a school day in which nobody has the room.
 pub fn is_free(db: State, place: Place) -> Bool {
   // The rules and the mutations both call this, so only this claim would notice a mistake in it.
-  claim if result {
-    db.dated.row(place.id()) is none
+  claim result
+    == (db.dated.row(place.id()) is none
       and db.school is some(saved)
+      and place.period <= saved.bells.size
       and saved.calendar.cycle_day(place.date) is some(cycle_day)
       and every usual: Period {
         period_held(db, RoomDay { date: place.date, cycle_day, room: place.room }, usual)
           != place.period
-      }
-  }
+      })
 
   school = db.school else return false
   day = RoomDay.on(school.calendar, place.date, place.room) else return false
   place.period <= school.bells.size and keeper(db, day, place.period) is none
+}
+
+// Whether a period can be had: it's free, and it hasn't ended by the school's clock.
+pub spec fn is_available(db: State, place: Place, now: LocalTime) -> Bool {
+  is_free(db, place)
+    and db.school is some(school)
+    and school.bells.get(place.period - 1) is some(bell)
+    and (now.date < place.date or (now.date == place.date and now.time < bell.ends))
 }
 
 // ## What's proved of any reservations at all

@@ -98,6 +98,10 @@ pub fn describe_all(db: State, user: User, now: LocalTime, ids: [LessonId]) -> L
     }
   }
 
+  claim if succeeds {
+    every lesson in result { lessons.offers_a_way_out(db, user, now, lesson) }
+  }
+
   ids.filter_map(id => lessons.describe(db, user, now, RoomDay.of_lesson(id), id.slot.period))
 }
 

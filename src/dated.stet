@@ -47,6 +47,8 @@ export mutation reserve(
 
 pub fn check_available(db: State, place: Place, now: Moment) {
   claim if succeeds { book.is_free(db, place) }
+  claim succeeds
+    == (db.school is some(saved) and book.is_available(db, place, saved.local_time(now)))
 
   school = access.school(db)
   if not school.calendar.is_school_day(place.date) {

@@ -23,6 +23,7 @@ pub data Lesson {
 pub fn describe(db: State, user: User, now: LocalTime, day: RoomDay, usual: Period) -> Lesson? {
   claim if succeeds { result?.standing == book.standing(db, day, usual) }
   claim if succeeds and result is some(lesson) { lesson.id == day.lesson_id(usual) }
+  claim if succeeds and result is some(lesson) { offers_a_way_out(db, user, now, lesson) }
 
   label = try access.rotating_label(db, user, day.slot(usual))
   may_move = label.is_mine and not is_over(db, now, day, usual)
@@ -37,6 +38,22 @@ pub fn describe(db: State, user: User, now: LocalTime, day: RoomDay, usual: Peri
   }
 }
 
+// A teacher may move their own clashing lesson until its day has passed. Whoever may move a lesson
+// is offered just the periods that can be had in its room on its date.
+pub spec fn offers_a_way_out(db: State, user: User, now: LocalTime, lesson: Lesson) -> Bool {
+  LessonId { date, slot } = lesson.id
+  is_own = db.rotating.row(slot.id())?.holder_id == user.id
+  (if is_own and lesson.standing is :clash and date >= now.date { lesson.may_move })
+    and if lesson.may_move
+        and db.school is some(school)
+        and school.calendar.cycle_day(date) == slot.cycle_day {
+          every period: Period {
+            lesson.offers.any(offer => offer.period == period)
+              == book.is_available(db, Place { date, room: slot.room, period }, now)
+          }
+        }
+}
+
 fn keeper_label(db: State, user: User, day: RoomDay, period: Period) -> Label? {
   match try book.keeper(db, day, period) {
     :dated => access.dated_label(db, user, day.place(period))
@@ -45,6 +62,14 @@ fn keeper_label(db: State, user: User, day: RoomDay, period: Period) -> Label? {
 }
 
 fn offers(db: State, user: User, now: LocalTime, day: RoomDay) -> List<Offer> {
+  claim if succeeds
+      and db.school is some(saved)
+      and saved.calendar.cycle_day(day.date) == day.cycle_day {
+    every period: Period {
+      result.any(offer => offer.period == period) == book.is_available(db, day.place(period), now)
+    }
+  }
+
   school = access.school(db)
   school.periods()
     .filter(
@@ -78,6 +103,22 @@ export mutation move(edit db: State, edit tx: Tx, id: LessonId, seen: Seen<Stand
   claim db.moves.differs_only_at((old db).moves, id.move_id())
   claim if succeeds {
     book.period_held(db, RoomDay.of_lesson(id), id.slot.period) == to
+  }
+
+  // A teacher who sees their clash can take any period that's offered, or skip the lesson.
+  claim if (old db).school is some(school)
+      and book.is_clash(old db, school.calendar, id)
+      and (old db).rotating.row(id.slot.id())?.holder_id == (old tx).user_id
+      and seen.value is :clash
+      and id.date >= school.local_time((old tx).now).date
+      and (if to is some(period) {
+        book.is_available(
+          old db,
+          RoomDay.of_lesson(id).place(period),
+          school.local_time((old tx).now),
+        )
+      }) {
+    succeeds
   }
 
   // The harm would be that a colleague's lesson loses its room.
