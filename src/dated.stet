@@ -20,11 +20,30 @@ export mutation reserve(
   periods: List<Period>,
   title: Title,
 ) {
+  claim succeeds
+    == ((old db).school is some(school) and not periods.is_empty() and every period in periods {
+      book.is_available(old db, Place { date, room, period }, school.local_time((old tx).now))
+    })
+
+  // Just the places that were asked for are reserved, in the caller's name.
+  claim identical(db, State { ..old db, dated: db.dated })
+  claim if succeeds {
+    every place: Place {
+      if place.date == date and place.room == room and periods.has(place.period) {
+        db.dated.row(place.id()) == Dated { holder_id: tx.user_id, title }
+      } else {
+        db.dated.row(place.id()) == (old db).dated.row(place.id())
+      }
+    }
+  }
+
   if periods.is_empty() { fail calls.invalid("Choose at least one period.") }
 
   for checked, period in periods {
     invariant every earlier in periods[..checked] {
       book.is_free(db, Place { date, room, period: earlier })
+        and db.school is some(school)
+        and book.is_available(db, Place { date, room, period: earlier }, school.local_time(tx.now))
     }
 
     check_available(db, Place { date, room, period }, tx.now)
@@ -32,7 +51,13 @@ export mutation reserve(
 
   reservation = Dated { holder_id: tx.user_id, title }
   spec before = db
-  for period in periods {
+  for done, period in periods {
+    invariant every place: Place {
+      is_added = place.date == date and place.room == room and periods[..done].has(place.period)
+      db.dated.row(place.id())
+        == if is_added { some(reservation) } else { before.dated.row(place.id()) }
+    }
+
     invariant every id: PlaceId {
       db.dated.row(id) == before.dated.row(id)
         or (db.dated.row(id) == reservation
@@ -76,6 +101,9 @@ export mutation rename(edit db: State, edit tx: Tx, place: Place, title: Edit<Ti
 }
 
 export mutation cancel(user: User, edit db: State, edit tx: Tx, seen: Seen<Reservation>) {
+  claim db.dated.differs_only_at((old db).dated, seen.value.place.id())
+  claim if succeeds { db.dated.row(seen.value.place.id()) is none }
+
   place = seen.value.place
   saved = access.dated(db, tx, place, :cancel)
   label = access.label(db, user, saved.holder_id, saved.title)

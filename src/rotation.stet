@@ -62,6 +62,17 @@ fn starting_date(school: School, slot: Slot, moment: Moment) -> Date {
 }
 
 export mutation reserve(edit db: State, edit tx: Tx, slot: Slot, title: Title) {
+  claim succeeds
+    == ((old db).school is some(saved)
+      and slot.cycle_day <= saved.calendar.cycle_length
+      and slot.period <= saved.bells.size
+      and (old db).rotating.row(slot.id()) is none)
+  claim identical(db, State { ..old db, rotating: db.rotating })
+  claim db.rotating.differs_only_at((old db).rotating, slot.id())
+  claim if succeeds {
+    db.rotating.row(slot.id()) is some(row) and row.holder_id == tx.user_id and row.title == title
+  }
+
   school = access.school(db)
   check_exists(school, slot)
   if db.rotating.get(slot.id()) is some(other) {
@@ -81,6 +92,9 @@ export mutation rename(edit db: State, edit tx: Tx, slot: Slot, title: Edit<Titl
 }
 
 export mutation cancel(user: User, edit db: State, edit tx: Tx, seen: Seen<Reservation>) {
+  claim db.rotating.differs_only_at((old db).rotating, seen.value.slot.id())
+  claim if succeeds { db.rotating.row(seen.value.slot.id()) is none }
+
   slot = seen.value.slot
   saved = access.rotating(db, tx, slot, :cancel)
   label = access.label(db, user, saved.holder_id, saved.title)
