@@ -2,7 +2,7 @@
 import time { Date }
 import server/saved_state { Tx }
 import ../share/terms { LessonId, MoveId, Place, PlaceId, Slot, SlotId }
-import ./book
+import ./book { RoomDay }
 import ./roles
 import ./state { State }
 
@@ -144,5 +144,24 @@ pub spec fn is_new_clash(before: State, after: State, today: Date, id: LessonId)
 pub spec fn marks_the_new_clashes(before: State, after: State, today: Date) -> Bool {
   after.latest_change is some(change) and every id: LessonId {
     change.new_clashes.has(id) == is_new_clash(before, after, today, id)
+  }
+}
+
+// ## The harm that the rules are there to prevent
+
+// Unless the calendar changes, nobody's change takes a room from someone else's lesson. Only
+// canceling its reservation can.
+pub spec fn spares_other_lessons(before: State, after: State, user_id: Str) -> Bool {
+  every id: LessonId {
+    (day, usual) = (RoomDay.of_lesson(id), id.slot.period)
+    if before.school is some(was)
+        and after.school is some(school)
+        and identical(school.calendar, was.calendar)
+        and was.calendar.cycle_day(id.date) == id.slot.cycle_day
+        and before.rotating.row(id.slot.id())?.holder_id != user_id
+        and after.rotating.row(id.slot.id()) is not none
+        and book.period_held(before, day, usual) is some(period) {
+      book.period_held(after, day, usual) == period
+    }
   }
 }

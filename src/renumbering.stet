@@ -67,6 +67,11 @@ pub fn save(edit db: State, edit tx: Tx, school: School, summary: Text) -> Int {
 
   found = effects(db, school.calendar, school.local_time(tx.now).date)
   for holder_id, lines in notices.lines_for(db, found) {
+    invariant every key: (Text, Text) {
+      identical(db.notices.row(key), (old db).notices.row(key))
+        or ((old db).notices.row(key) is none and db.notices.row(key)?.owner == key.0)
+    }
+
     notices.send(edit db, edit tx, holder_id, summary, lines)
   }
 

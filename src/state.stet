@@ -121,14 +121,19 @@ pub State is saved_state.Stored {
     )
     proved require kept_free_moves
 
-    tx.guard_rule(
+    kept_own_notices = tx.keeps_rule(
       "only a secretary sends a notice, and only its reader dismisses it",
       book_rules.only_own_notices(before, after, tx),
     )
+    proved require kept_own_notices
 
     // No change can trip the guards in `invariants`.
     if not tx.skips_proof {
       proved require if book_rules.is_sound(before) { book_rules.is_sound(after) }
+
+      proved require if book_rules.is_sound(before) {
+        book_rules.spares_other_lessons(before, after, tx.user_id)
+      }
 
       // Whichever route changes the calendar, just the clashes that it causes are marked new.
       proved require if book_rules.is_sound(before)
