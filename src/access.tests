@@ -6,7 +6,7 @@ import server/two_worlds
 import ../share/terms { LessonId, Place, Room, Slot }
 import ./account { signed_in }
 import ./dated { cancel_once, reserve_once }
-import ./lessons { move_lesson }
+import ./lessons { Staffroom, after_the_snow, move_lesson }
 import ./main { play }
 import ./people { invited }
 import ./rotation { cancel_every, reserve_every }
@@ -14,6 +14,7 @@ import ./school { march }
 import ./setup { open_school }
 import ./clashes
 import ./closures
+import ./notices
 import ./week
 
 // This fails if a teacher can see or change what's another's, or use what's only for a secretary.
@@ -70,6 +71,36 @@ test "only a secretary can tell what someone's email address is" with scenarios 
       outsiders: [bo, anonymous()],
       () => office.post_call(Server.people.invite("Ann", "ann@example.com", :teacher)),
       () => office.post_call(Server.people.invite("Ann", "amy@example.com", :teacher)),
+    )
+  })
+}
+
+// The reservation is gone by the end, so only Ann's notice has its title.
+test "a colleague can't tell what a notice says" with scenarios {
+  set_time_limit(5m)
+  two_worlds.run(play_in_open_school, worlds => {
+    (office, (ann, _), (bo, _)) = (signed_in("office"), invited("ann"), invited("bo"))
+    place = Place { date: march(9), room: :library, period: 2 }
+    _ = worlds.secretly_either(
+      owner: ann,
+      outsiders: [bo, anonymous()],
+      () => ann.post_call(Server.dated.reserve(place.date, place.room, [2], "Poet")),
+      () => ann.post_call(Server.dated.reserve(place.date, place.room, [2], "Play")),
+    )
+
+    cancel_once(office, place)
+  })
+}
+
+test "nobody else can tell whether a notice has been dismissed" with scenarios {
+  set_time_limit(5m)
+  two_worlds.run(play, worlds => {
+    Staffroom { office, ann, bo } = after_the_snow()
+    id = ann.send(Server.notices.mine())[0].id
+    _ = worlds.secretly(
+      owner: ann,
+      outsiders: [bo, office, anonymous()],
+      () => ann.post_call(Server.notices.dismiss(id)),
     )
   })
 }

@@ -147,6 +147,16 @@ pub spec fn marks_the_new_clashes(before: State, after: State, today: Date) -> B
   }
 }
 
+pub spec fn tells_their_teachers(before: State, after: State, today: Date) -> Bool {
+  every id: LessonId {
+    if is_new_clash(before, after, today, id) {
+      after.rotating.row(id.slot.id()) is some(saved)
+        and after.notices.count_in(:under(saved.holder_id))
+          > before.notices.count_in(:under(saved.holder_id))
+    }
+  }
+}
+
 // ## The harm that the rules are there to prevent
 
 // Unless the calendar changes, nobody's change takes a room from someone else's lesson. Only

@@ -13,6 +13,9 @@ pub data Shown { key id: Text, sent_on: Date, heading: Text, lines: List<Text> }
 
 // The newest is first.
 export query mine(user: User, db: State) -> List<Shown> {
+  claim succeeds
+    and every notice in result { db.notices.row((user.id, notice.id))?.owner == user.id }
+
   var shown = List<Shown>()
   for row in db.notices.all().under(user.id).reversed() {
     stored = row.value()
@@ -25,10 +28,20 @@ export query mine(user: User, db: State) -> List<Shown> {
 
 // A notice never changes, so its id is all that this needs.
 export mutation dismiss(edit db: State, edit tx: Tx, id: Text) {
+  // It's never refused, so it can't show whether someone else has a notice with this id.
+  claim succeeds and db.notices.row((tx.user_id, id)) is none
+
   db.notices.remove((tx.user_id, id))
 }
 
 pub fn send(edit db: State, edit tx: Tx, to: Text, heading: Text, lines: List<Text>) {
+  claim if succeeds {
+    every user_id: Text {
+      db.notices.count_in(:under(user_id))
+        == (old db).notices.count_in(:under(user_id)) + if user_id == to { 1 } else { 0 }
+    }
+  }
+
   sent_on = access.school(db).local_time(tx.now).date
   notice = Notice { sent_on, heading, lines }
   notice_mail.enqueue(edit tx, to, notice)
@@ -45,6 +58,10 @@ pub fn send_canceled(edit db: State, edit tx: Tx, holder_id: Text, title: Str, t
 
 // What to tell each person whom a change to the calendar affects, by their id.
 pub fn lines_for(db: State, effects: Effects) -> Map<Text, List<Text>> {
+  claim every id in effects.new_clashes {
+    db.rotating.row(id.slot.id()) is some(saved) and result.has(saved.holder_id)
+  }
+
   var lines = Map<Text, List<Text>>()
   for id in effects.new_clashes {
     about_lesson(edit lines, db, id, "now clashes, and needs another period.")

@@ -4,7 +4,7 @@ import server/backend { Tx }
 import ../share/terms { LessonId, MoveId, Place }
 import ./access
 import ./book { is_clash }
-import ./book_rules { is_sound, marks_the_new_clashes }
+import ./book_rules { is_sound, marks_the_new_clashes, tells_their_teachers }
 import ./calendar { Calendar }
 import ./clashes
 import ./notices
@@ -63,10 +63,21 @@ pub fn save(edit db: State, edit tx: Tx, school: School, summary: Text) -> Int {
     marks_the_new_clashes(old db, db, school.local_time((old tx).now).date)
   }
 
+  claim if succeeds and is_sound(old db) {
+    tells_their_teachers(old db, db, school.local_time((old tx).now).date)
+  }
+
   claim if succeeds { db.latest_change?.new_clashes.size == result }
 
   found = effects(db, school.calendar, school.local_time(tx.now).date)
-  for holder_id, lines in notices.lines_for(db, found) {
+  news = notices.lines_for(db, found)
+  for holder_id, lines in news {
+    invariant every user_id: Text {
+      is_told = news.has(user_id) and not _rest.has(user_id)
+      db.notices.count_in(:under(user_id))
+        == (old db).notices.count_in(:under(user_id)) + if is_told { 1 } else { 0 }
+    }
+
     invariant every key: (Text, Text) {
       identical(db.notices.row(key), (old db).notices.row(key))
         or ((old db).notices.row(key) is none and db.notices.row(key)?.owner == key.0)

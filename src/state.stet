@@ -135,12 +135,15 @@ pub State is saved_state.Stored {
         book_rules.spares_other_lessons(before, after, tx.user_id)
       }
 
-      // Whichever route changes the calendar, just the clashes that it causes are marked new.
+      // Whichever route changes the calendar, just the clashes that it causes are marked new, and
+      // each one's teacher gets a notice.
       proved require if book_rules.is_sound(before)
           and before.school is some(was)
           and after.school is some(school)
           and school.calendar != was.calendar {
-        book_rules.marks_the_new_clashes(before, after, school.local_time(tx.now).date)
+        today = school.local_time(tx.now).date
+        book_rules.marks_the_new_clashes(before, after, today)
+          and book_rules.tells_their_teachers(before, after, today)
       }
     }
   }
