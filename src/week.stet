@@ -36,7 +36,8 @@ export query around(user: User, db: State, now: Now, room: Room, date: Date?) ->
   local = school.local_time(now)
   wanted = min(max(date else local.date, calendar.first_day), calendar.last_day)
   monday = days_after(wanted, 2).monday()
-  columns = List.filled_by(5, i => column(db, user, local, days_after(monday, i), room))
+  weekdays = List.filled_by(5, i => days_after(monday, i))
+  columns = weekdays.map(day => column(db, user, local, day, room))
   Week {
     today: calendar.day(local.date),
     monday,
