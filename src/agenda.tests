@@ -5,6 +5,7 @@ import ./dated { gym_on, reserve_once }
 import ./lessons { Staffroom, after_the_snow, before_the_snow }
 import ./main { play }
 import ./rotation { gym_every, reserve_every }
+import ./school { march }
 
 test "a teacher is shown their clash, and moves that one lesson" with scenarios, test_tabs {
   play(() => {
@@ -94,5 +95,37 @@ test "as the day goes on, only the periods that haven't ended are offered"
     expect bo.send(Server.agenda.mine()).events.size == 2
     wait(24h)
     expect bo.send(Server.agenda.mine()).events.is_empty()
+  })
+}
+
+test "a library clash is previewed, listed and settled as the library's" with scenarios, test_tabs {
+  play(() => {
+    // The gym is busy in periods 2 and 3 of March 5, and the library in periods 1 and 4.
+    Staffroom { office, ann, bo } = before_the_snow()
+    reading = Slot { ..gym_every(4, 1), room: :library }
+    reserve_every(bo, reading, "4A reading")
+    reserve_once(office, gym_on(5, 3), "Assembly")
+    for period in [1, 4] {
+      reserve_once(ann, Place { ..gym_on(5, period), room: :library }, "Author's visit")
+    }
+
+    desk = office.open_tab("/calendar")
+    desk.click("Tuesday, March 2: Day 2")
+    expect desk.texts(css(".consequences li"))[1]
+      == "4A reading (Bo) gives way to Author's visit Library, Fri, Mar 5, period 1"
+    desk.click("Close school")
+    expect desk.is_visible("Library, period 1") and desk.is_visible("Gym, period 2")
+    expect office.send(Server.rotation.outlook(Slot { ..reading, period: 4 })).taken == [march(5)]
+    expect office.send(Server.rotation.outlook(Slot { ..reading, period: 3 })).taken.is_empty()
+
+    tab = bo.open_tab("/mine")
+    expect tab.is_visible("Author's visit (Ann) has the library in period 1 that day.")
+    expect tab.texts(css(".offer b")) == ["Period 2", "Period 3"]
+    expect tab.texts(css(".offer .warning")) == ["You have Picture day"]
+    tab.click("Move 4A reading on Fri, Mar 5 to period 3")
+    expect tab.texts(css(".coming-day li")) == [
+      "Picture day Gym, period 2, 9:15–10:00 This date only",
+      "4A reading Library, period 3, 10:15–11:00 Moved",
+    ]
   })
 }
