@@ -81,16 +81,13 @@ pub fn only_own_notices(before: State, after: State, tx: Tx) -> Bool {
 }
 
 // ## What's true of the saved rows
-// `State.invariants` names these. Each looks at all the rows only if the change could affect them
-// all.
+// `State.invariants` guards this by the two functions below, which only walk a whole table if the
+// change could affect all of its rows.
 
 pub spec fn is_sound(db: State) -> Bool {
-  (every id: MoveId {
-    if db.moves.row(id) is not none { has_lesson(db, id) }
-  })
-    and every id: SlotId {
-      if db.rotating.row(id) is not none { has_slot(db, id) }
-    }
+  has_no_stale_move = every id: MoveId { db.moves.row(id) is none or has_lesson(db, id) }
+  has_no_lost_slot = every id: SlotId { db.rotating.row(id) is none or has_slot(db, id) }
+  has_no_stale_move and has_no_lost_slot
 }
 
 pub proof fn an_empty_book_is_sound() { claim is_sound(State {}) }

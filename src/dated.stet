@@ -41,8 +41,7 @@ export mutation reserve(
 
   for checked, period in periods {
     invariant every earlier in periods[..checked] {
-      book.is_free(db, Place { date, room, period: earlier })
-        and db.school is some(school)
+      db.school is some(school)
         and book.is_available(db, Place { date, room, period: earlier }, school.local_time(tx.now))
     }
 
@@ -50,20 +49,10 @@ export mutation reserve(
   }
 
   reservation = Dated { holder_id: tx.user_id, title }
-  spec before = db
   for done, period in periods {
-    invariant every place: Place {
-      is_added = place.date == date and place.room == room and periods[..done].has(place.period)
-      db.dated.row(place.id())
-        == if is_added { some(reservation) } else { before.dated.row(place.id()) }
-    }
-
     invariant every id: PlaceId {
-      db.dated.row(id) == before.dated.row(id)
-        or (db.dated.row(id) == reservation
-          and before.dated.row(id) is none
-          and Place.with_id(id) is some(place)
-          and book.is_free(before, place))
+      is_added = id.0 == date and id.1 == room.name and periods[..done].has(id.2)
+      db.dated.row(id) == if is_added { some(reservation) } else { (old db).dated.row(id) }
     }
 
     db.dated.put(Place { date, room, period }.id(), reservation)
@@ -94,6 +83,9 @@ pub fn check_available(db: State, place: Place, now: Moment) {
 }
 
 export mutation rename(edit db: State, edit tx: Tx, place: Place, title: Edit<Title>) -> Title {
+  claim db.dated.differs_only_at((old db).dated, place.id())
+  claim if succeeds { db.dated.row(place.id())?.title == result }
+
   saved = access.dated(db, tx, place, :change)
   new_title = title.over(saved.title)
   db.dated.put(place.id(), Dated { ..saved, title: new_title })

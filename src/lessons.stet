@@ -43,15 +43,16 @@ pub fn describe(db: State, user: User, now: LocalTime, day: RoomDay, usual: Peri
 pub spec fn offers_a_way_out(db: State, user: User, now: LocalTime, lesson: Lesson) -> Bool {
   LessonId { date, slot } = lesson.id
   is_own = db.rotating.row(slot.id())?.holder_id == user.id
-  (if is_own and lesson.standing is :clash and date >= now.date { lesson.may_move })
-    and if lesson.may_move
-        and db.school is some(school)
-        and school.calendar.cycle_day(date) == slot.cycle_day {
-          every period: Period {
-            lesson.offers.any(offer => offer.period == period)
-              == book.is_available(db, Place { date, room: slot.room, period }, now)
-          }
-        }
+  if not lesson.may_move {
+    return not (is_own and lesson.standing is :clash and date >= now.date)
+  }
+
+  if db.school is some(school) and school.calendar.cycle_day(date) == slot.cycle_day {
+    every period: Period {
+      lesson.offers.any(offer => offer.period == period)
+        == book.is_available(db, Place { date, room: slot.room, period }, now)
+    }
+  }
 }
 
 fn keeper_label(db: State, user: User, day: RoomDay, period: Period) -> Label? {

@@ -85,6 +85,12 @@ export mutation reserve(edit db: State, edit tx: Tx, slot: Slot, title: Title) {
 }
 
 export mutation rename(edit db: State, edit tx: Tx, slot: Slot, title: Edit<Title>) -> Title {
+  claim db.rotating.differs_only_at((old db).rotating, slot.id())
+  claim if succeeds {
+    (old db).rotating.row(slot.id()) is some(was)
+      and db.rotating.row(slot.id()) == Rotating { ..was, title: result }
+  }
+
   saved = access.rotating(db, tx, slot, :change)
   new_title = title.over(saved.title)
   db.rotating.put(slot.id(), Rotating { ..saved, title: new_title })

@@ -127,8 +127,9 @@ pub State is saved_state.Stored {
     )
     proved require kept_own_notices
 
-    // No change can trip the guards in `invariants`.
+    // These are proved of every change, and never run.
     if not tx.skips_proof {
+      // No change can trip the guards in `invariants`.
       proved require if book_rules.is_sound(before) { book_rules.is_sound(after) }
 
       proved require if book_rules.is_sound(before) {
