@@ -82,3 +82,11 @@ test "a lesson that's moved with nothing in its way isn't a clash" with scenario
     expect standings(ann) == []
   })
 }
+
+test "a clash that's settled by skipping stays listed" with scenarios {
+  play(() => {
+    Staffroom { ann, .. } = after_the_snow()
+    move_lesson(ann, anns_lesson(5), :clash, none)
+    expect standings(ann) == [(anns_lesson(5), :skipped)]
+  })
+}

@@ -94,6 +94,17 @@ test "a closure that would change nothing is refused, with the reason" with scen
   })
 }
 
+test "a screen that's out of date can't reopen a day that's now closed for another reason"
+    with scenarios {
+  play(() => {
+    office = open_school()
+    snow_day(office, 3)
+    undo_snow_day(office, 3)
+    _ = office.send(Server.closures.close(march(3), none, "Flood"))
+    expect undo_snow_day(office, 3) fails e and e.message.contains("has changed since you saw it")
+  })
+}
+
 test "a snow day can be entered afterward, and lasts through a restart" with scenarios {
   play(() => {
     office = open_school()

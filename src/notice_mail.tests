@@ -1,8 +1,11 @@
 import server/scenarios { becomes_true, checkpoint, kill, last_as_reply, start, wait }
+import ../share/terms { Place, Slot }
 import ./closures { snow_day }
+import ./dated { reserve_once }
 import ./lessons { Staffroom, before_the_snow }
 import ./main { play }
 import ./people { id_of }
+import ./rotation { reserve_every }
 import ./school
 
 test "only the teacher with a new clash is mailed, even if the server stops right then"
@@ -18,6 +21,21 @@ test "only the teacher with a new clash is mailed, even if the server stops righ
     expect body.contains("2B PE (Gym, Fri, Mar 5, period 2) now clashes")
     expect body.contains("https://app.example/mine")
     expect since.outgoing_calls("MAIL bo@example.com").is_empty()
+  })
+}
+
+test "a teacher with two new clashes gets one mail that has both" with scenarios {
+  play(() => {
+    Staffroom { office, ann, bo } = before_the_snow()
+    reserve_every(ann, Slot { cycle_day: 5, room: :library, period: 3 }, "2B reading")
+    reserve_once(bo, Place { date: school.march(8), room: :library, period: 3 }, "Poet")
+    since = checkpoint()
+    snow_day(office, 2)
+    wait(5m)
+    mails = since.outgoing_calls("MAIL ann@example.com")
+    body = last_as_reply(mails).body
+    expect mails.size == 1 and body.contains("2B PE (Gym, Fri, Mar 5, period 2) now clashes")
+    expect body.contains("2B reading (Library, Mon, Mar 8, period 3) now clashes")
   })
 }
 

@@ -1,3 +1,4 @@
+import calls { Seen }
 import test_tabs { BrowserTab, css }
 import server/scenarios { becomes_true, wait }
 import ./dated { gym_on, reserve_once }
@@ -58,5 +59,20 @@ test "a closure in the past is previewed from today on" with scenarios {
     shift = copy office.send(Server.preview.closing(march(3), march(3))).shifts[0]
     expect shift.before == Day { date: march(8), kind: :school(6) }
       and shift.after.kind == :school(5)
+  })
+}
+
+test "reopening a break is previewed with all of its days, as it's then saved" with scenarios {
+  play(() => {
+    // The break puts Day 4 on March 9, and with only its first day reopened, on March 8.
+    Staffroom { office, ann, bo } = before_the_snow()
+    _ = office.send(Server.closures.close(march(2), march(4), "Break"))
+    reserve_once(bo, gym_on(12, 2), "Book fair")
+    closure = copy ann.send(Server.closures.year()).closures[0]
+    preview = office.send(Server.preview.reopening(closure))
+    expect preview.shifts.map(shift => shift.after.kind)[..3]
+      == [:school(2), :school(3), :school(4)]
+    expect preview.new_clashes.map(lesson => lesson.id) == [anns_lesson(12)]
+    expect office.send(Server.closures.reopen(Seen.of(closure))) == 1
   })
 }

@@ -116,3 +116,15 @@ test "the cycle and the day can't be shortened from under a reservation" with sc
     change_to(office, Settings { ..shorter_day, cycle_length: 4 })
   })
 }
+
+test "the day can't be shortened from under a lesson that was moved today" with scenarios {
+  play(() => {
+    Staffroom { office, ann, .. } = after_the_snow()
+    shorter_day = Settings { ..sample_settings(), bells: sample_settings().bells[..3] }
+    scenarios.wait(24h * 4)
+    move_lesson(ann, anns_lesson(5), :clash, 4)
+    expect change_to(office, shorter_day) fails e and e.message.contains("moved to period 4")
+    scenarios.wait(24h)
+    change_to(office, shorter_day)
+  })
+}
