@@ -23,6 +23,9 @@
 - In a clash, the dated reservation keeps the room, for that day only. The rotating reservation keeps all its other days.
 - No lesson loses its room without being listed as a clash.
 - Moving a lesson changes that one lesson, to a free period of the same room on the same day.
+- Every saved move belongs to a lesson that's on that date. Only its teacher undoes a move, unless its lesson has gone.
+- Every rotating reservation has a day and a period that the school has.
+- Closing or reopening changes just the days that were asked for.
 
 ## Other rules that a user would notice
 - Saturdays and Sundays are never school days. A school year is at most a year long, a cycle has 2 to 10 days, and a day has 1 to 12 periods.

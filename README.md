@@ -13,26 +13,53 @@ Open http://127.0.0.1:8081 and sign in with those, as the secretary. Enter the s
     stet release          # writes the server, with the page in it, to out/
 
 ## What's proved
-Of the numbering (src/calendar.stet):
+Of the numbering (src/calendar.stet, src/closures.stet):
 - Closed days, weekends and dates outside the year have no number. The first school day is Day 1, and each later one has the next number in the cycle, however many closed days lie between.
-- A closure never changes an earlier day's number.
+- Closing or reopening changes just the days that were asked for, and leaves the rest of the calendar and the settings alone. Changing the settings closes and reopens nothing.
+- Neither changes an earlier day's number, and one snow day puts each later school day one number back.
 
-Of the functions that decide who has a room on a day with a given number (src/book.stet):
+Of who has a room on a day with a given number (src/book.stet):
 - No two lessons have one period, and no lesson has a dated reservation's.
 - A lesson that hasn't been moved or skipped clashes on a date when a dated reservation has its period. On any other date it keeps the room, unless another lesson was moved there.
+- A clash is exactly a lesson that's due, isn't skipped, and has no period.
 
-Of every change that the server can save (src/state.stet):
+Of every change that the server can save, by any route (src/state.stet):
 - Only a secretary changes closures, the year, the cycle or the periods, and such a change leaves every reservation as it was.
 - Only its holder makes or edits a reservation, and only they or a secretary cancel it.
-- A dated reservation, or a lesson that's moved, only takes a period of a school day that nobody has.
-- Only its teacher moves or skips a lesson. A secretary's change can only drop a move.
+- A dated reservation, or a lesson that's moved or moved back, only takes a period of a school day that nobody has. Unless the calendar changes or its reservation is canceled, no lesson loses its period by someone else's change.
+- Only its teacher moves or skips a lesson. A secretary's change drops someone's move only if its lesson has gone.
+- Every saved move belongs to a lesson that's on that date, and every rotating reservation has a day and a period that the school has.
+- A change to the calendar marks as new just the clashes that it causes, from today on, and gives each one's teacher a notice.
+- Only a secretary sends a notice, and only its reader dismisses it.
 
-Of moving a lesson (src/lessons.stet): if it's accepted, the lesson has the period that was asked for, nothing else in the book is edited, and no other lesson in that room that day loses its period.
+Of what the server answers (src/clashes.stet, src/agenda.stet, src/privacy.stet):
+- The list of clashes has every lesson that has lost its room, from today on. Each entry says truly where its lesson stands, and is marked new just if the latest change marked it.
+- A teacher's own list has just their clashes. Each offers just the periods of that room and date that are free and haven't ended.
+- No query about the book depends on anyone's notices, even by a count or a refusal. Only one function can look inside a notice, and only for its owner.
+
+Of teachers' requests (src/dated.stet, src/rotation.stet, src/lessons.stet):
+- A dated reservation is accepted just when it asks for periods that are all free and haven't ended, and a rotating one just when its slot exists and nobody has it. What's saved is what was asked for.
+- Renaming or canceling a reservation leaves the others of its kind alone.
+- A teacher who has a clash can take any period that's offered, or skip the lesson.
+- If a move is accepted, the lesson has the period that was asked for, nothing else in the book is edited, and no other lesson in that room that day loses its period.
+
+### Where the proofs stop
+- They end at the functions that the page calls, and don't cover the page, the network or the mail. They take Stet's word for its store, its sign-in and its time zones.
+- "Today" is the date that the school's zone gives for the moment of the request.
+- The proofs about lists say what's in them, and not in what order, or that nothing is there twice.
+- Those about clashes rely on every move having its lesson and every slot existing. For rows that another build saved, that's checked when the server starts, which it refuses to do if it's false.
+- src/privacy.stet lists the queries one by one, so a new one has to be added. It doesn't cover mutations, or how long a reply takes.
+
+## What's checked at every save
+The rules about who may change what, about free periods, and about moves and slots are checked as well as proved. That only a secretary sets someone else's name is checked, and isn't proved.
 
 ## What's only tested
-- That a fair request is accepted, and that periods that are over are refused.
-- Gathering the clashes into lists, marking the new ones, offering the free periods, and dropping the moves that a shift leaves behind. These are compared with an independent paper book over random terms (src/book.tests).
-- The preview of a closure, notices and mail, accounts, who sees what, and everything on the page. Who may send or dismiss a notice, or set a name, is also checked at every save.
+- Random terms are compared with an independent paper book (src/book.tests), which has both rooms, three people, and a clock in Chicago. That covers what's refused, the week's timetable, the order of the lists, who has taken a lesson's period, and the words of every notice. Notices about anything but a new clash are only tested.
+- That the secretary's fair requests, and fair renames, cancellations and moves of a lesson that doesn't clash, are accepted. That a lesson that's over can't be moved, when a rotating reservation starts, and that the day can't be shortened from under a dated reservation or a moved lesson.
+- Which settled clashes stay listed, and the count of clashes in the frame.
+- That the other screens use the school's date, in Chicago and in Auckland (src/school.tests). package.stet also forbids `time.date`, which gives the date in UTC.
+- That no mutation gives away a notice, and no route an email address (src/access.tests).
+- The preview of a closure, mail, accounts, what a visitor sees, and everything on the page.
 - Races for one period, stale screens, lost replies and restarts.
 
 ## Finding your way
