@@ -58,7 +58,7 @@ The rules about who may change what, about free periods, and about moves and slo
 - That the secretary's fair requests, and fair renames, cancellations and moves of a lesson that doesn't clash, are accepted. That a lesson that's over can't be moved, when a rotating reservation starts, and that the day can't be shortened from under a dated reservation or a moved lesson.
 - Which settled clashes stay listed, and the count of clashes in the frame.
 - That the other screens use the school's date, in Chicago and in Auckland (src/school.tests). package.stet also forbids `time.date`, which gives the date in UTC.
-- That no mutation gives away a notice, and no route an email address (src/access.tests).
+- That no mutation gives away a notice, and that only a secretary can learn an email address (src/access.tests).
 - The preview of a closure, mail, accounts, what a visitor sees, and everything on the page.
 - Races for one period, stale screens, lost replies and restarts.
 

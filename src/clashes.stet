@@ -32,6 +32,7 @@ pub fn unsettled(db: State, calendar: Calendar, since: Date) -> List<LessonId> {
 }
 
 fn find(db: State, calendar: Calendar, since: Date, choice: Choice) -> List<LessonId> {
+  claim if db.school is not none { succeeds }
   claim if succeeds and is_sound(db) {
     every id: LessonId {
       result.has(id) == (id.date >= since and choice.has(standing_under(db, calendar, id)))
@@ -83,6 +84,7 @@ fn find_in(db: State, day: RoomDay, periods: [Period], choice: Choice) -> List<L
 }
 
 pub fn describe_all(db: State, user: User, now: LocalTime, ids: [LessonId]) -> List<Lesson> {
+  claim if db.school is not none { succeeds }
   claim if succeeds {
     every lesson in result {
       ids.has(lesson.id)
