@@ -1,6 +1,6 @@
-import server/scenarios { becomes_true, checkpoint, kill, last_as_reply, start, wait }
+import server/scenarios { becomes_true, checkpoint, kill, last_as_reply, set_peer, start, wait }
 import ../share/terms { Place, Slot }
-import ./closures { snow_day }
+import ./closures { snow_day, undo_snow_day }
 import ./dated { reserve_once }
 import ./lessons { Staffroom, before_the_snow }
 import ./main { play }
@@ -57,5 +57,23 @@ test "a line break in a closure's reason doesn't stop the mail" with scenarios {
     _ = office.send(Server.closures.close(school.march(2), none, "Snow\r\nBcc: mal@example.com"))
     expect becomes_true(5m, () => not since.outgoing_calls("MAIL ann@example.com").is_empty())
     expect since.outgoing_calls("MAIL mal@example.com").is_empty()
+  })
+}
+
+test "a closure's mail that was held up doesn't arrive after the reopening's" with scenarios {
+  play(() => {
+    Staffroom { office, .. } = before_the_snow()
+    since = checkpoint()
+    set_peer("smtp", :down)
+    snow_day(office, 2)
+    wait(20m)
+    set_peer("smtp", :ok)
+    undo_snow_day(office, 2)
+    wait(30m)
+    mails = since.outgoing_calls("MAIL ann@example.com")
+    expect mails.map(it => Text(it.body.lines()[0])) == [
+      "2B PE (Gym, Fri, Mar 5, period 2) now clashes, and needs another period.",
+      "2B PE (Gym, Fri, Mar 5, period 2) is no longer on that date, so its clash is gone.",
+    ]
   })
 }
