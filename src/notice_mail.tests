@@ -1,9 +1,10 @@
 import server/scenarios { becomes_true, checkpoint, kill, last_as_reply, set_peer, start, wait }
 import ../share/terms { Place, Slot }
 import ./closures { snow_day, undo_snow_day }
-import ./dated { reserve_once }
+import ./dated { cancel_once, gym_on, reserve_once }
 import ./lessons { Staffroom, before_the_snow }
 import ./main { play }
+import ./notices { told }
 import ./people { id_of }
 import ./rotation { reserve_every }
 import ./school
@@ -76,4 +77,56 @@ test "a closure's mail that was held up doesn't arrive after the reopening's" wi
       "2B PE (Gym, Fri, Mar 5, period 2) is no longer on that date, so its clash is gone.",
     ]
   })
+}
+
+// ## The order of the mails
+
+type Relay = working | down | slow
+type Pause = none_at_all | seconds | minutes | restart
+data Round { relay: Relay, is_for_ann: Bool, pause: Pause }
+
+test "whatever the relay does, each teacher's mails come in the order of their notices" (
+  rounds: [Round; 8],
+) with scenarios {
+  set_time_limit(5m)
+  play(() => {
+    Staffroom { office, ann, bo } = before_the_snow()
+    since = checkpoint()
+    for i, round in rounds {
+      set_peer("smtp", response_of(round.relay), optional: true)
+      reserve_once(if round.is_for_ann { ann } else { bo }, gym_on(9, 1), "Event {i}")
+      cancel_once(office, gym_on(9, 1))
+      match round.pause {
+        :none_at_all => {}
+        :seconds => wait(5s)
+        :minutes => wait(5m)
+        :restart => {
+          kill()
+          start([])
+        }
+      }
+    }
+
+    set_peer("smtp", :ok, optional: true)
+    wait(30m)
+    expect mailed(since, "ann") == told(ann).reversed()
+    expect mailed(since, "bo") == told(bo).reversed()
+  })
+}
+
+table response_of(relay: Relay) -> scenarios.PeerResponse {
+  :working => :ok
+  :down    => :down
+  :slow    => :slow(3s)
+}
+
+// The first line of each mail to them. A restart may send one twice running, which counts once.
+fn mailed(since: scenarios.Checkpoint, name: Str) -> List<Text> {
+  var lines = List<Text>()
+  for sent in since.outgoing_calls("MAIL {name}@example.com") {
+    line = Text(sent.body.lines()[0])
+    if lines.last() != line { lines.push(line) }
+  }
+
+  lines
 }
