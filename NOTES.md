@@ -37,6 +37,7 @@
 - A moved lesson stays moved if the dated reservation is canceled. Its teacher can move it back.
 - A lesson that was moved into a free period keeps it if someone later reserves that period for every cycle. The newcomer has the clash.
 - A teacher gets a notice and an email when a calendar change gives them a clash, ends one, drops their move, or closes or reopens the day of their dated reservation. They also get one when the secretary cancels their reservation.
+- Each person's emails are sent in the order of their notices, so one that's held up holds up their later ones.
 - A clash is marked new until the next change to the calendar.
 - Closing a range of days keeps the reasons of those that were already closed.
 - A new first day or cycle length renumbers the year as a closure does, but with no preview.

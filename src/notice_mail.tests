@@ -61,6 +61,8 @@ test "a line break in a closure's reason doesn't stop the mail" with scenarios {
   })
 }
 
+// ## The order of the mails
+
 test "a closure's mail that was held up doesn't arrive after the reopening's" with scenarios {
   play(() => {
     Staffroom { office, .. } = before_the_snow()
@@ -79,7 +81,20 @@ test "a closure's mail that was held up doesn't arrive after the reopening's" wi
   })
 }
 
-// ## The order of the mails
+test "a mail that has been given up doesn't hold up the next" with scenarios {
+  play(() => {
+    Staffroom { office, .. } = before_the_snow()
+    set_peer("smtp", :down)
+    snow_day(office, 2)
+    wait(80h)
+    since = checkpoint()
+    set_peer("smtp", :ok)
+    undo_snow_day(office, 2)
+    wait(30m)
+    expect mailed(since, "ann")
+      == ["2B PE (Gym, Fri, Mar 5, period 2) is no longer on that date, so its clash is gone."]
+  })
+}
 
 type Relay = working | down | slow
 type Pause = none_at_all | seconds | minutes | restart

@@ -44,7 +44,7 @@ pub fn send(edit db: State, edit tx: Tx, to: Text, heading: Text, lines: List<Te
 
   sent_on = access.school(db).local_time(tx.now).date
   notice = Notice { sent_on, heading, lines }
-  notice_mail.enqueue(edit tx, to, notice)
+  notice_mail.enqueue(edit db, edit tx, to, notice)
   db.notices.insert((to, tx.new_id()), Private(to, notice))
 }
 

@@ -25,6 +25,7 @@ fn is_same_reply<T: Owned, E: Owned>(
 ) -> ProofOnly<Bool> {
   before = outcome(() => ask(db))
   db.notices = copy others
+  db.letter_counts = store.Table()  // These say how many notices each person has had.
   after = outcome(() => ask(db))
   proof_only(identical(before, after))
 }

@@ -35,6 +35,7 @@ pub type State {
   pub dated: store.Table<PlaceId, Dated> = store.Table(),
   pub moves: store.Table<MoveId, Move> = store.Table(),
   pub notices: store.Table<(Text, Text), Private<Notice>> = store.Table(),  // by user and id
+  pub letter_counts: store.Table<Text, Int> = store.Table(),  // by user id, to keep mail in order
 }
 
 pub State is store.Tables
@@ -70,8 +71,16 @@ pub State is saved_state.Stored {
   // This runs after every change. If a rule is broken, nothing is saved.
   fn rules(before: State, after: State, edit tx: saved_state.Tx) {
     // A new table won't compile until it's listed here. The others' rules are in book_rules.stet.
-    State { names, school: _, latest_change: _, rotating: _, dated: _, moves: _, notices: _ } =
-      after
+    State {
+      names,
+      school: _,
+      latest_change: _,
+      rotating: _,
+      dated: _,
+      moves: _,
+      notices: _,
+      letter_counts: _,
+    } = after
 
     only_own_name = names.all_changes(before.names, (member_id, _, _) => member_id == tx.user_id)
     tx.guard_rule(
