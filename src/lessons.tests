@@ -1,7 +1,7 @@
 import tasks
 import server/scenarios { TestClient, wait }
 import ./closures { snow_day }
-import ./dated { gym_on, reserve_once }
+import ./dated { cancel_once, gym_on, reserve_once }
 import ./main { play }
 import ./people { invited }
 import ./rotation { cancel_every, gym_every, reserve_every }
@@ -85,6 +85,43 @@ test "a lesson that lost its room can move later that day, but one that was taug
     wait(3h)
     expect move_lesson(ann, anns_lesson(5), :moved(4), none) fails e
       and e.message == "That lesson is already over."
+  })
+}
+
+test "a cancellation that comes too late to help doesn't end a clash" with scenarios {
+  play(() => {
+    Staffroom { office, ann, bo } = after_the_snow()
+    wait(24h * 4 + 2h + 30m)  // It's 11:30 on March 5, and period 2 ended at 10:00.
+    for who in [office, copy bo] {
+      expect cancel_once(who, gym_on(5, 2)) fails e
+        and e.message.starts_with("2B PE lost its period to this today")
+    }
+
+    move_lesson(ann, anns_lesson(5), :clash, 4)
+    cancel_once(bo, gym_on(5, 2))
+  })
+}
+
+test "a cancellation while the period lasts gives the lesson its room back" with scenarios {
+  play(() => {
+    Staffroom { ann, bo, .. } = after_the_snow()
+    wait(24h * 4 + 55m)  // It's 9:55 on March 5.
+    cancel_once(bo, gym_on(5, 2))
+    expect move_lesson(ann, anns_lesson(5), :as_usual, 4) succeeds
+  })
+}
+
+test "a moved lesson that kept another out can be canceled once that day has passed"
+    with scenarios {
+  play(() => {
+    Staffroom { ann, bo, .. } = after_the_snow()
+    move_lesson(ann, anns_lesson(5), :clash, 3)
+    reserve_every(bo, gym_every(4, 3), "4A PE")
+    wait(24h * 4 + 2h + 30m)
+    expect cancel_every(ann, gym_every(4, 2)) fails e
+      and e.message.starts_with("4A PE lost its period to this today")
+    wait(13h)
+    cancel_every(ann, gym_every(4, 2))
   })
 }
 
