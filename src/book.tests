@@ -183,7 +183,20 @@ fn Paper.apply(edit self, step: Step, title: Text) -> Bool {
     }
   }
 
+  // Nothing but the calendar gives a lesson back a period that it has already missed.
+  if step is :toggle_rotating(_, _, _, _) | :toggle_dated(_, _, _, _) {
+    missed = before.clashes().filter(id => before.is_over(id.date.day, id.slot.period))
+    if missed.any(id => @has_its_room(id)) {
+      self = before
+      return false
+    }
+  }
+
   true
+}
+
+fn Paper.has_its_room(self, id: LessonId) -> Bool {
+  @lesson(id.slot.room, id.date.day, id.slot.period) is not none and not @clashes().has(id)
 }
 
 fn Paper.move(edit self, room: Room, day: Int, usual: Int, to: Int?) -> Bool {
@@ -390,4 +403,12 @@ test "the server agrees with a paper book through a snowy week" with scenarios {
     :toggle_dated(:office, :library, 9, 2),
     :toggle_rotating(:office, :library, 1, 4),
   ])
+}
+
+test "the server agrees with a paper book about a late cancellation" with scenarios {
+  // The snow day puts Bo's lesson under Ann's event on March 4. She cancels that evening, and again
+  // the next morning.
+  until_evening = List.filled(5, Step.let_time_pass)
+  cancel = Step.toggle_dated(:ann, :library, 4, 4)
+  play_term([Step.toggle_closure(3)] + until_evening + [cancel, :let_time_pass, cancel])
 }

@@ -1,7 +1,8 @@
 // What each change to the book has to be like. `State.rules` names these, and has them proved.
 import time { Date }
+import zone { LocalTime }
 import server/saved_state { Tx }
-import ../share/terms { LessonId, MoveId, Place, PlaceId, Slot, SlotId }
+import ../share/terms { LessonId, MoveId, Period, Place, PlaceId, Slot, SlotId }
 import ./book { RoomDay }
 import ./roles
 import ./state { State }
@@ -171,4 +172,29 @@ pub spec fn spares_other_lessons(before: State, after: State, user_id: Str) -> B
       book.period_held(after, day, usual) == period
     }
   }
+}
+
+// A lesson that has lost its room today is never handed a period that has already ended. It would
+// count as taught, and its teacher could no longer give it a later one.
+pub spec fn settles_no_clash_too_late(before: State, after: State, now: LocalTime) -> Bool {
+  every id: LessonId {
+    if id.date == now.date and period_regained(before, after, id) is some(period) {
+      before.school is some(school)
+        and school.bells.get(period - 1) is some(bell)
+        and now.time < bell.ends
+    }
+  }
+}
+
+pub spec fn settles_a_clash(before: State, after: State) -> Bool {
+  any id: LessonId { period_regained(before, after, id) is not none }
+}
+
+// The period that a lesson has now, if it was a clash and the calendar and periods are as they
+// were.
+spec fn period_regained(before: State, after: State, id: LessonId) -> Period? {
+  school = try before.school
+  if not identical(after.school, before.school) { return none }
+  if not book.is_clash(before, school.calendar, id) { return none }
+  book.period_held(after, RoomDay.of_lesson(id), id.slot.period)
 }

@@ -145,6 +145,14 @@ pub State is saved_state.Stored {
         book_rules.spares_other_lessons(before, after, tx.user_id)
       }
 
+      // A proof can only read the school's clock if the change did, as any that settles a clash
+      // must.
+      proved require if book_rules.is_sound(before)
+          and before.school is some(school)
+          and book_rules.settles_a_clash(before, after) {
+        book_rules.settles_no_clash_too_late(before, after, school.local_time(tx.now))
+      }
+
       // Whichever route changes the calendar, just the clashes that it causes are marked new, and
       // each one's teacher gets a notice.
       proved require if book_rules.is_sound(before)
