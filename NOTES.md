@@ -22,6 +22,7 @@
 - Nobody takes a period that someone else already has, whether by reserving it or by moving a lesson there.
 - In a clash, the dated reservation keeps the room, for that day only. The rotating reservation keeps all its other days.
 - No lesson loses its room without being listed as a clash.
+- A lesson that has lost its room today is never handed a period that has already ended, unless the calendar changes.
 - Moving a lesson changes that one lesson, to a free period of the same room on the same day.
 - Every saved move belongs to a lesson that's on that date. Only its teacher undoes a move, unless its lesson has gone.
 - Every rotating reservation has a day and a period that the school has.
@@ -34,6 +35,7 @@
 - A rotating reservation starts with the next period that it fits, and lasts until it's canceled, even into the next school year. Canceling it takes it off past weeks too.
 - A rotating reservation may be made although some of its dates are taken. Those dates are shown first, and become its holder's clashes.
 - A teacher may move or skip any of their lessons, and not only one that clashes. That frees its usual period for that date.
+- If a reservation has kept a lesson out of a period that ended earlier today, it can't be canceled until that lesson is moved or skipped, or the day has passed.
 - A moved lesson stays moved if the dated reservation is canceled. Its teacher can move it back.
 - A lesson that was moved into a free period keeps it if someone later reserves that period for every cycle. The newcomer has the clash.
 - A teacher gets a notice and an email when a calendar change gives them a clash, ends one, drops their move, or closes or reopens the day of their dated reservation. They also get one when the secretary cancels their reservation.

@@ -1,11 +1,12 @@
 // The clashes that are still to come, across both rooms and the rest of the year.
+import calls
 import time { Date }
 import zone { LocalTime }
 import server/backend { Now, User }
 import ../share/terms { LessonId, Period, Room, Standing }
 import ./access
 import ./book { RoomDay, is_clash, standing_under }
-import ./book_rules { is_sound }
+import ./book_rules { is_sound, settles_no_clash_too_late }
 import ./calendar { Calendar }
 import ./lessons { Lesson }
 import ./state { State }
@@ -29,6 +30,23 @@ pub fn unsettled(db: State, calendar: Calendar, since: Date) -> List<LessonId> {
   }
 
   find(db, calendar, since, :clashing)
+}
+
+// Refuses a cancellation that hands a clashing lesson a period that has ended. The lesson would
+// count as taught, so its teacher could no longer give it a later one.
+pub fn check_none_ends_too_late(before: State, after: State, now: LocalTime) {
+  claim if succeeds and is_sound(before) { settles_no_clash_too_late(before, after, now) }
+
+  school = access.school(before)
+  for id in unsettled(before, school.calendar, now.date) {
+    period = book.period_held(after, RoomDay.of_lesson(id), id.slot.period) else continue
+    if school.is_over(id.date, period, now) {
+      lesson = after.rotating.get(id.slot.id()) else panic("a lesson has a reservation")
+      fail calls.invalid(
+        "{lesson.title} lost its period to this today. Cancel it tomorrow, or once that lesson is moved or skipped."
+      )
+    }
+  }
 }
 
 fn find(db: State, calendar: Calendar, since: Date, choice: Choice) -> List<LessonId> {

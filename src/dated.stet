@@ -6,6 +6,7 @@ import ../share/terms { Label, Period, Place, PlaceId, Room, Title }
 import ../share/wording
 import ./access
 import ./book
+import ./clashes
 import ./notices
 import ./state { Dated, State }
 
@@ -100,6 +101,8 @@ export mutation cancel(user: User, edit db: State, edit tx: Tx, seen: Seen<Reser
   saved = access.dated(db, tx, place, :cancel)
   label = access.label(db, user, saved.holder_id, saved.title)
   seen.check_unchanged(Reservation { place, label })
+  before = copy db
   db.dated.remove(place.id())
+  clashes.check_none_ends_too_late(before, db, access.school(db).local_time(tx.now))
   notices.send_canceled(edit db, edit tx, saved.holder_id, saved.title, wording.place(place))
 }

@@ -5,6 +5,7 @@ import server/backend { Tx, User }
 import ../share/terms { Bell, Label, LessonId, Period, Place, Room, Standing, Title }
 import ./access
 import ./book { RoomDay }
+import ./book_rules
 import ./dated
 import ./state { Move, State }
 
@@ -128,6 +129,19 @@ export mutation move(edit db: State, edit tx: Tx, id: LessonId, seen: Seen<Stand
         and book.period_held(old db, RoomDay.of_lesson(id), other) is some(period) {
       book.period_held(db, RoomDay.of_lesson(id), other) == period
     }
+  }
+
+  // A colleague's lesson can only gain the period that this one gives up, which hasn't ended.
+  claim every other: Period {
+    day = RoomDay.of_lesson(id)
+    if other != id.slot.period and book.period_held(db, day, other) is some(period) {
+      book.period_held(old db, day, other) == period
+        or book.period_held(old db, day, id.slot.period) == period
+    }
+  }
+
+  claim if succeeds and (old db).school is some(school) {
+    book_rules.settles_no_clash_too_late(old db, db, school.local_time((old tx).now))
   }
 
   LessonId { date, slot } = id

@@ -7,6 +7,7 @@ import ../share/wording
 import ./access
 import ./account
 import ./book
+import ./clashes
 import ./notices
 import ./school { School }
 import ./state { Rotating, State }
@@ -105,7 +106,9 @@ export mutation cancel(user: User, edit db: State, edit tx: Tx, seen: Seen<Reser
   saved = access.rotating(db, tx, slot, :cancel)
   label = access.label(db, user, saved.holder_id, saved.title)
   seen.check_unchanged(Reservation { slot, label })
+  before = copy db
   db.rotating.remove(slot.id())
   db.drop_moves(((_, cycle_day, room, period)) => (cycle_day, room, period) == slot.id())
+  clashes.check_none_ends_too_late(before, db, access.school(db).local_time(tx.now))
   notices.send_canceled(edit db, edit tx, saved.holder_id, saved.title, wording.slot(slot))
 }
