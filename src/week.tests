@@ -7,7 +7,8 @@ import ./lessons { Staffroom, after_the_snow, anns_lesson, before_the_snow, move
 import ./main { play }
 import ./people { invited }
 import ./rotation { gym_every, reserve_every }
-import ./setup { open_school }
+import ./school { march }
+import ./setup { Settings, change_to, open_school, sample_settings }
 
 fn headings(tab: BrowserTab) -> Text { tab.texts(css(".day h2 > :last-child")).join(", ") }
 
@@ -85,6 +86,23 @@ test "a weekend shows the coming week, and the weeks end with the year" with sce
     tab.visit("/?date=9999-12-31")
     expect headings(tab) == "Day 3, Day 4, Day 5, No school, No school"
       and tab.is_disabled("Next week")
+  })
+}
+
+test "a dated reservation that a shorter year leaves outside it can still be canceled"
+    with scenarios, test_tabs {
+  play(() => {
+    Staffroom { office, bo, .. } = before_the_snow()
+    reserve_once(bo, gym_on(30, 4), "Field day")
+    change_to(office, Settings { ..sample_settings(), last_day: march(26) })
+    tab = bo.open_tab("/mine")
+    tab.click("Field day")
+    expect tab.is_visible("Mar 29 – Apr 2")
+    tab.click("Tue, Mar 30, period 4: Field day, Bo")
+    tab.click("Cancel this reservation")
+    tab.click("Yes, cancel it")
+    tab.click("My lessons")
+    expect tab.texts(css(".own-events a")) == ["Picture day"]
   })
 }
 
