@@ -106,6 +106,44 @@ test "a dated reservation that a shorter year leaves outside it can still be can
   })
 }
 
+type MarchDay = Int where 2 <= it <= 31
+
+// The weeks that the arrows lead to from the first screen.
+fn weeks_reached(user: scenarios.TestClient, room: Room) -> List<Week> {
+  var weeks: List<Week> = [user.send(Server.week.around(room, none))]
+  while weeks[0].previous is some(date) {
+    weeks.insert(0, user.send(Server.week.around(room, date)))
+  }
+
+  while weeks.last()?.next is some(date) { weeks.push(user.send(Server.week.around(room, date))) }
+  weeks
+}
+
+test "wherever the year begins and ends, the arrows reach its weeks and every reservation to come" (
+  ends: [MarchDay; 2],
+  days: [MarchDay; 3],
+  room: Room,
+) with scenarios {
+  set_time_limit(5m)
+  play(() => {
+    office = open_school()
+    dates = march(2).through(march(31)).filter(date => date.weekday() <= 5)
+    reserved = dates.filter(date => days.any(day => day == date.day))
+    for date in reserved {
+      reserve_once(office, Place { date, room, period: 2 }, "Fair")
+    }
+
+    (first_day, last_day) = (march(min(ends[0], ends[1])), march(max(ends[0], ends[1])))
+    change_to(office, Settings { ..sample_settings(), first_day, last_day })
+
+    columns = weeks_reached(office, room).flat_map(week => week.columns)
+    cells = columns.flat_map(it => it.cells)
+    expect cells.filter(cell => cell.dated is not none).map(cell => cell.place.date) == reserved
+    expect columns.filter(it => it.day.kind is :school(_)).map(it => it.day.date)
+      == dates.filter(date => first_day <= date <= last_day)
+  })
+}
+
 // ## The dialogs
 
 test "a teacher reserves two periods of one date, renames one and cancels the other"
