@@ -18,7 +18,7 @@ pub data Cell {
 
 pub data Column { day: Day, cells: List<Cell> }
 
-// `previous` and `next` are dates in the neighboring weeks, if those are in the school year.
+// `previous` and `next` are dates in the neighboring weeks, if the book goes that far.
 pub data Week {
   today: Day,
   monday: Date,
@@ -34,7 +34,9 @@ export query around(user: User, db: State, now: Now, room: Room, date: Date?) ->
   school = access.school(db)
   calendar = school.calendar
   local = school.local_time(now)
-  wanted = min(max(date else local.date, calendar.first_day), calendar.last_day)
+  (first, last) = span(db, local.date)
+  usual = min(max(local.date, calendar.first_day), calendar.last_day)
+  wanted = min(max(date else usual, first), last)
   monday = days_after(wanted, 2).monday()
   weekdays = List.filled_by(5, i => days_after(monday, i))
   columns = weekdays.map(day => column(db, user, local, day, room))
@@ -44,13 +46,21 @@ export query around(user: User, db: State, now: Now, room: Room, date: Date?) ->
     friday: days_after(monday, 4),
     bells: school.bells,
     columns,
-    previous: if days_after(monday, -3) >= calendar.first_day {
-      days_after(monday, -3)
-    } else {
-      none
-    },
-    next: if days_after(monday, 7) <= calendar.last_day { days_after(monday, 7) } else { none },
+    previous: if days_after(monday, -3) >= first { days_after(monday, -3) } else { none },
+    next: if days_after(monday, 7) <= last { days_after(monday, 7) } else { none },
   }
+}
+
+// The first and last dates that can be looked at. A change to the school year can leave a
+// reservation outside it, and its week is where it's canceled.
+fn span(db: State, today: Date) -> (Date, Date) {
+  calendar = access.school(db).calendar
+  var first = calendar.first_day, last = calendar.last_day
+  for (date, _, _) in db.dated.all().keys() {
+    if date >= today { (first, last) = (min(first, date), max(last, date)) }
+  }
+
+  (first, last)
 }
 
 fn days_after(date: Date, days: Int) -> Date { date.plus_days(days) else date }
