@@ -78,6 +78,17 @@ test "of several periods, none is reserved if one is taken" with scenarios {
   })
 }
 
+test "a request that names more periods than a day can have is refused" with scenarios {
+  play(() => {
+    office = open_school()
+    for (count, status) in [(13, 400), (20_000, 400), (12, 200)] {
+      periods = List.filled(count, "2").join(",")
+      body = `{"date":"2027-03-31","room":"gym","title":"Play","periods":[` + periods + "]}"
+      expect office.post("/_calls/dated/reserve", body).status() == status
+    }
+  })
+}
+
 test "three teachers race for one date, and exactly one gets it" with scenarios {
   play(() => {
     _ = open_school()
