@@ -11,6 +11,8 @@ pub type CycleDay = Int where 1 <= it <= max_cycle_length
 
 pub type Period = Int where 1 <= it <= max_periods
 
+pub type Periods = List<Period> where it.size <= max_periods, "Choose up to 12 periods."
+
 pub table Room | label: Str {
   gym          | "Gym"
   library      | "Library"

@@ -2,7 +2,7 @@
 import calls { Edit, Seen }
 import time { Date }
 import server/backend { Tx, User }
-import ../share/terms { Label, Period, Place, PlaceId, Room, Title }
+import ../share/terms { Label, Periods, Place, PlaceId, Room, Title }
 import ../share/wording
 import ./access
 import ./book
@@ -18,7 +18,7 @@ export mutation reserve(
   edit tx: Tx,
   date: Date,
   room: Room,
-  periods: List<Period>,
+  periods: Periods,
   title: Title,
 ) {
   claim succeeds
