@@ -5,6 +5,7 @@ import ./dated { gym_on, reserve_once }
 import ./lessons { Staffroom, after_the_snow, anns_lesson, before_the_snow, move_lesson }
 import ./main { play }
 import ./rotation { gym_every, reserve_every }
+import ./school { march }
 
 // How many are new, how many still need a period, and how many are settled.
 fn figures(tab: BrowserTab) -> Text { tab.texts(css(".stats dd")).join(" ") }
@@ -88,5 +89,34 @@ test "a clash that's settled by skipping stays listed" with scenarios {
     Staffroom { ann, .. } = after_the_snow()
     move_lesson(ann, anns_lesson(5), :clash, none)
     expect standings(ann) == [(anns_lesson(5), :skipped)]
+  })
+}
+
+// ## Searching the list
+
+// The list has a new clash on March 5, and two older ones, of which one is skipped.
+fn open_list_of_three() -> BrowserTab {
+  Staffroom { office, ann, bo } = after_the_snow()
+  for (day, number) in [(9, 6), (10, 1)] {
+    reserve_once(ann, gym_on(day, 4), "Book fair")
+    reserve_every(bo, gym_every(number, 4), "Dance")
+  }
+
+  move_lesson(bo, LessonId { date: march(10), slot: gym_every(1, 4) }, :clash, none)
+  office.open_tab("/clashes")
+}
+
+fn dates_found(tab: BrowserTab, words: Str) -> List<Text> {
+  tab.type(css("input[type=search]"), words)
+  wait(2s)
+  tab.texts(css("tbody a"))
+}
+
+test "a clash can be found by its period, or by its date as that's shown"
+    with scenarios, test_tabs {
+  play(() => {
+    tab = open_list_of_three()
+    expect dates_found(tab, "period 4") == ["Tue, Mar 9", "Wed, Mar 10"]
+    expect dates_found(tab, "Tue, Mar 9") == ["Tue, Mar 9"]
   })
 }
