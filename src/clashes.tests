@@ -120,3 +120,18 @@ test "a clash can be found by its period, or by its date as that's shown"
     expect dates_found(tab, "Tue, Mar 9") == ["Tue, Mar 9"]
   })
 }
+
+test "whatever a cell of the list says, searching for that finds its row"
+    with scenarios, test_tabs {
+  play(() => {
+    tab = open_list_of_three()
+    (dates, cells) = (tab.texts(css("tbody a")), tab.texts(css("tbody tr > *")))
+    expect dates.size == 3
+    var missed = List<Text>()
+    for i, cell in cells {
+      if not dates_found(tab, cell).has(dates[i * dates.size / cells.size]) { missed.push(cell) }
+    }
+
+    expect missed == []
+  })
+}
