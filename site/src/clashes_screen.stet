@@ -8,10 +8,13 @@ import ../../share/wording
 import ../../src/clashes { Clash }
 import ./shell { Shell }
 
+// The search only reads fields, so every word that a cell shows is in one.
 data Row {
   date: Date,
+  day: Text,
+  badge: Text,
   room: Room,
-  period: Int,
+  place: Text,
   lesson: Text,
   teacher: Text,
   rival: Text,
@@ -27,8 +30,10 @@ fn Row.new(clash: Clash) -> Row {
   lesson = clash.lesson
   Row {
     date: lesson.id.date,
+    day: wording.short_date(lesson.id.date),
+    badge: if clash.is_new { "New" } else { "" },
     room: lesson.id.slot.room,
-    period: lesson.id.slot.period,
+    place: "{lesson.id.slot.room.label}, period {lesson.id.slot.period}",
     lesson: lesson.label.title,
     teacher: lesson.label.holder,
     rival: lesson.rival?.title else "Another lesson",
@@ -48,15 +53,15 @@ view ClashesScreen() at "/clashes" in Shell {
   live rows = @report.clashes.map(Row.new)
   live rooms = Room.all.map(room => data_table.FilterOption { value: room.name, label: room.label })
   live columns = [
-    data_table.column("date", "Date"),
-    data_table.column("room", "Room", filter: true, options: @rooms),
+    data_table.column("date", "Date", also_shows: ["day", "badge"]),
+    data_table.column("room", "Room", filter: true, options: @rooms, also_shows: ["place"]),
     data_table.column("lesson", "Lesson", also_shows: ["teacher"]),
     data_table.column("rival", "Who keeps the room", also_shows: ["rival_holder"]),
     data_table.column("status", "Status", filter: true),
   ]
   live table = data_table.table(
     @rows,
-    row => "{row.date} {row.room.name} {row.period}",
+    row => "{row.date} {row.place}",
     @columns,
     default_sort: "date",
   )
@@ -88,10 +93,10 @@ view ClashesScreen() at "/clashes" in Shell {
 view ClashCell(row: Row, field: Str) {
   match field {
     "date" => {
-      <a href="/?date={row.date}&room={row.room.name}">{wording.short_date(row.date)}</a>
-      if row.is_new { " " <span class="badge primary">"New"</span> }
+      <a href="/?date={row.date}&room={row.room.name}">{row.day}</a>
+      if row.is_new { " " <span class="badge primary">{row.badge}</span> }
     }
-    "room" => "{row.room.label}, period {row.period}"
+    "room" => "{row.place}"
     "lesson" => <div class="two-lines"><b>{row.lesson}</b><small>{row.teacher}</small></div>
     "rival" => <div class="two-lines">
       <span>{row.rival}</span><small>{row.rival_holder}</small>
