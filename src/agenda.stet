@@ -26,6 +26,8 @@ pub data Agenda {
 }
 
 export query mine(user: User, db: State, now: Now) -> Agenda {
+  claim succeeds == (db.school is not none)
+
   // A teacher is shown each of their own clashes, and no one else's.
   claim if succeeds and is_sound(db) and db.school is some(saved) {
     every id: LessonId {
@@ -78,19 +80,27 @@ fn own_clashes(db: State, user: User, today: Date) -> List<LessonId> {
 }
 
 fn next_turn(db: State, user: User, today: Date) -> List<AgendaDay> {
+  claim if db.school is not none { succeeds }
+
   calendar = access.school(db).calendar
   var dates =
     calendar.session_dates(today, calendar.last_day).filter(date => calendar.is_school_day(date))
   dates.truncate(calendar.cycle_length)
-  dates.filter_map(date => {
-    cycle_day = try calendar.cycle_day(date)
-    entries = Room.all.flat_map(room => own_entries(db, user, RoomDay { date, cycle_day, room }))
-    if entries.is_empty() { return none }
-    AgendaDay { date, cycle_day, entries: entries.sorted_by(entry => entry.place.period) }
-  })
+  dates.filter_map(date => own_day(db, user, calendar, date))
+}
+
+fn own_day(db: State, user: User, calendar: Calendar, date: Date) -> AgendaDay? {
+  claim if db.school is not none { succeeds }
+
+  cycle_day = try calendar.cycle_day(date)
+  entries = Room.all.flat_map(room => own_entries(db, user, RoomDay { date, cycle_day, room }))
+  if entries.is_empty() { return none }
+  AgendaDay { date, cycle_day, entries: entries.sorted_by(entry => entry.place.period) }
 }
 
 fn own_entries(db: State, user: User, day: RoomDay) -> List<Entry> {
+  claim if db.school is not none { succeeds }
+
   periods = access.school(db).periods()
   periods.filter_map(period => own_dated_entry(db, user, day.place(period)))
     + periods.filter_map(usual => own_lesson_entry(db, user, day, usual))
