@@ -2,8 +2,12 @@
 
 ## Open questions about the spec
 - **May a dated reservation be made on top of someone's lesson?** The brief only says who wins a *new* clash. Here it's refused, even for the secretary, since anyone could otherwise take a colleague's period. The teacher can move or skip that one lesson to make room.
-- **What becomes of a moved lesson when the days shift again?** Here the move is dropped if its date gets another number, since the lesson is no longer on that date. Its teacher is told.
+- **What becomes of a moved lesson when the days shift again?** Here the move is dropped if its date gets another number, since the lesson is no longer on that date. Its teacher is told. So a snow day that's entered by mistake and reopened at once still drops every later move and skip, and nothing brings them back. They could instead be kept, and restored where their periods are still free.
 - **What becomes of a dated reservation on a day that's closed?** Here it stays on its date, and its holder is told. It counts again if the day is reopened.
+- **Who settles the clash of a teacher who is away or disabled?** Here nobody else can. The secretary can only cancel one of the two reservations, and a rotating one then goes for the whole year. The secretary could instead be allowed to move or skip a lesson.
+- **Should a teacher be told when a cancellation ends their clash?** Here they aren't, so their last email still says that the lesson needs another period.
+- **May two people have the same name?** Here anyone may take any name, even "School office", and teachers see nothing else of who holds a reservation. Names could instead be unique, or set only by the secretary.
+- **May next year be entered before this one ends?** Here there's one year at a time, so entering the next ends this one at once, with no preview, and drops its moves.
 
 ## Rules that always hold
 ### Who may see and do what

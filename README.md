@@ -16,7 +16,7 @@ Open http://127.0.0.1:8081 and sign in with those, as the secretary. Enter the s
 Of the numbering (src/calendar.stet, src/closures.stet):
 - Closed days, weekends and dates outside the year have no number. The first school day is Day 1, and each later one has the next number in the cycle, however many closed days lie between.
 - Closing or reopening changes just the days that were asked for, and leaves the rest of the calendar and the settings alone. Changing the settings closes and reopens nothing.
-- Neither changes an earlier day's number, and one snow day puts each later school day one number back.
+- Closing or reopening never changes an earlier day's number, and one snow day puts each later school day one number back.
 
 Of who has a room on a day with a given number (src/book.stet):
 - No two lessons have one period, and no lesson has a dated reservation's.
@@ -27,6 +27,7 @@ Of every change that the server can save, by any route (src/state.stet):
 - Only a secretary changes closures, the year, the cycle or the periods, and such a change leaves every reservation as it was.
 - Only its holder makes or edits a reservation, and only they or a secretary cancel it.
 - A dated reservation, or a lesson that's moved or moved back, only takes a period of a school day that nobody has. Unless the calendar changes or its reservation is canceled, no lesson loses its period by someone else's change.
+- Unless the calendar or the settings change, a lesson that has lost its room today is never handed a period that has already ended.
 - Only its teacher moves or skips a lesson. A secretary's change drops someone's move only if its lesson has gone.
 - Every saved move belongs to a lesson that's on that date, and every rotating reservation has a day and a period that the school has.
 - A change to the calendar marks as new just the clashes that it causes, from today on, and gives each one's teacher a notice.
@@ -35,7 +36,8 @@ Of every change that the server can save, by any route (src/state.stet):
 Of what the server answers (src/clashes.stet, src/agenda.stet, src/privacy.stet):
 - The list of clashes has every lesson that has lost its room, from today on. Each entry says truly where its lesson stands, and is marked new just if the latest change marked it.
 - A teacher's own list has just their clashes. Each offers just the periods of that room and date that are free and haven't ended.
-- No query about the book depends on anyone's notices, even by a count or a refusal. Only one function can look inside a notice, and only for its owner.
+- Once the school is set up, neither list is ever refused to someone who is signed in.
+- No query about the book depends on anyone's notices, even by a count or a refusal. Only one function can look inside a saved notice, and only for its owner. That doesn't cover the copy that's mailed.
 
 Of teachers' requests (src/dated.stet, src/rotation.stet, src/lessons.stet):
 - A dated reservation is accepted just when it asks for periods that are all free and haven't ended, and a rotating one just when its slot exists and nobody has it. What's saved is what was asked for.
@@ -54,12 +56,13 @@ Of teachers' requests (src/dated.stet, src/rotation.stet, src/lessons.stet):
 The rules about who may change what, about free periods, and about moves and slots are checked as well as proved. That only a secretary sets someone else's name is checked, and isn't proved.
 
 ## What's only tested
-- Random terms are compared with an independent paper book (src/book.tests), which has both rooms, three people, and a clock in Chicago. That covers what's refused, the week's timetable, the order of the lists, who has taken a lesson's period, and the words of every notice. Notices about anything but a new clash are only tested.
+- Random terms are compared with an independent paper book (src/book.tests), which has both rooms, three people, and a clock in Chicago. That covers what's refused, the week's timetable, the order of the lists, who has taken a lesson's period, and the words of every notice. Notices about anything but a new clash are only tested, and so is that a teacher is shown the notices that were saved for them.
 - That the secretary's fair requests, and fair renames, cancellations and moves of a lesson that doesn't clash, are accepted. That a lesson that's over can't be moved, when a rotating reservation starts, and that the day can't be shortened from under a dated reservation or a moved lesson.
 - Which settled clashes stay listed, and the count of clashes in the frame.
 - That the other screens use the school's date, in Chicago and in Auckland (src/school.tests). package.stet also forbids `time.date`, which gives the date in UTC.
 - That no mutation gives away a notice, and that only a secretary can learn an email address (src/access.tests).
-- The preview of a closure, mail, accounts, what a visitor sees, and everything on the page.
+- That the weeks reach every dated reservation that's still to come, even outside the school year.
+- The preview of a closure, mail and its order, accounts, what a visitor sees, and everything on the page.
 - Races for one period, stale screens, lost replies and restarts.
 
 ## Finding your way
