@@ -59,12 +59,8 @@ view ClashesScreen() at "/clashes" in Shell {
     data_table.column("rival", "Who keeps the room", also_shows: ["rival_holder"]),
     data_table.column("status", "Status", filter: true),
   ]
-  live table = data_table.table(
-    @rows,
-    row => "{row.date} {row.place}",
-    @columns,
-    default_sort: "date",
-  )
+  live table =
+    data_table.table(@rows, row => "{row.date} {row.place}", @columns, default_sort: "date")
 
   <title>"Clashes"</title>
   <hgroup>
