@@ -155,6 +155,12 @@ export mutation move(edit db: State, edit tx: Tx, id: LessonId, seen: Seen<Stand
   } else {
     db.moves.put(id.move_id(), Move { to })
   }
+
+  prove every other: LessonId {
+    (day, usual) = (RoomDay.of_lesson(other), other.slot.period)
+    day == RoomDay.of_lesson(id)
+      or book.period_held(db, day, usual) == book.period_held(old db, day, usual)
+  }
 }
 
 // Fails unless the lesson is the caller's, is on that date, and is still to come.
