@@ -12,6 +12,13 @@ import ./setup { Settings, change_to, open_school, sample_settings }
 
 fn headings(tab: BrowserTab) -> Text { tab.texts(css(".day h2 > :last-child")).join(", ") }
 
+// The title of what has the gym in each period of this day of March, or "" where it's free.
+pub fn gym_day(user: scenarios.TestClient, day: Int) -> List<Text> {
+  week = user.send(Server.week.around(:gym, march(day)))
+  week.columns[march(day).weekday() - 1].cells
+    .map(cell => cell.dated?.title else cell.lesson?.label.title else "")
+}
+
 test "a snow day shifts a lesson, while the dated reservation stays and keeps the room"
     with scenarios, test_tabs {
   play(() => {
