@@ -362,11 +362,17 @@ const opening: List<Step> = [
   :move(:library, 8, 2, 3),
 ]
 
+// Returns the clients, at 7:00 on March 3.
+fn start_term() -> List<TestClient> {
+  clients = [open_school(zone: chicago), invited("Ann").0, invited("Bo").0]
+  change_to(clients[0], settings_with(2))
+  wait(52h)
+  clients
+}
+
 fn play_term(steps: [Step]) {
   play(() => {
-    clients = [open_school(zone: chicago), invited("Ann").0, invited("Bo").0]
-    change_to(clients[0], settings_with(2))
-    wait(52h)  // It's now 7:00 on March 3.
+    clients = start_term()
     var paper = Paper {}
     for i, step in opening + steps {
       before = copy paper
@@ -411,4 +417,40 @@ test "the server agrees with a paper book about a late cancellation" with scenar
   until_evening = List.filled(5, Step.let_time_pass)
   cancel = Step.toggle_dated(:ann, :library, 4, 4)
   play_term([Step.toggle_closure(3)] + until_evening + [cancel, :let_time_pass, cancel])
+}
+
+// ## A closure that's taken back
+// This compares the server with itself, so it would notice a mistake that the paper book shared.
+
+fn timetables(user: TestClient) -> List<week.Week> {
+  Room.all.flat_map(room => [1, 8].map(day => user.send(Server.week.around(room, march(day)))))
+}
+
+test "closing days and reopening them leaves every lesson where it was" (
+  steps: [Step; 12],
+  days: [MarchDay; 3],
+  reopens_in_reverse: Bool,
+) with scenarios {
+  set_time_limit(5m)
+  play(() => {
+    clients = start_term()
+    var paper = Paper {}
+    for step in opening + [Step.move(:gym, 9, 2, none)] + steps {
+      before = copy paper
+      expect paper.apply(step, "Class") != (send_step(clients, before, step, "Class") fails _)
+    }
+
+    office = clients[Int(Person.office)]
+    as_it_was = timetables(office)
+    var closed = List<Int>()
+    for day in days {
+      if paper.number(day) == 0 or closed.has(day) { continue }
+      snow_day(office, day)
+      closed.push(day)
+    }
+
+    if reopens_in_reverse { closed.reverse() }
+    for day in closed { undo_snow_day(office, day) }
+    expect timetables(office) == as_it_was
+  })
 }
