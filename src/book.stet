@@ -38,6 +38,13 @@ pub fn lesson(db: State, day: RoomDay, usual: Period) -> Rotating? {
   if saved.since <= day.date { saved } else { none }
 }
 
+// Whether a move's lesson is off its date. A RoomDay has the date's number, so it never finds such
+// a move.
+pub fn is_set_aside(db: State, id: MoveId) -> Bool {
+  (date, cycle_day, _, _) = id
+  db.school?.calendar.cycle_day(date) != cycle_day
+}
+
 // The period that a lesson would have if nothing were in its way.
 fn wanted_period(db: State, day: RoomDay, usual: Period) -> Period? {
   if lesson(db, day, usual) is none { return none }
@@ -158,14 +165,14 @@ pub proof fn a_clash_is_a_lesson_with_no_room(db: State, calendar: Calendar, id:
   claim is_clash(db, calendar, id) == (is_due and not is_skipped and not has_room)
 }
 
-// A lesson's standing doesn't depend on the moves that were saved under another number.
+// A move that's set aside holds no period: no lesson's standing depends on it.
 pub proof fn other_moves_are_ignored(a: State, b: State, calendar: Calendar, id: LessonId) {
   require identical(a.rotating, b.rotating) and identical(a.dated, b.dated)
   require every move: MoveId {
     if calendar.cycle_day(move.0) == move.1 { a.moves.row(move) == b.moves.row(move) }
   }
 
-  claim is_clash(a, calendar, id) == is_clash(b, calendar, id)
+  claim standing_under(a, calendar, id) == standing_under(b, calendar, id)
 
   day = RoomDay.of_lesson(id)
   if calendar.cycle_day(id.date) == id.slot.cycle_day {

@@ -52,6 +52,7 @@ data Paper {
   rotating: Map<(Room, Int, Int), Booking> = Map(),  // by room, number and period
   dated: Map<Spot, Booking> = Map(),
   moves: Map<Spot, Int?> = Map(),
+  drawer: Map<(Spot, Int), Int?> = Map(),  // moves that are set aside, with the number they need
   new_clashes: List<LessonId> = [],
   notices: List<(Person, Text)> = [],
 }
@@ -161,6 +162,7 @@ fn Paper.apply(edit self, step: Step, title: Text) -> Bool {
 
         _ = @rotating.swap_remove(key)
         @moves.retain((spot, _) => (spot.0, before.number(spot.1), spot.2) != key)
+        @drawer.retain(((spot, needed), _) => (spot.0, needed, spot.2) != key)
       } else {
         since = if @is_over(@today, period) { @today + 1 } else { @today }
         @rotating[key] = Booking { holder: who, title, since }
@@ -226,7 +228,20 @@ fn Paper.cancel(edit self, who: Person, booking: Booking, what: Str) -> Bool {
 
 fn Paper.renumber(edit self, before: Paper) {
   after = copy self
-  @moves.retain((spot, _) => after.number(spot.1) == before.number(spot.1))
+  for spot, to in before.moves {
+    if after.number(spot.1) == before.number(spot.1) { continue }
+    _ = @moves.swap_remove(spot)
+    @drawer[(spot, before.number(spot.1))] = to
+  }
+
+  for key, to in before.drawer {
+    (spot, needed) = key
+    if after.number(spot.1) != needed { continue }
+    _ = @drawer.swap_remove(key)
+    is_taken = to is some(period) and @dated.has((spot.0, spot.1, period))
+    if not is_taken { @moves[spot] = to }
+  }
+
   @new_clashes = @clashes().filter(id => not before.clashes().has(id))
   for day in after.today..10 {
     if after.number(day) == before.number(day) { continue }
@@ -242,11 +257,23 @@ fn Paper.tell_of_new_number(edit self, before: Paper, room: Room, day: Int, peri
     @tell(lesson, spot, "now clashes, and needs another period.")
   }
 
+  if @lesson(room, day, period) is some(lesson) and before.drawer.has((spot, @number(day))) {
+    dropped = "but the period that you moved it to is gone, so your move is dropped."
+    news: Text = match @standing(room, day, period) {
+      :moved(to) => "so your move to period {to} is back."
+      :skipped => "so your skip is back."
+      :as_usual => "{dropped} It has its usual period."
+      :clash => dropped
+    }
+
+    @tell(lesson, spot, "is on that date again, {news}")
+  }
+
   if before.lesson(room, day, period) is some(lesson) {
     if before.standing(room, day, period) is :clash {
       @tell(lesson, spot, "is no longer on that date, so its clash is gone.")
     } else if before.moves.has(spot) {
-      @tell(lesson, spot, "is no longer on that date, so your move or skip is dropped.")
+      @tell(lesson, spot, "is no longer on that date, so your move or skip is set aside.")
     }
   }
 
@@ -408,6 +435,20 @@ test "the server agrees with a paper book through a snowy week" with scenarios {
     :toggle_cycle_length,
     :toggle_dated(:office, :library, 9, 2),
     :toggle_rotating(:office, :library, 1, 4),
+  ])
+}
+
+test "the server agrees with a paper book about moves that come back, or can't" with scenarios {
+  // While Ann's move is set aside, a lesson takes its period, and the next time an event does.
+  shift = Step.toggle_closure(3)
+  play_term([
+    :move(:gym, 9, 2, none),
+    shift,
+    :toggle_rotating(:bo, :library, 2, 3),
+    shift,
+    shift,
+    :toggle_dated(:bo, :library, 8, 3),
+    shift,
   ])
 }
 

@@ -5,6 +5,7 @@ import server/saved_state { Tx }
 import ../share/terms { LessonId, MoveId, Period, Place, PlaceId, Slot, SlotId }
 import ./book { RoomDay }
 import ./roles
+import ./school { School }
 import ./state { State }
 
 pub fn only_secretary_changes_school(before: State, after: State, tx: Tx) -> Bool {
@@ -17,6 +18,18 @@ pub fn calendar_leaves_reservations(before: State, after: State) -> Bool {
   after.school == before.school
     or (after.dated.all_changes(before.dated, (_, _, _) => false)
       and after.rotating.all_changes(before.rotating, (_, _, _) => false))
+}
+
+// A move that comes back is dropped if a dated reservation has its period, or the day doesn't.
+pub fn calendar_leaves_moves(before: State, after: State) -> Bool {
+  after.school == before.school or after.moves.all_changes(before.moves, (id, old_move, move) => {
+    (date, _, room, _) = id
+    move is none
+      and book.is_set_aside(before, id)
+      and not book.is_set_aside(after, id)
+      and old_move?.to is some(period)
+      and (after.dated.has((date, room, period)) or period > (after.school?.bells.size else 0))
+  })
 }
 
 pub fn only_own_rotating(before: State, after: State, tx: Tx) -> Bool {
@@ -38,12 +51,13 @@ fn may_change(tx: Tx, old_holder: Text?, new_holder: Text?) -> Bool {
   was_own and new_holder == tx.user_id
 }
 
-// A secretary's change can drop a move, but only by taking away its lesson.
+// A secretary's change can drop a move, but only along with its reservation, or as
+// `calendar_leaves_moves` says.
 pub fn only_own_lessons(before: State, after: State, tx: Tx) -> Bool {
-  after.moves.all_changes(before.moves, (id, _, move) => {
+  after.school != before.school or after.moves.all_changes(before.moves, (id, _, move) => {
     (_, cycle_day, room, period) = id
     before.rotating.get((cycle_day, room, period))?.holder_id == tx.user_id
-      or (move is none and roles.is_secretary(tx.role) and not has_lesson(after, id))
+      or (move is none and roles.is_secretary(tx.role) and not has_reservation(after, id))
   })
 }
 
@@ -55,13 +69,15 @@ pub fn dated_takes_free_period(before: State, after: State) -> Bool {
 }
 
 // A lesson whose move is removed goes back to its usual period, so that has to be free too.
+// Only a lesson that's on its date is moved or skipped.
 pub fn move_takes_free_period(before: State, after: State) -> Bool {
-  after.moves.all_changes(before.moves, (id, _, move) => {
+  after.school != before.school or after.moves.all_changes(before.moves, (id, _, move) => {
     (date, _, room, usual) = id
     if move is none {
-      return not has_lesson(after, id) or is_free(before, (date, room, usual))
+      return not has_reservation(after, id) or is_free(before, (date, room, usual))
     }
 
+    if book.is_set_aside(before, id) { return false }
     period = move?.to else return true
     is_free(before, (date, room, period))
   })
@@ -82,26 +98,45 @@ pub fn only_own_notices(before: State, after: State, tx: Tx) -> Bool {
 }
 
 // ## What's true of the saved rows
-// `State.invariants` guards this by the two functions below, which only walk a whole table if the
+// `State.invariants` guards this by the three functions below, which only walk a whole table if the
 // change could affect all of its rows.
 
 pub spec fn is_sound(db: State) -> Bool {
-  has_no_stale_move = every id: MoveId { db.moves.row(id) is none or has_lesson(db, id) }
+  has_no_stray_move = every id: MoveId { db.moves.row(id) is none or has_reservation(db, id) }
+  has_no_blocked_move = every id: MoveId { not is_blocked(db, id) }
   has_no_lost_slot = every id: SlotId { db.rotating.row(id) is none or has_slot(db, id) }
-  has_no_stale_move and has_no_lost_slot
+  has_no_stray_move and has_no_blocked_move and has_no_lost_slot
+}
+
+// Whether this school has the day and the period of each rotating reservation.
+pub spec fn has_every_slot(db: State, school: School) -> Bool {
+  every id: SlotId {
+    db.rotating.row(id) is none or (Slot.with_id(id) is some(slot) and school.has_slot(slot))
+  }
 }
 
 pub proof fn an_empty_book_is_sound() { claim is_sound(State {}) }
 
-pub fn moves_have_lessons(before: State, after: State) -> Bool {
-  if after.school == before.school and after.rotating.all_old_rows(before.rotating, _ => false) {
+pub fn moves_have_reservations(before: State, after: State) -> Bool {
+  if after.rotating.all_old_rows(before.rotating, _ => false) {
     return after.moves.all_changes(
       before.moves,
-      (id, _, move) => move is none or has_lesson(after, id),
+      (id, _, move) => move is none or has_reservation(after, id),
     )
   }
 
-  after.moves.all().keys().all(id => has_lesson(after, id))
+  after.moves.all().keys().all(id => has_reservation(after, id))
+}
+
+pub fn moves_avoid_dated(before: State, after: State) -> Bool {
+  if after.school == before.school {
+    return after.moves.all_changes(before.moves, (id, _, _) => not is_blocked(after, id))
+      and after.dated.all_changes(before.dated, ((date, _, _), _, _) => {
+        after.moves.all().under(date).keys().all(id => not is_blocked(after, id))
+      })
+  }
+
+  after.moves.all().keys().all(id => not is_blocked(after, id))
 }
 
 pub fn slots_exist(before: State, after: State) -> Bool {
@@ -115,13 +150,17 @@ pub fn slots_exist(before: State, after: State) -> Bool {
   after.rotating.all().keys().all(id => has_slot(after, id))
 }
 
-// Whether the date has this number, and a reservation has had the slot since then or earlier.
-fn has_lesson(db: State, id: MoveId) -> Bool {
+// Whether a reservation has had the slot since that date or earlier.
+fn has_reservation(db: State, id: MoveId) -> Bool {
   (date, cycle_day, room, period) = id
-  db.rotating.get((cycle_day, room, period)) is some(saved)
-    and saved.since <= date
-    and db.school is some(school)
-    and school.calendar.cycle_day(date) == cycle_day
+  db.rotating.get((cycle_day, room, period)) is some(saved) and saved.since <= date
+}
+
+fn is_blocked(db: State, id: MoveId) -> Bool {
+  (date, _, room, _) = id
+  db.moves.get(id)?.to is some(period)
+    and db.dated.has((date, room, period))
+    and not book.is_set_aside(db, id)
 }
 
 fn has_slot(db: State, id: SlotId) -> Bool {

@@ -196,6 +196,26 @@ pub proof fn reopening_numbers_just_those_days(
   if date < first { earlier_days_keep_their_numbers(before, after, date) }
 }
 
+pub proof fn reopening_restores_every_number(
+  before: Calendar,
+  closed: Calendar,
+  after: Calendar,
+  first: Date,
+  last: Date,
+  reason: Reason,
+  date: Date,
+) {
+  require every day: Date {
+    if first <= day <= last { not before.closures.has(day) }
+  }
+
+  require closes_just(before, closed, first, last, reason)
+    and reopens_just(closed, after, first, last)
+  claim after.cycle_day(date) == before.cycle_day(date)
+
+  earlier_days_keep_their_numbers(before, after, date)
+}
+
 pub proof fn a_snow_day_puts_each_later_day_one_back(
   before: Calendar,
   after: Calendar,

@@ -100,6 +100,7 @@ export mutation reopen(_: Staff, edit db: State, edit tx: Tx, seen: Seen<Closure
   }
 
   calendar = school.calendar.with_reopened(first, last)
+  prove calendar.closures.get(dates[0]) != school.calendar.closures.get(dates[0])
   summary = "School is open after all {wording.date_range(first, last)}."
   renumbering.save(edit db, edit tx, School { ..school, calendar }, summary)
 }

@@ -5,6 +5,7 @@ import server/private_rows { Private }
 import ../share/terms { LessonId, Place }
 import ../share/wording
 import ./access
+import ./book { RoomDay }
 import ./notice_mail
 import ./renumbering { Effects }
 import ./state { Notice, State }
@@ -56,13 +57,22 @@ pub fn send_canceled(edit db: State, edit tx: Tx, holder_id: Text, title: Str, t
   ])
 }
 
-// What to tell each person whom a change to the calendar affects, by their id.
+// What to tell each person whom a change to the calendar affects, by their id. `db` is the book as
+// the change leaves it.
 pub fn lines_for(db: State, effects: Effects) -> Map<Text, List<Text>> {
   claim every id in effects.new_clashes {
     db.rotating.row(id.slot.id()) is some(saved) and result.has(saved.holder_id)
   }
 
   var lines = Map<Text, List<Text>>()
+  for id in effects.dropped {
+    is_in_place = book.standing(db, RoomDay.of_lesson(id), id.slot.period) == some(:as_usual)
+    outcome: Str = if is_in_place { " It has its usual period." } else { "" }
+    news =
+      "is on that date again, but the period that you moved it to is gone, so your move is dropped."
+    about_lesson(edit lines, db, id, "{news}{outcome}")
+  }
+
   for id in effects.new_clashes {
     about_lesson(edit lines, db, id, "now clashes, and needs another period.")
   }
@@ -71,8 +81,19 @@ pub fn lines_for(db: State, effects: Effects) -> Map<Text, List<Text>> {
     about_lesson(edit lines, db, id, "is no longer on that date, so its clash is gone.")
   }
 
-  for id in effects.dropped_moves {
-    about_lesson(edit lines, db, id, "is no longer on that date, so your move or skip is dropped.")
+  for id in effects.set_aside {
+    about_lesson(
+      edit lines,
+      db,
+      id,
+      "is no longer on that date, so your move or skip is set aside.",
+    )
+  }
+
+  for id in effects.brought_back {
+    to = db.moves.get(id.move_id())?.to
+    what: Text = if to is some(period) { "move to period {period}" } else { "skip" }
+    about_lesson(edit lines, db, id, "is on that date again, so your {what} is back.")
   }
 
   for place in effects.stranded {

@@ -11,7 +11,7 @@ pub fn told(user: TestClient) -> List<Text> {
   user.send(Server.notices.mine()).flat_map(it => it.lines)
 }
 
-test "a teacher is told when a clash comes and goes, and when their move is dropped"
+test "a teacher is told when a clash comes and goes, and when their move is set aside"
     with scenarios {
   play(() => {
     Staffroom { office, ann, bo } = after_the_snow()
@@ -22,7 +22,7 @@ test "a teacher is told when a clash comes and goes, and when their move is drop
     snow_day(office, 4)
     lesson = "2B PE (Gym, Fri, Mar 5, period 2)"
     expect told(ann) == [
-      "{lesson} is no longer on that date, so your move or skip is dropped.",
+      "{lesson} is no longer on that date, so your move or skip is set aside.",
       "{lesson} now clashes, and needs another period.",
       "{lesson} is no longer on that date, so its clash is gone.",
       "{lesson} now clashes, and needs another period.",

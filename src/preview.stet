@@ -8,6 +8,7 @@ import ./clashes
 import ./closures { Closure }
 import ./lessons { Lesson }
 import ./renumbering
+import ./school { School }
 import ./state { State }
 
 pub data Shift { before: Day, after: Day }
@@ -18,6 +19,8 @@ pub data Preview {
   new_clashes: List<Lesson>,
   stranded: List<Stranded>,
   ended_clashes: Int,
+  moves_set_aside: Int,  // This and the next count skips too.
+  moves_brought_back: Int,
   dropped_moves: Int,
 }
 
@@ -36,18 +39,35 @@ export query reopening(staff: Staff, db: State, now: Now, closure: Closure) -> P
 fn compare(db: State, user: User, now: Moment, after: Calendar) -> Preview {
   school = access.school(db)
   local = school.local_time(now)
-  effects = renumbering.effects(db, after, local.date)
+  var book = without_notices(db)
+
+  // allow(lost-edit): a preview saves nothing.
+  renumbering.renumber(edit book, School { ..school, calendar: after }, local.date)
+  effects = renumbering.effects(db, book, local.date)
   var shifts = after.session_dates(local.date, after.last_day)
     .map(date => Shift { before: school.calendar.day(date), after: after.day(date) })
   shifts.retain(shift => shift.before != shift.after)
   shifts.truncate(shifts_shown)
   Preview {
     shifts,
-    new_clashes: clashes.describe_all(db, user, local, effects.new_clashes),
+    new_clashes: clashes.describe_all(book, user, local, effects.new_clashes),
     stranded: effects.stranded.filter_map(place => {
       Stranded { place, label: try access.dated_label(db, user, place) }
     }),
     ended_clashes: effects.ended_clashes.size,
-    dropped_moves: effects.dropped_moves.size,
+    moves_set_aside: effects.set_aside.size,
+    moves_brought_back: effects.brought_back.size,
+    dropped_moves: effects.dropped.size,
+  }
+}
+
+// A copy to try the change on. Without the notices in it, the preview can't depend on them.
+fn without_notices(db: State) -> State {
+  State {
+    names: copy db.names,
+    school: db.school,
+    rotating: copy db.rotating,
+    dated: copy db.dated,
+    moves: copy db.moves,
   }
 }

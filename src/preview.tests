@@ -36,7 +36,7 @@ test "the secretary sees what a snow day would do, and then gets the list of cla
   })
 }
 
-test "reopening a day is previewed too, with the clashes and moves that it would end"
+test "reopening a day is previewed too, with the clashes that it would end and the moves that it would set aside"
     with scenarios, test_tabs {
   play(() => {
     Staffroom { office, ann, .. } = after_the_snow()
@@ -44,10 +44,7 @@ test "reopening a day is previewed too, with the clashes and moves that it would
     tab.click("Reopen Tue, Mar 2")
     expect consequences(tab) == ["1 clash goes away"]
     move_lesson(ann, anns_lesson(5), :clash, 4)
-    expect becomes_true(
-      15s,
-      () => consequences(tab) == ["1 moved or skipped lesson goes back to the rotation"],
-    )
+    expect becomes_true(15s, () => consequences(tab) == ["1 move or skip is set aside"])
     expect ann.send(Server.preview.closing(march(3), march(3))) fails e and e.kind is :forbidden
   })
 }

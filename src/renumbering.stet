@@ -3,8 +3,10 @@ import time { Date }
 import server/backend { Tx }
 import ../share/terms { LessonId, MoveId, Place }
 import ./access
-import ./book { is_clash }
-import ./book_rules { is_sound, marks_the_new_clashes, tells_their_teachers }
+import ./book
+import ./book_rules {
+  has_every_slot, is_new_clash, is_sound, marks_the_new_clashes, tells_their_teachers,
+}
 import ./calendar { Calendar }
 import ./clashes
 import ./notices
@@ -15,48 +17,71 @@ import ./state { CalendarChange, State }
 pub data Effects {
   new_clashes: List<LessonId>,
   ended_clashes: List<LessonId>,
-  dropped_moves: List<LessonId>,  // lessons that were moved or skipped on a date that they've left
-  stranded: List<Place>,          // dated reservations whose day no longer has school
-  restored: List<Place>,          // and those whose day has school again
+  set_aside: List<LessonId>,     // lessons that were moved or skipped on a date that they've left
+  brought_back: List<LessonId>,  // those that are on it again, and have their move or skip back
+  dropped: List<LessonId>,       // and those whose move can't come back
+  stranded: List<Place>,         // dated reservations whose day no longer has school
+  restored: List<Place>,         // and those whose day has school again
 }
 
-pub fn effects(db: State, after: Calendar, today: Date) -> Effects {
-  claim if succeeds and is_sound(db) and db.school is some(saved) {
+// Gives the book this calendar and these periods, and tells nobody. A preview does it to a copy.
+pub fn renumber(edit db: State, school: School, today: Date) {
+  claim identical(db, State { ..old db, school, moves: db.moves })
+  claim is_renumbered(old db, db, today)
+  claim if is_sound(old db) and has_every_slot(old db, school) { is_sound(db) }
+
+  before = copy db
+  db.drop_moves(id => cannot_come_back(before, school, today, id))
+  db.school = school
+}
+
+// A day that has passed keeps its moves if its periods are cut, whether or not they're set aside.
+fn cannot_come_back(db: State, school: School, today: Date, id: MoveId) -> Bool {
+  (date, cycle_day, room, _) = id
+  period = db.moves.get(id)?.to else return false
+  is_gone = db.dated.has((date, room, period)) or (date >= today and period > school.bells.size)
+  is_gone and book.is_set_aside(db, id) and school.calendar.cycle_day(date) == cycle_day
+}
+
+pub fn effects(before: State, after: State, today: Date) -> Effects {
+  claim if succeeds and is_sound(before) and is_sound(after) {
     every id: LessonId {
-      result.new_clashes.has(id)
-        == (id.date >= today and is_clash(db, after, id) and not is_clash(db, saved.calendar, id))
+      result.new_clashes.has(id) == is_new_clash(before, after, today, id)
     }
   }
 
-  before = access.school(db).calendar
-  old_clashes = clashes.unsettled(db, before, today)
-  clashes_after = clashes.unsettled(db, after, today)
-  moved = db.moves.all().keys().filter_map(LessonId.with_move_id).filter(id => id.date >= today)
-  places = db.dated.all().keys().filter_map(Place.with_id).filter(place => place.date >= today)
+  (was, calendar) = (access.school(before).calendar, access.school(after).calendar)
+  old_clashes = clashes.unsettled(before, was, today)
+  clashes_after = clashes.unsettled(after, calendar, today)
+  moved = before.moves.all().keys().filter_map(LessonId.with_move_id).filter(id => id.date >= today)
+  returning = moved.filter(id => is_on_its_date(calendar, id) and not is_on_its_date(was, id))
+  places = before.dated.all().keys().filter_map(Place.with_id).filter(place => place.date >= today)
   Effects {
     new_clashes: clashes_after.filter(id => not old_clashes.has(id)),
     ended_clashes: old_clashes.filter(id => not clashes_after.has(id)),
-    dropped_moves: moved.filter(id => after.cycle_day(id.date) != id.slot.cycle_day),
+    set_aside: moved.filter(id => is_on_its_date(was, id) and not is_on_its_date(calendar, id)),
+    brought_back: returning.filter(id => after.moves.has(id.move_id())),
+    dropped: returning.filter(id => not after.moves.has(id.move_id())),
     stranded: places.filter(
-      it => before.is_school_day(it.date) and not after.is_school_day(it.date)
+      it => was.is_school_day(it.date) and not calendar.is_school_day(it.date)
     ),
     restored: places.filter(
-      it => after.is_school_day(it.date) and not before.is_school_day(it.date)
+      it => calendar.is_school_day(it.date) and not was.is_school_day(it.date)
     ),
   }
+}
+
+fn is_on_its_date(calendar: Calendar, id: LessonId) -> Bool {
+  calendar.cycle_day(id.date) == id.slot.cycle_day
 }
 
 // Returns how many new clashes there are.
 pub fn save(edit db: State, edit tx: Tx, school: School, summary: Text) -> Int {
+  proved require if is_sound(db) { has_every_slot(db, school) }
   claim if succeeds { db.school is some(saved) and identical(saved, school) }
   claim identical(db.rotating, (old db).rotating) and identical(db.dated, (old db).dated)
-
-  // Just the moves are dropped whose dates get another number, or none.
   claim if succeeds {
-    every id: MoveId {
-      db.moves.row(id)
-        == if school.calendar.cycle_day(id.0) == id.1 { (old db).moves.row(id) } else { none }
-    }
+    is_renumbered(old db, db, school.local_time((old tx).now).date)
   }
 
   claim if succeeds and is_sound(old db) {
@@ -69,7 +94,11 @@ pub fn save(edit db: State, edit tx: Tx, school: School, summary: Text) -> Int {
 
   claim if succeeds { db.latest_change?.new_clashes.size == result }
 
-  found = effects(db, school.calendar, school.local_time(tx.now).date)
+  today = school.local_time(tx.now).date
+  before = copy db
+  renumber(edit db, school, today)
+  spec renumbered = db
+  found = effects(before, db, today)
   news = notices.lines_for(db, found)
   for holder_id, lines in news {
     invariant every user_id: Text {
@@ -86,15 +115,59 @@ pub fn save(edit db: State, edit tx: Tx, school: School, summary: Text) -> Int {
     notices.send(edit db, edit tx, holder_id, summary, lines)
   }
 
-  // If a stale move were kept, a later shift could bring it back to a period that's taken by then.
-  db.drop_moves(((date, cycle_day, _, _)) => school.calendar.cycle_day(date) != cycle_day)
-  db.school = school
   db.latest_change = CalendarChange { summary, new_clashes: found.new_clashes }
   prove every id: LessonId {
-    is_clash(db, school.calendar, id) == is_clash(old db, school.calendar, id)
+    is_new_clash(before, db, today, id) == is_new_clash(before, renumbered, today, id)
   } by {
-    book.other_moves_are_ignored(db, old db, school.calendar, id)
+    book.other_moves_are_ignored(db, renumbered, school.calendar, id)
   }
 
   found.new_clashes.size
+}
+
+// Every reservation is as it was, and so is every move and skip, unless it can't come back.
+spec fn is_renumbered(before: State, after: State, today: Date) -> Bool {
+  identical(after.rotating, before.rotating)
+    and identical(after.dated, before.dated)
+    and after.school is some(school)
+    and every id: MoveId {
+      after.moves.row(id)
+        == if cannot_come_back(before, school, today, id) { none } else { before.moves.row(id) }
+    }
+}
+
+// The harm would be a closure that's entered by mistake, and costs teachers their work. Whatever
+// change is made to the calendar, one that restores its numbers puts each lesson back where it was.
+pub proof fn a_change_that_is_taken_back_loses_nothing(
+  start: State,
+  changed: State,
+  restored: State,
+  first_today: Date,
+  second_today: Date,
+  id: LessonId,
+) {
+  require is_sound(start)
+  require is_renumbered(start, changed, first_today)
+    and is_renumbered(changed, restored, second_today)
+  require start.school is some(was) and restored.school is some(school) and every date: Date {
+    school.calendar.cycle_day(date) == was.calendar.cycle_day(date)
+  }
+
+  // `setup.update` sees to this, if the periods are as they were.
+  require restored.school is some(school) and every move: MoveId {
+    if move.0 >= second_today
+        and not book.is_set_aside(start, move)
+        and start.moves.row(move)?.to is some(period) {
+      period <= school.bells.size
+    }
+  }
+
+  claim start.school is some(was)
+    and restored.school is some(school)
+    and book.standing_under(restored, school.calendar, id)
+      == book.standing_under(start, was.calendar, id)
+
+  if start.school is some(was) {
+    book.other_moves_are_ignored(start, restored, was.calendar, id)
+  }
 }

@@ -1,15 +1,18 @@
 // What becomes of moves and skips when the calendar changes, and changes back.
-import server/scenarios { TestClient, kill, start }
+import test_tabs { css }
+import server/scenarios { TestClient, kill, start, wait }
 import ../share/terms { Period, Standing }
 import ./agenda
 import ./clashes
 import ./closures { Closure, snow_day, undo_snow_day }
-import ./dated { gym_on }
+import ./dated { cancel_once, gym_on, reserve_once }
 import ./lessons { Staffroom, after_the_snow, anns_lesson, move_lesson }
 import ./main { play }
 import ./notices { told }
 import ./preview
+import ./rotation { cancel_every, gym_every, reserve_every }
 import ./school { march }
+import ./setup { Settings, change_to, sample_settings }
 import ./week { gym_day }
 
 const lesson = "2B PE (Gym, Fri, Mar 5, period 2)"
@@ -48,5 +51,121 @@ test "a move or a skip comes back when its closure is taken back, even after a r
       ["{lesson} is no longer on that date, so your move or skip is set aside."],
       ["{lesson} now clashes, and needs another period."],
     ]
+  })
+}
+
+// Each clash that's still to settle, as its teacher sees it: whether it's new, and the offers.
+fn own_clashes(teacher: TestClient) -> List<(Text, Bool, List<Int>)> {
+  teacher.send(Server.clashes.report()).clashes
+    .filter(it => it.lesson.label.is_mine and it.lesson.standing is :clash)
+    .map(it => (it.lesson.label.title, it.is_new, it.lesson.offers.map(offer => Int(offer.period))))
+}
+
+const dropped =
+  "is on that date again, but the period that you moved it to is gone, so your move is dropped."
+
+test "a move whose period a dated reservation has taken is dropped for good" with scenarios {
+  play(() => {
+    Staffroom { office, ann, bo } = after_a_second_snow_day()
+    reserve_once(bo, gym_on(5, 4), "Retakes")
+    expect preview_reopening(office).new_clashes.map(it => it.id) == [anns_lesson(5)]
+    undo_snow_day(office, 3)
+    expect gym_day(bo, 5) == ["", "Picture day", "", "Retakes"]
+    expect own_clashes(ann) == [("2B PE", true, [1, 3])]
+    expect ann.send(Server.notices.mine())[0].lines
+      == ["{lesson} {dropped}", "{lesson} now clashes, and needs another period."]
+
+    kill()
+    start([])
+    cancel_once(bo, gym_on(5, 4))
+    snow_day(office, 3)
+    undo_snow_day(office, 3)
+    expect own_clashes(ann) == [("2B PE", true, [1, 3, 4])]
+  })
+}
+
+test "a lesson whose move is dropped has its usual period if that's free, as the preview says"
+    with scenarios, test_tabs {
+  play(() => {
+    Staffroom { office, ann, bo } = after_a_second_snow_day()
+    tab = office.open_tab("/calendar")
+    tab.click("Wednesday, March 3: Snow day")
+    expect tab.texts(css(".consequences li")) == ["1 move or skip comes back"]
+
+    reserve_once(bo, gym_on(5, 4), "Retakes")
+    cancel_once(bo, gym_on(5, 2))
+    wait(15s)
+    expect tab.is_visible("This makes no new clashes")
+    expect tab.texts(css(".consequences li")) == ["1 move loses its period for good"]
+    tab.click("Reopen school")
+    expect gym_day(bo, 5) == ["", "2B PE", "", "Retakes"]
+    expect told(ann)[0] == "{lesson} {dropped} It has its usual period."
+  })
+}
+
+test "a move that comes back keeps its period against a lesson that usually has it" with scenarios {
+  play(() => {
+    Staffroom { office, ann, bo } = after_a_second_snow_day()
+    reserve_every(bo, gym_every(4, 4), "4A PE")
+    expect preview_reopening(office).new_clashes.map(it => (it.label.title, it.rival?.title))
+      == [("4A PE", some("2B PE"))]
+    undo_snow_day(office, 3)
+    expect gym_day(bo, 5) == ["", "Picture day", "", "2B PE"]
+    expect own_clashes(ann) == [] and own_clashes(bo) == [("4A PE", true, [1, 3])]
+    expect told(bo) == ["4A PE (Gym, Fri, Mar 5, period 4) now clashes, and needs another period."]
+    expect told(ann).size == 3
+  })
+}
+
+test "canceling a rotating reservation drops what was set aside for it" with scenarios {
+  play(() => {
+    Staffroom { office, ann, .. } = after_a_second_snow_day()
+    cancel_every(ann, gym_every(4, 2))
+    reserve_every(ann, gym_every(4, 2), "2B PE")
+    undo_snow_day(office, 3)
+    expect own_clashes(ann) == [("2B PE", true, [1, 3, 4])]
+  })
+}
+
+fn shorter_day() -> Settings {
+  Settings { ..sample_settings(), bells: sample_settings().bells[..3] }
+}
+
+test "a move that's set aside doesn't stop the day being shortened, and is then dropped"
+    with scenarios {
+  play(() => {
+    Staffroom { office, ann, .. } = after_a_second_snow_day()
+    if each(true, false) {
+      change_to(office, shorter_day())
+      undo_snow_day(office, 3)
+    } else {
+      // Starting the year a day earlier, on Friday, brings the lesson back in the same change.
+      change_to(office, Settings { ..shorter_day(), first_day: march(1).plus_days(-3) else never })
+    }
+
+    expect own_clashes(ann) == [("2B PE", true, [1, 3])] and told(ann)[0] == "{lesson} {dropped}"
+  })
+}
+
+test "a move comes back when a change to the year is taken back" with scenarios {
+  play(() => {
+    Staffroom { office, ann, .. } = after_the_snow()
+    move_lesson(ann, anns_lesson(5), :clash, 4)
+    change_to(office, Settings { ..sample_settings(), first_day: march(22) })
+    change_to(office, sample_settings())
+    expect gym_day(ann, 5) == ["", "Picture day", "", "2B PE"]
+  })
+}
+
+test "a past move comes back untold, even if the day has since lost its period" with scenarios {
+  play(() => {
+    Staffroom { office, ann, .. } = after_the_snow()
+    move_lesson(ann, anns_lesson(5), :clash, 4)
+    wait(24h * 7)
+    change_to(office, shorter_day())
+    snow_day(office, 3)
+    undo_snow_day(office, 3)
+    cell = copy ann.send(Server.week.around(:gym, march(5))).columns[4].cells[1]
+    expect cell.absent?.standing == some(:moved(4)) and told(ann).size == 1
   })
 }

@@ -7,6 +7,7 @@ import ../share/wording
 import ./access
 import ./account
 import ./book
+import ./book_rules
 import ./clashes
 import ./notices
 import ./school { School }
@@ -73,6 +74,8 @@ export mutation reserve(edit db: State, edit tx: Tx, slot: Slot, title: Title) {
   claim if succeeds {
     db.rotating.row(slot.id()) is some(row) and row.holder_id == tx.user_id and row.title == title
   }
+
+  claim if book_rules.is_sound(old db) { not book_rules.settles_a_clash(old db, db) }
 
   school = access.school(db)
   check_exists(school, slot)

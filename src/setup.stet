@@ -6,6 +6,7 @@ import server/backend { Staff, Tx }
 import ../share/terms { Bell, CycleLength, Place, SchoolName, Slot, SlotId }
 import ../share/wording
 import ./access
+import ./book
 import ./calendar { Calendar }
 import ./renumbering
 import ./school { Bells, School }
@@ -82,6 +83,7 @@ fn check_reservations_fit(db: State, school: School, today: Date) {
   for row in db.moves.all() {
     date = row.key().0
     if date >= today and row.value().to is some(period) and period > school.bells.size {
+      if book.is_set_aside(db, row.key()) { continue }
       fail calls.invalid(
         "A lesson has been moved to period {period} on {wording.short_date(date)}."
       )

@@ -19,7 +19,8 @@ pub data Rotating { holder_id: Text, title: Title, since: Date }
 
 pub data Dated { holder_id: Text, title: Title }
 
-// A change to one lesson. It's skipped if `to` is none.
+// A change to one lesson. It's skipped if `to` is none. Its key has the number that its date had,
+// so it's set aside just by the date's getting another, and comes back with that number.
 pub data Move { to: Period? }
 
 pub data CalendarChange { summary: Text, new_clashes: List<LessonId> }
@@ -100,6 +101,12 @@ pub State is saved_state.Stored {
     )
     proved require kept_reservations
 
+    kept_moves = tx.keeps_rule(
+      "a change to the calendar only drops a move that can't come back",
+      book_rules.calendar_leaves_moves(before, after),
+    )
+    proved require kept_moves
+
     kept_own_rotating = tx.keeps_rule(
       "a rotating reservation is its holder's",
       book_rules.only_own_rotating(before, after, tx),
@@ -169,8 +176,13 @@ pub State is saved_state.Stored {
   // This runs after every change too, and on all the rows when another build has saved them.
   fn invariants(before: State, after: State, edit checks: saved_state.Checks) {
     checks.guard_rule(
-      "every move belongs to a lesson that's on that date",
-      book_rules.moves_have_lessons(before, after),
+      "every move belongs to a rotating reservation",
+      book_rules.moves_have_reservations(before, after),
+    )
+
+    checks.guard_rule(
+      "a move to a dated reservation's period is set aside",
+      book_rules.moves_avoid_dated(before, after),
     )
 
     checks.guard_rule(

@@ -160,6 +160,13 @@ test "a lesson only moves to a free period" {
     == "a lesson only moves to a free period"
 }
 
+test "a lesson is only moved or skipped on a date that it's on" {
+  on_day_five = LessonId { date: march(5), slot: day_four }.move_id()
+  expect broken_rule("ann", db => db.moves.put(on_day_five, Move {
+    to: each(some(Period(4)), none),
+  })) == "a lesson only moves to a free period"
+}
+
 // Ann has moved her lesson of March 4 to period 4.
 fn after_anns_move() -> State {
   var sample = sample_state()
@@ -167,13 +174,9 @@ fn after_anns_move() -> State {
   sample
 }
 
-test "a secretary's change drops a move only if its lesson has gone" {
+test "a secretary drops a move along with its reservation, and not by itself" {
   (before, rule) = (after_anns_move(), "only its teacher moves a lesson")
   expect broken_rule_from(before, each("bo", "office"), db => db.moves.remove(anns_lesson)) == rule
-
-  // A snow day on March 2 takes Day 4 off March 4, and one on March 9 doesn't.
-  (early, late) = (snow_drops_the_move(2), snow_drops_the_move(9))
-  expect early is none and late == rule
 
   canceling = broken_rule_from(before, "office", db => {
     db.rotating.remove(day_four.id())
@@ -183,11 +186,45 @@ test "a secretary's change drops a move only if its lesson has gone" {
   expect canceling is none
 }
 
-fn snow_drops_the_move(day: Int) -> Text? {
-  broken_rule_from(after_anns_move(), "office", db => {
-    db.school = snowed_in(day)
+// A snow day on March 2 has taken Day 4 off March 4.
+fn with_move_set_aside() -> State { State { ..after_anns_move(), school: snowed_in(2) } }
+
+fn dropping_the_move(before: State, school: School) -> Text? {
+  broken_rule_from(before, "office", db => {
+    db.school = school
     db.moves.remove(anns_lesson)
   })
+}
+
+test "a change to the calendar only drops a move that can't come back" {
+  rule = "a change to the calendar only drops a move that can't come back"
+  expect dropping_the_move(after_anns_move(), snowed_in(each(2, 9))) == rule
+  expect dropping_the_move(with_move_set_aside(), sample_school()) == rule
+
+  var shorter_day = sample_school(), taken = with_move_set_aside()
+  shorter_day.bells = shorter_day.bells[..3]
+  taken.dated.put(gym_on(4, 4), event_for("bo"))
+  expect dropping_the_move(with_move_set_aside(), shorter_day) is none
+  expect dropping_the_move(taken, sample_school()) is none
+
+  // In these the move isn't coming back.
+  expect dropping_the_move(after_anns_move(), shorter_day) == rule
+  expect dropping_the_move(taken, snowed_in(3)) == rule
+
+  skipping = broken_rule_from(taken, "office", db => {
+    db.school = sample_school()
+    db.moves.put(anns_lesson, Move { to: none })
+  })
+
+  expect skipping == rule
+}
+
+test "a move to a dated reservation's period is set aside" {
+  var taken = with_move_set_aside()
+  expect broken_rule_from(taken, "bo", db => db.dated.put(gym_on(4, 4), event_for("bo"))) is none
+  taken.dated.put(gym_on(4, 4), event_for("bo"))
+  expect broken_rule_from(taken, "office", db => { db.school = sample_school() })
+    == "a move to a dated reservation's period is set aside"
 }
 
 test "a lesson only moves back if its usual period is free" {
@@ -198,15 +235,13 @@ test "a lesson only moves back if its usual period is free" {
     == "a lesson only moves to a free period"
 }
 
-test "every move belongs to a lesson that's on that date" {
-  (before, rule) = (after_anns_move(), "every move belongs to a lesson that's on that date")
-  on_day_five = LessonId { date: march(5), slot: day_four }.move_id()
+test "every move belongs to a rotating reservation" {
+  before = each(after_anns_move(), with_move_set_aside())
+  rule = "every move belongs to a rotating reservation"
   starts_later = Rotating { ..lessons_for("ann"), since: march(5) }
-  expect broken_rule("ann", db => db.moves.put(on_day_five, Move { to: none })) == rule
-  expect broken_rule_from(before, "office", db => { db.school = snowed_in(each(2, 4)) }) == rule
   expect broken_rule_from(before, "office", db => db.rotating.remove(day_four.id())) == rule
   expect broken_rule_from(before, "ann", db => db.rotating.put(day_four.id(), starts_later)) == rule
-  expect broken_rule_from(before, "office", db => { db.school = snowed_in(9) }) is none
+  expect broken_rule_from(before, "office", db => { db.school = snowed_in(each(2, 4, 9)) }) is none
 }
 
 test "every rotating reservation has a day and a period that the school has" {

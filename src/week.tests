@@ -15,8 +15,9 @@ fn headings(tab: BrowserTab) -> Text { tab.texts(css(".day h2 > :last-child")).j
 // The title of what has the gym in each period of this day of March, or "" where it's free.
 pub fn gym_day(user: scenarios.TestClient, day: Int) -> List<Text> {
   week = user.send(Server.week.around(:gym, march(day)))
-  week.columns[march(day).weekday() - 1].cells
-    .map(cell => cell.dated?.title else cell.lesson?.label.title else "")
+  week.columns[march(day).weekday() - 1].cells.map(
+    cell => cell.dated?.title else cell.lesson?.label.title else ""
+  )
 }
 
 test "a snow day shifts a lesson, while the dated reservation stays and keeps the room"

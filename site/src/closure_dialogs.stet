@@ -104,9 +104,19 @@ view Effects(effects: Preview) {
       if effects.ended_clashes > 0 {
         <li>"{effects.ended_clashes.with_noun("clash goes", "clashes go")} away"</li>
       }
+      if effects.moves_set_aside > 0 {
+        <li>
+          "{effects.moves_set_aside.with_noun("move or skip is", "moves or skips are")} set aside"
+        </li>
+      }
+      if effects.moves_brought_back > 0 {
+        <li>
+          "{effects.moves_brought_back.with_noun("move or skip comes", "moves or skips come")} back"
+        </li>
+      }
       if effects.dropped_moves > 0 {
         <li>
-          "{effects.dropped_moves.with_noun("moved or skipped lesson goes", "moved or skipped lessons go")} back to the rotation"
+          "{effects.dropped_moves.with_noun("move loses its period", "moves lose their periods")} for good"
         </li>
       }
     </ul>
