@@ -136,7 +136,7 @@ table response_of(relay: Relay) -> scenarios.PeerResponse {
 }
 
 // The first line of each mail to them. A restart may send one twice running, which counts once.
-fn mailed(since: scenarios.Checkpoint, name: Str) -> List<Text> {
+pub fn mailed(since: scenarios.Checkpoint, name: Str) -> List<Text> {
   var lines = List<Text>()
   for sent in since.outgoing_calls("MAIL {name}@example.com") {
     line = Text(sent.body.lines()[0])

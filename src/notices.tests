@@ -1,10 +1,12 @@
 import test_tabs { css }
-import server/scenarios { TestClient, wait }
+import server/scenarios { TestClient, checkpoint, wait }
 import ./closures { snow_day, undo_snow_day }
 import ./dated { cancel_once, gym_on, reserve_once }
 import ./lessons { Staffroom, after_the_snow, anns_lesson, before_the_snow, move_lesson }
 import ./main { play }
+import ./notice_mail { mailed }
 import ./rotation { cancel_every, gym_every }
+import ./week { gym_day }
 
 // The lines of all of someone's notices, newest first.
 pub fn told(user: TestClient) -> List<Text> {
@@ -77,5 +79,33 @@ test "a snow day that's entered late tells nobody about days that have passed" w
     wait(24h * 7)
     snow_day(office, 3)
     expect told(ann) == [] and told(bo) == []
+  })
+}
+
+// ## A clash that has ended
+
+const period_back = "has its period back, so its clash is gone."
+
+test "a teacher is told when a cancellation ends their clash, unless they had settled it"
+    with scenarios {
+  has_moved = each(false, true)
+  play(() => {
+    Staffroom { office, ann, bo } = after_the_snow()
+    if has_moved { move_lesson(ann, anns_lesson(5), :clash, 4) }
+    wait(5m)
+    since = checkpoint()
+    cancel_once(bo, gym_on(5, 2))
+    wait(5m)
+
+    news: List<Text> = if has_moved {
+      []
+    } else {
+      ["2B PE (Gym, Fri, Mar 5, period 2) {period_back}"]
+    }
+
+    expect told(ann).reversed()[1..] == news and mailed(since, "ann") == news
+    expect since.outgoing_calls("MAIL ann@example.com").size == news.size
+    expect gym_day(ann, 5) == if has_moved { ["", "", "", "2B PE"] } else { ["", "2B PE", "", ""] }
+    expect told(bo) == [] and told(office) == []
   })
 }
