@@ -187,11 +187,13 @@ pub spec fn marks_the_new_clashes(before: State, after: State, today: Date) -> B
 pub spec fn tells_their_teachers(before: State, after: State, today: Date) -> Bool {
   every id: LessonId {
     if is_new_clash(before, after, today, id) {
-      after.rotating.row(id.slot.id()) is some(saved)
-        and after.notices.count_in(:under(saved.holder_id))
-          > before.notices.count_in(:under(saved.holder_id))
+      after.rotating.row(id.slot.id()) is some(saved) and is_told(before, after, saved.holder_id)
     }
   }
+}
+
+pub spec fn is_told(before: State, after: State, user_id: Text) -> Bool {
+  after.notices.count_in(:under(user_id)) > before.notices.count_in(:under(user_id))
 }
 
 // ## The harm that the rules are there to prevent
@@ -221,6 +223,16 @@ pub spec fn settles_no_clash_too_late(before: State, after: State, now: LocalTim
       before.school is some(school)
         and school.bells.get(period - 1) is some(bell)
         and now.time < bell.ends
+    }
+  }
+}
+
+// Nobody is left to think that their lesson needs a period, once someone else has given it one.
+pub spec fn tells_of_ended_clashes(before: State, after: State, user_id: Str, today: Date) -> Bool {
+  every id: LessonId {
+    if id.date >= today and period_regained(before, after, id) is not none {
+      after.rotating.row(id.slot.id()) is some(saved)
+        and (saved.holder_id == user_id or is_told(before, after, saved.holder_id))
     }
   }
 }

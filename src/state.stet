@@ -160,6 +160,12 @@ pub State is saved_state.Stored {
         book_rules.settles_no_clash_too_late(before, after, school.local_time(tx.now))
       }
 
+      proved require if book_rules.is_sound(before)
+          and before.school is some(school)
+          and book_rules.settles_a_clash(before, after) {
+        book_rules.tells_of_ended_clashes(before, after, tx.user_id, school.local_time(tx.now).date)
+      }
+
       // Whichever route changes the calendar, just the clashes that it causes are marked new, and
       // each one's teacher gets a notice.
       proved require if book_rules.is_sound(before)
