@@ -178,7 +178,10 @@ fn Paper.apply(edit self, step: Step, title: Text) -> Bool {
         @dated[spot] = Booking { holder: who, title }
       }
     }
-    :move(room, day, usual, to) => return @move(room, day, usual, to.map(it => Int(it)))
+    :move(room, day, usual, to) => {
+      if not @move(room, day, usual, to.map(it => Int(it))) { return false }
+      @tell_of_ended_clashes(before, before.teacher_of(before.lesson_id(room, day, usual)))
+    }
     :let_time_pass => {
       if @hour is :evening { @today += 1 }
       @hour = Hour.all[(Int(@hour) + 1) % 3]
@@ -186,15 +189,27 @@ fn Paper.apply(edit self, step: Step, title: Text) -> Bool {
   }
 
   // Nothing but the calendar gives a lesson back a period that it has already missed.
-  if step is :toggle_rotating(_, _, _, _) | :toggle_dated(_, _, _, _) {
+  if step is :toggle_rotating(who, _, _, _) | :toggle_dated(who, _, _, _) {
     missed = before.clashes().filter(id => before.is_over(id.date.day, id.slot.period))
     if missed.any(id => @has_its_room(id)) {
       self = before
       return false
     }
+
+    @tell_of_ended_clashes(before, who)
   }
 
   true
+}
+
+fn Paper.tell_of_ended_clashes(edit self, before: Paper, who: Person) {
+  for id in before.clashes() {
+    (room, day, usual) = (id.slot.room, id.date.day, Int(id.slot.period))
+    lesson = @lesson(room, day, usual) else continue
+    if lesson.holder != who and @standing(room, day, usual) is :as_usual {
+      @tell(lesson, (room, day, usual), "has its period back, so its clash is gone.")
+    }
+  }
 }
 
 fn Paper.has_its_room(self, id: LessonId) -> Bool {
@@ -446,6 +461,9 @@ test "the server agrees with a paper book about moves that come back, or can't" 
     shift,
     :toggle_rotating(:bo, :library, 2, 3),
     shift,
+    :move(:library, 8, 2, 4),
+    :move(:library, 8, 3, none),
+    :move(:library, 8, 2, 3),
     shift,
     :toggle_dated(:bo, :library, 8, 3),
     shift,

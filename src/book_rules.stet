@@ -4,6 +4,7 @@ import zone { LocalTime }
 import server/saved_state { Tx }
 import ../share/terms { LessonId, MoveId, Period, Place, PlaceId, Slot, SlotId }
 import ./book { RoomDay }
+import ./clashes
 import ./roles
 import ./school { School }
 import ./state { State }
@@ -90,10 +91,25 @@ fn is_free(db: State, id: PlaceId) -> Bool {
 pub fn only_own_notices(before: State, after: State, tx: Tx) -> Bool {
   after.notices.all_changes(before.notices, ((user_id, _), old_row, new_row) => {
     if old_row is none {
-      return roles.is_secretary(tx.role) and new_row?.owner == user_id
+      return new_row?.owner == user_id
     }
 
     user_id == tx.user_id and new_row is none
+  })
+}
+
+// A secretary is told what their own change to the calendar has done to their reservations.
+pub fn nobody_is_told_of_own_act(before: State, after: State, tx: Tx) -> Bool {
+  after.school != before.school
+    or after.notices.all_changes(before.notices, ((user_id, _), _, row) => row is none or user_id != tx.user_id)
+}
+
+pub fn teachers_only_tell_of_ended_clashes(before: State, after: State, tx: Tx) -> Bool {
+  roles.is_secretary(tx.role) or after.notices.all_changes(before.notices, ((user_id, _), _, row) => {
+    if row is none { return true }
+    school = before.school else return false
+    ended = clashes.ended(before, after, school.calendar.first_day) catch _ { return false }
+    ended.any(id => after.rotating.get(id.slot.id())?.holder_id == user_id)
   })
 }
 
@@ -243,7 +259,7 @@ pub spec fn settles_a_clash(before: State, after: State) -> Bool {
 
 // The period that a lesson has now, if it was a clash and the calendar and periods are as they
 // were.
-spec fn period_regained(before: State, after: State, id: LessonId) -> Period? {
+pub spec fn period_regained(before: State, after: State, id: LessonId) -> Period? {
   school = try before.school
   if not identical(after.school, before.school) { return none }
   if not book.is_clash(before, school.calendar, id) { return none }

@@ -6,7 +6,7 @@ import server/backend { Now, User }
 import ../share/terms { LessonId, Period, Room, Standing }
 import ./access
 import ./book { RoomDay, is_clash, standing_under }
-import ./book_rules { is_sound, settles_no_clash_too_late }
+import ./book_rules { is_sound, period_regained, settles_no_clash_too_late }
 import ./calendar { Calendar }
 import ./lessons { Lesson }
 import ./state { State }
@@ -32,13 +32,41 @@ pub fn unsettled(db: State, calendar: Calendar, since: Date) -> List<LessonId> {
   find(db, calendar, since, :clashing)
 }
 
-// Refuses a cancellation that hands a clashing lesson a period that has ended. The lesson would
-// count as taught, so its teacher could no longer give it a later one.
-pub fn check_none_ends_too_late(before: State, after: State, now: LocalTime) {
+// The lessons from `since` on that clashed, and have a period now. The calendar hasn't changed.
+pub fn ended(before: State, after: State, since: Date) -> List<LessonId> {
+  claim succeeds == (before.school is not none)
+  claim if succeeds and is_sound(before) and identical(after.school, before.school) {
+    every id: LessonId {
+      result.has(id) == (id.date >= since and period_regained(before, after, id) is not none)
+    }
+  }
+
+  unsettled(before, access.school(before).calendar, since).filter(id => has_a_period(after, id))
+}
+
+// The same for one room on one day, which is all that a move can affect.
+pub fn ended_in(before: State, after: State, day: RoomDay) -> List<LessonId> {
+  find_in(before, day, access.school(before).periods(), :clashing)
+    .filter(id => has_a_period(after, id))
+}
+
+fn has_a_period(db: State, id: LessonId) -> Bool {
+  book.period_held(db, RoomDay.of_lesson(id), id.slot.period) is not none
+}
+
+// Returns the clashes that a cancellation ends. It's refused if it hands a lesson a period that has
+// ended. The lesson would count as taught, so its teacher could no longer give it a later one.
+pub fn ended_in_time(before: State, after: State, now: LocalTime) -> List<LessonId> {
   claim if succeeds and is_sound(before) { settles_no_clash_too_late(before, after, now) }
+  claim if succeeds and is_sound(before) and identical(after.school, before.school) {
+    every id: LessonId {
+      result.has(id) == (id.date >= now.date and period_regained(before, after, id) is not none)
+    }
+  }
 
   school = access.school(before)
-  for id in unsettled(before, school.calendar, now.date) {
+  ids = ended(before, after, now.date)
+  for id in ids {
     period = book.period_held(after, RoomDay.of_lesson(id), id.slot.period) else continue
     if school.is_over(id.date, period, now) {
       lesson = after.rotating.get(id.slot.id()) else panic("a lesson has a reservation")
@@ -47,6 +75,8 @@ pub fn check_none_ends_too_late(before: State, after: State, now: LocalTime) {
       )
     }
   }
+
+  ids
 }
 
 fn find(db: State, calendar: Calendar, since: Date, choice: Choice) -> List<LessonId> {

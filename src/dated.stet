@@ -103,6 +103,7 @@ export mutation cancel(user: User, edit db: State, edit tx: Tx, seen: Seen<Reser
   seen.check_unchanged(Reservation { place, label })
   before = copy db
   db.dated.remove(place.id())
-  clashes.check_none_ends_too_late(before, db, access.school(db).local_time(tx.now))
-  notices.send_canceled(edit db, edit tx, saved.holder_id, saved.title, wording.place(place))
+  ended = clashes.ended_in_time(before, db, access.school(db).local_time(tx.now))
+  deed = notices.canceled(saved.holder_id, saved.title, wording.place(place))
+  notices.send_news(edit db, edit tx, deed, ended)
 }

@@ -6,7 +6,9 @@ import ../share/terms { Bell, Label, LessonId, Period, Place, Room, Standing, Ti
 import ./access
 import ./book { RoomDay }
 import ./book_rules
+import ./clashes
 import ./dated
+import ./notices
 import ./state { Move, State }
 
 // A free period that a lesson can move to. `busy_with` is what its teacher has in the other room.
@@ -101,7 +103,13 @@ fn is_over(db: State, now: LocalTime, day: RoomDay, usual: Period) -> Bool {
 
 // Moves one lesson to another period of its day, or skips it if `to` is none.
 export mutation move(edit db: State, edit tx: Tx, id: LessonId, seen: Seen<Standing>, to: Period?) {
-  claim identical(db, State { ..old db, moves: db.moves })
+  claim identical(db, State {
+    ..old db,
+    moves: db.moves,
+    notices: db.notices,
+    letter_counts: db.letter_counts,
+  })
+
   claim db.moves.differs_only_at((old db).moves, id.move_id())
   claim if succeeds {
     book.period_held(db, RoomDay.of_lesson(id), id.slot.period) == to
@@ -150,11 +158,15 @@ export mutation move(edit db: State, edit tx: Tx, id: LessonId, seen: Seen<Stand
     dated.check_available(db, Place { date, room: slot.room, period }, tx.now)
   }
 
+  before = copy db
   if to == slot.period {
     db.moves.remove(id.move_id())
   } else {
     db.moves.put(id.move_id(), Move { to })
   }
+
+  ended = clashes.ended_in(before, db, RoomDay.of_lesson(id)).filter(other => other != id)
+  notices.send_news(edit db, edit tx, none, ended)
 
   prove every other: LessonId {
     (day, usual) = (RoomDay.of_lesson(other), other.slot.period)

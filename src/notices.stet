@@ -1,4 +1,4 @@
-// Messages that tell a teacher what the office's changes have done to their reservations.
+// Messages that tell a teacher what other people's changes have done to their reservations.
 import time { Date }
 import server/backend { Tx, User }
 import server/private_rows { Private }
@@ -35,7 +35,7 @@ export mutation dismiss(edit db: State, edit tx: Tx, id: Text) {
   db.notices.remove((tx.user_id, id))
 }
 
-pub fn send(edit db: State, edit tx: Tx, to: Text, heading: Text, lines: List<Text>) {
+fn send(edit db: State, edit tx: Tx, to: Text, heading: Text, lines: List<Text>) {
   claim if succeeds {
     every user_id: Text {
       db.notices.count_in(:under(user_id))
@@ -49,12 +49,59 @@ pub fn send(edit db: State, edit tx: Tx, to: Text, heading: Text, lines: List<Te
   db.notices.insert((to, tx.new_id()), Private(to, notice))
 }
 
-// Tells the holder of a reservation that someone else has canceled it.
-pub fn send_canceled(edit db: State, edit tx: Tx, holder_id: Text, title: Str, time: Str) {
-  if holder_id == tx.user_id { return }
-  send(edit db, edit tx, holder_id, "The office canceled a reservation of yours.", [
-    "{title} ({time})",
-  ])
+// Sends each person their own lines, by their id.
+pub fn send_each(edit db: State, edit tx: Tx, heading: Text, news: Map<Text, List<Text>>) {
+  claim if succeeds {
+    every user_id: Text {
+      db.notices.count_in(:under(user_id))
+        == (old db).notices.count_in(:under(user_id)) + if news.has(user_id) { 1 } else { 0 }
+    }
+  }
+
+  for holder_id, lines in news {
+    invariant every user_id: Text {
+      is_told = news.has(user_id) and not _rest.has(user_id)
+      db.notices.count_in(:under(user_id))
+        == (old db).notices.count_in(:under(user_id)) + if is_told { 1 } else { 0 }
+    }
+
+    invariant every key: (Text, Text) {
+      identical(db.notices.row(key), (old db).notices.row(key))
+        or ((old db).notices.row(key) is none
+          and db.notices.row(key)?.owner == key.0
+          and news.has(key.0))
+    }
+
+    send(edit db, edit tx, holder_id, heading, lines)
+  }
+}
+
+// What was done to someone's reservation, as they'd be told of it.
+pub data Deed { holder_id: Text, heading: Text, line: Text }
+
+pub fn canceled(holder_id: Text, title: Str, time: Str) -> Deed {
+  Deed {
+    holder_id,
+    heading: "The office canceled a reservation of yours.",
+    line: "{title} ({time})",
+  }
+}
+
+// Tells the holder of the deed, and the teachers of the clashes that it has ended. Each gets one
+// notice, apart from whoever did it.
+pub fn send_news(edit db: State, edit tx: Tx, deed: Deed?, ended: [LessonId]) {
+  var news = Map<Text, List<Text>>()
+  for id in ended {
+    about_lesson(edit news, db, id, "has its period back, so its clash is gone.")
+  }
+
+  _ = news.swap_remove(tx.user_id)
+  if deed is some(done) and done.holder_id != tx.user_id {
+    also = news.swap_remove(done.holder_id) else []
+    send(edit db, edit tx, done.holder_id, done.heading, [done.line] + also)
+  }
+
+  send_each(edit db, edit tx, "A clash of yours has ended.", news)
 }
 
 // What to tell each person whom a change to the calendar affects, by their id. `db` is the book as

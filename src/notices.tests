@@ -1,11 +1,12 @@
 import test_tabs { css }
 import server/scenarios { TestClient, checkpoint, wait }
+import ../share/terms { Period }
 import ./closures { snow_day, undo_snow_day }
 import ./dated { cancel_once, gym_on, reserve_once }
 import ./lessons { Staffroom, after_the_snow, anns_lesson, before_the_snow, move_lesson }
 import ./main { play }
 import ./notice_mail { mailed }
-import ./rotation { cancel_every, gym_every }
+import ./rotation { cancel_every, gym_every, reserve_every }
 import ./week { gym_day }
 
 // The lines of all of someone's notices, newest first.
@@ -107,5 +108,71 @@ test "a teacher is told when a cancellation ends their clash, unless they had se
     expect since.outgoing_calls("MAIL ann@example.com").size == news.size
     expect gym_day(ann, 5) == if has_moved { ["", "", "", "2B PE"] } else { ["", "2B PE", "", ""] }
     expect told(bo) == [] and told(office) == []
+  })
+}
+
+fn newest(user: TestClient) -> (Text, List<Text>) {
+  notice = copy user.send(Server.notices.mine())[0]
+  (notice.heading, notice.lines)
+}
+
+test "a teacher is told when a colleague moves or skips the lesson that had their period"
+    with scenarios {
+  play(() => {
+    Staffroom { office, ann, bo } = after_the_snow()
+    move_lesson(ann, anns_lesson(5), :clash, 4)
+    snow_day(office, 3)
+    reserve_every(bo, gym_every(4, 4), "4A PE")
+    undo_snow_day(office, 3)
+    wait(5m)
+    since = checkpoint()
+    move_lesson(ann, anns_lesson(5), :moved(4), each(none, some(Period(1))))
+    wait(5m)
+
+    news = "4A PE (Gym, Fri, Mar 5, period 4) {period_back}"
+    expect gym_day(bo, 5)[3] == "4A PE" and told(bo).size == 2 and told(ann).size == 3
+    expect newest(bo) == ("A clash of yours has ended.", [news]) and mailed(since, "bo") == [news]
+    expect since.outgoing_calls("MAIL").size == 1
+  })
+}
+
+test "one notice names each lesson that has its period back" with scenarios {
+  play(() => {
+    Staffroom { office, ann, bo } = before_the_snow()
+    for day in [4, 12] { move_lesson(ann, anns_lesson(day), :as_usual, 3) }
+    reserve_every(bo, gym_every(4, 3), "4A PE")
+    cancel_every(if each(true, false) { ann } else { office }, gym_every(4, 2))
+    expect bo.send(Server.notices.mine()).map(it => it.lines) == [
+      [
+        "4A PE (Gym, Thu, Mar 4, period 3) {period_back}",
+        "4A PE (Gym, Fri, Mar 12, period 3) {period_back}",
+      ],
+    ]
+  })
+}
+
+test "someone whose own event was in their way is told once if the office cancels it, and else not"
+    with scenarios {
+  play(() => {
+    Staffroom { office, bo, .. } = before_the_snow()
+    reserve_once(bo, gym_on(15, 2), "Retakes")
+    reserve_every(bo, gym_every(5, 2), "4A PE")
+    cancel_once(bo, gym_on(15, 2))
+    cancel_once(office, gym_on(5, 2))
+    expect bo.send(Server.notices.mine()).map(it => it.lines) == [
+      [
+        "Picture day (Gym, Fri, Mar 5, period 2)",
+        "4A PE (Gym, Fri, Mar 5, period 2) {period_back}",
+      ],
+    ]
+  })
+}
+
+test "nobody is told of a clash that ends after its day has passed" with scenarios {
+  play(() => {
+    Staffroom { ann, bo, .. } = after_the_snow()
+    wait(24h * 5)
+    cancel_once(bo, gym_on(5, 2))
+    expect told(ann).size == 1
   })
 }

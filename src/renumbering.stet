@@ -99,22 +99,7 @@ pub fn save(edit db: State, edit tx: Tx, school: School, summary: Text) -> Int {
   renumber(edit db, school, today)
   spec renumbered = db
   found = effects(before, db, today)
-  news = notices.lines_for(db, found)
-  for holder_id, lines in news {
-    invariant every user_id: Text {
-      is_told = news.has(user_id) and not _rest.has(user_id)
-      db.notices.count_in(:under(user_id))
-        == (old db).notices.count_in(:under(user_id)) + if is_told { 1 } else { 0 }
-    }
-
-    invariant every key: (Text, Text) {
-      identical(db.notices.row(key), (old db).notices.row(key))
-        or ((old db).notices.row(key) is none and db.notices.row(key)?.owner == key.0)
-    }
-
-    notices.send(edit db, edit tx, holder_id, summary, lines)
-  }
-
+  notices.send_each(edit db, edit tx, summary, notices.lines_for(db, found))
   db.latest_change = CalendarChange { summary, new_clashes: found.new_clashes }
   prove every id: LessonId {
     is_new_clash(before, db, today, id) == is_new_clash(before, renumbered, today, id)

@@ -112,6 +112,7 @@ export mutation cancel(user: User, edit db: State, edit tx: Tx, seen: Seen<Reser
   before = copy db
   db.rotating.remove(slot.id())
   db.drop_moves(((_, cycle_day, room, period)) => (cycle_day, room, period) == slot.id())
-  clashes.check_none_ends_too_late(before, db, access.school(db).local_time(tx.now))
-  notices.send_canceled(edit db, edit tx, saved.holder_id, saved.title, wording.slot(slot))
+  ended = clashes.ended_in_time(before, db, access.school(db).local_time(tx.now))
+  deed = notices.canceled(saved.holder_id, saved.title, wording.slot(slot))
+  notices.send_news(edit db, edit tx, deed, ended)
 }

@@ -138,15 +138,26 @@ pub State is saved_state.Stored {
     proved require kept_free_moves
 
     kept_own_notices = tx.keeps_rule(
-      "only a secretary sends a notice, and only its reader dismisses it",
+      "a notice is for its reader alone, and only they dismiss it",
       book_rules.only_own_notices(before, after, tx),
     )
     proved require kept_own_notices
+
+    kept_quiet = tx.keeps_rule(
+      "nobody is told of their own act, unless it changes the calendar",
+      book_rules.nobody_is_told_of_own_act(before, after, tx),
+    )
+    proved require kept_quiet
+
+    has_cause = book_rules.teachers_only_tell_of_ended_clashes(before, after, tx)
+    tx.guard_rule("a teacher only sends a notice to someone whose clash they've ended", has_cause)
 
     // These are proved of every change, and never run.
     if not tx.skips_proof {
       // No change can trip the guards in `invariants`.
       proved require if book_rules.is_sound(before) { book_rules.is_sound(after) }
+
+      proved require if book_rules.is_sound(before) { has_cause }
 
       proved require if book_rules.is_sound(before) {
         book_rules.spares_other_lessons(before, after, tx.user_id)

@@ -257,13 +257,41 @@ test "every rotating reservation has a day and a period that the school has" {
   }
 }
 
-test "only a secretary sends a notice, and only its reader dismisses it" {
-  rule = "only a secretary sends a notice, and only its reader dismisses it"
+test "a notice is for its reader alone, and only they dismiss it" {
+  rule = "a notice is for its reader alone, and only they dismiss it"
   expect is_allowed("office", db => db.notices.put(("bo", "2"), notice_for("bo")))
-  expect broken_rule("ann", db => db.notices.put(("bo", "2"), notice_for("bo"))) == rule
   expect broken_rule("office", db => db.notices.put(("bo", "2"), notice_for("ann"))) == rule
   expect broken_rule(each("ann", "office"), db => db.notices.put(("ann", "1"), notice_for("bo")))
     == rule
   expect is_allowed("ann", db => db.notices.remove(("ann", "1")))
   expect broken_rule(each("bo", "office"), db => db.notices.remove(("ann", "1"))) == rule
+}
+
+fn tell(edit db: State, user_id: Text) { db.notices.put((user_id, "2"), notice_for(user_id)) }
+
+test "nobody is told of their own act, unless it changes the calendar" {
+  user_id: Text = each("ann", "office")
+  expect broken_rule(user_id, db => tell(edit db, user_id))
+    == "nobody is told of their own act, unless it changes the calendar"
+  expect is_allowed("office", db => {
+    db.school = snowed_in(9)
+    tell(edit db, "office")
+  })
+}
+
+// Bo has Ann's period on March 4. He cancels that or another reservation, and someone is told.
+fn canceling_and_telling(period: Int, user_id: Text) -> Text? {
+  var before = sample_state()
+  before.dated.put(gym_on(4, 2), event_for("bo"))
+  broken_rule_from(before, "bo", db => {
+    db.dated.remove(gym_on(4, period))
+    tell(edit db, user_id)
+  })
+}
+
+test "a teacher only sends a notice to someone whose clash they've ended" {
+  rule = "a teacher only sends a notice to someone whose clash they've ended"
+  expect broken_rule("ann", db => tell(edit db, "bo")) == rule
+  expect canceling_and_telling(2, "ann") is none
+  expect canceling_and_telling(3, "ann") == rule and canceling_and_telling(2, "cy") == rule
 }

@@ -1,4 +1,4 @@
-// The office's notices to the person who is signed in.
+// The notices to the person who is signed in.
 import icons { Icon }
 import ../../share/wording
 import ../../src/notices
