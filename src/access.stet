@@ -24,12 +24,13 @@ pub fn own<T>(user: User, stored: Private<T>) -> read T? {
   stored.read(private_rows.read_as(user.id))
 }
 
-pub type Action = change | cancel
+// To move is to move or skip one lesson of a rotating reservation.
+pub type Action = change | move | cancel
 
 // The screens ask this too, so they offer only what the server would allow.
 table may(action: Action, is_holder: Bool, is_secretary: Bool) -> Bool {
   _       | true | _    => true
-  :cancel | _    | true => true
+  :move or :cancel | _    | true => true
   _       | _    | _    => false
 }
 
@@ -41,6 +42,10 @@ pub fn label(db: State, user: User, holder_id: Str, title: Title) -> Label {
     is_mine,
     may_cancel: may(:cancel, is_mine, roles.is_secretary(user.role)),
   }
+}
+
+pub fn may_move(user: User, label: Label) -> Bool {
+  may(:move, label.is_mine, roles.is_secretary(user.role))
 }
 
 pub fn dated_label(db: State, user: User, place: Place) -> Label? {

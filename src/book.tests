@@ -5,7 +5,7 @@ import calls { Seen }
 import server/scenarios { TestClient, wait }
 import ../share/terms { CycleLength }
 import ./agenda
-import ./clashes
+import ./clashes { Clash }
 import ./closures { snow_day, undo_snow_day }
 import ./dated { cancel_once, reserve_once }
 import ./lessons { move_lesson }
@@ -23,13 +23,14 @@ type Number = Int where 1 <= it <= 2
 type Row = Int where 2 <= it <= 4
 type Person = office | ann | bo
 
-// A toggle cancels what's there, and otherwise reserves. A lesson is moved by its own teacher.
+// A toggle cancels what's there, and otherwise reserves. A plain move is its own teacher's.
 type Step =
   | toggle_closure(MarchDay)
   | toggle_cycle_length
   | toggle_rotating(Person, Room, Number, Row)
   | toggle_dated(Person, Room, MarchDay, Row)
   | move(Room, MarchDay, Row, Row?)
+  | move_for_teacher(Person, Room, MarchDay, Row, Row?)
   | let_time_pass
 
 // The school is in Chicago, so by the evening it's tomorrow in UTC.
@@ -179,8 +180,12 @@ fn Paper.apply(edit self, step: Step, title: Text) -> Bool {
       }
     }
     :move(room, day, usual, to) => {
-      if not @move(room, day, usual, to.map(it => Int(it))) { return false }
-      @tell_of_ended_clashes(before, before.teacher_of(before.lesson_id(room, day, usual)))
+      teacher = @teacher_of(@lesson_id(room, day, usual))
+      return @apply(:move_for_teacher(teacher, room, day, usual, to), title)
+    }
+    :move_for_teacher(who, room, day, usual, to) => {
+      if not @move(who, room, day, usual, to.map(it => Int(it))) { return false }
+      @tell_of_ended_clashes(before, who)
     }
     :let_time_pass => {
       if @hour is :evening { @today += 1 }
@@ -216,8 +221,9 @@ fn Paper.has_its_room(self, id: LessonId) -> Bool {
   @lesson(id.slot.room, id.date.day, id.slot.period) is not none and not @clashes().has(id)
 }
 
-fn Paper.move(edit self, room: Room, day: Int, usual: Int, to: Int?) -> Bool {
-  if @lesson(room, day, usual) is none { return false }
+fn Paper.move(edit self, who: Person, room: Room, day: Int, usual: Int, to: Int?) -> Bool {
+  lesson = @lesson(room, day, usual) else return false
+  if who != lesson.holder and who is not :office { return false }
   is_taught = match @standing(room, day, usual) {
     :as_usual => @is_over(day, usual)
     :moved(period) => @is_over(day, period)
@@ -229,6 +235,12 @@ fn Paper.move(edit self, room: Room, day: Int, usual: Int, to: Int?) -> Bool {
     _ = @moves.swap_remove((room, day, usual))
   } else {
     @moves[(room, day, usual)] = to
+  }
+
+  if who != lesson.holder {
+    back: Str = if to == usual { " back" } else { "" }
+    what: Text = if to is some(period) { "moved{back} to period {period}" } else { "skipped" }
+    @tell(lesson, (room, day, usual), "was {what} by School office.")
   }
 
   true
@@ -349,8 +361,12 @@ fn send_step(clients: [TestClient], paper: Paper, step: Step, title: Text) {
       }
     }
     :move(room, day, usual, to) => {
+      teacher = paper.teacher_of(paper.lesson_id(room, day, usual))
+      send_step(clients, paper, :move_for_teacher(teacher, room, day, usual, to), title)
+    }
+    :move_for_teacher(who, room, day, usual, to) => {
       (id, seen) = (paper.lesson_id(room, day, usual), paper.standing(room, day, usual))
-      move_lesson(clients[Int(paper.teacher_of(id))], id, seen, to.map(it => Period(it)))
+      move_lesson(clients[Int(who)], id, seen, to.map(it => Period(it)))
     }
     :let_time_pass => wait(1m * paper.hour.minutes_to_next)
   }
@@ -367,17 +383,21 @@ fn expect_same_weeks(office: TestClient, paper: Paper, room: Room) {
   }
 }
 
-fn expect_same_report(office: TestClient, paper: Paper) {
-  listed = office.send(Server.clashes.report()).clashes.filter(it => it.lesson.standing is :clash)
-  expect listed.map(clash => (clash.lesson.id, clash.is_new))
+fn expect_same_report(listed: [Clash], paper: Paper) {
+  expect listed
+      .filter(it => it.lesson.standing is :clash)
+      .map(clash => (clash.lesson.id, clash.is_new))
     == paper.clashes().map(id => (id, paper.new_clashes.has(id)))
 }
 
-fn expect_same_news(client: TestClient, who: Person, paper: Paper) {
+fn expect_same_news(client: TestClient, who: Person, paper: Paper, for_office: [Clash]) {
   expect told(client).sorted() == paper.notices.filter(it => it.0 == who).map(it => it.1).sorted()
   own = client.send(Server.agenda.mine()).clashes
   expect own.map(lesson => lesson.id) == paper.clashes().filter(id => paper.teacher_of(id) == who)
   for lesson in own {
+    // The secretary is offered just what the teacher is.
+    expect for_office.any(it => it.lesson.id == lesson.id and it.lesson.offers == lesson.offers)
+
     (room, day) = (lesson.id.slot.room, lesson.id.date.day)
     expect lesson.rival?.title == paper.page(room, day).bookings.get(lesson.id.slot.period)?.title
     expect lesson.offers.map(offer => Int(offer.period))
@@ -421,8 +441,9 @@ fn play_term(steps: [Step]) {
       is_accepted = paper.apply(step, "Step {i}")
       expect is_accepted != (send_step(clients, before, step, "Step {i}") fails _)
       for room in Room.all { expect_same_weeks(clients[0], paper, room) }
-      expect_same_report(clients[0], paper)
-      for who in Person.all { expect_same_news(clients[Int(who)], who, paper) }
+      listed = clients[0].send(Server.clashes.report()).clashes
+      expect_same_report(listed, paper)
+      for who in Person.all { expect_same_news(clients[Int(who)], who, paper, listed) }
     }
   })
 }
@@ -461,8 +482,9 @@ test "the server agrees with a paper book about moves that come back, or can't" 
     shift,
     :toggle_rotating(:bo, :library, 2, 3),
     shift,
-    :move(:library, 8, 2, 4),
-    :move(:library, 8, 3, none),
+    :move_for_teacher(:bo, :library, 8, 2, 4),
+    :move_for_teacher(:office, :library, 8, 2, 4),
+    :move_for_teacher(:office, :library, 8, 3, none),
     :move(:library, 8, 2, 3),
     shift,
     :toggle_dated(:bo, :library, 8, 3),

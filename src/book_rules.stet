@@ -52,13 +52,13 @@ fn may_change(tx: Tx, old_holder: Text?, new_holder: Text?) -> Bool {
   was_own and new_holder == tx.user_id
 }
 
-// A secretary's change can drop a move, but only along with its reservation, or as
-// `calendar_leaves_moves` says.
+// What a change to the calendar may do is in `calendar_leaves_moves`.
 pub fn only_own_lessons(before: State, after: State, tx: Tx) -> Bool {
-  after.school != before.school or after.moves.all_changes(before.moves, (id, _, move) => {
+  after.school != before.school or after.moves.all_changes(before.moves, (id, _, _) => {
     (_, cycle_day, room, period) = id
-    before.rotating.get((cycle_day, room, period))?.holder_id == tx.user_id
-      or (move is none and roles.is_secretary(tx.role) and not has_reservation(after, id))
+    teacher_id = before.rotating.get((cycle_day, room, period))?.holder_id else return false
+    teacher_id == tx.user_id
+      or (roles.is_secretary(tx.role) and after.notices.count_under(teacher_id) > before.notices.count_under(teacher_id))
   })
 }
 
@@ -215,7 +215,7 @@ pub spec fn is_told(before: State, after: State, user_id: Text) -> Bool {
 // ## The harm that the rules are there to prevent
 
 // Unless the calendar changes, nobody's change takes a room from someone else's lesson. Only
-// canceling its reservation can.
+// canceling its reservation can, or a secretary's moving or skipping that very lesson.
 pub spec fn spares_other_lessons(before: State, after: State, user_id: Str) -> Bool {
   every id: LessonId {
     (day, usual) = (RoomDay.of_lesson(id), id.slot.period)
@@ -225,6 +225,7 @@ pub spec fn spares_other_lessons(before: State, after: State, user_id: Str) -> B
         and was.calendar.cycle_day(id.date) == id.slot.cycle_day
         and before.rotating.row(id.slot.id())?.holder_id != user_id
         and after.rotating.row(id.slot.id()) is not none
+        and after.moves.row(id.move_id()) == before.moves.row(id.move_id())
         and book.period_held(before, day, usual) is some(period) {
       book.period_held(after, day, usual) == period
     }

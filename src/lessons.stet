@@ -4,11 +4,13 @@ import zone { LocalTime }
 import server/backend { Tx, User }
 import ../share/terms { Bell, Label, LessonId, Period, Place, Room, Standing, Title }
 import ./access
+import ./account
 import ./book { RoomDay }
 import ./book_rules
 import ./clashes
 import ./dated
 import ./notices
+import ./roles
 import ./state { Move, State }
 
 // A free period that a lesson can move to. `busy_with` is what its teacher has in the other room.
@@ -29,7 +31,8 @@ pub fn describe(db: State, user: User, now: LocalTime, day: RoomDay, usual: Peri
   claim if succeeds and result is some(lesson) { offers_a_way_out(db, user, now, lesson) }
 
   label = try access.rotating_label(db, user, day.slot(usual))
-  may_move = label.is_mine and not is_over(db, now, day, usual)
+  teacher_id = try db.rotating.get(day.slot(usual).id())?.holder_id
+  may_move = access.may_move(user, label) and not is_over(db, now, day, usual)
   is_in_place = book.period_held(db, day, usual) == usual
   Lesson {
     id: day.lesson_id(usual),
@@ -37,17 +40,17 @@ pub fn describe(db: State, user: User, now: LocalTime, day: RoomDay, usual: Peri
     standing: try book.standing(db, day, usual),
     rival: if is_in_place { none } else { keeper_label(db, user, day, usual) },
     may_move,
-    offers: if may_move { offers(db, user, now, day) } else { [] },
+    offers: if may_move { offers(db, teacher_id, now, day) } else { [] },
   }
 }
 
-// A teacher may move their own clashing lesson until its day has passed. Whoever may move a lesson
-// is offered just the periods that can be had in its room on its date.
+// Its teacher or a secretary may move a clashing lesson until its day has passed. Whoever may move
+// a lesson is offered just the periods that can be had in its room on its date.
 pub spec fn offers_a_way_out(db: State, user: User, now: LocalTime, lesson: Lesson) -> Bool {
   LessonId { date, slot } = lesson.id
-  is_own = db.rotating.row(slot.id())?.holder_id == user.id
+  is_theirs = db.rotating.row(slot.id())?.holder_id == user.id or roles.is_secretary(user.role)
   if not lesson.may_move {
-    return not (is_own and lesson.standing is :clash and date >= now.date)
+    return not (is_theirs and lesson.standing is :clash and date >= now.date)
   }
 
   if db.school is some(school) and school.calendar.cycle_day(date) == slot.cycle_day {
@@ -65,7 +68,7 @@ fn keeper_label(db: State, user: User, day: RoomDay, period: Period) -> Label? {
   }
 }
 
-fn offers(db: State, user: User, now: LocalTime, day: RoomDay) -> List<Offer> {
+fn offers(db: State, teacher_id: Str, now: LocalTime, day: RoomDay) -> List<Offer> {
   claim if succeeds
       and db.school is some(saved)
       and saved.calendar.cycle_day(day.date) == day.cycle_day {
@@ -82,14 +85,24 @@ fn offers(db: State, user: User, now: LocalTime, day: RoomDay) -> List<Offer> {
     .map(period => Offer {
       period,
       bell: school.bells[period - 1],
-      busy_with: busy_with(db, user, day, period),
+      busy_with: busy_with(db, teacher_id, day, period),
     })
 }
 
-fn busy_with(db: State, user: User, day: RoomDay, period: Period) -> Title? {
+fn busy_with(db: State, teacher_id: Str, day: RoomDay, period: Period) -> Title? {
   for room in Room.all {
-    label = keeper_label(db, user, RoomDay { ..day, room }, period) else continue
-    if label.is_mine { return label.title }
+    there = RoomDay { ..day, room }
+    match book.keeper(db, there, period) {
+      some(:dated) => if db.dated.get(there.place(period).id()) is some(event)
+          and event.holder_id == teacher_id {
+        return event.title
+      }
+      some(:lesson(usual)) => if book.lesson(db, there, usual) is some(lesson)
+          and lesson.holder_id == teacher_id {
+        return lesson.title
+      }
+      none => {}
+    }
   }
 
   none
@@ -115,10 +128,12 @@ export mutation move(edit db: State, edit tx: Tx, id: LessonId, seen: Seen<Stand
     book.period_held(db, RoomDay.of_lesson(id), id.slot.period) == to
   }
 
-  // A teacher who sees their clash can take any period that's offered, or skip the lesson.
+  // Its teacher or a secretary who sees a clash can take any period that's offered, or skip the
+  // lesson.
   claim if (old db).school is some(school)
       and book.is_clash(old db, school.calendar, id)
-      and (old db).rotating.row(id.slot.id())?.holder_id == (old tx).user_id
+      and ((old db).rotating.row(id.slot.id())?.holder_id == (old tx).user_id
+        or roles.is_secretary((old tx).role))
       and seen.value is :clash
       and id.date >= school.local_time((old tx).now).date
       and (if to is some(period) {
@@ -153,7 +168,8 @@ export mutation move(edit db: State, edit tx: Tx, id: LessonId, seen: Seen<Stand
   }
 
   LessonId { date, slot } = id
-  seen.check_unchanged(movable_standing(db, tx, id))
+  saved = access.rotating(db, tx, slot, :move)
+  seen.check_unchanged(movable_standing(db, id, tx.now))
   if to is some(period) {
     dated.check_available(db, Place { date, room: slot.room, period }, tx.now)
   }
@@ -166,7 +182,8 @@ export mutation move(edit db: State, edit tx: Tx, id: LessonId, seen: Seen<Stand
   }
 
   ended = clashes.ended_in(before, db, RoomDay.of_lesson(id)).filter(other => other != id)
-  notices.send_news(edit db, edit tx, none, ended)
+  deed = notices.moved(saved, id, to, account.name_of(db, tx.user_id))
+  notices.send_news(edit db, edit tx, deed, ended)
 
   prove every other: LessonId {
     (day, usual) = (RoomDay.of_lesson(other), other.slot.period)
@@ -175,17 +192,16 @@ export mutation move(edit db: State, edit tx: Tx, id: LessonId, seen: Seen<Stand
   }
 }
 
-// Fails unless the lesson is the caller's, is on that date, and is still to come.
-fn movable_standing(db: State, tx: Tx, id: LessonId) -> Standing {
+// Fails unless the lesson is on that date, and is still to come.
+fn movable_standing(db: State, id: LessonId, now: Moment) -> Standing {
   LessonId { date, slot } = id
-  _ = access.rotating(db, tx, slot, :change)
   school = access.school(db)
   if school.calendar.cycle_day(date) != slot.cycle_day {
     fail calls.invalid("The calendar has changed, so that date is no longer Day {slot.cycle_day}.")
   }
 
   day = RoomDay.of_lesson(id)
-  if is_over(db, school.local_time(tx.now), day, slot.period) {
+  if is_over(db, school.local_time(now), day, slot.period) {
     fail calls.invalid("That lesson is already over.")
   }
 

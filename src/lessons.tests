@@ -1,8 +1,11 @@
 import tasks
+import test_tabs { css }
 import server/scenarios { TestClient, wait }
+import ./agenda
 import ./closures { snow_day }
 import ./dated { cancel_once, gym_on, reserve_once }
 import ./main { play }
+import ./notices { told }
 import ./people { invited }
 import ./rotation { cancel_every, gym_every, reserve_every }
 import ./school { march }
@@ -31,19 +34,21 @@ pub fn move_lesson(teacher: TestClient, id: LessonId, seen: Standing, to: Period
   teacher.send(Server.lessons.move(id, Seen.of(seen), to))
 }
 
-test "only its teacher moves a lesson, and only to a free period" with scenarios {
+test "a colleague can't move a lesson, and its teacher or a secretary only to a free period"
+    with scenarios {
   play(() => {
     Staffroom { office, ann, bo } = after_the_snow()
     reserve_every(bo, gym_every(4, 3), "4A PE")
-    for other in [copy bo, office] {
-      expect move_lesson(other, anns_lesson(5), :clash, 4) fails e and e.kind is :forbidden
+    for to in [some(Period(4)), none] {
+      expect move_lesson(bo, anns_lesson(5), :clash, to) fails e and e.kind is :forbidden
     }
 
-    expect move_lesson(ann, anns_lesson(5), :clash, 2) fails e
+    mover = if each(true, false) { ann } else { office }
+    expect move_lesson(mover, anns_lesson(5), :clash, 2) fails e
       and e.message.contains("already taken")
-    expect move_lesson(ann, anns_lesson(5), :clash, 3) fails e
+    expect move_lesson(mover, anns_lesson(5), :clash, 3) fails e
       and e.message.contains("already taken")
-    move_lesson(ann, anns_lesson(5), :clash, 4)
+    move_lesson(mover, anns_lesson(5), :clash, 4)
     expect reserve_once(bo, gym_on(5, 4), "Retakes") fails e and e.message.contains("already taken")
   })
 }
@@ -148,5 +153,70 @@ test "two moves and a dated reservation race for one period, and exactly one get
     ]
     replies = simulate(only: [], () => tasks.map_index(3, i => attempts[i].send()))
     expect replies.count(reply => reply.status() == 200) == 1
+  })
+}
+
+// ## A secretary acts for a teacher
+
+test "the secretary moves, skips and moves back a lesson from the week, and its teacher is told"
+    with scenarios, test_tabs {
+  play(() => {
+    Staffroom { office, ann, .. } = before_the_snow()
+    reserve_once(ann, Place { ..gym_on(4, 3), room: :library }, "Story time")
+    reserve_once(office, Place { ..gym_on(4, 4), room: :library }, "Staff meeting")
+    tab = office.open_tab("/")
+    tab.click("Thu, Mar 4, period 2: 2B PE, Ann")
+    expect tab.texts(css(".offer b")) == ["Period 1", "Period 3", "Period 4"]
+    expect tab.texts(css(".offer .warning")) == ["Ann has Story time"]
+    expect not tab.is_visible("Rename")
+    tab.click("Move 2B PE on Thu, Mar 4 to period 4")
+    tab.click("2B PE moved to period 4")
+    tab.click("Skip 2B PE on Thu, Mar 4")
+    tab.click("2B PE skipped")
+    tab.click("Move 2B PE on Thu, Mar 4 to period 2")
+    expect tab.is_visible("Thu, Mar 4, period 2: 2B PE, Ann") and told(office) == []
+
+    lesson = "2B PE (Gym, Thu, Mar 4, period 2)"
+    expect ann.send(Server.notices.mine()).map(it => it.lines) == [
+      ["{lesson} was moved back to period 2 by School office."],
+      ["{lesson} was skipped by School office."],
+      ["{lesson} was moved to period 4 by School office."],
+    ]
+  })
+}
+
+test "a secretary's own list and count have nobody else's clash" with scenarios {
+  play(() => {
+    Staffroom { office, .. } = after_the_snow()
+    expect office.send(Server.agenda.mine()).clashes.is_empty()
+    expect office.send(Server.agenda.clash_count()) == 0
+  })
+}
+
+test "a secretary's move that frees a teacher's other lesson is one notice" with scenarios {
+  play(() => {
+    Staffroom { office, ann, .. } = before_the_snow()
+    move_lesson(ann, anns_lesson(4), :as_usual, 3)
+    reserve_every(ann, gym_every(4, 3), "2B dance")
+    move_lesson(office, anns_lesson(4), :moved(3), 4)
+    expect ann.send(Server.notices.mine()).map(it => it.lines) == [
+      [
+        "2B PE (Gym, Thu, Mar 4, period 2) was moved to period 4 by School office.",
+        "2B dance (Gym, Thu, Mar 4, period 3) has its period back, so its clash is gone.",
+      ],
+    ]
+  })
+}
+
+test "a teacher and the secretary race to settle one clash, and exactly one does" with scenarios {
+  play(() => {
+    Staffroom { office, ann, .. } = after_the_snow()
+    attempts = [
+      ann.new_call(Server.lessons.move(anns_lesson(5), Seen.of(Standing.clash), 4)),
+      office.new_call(Server.lessons.move(anns_lesson(5), Seen.of(Standing.clash), 3)),
+    ]
+    replies = simulate(only: [], () => tasks.map_index(2, i => attempts[i].send()))
+    expect replies.count(reply => reply.status() == 200) == 1
+    expect told(ann).size == if replies[1].status() == 200 { 2 } else { 1 }
   })
 }

@@ -2,13 +2,13 @@
 import time { Date }
 import server/backend { Tx, User }
 import server/private_rows { Private }
-import ../share/terms { LessonId, Place }
+import ../share/terms { LessonId, Period, Place }
 import ../share/wording
 import ./access
 import ./book { RoomDay }
 import ./notice_mail
 import ./renumbering { Effects }
-import ./state { Notice, State }
+import ./state { Notice, Rotating, State }
 
 pub data Shown { key id: Text, sent_on: Date, heading: Text, lines: List<Text> }
 
@@ -76,7 +76,7 @@ pub fn send_each(edit db: State, edit tx: Tx, heading: Text, news: Map<Text, Lis
   }
 }
 
-// What was done to someone's reservation, as they'd be told of it.
+// What was done to someone's reservation or lesson, as they'd be told of it.
 pub data Deed { holder_id: Text, heading: Text, line: Text }
 
 pub fn canceled(holder_id: Text, title: Str, time: Str) -> Deed {
@@ -87,18 +87,32 @@ pub fn canceled(holder_id: Text, title: Str, time: Str) -> Deed {
   }
 }
 
+pub fn moved(lesson: Rotating, id: LessonId, to: Period?, by_whom: Str) -> Deed {
+  what: Text = match to {
+    some(period) if period == id.slot.period => "moved back to period {period}"
+    some(period) => "moved to period {period}"
+    none => "skipped"
+  }
+
+  Deed {
+    holder_id: lesson.holder_id,
+    heading: "The office changed a lesson of yours.",
+    line: "{lesson_name(lesson, id)} was {what} by {by_whom}.",
+  }
+}
+
 // Tells the holder of the deed, and the teachers of the clashes that it has ended. Each gets one
 // notice, apart from whoever did it.
-pub fn send_news(edit db: State, edit tx: Tx, deed: Deed?, ended: [LessonId]) {
+pub fn send_news(edit db: State, edit tx: Tx, deed: Deed, ended: [LessonId]) {
   var news = Map<Text, List<Text>>()
   for id in ended {
     about_lesson(edit news, db, id, "has its period back, so its clash is gone.")
   }
 
   _ = news.swap_remove(tx.user_id)
-  if deed is some(done) and done.holder_id != tx.user_id {
-    also = news.swap_remove(done.holder_id) else []
-    send(edit db, edit tx, done.holder_id, done.heading, [done.line] + also)
+  if deed.holder_id != tx.user_id {
+    also = news.swap_remove(deed.holder_id) else []
+    send(edit db, edit tx, deed.holder_id, deed.heading, [deed.line] + also)
   }
 
   send_each(edit db, edit tx, "A clash of yours has ended.", news)
@@ -161,8 +175,11 @@ pub fn lines_for(db: State, effects: Effects) -> Map<Text, List<Text>> {
 
 fn about_lesson(edit lines: Map<Text, List<Text>>, db: State, id: LessonId, news: Str) {
   saved = db.rotating.get(id.slot.id()) else panic("a lesson has a reservation")
-  place = Place { date: id.date, room: id.slot.room, period: id.slot.period }
-  lines.get_or_insert(saved.holder_id, []).push("{saved.title} ({wording.place(place)}) {news}")
+  lines.get_or_insert(saved.holder_id, []).push("{lesson_name(saved, id)} {news}")
+}
+
+fn lesson_name(lesson: Rotating, id: LessonId) -> Text {
+  "{lesson.title} ({wording.place(RoomDay.of_lesson(id).place(id.slot.period))})"
 }
 
 fn about_event(edit lines: Map<Text, List<Text>>, db: State, place: Place, news: Str) {

@@ -120,7 +120,7 @@ pub State is saved_state.Stored {
     proved require kept_own_dated
 
     kept_own_lessons = tx.keeps_rule(
-      "only its teacher moves a lesson",
+      "only its teacher moves a lesson, or a secretary who tells them",
       book_rules.only_own_lessons(before, after, tx),
     )
     proved require kept_own_lessons

@@ -147,11 +147,21 @@ test "a dated reservation only takes a free period" {
   expect is_allowed("office", db => db.dated.put(library.id(), event_for("office")))
 }
 
-test "only its teacher moves a lesson" {
+test "only its teacher moves a lesson, or a secretary who tells them" {
+  rule = "only its teacher moves a lesson, or a secretary who tells them"
   move = Move { to: each(some(Period(4)), none) }
   expect is_allowed("ann", db => db.moves.put(anns_lesson, move))
-  expect broken_rule(each("bo", "office"), db => db.moves.put(anns_lesson, move))
-    == "only its teacher moves a lesson"
+  expect broken_rule(each("bo", "office"), db => db.moves.put(anns_lesson, move)) == rule
+  expect moving_and_telling("office", move, "ann") is none
+  expect moving_and_telling("office", move, "bo") == rule
+  expect moving_and_telling("bo", move, "ann") == rule
+}
+
+fn moving_and_telling(user_id: Str, move: Move, told_id: Text) -> Text? {
+  broken_rule(user_id, db => {
+    db.moves.put(anns_lesson, move)
+    tell(edit db, told_id)
+  })
 }
 
 test "a lesson only moves to a free period" {
@@ -174,13 +184,15 @@ fn after_anns_move() -> State {
   sample
 }
 
-test "a secretary drops a move along with its reservation, and not by itself" {
-  (before, rule) = (after_anns_move(), "only its teacher moves a lesson")
+test "a secretary who drops a move tells its teacher" {
+  (before, rule) =
+    (after_anns_move(), "only its teacher moves a lesson, or a secretary who tells them")
   expect broken_rule_from(before, each("bo", "office"), db => db.moves.remove(anns_lesson)) == rule
 
   canceling = broken_rule_from(before, "office", db => {
     db.rotating.remove(day_four.id())
     db.moves.remove(anns_lesson)
+    tell(edit db, "ann")
   })
 
   expect canceling is none

@@ -1,4 +1,4 @@
-// Where one lesson stands, and the free periods that its teacher can move it to.
+// Where one lesson stands, and the free periods that its teacher or a secretary can move it to.
 import calls
 import widgets/toasts
 import ../../share/terms { Period }
@@ -8,6 +8,7 @@ import ../../src/lessons { Lesson }
 pub view LessonMover(lesson: Lesson, on.done) {
   live decision = calls.deciding_on(lesson.standing)
   live subject = "{lesson.label.title} on {wording.short_date(lesson.id.date)}"
+  live teacher_has: Text = if lesson.label.is_mine { "You have" } else { "{lesson.label.holder} has" }
 
   fn move_to(period: Period?) {
     outcome: Text = if period is some(to) { "is now in period {to}" } else { "is skipped" }
@@ -35,7 +36,7 @@ pub view LessonMover(lesson: Lesson, on.done) {
         >
           <b>"Period {offer.period}"</b>
           <small>{wording.bell(offer.bell)}</small>
-          if offer.busy_with is some(title) { <small class="warning">"You have {title}"</small> }
+          if offer.busy_with is some(title) { <small class="warning">"{@teacher_has} {title}"</small> }
         </button>
       }
       if lesson.standing is not :skipped {
