@@ -29,9 +29,9 @@ pub type Action = change | move | cancel
 
 // The screens ask this too, so they offer only what the server would allow.
 table may(action: Action, is_holder: Bool, is_secretary: Bool) -> Bool {
-  _       | true | _    => true
+  _                | true | _    => true
   :move or :cancel | _    | true => true
-  _       | _    | _    => false
+  _                | _    | _    => false
 }
 
 pub fn label(db: State, user: User, holder_id: Str, title: Title) -> Label {

@@ -58,7 +58,8 @@ pub fn only_own_lessons(before: State, after: State, tx: Tx) -> Bool {
     (_, cycle_day, room, period) = id
     teacher_id = before.rotating.get((cycle_day, room, period))?.holder_id else return false
     teacher_id == tx.user_id
-      or (roles.is_secretary(tx.role) and after.notices.count_under(teacher_id) > before.notices.count_under(teacher_id))
+      or (roles.is_secretary(tx.role)
+        and after.notices.count_under(teacher_id) > before.notices.count_under(teacher_id))
   })
 }
 
@@ -90,9 +91,7 @@ fn is_free(db: State, id: PlaceId) -> Bool {
 
 pub fn only_own_notices(before: State, after: State, tx: Tx) -> Bool {
   after.notices.all_changes(before.notices, ((user_id, _), old_row, new_row) => {
-    if old_row is none {
-      return new_row?.owner == user_id
-    }
+    if old_row is none { return new_row?.owner == user_id }
 
     user_id == tx.user_id and new_row is none
   })
@@ -101,16 +100,20 @@ pub fn only_own_notices(before: State, after: State, tx: Tx) -> Bool {
 // A secretary is told what their own change to the calendar has done to their reservations.
 pub fn nobody_is_told_of_own_act(before: State, after: State, tx: Tx) -> Bool {
   after.school != before.school
-    or after.notices.all_changes(before.notices, ((user_id, _), _, row) => row is none or user_id != tx.user_id)
+    or after.notices.all_changes(
+      before.notices,
+      ((user_id, _), _, row) => row is none or user_id != tx.user_id,
+    )
 }
 
 pub fn teachers_only_tell_of_ended_clashes(before: State, after: State, tx: Tx) -> Bool {
-  roles.is_secretary(tx.role) or after.notices.all_changes(before.notices, ((user_id, _), _, row) => {
-    if row is none { return true }
-    school = before.school else return false
-    ended = clashes.ended(before, after, school.calendar.first_day) catch _ { return false }
-    ended.any(id => after.rotating.get(id.slot.id())?.holder_id == user_id)
-  })
+  roles.is_secretary(tx.role)
+    or after.notices.all_changes(before.notices, ((user_id, _), _, row) => {
+      if row is none { return true }
+      school = before.school else return false
+      ended = clashes.ended(before, after, school.calendar.first_day) catch _ { return false }
+      ended.any(id => after.rotating.get(id.slot.id())?.holder_id == user_id)
+    })
 }
 
 // ## What's true of the saved rows

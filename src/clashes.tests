@@ -1,9 +1,12 @@
 import test_tabs { BrowserTab, css }
-import server/scenarios { TestClient, becomes_true, wait }
+import server/scenarios { TestClient, becomes_true, checkpoint, wait }
 import ./closures { snow_day, undo_snow_day }
-import ./dated { gym_on, reserve_once }
+import ./dated { cancel_once, gym_on, reserve_once }
 import ./lessons { Staffroom, after_the_snow, anns_lesson, before_the_snow, move_lesson }
 import ./main { play }
+import ./notice_mail { mailed }
+import ./notices { told }
+import ./people { id_of }
 import ./rotation { gym_every, reserve_every }
 import ./school { march }
 
@@ -89,6 +92,60 @@ test "a clash that's settled by skipping stays listed" with scenarios {
     Staffroom { ann, .. } = after_the_snow()
     move_lesson(ann, anns_lesson(5), :clash, none)
     expect standings(ann) == [(anns_lesson(5), :skipped)]
+  })
+}
+
+// ## Settling a clash from the list
+
+const settle = "Settle 2B PE, Fri, Mar 5, Gym, period 2"
+
+test "the secretary settles a teacher's clash from the list, and the teacher can still change it"
+    with scenarios, test_tabs {
+  play(() => {
+    Staffroom { office, ann, bo } = after_the_snow()
+    expect not bo.open_tab("/clashes").is_visible(settle)
+    wait(5m)
+    (tab, since) = (office.open_tab("/clashes"), checkpoint())
+    tab.click(settle)
+    expect tab.texts(css(".offer b")) == ["Period 1", "Period 3", "Period 4"]
+    tab.click("Move 2B PE on Fri, Mar 5 to period 3")
+    expect tab.texts(css("td .status")) == ["Moved to period 3"] and tab.count(css("dialog")) == 0
+    wait(5m)
+
+    news = "2B PE (Gym, Fri, Mar 5, period 2) was moved to period 3 by School office."
+    expect told(ann)[0] == news and told(ann).size == 2 and mailed(since, "ann") == [news]
+    expect since.outgoing_calls("MAIL").size == 1
+    move_lesson(ann, anns_lesson(5), :moved(3), 1)
+    expect standings(ann) == [(anns_lesson(5), :moved(1))] and told(ann).size == 2
+  })
+}
+
+test "the secretary settles a disabled teacher's clash, and no mail goes to them"
+    with scenarios, test_tabs {
+  play(() => {
+    Staffroom { office, .. } = after_the_snow()
+    wait(5m)
+    office.send(Server.people.set_disabled(id_of(office, "Ann"), true))
+    (tab, since) = (office.open_tab("/clashes"), checkpoint())
+    tab.click(settle)
+    tab.click("Move 2B PE on Fri, Mar 5 to period 3")
+    expect standings(office) == [(anns_lesson(5), :moved(3))]
+    tab.click("Change 2B PE, Fri, Mar 5, Gym, period 2")
+    tab.click("Skip 2B PE on Fri, Mar 5")
+    wait(5m)
+    expect standings(office) == [(anns_lesson(5), :skipped)]
+    expect since.outgoing_calls("MAIL").is_empty()
+  })
+}
+
+test "a clash that ends while its dialog is open offers nothing more" with scenarios, test_tabs {
+  play(() => {
+    Staffroom { office, bo, .. } = after_the_snow()
+    tab = office.open_tab("/clashes")
+    tab.click(settle)
+    cancel_once(bo, gym_on(5, 2))
+    expect becomes_true(15s, () => tab.is_visible("This clash is gone."))
+    expect tab.count(css(".offers")) == 0
   })
 }
 

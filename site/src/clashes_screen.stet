@@ -1,11 +1,13 @@
-// Every clash that's still to come, and whether its teacher has dealt with it.
+// Every clash that's still to come, and whether it has been dealt with.
 import fields
 import icons { Icon }
 import time { Date }
 import extra/data_table { DataTable }
-import ../../share/terms { Room }
+import ../../share/terms { CycleDay, LessonId, Period, Room, Slot }
 import ../../share/wording
 import ../../src/clashes { Clash }
+import ./lesson_mover { ThisLesson }
+import ./parts { TitledDialog }
 import ./shell { Shell }
 
 // The search only reads fields, so every word that a cell shows is in one.
@@ -14,12 +16,15 @@ data Row {
   day: Text,
   badge: Text,
   room: Room,
+  cycle_day: CycleDay,
+  period: Period,
   place: Text,
   lesson: Text,
   teacher: Text,
   rival: Text,
   rival_holder: Text,
   status: Text,
+  action: Text,  // This is empty for someone who can't move the lesson.
   is_waiting: Bool,
   is_new: Bool,
 }
@@ -33,6 +38,8 @@ fn Row.new(clash: Clash) -> Row {
     day: wording.short_date(lesson.id.date),
     badge: if clash.is_new { "New" } else { "" },
     room: lesson.id.slot.room,
+    cycle_day: lesson.id.slot.cycle_day,
+    period: lesson.id.slot.period,
     place: "{lesson.id.slot.room.label}, period {lesson.id.slot.period}",
     lesson: lesson.label.title,
     teacher: lesson.label.holder,
@@ -43,9 +50,20 @@ fn Row.new(clash: Clash) -> Row {
       :skipped => "Skipped"
       else => "Needs a period"
     },
+    action: if not lesson.may_move {
+      ""
+    } else if lesson.standing is :clash {
+      "Settle"
+    } else {
+      "Change"
+    },
     is_waiting: lesson.standing is :clash,
     is_new: clash.is_new,
   }
+}
+
+fn Row.id(self) -> LessonId {
+  LessonId { date: @date, slot: Slot { cycle_day: @cycle_day, room: @room, period: @period } }
 }
 
 view ClashesScreen() at "/clashes" in Shell {
@@ -57,16 +75,17 @@ view ClashesScreen() at "/clashes" in Shell {
     data_table.column("room", "Room", filter: true, options: @rooms, also_shows: ["place"]),
     data_table.column("lesson", "Lesson", also_shows: ["teacher"]),
     data_table.column("rival", "Who keeps the room", also_shows: ["rival_holder"]),
-    data_table.column("status", "Status", filter: true),
+    data_table.column("status", "Status", filter: true, also_shows: ["action"]),
   ]
   live table =
     data_table.table(@rows, row => "{row.date} {row.place}", @columns, default_sort: "date")
+  var opened: LessonId? = none
 
   <title>"Clashes"</title>
   <hgroup>
     <h1>"Clashes"</h1>
     <p>
-      "A dated reservation keeps the room for that day only. The lesson's teacher picks another period."
+      "A dated reservation keeps the room for that day only. The lesson's teacher, or the office, picks another period."
     </p>
   </hgroup>
   <dl class="stats">
@@ -82,11 +101,35 @@ view ClashesScreen() at "/clashes" in Shell {
     label="Clashes"
     empty="There are no clashes. Every lesson has its room."
   >
-    view cell(row, field) { <ClashCell row={row} field={field}/> }
+    view cell(row, field) {
+      <ClashCell row={row} field={field} on.open={@opened = row.id()}/>
+    }
   </DataTable>
+  if @opened is some(id) {
+    <ClashDialog id={id} clashes={@report.clashes} on.close={@opened = none}/>
+  }
 }
 
-view ClashCell(row: Row, field: Str) {
+// It finds its lesson in the latest list, so that it follows other people's changes.
+view ClashDialog(id: LessonId, clashes: List<Clash>, on.close) {
+  live found = clashes.first_where(clash => clash.lesson.id == id)?.lesson
+
+  <TitledDialog
+    title={
+      if @found is some(lesson) { "{lesson.label.title} ({lesson.label.holder})" } else { "Lesson" }
+    }
+    subtitle={wording.slot(id.slot)}
+    on.close={on.close()}
+  >
+    if @found is some(lesson) {
+      <ThisLesson lesson={lesson} on.done={on.close()}/>
+    } else {
+      <p>"This clash is gone."</p>
+    }
+  </TitledDialog>
+}
+
+view ClashCell(row: Row, field: Str, on.open) {
   match field {
     "date" => {
       <a href="/?date={row.date}&room={row.room.name}">{row.day}</a>
@@ -97,8 +140,19 @@ view ClashCell(row: Row, field: Str) {
     "rival" => <div class="two-lines">
       <span>{row.rival}</span><small>{row.rival_holder}</small>
     </div>
-    else => <span class="status" class.danger={row.is_waiting} class.success={not row.is_waiting}>
-      {row.status}
-    </span>
+    else => <div class="row">
+      <span class="status" class.danger={row.is_waiting} class.success={not row.is_waiting}>
+        {row.status}
+      </span>
+      if not row.action.is_empty() {
+        <button
+          class="small end"
+          aria-label="{row.action} {row.lesson}, {row.day}, {row.place}"
+          on.click={on.open()}
+        >
+          {row.action}
+        </button>
+      }
+    </div>
   }
 }

@@ -5,10 +5,22 @@ import ../../share/terms { Period }
 import ../../share/wording
 import ../../src/lessons { Lesson }
 
+// The mover in a dialog. It takes the focus, so that a stray Enter doesn't move the lesson.
+pub view ThisLesson(lesson: Lesson, on.done) {
+  <div class="this-lesson stack" tabindex="-1" autofocus>
+    <h3>{wording.long_date(lesson.id.date)}</h3>
+    <LessonMover lesson={lesson} on.done={await on.done()}/>
+  </div>
+}
+
 pub view LessonMover(lesson: Lesson, on.done) {
   live decision = calls.deciding_on(lesson.standing)
   live subject = "{lesson.label.title} on {wording.short_date(lesson.id.date)}"
-  live teacher_has: Text = if lesson.label.is_mine { "You have" } else { "{lesson.label.holder} has" }
+  live teacher_has: Text = if lesson.label.is_mine {
+    "You have"
+  } else {
+    "{lesson.label.holder} has"
+  }
 
   fn move_to(period: Period?) {
     outcome: Text = if period is some(to) { "is now in period {to}" } else { "is skipped" }
@@ -36,7 +48,9 @@ pub view LessonMover(lesson: Lesson, on.done) {
         >
           <b>"Period {offer.period}"</b>
           <small>{wording.bell(offer.bell)}</small>
-          if offer.busy_with is some(title) { <small class="warning">"{@teacher_has} {title}"</small> }
+          if offer.busy_with is some(title) {
+            <small class="warning">"{@teacher_has} {title}"</small>
+          }
         </button>
       }
       if lesson.standing is not :skipped {

@@ -5,7 +5,7 @@ import ../../share/wording
 import ../../src/dated
 import ../../src/rotation
 import ../../src/week { Cell }
-import ./lesson_mover { LessonMover }
+import ./lesson_mover { ThisLesson }
 import ./parts { TitledDialog }
 import ./reservation_dialogs { DatedDetails, Gone, RotatingDetails }
 import ./reserve_forms { DatedForm, RotatingForm }
@@ -85,11 +85,7 @@ view LessonDialog(id: LessonId, cells: List<Cell>, on.close) {
     on.close={on.close()}
   >
     if @found is some(lesson) {
-      // This takes the focus, so that a stray Enter doesn't move the lesson.
-      <div class="this-lesson stack" tabindex="-1" autofocus>
-        <h3>{wording.long_date(id.date)}</h3>
-        <LessonMover lesson={lesson} on.done={on.close()}/>
-      </div>
+      <ThisLesson lesson={lesson} on.done={on.close()}/>
       <RotatingDetails
         reservation={rotation.Reservation { slot: id.slot, label: lesson.label }}
         on.done={on.close()}
