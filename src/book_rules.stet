@@ -108,12 +108,20 @@ pub fn nobody_is_told_of_own_act(before: State, after: State, tx: Tx) -> Bool {
 
 pub fn teachers_only_tell_of_ended_clashes(before: State, after: State, tx: Tx) -> Bool {
   roles.is_secretary(tx.role)
-    or after.notices.all_changes(before.notices, ((user_id, _), _, row) => {
-      if row is none { return true }
-      school = before.school else return false
-      ended = clashes.ended(before, after, school.calendar.first_day) catch _ { return false }
-      ended.any(id => after.rotating.get(id.slot.id())?.holder_id == user_id)
-    })
+    or after.notices.all_changes(
+      before.notices,
+      ((user_id, _), _, row) => row is none or has_ended_clash(before, after, user_id),
+    )
+}
+
+fn has_ended_clash(before: State, after: State, user_id: Text) -> Bool {
+  claim every since: Date {
+    if is_sound(before) and ends_a_clash_of(before, after, user_id, since) { result }
+  }
+
+  school = before.school else return false
+  ended = clashes.ended(before, after, school.calendar.first_day) catch _ { return false }
+  ended.any(id => after.rotating.get(id.slot.id())?.holder_id == user_id)
 }
 
 // ## What's true of the saved rows
@@ -254,6 +262,14 @@ pub spec fn tells_of_ended_clashes(before: State, after: State, user_id: Str, to
       after.rotating.row(id.slot.id()) is some(saved)
         and (saved.holder_id == user_id or is_told(before, after, saved.holder_id))
     }
+  }
+}
+
+pub spec fn ends_a_clash_of(before: State, after: State, user_id: Text, since: Date) -> Bool {
+  any id: LessonId {
+    id.date >= since
+      and period_regained(before, after, id) is not none
+      and after.rotating.row(id.slot.id())?.holder_id == user_id
   }
 }
 

@@ -46,6 +46,17 @@ pub fn ended(before: State, after: State, since: Date) -> List<LessonId> {
 
 // The same for one room on one day, which is all that a move can affect.
 pub fn ended_in(before: State, after: State, day: RoomDay) -> List<LessonId> {
+  claim succeeds == (before.school is not none)
+  claim if succeeds
+      and is_sound(before)
+      and identical(after.school, before.school)
+      and before.school?.calendar.cycle_day(day.date) == day.cycle_day {
+    every id: LessonId {
+      result.has(id)
+        == (RoomDay.of_lesson(id) == day and period_regained(before, after, id) is not none)
+    }
+  }
+
   find_in(before, day, access.school(before).periods(), :clashing)
     .filter(id => has_a_period(after, id))
 }

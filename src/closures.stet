@@ -61,6 +61,7 @@ export mutation close(
   (school, through) = (access.school(db), last else first)
   check_can_close(school.calendar, first, through)
   calendar = school.calendar.with_closed(first, through, reason)
+  prove calendar.closures != school.calendar.closures
   summary = "School is closed {wording.date_range(first, through)} ({reason})."
   renumbering.save(edit db, edit tx, School { ..school, calendar }, summary)
 }

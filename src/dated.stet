@@ -6,6 +6,7 @@ import ../share/terms { Label, Periods, Place, PlaceId, Room, Title }
 import ../share/wording
 import ./access
 import ./book
+import ./book_rules
 import ./clashes
 import ./notices
 import ./state { Dated, State }
@@ -96,6 +97,10 @@ export mutation rename(edit db: State, edit tx: Tx, place: Place, title: Edit<Ti
 export mutation cancel(user: User, edit db: State, edit tx: Tx, seen: Seen<Reservation>) {
   claim db.dated.differs_only_at((old db).dated, seen.value.place.id())
   claim if succeeds { db.dated.row(seen.value.place.id()) is none }
+  claim if succeeds and book_rules.is_sound(old db) {
+    holder_id = (old db).dated.row(seen.value.place.id())?.holder_id
+    notices.tells_those_affected(old db, db, old tx, holder_id)
+  }
 
   place = seen.value.place
   saved = access.dated(db, tx, place, :cancel)
@@ -105,5 +110,5 @@ export mutation cancel(user: User, edit db: State, edit tx: Tx, seen: Seen<Reser
   db.dated.remove(place.id())
   ended = clashes.ended_in_time(before, db, access.school(db).local_time(tx.now))
   deed = notices.canceled(saved.holder_id, saved.title, wording.place(place))
-  notices.send_news(edit db, edit tx, deed, ended)
+  notices.send_news(edit db, edit tx, before, deed, ended)
 }

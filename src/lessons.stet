@@ -167,6 +167,15 @@ export mutation move(edit db: State, edit tx: Tx, id: LessonId, seen: Seen<Stand
     book_rules.settles_no_clash_too_late(old db, db, school.local_time((old tx).now))
   }
 
+  claim if succeeds and book_rules.is_sound(old db) {
+    holder_id = (old db).rotating.row(id.slot.id())?.holder_id
+    notices.tells_those_affected(old db, db, old tx, holder_id)
+  }
+
+  claim if succeeds {
+    book_rules.spares_other_lessons(old db, db, (old tx).user_id)
+  }
+
   LessonId { date, slot } = id
   saved = access.rotating(db, tx, slot, :move)
   seen.check_unchanged(movable_standing(db, id, tx.now))
@@ -175,20 +184,33 @@ export mutation move(edit db: State, edit tx: Tx, id: LessonId, seen: Seen<Stand
   }
 
   before = copy db
-  if to == slot.period {
+  put_lesson(edit db, id, to)
+  ended = clashes.ended_in(before, db, RoomDay.of_lesson(id)).filter(other => other != id)
+  deed = notices.moved(saved, id, to, account.name_of(db, tx.user_id))
+  notices.send_news(edit db, edit tx, before, deed, ended)
+}
+
+fn put_lesson(edit db: State, id: LessonId, to: Period?) {
+  spec day = RoomDay.of_lesson(id)
+  proved require book.lesson(db, RoomDay.of_lesson(id), id.slot.period) is not none
+  proved require if to is some(period) { book.keeper(db, RoomDay.of_lesson(id), period) is none }
+  claim book.period_held(db, day, id.slot.period) == to
+
+  // Another lesson stays as it was, unless it had no period and gains the one that this gives up.
+  claim every other: LessonId {
+    had = book.period_held(old db, RoomDay.of_lesson(other), other.slot.period)
+    has = book.period_held(db, RoomDay.of_lesson(other), other.slot.period)
+    other == id
+      or has == had
+      or (RoomDay.of_lesson(other) == day
+        and had is none
+        and has == book.period_held(old db, day, id.slot.period))
+  }
+
+  if to == id.slot.period {
     db.moves.remove(id.move_id())
   } else {
     db.moves.put(id.move_id(), Move { to })
-  }
-
-  ended = clashes.ended_in(before, db, RoomDay.of_lesson(id)).filter(other => other != id)
-  deed = notices.moved(saved, id, to, account.name_of(db, tx.user_id))
-  notices.send_news(edit db, edit tx, deed, ended)
-
-  prove every other: LessonId {
-    (day, usual) = (RoomDay.of_lesson(other), other.slot.period)
-    day == RoomDay.of_lesson(id)
-      or book.period_held(db, day, usual) == book.period_held(old db, day, usual)
   }
 }
 

@@ -6,6 +6,7 @@ import ../share/terms { LessonId, Period, Place }
 import ../share/wording
 import ./access
 import ./book { RoomDay }
+import ./book_rules
 import ./notice_mail
 import ./renumbering { Effects }
 import ./state { Notice, Rotating, State }
@@ -35,13 +36,34 @@ export mutation dismiss(edit db: State, edit tx: Tx, id: Text) {
   db.notices.remove((tx.user_id, id))
 }
 
-fn send(edit db: State, edit tx: Tx, to: Text, heading: Text, lines: List<Text>) {
-  claim if succeeds {
-    every user_id: Text {
-      db.notices.count_in(:under(user_id))
-        == (old db).notices.count_in(:under(user_id)) + if user_id == to { 1 } else { 0 }
-    }
+// Just these people have one more notice each, and no other notice is touched.
+spec fn tells_just(before: State, after: State, is_told: fn(Text) -> Bool) -> Bool {
+  counts_match = every user_id: Text {
+    after.notices.count_in(:under(user_id))
+      == before.notices.count_in(:under(user_id)) + if is_told(user_id) { 1 } else { 0 }
   }
+
+  counts_match and every key: (Text, Text) {
+    identical(after.notices.row(key), before.notices.row(key))
+      or (before.notices.row(key) is none
+        and after.notices.row(key)?.owner == key.0
+        and is_told(key.0))
+  }
+}
+
+// One notice goes to the holder, and one to each teacher whose clash has ended, from today on. None
+// goes to whoever did it.
+pub spec fn tells_those_affected(before: State, after: State, tx: Tx, holder_id: Text?) -> Bool {
+  before.school is some(school) and tells_just(before, after, user_id => {
+    user_id != tx.user_id
+      and (holder_id == user_id
+        or book_rules.ends_a_clash_of(before, after, user_id, school.local_time(tx.now).date))
+  })
+}
+
+fn send(edit db: State, edit tx: Tx, to: Text, heading: Text, lines: List<Text>) {
+  claim if (old db).school is not none { succeeds }
+  claim if succeeds { tells_just(old db, db, user_id => user_id == to) }
 
   sent_on = access.school(db).local_time(tx.now).date
   notice = Notice { sent_on, heading, lines }
@@ -51,26 +73,11 @@ fn send(edit db: State, edit tx: Tx, to: Text, heading: Text, lines: List<Text>)
 
 // Sends each person their own lines, by their id.
 pub fn send_each(edit db: State, edit tx: Tx, heading: Text, news: Map<Text, List<Text>>) {
-  claim if succeeds {
-    every user_id: Text {
-      db.notices.count_in(:under(user_id))
-        == (old db).notices.count_in(:under(user_id)) + if news.has(user_id) { 1 } else { 0 }
-    }
-  }
+  claim if (old db).school is not none { succeeds }
+  claim if succeeds { tells_just(old db, db, user_id => news.has(user_id)) }
 
   for holder_id, lines in news {
-    invariant every user_id: Text {
-      is_told = news.has(user_id) and not _rest.has(user_id)
-      db.notices.count_in(:under(user_id))
-        == (old db).notices.count_in(:under(user_id)) + if is_told { 1 } else { 0 }
-    }
-
-    invariant every key: (Text, Text) {
-      identical(db.notices.row(key), (old db).notices.row(key))
-        or ((old db).notices.row(key) is none
-          and db.notices.row(key)?.owner == key.0
-          and news.has(key.0))
-    }
+    invariant tells_just(old db, db, user_id => news.has(user_id) and not _rest.has(user_id))
 
     send(edit db, edit tx, holder_id, heading, lines)
   }
@@ -103,12 +110,29 @@ pub fn moved(lesson: Rotating, id: LessonId, to: Period?, by_whom: Str) -> Deed 
 
 // Tells the holder of the deed, and the teachers of the clashes that it has ended. Each gets one
 // notice, apart from whoever did it.
-pub fn send_news(edit db: State, edit tx: Tx, deed: Deed, ended: [LessonId]) {
-  var news = Map<Text, List<Text>>()
-  for id in ended {
-    about_lesson(edit news, db, id, "has its period back, so its clash is gone.")
+pub fn send_news(edit db: State, edit tx: Tx, before: State, deed: Deed, ended: [LessonId]) {
+  proved require before.school is not none and identical(db.school, before.school)
+  proved require identical(db.notices, before.notices)
+  proved require if book_rules.is_sound(before) and before.school is some(school) {
+    every id: LessonId {
+      if db.rotating.row(id.slot.id())?.holder_id != deed.holder_id {
+        ended.has(id)
+          == (id.date >= school.local_time(tx.now).date
+            and book_rules.period_regained(before, db, id) is not none)
+      }
+    }
   }
 
+  claim succeeds
+  claim every day: RoomDay {
+    every usual: Period {
+      book.period_held(db, day, usual) == book.period_held(old db, day, usual)
+    }
+  }
+
+  claim if book_rules.is_sound(before) { tells_those_affected(before, db, old tx, deed.holder_id) }
+
+  var news = lines_for_ended(db, ended)
   _ = news.swap_remove(tx.user_id)
   if deed.holder_id != tx.user_id {
     also = news.swap_remove(deed.holder_id) else []
@@ -116,6 +140,36 @@ pub fn send_news(edit db: State, edit tx: Tx, deed: Deed, ended: [LessonId]) {
   }
 
   send_each(edit db, edit tx, "A clash of yours has ended.", news)
+  prove every id: LessonId {
+    book_rules.period_regained(before, db, id) == book_rules.period_regained(before, old db, id)
+  }
+
+  prove if book_rules.is_sound(before) and before.school is some(school) {
+    every user_id: Text {
+      user_id == deed.holder_id
+        or teaches_any(old db, user_id, ended)
+          == book_rules.ends_a_clash_of(before, db, user_id, school.local_time((old tx).now).date)
+    }
+  }
+}
+
+fn lines_for_ended(db: State, ended: [LessonId]) -> Map<Text, List<Text>> {
+  claim every user_id: Text { result.has(user_id) == teaches_any(db, user_id, ended) }
+
+  var lines = Map<Text, List<Text>>()
+  for done, id in ended {
+    invariant every user_id: Text {
+      lines.has(user_id) == teaches_any(db, user_id, ended[..done])
+    }
+
+    about_lesson(edit lines, db, id, "has its period back, so its clash is gone.")
+  }
+
+  lines
+}
+
+spec fn teaches_any(db: State, user_id: Text, ids: [LessonId]) -> Bool {
+  any id in ids { db.rotating.row(id.slot.id())?.holder_id == user_id }
 }
 
 // What to tell each person whom a change to the calendar affects, by their id. `db` is the book as

@@ -104,6 +104,10 @@ export mutation rename(edit db: State, edit tx: Tx, slot: Slot, title: Edit<Titl
 export mutation cancel(user: User, edit db: State, edit tx: Tx, seen: Seen<Reservation>) {
   claim db.rotating.differs_only_at((old db).rotating, seen.value.slot.id())
   claim if succeeds { db.rotating.row(seen.value.slot.id()) is none }
+  claim if succeeds and book_rules.is_sound(old db) {
+    holder_id = (old db).rotating.row(seen.value.slot.id())?.holder_id
+    notices.tells_those_affected(old db, db, old tx, holder_id)
+  }
 
   slot = seen.value.slot
   saved = access.rotating(db, tx, slot, :cancel)
@@ -114,5 +118,5 @@ export mutation cancel(user: User, edit db: State, edit tx: Tx, seen: Seen<Reser
   db.drop_moves(((_, cycle_day, room, period)) => (cycle_day, room, period) == slot.id())
   ended = clashes.ended_in_time(before, db, access.school(db).local_time(tx.now))
   deed = notices.canceled(saved.holder_id, saved.title, wording.slot(slot))
-  notices.send_news(edit db, edit tx, deed, ended)
+  notices.send_news(edit db, edit tx, before, deed, ended)
 }
