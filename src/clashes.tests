@@ -7,7 +7,7 @@ import ./main { play }
 import ./notice_mail { mailed }
 import ./notices { told }
 import ./people { id_of }
-import ./rotation { gym_every, reserve_every }
+import ./rotation { cancel_every, gym_every, reserve_every }
 import ./school { march }
 
 // How many are new, how many still need a period, and how many are settled.
@@ -92,6 +92,22 @@ test "a clash that's settled by skipping stays listed" with scenarios {
     Staffroom { ann, .. } = after_the_snow()
     move_lesson(ann, anns_lesson(5), :clash, none)
     expect standings(ann) == [(anns_lesson(5), :skipped)]
+  })
+}
+
+// ## Which clashes are new
+
+fn marks(user: TestClient) -> List<(Text, Bool)> {
+  user.send(Server.clashes.report()).clashes.map(it => (it.lesson.label.title, it.is_new))
+}
+
+test "a slot's next holder doesn't inherit the mark on the last one's clash" with scenarios {
+  play(() => {
+    Staffroom { ann, bo, .. } = after_the_snow()
+    expect marks(bo) == [("2B PE", true)]
+    cancel_every(ann, gym_every(4, 2))
+    reserve_every(bo, gym_every(4, 2), "4A PE")
+    expect marks(bo) == [("4A PE", false)]
   })
 }
 
