@@ -94,6 +94,14 @@ pub fn period_held(db: State, day: RoomDay, usual: Period) -> Period? {
   }
 }
 
+// Whether something else has a lesson's usual period. It then clashes, or was moved or skipped.
+pub fn has_rival(db: State, id: LessonId) -> Bool {
+  (day, usual) = (RoomDay.of_lesson(id), id.slot.period)
+  lesson(db, day, usual) is not none
+    and keeper(db, day, usual) is some(holder)
+    and holder != :lesson(usual)
+}
+
 // Whether this is a period of a school day in which nobody has the room.
 pub fn is_free(db: State, place: Place) -> Bool {
   // The rules and the mutations both call this, so only this claim would notice a mistake in it.

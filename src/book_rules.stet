@@ -243,6 +243,18 @@ pub spec fn spares_other_lessons(before: State, after: State, user_id: Str) -> B
   }
 }
 
+// Only a change to the calendar makes a clash that's marked new. Any other leaves just the marked
+// ones that there were already.
+pub spec fn makes_no_marked_clash(before: State, after: State) -> Bool {
+  every id: LessonId {
+    if is_marked_clash(after, id) { is_marked_clash(before, id) }
+  }
+}
+
+spec fn is_marked_clash(db: State, id: LessonId) -> Bool {
+  db.latest_change is some(change) and change.new_clashes.has(id) and book.has_rival(db, id)
+}
+
 // A lesson that has lost its room today is never handed a period that has already ended. It would
 // count as taught, and its teacher could no longer give it a later one.
 pub spec fn settles_no_clash_too_late(before: State, after: State, now: LocalTime) -> Bool {

@@ -177,6 +177,10 @@ pub State is saved_state.Stored {
         book_rules.tells_of_ended_clashes(before, after, tx.user_id, school.local_time(tx.now).date)
       }
 
+      proved require if after.school?.calendar == before.school?.calendar {
+        book_rules.makes_no_marked_clash(before, after)
+      }
+
       // Whichever route changes the calendar, just the clashes that it causes are marked new, and
       // each one's teacher gets a notice.
       proved require if book_rules.is_sound(before)
