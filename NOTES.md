@@ -52,7 +52,7 @@
 - They also get one when a secretary cancels their reservation, when a secretary moves or skips their lesson, which names that secretary, and when someone else's cancellation, move or skip gives their clashing lesson its period back. Nobody is told of their own cancellation, move or skip.
 - One change sends each person at most one notice and one email, which name all that it did to them.
 - Each person's emails are sent in the order of their notices, so one that's held up holds up their later ones.
-- A clash is marked new until the next change to the calendar.
+- A clash that a change to the calendar causes is marked new until the next such change, even once it's settled. The mark goes for good if the lesson's reservation is canceled, or nothing else has its period any more.
 - Closing a range of days keeps the reasons of those that were already closed.
 - A new first day or cycle length renumbers the year as a closure does, but with no preview.
 - The weeks run from the year's first day to its last, and further if a dated reservation that's still to come was left outside the year.

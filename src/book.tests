@@ -204,7 +204,17 @@ fn Paper.apply(edit self, step: Step, title: Text) -> Bool {
     @tell_of_ended_clashes(before, who)
   }
 
+  // A clash is no longer new once its lesson has gone, or nothing else has its period.
+  after = copy self
+  @new_clashes.retain(id => after.is_kept_out(id))
   true
+}
+
+fn Paper.is_kept_out(self, id: LessonId) -> Bool {
+  (room, day, usual) = (id.slot.room, id.date.day, Int(id.slot.period))
+  @lesson(room, day, usual) is not none
+    and @standing(room, day, usual) is not :as_usual
+    and @page(room, day).bookings.has(usual)
 }
 
 fn Paper.tell_of_ended_clashes(edit self, before: Paper, who: Person) {
@@ -388,6 +398,7 @@ fn expect_same_report(listed: [Clash], paper: Paper) {
       .filter(it => it.lesson.standing is :clash)
       .map(clash => (clash.lesson.id, clash.is_new))
     == paper.clashes().map(id => (id, paper.new_clashes.has(id)))
+  expect listed.all(it => it.is_new == paper.new_clashes.has(it.lesson.id))
 }
 
 fn expect_same_news(client: TestClient, who: Person, paper: Paper, for_office: [Clash]) {

@@ -11,7 +11,9 @@ import ./state { State }
 
 pub fn only_secretary_changes_school(before: State, after: State, tx: Tx) -> Bool {
   roles.is_secretary(tx.role)
-    or (after.school == before.school and after.latest_change == before.latest_change)
+    or (after.school == before.school
+      and (after.latest_change == before.latest_change
+        or after.latest_change == before.without_ended_marks()))
 }
 
 // A dated reservation's key is its date, room and period, so to move it is to change a row.
@@ -251,7 +253,7 @@ pub spec fn makes_no_marked_clash(before: State, after: State) -> Bool {
   }
 }
 
-spec fn is_marked_clash(db: State, id: LessonId) -> Bool {
+pub spec fn is_marked_clash(db: State, id: LessonId) -> Bool {
   db.latest_change is some(change) and change.new_clashes.has(id) and book.has_rival(db, id)
 }
 

@@ -111,6 +111,25 @@ test "a slot's next holder doesn't inherit the mark on the last one's clash" wit
   })
 }
 
+test "a mark lasts while its clash is listed, and doesn't return with the lesson's next rival"
+    with scenarios {
+  play(() => {
+    Staffroom { ann, bo, .. } = after_the_snow()
+    move_lesson(ann, anns_lesson(5), :clash, 4)
+    reserve_every(bo, gym_every(4, 1), "4A PE")
+    expect marks(bo) == [("2B PE", true)]
+
+    cancel_once(bo, gym_on(5, 2))
+    if each(true, false) {
+      reserve_once(bo, gym_on(5, 2), "Retakes")
+    } else {
+      move_lesson(bo, LessonId { date: march(5), slot: gym_every(4, 1) }, :as_usual, 2)
+    }
+
+    expect marks(bo) == [("2B PE", false)]
+  })
+}
+
 // ## Settling a clash from the list
 
 const settle = "Settle 2B PE, Fri, Mar 5, Gym, period 2"

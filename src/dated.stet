@@ -28,7 +28,7 @@ export mutation reserve(
     })
 
   // Just the places that were asked for are reserved, in the caller's name.
-  claim identical(db, State { ..old db, dated: db.dated })
+  claim identical(db, State { ..old db, dated: db.dated, latest_change: db.latest_change })
   claim if succeeds {
     every place: Place {
       if place.date == date and place.room == room and periods.has(place.period) {
@@ -50,6 +50,7 @@ export mutation reserve(
     check_available(db, Place { date, room, period }, tx.now)
   }
 
+  db.unmark_ended_clashes()
   reservation = Dated { holder_id: tx.user_id, title }
   for done, period in periods {
     invariant every id: PlaceId {

@@ -119,6 +119,7 @@ export mutation move(edit db: State, edit tx: Tx, id: LessonId, seen: Seen<Stand
   claim identical(db, State {
     ..old db,
     moves: db.moves,
+    latest_change: db.latest_change,
     notices: db.notices,
     letter_counts: db.letter_counts,
   })
@@ -183,6 +184,7 @@ export mutation move(edit db: State, edit tx: Tx, id: LessonId, seen: Seen<Stand
     dated.check_available(db, Place { date, room: slot.room, period }, tx.now)
   }
 
+  db.unmark_ended_clashes()
   before = copy db
   put_lesson(edit db, id, to)
   ended = clashes.ended_in(before, db, RoomDay.of_lesson(id)).filter(other => other != id)

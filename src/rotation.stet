@@ -2,11 +2,11 @@
 import calls { Edit, Seen }
 import time { Date }
 import server/backend { Now, Tx, User }
-import ../share/terms { Bell, CycleDay, Label, Place, Room, Slot, Title }
+import ../share/terms { Bell, CycleDay, Label, LessonId, Place, Room, Slot, Title }
 import ../share/wording
 import ./access
 import ./account
-import ./book
+import ./book { RoomDay }
 import ./book_rules
 import ./clashes
 import ./notices
@@ -69,7 +69,7 @@ export mutation reserve(edit db: State, edit tx: Tx, slot: Slot, title: Title) {
       and slot.cycle_day <= saved.calendar.cycle_length
       and slot.period <= saved.bells.size
       and (old db).rotating.row(slot.id()) is none)
-  claim identical(db, State { ..old db, rotating: db.rotating })
+  claim identical(db, State { ..old db, rotating: db.rotating, latest_change: db.latest_change })
   claim db.rotating.differs_only_at((old db).rotating, slot.id())
   claim if succeeds {
     db.rotating.row(slot.id()) is some(row) and row.holder_id == tx.user_id and row.title == title
@@ -85,6 +85,7 @@ export mutation reserve(edit db: State, edit tx: Tx, slot: Slot, title: Title) {
   }
 
   since = starting_date(school, slot, tx.now)
+  db.unmark_ended_clashes()
   db.rotating.insert(slot.id(), Rotating { holder_id: tx.user_id, title, since })
 }
 
@@ -109,14 +110,36 @@ export mutation cancel(user: User, edit db: State, edit tx: Tx, seen: Seen<Reser
     notices.tells_those_affected(old db, db, old tx, holder_id)
   }
 
+  claim if succeeds {
+    book_rules.spares_other_lessons(old db, db, (old tx).user_id)
+  }
+
+  claim if succeeds { book_rules.makes_no_marked_clash(old db, db) }
+
   slot = seen.value.slot
   saved = access.rotating(db, tx, slot, :cancel)
   label = access.label(db, user, saved.holder_id, saved.title)
   seen.check_unchanged(Reservation { slot, label })
   before = copy db
-  db.rotating.remove(slot.id())
-  db.drop_moves(((_, cycle_day, room, period)) => (cycle_day, room, period) == slot.id())
+  remove_with_moves(edit db, slot)
   ended = clashes.ended_in_time(before, db, access.school(db).local_time(tx.now))
   deed = notices.canceled(saved.holder_id, saved.title, wording.slot(slot))
   notices.send_news(edit db, edit tx, before, deed, ended)
+}
+
+// The moves that are set aside go too.
+fn remove_with_moves(edit db: State, slot: Slot) {
+  claim every id: LessonId {
+    (day, usual) = (RoomDay.of_lesson(id), id.slot.period)
+    if id.slot != slot and book.period_held(old db, day, usual) is some(period) {
+      book.period_held(db, day, usual) == period
+    }
+  }
+
+  claim every id: LessonId {
+    if book.has_rival(db, id) { book.has_rival(old db, id) }
+  }
+
+  db.rotating.remove(slot.id())
+  db.drop_moves(((_, cycle_day, room, period)) => (cycle_day, room, period) == slot.id())
 }

@@ -6,6 +6,7 @@ import server/private_rows { Private }
 import server/saved_state
 import server/store
 import ../share/terms { LessonId, MoveId, Period, PlaceId, SlotId, Title }
+import ./book
 import ./book_rules
 import ./roles { Role }
 import ./school { School }
@@ -50,6 +51,26 @@ pub fn State.drop_moves(edit self, is_stale: fn(MoveId) -> Bool) {
     }
 
     if is_stale(id) { @moves.remove(id) }
+  }
+}
+
+// A clash that has ended isn't listed, so its mark does no harm until something takes its slot or
+// its period. Call this before that, or the mark would be inherited.
+pub fn State.unmark_ended_clashes(edit self) {
+  claim identical(self, State { ..old self, latest_change: (old self).without_ended_marks() })
+
+  @latest_change = @without_ended_marks()
+}
+
+pub fn State.without_ended_marks(self) -> CalendarChange? {
+  claim every id: LessonId {
+    (result is some(kept) and kept.new_clashes.has(id)) == book_rules.is_marked_clash(self, id)
+  }
+
+  change = try @latest_change
+  CalendarChange {
+    ..change,
+    new_clashes: change.new_clashes.filter(id => book.has_rival(self, id)),
   }
 }
 

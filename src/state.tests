@@ -73,6 +73,20 @@ test "only a secretary changes the calendar or the periods" {
   expect broken_rule("ann", db => { db.latest_change = change }) == rule
 }
 
+test "a teacher's change only unmarks a clash that has ended" {
+  marked = CalendarChange {
+    summary: "Snow",
+    new_clashes: [LessonId { date: march(4), slot: day_four }],
+  }
+
+  unmarked = CalendarChange { ..marked, new_clashes: [] }
+  var before = State { ..sample_state(), latest_change: marked }
+  expect broken_rule_from(before, "ann", db => { db.latest_change = unmarked }) is none
+  before.dated.put(gym_on(4, 2), event_for("bo"))
+  expect broken_rule_from(before, "ann", db => { db.latest_change = unmarked })
+    == "only a secretary changes the calendar or the periods"
+}
+
 test "a rotating reservation is its holder's" {
   rule = "a rotating reservation is its holder's"
   (held, free, other) = (day_four.id(), free_slot.id(), each("bo", "office"))
