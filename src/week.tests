@@ -1,7 +1,8 @@
 import calls { Edit }
 import test_tabs { BrowserTab, css }
 import server/scenarios { becomes_true, wait }
-import ./closures { snow_day }
+import ./agenda
+import ./closures { snow_day, undo_snow_day }
 import ./dated { cancel_once, gym_on, reserve_once }
 import ./lessons { Staffroom, after_the_snow, anns_lesson, before_the_snow, move_lesson }
 import ./main { play }
@@ -280,5 +281,46 @@ test "a skipped lesson's period is offered for that date, but not for every cycl
     tab.click("Reserve Thu, Mar 4, period 2")
     tab.click("Every Day 4")
     expect tab.is_visible("Ann already has this period every Day 4.")
+  })
+}
+
+// ## The reserve dialog, while the calendar changes
+
+fn start_reserving(user: scenarios.TestClient) -> BrowserTab {
+  tab = user.open_tab("/")
+  tab.click("Reserve Fri, Mar 5, period 3")
+  tab.click("Every Day 4")
+  tab.type("What's it for?", "2B dance")
+  tab
+}
+
+test "an open reserve dialog follows its date's number, and keeps what was typed"
+    with scenarios, test_tabs {
+  play(() => {
+    Staffroom { office, ann, .. } = after_the_snow()
+    tab = start_reserving(ann)
+    snow_day(office, 3)
+    wait(15s)
+    expect tab.is_visible("Every Day 3") and not tab.is_visible("Every Day 4")
+    expect tab.value("What's it for?") == "2B dance"
+    tab.click("Reserve every Day 3")
+    expect ann.send(Server.agenda.mine()).rotating.map(it => (it.slot, it.label.title))
+      == [(gym_every(3, 3), "2B dance"), (gym_every(4, 2), "2B PE")]
+  })
+}
+
+test "an open reserve dialog offers nothing while its date has no school"
+    with scenarios, test_tabs {
+  play(() => {
+    Staffroom { office, ann, .. } = after_the_snow()
+    tab = start_reserving(ann)
+    snow_day(office, 5)
+    wait(15s)
+    expect tab.is_visible("There's no school that day.")
+    expect tab.count(css("dialog form")) == 0 and tab.count(css("dialog .kinds")) == 0
+
+    undo_snow_day(office, 5)
+    wait(15s)
+    expect tab.is_visible("Reserve every Day 4") and tab.value("What's it for?") == "2B dance"
   })
 }
