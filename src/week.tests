@@ -1,6 +1,7 @@
 import calls { Edit }
 import test_tabs { BrowserTab, css }
 import server/scenarios { becomes_true, wait }
+import ../share/terms { CycleLength }
 import ./agenda
 import ./closures { snow_day, undo_snow_day }
 import ./dated { cancel_once, gym_on, reserve_once }
@@ -322,5 +323,41 @@ test "an open reserve dialog offers nothing while its date has no school"
     undo_snow_day(office, 5)
     wait(15s)
     expect tab.is_visible("Reserve every Day 4") and tab.value("What's it for?") == "2B dance"
+  })
+}
+
+type CalendarStep = close(MarchDay) | start_on(MarchDay) | end_on(MarchDay) | cycle(CycleLength)
+
+fn take_step(office: scenarios.TestClient, step: CalendarStep) {
+  settings = office.send(Server.setup.current()) else panic("it's set up")
+  match step {
+    :close(day) => snow_day(office, day)
+    :start_on(day) => change_to(office, Settings { ..settings, first_day: march(day) })
+    :end_on(day) => change_to(office, Settings { ..settings, last_day: march(day) })
+    :cycle(cycle_length) => change_to(office, Settings { ..settings, cycle_length })
+  }
+}
+
+test "however the calendar changes, an open reserve dialog says what its date is now" (
+  steps: [CalendarStep; 4],
+) with scenarios, test_tabs {
+  set_time_limit(5m)
+  play(() => {
+    office = open_school()
+    tab = office.open_tab("/?date=2027-03-17")
+    tab.click("Reserve Wed, Mar 17, period 3")
+    tab.type("What's it for?", "Play")
+    for step in steps {
+      // A step that makes no sense, such as closing a Saturday, is refused.
+      _ = take_step(office, step) catch e { expect e.kind is :invalid }
+      wait(15s)
+      day = office.send(Server.closures.year()).days.first_where(it => it.date == march(17))
+      if day?.kind is some(:school(number)) {
+        expect tab.texts(css(".kinds button")) == ["This date only", "Every Day {number}"]
+        expect tab.value("What's it for?") == "Play"
+      } else {
+        expect tab.is_visible("There's no school that day.") and tab.count(css("dialog form")) == 0
+      }
+    }
   })
 }
