@@ -56,6 +56,7 @@
 - Closing a range of days keeps the reasons of those that were already closed.
 - A new first day or cycle length renumbers the year as a closure does, but with no preview.
 - The weeks run from the year's first day to its last, and further if a dated reservation that's still to come was left outside the year.
+- An open reserve dialog follows its date's number and keeps its title. While the date has no school, it says so and offers nothing.
 - One person may hold both rooms at once. The free periods that they're offered say when they have the other room.
 - The cycle or the day can't be shortened while a reservation needs the part that would go.
 - A disabled person's reservations stay until the secretary cancels them.

@@ -45,8 +45,8 @@ view WeekCell(cell: Cell, day: Day, on.open: Opened) {
           </span>
         }
       </HeldTile>
-    } else if day.kind is :school(number) and not cell.is_over {
-      <FreeTile time={@time} on.click={on.open(:free(cell.place, number))}/>
+    } else if @is_open and not cell.is_over {
+      <FreeTile time={@time} on.click={on.open(:free(cell.place))}/>
     } else {
       <div class="tile blank"></div>
     }

@@ -1,40 +1,36 @@
 // What a tile of the week opens. Each dialog finds its subject in the latest week, so that it
 // follows other people's changes.
-import ../../share/terms { CycleDay, LessonId, Place, Slot }
+import ../../share/terms { LessonId, Place, Slot }
 import ../../share/wording
 import ../../src/dated
 import ../../src/rotation
-import ../../src/week { Cell }
+import ../../src/week { Cell, Column }
 import ./lesson_mover { ThisLesson }
 import ./parts { TitledDialog }
 import ./reservation_dialogs { DatedDetails, Gone, RotatingDetails }
 import ./reserve_forms { DatedForm, RotatingForm }
 
-pub type Opened = free(Place, CycleDay) | dated(Place) | lesson(LessonId)
+pub type Opened = free(Place) | dated(Place) | lesson(LessonId)
 
-pub view WeekDialog(opened: Opened, cells: List<Cell>, on.close) {
+pub view WeekDialog(opened: Opened, columns: List<Column>, on.close) {
+  live cells = columns.flat_map(column => column.cells)
+
   match opened {
-    :free(place, cycle_day) => <ReserveDialog
-      place={place}
-      cycle_day={cycle_day}
-      cells={cells}
-      on.close={on.close()}
-    />
-    :dated(place) => <DatedDialog place={place} cells={cells} on.close={on.close()}/>
-    :lesson(id) => <LessonDialog id={id} cells={cells} on.close={on.close()}/>
+    :free(place) => <ReserveDialog place={place} columns={columns} on.close={on.close()}/>
+    :dated(place) => <DatedDialog place={place} cells={@cells} on.close={on.close()}/>
+    :lesson(id) => <LessonDialog id={id} cells={@cells} on.close={on.close()}/>
   }
 }
 
-view ReserveDialog(place: Place, cycle_day: CycleDay, cells: List<Cell>, on.close) {
+view ReserveDialog(place: Place, columns: List<Column>, on.close) {
   var repeats = false
   var title = ""
-  live free = cells
-    .filter(
-      cell => cell.place.date == place.date
-        and not cell.is_over
-        and cell.dated is none
-        and cell.lesson is none
-    )
+
+  // The screen may move on to another week. This one only lacks the date if the school year does.
+  live own_week = Server.week.around(place.room, place.date)
+  live column = (@own_week?.columns else columns).first_where(it => it.day.date == place.date)
+  live free = (@column?.cells else [])
+    .filter(cell => not cell.is_over and cell.dated is none and cell.lesson is none)
     .map(cell => cell.place.period)
 
   <TitledDialog
@@ -42,18 +38,22 @@ view ReserveDialog(place: Place, cycle_day: CycleDay, cells: List<Cell>, on.clos
     subtitle="{wording.long_date(place.date)}, period {place.period}"
     on.close={on.close()}
   >
-    <div class="segmented kinds" role="group" aria-label="How often">
-      <button aria-pressed={not @repeats} on.click={@repeats = false}>"This date only"</button>
-      <button aria-pressed={@repeats} on.click={@repeats = true}>"Every Day {cycle_day}"</button>
-    </div>
-    if @repeats {
-      <RotatingForm
-        slot={Slot { cycle_day, room: place.room, period: place.period }}
-        title={edit @title}
-        on.done={on.close()}
-      />
+    if @column?.day.kind is some(:school(cycle_day)) {
+      <div class="segmented kinds" role="group" aria-label="How often">
+        <button aria-pressed={not @repeats} on.click={@repeats = false}>"This date only"</button>
+        <button aria-pressed={@repeats} on.click={@repeats = true}>"Every Day {cycle_day}"</button>
+      </div>
+      if @repeats {
+        <RotatingForm
+          slot={Slot { cycle_day, room: place.room, period: place.period }}
+          title={edit @title}
+          on.done={on.close()}
+        />
+      } else {
+        <DatedForm place={place} free={@free} title={edit @title} on.done={on.close()}/>
+      }
     } else {
-      <DatedForm place={place} free={@free} title={edit @title} on.done={on.close()}/>
+      <p class="alert warning" role="status">"There's no school that day."</p>
     }
   </TitledDialog>
 }

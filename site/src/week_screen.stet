@@ -58,7 +58,7 @@ view WeekScreen(edit room: Room = :gym, edit date: Date? = none) at "/" in Shell
   if @opened is some(opened) {
     <WeekDialog
       opened={opened}
-      cells={@week.columns.flat_map(column => column.cells)}
+      columns={@week.columns}
       on.close={@opened = none}
     />
   }
