@@ -99,6 +99,17 @@ test "a weekend shows the coming week, and the weeks end with the year" with sce
   })
 }
 
+test "a year that ended on a Saturday opens on its last week" with scenarios, test_tabs {
+  play(() => {
+    Staffroom { office, ann, .. } = after_the_snow()
+    change_to(office, Settings { ..sample_settings(), last_day: march(6) })
+    wait(24h * 8)
+    tab = ann.open_tab("/")
+    expect tab.is_visible("Tuesday, March 9") and tab.is_visible("Mar 1 – Mar 5")
+    expect tab.is_disabled("Next week")
+  })
+}
+
 test "a dated reservation that a shorter year leaves outside it can still be canceled"
     with scenarios, test_tabs {
   play(() => {
