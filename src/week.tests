@@ -165,6 +165,25 @@ test "wherever the year begins and ends, the arrows reach its weeks and every re
   })
 }
 
+test "whatever the day, the book opens on the year's next weekday, or else on its last"
+    with scenarios {
+  (first_day, last_day) = (march(each(5, 6, 7, 8)), march(each(12, 13, 14, 15)))
+  set_time_limit(5m)
+  play(() => {
+    office = open_school()
+    change_to(office, Settings { ..sample_settings(), first_day, last_day })
+    weekdays = first_day.through(last_day).filter(date => date.weekday() <= 5)
+    for today in march(1).through(march(23)) {
+      wanted = weekdays.first_where(date => date >= today) else weekdays[weekdays.size - 1]
+      expect office.send(Server.week.around(:gym, none)).monday == wanted.monday()
+      wait(24h)
+    }
+
+    // A link to a later date leads there too.
+    expect office.send(Server.week.around(:gym, march(31))).monday == weekdays.last()?.monday()
+  })
+}
+
 // ## The dialogs
 
 test "a teacher reserves two periods of one date, renames one and cancels the other"
