@@ -55,6 +55,7 @@
 - A clash that a change to the calendar causes is marked new until the next such change, even once it's settled. The mark goes for good if the lesson's reservation is canceled, or nothing else has its period any more.
 - Closing a range of days keeps the reasons of those that were already closed.
 - A new first day or cycle length renumbers the year as a closure does, but with no preview.
+- The book opens on the week that's under way, or on a weekend the coming one. Once the year is over, it opens on the year's last week.
 - The weeks run from the year's first day to its last, and further if a dated reservation that's still to come was left outside the year.
 - An open reserve dialog follows its date's number and keeps its title. While the date has no school, it says so and offers nothing.
 - One person may hold both rooms at once. The free periods that they're offered say when they have the other room.

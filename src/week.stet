@@ -30,12 +30,13 @@ pub data Week {
 }
 
 // Without a date, this gives the week that's under way, or on a weekend the one that's coming.
+// It stops at the year's last week.
 export query around(user: User, db: State, now: Now, room: Room, date: Date?) -> Week {
   school = access.school(db)
   calendar = school.calendar
   local = school.local_time(now)
   (first, last) = span(db, local.date)
-  usual = min(max(local.date, calendar.first_day), calendar.last_day)
+  usual = min(max(local.date, calendar.first_day), last_weekday(calendar.last_day))
   wanted = min(max(date else usual, first), last)
   monday = days_after(wanted, 2).monday()
   weekdays = List.filled_by(5, i => days_after(monday, i))
@@ -55,13 +56,17 @@ export query around(user: User, db: State, now: Now, room: Room, date: Date?) ->
 // reservation outside it, and its week is where it's canceled.
 fn span(db: State, today: Date) -> (Date, Date) {
   calendar = access.school(db).calendar
-  var first = calendar.first_day, last = calendar.last_day
+  var first = calendar.first_day, last = last_weekday(calendar.last_day)
   for (date, _, _) in db.dated.all().keys() {
     if date >= today { (first, last) = (min(first, date), max(last, date)) }
   }
 
   (first, last)
 }
+
+// A weekend counts with the week that follows, so a year that ends on one is taken to end on
+// Friday.
+fn last_weekday(through: Date) -> Date { min(through, days_after(through.monday(), 4)) }
 
 fn days_after(date: Date, days: Int) -> Date { date.plus_days(days) else date }
 
