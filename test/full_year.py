@@ -1,6 +1,7 @@
 #!/usr/bin/env python3
 # Fills the built server with the largest book that it allows, in which every lesson of the year
-# clashes. Then it enters a snow day, and checks the clashes that are listed.
+# clashes. Then it enters a snow day, and checks the clashes that are listed. Last, it skips every
+# one of those lessons, and checks that a second snow day that's taken back loses no skip.
 import datetime, json, os, subprocess, tempfile, time, urllib.request, uuid
 
 URL = os.environ["URL"]
@@ -65,6 +66,29 @@ def check():
     assert len(timed("closures/year")["days"]) == len(dates)
     timed("agenda/mine")
     timed("week/around", room="gym", date=dates[-1])
+    check_skips_come_back(dates)
+
+
+def standings():
+    return [(clash["lesson"]["id"], clash["lesson"]["standing"]) for clash in call("clashes/report")["clashes"]]
+
+
+def check_skips_come_back(dates):
+    # This leaves no clash marked new, which makes thousands of skips quicker.
+    assert call("closures/close", first=dates[-1], last=None, reason="Field day") == 0
+    lessons = [lesson for lesson, _ in standings()]
+    for lesson in lessons:
+        send = timed if lesson is lessons[-1] else call
+        send("lessons/move", id=lesson, seen="clash", to=None)
+    skipped = standings()
+    assert skipped == [(lesson, "skipped") for lesson in lessons]
+
+    closure = {"first": dates[0], "last": dates[0], "reason": "Mistake"}
+    assert timed("preview/closing", first=dates[0], last=dates[0])["moves_set_aside"] == len(lessons)
+    timed("closures/close", **closure)
+    assert timed("preview/reopening", closure=closure)["moves_brought_back"] == len(lessons)
+    assert timed("closures/reopen", seen=closure) == 0
+    assert standings() == skipped
 
 
 with tempfile.TemporaryDirectory() as data:
