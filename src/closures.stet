@@ -61,7 +61,7 @@ export mutation close(
   (school, through) = (access.school(db), last else first)
   check_can_close(school.calendar, first, through)
   calendar = school.calendar.with_closed(first, through, reason)
-  prove calendar.closures != school.calendar.closures
+  prove calendar.closures != school.calendar.closures  // so the rules for a calendar change apply
   summary = "School is closed {wording.date_range(first, through)} ({reason})."
   renumbering.save(edit db, edit tx, School { ..school, calendar }, summary)
 }
@@ -101,6 +101,8 @@ export mutation reopen(_: Staff, edit db: State, edit tx: Tx, seen: Seen<Closure
   }
 
   calendar = school.calendar.with_reopened(first, last)
+
+  // The calendar does change, so the rules for that apply.
   prove calendar.closures.get(dates[0]) != school.calendar.closures.get(dates[0])
   summary = "School is open after all {wording.date_range(first, last)}."
   renumbering.save(edit db, edit tx, School { ..school, calendar }, summary)

@@ -109,7 +109,7 @@ pub fn moved(lesson: Rotating, id: LessonId, to: Period?, by_whom: Str) -> Deed 
 }
 
 // Tells the holder of the deed, and the teachers of the clashes that it has ended. Each gets one
-// notice, apart from whoever did it.
+// notice, apart from whoever did it. `before` is the book without the deed, for the claims.
 pub fn send_news(edit db: State, edit tx: Tx, before: State, deed: Deed, ended: [LessonId]) {
   proved require before.school is not none and identical(db.school, before.school)
   proved require identical(db.notices, before.notices)

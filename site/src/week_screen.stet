@@ -56,11 +56,7 @@ view WeekScreen(edit room: Room = :gym, edit date: Date? = none) at "/" in Shell
     }
   </Timetable>
   if @opened is some(opened) {
-    <WeekDialog
-      opened={opened}
-      columns={@week.columns}
-      on.close={@opened = none}
-    />
+    <WeekDialog opened={opened} columns={@week.columns} on.close={@opened = none}/>
   }
 }
 
