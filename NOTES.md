@@ -1,28 +1,33 @@
 # Notes
 
 ## Open questions about the spec
-- **Is a secretary told what their own change to the calendar does to their own reservations?** Here they are, like any teacher. "Nobody is told of their own act" is taken to be about cancellations, moves and skips, since a closure's effects can be weeks away and easy to miss.
-- **Does a move on a date that has passed come back, if the day has since lost that period?** Here it does. The day may be shortened from under a past move, so dropping it would let closing and reopening change where a lesson was.
+- **Does a lesson keep an earlier "New" mark if an event then puts it out?** Here it doesn't. A clash that was marked new and then settled by a move loses the mark when an event takes its new period, since the event caused this clash.
+- **Can an event be changed once all of its periods have ended?** Here it can, from the week, so a picture day that was snowed out can be given a new date afterward. One that has been canceled can't.
 
 ## Rules that always hold
 ### Who may see and do what
 - A visitor sees only the sign-in form. Nobody joins without the secretary's invitation.
-- Everyone who is signed in sees the calendar, both rooms' reservations, who holds them, and the clashes.
+- Everyone who is signed in sees the calendar, both rooms' reservations and events, who holds them, and the clashes.
 - Only a secretary changes closures, the school year, the cycle or the periods.
 - Only a secretary invites people, gives roles, disables accounts or sees email addresses.
 - Teachers and secretaries reserve only in their own names.
 - Only its holder renames a reservation. Its holder or a secretary may cancel it.
+- Only a secretary books, changes or cancels an event, and any secretary may. It stays the event of whoever booked it, even once they're no longer a secretary.
 - Only its teacher or a secretary moves or skips a lesson, and the teacher is always told when someone else does.
 - The only notice that a teacher can cause says that a colleague's clashing lesson has its period back.
 - Only you see or dismiss your notices.
 
 ### The book
 - Closed days never use up a cycle number. The first school day is Day 1, and each school day has the number after the last one's.
-- Dated reservations never move with the cycle. No change to the calendar adds, removes or alters any reservation.
+- Dated reservations and events never move with the cycle. No change to the calendar adds, removes or alters any reservation or event.
 - A room never has two classes in one period, and a move that comes back never takes a dated reservation's.
 - Closing days and reopening them, with nothing done between, leaves every lesson where it was, moved and skipped ones included.
-- Nobody takes a period that someone else already has, whether by reserving it or by moving a lesson there.
-- In a clash, the dated reservation keeps the room, for that day only. The rotating reservation keeps all its other days.
+- Nobody takes a period that someone else already has, whether by reserving it or by moving a lesson there. Only an event may, and only from a lesson.
+- An event never shares a period with a lesson, a dated reservation or another event.
+- Each lesson that an event puts out is listed as a clash, and its teacher is told, unless they did it.
+- Booking an event and canceling it at once leaves every lesson where it was, moved and skipped ones included.
+- Booking, changing or canceling an event never takes or gives up a period that has ended.
+- In a clash, the dated reservation or the event keeps the room, for that day only. The rotating reservation keeps all its other days.
 - No lesson loses its room without being listed as a clash.
 - A lesson that has lost its room today is never handed a period that has already ended, unless the calendar changes.
 - Moving a lesson changes that one lesson, to a free period of the same room on the same day.
@@ -35,7 +40,7 @@
 - "Today" is the date in the school's time zone. A period can be reserved, or a lesson moved into or out of it, until it ends. A dated reservation may take several periods at once, and each is then renamed or canceled by itself.
 - The secretary may close or reopen a day that has passed, since a snow day is often entered afterward. A clash is listed until its day has passed, so a lesson that lost its morning period can still take an afternoon one.
 - There's one school year at a time, so entering the next ends this one.
-- A dated reservation on top of a lesson is refused, even for a secretary. The lesson can be moved or skipped to make room.
+- A dated reservation on top of a lesson is refused, even for a secretary. The lesson can be moved or skipped to make room, or a secretary can book an event over it.
 - A dated reservation on a closed day stays on its date, and counts again if the day is reopened.
 - Two people may have the same name.
 - A rotating reservation starts with the next period that it fits, and lasts until it's canceled, even into the next school year. Canceling it takes it off past weeks too.
@@ -45,10 +50,11 @@
 - When a change to the calendar takes a moved or skipped lesson off its date, the move or skip is set aside. It holds no period and blocks nothing, not even a shorter day.
 - When a later change puts that lesson back on that date, the move or skip comes back. A move keeps its period against a lesson that usually has it, which then has a new clash.
 - But if a dated reservation has that period by then, or the day no longer has it, the move is dropped for good. The lesson is then at its usual period, or is a new clash.
+- A move on a date that has passed comes back even if the day has lost that period.
 - If a reservation has kept a lesson out of a period that ended earlier today, it can't be canceled until that lesson is moved or skipped, or the day has passed.
 - A moved lesson stays moved if the dated reservation is canceled. Its teacher can move it back.
 - A lesson that was moved into a free period keeps it if someone later reserves that period for every cycle. The newcomer has the clash.
-- A teacher gets a notice and an email when a calendar change gives them a clash or ends one, sets aside, brings back or drops their move or skip, or closes or reopens the day of their dated reservation. Days that have passed are left out.
+- A teacher gets a notice and an email when a calendar change gives them a clash or ends one, sets aside, brings back or drops their move or skip, or closes or reopens the day of their dated reservation. Days that have passed are left out. A secretary is told what their own change to the calendar does to their reservations.
 - They also get one when a secretary cancels their reservation, when a secretary moves or skips their lesson, which names that secretary, and when someone else's cancellation, move or skip gives their clashing lesson its period back. Nobody is told of their own cancellation, move or skip.
 - One change sends each person at most one notice and one email, which name all that it did to them.
 - Each person's emails are sent in the order of their notices, so one that's held up holds up their later ones.
@@ -61,3 +67,17 @@
 - One person may hold both rooms at once. The free periods that they're offered say when they have the other room.
 - The cycle or the day can't be shortened while a reservation needs the part that would go.
 - A disabled person's reservations stay until the secretary cancels them.
+
+### Events
+- An event has a title, a room, a first and last date in the school year, and some or all of the periods. It has those on every weekday of its dates, even a closed one, which counts if it's reopened.
+- It's refused whole if a dated reservation or another event has any of its periods that haven't ended, and the refusal names the first. It needs a period still to come on a school day, and one that's under way counts.
+- A preview lists each lesson that would lose its room, with its teacher, and whether its day would have a free period. Those clashes aren't marked new.
+- A lesson that was moved into an event's period is a clash, but keeps its move, and has that period back if the event gives it up. So does a move that comes back to an event's period.
+- An event is changed or canceled as a whole, and a change has the same preview and refusals. Its periods that have ended stay on the week, even once it's canceled, and take any new title.
+- When it gives up a period, a lesson that was moved or skipped meanwhile stays so.
+- One button skips all of an event's clashes whose days have no free period that's still to come. Clashes that would have to share one free period aren't skipped.
+- For each booking, change, cancellation or use of that button, a teacher gets one notice and one email. It names the event, and each of their lessons that lost its room, got it back, was skipped, or is still moved or skipped though the event has just left its usual period free.
+- Whoever booked it is told if another secretary changes or cancels it. Nobody is told of their own act, or of a save that changes nothing.
+- An event is listed until its last period has ended, with how many of its clashes are unsettled, and a warning if it has no school day left.
+- A closure's preview, its notices, and the fixed dates under My lessons name an event once.
+- In all else it counts as a dated reservation of whoever booked it.
