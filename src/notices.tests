@@ -41,7 +41,7 @@ test "the holder of a dated reservation is told when its day closes and reopens"
     snow_day(office, 5)
     undo_snow_day(office, 5)
     tab = bo.open_tab("/")
-    tab.click("Read 2 notices from the office")
+    tab.click("Read 2 notices")
     expect tab.texts(css(".notice li")) == [
       "Picture day (Gym, Fri, Mar 5, period 2) is on a school day again.",
       "Picture day (Gym, Fri, Mar 5, period 2) is on a day with no school. It hasn't moved, so pick another date.",

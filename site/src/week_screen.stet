@@ -38,7 +38,7 @@ view WeekScreen(edit room: Room = :gym, edit date: Date? = none) at "/" in Shell
     } else if not @unread.is_empty() {
       <a class="button primary" href="/mine">
         <Icon name={icons.megaphone}/>
-        "Read {@unread.size.with_noun("notice", "notices")} from the office"
+        "Read {@unread.size.with_noun("notice", "notices")}"
       </a>
     }
   </header>
