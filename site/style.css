@@ -88,6 +88,18 @@ dialog.titled .dismiss { margin: 0; position: absolute; inset-block-start: .75re
 .absent { margin-block-start: 2px; padding: .2rem .65rem; border-radius: 6px; background: var(--muted); color: var(--muted-foreground); font-size: .78rem; text-align: start; white-space: normal; overflow-wrap: anywhere }
 .absent.clash { background: var(--clash-fill); color: var(--clash-ink); font-weight: 600 }
 
+/* A phone shows two days, so a row's height mustn't depend on the others. Words that don't fit are cut short, and a tile's dialog has them all. */
+@media (max-width: 48rem) {
+  .cell { height: 5.25rem; grid-template-rows: minmax(0, 1fr) }
+  .cell .tile { min-height: 0; padding: .2rem .5rem; font-size: .9rem }
+  .cell .absent { padding: .15rem .5rem; line-height: 1.2 }
+  .cell .tile > :is(b, small), .absent > span, .closed-badge > span { display: -webkit-box; -webkit-box-orient: vertical; -webkit-line-clamp: 1; overflow: hidden }
+  .cell:not(:has(.absent)) .tile > b, .absent > span { -webkit-line-clamp: 2 }
+  .cell:has(.absent) .tile:has(.tag) > small { display: none }
+  .cell .tag { white-space: nowrap }
+  .closed-badge svg { flex: none }
+}
+
 /* Reserving and moving */
 .kinds { display: grid; grid-template-columns: 1fr 1fr; width: 100% }
 fieldset.periods { display: flex; flex-flow: row wrap; gap: .5rem 1.25rem }

@@ -391,3 +391,21 @@ test "however the calendar changes, an open reserve dialog says what its date is
     }
   })
 }
+
+test "on a phone, what's out of view doesn't stretch the week's rows" with scenarios, test_tabs {
+  play(() => {
+    Staffroom { office, bo, .. } = before_the_snow()
+    tab = office.open_tab("/")
+    tab.resize(390, 800)
+    heights = tab.bounding_boxes(css(".today > *")).map(box => box.height)
+
+    // Friday gets a clash and a long title, and Thursday a long reason.
+    reserve_once(bo, gym_on(5, 4), "A visit from the author of several very long picture books")
+    _ = office.send(
+      Server.closures.close(march(4), none, "Parent and teacher conferences, all day")
+    )
+    expect becomes_true(15s, () => tab.count(css(".absent")) == 1)
+    expect tab.bounding_boxes(css(".today > *")).map(box => box.height) == heights
+    expect heights.size == 5 and not tab.overflows_horizontally(css("html"))
+  })
+}

@@ -16,7 +16,7 @@ pub view WeekColumn(column: Column, is_today: Bool, on.open: Opened) {
       <span>{wording.short_date(@day.date)}</span>
       match @day.kind {
         :school(number) => <DayBadge number={number}/>
-        :closed(reason) => <span class="closed-badge"><Icon name={icons.snowflake}/>{reason}</span>
+        :closed(reason) => <span class="closed-badge"><Icon name={icons.snowflake}/><span>{reason}</span></span>
         :no_school => <small>"No school"</small>
       }
     </h2>
@@ -58,10 +58,12 @@ view WeekCell(cell: Cell, day: Day, on.open: Opened) {
 
 view AbsentNote(lesson: Lesson, ...button) {
   <button class="plain absent" class.clash={lesson.standing is :clash} ...>
-    match lesson.standing {
-      :moved(period) => "{lesson.label.title} moved to period {period}"
-      :skipped => "{lesson.label.title} skipped"
-      else => "Clash: {lesson.label.title}"
-    }
+    <span>
+      match lesson.standing {
+        :moved(period) => "{lesson.label.title} moved to period {period}"
+        :skipped => "{lesson.label.title} skipped"
+        else => "Clash: {lesson.label.title}"
+      }
+    </span>
   </button>
 }
