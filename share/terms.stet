@@ -77,5 +77,16 @@ pub type DayKind = school(CycleDay) | closed(Reason) | no_school
 
 pub data Day { key date: Date, kind: DayKind }
 
+// What an event asks for: these periods, on each weekday from `first` through `last`.
+pub data Span { room: Room, first: Date, last: Date, periods: Periods }
+
+pub data Plan { title: Title, span: Span }
+
 // Who has a reservation and what for, as one person sees it.
-pub data Label { title: Title, holder: Text, is_mine: Bool, may_cancel: Bool }
+pub data Label {
+  title: Title,
+  holder: Text,
+  is_mine: Bool,
+  may_cancel: Bool,
+  event_id: Text? = none,  // if it's one of an event's periods
+}

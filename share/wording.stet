@@ -1,6 +1,6 @@
 // How dates and times are written, so that the screens and the server's messages agree.
 import time { Date, TimeOfDay }
-import ./terms { Bell, Day, Place, Slot }
+import ./terms { Bell, Day, Period, Place, Plan, Slot, Span }
 
 const weekdays: [Str; 7] = [
   "Monday", "Tuesday", "Wednesday", "Thursday", "Friday", "Saturday", "Sunday",
@@ -41,3 +41,19 @@ pub fn slot(held: Slot) -> Text {
 pub fn place(held: Place) -> Text {
   "{held.room.label}, {short_date(held.date)}, period {held.period}"
 }
+
+// period 2, periods 1 to 4, or periods 1, 2 and 4. They have to be in order.
+pub fn periods(chosen: [Period]) -> Text {
+  (some(first), some(last)) = (chosen.first(), chosen.last()) else return "no periods"
+  if chosen.size == 1 { return "period {first}" }
+  if chosen.size > 2 and last - first + 1 == chosen.size { return "periods {first} to {last}" }
+  "periods {chosen[..chosen.size - 1].map(period => "{period}").join(", ")} and {last}"
+}
+
+// Gym, Thu, Mar 4 to Mon, Mar 8, periods 1 to 4
+pub fn span(held: Span) -> Text {
+  "{held.room.label}, {date_range(held.first, held.last)}, {periods(held.periods)}"
+}
+
+// Picture day (Gym, Thu, Mar 4, periods 1 to 4)
+pub fn plan(event: Plan) -> Text { "{event.title} ({span(event.span)})" }

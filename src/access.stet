@@ -50,7 +50,9 @@ pub fn may_move(user: User, label: Label) -> Bool {
 
 pub fn dated_label(db: State, user: User, place: Place) -> Label? {
   saved = try db.dated.get(place.id())
-  label(db, user, saved.holder_id, saved.title)
+  own_label = label(db, user, saved.holder_id, saved.title)
+  if saved.event_id is none { return own_label }
+  Label { ..own_label, may_cancel: false, event_id: saved.event_id }
 }
 
 pub fn rotating_label(db: State, user: User, slot: Slot) -> Label? {
@@ -68,6 +70,12 @@ pub fn rotating(db: State, tx: Tx, slot: Slot, action: Action) -> Rotating {
 
 pub fn dated(db: State, tx: Tx, place: Place, action: Action) -> Dated {
   saved = db.dated.get(place.id()) else fail calls.not_found("That reservation has been canceled.")
+  if saved.event_id is not none {
+    fail calls.forbidden(
+      "That's part of an event, which a secretary changes or cancels as a whole."
+    )
+  }
+
   permit(db, tx, saved.holder_id, action)
   saved
 }

@@ -3,7 +3,7 @@
 import time { Date }
 import zone { LocalTime }
 import ../share/terms {
-  CycleDay, LessonId, MoveId, Period, Place, Room, Slot, Standing, max_periods,
+  CycleDay, LessonId, MoveId, Period, Place, PlaceId, Room, Slot, Standing, max_periods,
 }
 import ./calendar { Calendar }
 import ./state { Rotating, State }
@@ -54,8 +54,8 @@ fn wanted_period(db: State, day: RoomDay, usual: Period) -> Period? {
   }
 }
 
-// Who has the room, or none if it's free. A dated reservation comes first. A lesson that was moved
-// here comes next, since the period was free then, and so was promised to it.
+// Who has the room, or none if it's free. A dated reservation or an event comes first. A lesson
+// that was moved here comes next, since the period was free then, and so was promised to it.
 pub fn keeper(db: State, day: RoomDay, period: Period) -> Keeper? {
   spec is_dated = db.dated.row(day.place(period).id()) is not none
   claim (result == some(:dated)) == is_dated
@@ -92,6 +92,22 @@ pub fn period_held(db: State, day: RoomDay, usual: Period) -> Period? {
     :moved(period) => period
     :skipped | :clash => none
   }
+}
+
+pub fn has_a_period(db: State, id: LessonId) -> Bool {
+  period_held(db, RoomDay.of_lesson(id), id.slot.period) is not none
+}
+
+// Whether a lesson that had the room is now a clash.
+pub fn is_put_out(before: State, after: State, id: LessonId) -> Bool {
+  has_a_period(before, id)
+    and standing(after, RoomDay.of_lesson(id), id.slot.period) == some(:clash)
+}
+
+// Whether a dated reservation that's no part of an event has this place. A move can wait for an
+// event to give up its period, but not for one of these.
+pub fn is_ordinary_dated(db: State, id: PlaceId) -> Bool {
+  db.dated.get(id) is some(saved) and saved.event_id is none
 }
 
 // Whether something else has a lesson's usual period. It then clashes, or was moved or skipped.

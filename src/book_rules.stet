@@ -7,7 +7,7 @@ import ./book { RoomDay }
 import ./clashes
 import ./roles
 import ./school { School }
-import ./state { State }
+import ./state { Dated, State }
 
 pub fn only_secretary_changes_school(before: State, after: State, tx: Tx) -> Bool {
   roles.is_secretary(tx.role)
@@ -20,6 +20,7 @@ pub fn only_secretary_changes_school(before: State, after: State, tx: Tx) -> Boo
 pub fn calendar_leaves_reservations(before: State, after: State) -> Bool {
   after.school == before.school
     or (after.dated.all_changes(before.dated, (_, _, _) => false)
+      and after.events.all_changes(before.events, (_, _, _) => false)
       and after.rotating.all_changes(before.rotating, (_, _, _) => false))
 }
 
@@ -31,7 +32,8 @@ pub fn calendar_leaves_moves(before: State, after: State) -> Bool {
       and book.is_set_aside(before, id)
       and not book.is_set_aside(after, id)
       and old_move?.to is some(period)
-      and (after.dated.has((date, room, period)) or period > (after.school?.bells.size else 0))
+      and (book.is_ordinary_dated(after, (date, room, period))
+        or period > (after.school?.bells.size else 0))
   })
 }
 
@@ -43,7 +45,26 @@ pub fn only_own_rotating(before: State, after: State, tx: Tx) -> Bool {
 
 pub fn only_own_dated(before: State, after: State, tx: Tx) -> Bool {
   after.dated.all_changes(before.dated, (_, old_row, new_row) => {
-    may_change(tx, old_row?.holder_id, new_row?.holder_id)
+    is_events(old_row)
+      or is_events(new_row)
+      or may_change(tx, old_row?.holder_id, new_row?.holder_id)
+  })
+}
+
+fn is_events(row: Dated?) -> Bool { row?.event_id is not none }
+
+pub fn only_secretary_changes_events(before: State, after: State, tx: Tx) -> Bool {
+  roles.is_secretary(tx.role)
+    or (after.events.all_changes(before.events, (_, _, _) => false)
+      and after.dated.all_changes(
+        before.dated,
+        (_, old_row, new_row) => not is_events(old_row) and not is_events(new_row),
+      ))
+}
+
+pub fn events_keep_apart(before: State, after: State) -> Bool {
+  after.dated.all_changes(before.dated, (_, old_row, new_row) => {
+    old_row is none or new_row is none or old_row?.event_id == new_row?.event_id
   })
 }
 
@@ -68,7 +89,7 @@ pub fn only_own_lessons(before: State, after: State, tx: Tx) -> Bool {
 pub fn dated_takes_free_period(before: State, after: State) -> Bool {
   after.dated.all_changes(
     before.dated,
-    (id, old_row, _) => old_row is not none or is_free(before, id),
+    (id, old_row, new_row) => old_row is not none or is_events(new_row) or is_free(before, id),
   )
 }
 
@@ -188,7 +209,7 @@ fn has_reservation(db: State, id: MoveId) -> Bool {
 fn is_blocked(db: State, id: MoveId) -> Bool {
   (date, _, room, _) = id
   db.moves.get(id)?.to is some(period)
-    and db.dated.has((date, room, period))
+    and book.is_ordinary_dated(db, (date, room, period))
     and not book.is_set_aside(db, id)
 }
 
@@ -228,7 +249,7 @@ pub spec fn is_told(before: State, after: State, user_id: Text) -> Bool {
 // ## The harm that the rules are there to prevent
 
 // Unless the calendar changes, nobody's change takes a room from someone else's lesson. Only
-// canceling its reservation can, or a secretary's moving or skipping that very lesson.
+// canceling its reservation can, a secretary's moving or skipping that very lesson, or an event.
 pub spec fn spares_other_lessons(before: State, after: State, user_id: Str) -> Bool {
   every id: LessonId {
     (day, usual) = (RoomDay.of_lesson(id), id.slot.period)
@@ -241,6 +262,7 @@ pub spec fn spares_other_lessons(before: State, after: State, user_id: Str) -> B
         and after.moves.row(id.move_id()) == before.moves.row(id.move_id())
         and book.period_held(before, day, usual) is some(period) {
       book.period_held(after, day, usual) == period
+        or after.dated.row(day.place(period).id())?.event_id is not none
     }
   }
 }

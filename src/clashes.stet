@@ -5,7 +5,7 @@ import zone { LocalTime }
 import server/backend { Now, User }
 import ../share/terms { LessonId, Period, Room, Standing }
 import ./access
-import ./book { RoomDay, is_clash, standing_under }
+import ./book { RoomDay, has_a_period, is_clash, standing_under }
 import ./book_rules { is_sound, period_regained, settles_no_clash_too_late }
 import ./calendar { Calendar }
 import ./lessons { Lesson }
@@ -61,8 +61,9 @@ pub fn ended_in(before: State, after: State, day: RoomDay) -> List<LessonId> {
     .filter(id => has_a_period(after, id))
 }
 
-fn has_a_period(db: State, id: LessonId) -> Bool {
-  book.period_held(db, RoomDay.of_lesson(id), id.slot.period) is not none
+// The lessons from `since` on that had a period, and clash now. The calendar hasn't changed.
+pub fn begun(before: State, after: State, since: Date) -> List<LessonId> {
+  unsettled(after, access.school(before).calendar, since).filter(id => has_a_period(before, id))
 }
 
 // Returns the clashes that a cancellation ends. It's refused if it hands a lesson a period that has

@@ -212,7 +212,7 @@ pub fn lines_for(db: State, effects: Effects) -> Map<Text, List<Text>> {
   }
 
   for place in effects.stranded {
-    about_event(
+    about_dated(
       edit lines,
       db,
       place,
@@ -221,13 +221,13 @@ pub fn lines_for(db: State, effects: Effects) -> Map<Text, List<Text>> {
   }
 
   for place in effects.restored {
-    about_event(edit lines, db, place, "is on a school day again.")
+    about_dated(edit lines, db, place, "is on a school day again.")
   }
 
   lines
 }
 
-fn about_lesson(edit lines: Map<Text, List<Text>>, db: State, id: LessonId, news: Str) {
+pub fn about_lesson(edit lines: Map<Text, List<Text>>, db: State, id: LessonId, news: Str) {
   saved = db.rotating.get(id.slot.id()) else panic("a lesson has a reservation")
   lines.get_or_insert(saved.holder_id, []).push("{lesson_name(saved, id)} {news}")
 }
@@ -236,7 +236,7 @@ fn lesson_name(lesson: Rotating, id: LessonId) -> Text {
   "{lesson.title} ({wording.place(RoomDay.of_lesson(id).place(id.slot.period))})"
 }
 
-fn about_event(edit lines: Map<Text, List<Text>>, db: State, place: Place, news: Str) {
+fn about_dated(edit lines: Map<Text, List<Text>>, db: State, place: Place, news: Str) {
   saved = db.dated.get(place.id()) else panic("the effects only list saved reservations")
   lines.get_or_insert(saved.holder_id, []).push("{saved.title} ({wording.place(place)}) {news}")
 }

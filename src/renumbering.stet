@@ -39,7 +39,8 @@ pub fn renumber(edit db: State, school: School, today: Date) {
 fn cannot_come_back(db: State, school: School, today: Date, id: MoveId) -> Bool {
   (date, cycle_day, room, _) = id
   period = db.moves.get(id)?.to else return false
-  is_gone = db.dated.has((date, room, period)) or (date >= today and period > school.bells.size)
+  is_gone = book.is_ordinary_dated(db, (date, room, period))
+    or (date >= today and period > school.bells.size)
   is_gone and book.is_set_aside(db, id) and school.calendar.cycle_day(date) == cycle_day
 }
 

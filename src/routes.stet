@@ -7,6 +7,7 @@ import ./agenda
 import ./clashes
 import ./closures
 import ./dated
+import ./events
 import ./lessons
 import ./notice_mail
 import ./notices
@@ -32,6 +33,7 @@ pub fn add(edit router: backend.Router) {
   clashes.add_routes(edit router)
   closures.add_routes(edit router)
   dated.add_routes(edit router)
+  events.add_routes(edit router)
   lessons.add_routes(edit router)
   notices.add_routes(edit router)
   people.add_routes(edit router)

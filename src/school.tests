@@ -42,11 +42,11 @@ pub fn sample_school() -> School {
 // ## Today is the school's date
 // UTC is already a day ahead in a Chicago evening, and still a day behind in an Auckland morning.
 
-const chicago = "America/Chicago"
+pub const chicago = "America/Chicago"
 const auckland = "Pacific/Auckland"
 
 // This takes the school's own offset from UTC, as in "2027-03-05T19:00:00-06:00".
-fn wait_until(moment: Str) { wait((time.parse(moment) else never) - Clock.now()) }
+pub fn wait_until(moment: Str) { wait((time.parse(moment) else never) - Clock.now()) }
 
 test "in an American evening, today's clash is still previewed, listed and told" with scenarios {
   play(() => {

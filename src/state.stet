@@ -5,7 +5,7 @@ import server/members
 import server/private_rows { Private }
 import server/saved_state
 import server/store
-import ../share/terms { LessonId, MoveId, Period, PlaceId, SlotId, Title }
+import ../share/terms { LessonId, MoveId, Period, PlaceId, Plan, SlotId, Title }
 import ./book
 import ./book_rules
 import ./roles { Role }
@@ -18,7 +18,12 @@ pub type UserName = Text
 // It has a lesson on each date from `since` on that has its slot's number.
 pub data Rotating { holder_id: Text, title: Title, since: Date }
 
-pub data Dated { holder_id: Text, title: Title }
+// Each of an event's periods is one of these too, so nothing can share it. Those that have ended
+// stay when the event is changed or canceled.
+pub data Dated { holder_id: Text, title: Title, event_id: Text? = none }
+
+// `holder_id` is whoever booked it.
+pub data Event { holder_id: Text, plan: Plan }
 
 // A change to one lesson. It's skipped if `to` is none. Its key has the number that its date had,
 // so it's set aside just by the date's getting another, and comes back with that number.
@@ -35,6 +40,7 @@ pub type State {
   pub latest_change: CalendarChange? = none,
   pub rotating: store.Table<SlotId, Rotating> = store.Table(),
   pub dated: store.Table<PlaceId, Dated> = store.Table(),
+  pub events: store.Table<Text, Event> = store.Table(),  // by id
   pub moves: store.Table<MoveId, Move> = store.Table(),
   pub notices: store.Table<(Text, Text), Private<Notice>> = store.Table(),  // by user and id
   pub letter_counts: store.Table<Text, Int> = store.Table(),  // by user id, to keep mail in order
@@ -60,6 +66,15 @@ pub fn State.unmark_ended_clashes(edit self) {
   claim identical(self, State { ..old self, latest_change: (old self).without_ended_marks() })
 
   @latest_change = @without_ended_marks()
+}
+
+// A clash that was settled keeps its mark, which mustn't pass to one that an event then causes.
+pub fn State.unmark_lessons_put_out(edit self, before: State) {
+  change = @latest_change else return
+  @latest_change = CalendarChange {
+    ..change,
+    new_clashes: change.new_clashes.filter(id => not book.is_put_out(before, self, id)),
+  }
 }
 
 pub fn State.without_ended_marks(self) -> CalendarChange? {
@@ -99,6 +114,7 @@ pub State is saved_state.Stored {
       latest_change: _,
       rotating: _,
       dated: _,
+      events: _,
       moves: _,
       notices: _,
       letter_counts: _,
@@ -139,6 +155,18 @@ pub State is saved_state.Stored {
       book_rules.only_own_dated(before, after, tx),
     )
     proved require kept_own_dated
+
+    kept_events = tx.keeps_rule(
+      "only a secretary books, changes or cancels an event",
+      book_rules.only_secretary_changes_events(before, after, tx),
+    )
+    proved require kept_events
+
+    kept_apart = tx.keeps_rule(
+      "no period changes hands between an event and a dated reservation or another event",
+      book_rules.events_keep_apart(before, after),
+    )
+    proved require kept_apart
 
     kept_own_lessons = tx.keeps_rule(
       "only its teacher moves a lesson, or a secretary who tells them",

@@ -1,6 +1,6 @@
 // These tests break each rule in `State.rules` on purpose. The mutations never do, so nothing else
 // would notice if a rule were weakened or removed.
-import ../share/terms { LessonId, Place, Slot }
+import ../share/terms { LessonId, Place, Slot, Span }
 import ./school { bell, march, sample_school }
 
 const day_four = Slot { cycle_day: 4, room: :gym, period: 2 }
@@ -9,7 +9,7 @@ fn lessons_for(holder_id: Str) -> Rotating { Rotating { holder_id, title: "PE", 
 
 fn gym_on(day: Int, period: Int) -> PlaceId { Place { date: march(day), room: :gym, period }.id() }
 
-fn event_for(holder_id: Str) -> Dated { Dated { holder_id, title: "Picture day" } }
+fn dated_for(holder_id: Str) -> Dated { Dated { holder_id, title: "Picture day" } }
 
 fn notice_for(user_id: Str) -> Private<Notice> {
   Private(user_id, Notice { sent_on: march(1), heading: "Snow", lines: [] })
@@ -25,7 +25,7 @@ fn snowed_in(day: Int) -> School {
 fn sample_state() -> State {
   var sample = State { school: sample_school() }
   sample.rotating.put(day_four.id(), lessons_for("ann"))
-  sample.dated.put(gym_on(4, 3), event_for("bo"))
+  sample.dated.put(gym_on(4, 3), dated_for("bo"))
   sample.notices.put(("ann", "1"), notice_for("ann"))
   sample
 }
@@ -82,7 +82,7 @@ test "a teacher's change only unmarks a clash that has ended" {
   unmarked = CalendarChange { ..marked, new_clashes: [] }
   var before = State { ..sample_state(), latest_change: marked }
   expect broken_rule_from(before, "ann", db => { db.latest_change = unmarked }) is none
-  before.dated.put(gym_on(4, 2), event_for("bo"))
+  before.dated.put(gym_on(4, 2), dated_for("bo"))
   expect broken_rule_from(before, "ann", db => { db.latest_change = unmarked })
     == "only a secretary changes the calendar or the periods"
 }
@@ -105,12 +105,12 @@ test "a rotating reservation is its holder's" {
 test "a dated reservation is its holder's" {
   rule = "a dated reservation is its holder's"
   (held, free, other) = (gym_on(4, 3), gym_on(5, 1), each("ann", "office"))
-  expect is_allowed("ann", db => db.dated.put(free, event_for("ann")))
-  expect broken_rule(other, db => db.dated.put(free, event_for("bo"))) == rule
-  expect broken_rule(other, db => db.dated.put(held, event_for(other))) == rule
-  expect broken_rule("bo", db => db.dated.put(held, event_for("ann"))) == rule
+  expect is_allowed("ann", db => db.dated.put(free, dated_for("ann")))
+  expect broken_rule(other, db => db.dated.put(free, dated_for("bo"))) == rule
+  expect broken_rule(other, db => db.dated.put(held, dated_for(other))) == rule
+  expect broken_rule("bo", db => db.dated.put(held, dated_for("ann"))) == rule
 
-  renamed = Dated { ..event_for("bo"), title: "Retakes" }
+  renamed = Dated { ..dated_for("bo"), title: "Retakes" }
   expect is_allowed("bo", db => db.dated.put(held, renamed))
   expect broken_rule(other, db => db.dated.put(held, renamed)) == rule
   expect is_allowed(each("bo", "office"), db => db.dated.remove(held))
@@ -130,7 +130,7 @@ fn expect_refused_in_snow(make_edit: fn(edit State)) {
 
 test "a change to the calendar neither adds nor removes a dated reservation" {
   expect_refused_in_snow(db => db.dated.remove(gym_on(4, 3)))
-  expect_refused_in_snow(db => db.dated.put(gym_on(5, 3), event_for("office")))
+  expect_refused_in_snow(db => db.dated.put(gym_on(5, 3), dated_for("office")))
 }
 
 test "a change to the calendar neither adds nor removes a rotating reservation" {
@@ -142,7 +142,7 @@ test "a change to the calendar alters no reservation of either kind" {
   renamings = [true, false].map(is_dated => broken_rule("office", db => {
     db.school = snowed_in(9)
     if is_dated {
-      db.dated.put(gym_on(4, 3), Dated { ..event_for("bo"), title: "Retakes" })
+      db.dated.put(gym_on(4, 3), Dated { ..dated_for("bo"), title: "Retakes" })
     } else {
       db.rotating.put(day_four.id(), Rotating { ..lessons_for("ann"), since: march(5) })
     }
@@ -154,11 +154,11 @@ test "a change to the calendar alters no reservation of either kind" {
 test "a dated reservation only takes a free period" {
   // These are Ann's lesson, a Saturday, and a period that the school doesn't have.
   id = each(gym_on(4, 2), gym_on(6, 1), gym_on(4, 5))
-  expect broken_rule("office", db => db.dated.put(id, event_for("office")))
+  expect broken_rule("office", db => db.dated.put(id, dated_for("office")))
     == "a dated reservation only takes a free period"
 
   library = Place { date: march(4), room: :library, period: 2 }
-  expect is_allowed("office", db => db.dated.put(library.id(), event_for("office")))
+  expect is_allowed("office", db => db.dated.put(library.id(), dated_for("office")))
 }
 
 test "only its teacher moves a lesson, or a secretary who tells them" {
@@ -229,7 +229,7 @@ test "a change to the calendar only drops a move that can't come back" {
 
   var shorter_day = sample_school(), taken = with_move_set_aside()
   shorter_day.bells = shorter_day.bells[..3]
-  taken.dated.put(gym_on(4, 4), event_for("bo"))
+  taken.dated.put(gym_on(4, 4), dated_for("bo"))
   expect dropping_the_move(with_move_set_aside(), shorter_day) is none
   expect dropping_the_move(taken, sample_school()) is none
 
@@ -247,8 +247,8 @@ test "a change to the calendar only drops a move that can't come back" {
 
 test "a move to a dated reservation's period is set aside" {
   var taken = with_move_set_aside()
-  expect broken_rule_from(taken, "bo", db => db.dated.put(gym_on(4, 4), event_for("bo"))) is none
-  taken.dated.put(gym_on(4, 4), event_for("bo"))
+  expect broken_rule_from(taken, "bo", db => db.dated.put(gym_on(4, 4), dated_for("bo"))) is none
+  taken.dated.put(gym_on(4, 4), dated_for("bo"))
   expect broken_rule_from(taken, "office", db => { db.school = sample_school() })
     == "a move to a dated reservation's period is set aside"
 }
@@ -256,7 +256,7 @@ test "a move to a dated reservation's period is set aside" {
 test "a lesson only moves back if its usual period is free" {
   var before = after_anns_move()
   expect broken_rule_from(before, "ann", db => db.moves.remove(anns_lesson)) is none
-  before.dated.put(gym_on(4, 2), event_for("bo"))
+  before.dated.put(gym_on(4, 2), dated_for("bo"))
   expect broken_rule_from(before, "ann", db => db.moves.remove(anns_lesson))
     == "a lesson only moves to a free period"
 }
@@ -308,7 +308,7 @@ test "nobody is told of their own act, unless it changes the calendar" {
 // Bo has Ann's period on March 4. He cancels that or another reservation, and someone is told.
 fn canceling_and_telling(period: Int, user_id: Text) -> Text? {
   var before = sample_state()
-  before.dated.put(gym_on(4, 2), event_for("bo"))
+  before.dated.put(gym_on(4, 2), dated_for("bo"))
   broken_rule_from(before, "bo", db => {
     db.dated.remove(gym_on(4, period))
     tell(edit db, user_id)
@@ -320,4 +320,44 @@ test "a teacher only sends a notice to someone whose clash they've ended" {
   expect broken_rule("ann", db => tell(edit db, "bo")) == rule
   expect canceling_and_telling(2, "ann") is none
   expect canceling_and_telling(3, "ann") == rule and canceling_and_telling(2, "cy") == rule
+}
+
+// ## Events
+
+const picture_day = Event {
+  holder_id: "office",
+  plan: Plan {
+    title: "Picture day",
+    span: Span { room: :gym, first: march(4), last: march(4), periods: [2] },
+  },
+}
+
+fn period_of(event_id: Text) -> Dated { Dated { ..dated_for("office"), event_id } }
+
+// Picture day has taken Ann's period on March 4.
+fn with_picture_day() -> State {
+  var sample = sample_state()
+  sample.events.put("1", picture_day)
+  sample.dated.put(gym_on(4, 2), period_of("1"))
+  sample
+}
+
+test "only a secretary books, changes or cancels an event" {
+  rule = "only a secretary books, changes or cancels an event"
+  expect is_allowed("office", db => { db = with_picture_day() })
+  expect broken_rule("ann", db => db.events.put("1", Event { ..picture_day, holder_id: "ann" }))
+    == rule
+  expect broken_rule("ann", db => db.dated.put(gym_on(4, 1), period_of("1"))) == rule
+  expect broken_rule_from(with_picture_day(), "ann", db => db.events.remove("1")) == rule
+  expect broken_rule_from(with_picture_day(), "ann", db => db.dated.remove(gym_on(4, 2))) == rule
+}
+
+test "no period changes hands between an event and a dated reservation or another event" {
+  (period, row) = each((3, period_of("1")), (2, period_of("2")), (2, dated_for("office")))
+  expect broken_rule_from(with_picture_day(), "office", db => db.dated.put(gym_on(4, period), row))
+    == "no period changes hands between an event and a dated reservation or another event"
+}
+
+test "a change to the calendar adds no event" {
+  expect_refused_in_snow(db => db.events.put("1", picture_day))
 }

@@ -16,7 +16,9 @@ pub view WeekColumn(column: Column, is_today: Bool, on.open: Opened) {
       <span>{wording.short_date(@day.date)}</span>
       match @day.kind {
         :school(number) => <DayBadge number={number}/>
-        :closed(reason) => <span class="closed-badge"><Icon name={icons.snowflake}/><span>{reason}</span></span>
+        :closed(reason) => <span class="closed-badge">
+          <Icon name={icons.snowflake}/><span>{reason}</span>
+        </span>
         :no_school => <small>"No school"</small>
       }
     </h2>
