@@ -7,7 +7,7 @@ import ../share/terms { Label, Place, Slot, Title }
 import ./account
 import ./roles
 import ./school { School }
-import ./state { Dated, Rotating, State }
+import ./state { Dated, Event, Rotating, State }
 
 // The page offers the secretary the setup form when a query is refused with this code.
 pub fn school(db: State) -> School {
@@ -78,6 +78,11 @@ pub fn dated(db: State, tx: Tx, place: Place, action: Action) -> Dated {
 
   permit(db, tx, saved.holder_id, action)
   saved
+}
+
+// Any secretary may change any event, so the exports that ask for one take `Staff`.
+pub fn event(db: State, id: Text) -> Event {
+  db.events.get(id) else fail calls.not_found("That event has been canceled.")
 }
 
 fn permit(db: State, tx: Tx, holder_id: Str, action: Action) {

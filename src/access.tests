@@ -123,7 +123,8 @@ fn set_up_users(name: Str) -> Customer {
     staff: [copy office],
     staff_only: [
       "/_calls/people/*", "/_calls/setup/*", "/_calls/preview/*", "/_calls/closures/close",
-      "/_calls/closures/reopen", "/_calls/events/reserve",
+      "/_calls/closures/reopen", "/_calls/events/reserve", "/_calls/events/change",
+      "/_calls/events/cancel",
     ],
     refused: [(signed_out, "/_calls/account/me")],
     leavers: [(leaver, office.new_call(Server.people.set_disabled(leaver_id, true)))],

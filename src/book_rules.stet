@@ -62,6 +62,15 @@ pub fn only_secretary_changes_events(before: State, after: State, tx: Tx) -> Boo
       ))
 }
 
+pub fn events_keep_their_holders(before: State, after: State, tx: Tx) -> Bool {
+  after.events.all_changes(before.events, (_, old_event, new_event) => {
+    holder_id = old_event?.holder_id else return new_event?.holder_id == tx.user_id
+    (new_event is none or new_event?.holder_id == holder_id)
+      and (holder_id == tx.user_id
+        or after.notices.count_under(holder_id) > before.notices.count_under(holder_id))
+  })
+}
+
 pub fn events_keep_apart(before: State, after: State) -> Bool {
   after.dated.all_changes(before.dated, (_, old_row, new_row) => {
     old_row is none or new_row is none or old_row?.event_id == new_row?.event_id

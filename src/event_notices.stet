@@ -1,23 +1,66 @@
-// What people are told when a secretary does something to an event.
+// What people are told when a secretary does something to an event. Each heading names the event.
+import time { Date }
 import server/backend { Tx }
-import ../share/terms { Plan }
+import ../share/terms { LessonId, Plan }
 import ../share/wording
 import ./access
+import ./book { RoomDay }
 import ./clashes
-import ./notices
-import ./state { State }
+import ./notices { Deed, about_each }
+import ./state { Event, State }
 
-pub fn booked(plan: Plan) -> Text { "The office booked {wording.plan(plan)}." }
+pub fn booked(event: Event) -> Deed {
+  Deed {
+    holder_id: event.holder_id,
+    heading: "The office booked {wording.plan(event.plan)}.",
+    line: "",  // Its holder is whoever did it.
+  }
+}
 
-// Sends one notice to each teacher whose lessons it has affected, apart from whoever did it.
-// `before` is the book without the act.
-pub fn send(edit db: State, edit tx: Tx, before: State, heading: Text) {
+pub fn changed(was: Event, plan: Plan, by_whom: Str) -> Deed {
+  now: Text = if plan.title == was.plan.title { wording.span(plan.span) } else { wording.plan(plan) }
+  Deed {
+    holder_id: was.holder_id,
+    heading: "The office changed {was.plan.title} to {now}.",
+    line: "{wording.plan(was.plan)}, which you booked, was changed by {by_whom}.",
+  }
+}
+
+pub fn canceled(was: Event, by_whom: Str) -> Deed {
+  Deed {
+    holder_id: was.holder_id,
+    heading: "The office canceled {wording.plan(was.plan)}.",
+    line: "{wording.plan(was.plan)}, which you booked, was canceled by {by_whom}.",
+  }
+}
+
+// Sends one notice to the event's holder, and to each teacher whose lessons the deed has affected,
+// apart from whoever did it. `before` is the book without the deed.
+pub fn send(edit db: State, edit tx: Tx, before: State, deed: Deed) {
   today = access.school(db).local_time(tx.now).date
   var news = Map<Text, List<Text>>()
-  for id in clashes.begun(before, db, today) {
-    notices.about_lesson(edit news, db, id, "now clashes, and needs another period.")
-  }
-
+  news[deed.holder_id] = [deed.line]
+  about_each(edit news, db, clashes.begun(before, db, today), _ => notices.clash_begun)
+  about_each(edit news, db, clashes.ended(before, db, today), _ => notices.clash_ended)
+  about_each(edit news, db, free_to_return(before, db, today), id => still_away(db, id))
   _ = news.swap_remove(tx.user_id)
-  notices.send_each(edit db, edit tx, heading, news)
+  notices.send_each(edit db, edit tx, deed.heading, news)
+}
+
+// The lessons that are moved or skipped, and whose usual periods the event has just left free.
+fn free_to_return(before: State, after: State, today: Date) -> List<LessonId> {
+  after.moves.all().keys().filter_map(LessonId.with_move_id).filter(id => {
+    usual = RoomDay.of_lesson(id).place(id.slot.period)
+    id.date >= today
+      and before.dated.has(usual.id())
+      and not after.dated.has(usual.id())
+      and not book.is_set_aside(after, id.move_id())
+      and book.keeper(after, RoomDay.of_lesson(id), usual.period) is none
+  })
+}
+
+fn still_away(db: State, id: LessonId) -> Text {
+  to = db.moves.get(id.move_id())?.to
+  what: Text = if to is some(period) { "moved to period {period}" } else { "skipped" }
+  "is still {what}, but its usual period is free again."
 }

@@ -2,20 +2,40 @@
 // a copy of the book.
 import calls
 import zone { LocalTime }
-import ../share/terms { Place, Span }
+import ../share/terms { Place, PlaceId, Span }
 import ../share/wording
 import ./access
 import ./account
 import ./school { School }
 import ./state { Dated, Event, State }
 
-// Saves the event, and gives it the periods of its plan that haven't ended.
+// Saves the event. Of the periods that haven't ended, it then has just those of its plan.
 pub fn put(edit db: State, id: Text, event: Event, now: LocalTime) {
   places = places_to_take(access.school(db), event.plan.span, now)
   check_nobody_else_has(db, id, places)
+  give_up(edit db, id, now)
+
+  // What it still holds has ended, and only takes the new title.
   row = Dated { holder_id: event.holder_id, title: event.plan.title, event_id: id }
-  for place in places { db.dated.put(place.id(), row) }
+  for key in held_by(db, id) + places.map(place => place.id()) { db.dated.put(key, row) }
   db.events.put(id, event)
+}
+
+pub fn remove(edit db: State, id: Text, now: LocalTime) {
+  give_up(edit db, id, now)
+  db.events.remove(id)
+}
+
+fn give_up(edit db: State, id: Text, now: LocalTime) {
+  school = access.school(db)
+  for key in held_by(db, id) {
+    (date, _, period) = key
+    if not school.is_over(date, period, now) { db.dated.remove(key) }
+  }
+}
+
+fn held_by(db: State, id: Text) -> List<PlaceId> {
+  db.dated.all().keys().filter(key => db.dated.get(key)?.event_id == id)
 }
 
 // These include the closed days' periods, since such a day may be reopened.

@@ -1,21 +1,54 @@
 // School events, which a secretary books over lessons. Each is one thing, whatever its periods.
+import calls { Edit, Seen }
 import server/backend { Staff, Tx }
 import ../share/terms { Period, Periods, Plan, Span, max_periods }
 import ./access
+import ./account
 import ./event_notices
 import ./event_periods
+import ./notices { Deed }
 import ./state { Event, State }
 
 // Returns the event's id.
 export mutation reserve(_: Staff, edit db: State, edit tx: Tx, plan: Plan) -> Text {
-  now = access.school(db).local_time(tx.now)
   (id, event) = (tx.new_id(), Event { holder_id: tx.user_id, plan: in_order(plan) })
+  save(edit db, edit tx, id, event, event_notices.booked(event))
+  id
+}
+
+export mutation change(_: Staff, edit db: State, edit tx: Tx, id: Text, plan: Edit<Plan>) -> Plan {
+  saved = access.event(db, id)
+  event = Event { ..saved, plan: in_order(plan.over(saved.plan)) }
+  if event != saved {
+    deed = event_notices.changed(saved, event.plan, account.name_of(db, tx.user_id))
+    save(edit db, edit tx, id, event, deed)
+  }
+
+  event.plan
+}
+
+// What a secretary has seen when they cancel an event.
+pub data Booking { id: Text, plan: Plan }
+
+export mutation cancel(_: Staff, edit db: State, edit tx: Tx, seen: Seen<Booking>) {
+  id = seen.value.id
+  saved = access.event(db, id)
+  seen.check_unchanged(Booking { id, plan: saved.plan })
+  save(edit db, edit tx, id, none, event_notices.canceled(saved, account.name_of(db, tx.user_id)))
+}
+
+// Books or changes the event, or cancels it if it's none, and tells those who are affected.
+fn save(edit db: State, edit tx: Tx, id: Text, event: Event?, deed: Deed) {
+  now = access.school(db).local_time(tx.now)
   db.unmark_ended_clashes()
   before = copy db
-  event_periods.put(edit db, id, event, now)
+  match event {
+    some(wanted) => event_periods.put(edit db, id, wanted, now)
+    none => event_periods.remove(edit db, id, now)
+  }
+
   db.unmark_lessons_put_out(before)
-  event_notices.send(edit db, edit tx, before, event_notices.booked(event.plan))
-  id
+  event_notices.send(edit db, edit tx, before, deed)
 }
 
 // A form sends the periods in the order in which they were ticked.

@@ -1,4 +1,4 @@
-import calls
+import tasks
 import server/scenarios { TestClient, checkpoint, wait }
 import ../share/terms { LessonId, Place, Room, Title }
 import ./agenda
@@ -34,8 +34,28 @@ pub fn days(first: Int, last: Int, periods: Periods = [1, 2, 3, 4], room: Room =
   Span { room, first: march(first), last: march(last), periods }
 }
 
-pub fn book_event(office: TestClient, title: Title, span: Span) -> Text {
-  office.send(Server.events.reserve(Plan { title, span }))
+pub fn book_event(office: TestClient, title: Title, span: Span) -> Booking {
+  plan = Plan { title, span }
+  Booking { id: office.send(Server.events.reserve(plan)), plan }
+}
+
+pub fn change_event(
+  office: TestClient,
+  event: Booking,
+  span: Span,
+  title: Title? = none,
+) -> Booking {
+  plan = Plan { title: title else event.plan.title, span }
+  Booking { ..event, plan: office.send(Server.events.change(event.id, Edit.of(event.plan, plan))) }
+}
+
+pub fn cancel_event(office: TestClient, event: Booking) {
+  office.send(Server.events.cancel(Seen.of(event)))
+}
+
+// The heading and the lines of each of someone's notices, newest first.
+pub fn letters(user: TestClient) -> List<List<Text>> {
+  user.send(Server.notices.mine()).map(notice => [notice.heading] + notice.lines)
 }
 
 fn refusal(office: TestClient, span: Span) -> Text {
@@ -143,7 +163,7 @@ test "one period of an event can't be canceled or renamed by itself" with scenar
   play(() => {
     Staffroom { office, .. } = busy_gym()
     _ = book_event(office, "Picture day", days(4, 4))
-    renaming = Server.dated.rename(gym_on(4, 1), calls.Edit.of("Picture day", "Retakes"))
+    renaming = Server.dated.rename(gym_on(4, 1), Edit.of("Picture day", "Retakes"))
     expect office.send(renaming) fails e and e.message.contains("part of an event")
     expect cancel_once(office, gym_on(4, 1)) fails e and e.message.contains("part of an event")
   })
@@ -155,5 +175,133 @@ test "a secretary isn't told that their own event has put out their own lesson" 
     reserve_every(office, gym_every(4, 4), "Staff yoga")
     _ = book_event(office, "Picture day", days(4, 4))
     expect own_clashes(office) == ["Staff yoga on 4: []"] and told(office) == []
+  })
+}
+
+// ## Changing and canceling
+
+test "only a secretary changes or cancels an event, and its lesson then has its period back"
+    with scenarios {
+  play(() => {
+    Staffroom { office, ann, bo } = busy_gym()
+    assembly = book_event(office, "Assembly", days(4, 4, periods: [1, 2]))
+    expect change_event(bo, assembly, days(5, 5)) fails e and e.kind is :forbidden
+    expect cancel_event(bo, assembly) fails e and e.kind is :forbidden
+
+    cancel_event(office, assembly)
+    expect gym_day(ann, 4) == ["", "2B PE", "4A PE", ""] and marks(ann) == []
+    expect letters(ann).size == 2 and letters(bo) == [] and letters(office) == []
+    expect letters(ann)[0] == [
+      "The office canceled Assembly (Gym, Thu, Mar 4, periods 1 and 2).",
+      "2B PE (Gym, Thu, Mar 4, period 2) has its period back, so its clash is gone.",
+    ]
+    expect change_event(office, assembly, days(5, 5)) fails e and e.kind is :not_found
+  })
+}
+
+test "a second secretary changes an event in one step, and each person gets one notice"
+    with scenarios {
+  play(() => {
+    (Staffroom { office, ann, bo }, (cy, _)) = (busy_gym(), invited("Cy", :secretary))
+    first = book_event(office, "Picture day", days(4, 4))
+    wait(5m)
+    since = checkpoint()
+    second = change_event(cy, first, days(5, 5))
+    heading = "The office changed Picture day to Gym, Fri, Mar 5, periods 1 to 4."
+    expect letters(ann)[0] == [
+      heading,
+      "2B dance (Gym, Fri, Mar 5, period 1) now clashes, and needs another period.",
+      "2B PE (Gym, Thu, Mar 4, period 2) has its period back, so its clash is gone.",
+    ]
+    expect letters(office) == [
+      [
+        heading,
+        "Picture day (Gym, Thu, Mar 4, periods 1 to 4), which you booked, was changed by Cy.",
+      ],
+    ]
+    wait(5m)
+    expect ["ann", "bo", "office", "cy"].map(
+      it => since.outgoing_calls("MAIL {it}@example.com").size
+    ) == [1, 1, 1, 0]
+
+    expect change_event(cy, second, days(9, 9)) fails e and e.message.starts_with("Rehearsal (Bo)")
+    expect gym_day(bo, 5) == List.filled(4, Text("Picture day"))
+    third = change_event(cy, second, days(5, 5, periods: [1, 2]))
+    expect own_clashes(ann) == ["2B dance on 5: [3 4]"]
+    _ = change_event(cy, third, days(5, 5, periods: [2, 1]))  // This changes nothing.
+    expect [ann, bo, office, cy].map(it => letters(it).size) == [2, 2, 2, 0]
+
+    expect cancel_event(cy, second) fails e and e.code == "changed_elsewhere"
+    expect change_event(office, second, days(8, 8)) fails e and e.code == "changed_elsewhere"
+    cancel_event(cy, third)
+    expect told(office)[0]
+      == "Picture day (Gym, Fri, Mar 5, periods 1 and 2), which you booked, was canceled by Cy."
+  })
+}
+
+test "a lesson that was moved or skipped stays so, and its teacher hears that its period is free"
+    with scenarios {
+  play(() => {
+    Staffroom { office, ann, bo } = busy_gym()
+    event = book_event(office, "Assembly", days(4, 4, periods: [2, 3]))
+    move_lesson(ann, anns_lesson(4), :clash, 4)
+    move_lesson(bo, LessonId { date: march(4), slot: gym_every(4, 3) }, :clash, none)
+    shorter = change_event(office, event, days(4, 4, periods: [3]))
+    expect told(ann)[0]
+      == "2B PE (Gym, Thu, Mar 4, period 2) is still moved to period 4, but its usual period is free again."
+    expect letters(bo).size == 1
+
+    cancel_event(office, shorter)
+    expect told(bo)[0]
+      == "4A PE (Gym, Thu, Mar 4, period 3) is still skipped, but its usual period is free again."
+    expect letters(ann).size == 2 and gym_day(ann, 4) == ["", "", "", "2B PE"]
+  })
+}
+
+test "an event that's canceled while it's under way keeps the periods that have ended"
+    with scenarios {
+  play(() => {
+    Staffroom { office, ann, bo } = busy_gym()
+    fair = book_event(office, "Book fair", days(4, 5))
+    wait_until("2027-03-04T10:30:00-06:00")
+    cancel_event(office, fair)
+    expect gym_day(bo, 4) == ["Book fair", "Book fair", "4A PE", ""]
+    expect gym_day(bo, 5) == ["2B dance", "", "", ""] and own_clashes(ann) == ["2B PE on 4: [4]"]
+
+    expect refusal(office, days(4, 4, periods: [1], room: :library)).contains("still to come")
+    _ = book_event(office, "Poet", days(4, 4, room: :library))
+    cells = copy bo.send(Server.week.around(:library, none)).columns[3].cells
+    expect cells.map(cell => cell.dated is not none) == [false, false, true, true]
+  })
+}
+
+test "an event that's changed while it's under way keeps them too, with its new title"
+    with scenarios {
+  play(() => {
+    Staffroom { office, bo, .. } = busy_gym()
+    fair = book_event(office, "Book fair", days(4, 5, periods: [2, 3]))
+    wait_until("2027-03-04T10:30:00-06:00")
+    _ = change_event(office, fair, days(4, 4, room: :library), title: "Book sale")
+    expect gym_day(bo, 4) == ["", "Book sale", "4A PE", ""]
+    expect gym_day(bo, 5) == ["2B dance", "", "", ""]
+    cells = copy bo.send(Server.week.around(:library, none)).columns[3].cells
+    expect cells.map(cell => cell.dated is not none) == [false, false, true, true]
+  })
+}
+
+test "two events and a dated reservation race for one period, and exactly one gets it"
+    with scenarios {
+  play(() => {
+    (Staffroom { office, bo, .. }, (cy, _)) = (busy_gym(), invited("Cy", :secretary))
+    Booking { id, plan } = book_event(office, "Picture day", days(3, 3))
+    attempts = [
+      office.new_call(Server.events.change(id, Edit.of(plan, Plan { ..plan, span: days(5, 5) }))),
+      cy.new_call(Server.events.reserve(Plan { title: "Book fair", span: days(4, 5) })),
+      bo.new_call(Server.dated.reserve(march(5), :gym, [4], "Yoga")),
+    ]
+    replies = simulate(only: [], () => tasks.map_index(3, i => attempts[i].send()))
+    expect replies.count(reply => reply.status() == 200) == 1
+    expect (gym_day(bo, 3)[0] == "") == (replies[0].status() == 200)
+    expect (gym_day(bo, 4)[0] == "Book fair") == (replies[1].status() == 200)
   })
 }

@@ -132,7 +132,8 @@ pub fn send_news(edit db: State, edit tx: Tx, before: State, deed: Deed, ended: 
 
   claim if book_rules.is_sound(before) { tells_those_affected(before, db, old tx, deed.holder_id) }
 
-  var news = lines_for_ended(db, ended)
+  var news = Map<Text, List<Text>>()
+  about_each(edit news, db, ended, _ => clash_ended)
   _ = news.swap_remove(tx.user_id)
   if deed.holder_id != tx.user_id {
     also = news.swap_remove(deed.holder_id) else []
@@ -153,19 +154,27 @@ pub fn send_news(edit db: State, edit tx: Tx, before: State, deed: Deed, ended: 
   }
 }
 
-fn lines_for_ended(db: State, ended: [LessonId]) -> Map<Text, List<Text>> {
-  claim every user_id: Text { result.has(user_id) == teaches_any(db, user_id, ended) }
+pub const clash_begun: Text = "now clashes, and needs another period."
+pub const clash_ended: Text = "has its period back, so its clash is gone."
 
-  var lines = Map<Text, List<Text>>()
-  for done, id in ended {
-    invariant every user_id: Text {
-      lines.has(user_id) == teaches_any(db, user_id, ended[..done])
-    }
-
-    about_lesson(edit lines, db, id, "has its period back, so its clash is gone.")
+// Adds a line about each of these lessons to its teacher's.
+pub fn about_each(
+  edit lines: Map<Text, List<Text>>,
+  db: State,
+  ids: [LessonId],
+  news: fn(LessonId) -> Text,
+) {
+  claim every user_id: Text {
+    lines.has(user_id) == ((old lines).has(user_id) or teaches_any(db, user_id, ids))
   }
 
-  lines
+  for done, id in ids {
+    invariant every user_id: Text {
+      lines.has(user_id) == ((old lines).has(user_id) or teaches_any(db, user_id, ids[..done]))
+    }
+
+    about_lesson(edit lines, db, id, news(id))
+  }
 }
 
 spec fn teaches_any(db: State, user_id: Text, ids: [LessonId]) -> Bool {
@@ -188,9 +197,7 @@ pub fn lines_for(db: State, effects: Effects) -> Map<Text, List<Text>> {
     about_lesson(edit lines, db, id, "{news}{outcome}")
   }
 
-  for id in effects.new_clashes {
-    about_lesson(edit lines, db, id, "now clashes, and needs another period.")
-  }
+  for id in effects.new_clashes { about_lesson(edit lines, db, id, clash_begun) }
 
   for id in effects.ended_clashes {
     about_lesson(edit lines, db, id, "is no longer on that date, so its clash is gone.")
@@ -227,7 +234,7 @@ pub fn lines_for(db: State, effects: Effects) -> Map<Text, List<Text>> {
   lines
 }
 
-pub fn about_lesson(edit lines: Map<Text, List<Text>>, db: State, id: LessonId, news: Str) {
+fn about_lesson(edit lines: Map<Text, List<Text>>, db: State, id: LessonId, news: Str) {
   saved = db.rotating.get(id.slot.id()) else panic("a lesson has a reservation")
   lines.get_or_insert(saved.holder_id, []).push("{lesson_name(saved, id)} {news}")
 }

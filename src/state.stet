@@ -162,6 +162,12 @@ pub State is saved_state.Stored {
     )
     proved require kept_events
 
+    kept_holders = tx.keeps_rule(
+      "an event stays with whoever booked it, who is told if someone else changes it",
+      book_rules.events_keep_their_holders(before, after, tx),
+    )
+    proved require kept_holders
+
     kept_apart = tx.keeps_rule(
       "no period changes hands between an event and a dated reservation or another event",
       book_rules.events_keep_apart(before, after),

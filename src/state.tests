@@ -361,3 +361,23 @@ test "no period changes hands between an event and a dated reservation or anothe
 test "a change to the calendar adds no event" {
   expect_refused_in_snow(db => db.events.put("1", picture_day))
 }
+
+test "an event stays with whoever booked it, who is told if someone else changes it" {
+  rule = "an event stays with whoever booked it, who is told if someone else changes it"
+  cys = Event { ..picture_day, holder_id: "cy" }
+  expect broken_rule("office", db => db.events.put("1", cys)) == rule
+
+  var before = with_picture_day()
+  before.events.put("1", cys)
+  renamed = Event { ..cys, plan: Plan { ..cys.plan, title: "Retakes" } }
+  expect broken_rule_from(before, "office", db => db.events.remove("1")) == rule
+  expect broken_rule_from(before, "office", db => db.events.put("1", renamed)) == rule
+  for event in [renamed, picture_day] {
+    with_notice = broken_rule_from(before, "office", db => {
+      db.events.put("1", event)
+      tell(edit db, "cy")
+    })
+
+    expect with_notice == if event == renamed { none } else { some(rule) }
+  }
+}
