@@ -72,7 +72,7 @@
 - An event has a title, a room, a first and last date in the school year, and some or all of the periods. It has those on every weekday of its dates, even a closed one, which counts if it's reopened.
 - It's refused whole if a dated reservation or another event has any of its periods that haven't ended, and the refusal names the first. It needs a period still to come on a school day, and one that's under way counts.
 - A preview lists each lesson that would lose its room, with its teacher, and whether its day would have a free period. Those clashes aren't marked new.
-- A lesson that was moved into an event's period is a clash, but keeps its move, and has that period back if the event gives it up. So does a move that comes back to an event's period.
+- A lesson that was moved into an event's period is a clash, but keeps its move, and has that period back if the event gives it up. So does a move that comes back to an event's period. Once it's moved again or skipped, it only stays in the list of clashes if something else has its usual period.
 - An event is changed or canceled as a whole, and a change has the same preview and refusals. Its periods that have ended stay on the week, even once it's canceled, and take any new title.
 - When it gives up a period, a lesson that was moved or skipped meanwhile stays so.
 - One button skips all of an event's clashes whose days have no free period that's still to come. Clashes that would have to share one free period aren't skipped.

@@ -110,12 +110,19 @@ pub fn is_ordinary_dated(db: State, id: PlaceId) -> Bool {
   db.dated.get(id) is some(saved) and saved.event_id is none
 }
 
-// Whether something else has a lesson's usual period. It then clashes, or was moved or skipped.
+// The period that a lesson was moved to, if an event has it now.
+pub fn blocked_move(db: State, id: LessonId) -> Period? {
+  period = try db.moves.get(id.move_id())?.to
+  if db.dated.has(RoomDay.of_lesson(id).place(period).id()) { period } else { none }
+}
+
+// Whether something else has a lesson's usual period, or the one that it was moved to. It then
+// clashes, or was moved or skipped.
 pub fn has_rival(db: State, id: LessonId) -> Bool {
   (day, usual) = (RoomDay.of_lesson(id), id.slot.period)
   lesson(db, day, usual) is not none
-    and keeper(db, day, usual) is some(holder)
-    and holder != :lesson(usual)
+    and ((keeper(db, day, usual) is some(holder) and holder != :lesson(usual))
+      or blocked_move(db, id) is not none)
 }
 
 // Whether this is a period of a school day in which nobody has the room.

@@ -40,8 +40,8 @@ pub fn send(edit db: State, edit tx: Tx, before: State, deed: Deed) {
   today = access.school(db).local_time(tx.now).date
   var news = Map<Text, List<Text>>()
   news[deed.holder_id] = [deed.line]
-  about_each(edit news, db, clashes.begun(before, db, today), _ => notices.clash_begun)
-  about_each(edit news, db, clashes.ended(before, db, today), _ => notices.clash_ended)
+  about_each(edit news, db, clashes.begun(before, db, today), id => notices.clash_begun(db, id))
+  about_each(edit news, db, clashes.ended(before, db, today), id => notices.clash_ended(db, id))
   about_each(edit news, db, free_to_return(before, db, today), id => still_away(db, id))
   _ = news.swap_remove(tx.user_id)
   notices.send_each(edit db, edit tx, deed.heading, news)

@@ -1,4 +1,5 @@
 import tasks
+import test_tabs { css }
 import server/scenarios { TestClient, checkpoint, wait }
 import ../share/terms { LessonId, Place, Room, Title }
 import ./agenda
@@ -303,5 +304,75 @@ test "two events and a dated reservation race for one period, and exactly one ge
     expect replies.count(reply => reply.status() == 200) == 1
     expect (gym_day(bo, 3)[0] == "") == (replies[0].status() == 200)
     expect (gym_day(bo, 4)[0] == "Book fair") == (replies[1].status() == 200)
+  })
+}
+
+// ## Lessons that were moved
+
+test "a lesson that was moved into an event's period clashes, and keeps its move" with scenarios {
+  play(() => {
+    Staffroom { office, ann, .. } = busy_gym()
+    move_lesson(ann, anns_lesson(4), :as_usual, 4)
+    event = book_event(office, "Assembly", days(4, 4, periods: [4]))
+    lesson = "2B PE (Gym, Thu, Mar 4, period 2)"
+    expect own_clashes(ann) == ["2B PE on 4: [1 2]"] and marks(ann) == [false]
+    expect told(ann)
+      == ["{lesson} now clashes in period 4, where it was moved, and needs another period."]
+
+    snow_day(office, 2)
+    undo_snow_day(office, 2)
+    expect own_clashes(ann) == ["2B PE on 4: [1 2]"] and marks(ann) == [true]
+    reserve_once(ann, gym_on(10, 1), "Play")  // This drops the marks of clashes that have ended.
+    expect marks(ann) == [true]
+
+    cancel_event(office, event)
+    expect gym_day(ann, 4) == ["", "", "4A PE", "2B PE"] and marks(ann) == []
+    expect told(ann)[0] == "{lesson} has period 4 back, where it was moved, so its clash is gone."
+  })
+}
+
+test "a move that comes back to an event's period is a new clash, and isn't dropped"
+    with scenarios {
+  play(() => {
+    Staffroom { office, ann, .. } = busy_gym()
+    move_lesson(ann, anns_lesson(4), :as_usual, 4)
+    snow_day(office, 2)
+    event = book_event(office, "Assembly", days(4, 4, periods: [4]))
+    undo_snow_day(office, 2)
+    expect own_clashes(ann) == ["2B PE on 4: [1 2]"] and marks(ann) == [true]
+    cancel_event(office, event)
+    expect gym_day(ann, 4) == ["", "", "4A PE", "2B PE"]
+  })
+}
+
+test "a clash that an event causes doesn't inherit the mark of one that was settled"
+    with scenarios {
+  play(() => {
+    Staffroom { office, ann, bo } = busy_gym()
+    reserve_once(bo, gym_on(5, 2), "Yoga")
+    snow_day(office, 2)
+    move_lesson(ann, anns_lesson(5), :clash, 4)
+    expect marks(ann) == [true]
+    _ = book_event(office, "Assembly", days(5, 5, periods: [4]))
+    expect own_clashes(ann) == ["2B PE on 5: [1]"] and marks(ann) == [false]
+  })
+}
+
+test "each screen says which period a moved lesson has lost, and to what"
+    with scenarios, test_tabs {
+  play(() => {
+    Staffroom { office, ann, .. } = busy_gym()
+    move_lesson(ann, anns_lesson(4), :as_usual, 4)
+    _ = book_event(office, "Assembly", days(4, 4, periods: [4]))
+    tab = ann.open_tab("/clashes")
+    expect tab.has_text(css("tbody"), "Gym, period 4 (moved from 2)")
+    expect tab.has_text(css("tbody"), "Assembly")
+    tab.click("Week")
+    tab.click("Clash in period 4: 2B PE")
+    expect tab.is_visible(
+      "It was moved to period 4. Assembly (School office) has the gym in period 4 that day."
+    )
+    tab.click("Move 2B PE on Thu, Mar 4 to period 2")
+    expect gym_day(ann, 4) == ["", "2B PE", "4A PE", "Assembly"]
   })
 }

@@ -20,7 +20,8 @@ pub data Lesson {
   key id: LessonId,
   label: Label,
   standing: Standing,
-  rival: Label?,  // what has the room in the lesson's usual period, if that's something else
+  rival: Label?,  // what has the room in `rival_period`, if that's something else
+  rival_period: Period,  // its usual period, or the one that it was moved to if it clashes there
   may_move: Bool,
   offers: List<Offer>,  // This is empty unless `may_move`.
 }
@@ -34,11 +35,13 @@ pub fn describe(db: State, user: User, now: LocalTime, day: RoomDay, usual: Peri
   teacher_id = try db.rotating.get(day.slot(usual).id())?.holder_id
   may_move = access.may_move(user, label) and not is_over(db, now, day, usual)
   is_in_place = book.period_held(db, day, usual) == usual
+  rival_period = book.blocked_move(db, day.lesson_id(usual)) else usual
   Lesson {
     id: day.lesson_id(usual),
     label,
     standing: try book.standing(db, day, usual),
-    rival: if is_in_place { none } else { keeper_label(db, user, day, usual) },
+    rival: if is_in_place { none } else { keeper_label(db, user, day, rival_period) },
+    rival_period,
     may_move,
     offers: if may_move { offers(db, teacher_id, now, day) } else { [] },
   }
@@ -93,9 +96,9 @@ fn busy_with(db: State, teacher_id: Str, day: RoomDay, period: Period) -> Title?
   for room in Room.all {
     there = RoomDay { ..day, room }
     match book.keeper(db, there, period) {
-      some(:dated) => if db.dated.get(there.place(period).id()) is some(event)
-          and event.holder_id == teacher_id {
-        return event.title
+      some(:dated) => if db.dated.get(there.place(period).id()) is some(saved)
+          and saved.holder_id == teacher_id {
+        return saved.title
       }
       some(:lesson(usual)) => if book.lesson(db, there, usual) is some(lesson)
           and lesson.holder_id == teacher_id {

@@ -133,7 +133,7 @@ pub fn send_news(edit db: State, edit tx: Tx, before: State, deed: Deed, ended: 
   claim if book_rules.is_sound(before) { tells_those_affected(before, db, old tx, deed.holder_id) }
 
   var news = Map<Text, List<Text>>()
-  about_each(edit news, db, ended, _ => clash_ended)
+  about_each(edit news, db, ended, id => clash_ended(db, id))
   _ = news.swap_remove(tx.user_id)
   if deed.holder_id != tx.user_id {
     also = news.swap_remove(deed.holder_id) else []
@@ -154,8 +154,16 @@ pub fn send_news(edit db: State, edit tx: Tx, before: State, deed: Deed, ended: 
   }
 }
 
-pub const clash_begun: Text = "now clashes, and needs another period."
-pub const clash_ended: Text = "has its period back, so its clash is gone."
+// A lesson is named by its usual period, so these two say if it has been moved to another.
+pub fn clash_begun(db: State, id: LessonId) -> Text {
+  period = db.moves.get(id.move_id())?.to else return "now clashes, and needs another period."
+  "now clashes in period {period}, where it was moved, and needs another period."
+}
+
+pub fn clash_ended(db: State, id: LessonId) -> Text {
+  period = db.moves.get(id.move_id())?.to else return "has its period back, so its clash is gone."
+  "has period {period} back, where it was moved, so its clash is gone."
+}
 
 // Adds a line about each of these lessons to its teacher's.
 pub fn about_each(
@@ -197,7 +205,7 @@ pub fn lines_for(db: State, effects: Effects) -> Map<Text, List<Text>> {
     about_lesson(edit lines, db, id, "{news}{outcome}")
   }
 
-  for id in effects.new_clashes { about_lesson(edit lines, db, id, clash_begun) }
+  for id in effects.new_clashes { about_lesson(edit lines, db, id, clash_begun(db, id)) }
 
   for id in effects.ended_clashes {
     about_lesson(edit lines, db, id, "is no longer on that date, so its clash is gone.")

@@ -33,6 +33,8 @@ Row is fields.Fields
 
 fn Row.new(clash: Clash) -> Row {
   lesson = clash.lesson
+  usual = lesson.id.slot.period
+  moved_from: Text = if lesson.rival_period == usual { "" } else { " (moved from {usual})" }
   Row {
     date: lesson.id.date,
     day: wording.short_date(lesson.id.date),
@@ -40,7 +42,7 @@ fn Row.new(clash: Clash) -> Row {
     room: lesson.id.slot.room,
     cycle_day: lesson.id.slot.cycle_day,
     period: lesson.id.slot.period,
-    place: "{lesson.id.slot.room.label}, period {lesson.id.slot.period}",
+    place: "{lesson.id.slot.room.label}, period {lesson.rival_period}{moved_from}",
     lesson: lesson.label.title,
     teacher: lesson.label.holder,
     rival: lesson.rival?.title else "Another lesson",
@@ -85,7 +87,7 @@ view ClashesScreen() at "/clashes" in Shell {
   <hgroup>
     <h1>"Clashes"</h1>
     <p>
-      "A dated reservation keeps the room for that day only. The lesson's teacher, or the office, picks another period."
+      "A dated reservation or an event keeps the room for that day only. The lesson's teacher, or the office, picks another period."
     </p>
   </hgroup>
   <dl class="stats">

@@ -90,7 +90,7 @@ view Effects(effects: Preview) {
           <b>"{lesson.label.title} ({lesson.label.holder})"</b>
           " gives way to {lesson.rival?.title else "another lesson"}"
           <small>
-            "{slot.room.label}, {wording.short_date(lesson.id.date)}, period {slot.period}"
+            "{slot.room.label}, {wording.short_date(lesson.id.date)}, period {lesson.rival_period}"
           </small>
         </li>
       }

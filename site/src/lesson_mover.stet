@@ -66,12 +66,13 @@ fn situation(lesson: Lesson) -> Text {
   slot = lesson.id.slot
   rival: Text = match lesson.rival {
     some(other) =>
-      "{other.title} ({other.holder}) has the {slot.room.name} in period {slot.period} that day."
+      "{other.title} ({other.holder}) has the {slot.room.name} in period {lesson.rival_period} that day."
     none => "Period {slot.period} is free."
   }
 
   match lesson.standing {
     :as_usual => "It has the {slot.room.name} in period {slot.period}, as usual."
+    :clash if lesson.rival_period != slot.period => "It was moved to period {lesson.rival_period}. {rival}"
     :clash => rival
     :moved(period) => "Moved to period {period}. {rival}"
     :skipped => "Skipped. {rival}"
