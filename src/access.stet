@@ -80,7 +80,9 @@ pub fn dated(db: State, tx: Tx, place: Place, action: Action) -> Dated {
   saved
 }
 
-// Any secretary may change any event, so the exports that ask for one take `Staff`.
+// Any secretary may change any event, so the exports that do so take `Staff`.
+pub fn may_change_events(user: User) -> Bool { roles.is_secretary(user.role) }
+
 pub fn event(db: State, id: Text) -> Event {
   db.events.get(id) else fail calls.not_found("That event has been canceled.")
 }

@@ -14,6 +14,7 @@ import ./school { march }
 import ./setup { open_school }
 import ./clashes
 import ./closures
+import ./event_list
 import ./notices
 import ./week
 
@@ -26,6 +27,7 @@ test "each route keeps users apart" with scenarios {
     :shared("/_calls/reset/*"),
     :shared("/_calls/clashes/report"),
     :shared("/_calls/closures/year"),
+    :shared("/_calls/event_list/*"),
     :shared("/_calls/rotation/board"),
     :shared("/_calls/rotation/outlook"),
     :shared("/_calls/week/around"),
@@ -44,6 +46,8 @@ test "a visitor can't read what the teachers share, or reserve anything" with sc
     for call in [
       visitor.new_call(Server.clashes.report()),
       visitor.new_call(Server.closures.year()),
+      visitor.new_call(Server.event_list.coming()),
+      visitor.new_call(Server.event_list.one("1")),
       visitor.new_call(Server.rotation.board(:gym)),
       visitor.new_call(Server.rotation.outlook(slot)),
       visitor.new_call(Server.week.around(:gym, none)),
@@ -123,8 +127,7 @@ fn set_up_users(name: Str) -> Customer {
     staff: [copy office],
     staff_only: [
       "/_calls/people/*", "/_calls/setup/*", "/_calls/preview/*", "/_calls/closures/close",
-      "/_calls/closures/reopen", "/_calls/events/reserve", "/_calls/events/change",
-      "/_calls/events/cancel",
+      "/_calls/closures/reopen", "/_calls/events/*",
     ],
     refused: [(signed_out, "/_calls/account/me")],
     leavers: [(leaver, office.new_call(Server.people.set_disabled(leaver_id, true)))],

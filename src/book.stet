@@ -116,6 +116,12 @@ pub fn blocked_move(db: State, id: LessonId) -> Period? {
   if db.dated.has(RoomDay.of_lesson(id).place(period).id()) { period } else { none }
 }
 
+// The event that has the period that a clashing lesson wants.
+pub fn event_in_the_way(db: State, id: LessonId) -> Text? {
+  period = blocked_move(db, id) else id.slot.period
+  db.dated.get(RoomDay.of_lesson(id).place(period).id())?.event_id
+}
+
 // Whether something else has a lesson's usual period, or the one that it was moved to. It then
 // clashes, or was moved or skipped.
 pub fn has_rival(db: State, id: LessonId) -> Bool {

@@ -4,6 +4,7 @@ import server/backend { Tx }
 import ../share/terms { LessonId, Plan }
 import ../share/wording
 import ./access
+import ./account
 import ./book { RoomDay }
 import ./clashes
 import ./notices { Deed, about_each }
@@ -45,6 +46,14 @@ pub fn send(edit db: State, edit tx: Tx, before: State, deed: Deed) {
   about_each(edit news, db, free_to_return(before, db, today), id => still_away(db, id))
   _ = news.swap_remove(tx.user_id)
   notices.send_each(edit db, edit tx, deed.heading, news)
+}
+
+pub fn send_skipped(edit db: State, edit tx: Tx, plan: Plan, ids: [LessonId]) {
+  by_whom = account.name_of(db, tx.user_id)
+  var news = Map<Text, List<Text>>()
+  about_each(edit news, db, ids, _ => "was skipped by {by_whom}, since its day has no free period.")
+  _ = news.swap_remove(tx.user_id)
+  notices.send_each(edit db, edit tx, "The office skipped lessons for {wording.plan(plan)}.", news)
 }
 
 // The lessons that are moved or skipped, and whose usual periods the event has just left free.

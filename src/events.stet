@@ -4,10 +4,13 @@ import server/backend { Staff, Tx }
 import ../share/terms { Period, Periods, Plan, Span, max_periods }
 import ./access
 import ./account
+import ./book
+import ./clashes
 import ./event_notices
 import ./event_periods
+import ./lessons
 import ./notices { Deed }
-import ./state { Event, State }
+import ./state { Event, Move, State }
 
 // Returns the event's id.
 export mutation reserve(_: Staff, edit db: State, edit tx: Tx, plan: Plan) -> Text {
@@ -35,6 +38,22 @@ export mutation cancel(_: Staff, edit db: State, edit tx: Tx, seen: Seen<Booking
   saved = access.event(db, id)
   seen.check_unchanged(Booking { id, plan: saved.plan })
   save(edit db, edit tx, id, none, event_notices.canceled(saved, account.name_of(db, tx.user_id)))
+}
+
+// How many of an event's clashes a secretary has seen to have no free period on their days.
+pub data Stuck { event_id: Text, count: Int }
+
+// Skips those lessons. None of them has a period, so this ends nobody else's clash.
+export mutation skip_stuck(_: Staff, edit db: State, edit tx: Tx, seen: Seen<Stuck>) {
+  event_id = seen.value.event_id
+  event = access.event(db, event_id)
+  school = access.school(db)
+  now = school.local_time(tx.now)
+  ids = clashes.unsettled(db, school.calendar, now.date)
+    .filter(id => book.event_in_the_way(db, id) == event_id and lessons.is_stuck(db, now, id))
+  seen.check_unchanged(Stuck { event_id, count: ids.size })
+  for id in ids { db.moves.put(id.move_id(), Move { to: none }) }
+  event_notices.send_skipped(edit db, edit tx, event.plan, ids)
 }
 
 // Books or changes the event, or cancels it if it's none, and tells those who are affected.

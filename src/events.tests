@@ -1,11 +1,12 @@
 import tasks
 import test_tabs { css }
-import server/scenarios { TestClient, checkpoint, wait }
+import server/scenarios { TestClient, checkpoint, kill, start, wait }
 import ../share/terms { LessonId, Place, Room, Title }
 import ./agenda
 import ./clashes
 import ./closures { snow_day, undo_snow_day }
 import ./dated { cancel_once, gym_on, reserve_once }
+import ./event_list { listed }
 import ./lessons { Staffroom, anns_lesson, move_lesson }
 import ./main { play }
 import ./notices { told }
@@ -52,6 +53,11 @@ pub fn change_event(
 
 pub fn cancel_event(office: TestClient, event: Booking) {
   office.send(Server.events.cancel(Seen.of(event)))
+}
+
+pub fn skip_stuck_clashes(office: TestClient, event: Booking) {
+  entry = office.send(Server.event_list.one(event.id)) else panic("it has been canceled")
+  office.send(Server.events.skip_stuck(Seen.of(Stuck { event_id: event.id, count: entry.stuck })))
 }
 
 // The heading and the lines of each of someone's notices, newest first.
@@ -374,5 +380,50 @@ test "each screen says which period a moved lesson has lost, and to what"
     )
     tab.click("Move 2B PE on Thu, Mar 4 to period 2")
     expect gym_day(ann, 4) == ["", "2B PE", "4A PE", "Assembly"]
+  })
+}
+
+// ## Skipping what has nowhere to go
+
+test "a fair's clashes are skipped at once after a restart, and stay so when it's canceled"
+    with scenarios {
+  play(() => {
+    Staffroom { office, ann, bo } = busy_gym()
+    fair = book_event(office, "Book fair", days(4, 8))
+    expect listed(bo) == ["Book fair: coming, 3 unsettled, 3 stuck"]
+    kill()
+    start([])
+    skip_stuck_clashes(office, fair)
+    expect listed(bo) == ["Book fair: coming, 0 unsettled, 0 stuck"]
+    expect letters(bo)[0] == [
+      "The office skipped lessons for Book fair (Gym, Thu, Mar 4 to Mon, Mar 8, periods 1 to 4).",
+      "4A PE (Gym, Thu, Mar 4, period 3) was skipped by School office, since its day has no free period.",
+    ]
+
+    cancel_event(office, fair)
+    expect [4, 5].all(day => gym_day(bo, day) == ["", "", "", ""]) and listed(bo) == []
+    expect letters(ann).map(it => it.size - 1) == [2, 2, 2] and letters(bo).size == 3
+    expect letters(ann)[0][1..] == [
+      "2B PE (Gym, Thu, Mar 4, period 2) is still skipped, but its usual period is free again.",
+      "2B dance (Gym, Fri, Mar 5, period 1) is still skipped, but its usual period is free again.",
+    ]
+    expect told(bo)[0].ends_with("its usual period is free again.")
+  })
+}
+
+test "the one button skips just this event's clashes whose days have no free period"
+    with scenarios {
+  play(() => {
+    Staffroom { office, ann, bo } = busy_gym()
+    event = book_event(office, "Testing", days(4, 5, periods: [1, 2, 4]))
+    _ = book_event(office, "Picture day", days(15, 15))
+    skipping = Server.events.skip_stuck(Seen.of(Stuck { event_id: event.id, count: 2 }))
+    expect bo.send(skipping) fails e and e.kind is :forbidden
+    expect office.send(skipping) fails e and e.code == "changed_elsewhere"
+
+    skip_stuck_clashes(office, event)
+    expect own_clashes(ann) == ["2B dance on 5: [3]", "2B dance on 15: []"] and told(bo) == []
+    expect listed(ann)
+      == ["Testing: coming, 1 unsettled, 0 stuck", "Picture day: coming, 1 unsettled, 1 stuck"]
   })
 }

@@ -92,6 +92,14 @@ fn offers(db: State, teacher_id: Str, now: LocalTime, day: RoomDay) -> List<Offe
     })
 }
 
+// Whether a lesson would be offered no period.
+pub fn is_stuck(db: State, now: LocalTime, id: LessonId) -> Bool {
+  school = access.school(db)
+  school.periods().all(period => {
+    book.keeper(db, RoomDay.of_lesson(id), period) is not none or school.is_over(id.date, period, now)
+  })
+}
+
 fn busy_with(db: State, teacher_id: Str, day: RoomDay, period: Period) -> Title? {
   for room in Room.all {
     there = RoomDay { ..day, room }

@@ -9,6 +9,7 @@ import ./account
 import ./agenda
 import ./clashes
 import ./closures { Closure }
+import ./event_list
 import ./preview
 import ./rotation
 import ./setup
@@ -118,6 +119,20 @@ pub fn week_hides_notices(
   claim result
 
   is_same_reply(edit db, others, it => week.around(user, it, now, room, date))
+}
+
+pub fn events_hide_notices(edit db: State, others: Notices, user: User, now: Now) -> ProofOnly<Bool>
+    fails nothing {
+  claim result
+
+  is_same_reply(edit db, others, it => event_list.coming(user, it, now))
+}
+
+pub fn event_hides_notices(edit db: State, others: Notices, user: User, now: Now, id: Text) -> ProofOnly<Bool>
+    fails nothing {
+  claim result
+
+  is_same_reply(edit db, others, it => event_list.one(user, it, now, id))
 }
 
 pub fn settings_hides_notices(edit db: State, others: Notices, staff: Staff) -> ProofOnly<Bool>

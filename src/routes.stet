@@ -7,6 +7,7 @@ import ./agenda
 import ./clashes
 import ./closures
 import ./dated
+import ./event_list
 import ./events
 import ./lessons
 import ./notice_mail
@@ -33,6 +34,7 @@ pub fn add(edit router: backend.Router) {
   clashes.add_routes(edit router)
   closures.add_routes(edit router)
   dated.add_routes(edit router)
+  event_list.add_routes(edit router)
   events.add_routes(edit router)
   lessons.add_routes(edit router)
   notices.add_routes(edit router)
