@@ -1,28 +1,33 @@
 // One person's part of the book: their clashes, what they have next, and all that they hold.
 import time { Date }
+import zone { LocalTime }
 import server/backend { Now, User }
 import ../share/terms {
-  Bell, CycleDay, Label, LessonId, Period, Place, Room, Slot, Standing, Title,
+  Bell, CycleDay, Label, LessonId, Period, Place, Plan, Room, Slot, Standing, Title,
 }
 import ./access
 import ./book { RoomDay, is_clash }
 import ./book_rules { is_sound }
 import ./calendar { Calendar }
 import ./clashes
+import ./event_list
 import ./lessons { Lesson }
 import ./rotation
 import ./state { State }
 
-// `standing` is none for a dated reservation. A moved lesson's `place` is the one that it has now.
+// `standing` is none for a dated reservation or an event. A moved lesson's `place` is the one that
+// it has now.
 pub data Entry { place: Place, bell: Bell, title: Title, standing: Standing? }
 pub data AgendaDay { key date: Date, cycle_day: CycleDay, entries: List<Entry> }
-pub data Event { key place: Place, title: Title, has_school: Bool }
+pub data FixedDate { key place: Place, title: Title, has_school: Bool }
+pub data OwnEvent { key id: Text, plan: Plan, has_school: Bool }
 
 pub data Agenda {
   clashes: List<Lesson>,
   days: List<AgendaDay>,  // one turn of the cycle, without the days on which they have nothing
   rotating: List<rotation.Reservation>,
-  events: List<Event>,
+  dated: List<FixedDate>,
+  events: List<OwnEvent>,
 }
 
 export query mine(user: User, db: State, now: Now) -> Agenda {
@@ -54,7 +59,8 @@ export query mine(user: User, db: State, now: Now) -> Agenda {
     clashes: clashes.describe_all(db, user, local, own_clashes(db, user, local.date)),
     days: next_turn(db, user, local.date),
     rotating: own_rotating(db, user),
-    events: own_events(db, user, local.date),
+    dated: own_dated(db, user, local.date),
+    events: own_events(db, user, local),
   }
 }
 
@@ -134,12 +140,21 @@ fn own_rotating(db: State, user: User) -> List<rotation.Reservation> {
   })
 }
 
-fn own_events(db: State, user: User, today: Date) -> List<Event> {
+fn own_dated(db: State, user: User, today: Date) -> List<FixedDate> {
   calendar = access.school(db).calendar
   db.dated.all().keys().filter_map(id => {
     place = try Place.with_id(id)
     label = try access.dated_label(db, user, place)
-    if not label.is_mine or place.date < today { return none }
-    Event { place, title: label.title, has_school: calendar.is_school_day(place.date) }
+    if not label.is_mine or label.event_id is not none or place.date < today { return none }
+    FixedDate { place, title: label.title, has_school: calendar.is_school_day(place.date) }
+  })
+}
+
+fn own_events(db: State, user: User, now: LocalTime) -> List<OwnEvent> {
+  outlooks = event_list.outlooks(db, now)
+  outlooks.keys().filter_map(id => {
+    event = try db.events.get(id)
+    if event.holder_id != user.id { return none }
+    OwnEvent { id, plan: event.plan, has_school: outlooks.get(id) == some(:coming) }
   })
 }

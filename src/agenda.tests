@@ -92,9 +92,9 @@ test "as the day goes on, only the periods that haven't ended are offered"
     tab.click("Fri, Mar 5, period 4: 2B PE, Ann")
     expect tab.is_visible("Friday, March 5") and tab.count(css(".offers")) == 0
 
-    expect bo.send(Server.agenda.mine()).events.size == 2
+    expect bo.send(Server.agenda.mine()).dated.size == 2
     wait(24h)
-    expect bo.send(Server.agenda.mine()).events.is_empty()
+    expect bo.send(Server.agenda.mine()).dated.is_empty()
   })
 }
 

@@ -13,7 +13,7 @@ import ./notices { told }
 import ./people { invited }
 import ./rotation { gym_every, reserve_every }
 import ./school { chicago, march, wait_until }
-import ./setup { open_school }
+import ./setup { Settings, change_to, open_school, sample_settings }
 import ./week { gym_day }
 
 // It's before school on March 1. In the gym, Ann has period 2 of Day 4, which is March 4, and
@@ -425,5 +425,73 @@ test "the one button skips just this event's clashes whose days have no free per
     expect own_clashes(ann) == ["2B dance on 5: [3]", "2B dance on 15: []"] and told(bo) == []
     expect listed(ann)
       == ["Testing: coming, 1 unsettled, 0 stuck", "Picture day: coming, 1 unsettled, 1 stuck"]
+  })
+}
+
+// ## When the calendar changes
+
+test "an event stays through closures, which name it once, until it's given another date"
+    with scenarios, test_tabs {
+  play(() => {
+    Staffroom { office, ann, bo } = busy_gym()
+    event = book_event(office, "Picture day", days(5, 5))
+    tab = office.open_tab("/calendar")
+    tab.click("Tuesday, March 2: Day 2")
+    expect tab.texts(css(".consequences li")) == [
+      "Picture day (School office) keeps the room from 2 lessons 2B PE (Ann): Gym, Fri, Mar 5, period 2 4A PE (Bo): Gym, Fri, Mar 5, period 3",
+      "1 clash goes away",
+    ]
+    tab.click("Close school")
+    expect own_clashes(ann) + own_clashes(bo) == ["2B PE on 5: []", "4A PE on 5: []"]
+    expect marks(office) == [true, true]
+
+    tab.click("Calendar")
+    tab.click("Friday, March 5: Day 4")
+    expect tab.texts(css(".consequences li"))
+      == ["Picture day (School office) stays on a closed day", "2 clashes go away"]
+    tab.click("Close school")
+    name = "Picture day (Gym, Fri, Mar 5, periods 1 to 4)"
+    expect told(office)
+      == ["{name} is on a day with no school. It hasn't moved, so check its dates."]
+    expect listed(bo) == ["Picture day: stranded, 0 unsettled, 0 stuck"]
+    tab.click("My lessons")
+    expect tab.texts(css(".own-events li"))
+      == ["Picture day Gym, Fri, Mar 5, periods 1 to 4 No school"]
+    expect bo.send(Server.agenda.mine()).events.is_empty()
+
+    if each(false, true) {
+      undo_snow_day(office, 5)
+      expect letters(office)[0][1..] == ["{name} is on a school day again."]
+      return
+    }
+
+    _ = change_event(office, event, days(8, 8))
+    expect own_clashes(ann) + own_clashes(bo) == ["2B PE on 8: []", "4A PE on 8: []"]
+    expect marks(office) == [false, false]
+  })
+}
+
+test "closing a day doesn't bring up an event that was canceled during it" with scenarios {
+  play(() => {
+    Staffroom { office, .. } = busy_gym()
+    fair = book_event(office, "Book fair", days(3, 3))
+    wait_until("2027-03-03T10:30:00-06:00")
+    cancel_event(office, fair)
+    snow_day(office, 3)
+    expect told(office) == []
+  })
+}
+
+test "the day can't be shortened from under an event" with scenarios {
+  play(() => {
+    Staffroom { office, bo, .. } = busy_gym()
+    cancel_once(bo, gym_on(9, 4))
+    event = book_event(office, "Book fair", days(3, 3))
+    usual = Settings { ..sample_settings(), zone: chicago }
+    shorter_day = Settings { ..usual, bells: usual.bells[..3] }
+    expect change_to(office, shorter_day) fails e
+      and e.message.starts_with("Book fair would lose a period (Gym, Wed, Mar 3, period 4).")
+    _ = change_event(office, event, days(3, 3, periods: [1, 2, 3]))
+    change_to(office, shorter_day)
   })
 }

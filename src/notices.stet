@@ -227,12 +227,9 @@ pub fn lines_for(db: State, effects: Effects) -> Map<Text, List<Text>> {
   }
 
   for place in effects.stranded {
-    about_dated(
-      edit lines,
-      db,
-      place,
-      "is on a day with no school. It hasn't moved, so pick another date.",
-    )
+    is_event = not book.is_ordinary_dated(db, place.id())
+    advice: Str = if is_event { "check its dates" } else { "pick another date" }
+    about_dated(edit lines, db, place, "is on a day with no school. It hasn't moved, so {advice}.")
   }
 
   for place in effects.restored {
@@ -253,5 +250,10 @@ fn lesson_name(lesson: Rotating, id: LessonId) -> Text {
 
 fn about_dated(edit lines: Map<Text, List<Text>>, db: State, place: Place, news: Str) {
   saved = db.dated.get(place.id()) else panic("the effects only list saved reservations")
-  lines.get_or_insert(saved.holder_id, []).push("{saved.title} ({wording.place(place)}) {news}")
+  name: Text = match saved.event_id {
+    some(id) => wording.plan(db.events.get(id)?.plan else panic("they list no canceled event"))
+    none => "{saved.title} ({wording.place(place)})"
+  }
+
+  lines.get_or_insert(saved.holder_id, []).push("{name} {news}")
 }

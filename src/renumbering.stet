@@ -13,7 +13,7 @@ import ./notices
 import ./school { School }
 import ./state { CalendarChange, State }
 
-// These leave out the days that have passed.
+// These leave out the days that have passed. An event has at most one place in each list.
 pub data Effects {
   new_clashes: List<LessonId>,
   ended_clashes: List<LessonId>,
@@ -63,13 +63,28 @@ pub fn effects(before: State, after: State, today: Date) -> Effects {
     set_aside: moved.filter(id => is_on_its_date(was, id) and not is_on_its_date(calendar, id)),
     brought_back: returning.filter(id => after.moves.has(id.move_id())),
     dropped: returning.filter(id => not after.moves.has(id.move_id())),
-    stranded: places.filter(
-      it => was.is_school_day(it.date) and not calendar.is_school_day(it.date)
-    ),
-    restored: places.filter(
-      it => calendar.is_school_day(it.date) and not was.is_school_day(it.date)
-    ),
+    stranded: each_event_once(before, places.filter(it => has_lost_school(was, calendar, it.date))),
+    restored: each_event_once(before, places.filter(it => has_lost_school(calendar, was, it.date))),
   }
+}
+
+fn has_lost_school(was: Calendar, calendar: Calendar, date: Date) -> Bool {
+  was.is_school_day(date) and not calendar.is_school_day(date)
+}
+
+// Keeps the first place of each event, unless the event has been canceled, and all the others.
+fn each_event_once(db: State, places: [Place]) -> List<Place> {
+  var kept = List<Place>(), seen = Set<Text>()
+  for place in places {
+    if db.dated.get(place.id())?.event_id is some(event_id) {
+      if seen.has(event_id) or not db.events.has(event_id) { continue }
+      _ = seen.add(event_id)
+    }
+
+    kept.push(place)
+  }
+
+  kept
 }
 
 fn is_on_its_date(calendar: Calendar, id: LessonId) -> Bool {

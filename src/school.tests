@@ -64,7 +64,7 @@ test "in an American evening, today's clash is still previewed, listed and told"
     expect ann.send(Server.agenda.clash_count()) == 1
     agenda = ann.send(Server.agenda.mine())
     expect agenda.clashes.map(lesson => lesson.may_move) == [true]
-    expect agenda.days[0].date == march(5) and bo.send(Server.agenda.mine()).events.size == 1
+    expect agenda.days[0].date == march(5) and bo.send(Server.agenda.mine()).dated.size == 1
     move_lesson(ann, anns_lesson(5), :clash, none)
 
     wait_until("2027-03-06T00:10:00-06:00")
@@ -81,7 +81,7 @@ test "in a New Zealand morning, yesterday's clash is past" with scenarios {
     expect office.send(Server.clashes.report()).clashes.is_empty() and told(ann) == []
     expect ann.send(Server.agenda.clash_count()) == 0
     expect ann.send(Server.agenda.mine()).clashes.is_empty()
-    expect bo.send(Server.agenda.mine()).events.is_empty()
+    expect bo.send(Server.agenda.mine()).dated.is_empty()
     expect move_lesson(ann, anns_lesson(5), :clash, none) fails e
       and e.message == "That lesson is already over."
   })

@@ -77,6 +77,12 @@ fn check_reservations_fit(db: State, school: School, today: Date) {
 
   places = db.dated.all().keys().filter_map(Place.with_id)
   if places.first_where(it => it.date >= today and it.period > school.bells.size) is some(place) {
+    if db.dated.get(place.id()) is some(saved) and saved.event_id is not none {
+      fail calls.invalid(
+        "{saved.title} would lose a period ({wording.place(place)}). Change that event first, or wait until the day has passed."
+      )
+    }
+
     fail calls.invalid("A reservation would be lost ({wording.place(place)}). Cancel it first.")
   }
 

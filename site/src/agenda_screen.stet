@@ -1,7 +1,7 @@
 // A teacher's own screen, where they settle their clashes and see what they have next.
 import icons { Icon }
 import ../../share/wording
-import ../../src/agenda { AgendaDay, Entry, Event }
+import ../../src/agenda { AgendaDay, Entry, FixedDate, OwnEvent }
 import ../../src/lessons { Lesson }
 import ../../src/notices
 import ../../src/rotation
@@ -41,7 +41,7 @@ view AgendaScreen() at "/mine" in Shell {
       for day in @agenda.days { <ComingDay day={day}/> }
     </section>
     <section><RotatingList reservations={@agenda.rotating}/></section>
-    <section><EventList events={@agenda.events}/></section>
+    <section><DatedList dated={@agenda.dated} events={@agenda.events}/></section>
   </div>
 }
 
@@ -98,13 +98,23 @@ view RotatingList(reservations: List<rotation.Reservation>) {
   </ul>
 }
 
-view EventList(events: List<Event>) {
+view DatedList(dated: List<FixedDate>, events: List<OwnEvent>) {
   <h2>"On fixed dates"</h2>
-  if events.is_empty() {
+  if dated.is_empty() and events.is_empty() {
     <p class="muted">"You have no dated reservations to come."</p>
   }
   <ul class="list own-events">
-    for held in events {
+    for event in events {
+      span = event.plan.span
+      <li>
+        <div>
+          <a href="/?date={span.first}&room={span.room.name}">{event.plan.title}</a>
+          <small>{wording.span(span)}</small>
+        </div>
+        if not event.has_school { <span class="badge danger">"No school"</span> }
+      </li>
+    }
+    for held in dated {
       <li>
         <div>
           <a href="/?date={held.place.date}&room={held.place.room.name}">{held.title}</a>

@@ -3,11 +3,12 @@ import calls
 import router
 import time { Date }
 import widgets/toasts
-import ../../share/terms { Day }
+import ../../share/terms { Day, Label }
 import ../../share/wording
 import ../../src/closures { Closure }
 import ../../src/preview { Preview }
 import ./layout { Field }
+import ./lesson_mover { lost_place }
 import ./parts { DayBadge, TitledDialog }
 
 pub view CloseDialog(date: Date, on.close) {
@@ -84,21 +85,19 @@ view Effects(effects: Preview) {
     </ol>
     <h3>"This makes {clash_count(effects.new_clashes.size)}"</h3>
     <ul class="consequences">
-      for lesson in effects.new_clashes {
-        slot = lesson.id.slot
+      for id, label in events_in(effects) key id { <EventEffects label={label} effects={effects}/> }
+      for lesson in effects.new_clashes if lesson.rival?.event_id is none {
         <li>
           <b>"{lesson.label.title} ({lesson.label.holder})"</b>
           " gives way to {lesson.rival?.title else "another lesson"}"
-          <small>
-            "{slot.room.label}, {wording.short_date(lesson.id.date)}, period {lesson.rival_period}"
-          </small>
+          <small>{lost_place(lesson)}</small>
         </li>
       }
-      for event in effects.stranded {
+      for held in effects.stranded if held.label.event_id is none {
         <li>
-          <b>"{event.label.title} ({event.label.holder})"</b>
+          <b>"{held.label.title} ({held.label.holder})"</b>
           " stays on a closed day"
-          <small>{wording.place(event.place)}</small>
+          <small>{wording.place(held.place)}</small>
         </li>
       }
       if effects.ended_clashes > 0 {
@@ -121,6 +120,34 @@ view Effects(effects: Preview) {
       }
     </ul>
   </div>
+}
+
+// Each event that the change would strand or put in a lesson's way, by its id.
+fn events_in(effects: Preview) -> Map<Text, Label> {
+  var events = Map<Text, Label>()
+  for label in effects.stranded.map(it => it.label) + effects.new_clashes.filter_map(it => it.rival) {
+    if label.event_id is some(id) { events[id] = label }
+  }
+
+  events
+}
+
+// An event is named once, with all the lessons that would give way to it.
+view EventEffects(label: Label, effects: Preview) {
+  live is_stranded = effects.stranded.any(held => held.label.event_id == label.event_id)
+  live lessons = effects.new_clashes.filter(lesson => lesson.rival?.event_id == label.event_id)
+
+  <li>
+    <b>"{label.title} ({label.holder})"</b>
+    if @is_stranded { " stays on a closed day" }
+    if not @lessons.is_empty() {
+      if @is_stranded { ", and" }
+      " keeps the room from {@lessons.size.with_noun("lesson", "lessons")}"
+    }
+    for lesson in @lessons {
+      <small>"{lesson.label.title} ({lesson.label.holder}): {lost_place(lesson)}"</small>
+    }
+  </li>
 }
 
 view DayName(day: Day) {
