@@ -1,15 +1,17 @@
-// What the secretary is shown before closing or reopening days. Nothing is saved.
+// What the secretary is shown before closing or reopening days, or booking or changing an event.
+// Nothing is saved.
 import time { Date }
 import server/backend { Now, Staff, User }
-import ../share/terms { Day, Label, Place }
+import ../share/terms { Day, Label, Place, Plan, Span }
 import ./access
 import ./calendar { Calendar }
 import ./clashes
 import ./closures { Closure }
+import ./event_periods
 import ./lessons { Lesson }
 import ./renumbering
 import ./school { School }
-import ./state { State }
+import ./state { Event, State }
 
 pub data Shift { before: Day, after: Day }
 pub data Stranded { key place: Place, label: Label }
@@ -61,6 +63,20 @@ fn compare(db: State, user: User, now: Moment, after: Calendar) -> Preview {
   }
 }
 
+// The lessons are as the event would leave them, so each has the offers that it would have.
+pub type EventPreview = refused(Text) | puts_out(List<Lesson>)
+
+// `id` is the event that's being changed, or none for a new one.
+export query event(staff: Staff, db: State, now: Now, id: Text?, span: Span) -> EventPreview {
+  (user, local) = (User.of_staff(staff), access.school(db).local_time(now))
+  trial = Event { holder_id: user.id, plan: Plan { title: "Event", span } }
+  var book = without_notices(db)
+
+  // allow(lost-edit): a preview saves nothing.
+  event_periods.put(edit book, id else "new", trial, local) catch e { return :refused(e.message) }
+  :puts_out(clashes.describe_all(book, user, local, clashes.begun(db, book, local.date)))
+}
+
 // A copy to try the change on. Without the notices in it, the preview can't depend on them.
 fn without_notices(db: State) -> State {
   State {
@@ -68,6 +84,7 @@ fn without_notices(db: State) -> State {
     school: db.school,
     rotating: copy db.rotating,
     dated: copy db.dated,
+    events: copy db.events,
     moves: copy db.moves,
   }
 }

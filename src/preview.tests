@@ -1,9 +1,12 @@
 import calls { Seen }
 import test_tabs { BrowserTab, css }
-import server/scenarios { becomes_true, wait }
+import server/scenarios { TestClient, becomes_true, wait }
 import ./dated { gym_on, reserve_once }
+import ./event_list { listed }
+import ./events { book_event, busy_gym, days }
 import ./lessons { Staffroom, after_the_snow, anns_lesson, before_the_snow, move_lesson }
 import ./main { play }
+import ./notices { told }
 import ./school { march }
 
 fn consequences(tab: BrowserTab) -> List<Text> { tab.texts(css(".consequences li")) }
@@ -71,5 +74,40 @@ test "reopening a break is previewed with all of its days, as it's then saved" w
       == [:school(2), :school(3), :school(4)]
     expect preview.new_clashes.map(lesson => lesson.id) == [anns_lesson(12)]
     expect office.send(Server.closures.reopen(Seen.of(closure))) == 1
+  })
+}
+
+// ## Events
+
+// Each lesson that would lose its room, with its teacher and how many free periods it would have.
+pub fn losses(office: TestClient, id: Text?, span: Span) -> List<Text> {
+  match office.send(Server.preview.event(id, span)) {
+    :refused(why) => [why]
+    :puts_out(lessons) =>
+      lessons.map(it => "{it.label.title} ({it.label.holder}): {it.offers.size}")
+  }
+}
+
+test "an event's preview lists the lessons that it would put out, and saves nothing"
+    with scenarios {
+  play(() => {
+    Staffroom { office, ann, bo } = busy_gym()
+    expect losses(office, none, days(4, 4, periods: [1, 2])) == ["2B PE (Ann): 1"]
+    expect losses(office, none, days(4, 5, periods: [1, 2, 4]))
+      == ["2B PE (Ann): 0", "2B dance (Ann): 1"]
+    expect losses(office, none, days(4, 9))[0].starts_with("Rehearsal (Bo) already has")
+    expect listed(ann) == [] and told(ann) == []
+    expect losses(bo, none, days(4, 4)) fails e and e.kind is :forbidden
+  })
+}
+
+test "a change's preview counts the periods given up as free, and leaves out the old clashes"
+    with scenarios {
+  play(() => {
+    Staffroom { office, .. } = busy_gym()
+    event = book_event(office, "Assembly", days(4, 4, periods: [1, 2, 4]))
+    expect losses(office, event.id, days(4, 4, periods: [2, 3])) == ["4A PE (Bo): 2"]
+    expect losses(office, none, days(4, 4, periods: [2, 3]))[0]
+      .starts_with("Assembly (School office)")
   })
 }

@@ -4,7 +4,7 @@ import time { Date }
 import server/backend { Now, Staff, User }
 import server/private_rows { Private }
 import server/store
-import ../share/terms { Room, Slot }
+import ../share/terms { Room, Slot, Span }
 import ./account
 import ./agenda
 import ./clashes
@@ -165,4 +165,10 @@ pub fn reopening_hides_notices(
   claim result
 
   is_same_reply(edit db, others, it => preview.reopening(staff, it, now, closure))
+}
+
+pub fn event_preview_hides_notices(edit db: State, others: Notices, staff: Staff, now: Now, id: Text?, span: Span) -> ProofOnly<Bool> fails nothing {
+  claim result
+
+  is_same_reply(edit db, others, it => preview.event(staff, it, now, id, span))
 }
