@@ -6,6 +6,7 @@ import server/two_worlds
 import ../share/terms { LessonId, Place, Room, Slot }
 import ./account { signed_in }
 import ./dated { cancel_once, reserve_once }
+import ./events { book_event, cancel_event, change_event, days, skip_stuck_clashes }
 import ./lessons { Staffroom, after_the_snow, move_lesson }
 import ./main { play }
 import ./people { invited }
@@ -122,6 +123,7 @@ fn set_up_users(name: Str) -> Customer {
   use_the_book(teacher, name)
   expect signed_out.post("/_calls/sign_out", "").status() == 204
   (office, (leaver, leaver_id)) = (signed_in("office"), invited("left-{name}", :secretary))
+  hold_events(office, name)
   Customer {
     people: [teacher],
     staff: [copy office],
@@ -134,9 +136,23 @@ fn set_up_users(name: Str) -> Customer {
   }
 }
 
+fn room_of(name: Str) -> Room {
+  if name == access_test.names[0] { :gym } else { :library }
+}
+
+// The tests copy these requests. An event that they made up could take a period from the next
+// teacher's set-up.
+fn hold_events(office: TestClient, name: Str) {
+  room = room_of(name)
+  skip_stuck_clashes(office, book_event(office, "Book fair", days(12, 12, room: room)))
+  picture_day = book_event(office, "Picture day", days(22, 22, periods: [1], room: room))
+  _ = change_event(office, picture_day, days(22, 22, periods: [2], room: room))
+  cancel_event(office, book_event(office, "Assembly", days(30, 30, room: room)))
+}
+
 // Each teacher uses one room, and ends up with a reservation of each kind, a move and a notice.
 fn use_the_book(teacher: TestClient, name: Str) {
-  room: Room = if name == access_test.names[0] { :gym } else { :library }
+  room = room_of(name)
   for period in [1, 2] {
     reserve_every(teacher, Slot { cycle_day: 4, room, period }, "{name}'s class")
     reserve_once(teacher, Place { date: march(3), room, period }, "{name}'s visit")
