@@ -19,7 +19,12 @@ pub fn booked(event: Event) -> Deed {
 }
 
 pub fn changed(was: Event, plan: Plan, by_whom: Str) -> Deed {
-  now: Text = if plan.title == was.plan.title { wording.span(plan.span) } else { wording.plan(plan) }
+  now: Text = if plan.title == was.plan.title {
+    wording.span(plan.span)
+  } else {
+    wording.plan(plan)
+  }
+
   Deed {
     holder_id: was.holder_id,
     heading: "The office changed {was.plan.title} to {now}.",

@@ -20,7 +20,7 @@ pub data Lesson {
   key id: LessonId,
   label: Label,
   standing: Standing,
-  rival: Label?,  // what has the room in `rival_period`, if that's something else
+  rival: Label?,         // what has the room in `rival_period`, if that's something else
   rival_period: Period,  // its usual period, or the one that it was moved to if it clashes there
   may_move: Bool,
   offers: List<Offer>,  // This is empty unless `may_move`.
@@ -96,7 +96,8 @@ fn offers(db: State, teacher_id: Str, now: LocalTime, day: RoomDay) -> List<Offe
 pub fn is_stuck(db: State, now: LocalTime, id: LessonId) -> Bool {
   school = access.school(db)
   school.periods().all(period => {
-    book.keeper(db, RoomDay.of_lesson(id), period) is not none or school.is_over(id.date, period, now)
+    book.keeper(db, RoomDay.of_lesson(id), period) is not none
+      or school.is_over(id.date, period, now)
   })
 }
 

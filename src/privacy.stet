@@ -128,8 +128,13 @@ pub fn events_hide_notices(edit db: State, others: Notices, user: User, now: Now
   is_same_reply(edit db, others, it => event_list.coming(user, it, now))
 }
 
-pub fn event_hides_notices(edit db: State, others: Notices, user: User, now: Now, id: Text) -> ProofOnly<Bool>
-    fails nothing {
+pub fn event_hides_notices(
+  edit db: State,
+  others: Notices,
+  user: User,
+  now: Now,
+  id: Text,
+) -> ProofOnly<Bool> fails nothing {
   claim result
 
   is_same_reply(edit db, others, it => event_list.one(user, it, now, id))
@@ -167,7 +172,14 @@ pub fn reopening_hides_notices(
   is_same_reply(edit db, others, it => preview.reopening(staff, it, now, closure))
 }
 
-pub fn event_preview_hides_notices(edit db: State, others: Notices, staff: Staff, now: Now, id: Text?, span: Span) -> ProofOnly<Bool> fails nothing {
+pub fn event_preview_hides_notices(
+  edit db: State,
+  others: Notices,
+  staff: Staff,
+  now: Now,
+  id: Text?,
+  span: Span,
+) -> ProofOnly<Bool> fails nothing {
   claim result
 
   is_same_reply(edit db, others, it => preview.event(staff, it, now, id, span))

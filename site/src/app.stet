@@ -7,6 +7,7 @@ import ./account_screen
 import ./agenda_screen
 import ./calendar_screen
 import ./clashes_screen
+import ./events_screen
 import ./people_screen
 import ./reset_screens
 import ./rotation_screen

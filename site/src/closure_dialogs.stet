@@ -125,7 +125,8 @@ view Effects(effects: Preview) {
 // Each event that the change would strand or put in a lesson's way, by its id.
 fn events_in(effects: Preview) -> Map<Text, Label> {
   var events = Map<Text, Label>()
-  for label in effects.stranded.map(it => it.label) + effects.new_clashes.filter_map(it => it.rival) {
+  for label in effects.stranded.map(it => it.label)
+      + effects.new_clashes.filter_map(it => it.rival) {
     if label.event_id is some(id) { events[id] = label }
   }
 

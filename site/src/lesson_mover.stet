@@ -64,20 +64,24 @@ pub view LessonMover(lesson: Lesson, on.done) {
 
 // Where a clashing lesson would have been.
 pub fn lost_place(lesson: Lesson) -> Text {
-  wording.place(Place { date: lesson.id.date, room: lesson.id.slot.room, period: lesson.rival_period })
+  wording.place(Place {
+    date: lesson.id.date,
+    room: lesson.id.slot.room,
+    period: lesson.rival_period,
+  })
 }
 
 fn situation(lesson: Lesson) -> Text {
   slot = lesson.id.slot
   rival: Text = match lesson.rival {
-    some(other) =>
-      "{other.title} ({other.holder}) has the {slot.room.name} in period {lesson.rival_period} that day."
+    some(other) => "{other.title} ({other.holder}) has the {slot.room.name} in period {lesson.rival_period} that day."
     none => "Period {slot.period} is free."
   }
 
   match lesson.standing {
     :as_usual => "It has the {slot.room.name} in period {slot.period}, as usual."
-    :clash if lesson.rival_period != slot.period => "It was moved to period {lesson.rival_period}. {rival}"
+    :clash if lesson.rival_period != slot.period =>
+      "It was moved to period {lesson.rival_period}. {rival}"
     :clash => rival
     :moved(period) => "Moved to period {period}. {rival}"
     :skipped => "Skipped. {rival}"

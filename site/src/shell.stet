@@ -38,6 +38,7 @@ pub view Shell(children: view()) in Layout {
         <NavLink to="/calendar" section="calendar">
           <Icon name={icons.snowflake}/>"Calendar"
         </NavLink>
+        <NavLink to="/events" section="events"><Icon name={icons.star}/>"Events"</NavLink>
         <NavLink to="/clashes" section="clashes">
           <Icon name={icons.triangle_alert}/>"Clashes"
         </NavLink>

@@ -64,8 +64,9 @@ view AbsentNote(lesson: Lesson, ...button) {
       match lesson.standing {
         :moved(period) => "{lesson.label.title} moved to period {period}"
         :skipped => "{lesson.label.title} skipped"
-        :clash if lesson.rival_period != lesson.id.slot.period =>
-          "Clash in period {lesson.rival_period}: {lesson.label.title}"
+        :clash
+          if lesson.rival_period
+            != lesson.id.slot.period => "Clash in period {lesson.rival_period}: {lesson.label.title}"
         else => "Clash: {lesson.label.title}"
       }
     </span>
