@@ -51,6 +51,11 @@ dialog.titled .dismiss { margin: 0; position: absolute; inset-block-start: .75re
   .count { position: absolute; inset-block-start: 0; inset-inline-start: 55% }
 }
 
+/* A secretary has eight links, which have to share a phone's width. */
+@media (max-width: 25rem) {
+  .shell nav:has(> :nth-child(8)) a { font-size: .6rem }
+}
+
 /* The timetable. On a narrow screen it scrolls sideways, under the periods. */
 .timetable { display: grid; grid-auto-flow: column; grid-template-columns: max-content; grid-auto-columns: minmax(7.5rem, 1fr); gap: 6px; overflow-x: auto; scroll-padding-inline-start: 5.5rem; padding: 0 2px 6px 0 }
 .day { display: grid; grid-row: 1 / -1; grid-template-rows: subgrid; grid-template-columns: minmax(0, 1fr) }
@@ -73,6 +78,9 @@ dialog.titled .dismiss { margin: 0; position: absolute; inset-block-start: .75re
 .tile.mine > small { color: var(--primary-text); font-weight: 600 }
 
 .tile.dated { border-color: light-dark(#d9a93c, #8a6a1e); background: light-dark(#fdf3d7, #3a2f12) }
+.tile.held.event { border-color: transparent; background: light-dark(#5b3a9e, #4a3480); color: #fff }
+.tile.held.event :is(small, .tag) { color: #e6dcfa }
+.tile.held.event:hover { border-color: var(--foreground) }
 .tile.blank { border-color: transparent; background: color-mix(in oklab, var(--muted) 60%, transparent) }
 .tag { display: flex; gap: .25rem; align-items: center; color: var(--muted-foreground); font-size: .75rem }
 .tag svg { flex: none; width: 1em; height: 1em }

@@ -17,7 +17,7 @@ import ./state { State }
 
 // `standing` is none for a dated reservation or an event. A moved lesson's `place` is the one that
 // it has now.
-pub data Entry { place: Place, bell: Bell, title: Title, standing: Standing? }
+pub data Entry { place: Place, bell: Bell, title: Title, standing: Standing?, is_event: Bool }
 pub data AgendaDay { key date: Date, cycle_day: CycleDay, entries: List<Entry> }
 pub data FixedDate { key place: Place, title: Title, has_school: Bool }
 pub data OwnEvent { key id: Text, plan: Plan, has_school: Bool }
@@ -129,6 +129,7 @@ fn own_entry(db: State, label: Label, place: Place, standing: Standing?) -> Entr
     bell: try access.school(db).bells.get(place.period - 1),
     title: label.title,
     standing,
+    is_event: label.event_id is not none,
   }
 }
 

@@ -73,6 +73,7 @@ view ComingEntry(entry: Entry) {
       </small>
     </div>
     match entry.standing {
+      none if entry.is_event => <span class="badge primary">"School event"</span>
       none => <span class="badge warning">"This date only"</span>
       some(:clash) => <span class="badge danger">"Clash"</span>
       some(:moved(_)) => <span class="badge primary">"Moved"</span>

@@ -43,6 +43,31 @@ view BookForm(school: Settings, on.done) {
   </form>
 }
 
+pub view ChangeForm(id: Text, plan: Plan, on.done) {
+  live settings = Server.setup.current()
+
+  // The day may have been shortened since the event ended.
+  live last_period = max(
+    plan.span.periods.max() else 0,
+    if @settings is some(some(school)) { school.bells.size } else { 0 },
+  )
+  var draft = Draft.of(plan)
+
+  <form
+    edits={edit @draft}
+    key={id}
+    on.submit={
+      await Server.events.change(id, form)
+      toasts.show("The event is changed.", kind: :success)
+      on.done()
+    }
+  >
+    <PlanFields draft={edit @draft} last_period={@last_period}/>
+    if @draft.span.value() is some(span) { <EventPreview id={id} span={span}/> }
+    <footer><button class="primary">"Save the change"</button></footer>
+  </form>
+}
+
 fn periods_through(last: Int) -> List<Period> { List.filled_by(last, i => Period(i + 1)) }
 
 view PlanFields(edit draft: Draft<Plan>, last_period: Int) {

@@ -1,4 +1,4 @@
-// The events that are still to come. A secretary books them here.
+// The events that are still to come. A secretary books, changes and cancels them here.
 import fields
 import icons { Icon }
 import time { Date }
@@ -6,22 +6,16 @@ import extra/data_table
 import ../../share/wording
 import ../../src/account
 import ../../src/event_list { Entry }
+import ./event_dialog { EventButtons, EventDialog, EventStatus }
 import ./event_forms { BookDialog }
 import ./shell { Shell }
 
-data Row { entry: Entry, title: Text, room: Text, first: Date, unsettled: Int }
+data Row { entry: Entry, title: Text, first: Date }
 
 Row is fields.Fields
 
 fn Row.new(entry: Entry) -> Row {
-  span = entry.plan.span
-  Row {
-    entry,
-    title: entry.plan.title,
-    room: span.room.label,
-    first: span.first,
-    unsettled: entry.unsettled,
-  }
+  Row { entry, title: entry.plan.title, first: entry.plan.span.first }
 }
 
 view EventsScreen() at "/events" in Shell {
@@ -29,13 +23,14 @@ view EventsScreen() at "/events" in Shell {
   live me = await Server.account.me()
   live columns = [
     data_table.column("title", "Event"),
-    data_table.column("room", "Room"),
-    data_table.column("first", "When"),
-    data_table.column("unsettled", "Clashes"),
-  ]
+    data_table.column("first", "When and where"),
+    data_table.column("unsettled", "Clashes", sortable: false, has_data: false),
+    data_table.actions_column("Actions", width: 220),
+  ].filter(column => @me.is_secretary or not column.is_actions)
   live table =
     data_table.table(@events.map(Row.new), row => row.entry.id, @columns, default_sort: "first")
   var is_booking = false
+  var changing: Text? = none
 
   <title>"Events"</title>
   <header>
@@ -52,33 +47,29 @@ view EventsScreen() at "/events" in Shell {
     }
   </header>
   <data_table.Table table={@table} label="Events" empty="There are no events to come.">
-    view cell(row, field) { <EventCell entry={row.entry} field={field}/> }
+    view cell(row, field) {
+      <EventCell entry={row.entry} field={field} on.change={@changing = row.entry.id}/>
+    }
   </data_table.Table>
   <data_table.Footer table={@table}/>
   if @is_booking { <BookDialog on.close={@is_booking = false}/> }
+  if @changing is some(id) {
+    <EventDialog id={id} starts_changing={true} on.close={@changing = none}/>
+  }
 }
 
-view EventCell(entry: Entry, field: Str) {
+view EventCell(entry: Entry, field: Str, on.change) {
   live span = entry.plan.span
 
   match field {
     "title" => <div class="two-lines"><b>{entry.plan.title}</b><small>{entry.holder}</small></div>
-    "room" => "{@span.room.label}"
     "first" => <div class="two-lines">
       <a href="/?date={@span.first}&room={@span.room.name}">
         {wording.date_range(@span.first, @span.last)}
       </a>
-      <small>{wording.periods(@span.periods)}</small>
+      <small>"{@span.room.label}, {wording.periods(@span.periods)}"</small>
     </div>
-    else => <EventStatus entry={entry}/>
+    "unsettled" => <EventStatus entry={entry}/>
+    else => <EventButtons entry={entry} on.change={on.change()} on.canceled={}/>
   }
-}
-
-view EventStatus(entry: Entry) {
-  <div class="row">
-    <span class="status" class.danger={entry.unsettled > 0} class.success={entry.unsettled == 0}>
-      {entry.unsettled.with_noun("unsettled clash", "unsettled clashes")}
-    </span>
-    if entry.outlook is :stranded { <span class="badge warning">"No school day left"</span> }
-  </div>
 }

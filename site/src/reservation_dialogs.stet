@@ -30,7 +30,7 @@ pub view RotatingDetails(reservation: rotation.Reservation, on.done) {
       class="cancel"
       on.click={
         if await confirm_cancel(
-          reservation.label,
+          reservation.label.title,
           "The period becomes free on every Day {@slot.cycle_day}.",
         ) {
           await Server.rotation.cancel(@decision.seen)
@@ -65,7 +65,7 @@ pub view DatedDetails(reservation: dated.Reservation, on.done) {
       class="cancel"
       on.click={
         if await confirm_cancel(
-          reservation.label,
+          reservation.label.title,
           "This gives up period {@place.period} of that date.",
         ) {
           await Server.dated.cancel(@decision.seen)
@@ -84,9 +84,9 @@ view Holder(label: Label) {
   <p class="row"><Avatar name={label.holder}/>"Reserved by {label.holder}"</p>
 }
 
-fn confirm_cancel(label: Label, detail: Str) -> Bool {
+pub fn confirm_cancel(title: Str, detail: Str) -> Bool {
   await dialog.confirm(
-    "Cancel {label.title}?",
+    "Cancel {title}?",
     detail,
     accept: "Yes, cancel it",
     decline: "Keep it",

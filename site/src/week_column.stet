@@ -33,7 +33,13 @@ view WeekCell(cell: Cell, day: Day, on.open: Opened) {
   live is_open = day.kind is :school(_)
 
   <div class="cell" class.over={cell.is_over}>
-    if cell.dated is some(label) {
+    if cell.dated is some(label) and label.event_id is some(id) {
+      <HeldTile time={@time} label={label} class="event" on.click={on.open(:event(id))}>
+        <span class="tag">
+          <Icon name={icons.star}/>if @is_open { "School event" } else { "School is closed" }
+        </span>
+      </HeldTile>
+    } else if cell.dated is some(label) {
       <HeldTile time={@time} label={label} class="dated" on.click={on.open(:dated(cell.place))}>
         <span class="tag">
           <Icon name={icons.pin}/>if @is_open { "This date only" } else { "School is closed" }

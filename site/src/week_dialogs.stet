@@ -5,12 +5,13 @@ import ../../share/wording
 import ../../src/dated
 import ../../src/rotation
 import ../../src/week { Cell, Column }
+import ./event_dialog { EventDialog }
 import ./lesson_mover { ThisLesson }
 import ./parts { TitledDialog }
 import ./reservation_dialogs { DatedDetails, Gone, RotatingDetails }
 import ./reserve_forms { DatedForm, RotatingForm }
 
-pub type Opened = free(Place) | dated(Place) | lesson(LessonId)
+pub type Opened = free(Place) | dated(Place) | event(Text) | lesson(LessonId)
 
 pub view WeekDialog(opened: Opened, columns: List<Column>, on.close) {
   live cells = columns.flat_map(column => column.cells)
@@ -18,6 +19,7 @@ pub view WeekDialog(opened: Opened, columns: List<Column>, on.close) {
   match opened {
     :free(place) => <ReserveDialog place={place} columns={columns} on.close={on.close()}/>
     :dated(place) => <DatedDialog place={place} cells={@cells} on.close={on.close()}/>
+    :event(id) => <EventDialog id={id} on.close={on.close()}/>
     :lesson(id) => <LessonDialog id={id} cells={@cells} on.close={on.close()}/>
   }
 }
@@ -59,7 +61,9 @@ view ReserveDialog(place: Place, columns: List<Column>, on.close) {
 }
 
 view DatedDialog(place: Place, cells: List<Cell>, on.close) {
-  live found = cells.first_where(cell => cell.place == place)?.dated
+  // An event may take the place once its reservation has been canceled.
+  live found =
+    cells.first_where(cell => cell.place == place and cell.dated?.event_id is none)?.dated
 
   <TitledDialog
     title={@found?.title else "Reservation"}
