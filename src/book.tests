@@ -3,15 +3,19 @@
 // which periods are offered, and what each person has been told.
 import calls { Seen }
 import server/scenarios { TestClient, wait }
-import ../share/terms { CycleLength }
+import ../share/terms { CycleLength, Periods, Plan, Span, Title }
+import ../share/wording
 import ./agenda
 import ./clashes { Clash }
 import ./closures { snow_day, undo_snow_day }
 import ./dated { cancel_once, reserve_once }
+import ./event_list
+import ./events { book_event, cancel_event, change_event, skip_stuck_clashes }
 import ./lessons { move_lesson }
 import ./main { play }
 import ./notices { told }
 import ./people { invited }
+import ./preview
 import ./rotation { cancel_every, reserve_every }
 import ./school { march }
 import ./setup { Settings, change_to, open_school, sample_settings }
@@ -23,7 +27,22 @@ type Number = Int where 1 <= it <= 2
 type Row = Int where 2 <= it <= 4
 type Person = office | ann | bo
 
-// A toggle cancels what's there, and otherwise reserves. A plain move is its own teacher's.
+// There are up to two events at a time, each of which lasts for up to three days.
+type Which = first | second
+type ExtraDays = Int where 0 <= it <= 2
+
+table Hours | periods: Periods {
+  all_day   | [1, 2, 3, 4]
+  early     | [1, 2]
+  middle    | [3]
+  late      | [3, 4]
+  but_one   | [1, 2, 4]
+}
+
+data Wish { room: Room, day: MarchDay, extra_days: ExtraDays, hours: Hours }
+
+// A toggle cancels what's there, and otherwise reserves. A plain move is its own teacher's. To plan
+// an event is to book it, or to change it if it's been booked. The office does all that.
 type Step =
   | toggle_closure(MarchDay)
   | toggle_cycle_length
@@ -31,6 +50,9 @@ type Step =
   | toggle_dated(Person, Room, MarchDay, Row)
   | move(Room, MarchDay, Row, Row?)
   | move_for_teacher(Person, Room, MarchDay, Row, Row?)
+  | plan_event(Which, Wish)
+  | cancel_event(Which)
+  | skip_stuck(Which)
   | let_time_pass
 
 // The school is in Chicago, so by the evening it's tomorrow in UTC.
@@ -45,6 +67,9 @@ data Booking { holder: Person, title: Text, since: Int = 1 }
 // A room, a day of March and a period. For a lesson, that's its usual period.
 type Spot = (Room, Int, Int)
 
+// `spots` has all that it holds, even what has ended.
+data Happening { title: Text, wish: Wish, spots: List<Spot> }
+
 data Paper {
   today: Int = 3,
   hour: Hour = :morning,
@@ -52,6 +77,8 @@ data Paper {
   closed: Set<Int> = Set(),
   rotating: Map<(Room, Int, Int), Booking> = Map(),  // by room, number and period
   dated: Map<Spot, Booking> = Map(),
+  events: Map<Which, Happening> = Map(),
+  canceled_events: List<Happening> = [],
   moves: Map<Spot, Int?> = Map(),
   drawer: Map<(Spot, Int), Int?> = Map(),  // moves that are set aside, with the number they need
   new_clashes: List<LessonId> = [],
@@ -84,11 +111,20 @@ fn Paper.lesson(self, room: Room, day: Int, usual: Int) -> Booking? {
   if day < booking.since { none } else { booking }
 }
 
-// Dated reservations are inked in first, then the moved lessons, and then the rest where they fit.
+// Dated reservations and events are inked in first, then the moved lessons, and then the rest where
+// they fit.
 fn Paper.page(self, room: Room, day: Int) -> Page {
   var page = Page {}
   for period in 2..=4 {
     if @dated.get((room, day, period)) is some(booking) { page.bookings[period] = booking }
+  }
+
+  for event in @events.values() + @canceled_events {
+    for spot in event.spots {
+      if (spot.0, spot.1) != (room, day) { continue }
+      expect not page.bookings.has(spot.2)
+      page.bookings[spot.2] = Booking { holder: :office, title: event.title }
+    }
   }
 
   for is_moved in [true, false] {
@@ -120,13 +156,18 @@ fn Paper.standing(self, room: Room, day: Int, usual: Int) -> Standing {
   }
 }
 
+// The period that a lesson would have if nothing were in its way.
+fn Paper.wanted(self, room: Room, day: Int, usual: Int) -> Int {
+  if @moves.get((room, day, usual)) is some(some(period)) { period } else { usual }
+}
+
 fn Paper.lesson_id(self, room: Room, day: Int, usual: Int) -> LessonId {
   LessonId { date: march(day), slot: Slot { cycle_day: max(1, @number(day)), room, period: usual } }
 }
 
 fn Paper.clashes(self) -> List<LessonId> {
   var found = List<LessonId>()
-  for day in @today..10 {
+  for day in @today..12 {
     for room in Room.all {
       for usual in @page(room, day).clashes.sorted() { found.push(@lesson_id(room, day, usual)) }
     }
@@ -187,6 +228,24 @@ fn Paper.apply(edit self, step: Step, title: Text) -> Bool {
       if not @move(who, room, day, usual, to.map(it => Int(it))) { return false }
       @tell_of_ended_clashes(before, who)
     }
+    :plan_event(which, wish) => {
+      if not @plan_event(which, wish, title) { return false }
+      @tell_of_event(before)
+    }
+    :cancel_event(which) => {
+      event = @events.swap_remove(which) else return false
+      spots = event.spots.filter(spot => before.is_over(spot.1, spot.2))
+      @canceled_events.push(Happening { ..event, spots })
+      @tell_of_event(before)
+    }
+    :skip_stuck(which) => {
+      event = before.events.get(which) else return false
+      for id in before.clashes_with(event).filter(id => before.is_stuck(id)) {
+        spot = (id.slot.room, id.date.day, Int(id.slot.period))
+        @moves[spot] = none
+        @tell_teacher(spot, "was skipped by School office, since its day has no free period.")
+      }
+    }
     :let_time_pass => {
       if @hour is :evening { @today += 1 }
       @hour = Hour.all[(Int(@hour) + 1) % 3]
@@ -214,8 +273,107 @@ fn Paper.is_kept_out(self, id: LessonId) -> Bool {
   (room, day, usual) = (id.slot.room, id.date.day, Int(id.slot.period))
   @lesson(room, day, usual) is not none
     and @standing(room, day, usual) is not :as_usual
-    and @page(room, day).bookings.has(usual)
+    and (@page(room, day).bookings.has(usual) or @standing(room, day, usual) is :clash)
 }
+
+// ## Events on paper
+
+fn Paper.plan_event(edit self, which: Which, wish: Wish, title: Text) -> Bool {
+  var wanted = List<Spot>()
+  for day in wish.day..=wish.day + wish.extra_days {
+    for period in wish.hours.periods {
+      if not is_weekend(day) and not @is_over(day, period) { wanted.push((wish.room, day, period)) }
+    }
+  }
+
+  is_taken = wanted.any(spot => {
+    @dated.has(spot) or @events.any((other, event) => other != which and event.spots.has(spot))
+  })
+
+  if is_taken or wanted.all(spot => @number(spot.1) == 0) { return false }
+  ended = (@events.get(which)?.spots else []).filter(spot => @is_over(spot.1, spot.2))
+  @events[which] = Happening { title, wish, spots: ended + wanted }
+  true
+}
+
+fn Paper.clashes_with(self, event: Happening) -> List<LessonId> {
+  @clashes().filter(id => {
+    (room, day) = (id.slot.room, id.date.day)
+    event.spots.has((room, day, @wanted(room, day, id.slot.period)))
+  })
+}
+
+fn Paper.free_periods(self, id: LessonId) -> List<Int> {
+  [1, 2, 3, 4].filter(period => @can_have(id.slot.room, id.date.day, period))
+}
+
+fn Paper.is_stuck(self, id: LessonId) -> Bool { @free_periods(id).is_empty() }
+
+fn Paper.tell_of_event(edit self, before: Paper) {
+  after = copy self
+  for id in after.clashes().filter(id => not before.clashes().has(id)) {
+    spot = (id.slot.room, id.date.day, Int(id.slot.period))
+    @tell_teacher(spot, after.clash_words(spot))
+    @new_clashes.retain(marked => marked != id)
+  }
+
+  for id in before.clashes().filter(id => not after.clashes().has(id)) {
+    spot = (id.slot.room, id.date.day, Int(id.slot.period))
+    @tell_teacher(spot, match after.moves.get(spot) {
+      some(some(period)) => "has period {period} back, where it was moved, so its clash is gone."
+      else => "has its period back, so its clash is gone."
+    })
+  }
+
+  for spot, to in after.moves {
+    (room, day, usual) = spot
+    if after.can_have(room, day, usual) and not before.can_have(room, day, usual) {
+      what: Text = if to is some(period) { "moved to period {period}" } else { "skipped" }
+      @tell_teacher(spot, "is still {what}, but its usual period is free again.")
+    }
+  }
+}
+
+fn Paper.clash_words(self, spot: Spot) -> Text {
+  if @moves.get(spot) is some(some(period)) {
+    return "now clashes in period {period}, where it was moved, and needs another period."
+  }
+
+  "now clashes, and needs another period."
+}
+
+// The office isn't told of its own act.
+fn Paper.tell_teacher(edit self, spot: Spot, news: Str) {
+  lesson = @lesson(spot.0, spot.1, spot.2) else panic("there's no such lesson")
+  if lesson.holder is not :office { @tell(lesson, spot, news) }
+}
+
+fn Paper.tell_of_events_days(edit self, before: Paper) {
+  for _, event in before.events {
+    days = event.spots.map(spot => spot.1).filter(day => day >= before.today)
+    name = wording.plan(Plan { title: event.title, span: event.wish.span() })
+    if days.any(day => before.number(day) != 0 and @number(day) == 0) {
+      @notices.push(
+        (:office, "{name} is on a day with no school. It hasn't moved, so check its dates.")
+      )
+    } else if days.any(day => before.number(day) == 0 and @number(day) != 0) {
+      @notices.push((:office, "{name} is on a school day again."))
+    }
+  }
+}
+
+// As `event_list.listed` writes them.
+fn Paper.listed_events(self) -> List<Text> {
+  @events.values().filter_map(event => {
+    left = event.spots.filter(spot => not @is_over(spot.1, spot.2))
+    if left.is_empty() { return none }
+    outlook: Str = if left.all(spot => @number(spot.1) == 0) { "stranded" } else { "coming" }
+    ids = @clashes_with(event)
+    "{event.title}: {outlook}, {ids.size} unsettled, {ids.count(id => @is_stuck(id))} stuck"
+  })
+}
+
+// ## Moves, cancellations and the calendar on paper
 
 fn Paper.tell_of_ended_clashes(edit self, before: Paper, who: Person) {
   for id in before.clashes() {
@@ -280,7 +438,8 @@ fn Paper.renumber(edit self, before: Paper) {
   }
 
   @new_clashes = @clashes().filter(id => not before.clashes().has(id))
-  for day in after.today..10 {
+  @tell_of_events_days(before)
+  for day in after.today..12 {
     if after.number(day) == before.number(day) { continue }
     for room in Room.all {
       for period in 2..=4 { @tell_of_new_number(before, room, day, period) }
@@ -291,7 +450,7 @@ fn Paper.renumber(edit self, before: Paper) {
 fn Paper.tell_of_new_number(edit self, before: Paper, room: Room, day: Int, period: Int) {
   spot = (room, day, period)
   if @lesson(room, day, period) is some(lesson) and @standing(room, day, period) is :clash {
-    @tell(lesson, spot, "now clashes, and needs another period.")
+    @tell(lesson, spot, @clash_words(spot))
   }
 
   if @lesson(room, day, period) is some(lesson) and before.drawer.has((spot, @number(day))) {
@@ -300,6 +459,7 @@ fn Paper.tell_of_new_number(edit self, before: Paper, room: Room, day: Int, peri
       :moved(to) => "so your move to period {to} is back."
       :skipped => "so your skip is back."
       :as_usual => "{dropped} It has its usual period."
+      :clash if @moves.has(spot) => "so your move to period {@wanted(room, day, period)} is back."
       :clash => dropped
     }
 
@@ -309,16 +469,18 @@ fn Paper.tell_of_new_number(edit self, before: Paper, room: Room, day: Int, peri
   if before.lesson(room, day, period) is some(lesson) {
     if before.standing(room, day, period) is :clash {
       @tell(lesson, spot, "is no longer on that date, so its clash is gone.")
-    } else if before.moves.has(spot) {
+    }
+
+    if before.moves.has(spot) {
       @tell(lesson, spot, "is no longer on that date, so your move or skip is set aside.")
     }
   }
 
-  event = before.dated.get(spot) else return
+  visit = before.dated.get(spot) else return
   if @number(day) == 0 {
-    @tell(event, spot, "is on a day with no school. It hasn't moved, so pick another date.")
+    @tell(visit, spot, "is on a day with no school. It hasn't moved, so pick another date.")
   } else if before.number(day) == 0 {
-    @tell(event, spot, "is on a school day again.")
+    @tell(visit, spot, "is on a school day again.")
   }
 }
 
@@ -344,8 +506,15 @@ fn settings_with(cycle_length: CycleLength) -> Settings {
   Settings { ..sample_settings(), zone: chicago, cycle_length }
 }
 
+fn Wish.span(self) -> Span {
+  Span { room: @room, first: march(@day), last: march(@day + @extra_days), periods: @hours.periods }
+}
+
+// The events that the server has been given. One that's been canceled stays until it's replaced.
+type Booked = Map<Which, events.Booking>
+
 // `paper` is as it was before the step, and `clients` are in the order of Person.
-fn send_step(clients: [TestClient], paper: Paper, step: Step, title: Text) {
+fn send_step(clients: [TestClient], edit booked: Booked, paper: Paper, step: Step, title: Text) {
   office = clients[Int(Person.office)]
   match step {
     :toggle_closure(day) => if paper.closed.has(day) {
@@ -372,13 +541,40 @@ fn send_step(clients: [TestClient], paper: Paper, step: Step, title: Text) {
     }
     :move(room, day, usual, to) => {
       teacher = paper.teacher_of(paper.lesson_id(room, day, usual))
-      send_step(clients, paper, :move_for_teacher(teacher, room, day, usual, to), title)
+      send_step(
+        clients,
+        edit booked,
+        paper,
+        :move_for_teacher(teacher, room, day, usual, to),
+        title,
+      )
     }
     :move_for_teacher(who, room, day, usual, to) => {
       (id, seen) = (paper.lesson_id(room, day, usual), paper.standing(room, day, usual))
       move_lesson(clients[Int(who)], id, seen, to.map(it => Period(it)))
     }
+    :plan_event(which, wish) => {
+      booked[which] = if paper.events.has(which) {
+        change_event(office, booked[which], wish.span(), title: Title(title))
+      } else {
+        book_event(office, title, wish.span())
+      }
+    }
+    :cancel_event(which) => cancel_event(office, booked.get(which) else fail calls.not_found())
+    :skip_stuck(which) => skip_stuck_clashes(office, booked.get(which) else fail calls.not_found())
     :let_time_pass => wait(1m * paper.hour.minutes_to_next)
+  }
+}
+
+// `after` is the paper book with the event, or none if that's refused.
+fn expect_same_preview(office: TestClient, id: Text?, wish: Wish, before: Paper, after: Paper?) {
+  match (office.send(Server.preview.event(id, wish.span())), after) {
+    (:puts_out(lessons), some(paper)) => {
+      put_out = paper.clashes().filter(lesson => not before.clashes().has(lesson))
+      expect lessons.map(it => (it.id, it.offers.is_empty()))
+        == put_out.map(it => (it, paper.is_stuck(it)))
+    }
+    (preview, _) => expect preview is :refused(_) and after is none
   }
 }
 
@@ -410,9 +606,10 @@ fn expect_same_news(client: TestClient, who: Person, paper: Paper, for_office: [
     expect for_office.any(it => it.lesson.id == lesson.id and it.lesson.offers == lesson.offers)
 
     (room, day) = (lesson.id.slot.room, lesson.id.date.day)
-    expect lesson.rival?.title == paper.page(room, day).bookings.get(lesson.id.slot.period)?.title
-    expect lesson.offers.map(offer => Int(offer.period))
-      == [1, 2, 3, 4].filter(period => paper.can_have(room, day, period))
+    wanted = paper.wanted(room, day, lesson.id.slot.period)
+    expect lesson.rival_period == wanted
+    expect lesson.rival?.title == paper.page(room, day).bookings.get(wanted)?.title
+    expect lesson.offers.map(offer => Int(offer.period)) == paper.free_periods(lesson.id)
 
     other_room = paper.page(if room is :gym { :library } else { :gym }, day)
     for offer in lesson.offers {
@@ -446,11 +643,17 @@ fn start_term() -> List<TestClient> {
 fn play_term(steps: [Step]) {
   play(() => {
     clients = start_term()
-    var paper = Paper {}
+    var paper = Paper {}, booked = Booked()
     for i, step in opening + steps {
       before = copy paper
       is_accepted = paper.apply(step, "Step {i}")
-      expect is_accepted != (send_step(clients, before, step, "Step {i}") fails _)
+      if step is :plan_event(which, wish) {
+        id = if before.events.has(which) { some(booked[which].id) } else { none }
+        expect_same_preview(clients[0], id, wish, before, if is_accepted { paper } else { none })
+      }
+
+      expect is_accepted != (send_step(clients, edit booked, before, step, "Step {i}") fails _)
+      expect event_list.listed(clients[0]).sorted() == paper.listed_events().sorted()
       for room in Room.all { expect_same_weeks(clients[0], paper, room) }
       listed = clients[0].send(Server.clashes.report()).clashes
       expect_same_report(listed, paper)
@@ -459,7 +662,7 @@ fn play_term(steps: [Step]) {
   })
 }
 
-test "the server agrees with a paper book" (steps: [Step; 18]) with scenarios {
+test "the server agrees with a paper book" (steps: [Step; 24]) with scenarios {
   set_time_limit(5m)
   play_term(steps)
 }
@@ -486,7 +689,7 @@ test "the server agrees with a paper book through a snowy week" with scenarios {
 }
 
 test "the server agrees with a paper book about moves that come back, or can't" with scenarios {
-  // While Ann's move is set aside, a lesson takes its period, and the next time an event does.
+  // While Ann's move is set aside, a lesson takes its period, and the next time a visit does.
   shift = Step.toggle_closure(3)
   play_term([
     :move(:gym, 9, 2, none),
@@ -504,15 +707,51 @@ test "the server agrees with a paper book about moves that come back, or can't" 
 }
 
 test "the server agrees with a paper book about a late cancellation" with scenarios {
-  // The snow day puts Bo's lesson under Ann's event on March 4. She cancels that evening, and again
+  // The snow day puts Bo's lesson under Ann's visit on March 4. She cancels that evening, and again
   // the next morning.
   until_evening = List.filled(5, Step.let_time_pass)
   cancel = Step.toggle_dated(:ann, :library, 4, 4)
   play_term([Step.toggle_closure(3)] + until_evening + [cancel, :let_time_pass, cancel])
 }
 
-// ## A closure that's taken back
-// This compares the server with itself, so it would notice a mistake that the paper book shared.
+test "the server agrees with a paper book about events over moved lessons" with scenarios {
+  // Ann's library lesson of March 8 has been moved from period 2 to period 3.
+  monday = Wish { room: :library, day: 8, extra_days: 0, hours: :middle }
+  shift = Step.toggle_closure(3)
+  play_term([
+    :plan_event(:first, monday),
+    shift,
+    shift,
+    :plan_event(:first, Wish { ..monday, hours: :but_one }),
+    :plan_event(:second, monday),
+    :cancel_event(:first),
+    :plan_event(:second, Wish { ..monday, hours: :all_day }),
+    :toggle_closure(8),
+    :toggle_closure(8),
+    :skip_stuck(:second),
+    :plan_event(:first, Wish { room: :gym, day: 3, extra_days: 1, hours: :all_day }),
+    :let_time_pass,
+    :plan_event(:first, Wish { room: :gym, day: 3, extra_days: 0, hours: :middle }),
+    :cancel_event(:first),
+    :cancel_event(:second),
+  ])
+}
+
+// ## A closure or an event that's taken back
+// These compare the server with itself, so they would notice a mistake that the paper book shared.
+
+// Returns the secretary, and the paper book that the steps leave.
+fn after_steps(steps: [Step]) -> (TestClient, Paper) {
+  clients = start_term()
+  var paper = Paper {}, booked = Booked()
+  for step in opening + [Step.move(:gym, 9, 2, none)] + steps {
+    before = copy paper
+    expect paper.apply(step, "Class")
+      != (send_step(clients, edit booked, before, step, "Class") fails _)
+  }
+
+  (copy clients[Int(Person.office)], paper)
+}
 
 fn timetables(user: TestClient) -> List<week.Week> {
   Room.all.flat_map(room => [1, 8].map(day => user.send(Server.week.around(room, march(day)))))
@@ -525,14 +764,7 @@ test "closing days and reopening them leaves every lesson where it was" (
 ) with scenarios {
   set_time_limit(5m)
   play(() => {
-    clients = start_term()
-    var paper = Paper {}
-    for step in opening + [Step.move(:gym, 9, 2, none)] + steps {
-      before = copy paper
-      expect paper.apply(step, "Class") != (send_step(clients, before, step, "Class") fails _)
-    }
-
-    office = clients[Int(Person.office)]
+    (office, paper) = after_steps(steps)
     as_it_was = timetables(office)
     var closed = List<Int>()
     for day in days {
@@ -544,5 +776,22 @@ test "closing days and reopening them leaves every lesson where it was" (
     if reopens_in_reverse { closed.reverse() }
     for day in closed { undo_snow_day(office, day) }
     expect timetables(office) == as_it_was
+  })
+}
+
+test "booking an event and canceling it at once leaves every lesson where it was" (
+  steps: [Step; 12],
+  wishes: [Wish; 4],
+) with scenarios {
+  set_time_limit(5m)
+  play(() => {
+    (office, _) = after_steps(steps)
+    as_it_was = timetables(office)
+    for wish in wishes[..] + [Wish { room: :library, day: 8, extra_days: 0, hours: :all_day }] {
+      event = book_event(office, "Mistake", wish.span()) catch _ { continue }
+      expect timetables(office) != as_it_was
+      cancel_event(office, event)
+      expect timetables(office) == as_it_was
+    }
   })
 }

@@ -56,7 +56,7 @@ pub fn cancel_event(office: TestClient, event: Booking) {
 }
 
 pub fn skip_stuck_clashes(office: TestClient, event: Booking) {
-  entry = office.send(Server.event_list.one(event.id)) else panic("it has been canceled")
+  entry = office.send(Server.event_list.one(event.id)) else fail calls.not_found()
   office.send(Server.events.skip_stuck(Seen.of(Stuck { event_id: event.id, count: entry.stuck })))
 }
 

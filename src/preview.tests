@@ -80,7 +80,7 @@ test "reopening a break is previewed with all of its days, as it's then saved" w
 // ## Events
 
 // Each lesson that would lose its room, with its teacher and how many free periods it would have.
-pub fn losses(office: TestClient, id: Text?, span: Span) -> List<Text> {
+fn losses(office: TestClient, id: Text?, span: Span) -> List<Text> {
   match office.send(Server.preview.event(id, span)) {
     :refused(why) => [why]
     :puts_out(lessons) =>
