@@ -11,8 +11,7 @@ import ./state { Dated, Event, State }
 
 // Saves the event. Of the periods that haven't ended, it then has just those of its plan.
 pub fn put(edit db: State, id: Text, event: Event, now: LocalTime) {
-  places = places_to_take(access.school(db), event.plan.span, now)
-  check_nobody_else_has(db, id, places)
+  places = checked_places(db, id, event.plan.span, now)
   give_up(edit db, id, now)
 
   // What it still holds has ended, and only takes the new title.
@@ -36,6 +35,13 @@ fn give_up(edit db: State, id: Text, now: LocalTime) {
 
 fn held_by(db: State, id: Text) -> List<PlaceId> {
   db.dated.all().keys().filter(key => db.dated.get(key)?.event_id == id)
+}
+
+// The places that this event would have from now on. It fails if the event can't have them.
+pub fn checked_places(db: State, id: Text, span: Span, now: LocalTime) -> List<Place> {
+  places = places_to_take(access.school(db), span, now)
+  check_nobody_else_has(db, id, places)
+  places
 }
 
 // These include the closed days' periods, since such a day may be reopened.

@@ -22,7 +22,10 @@ export mutation reserve(_: Staff, edit db: State, edit tx: Tx, plan: Plan) -> Te
 export mutation change(_: Staff, edit db: State, edit tx: Tx, id: Text, plan: Edit<Plan>) -> Plan {
   saved = access.event(db, id)
   event = Event { ..saved, plan: in_order(plan.over(saved.plan)) }
-  if event != saved {
+  if event == saved {
+    // There's nothing to save or tell, but it's refused if its preview is.
+    _ = event_periods.checked_places(db, id, saved.plan.span, access.school(db).local_time(tx.now))
+  } else {
     deed = event_notices.changed(saved, event.plan, account.name_of(db, tx.user_id))
     save(edit db, edit tx, id, event, deed)
   }

@@ -471,6 +471,15 @@ test "an event stays through closures, which name it once, until it's given anot
   })
 }
 
+test "an event with no school day left is refused even if it's saved unchanged" with scenarios {
+  play(() => {
+    Staffroom { office, .. } = busy_gym()
+    event = book_event(office, "Picture day", days(3, 3))
+    snow_day(office, 3)
+    expect change_event(office, event, days(3, 3)) fails e and e.message.contains("still to come")
+  })
+}
+
 test "closing a day doesn't bring up an event that was canceled during it" with scenarios {
   play(() => {
     Staffroom { office, .. } = busy_gym()
