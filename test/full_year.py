@@ -2,6 +2,7 @@
 # Fills the built server with the largest book that it allows, in which every lesson of the year
 # clashes. Then it enters a snow day, and checks the clashes that are listed. Last, it skips every
 # one of those lessons, and checks that a second snow day that's taken back loses no skip.
+# A second book has the largest event, which takes a full gym for the whole year.
 import datetime, json, os, subprocess, tempfile, time, urllib.request, uuid
 
 URL = os.environ["URL"]
@@ -31,7 +32,8 @@ def wait_until_serving():
     raise SystemExit("the server didn't start")
 
 
-def fill_the_book():
+def open_the_school():
+    call("account/sign_in", email="office@example.com", password="a-password")
     first = datetime.date.today() + datetime.timedelta(days=2)
     year = [first + datetime.timedelta(days=i) for i in range(366)]
     bells = [{"starts": f"{6 + p:02}:00", "ends": f"{6 + p:02}:45"} for p in PERIODS]
@@ -39,19 +41,25 @@ def fill_the_book():
         "name": "Full House", "zone": "America/Chicago", "cycle_length": CYCLE, "bells": bells,
         "first_day": str(year[0]), "last_day": str(year[-1]),
     })
+    return [str(date) for date in year if date.weekday() < 5]
 
-    dates = [str(date) for date in year if date.weekday() < 5]
+
+def reserve_every_slot(room):
+    for cycle_day in range(1, CYCLE + 1):
+        for period in PERIODS:
+            call("rotation/reserve", slot={"cycle_day": cycle_day, "room": room, "period": period}, title="Class")
+
+
+def fill_the_book():
+    dates = open_the_school()
     for room in ROOMS:
         for date in dates:
             call("dated/reserve", date=date, room=room, periods=PERIODS, title="Book fair")
-        for cycle_day in range(1, CYCLE + 1):
-            for period in PERIODS:
-                call("rotation/reserve", slot={"cycle_day": cycle_day, "room": room, "period": period}, title="Class")
+        reserve_every_slot(room)
     return dates
 
 
-def check():
-    call("account/sign_in", email="office@example.com", password="a-password")
+def check_snow_days():
     dates = fill_the_book()
     lessons_a_day = len(ROOMS) * len(PERIODS)
     assert timed("agenda/clash_count") == len(dates) * lessons_a_day
@@ -91,12 +99,36 @@ def check_skips_come_back(dates):
     assert standings() == skipped
 
 
-with tempfile.TemporaryDirectory() as data:
-    settings = {"DATA": data, "ADMIN_EMAIL": "office@example.com", "ADMIN_PASSWORD": "a-password"}
-    server = subprocess.Popen([os.environ["PROGRAM"]], env=os.environ | settings, stderr=subprocess.DEVNULL)
-    try:
-        wait_until_serving()
-        check()
-    finally:
-        server.terminate()
-        server.wait()
+def check_events():
+    dates = open_the_school()
+    for room in ROOMS:
+        reserve_every_slot(room)
+    lessons = len(dates) * len(PERIODS)
+    span = {"room": "library", "first": dates[0], "last": dates[-1], "periods": PERIODS}
+    plan = {"title": "Repairs", "span": span}
+    assert len(timed("preview/event", id=None, span=span)["puts_out"]) == lessons
+    event_id = timed("events/reserve", plan=plan)
+    assert len(timed("preview/closing", first=dates[1], last=dates[9])["stranded"]) == 1
+    lessons -= len(PERIODS)
+    assert timed("closures/close", first=dates[1], last=None, reason="Snow day") == lessons - len(PERIODS)
+
+    in_gym = plan | {"span": span | {"room": "gym"}}
+    timed("events/change", id=event_id, plan={"was": plan, "now": in_gym})
+    assert [(event["unsettled"], event["stuck"]) for event in timed("event_list/coming")] == [(lessons, lessons)]
+    timed("events/skip_stuck", seen={"event_id": event_id, "count": lessons})
+    assert timed("event_list/one", id=event_id)["unsettled"] == 0
+    assert len(timed("agenda/mine")["events"]) == 1
+    timed("events/cancel", seen={"id": event_id, "plan": in_gym})
+    assert call("event_list/coming") == [] and standings() == []
+
+
+for check in [check_snow_days, check_events]:
+    with tempfile.TemporaryDirectory() as data:
+        settings = {"DATA": data, "ADMIN_EMAIL": "office@example.com", "ADMIN_PASSWORD": "a-password"}
+        server = subprocess.Popen([os.environ["PROGRAM"]], env=os.environ | settings, stderr=subprocess.DEVNULL)
+        try:
+            wait_until_serving()
+            check()
+        finally:
+            server.terminate()
+            server.wait()
