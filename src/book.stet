@@ -217,3 +217,33 @@ pub proof fn other_moves_are_ignored(a: State, b: State, calendar: Calendar, id:
     prove every period: Period { keeper(a, day, period) == keeper(b, day, period) }
   }
 }
+
+// If only dated reservations and events change, a lesson stands where it did, unless the period
+// that it wants is taken or given up.
+pub proof fn a_lesson_follows_its_period(before: State, after: State, id: LessonId) {
+  require identical(before.rotating, after.rotating) and identical(before.moves, after.moves)
+
+  spec day = RoomDay.of_lesson(id)
+  spec was = standing(before, day, id.slot.period)
+  spec is_now = standing(after, day, id.slot.period)
+  claim if period_held(before, day, id.slot.period) is some(period) {
+    is_now == if after.dated.row(day.place(period).id()) is none { was } else { some(:clash) }
+  }
+
+  claim if period_held(after, day, id.slot.period) is some(period) {
+    was == if before.dated.row(day.place(period).id()) is none { is_now } else { some(:clash) }
+  }
+
+  claim is_now == was or has_a_period(before, id) or has_a_period(after, id)
+
+  prove every usual: Period {
+    wanted_period(before, day, usual) == wanted_period(after, day, usual)
+  }
+
+  prove every period: Period {
+    key = day.place(period).id()
+    if (before.dated.row(key) is none) == (after.dated.row(key) is none) {
+      keeper(before, day, period) == keeper(after, day, period)
+    }
+  }
+}

@@ -330,3 +330,38 @@ pub spec fn period_regained(before: State, after: State, id: LessonId) -> Period
   if not book.is_clash(before, school.calendar, id) { return none }
   book.period_held(after, RoomDay.of_lesson(id), id.slot.period)
 }
+
+// It had the room and is a clash now, though the calendar and the periods are as they were.
+pub spec fn loses_its_room(before: State, after: State, id: LessonId) -> Bool {
+  before.school is some(school)
+    and identical(after.school, before.school)
+    and book.has_a_period(before, id)
+    and book.is_clash(after, school.calendar, id)
+}
+
+// No teacher brings a class to a room that an event has taken, and no closure is blamed for it.
+pub spec fn tells_of_lost_rooms(before: State, after: State, user_id: Str) -> Bool {
+  every id: LessonId {
+    if loses_its_room(before, after, id) {
+      after.rotating.row(id.slot.id()) is some(saved)
+        and (saved.holder_id == user_id or is_told(before, after, saved.holder_id))
+        and not (after.latest_change is some(change) and change.new_clashes.has(id))
+    }
+  }
+}
+
+pub spec fn changes_hands(before: State, after: State, id: PlaceId) -> Bool {
+  before.dated.row(id)?.event_id != after.dated.row(id)?.event_id
+}
+
+// What an event had or didn't have in a period that has ended is never rewritten.
+pub spec fn events_spare_the_past(before: State, after: State, now: LocalTime) -> Bool {
+  every id: PlaceId {
+    (date, _, period) = id
+    if changes_hands(before, after, id) {
+      before.school is some(school)
+        and school.bells.get(period - 1) is some(bell)
+        and (now.date < date or (now.date == date and now.time < bell.ends))
+    }
+  }
+}

@@ -6,7 +6,7 @@ import server/backend { Now, User }
 import ../share/terms { LessonId, Period, Room, Standing }
 import ./access
 import ./book { RoomDay, has_a_period, is_clash, standing_under }
-import ./book_rules { is_sound, period_regained, settles_no_clash_too_late }
+import ./book_rules { is_sound, loses_its_room, period_regained, settles_no_clash_too_late }
 import ./calendar { Calendar }
 import ./lessons { Lesson }
 import ./state { State }
@@ -23,6 +23,10 @@ table Choice.has(self, standing: Standing?) -> Bool {
 // The lessons from `since` on that have lost their room, in the order of their dates. The calendar
 // may be one that the secretary is only considering.
 pub fn unsettled(db: State, calendar: Calendar, since: Date) -> List<LessonId> {
+  claim if succeeds {
+    every id in result { is_clash(db, calendar, id) }
+  }
+
   claim if succeeds and is_sound(db) {
     every id: LessonId {
       result.has(id) == (id.date >= since and is_clash(db, calendar, id))
@@ -63,6 +67,13 @@ pub fn ended_in(before: State, after: State, day: RoomDay) -> List<LessonId> {
 
 // The lessons from `since` on that had a period, and clash now. The calendar hasn't changed.
 pub fn begun(before: State, after: State, since: Date) -> List<LessonId> {
+  claim succeeds == (before.school is not none and after.school is not none)
+  claim if succeeds and is_sound(after) and identical(after.school, before.school) {
+    every id: LessonId {
+      result.has(id) == (id.date >= since and loses_its_room(before, after, id))
+    }
+  }
+
   unsettled(after, access.school(before).calendar, since).filter(id => has_a_period(before, id))
 }
 
@@ -93,6 +104,10 @@ pub fn ended_in_time(before: State, after: State, now: LocalTime) -> List<Lesson
 
 fn find(db: State, calendar: Calendar, since: Date, choice: Choice) -> List<LessonId> {
   claim if db.school is not none { succeeds }
+  claim if succeeds {
+    every id in result { choice.has(standing_under(db, calendar, id)) }
+  }
+
   claim if succeeds and is_sound(db) {
     every id: LessonId {
       result.has(id) == (id.date >= since and choice.has(standing_under(db, calendar, id)))

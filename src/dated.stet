@@ -2,7 +2,7 @@
 import calls { Edit, Seen }
 import time { Date }
 import server/backend { Tx, User }
-import ../share/terms { Label, Periods, Place, PlaceId, Room, Title }
+import ../share/terms { Label, LessonId, Periods, Place, PlaceId, Room, Title }
 import ../share/wording
 import ./access
 import ./book
@@ -103,13 +103,27 @@ export mutation cancel(user: User, edit db: State, edit tx: Tx, seen: Seen<Reser
     notices.tells_those_affected(old db, db, old tx, holder_id)
   }
 
+  claim if succeeds { book_rules.makes_no_marked_clash(old db, db) }
+
   place = seen.value.place
   saved = access.dated(db, tx, place, :cancel)
   label = access.label(db, user, saved.holder_id, saved.title)
   seen.check_unchanged(Reservation { place, label })
   before = copy db
-  db.dated.remove(place.id())
+  remove(edit db, place)
   ended = clashes.ended_in_time(before, db, access.school(db).local_time(tx.now))
   deed = notices.canceled(saved.holder_id, saved.title, wording.place(place))
   notices.send_news(edit db, edit tx, before, deed, ended)
+}
+
+fn remove(edit db: State, place: Place) {
+  claim every id: LessonId {
+    if book.has_rival(db, id) { book.has_rival(old db, id) }
+  }
+
+  claim every id: LessonId {
+    if book.has_a_period(old db, id) { book.has_a_period(db, id) }
+  }
+
+  db.dated.remove(place.id())
 }

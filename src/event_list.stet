@@ -40,11 +40,12 @@ export query one(user: User, db: State, now: Now, id: Text) -> Entry? {
 data Summary { outlooks: Map<Text, Outlook>, unsettled: Map<Text, Int>, stuck: Map<Text, Int> }
 
 fn Summary.new(db: State, now: LocalTime) -> Summary {
+  school = access.school(db)
   var unsettled = Map<Text, Int>(), stuck = Map<Text, Int>()
-  for id in clashes.unsettled(db, access.school(db).calendar, now.date) {
+  for id in clashes.unsettled(db, school.calendar, now.date) {
     event_id = book.event_in_the_way(db, id) else continue
     unsettled.get_or_insert(event_id, 0) += 1
-    if lessons.is_stuck(db, now, id) { stuck.get_or_insert(event_id, 0) += 1 }
+    if lessons.is_stuck(db, school, now, id) { stuck.get_or_insert(event_id, 0) += 1 }
   }
 
   Summary { outlooks: outlooks(db, now), unsettled, stuck }

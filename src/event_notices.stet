@@ -6,8 +6,9 @@ import ../share/wording
 import ./access
 import ./account
 import ./book { RoomDay }
+import ./book_rules { is_sound, loses_its_room, period_regained }
 import ./clashes
-import ./notices { Deed, about_each }
+import ./notices { Deed, about_each, teaches_any, tells_just }
 import ./state { Event, State }
 
 pub fn booked(event: Event) -> Deed {
@@ -43,6 +44,24 @@ pub fn canceled(was: Event, by_whom: Str) -> Deed {
 // Sends one notice to the event's holder, and to each teacher whose lessons the deed has affected,
 // apart from whoever did it. `before` is the book without the deed.
 pub fn send(edit db: State, edit tx: Tx, before: State, deed: Deed) {
+  proved require before.school is not none and identical(db.school, before.school)
+  proved require identical(db.notices, before.notices)
+  claim succeeds
+  claim identical(db, State { ..old db, notices: db.notices, letter_counts: db.letter_counts })
+  claim notices.tells_only_others_once(before, db, (old tx).user_id)
+  claim deed.holder_id == (old tx).user_id or book_rules.is_told(before, db, deed.holder_id)
+  claim if is_sound(before) and is_sound(old db) and before.school is some(school) {
+    every id: LessonId {
+      if id.date >= school.local_time((old tx).now).date
+          and (loses_its_room(before, old db, id)
+            or period_regained(before, old db, id) is not none) {
+        db.rotating.row(id.slot.id()) is some(saved)
+          and (saved.holder_id == (old tx).user_id
+            or book_rules.is_told(before, db, saved.holder_id))
+      }
+    }
+  }
+
   today = access.school(db).local_time(tx.now).date
   var news = Map<Text, List<Text>>()
   news[deed.holder_id] = [deed.line]
@@ -54,6 +73,16 @@ pub fn send(edit db: State, edit tx: Tx, before: State, deed: Deed) {
 }
 
 pub fn send_skipped(edit db: State, edit tx: Tx, plan: Plan, ids: [LessonId]) {
+  claim if (old db).school is not none { succeeds }
+  claim identical(db, State { ..old db, notices: db.notices, letter_counts: db.letter_counts })
+  claim if succeeds {
+    tells_just(
+      old db,
+      db,
+      user_id => user_id != (old tx).user_id and teaches_any(old db, user_id, ids),
+    )
+  }
+
   by_whom = account.name_of(db, tx.user_id)
   var news = Map<Text, List<Text>>()
   about_each(edit news, db, ids, _ => "was skipped by {by_whom}, since its day has no free period.")

@@ -1,58 +1,104 @@
 // Which periods an event takes and gives up. Nothing here tells anyone, so a preview can do it to
 // a copy of the book.
 import calls
+import time { Date }
 import zone { LocalTime }
-import ../share/terms { Place, PlaceId, Span }
+import ../share/terms { LessonId, Place, PlaceId, Span }
 import ../share/wording
 import ./access
 import ./account
+import ./book { RoomDay }
 import ./school { School }
 import ./state { Dated, Event, State }
 
 // Saves the event. Of the periods that haven't ended, it then has just those of its plan.
 pub fn put(edit db: State, id: Text, event: Event, now: LocalTime) {
+  claim succeeds == can_be_had(old db, id, event.plan.span, now)
+  claim if succeeds { is_replanned(old db, db, id, event, now) }
+
   places = checked_places(db, id, event.plan.span, now)
   give_up(edit db, id, now)
 
   // What it still holds has ended, and only takes the new title.
   row = Dated { holder_id: event.holder_id, title: event.plan.title, event_id: id }
-  for key in held_by(db, id) + places.map(place => place.id()) { db.dated.put(key, row) }
+  put_each(edit db, held_by(db, id), row)
+  put_each(edit db, places, row)
   db.events.put(id, event)
 }
 
 pub fn remove(edit db: State, id: Text, now: LocalTime) {
+  claim succeeds == ((old db).school is not none)
+  claim if succeeds { is_replanned(old db, db, id, none, now) }
+
   give_up(edit db, id, now)
   db.events.remove(id)
 }
 
+fn put_each(edit db: State, keys: [PlaceId], row: Dated) {
+  claim every key: PlaceId {
+    db.dated.row(key) == if keys.has(key) { some(row) } else { (old db).dated.row(key) }
+  }
+
+  for done, next in keys {
+    invariant every key: PlaceId {
+      db.dated.row(key) == if keys[..done].has(key) { some(row) } else { (old db).dated.row(key) }
+    }
+
+    db.dated.put(next, row)
+  }
+}
+
 fn give_up(edit db: State, id: Text, now: LocalTime) {
+  claim if succeeds and db.school is some(saved) {
+    every key: PlaceId {
+      was = (old db).dated.row(key)
+      db.dated.row(key)
+        == if was?.event_id == id and not saved.is_over(key.0, key.2, now) { none } else { was }
+    }
+  }
+
   school = access.school(db)
-  for key in held_by(db, id) {
-    (date, _, period) = key
-    if not school.is_over(date, period, now) { db.dated.remove(key) }
+  keys = held_by(db, id).filter(((date, _, period)) => not school.is_over(date, period, now))
+  for done, next in keys {
+    invariant every key: PlaceId {
+      db.dated.row(key) == if keys[..done].has(key) { none } else { (old db).dated.row(key) }
+    }
+
+    db.dated.remove(next)
   }
 }
 
 fn held_by(db: State, id: Text) -> List<PlaceId> {
+  claim every key: PlaceId { result.has(key) == (db.dated.row(key)?.event_id == id) }
+
   db.dated.all().keys().filter(key => db.dated.get(key)?.event_id == id)
 }
 
 // The places that this event would have from now on. It fails if the event can't have them.
-pub fn checked_places(db: State, id: Text, span: Span, now: LocalTime) -> List<Place> {
-  places = places_to_take(access.school(db), span, now)
+pub fn checked_places(db: State, id: Text, span: Span, now: LocalTime) -> List<PlaceId> {
+  claim succeeds == can_be_had(db, id, span, now)
+  claim if succeeds and db.school is some(saved) {
+    every key: PlaceId { result.has(key) == would_take(saved, span, now, key) }
+  }
+
+  school = access.school(db)
+  check_within_the_year(school, span)
+  places = places_to_take(school, span, now)
+  if not places.any(((date, _, _)) => school.calendar.is_school_day(date)) {
+    fail calls.invalid("An event needs a period that's still to come on a school day.")
+  }
+
   check_nobody_else_has(db, id, places)
   places
 }
 
-// These include the closed days' periods, since such a day may be reopened.
-fn places_to_take(school: School, span: Span, now: LocalTime) -> List<Place> {
-  Span { room, first, last, periods } = span
-  calendar = school.calendar
+fn check_within_the_year(school: School, span: Span) {
+  Span { first, last, periods, .. } = span
   if last < first {
     fail calls.invalid("The last day can't be before the first.")
   }
 
-  if first < calendar.first_day or last > calendar.last_day {
+  if first < school.calendar.first_day or last > school.calendar.last_day {
     fail calls.invalid("An event has to be within the school year.")
   }
 
@@ -60,25 +106,126 @@ fn places_to_take(school: School, span: Span, now: LocalTime) -> List<Place> {
   if periods.first_where(period => period > school.bells.size) is some(period) {
     fail calls.invalid("The school has no period {period}.")
   }
-
-  chosen = school.periods().filter(period => periods.has(period))
-  places = calendar.session_dates(first, last)
-    .flat_map(date => chosen.map(period => Place { date, room, period }))
-    .filter(place => not school.is_over(place.date, place.period, now))
-  if not places.any(place => calendar.is_school_day(place.date)) {
-    fail calls.invalid("An event needs a period that's still to come on a school day.")
-  }
-
-  places
 }
 
-fn check_nobody_else_has(db: State, id: Text, places: [Place]) {
-  for place in places {
-    if db.dated.get(place.id()) is some(other) and other.event_id != id {
-      holder = account.name_of(db, other.holder_id)
+// These include the closed days' periods, since such a day may be reopened.
+fn places_to_take(school: School, span: Span, now: LocalTime) -> List<PlaceId> {
+  claim every key: PlaceId {
+    result.has(key) == (would_take(school, span, now, key) and school.calendar.is_in_session(key.0))
+  }
+
+  school.calendar.session_dates(span.first, span.last)
+    .flat_map(date => places_on(school, span, now, date))
+}
+
+fn places_on(school: School, span: Span, now: LocalTime, date: Date) -> List<PlaceId> {
+  claim every key: PlaceId {
+    result.has(key)
+      == (key.0 == date
+        and key.1 == span.room.name
+        and span.periods.has(key.2)
+        and not school.is_over(date, key.2, now))
+  }
+
+  school.periods()
+    .filter(period => span.periods.has(period) and not school.is_over(date, period, now))
+    .map(period => Place { date, room: span.room, period }.id())
+}
+
+fn check_nobody_else_has(db: State, id: Text, places: [PlaceId]) {
+  claim succeeds == every key in places { is_open_to(db, id, key) }
+
+  for key in places {
+    if db.dated.get(key) is some(other) and other.event_id != id {
+      ((date, room, period), holder) = (key, account.name_of(db, other.holder_id))
       fail calls.invalid(
-        "{other.title} ({holder}) already has the {place.room.name} on {wording.short_date(place.date)}, in period {place.period}."
+        "{other.title} ({holder}) already has the {room} on {wording.short_date(date)}, in period {period}."
       )
     }
   }
+}
+
+// ## What's proved
+
+// An event takes its periods on every weekday of its dates, apart from those that have ended.
+spec fn would_take(school: School, span: Span, now: LocalTime, key: PlaceId) -> Bool {
+  (date, room, period) = key
+  span.first <= date <= span.last
+    and date.weekday() <= 5
+    and room == span.room.name
+    and span.periods.has(period)
+    and school.bells.get(period - 1) is some(bell)
+    and (now.date < date or (now.date == date and now.time < bell.ends))
+}
+
+spec fn suits_the_year(school: School, span: Span, now: LocalTime) -> Bool {
+  has_a_school_day = any key: PlaceId {
+    would_take(school, span, now, key) and school.calendar.is_school_day(key.0)
+  }
+
+  has_a_school_day
+    and school.calendar.first_day <= span.first
+    and span.last <= school.calendar.last_day
+    and every period in span.periods { period <= school.bells.size }
+}
+
+spec fn is_open_to(db: State, id: Text, key: PlaceId) -> Bool {
+  db.dated.row(key) is none or db.dated.row(key)?.event_id == id
+}
+
+pub spec fn can_be_had(db: State, id: Text, span: Span, now: LocalTime) -> Bool {
+  db.school is some(school) and suits_the_year(school, span, now) and every key: PlaceId {
+    if would_take(school, span, now, key) { is_open_to(db, id, key) }
+  }
+}
+
+// The event has the periods that it would take, those of its own that have ended, and no others.
+// Every other reservation, event and move is as it was. `event` is none if it's been canceled.
+pub spec fn is_replanned(
+  before: State,
+  after: State,
+  id: Text,
+  event: Event?,
+  now: LocalTime,
+) -> Bool {
+  has_its_periods = before.school is some(school) and every key: PlaceId {
+    was = before.dated.row(key)
+    is_kept = was?.event_id == id and school.is_over(key.0, key.2, now)
+    if event is some(wanted) and (is_kept or would_take(school, wanted.plan.span, now, key)) {
+      is_open_to(before, id, key)
+        and after.dated.row(key)
+          == Dated { holder_id: wanted.holder_id, title: wanted.plan.title, event_id: id }
+    } else {
+      after.dated.row(key) == if was?.event_id == id and not is_kept { none } else { was }
+    }
+  }
+
+  has_its_periods
+    and after.events.row(id) == event
+    and after.events.differs_only_at(before.events, id)
+    and identical(after.school, before.school)
+    and identical(after.rotating, before.rotating)
+    and identical(after.moves, before.moves)
+}
+
+// The harm would be an event that's booked by mistake, and costs teachers their work.
+pub proof fn an_event_that_is_taken_back_loses_nothing(
+  start: State,
+  booked: State,
+  canceled: State,
+  id: Text,
+  event: Event,
+  now: LocalTime,
+  lesson: LessonId,
+) {
+  require every key: PlaceId { start.dated.row(key)?.event_id != id }  // No id is used twice.
+  require is_replanned(start, booked, id, event, now)
+    and is_replanned(booked, canceled, id, none, now)
+  claim every key: PlaceId { canceled.dated.row(key) == start.dated.row(key) }
+  claim book.standing(canceled, RoomDay.of_lesson(lesson), lesson.slot.period)
+    == book.standing(start, RoomDay.of_lesson(lesson), lesson.slot.period)
+
+  prove every key: PlaceId { canceled.dated.row(key) == start.dated.row(key) }
+
+  book.a_lesson_follows_its_period(start, canceled, lesson)
 }

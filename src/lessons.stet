@@ -11,6 +11,7 @@ import ./clashes
 import ./dated
 import ./notices
 import ./roles
+import ./school { School }
 import ./state { Move, State }
 
 // A free period that a lesson can move to. `busy_with` is what its teacher has in the other room.
@@ -93,8 +94,15 @@ fn offers(db: State, teacher_id: Str, now: LocalTime, day: RoomDay) -> List<Offe
 }
 
 // Whether a lesson would be offered no period.
-pub fn is_stuck(db: State, now: LocalTime, id: LessonId) -> Bool {
-  school = access.school(db)
+pub fn is_stuck(db: State, school: School, now: LocalTime, id: LessonId) -> Bool {
+  claim if db.school is some(saved)
+      and identical(saved, school)
+      and school.calendar.cycle_day(id.date) == id.slot.cycle_day {
+    result == every period: Period {
+      not book.is_available(db, RoomDay.of_lesson(id).place(period), now)
+    }
+  }
+
   school.periods().all(period => {
     book.keeper(db, RoomDay.of_lesson(id), period) is not none
       or school.is_over(id.date, period, now)

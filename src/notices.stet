@@ -37,7 +37,7 @@ export mutation dismiss(edit db: State, edit tx: Tx, id: Text) {
 }
 
 // Just these people have one more notice each, and no other notice is touched.
-spec fn tells_just(before: State, after: State, is_told: fn(Text) -> Bool) -> Bool {
+pub spec fn tells_just(before: State, after: State, is_told: fn(Text) -> Bool) -> Bool {
   counts_match = every user_id: Text {
     after.notices.count_in(:under(user_id))
       == before.notices.count_in(:under(user_id)) + if is_told(user_id) { 1 } else { 0 }
@@ -49,6 +49,15 @@ spec fn tells_just(before: State, after: State, is_told: fn(Text) -> Bool) -> Bo
         and after.notices.row(key)?.owner == key.0
         and is_told(key.0))
   }
+}
+
+// Nobody gets two notices, and whoever did it gets none.
+pub spec fn tells_only_others_once(before: State, after: State, doer_id: Text) -> Bool {
+  tells_just(
+    before,
+    after,
+    user_id => user_id != doer_id and book_rules.is_told(before, after, user_id),
+  )
 }
 
 // One notice goes to the holder, and one to each teacher whose clash has ended, from today on. None
@@ -185,7 +194,7 @@ pub fn about_each(
   }
 }
 
-spec fn teaches_any(db: State, user_id: Text, ids: [LessonId]) -> Bool {
+pub spec fn teaches_any(db: State, user_id: Text, ids: [LessonId]) -> Bool {
   any id in ids { db.rotating.row(id.slot.id())?.holder_id == user_id }
 }
 

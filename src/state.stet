@@ -70,6 +70,14 @@ pub fn State.unmark_ended_clashes(edit self) {
 
 // A clash that was settled keeps its mark, which mustn't pass to one that an event then causes.
 pub fn State.unmark_lessons_put_out(edit self, before: State) {
+  claim identical(self, State { ..old self, latest_change: @latest_change })
+  claim every id: LessonId {
+    (@latest_change is some(kept) and kept.new_clashes.has(id))
+      == (old @latest_change is some(was)
+        and was.new_clashes.has(id)
+        and not book.is_put_out(before, old self, id))
+  }
+
   change = @latest_change else return
   @latest_change = CalendarChange {
     ..change,
@@ -230,6 +238,15 @@ pub State is saved_state.Stored {
           and before.school is some(school)
           and book_rules.settles_a_clash(before, after) {
         book_rules.tells_of_ended_clashes(before, after, tx.user_id, school.local_time(tx.now).date)
+      }
+
+      proved require if book_rules.is_sound(before) {
+        book_rules.tells_of_lost_rooms(before, after, tx.user_id)
+      }
+
+      proved require if before.school is some(school)
+          and (any id: PlaceId { book_rules.changes_hands(before, after, id) }) {
+        book_rules.events_spare_the_past(before, after, school.local_time(tx.now))
       }
 
       proved require if after.school?.calendar == before.school?.calendar {
