@@ -49,23 +49,24 @@
 - A secretary may move, skip or move back anyone's lesson, with the same offers and limits as its teacher, who can still change it. A secretary's own list and count have only their own lessons.
 - When a change to the calendar takes a moved or skipped lesson off its date, the move or skip is set aside. It holds no period and blocks nothing, not even a shorter day.
 - When a later change puts that lesson back on that date, the move or skip comes back. A move keeps its period against a lesson that usually has it, which then has a new clash.
-- But if a dated reservation has that period by then, or the day no longer has it, the move is dropped for good. The lesson is then at its usual period, or is a new clash.
+- But if an ordinary dated reservation has that period by then, or the day no longer has it, the move is dropped for good. The lesson is then at its usual period, or is a new clash.
 - A move on a date that has passed comes back even if the day has lost that period.
-- If a reservation has kept a lesson out of a period that ended earlier today, it can't be canceled until that lesson is moved or skipped, or the day has passed.
+- If a reservation has kept a lesson out of a period that ended earlier today, it can't be canceled until that lesson is moved or skipped, or the day has passed. An event can, since it keeps that period.
 - A moved lesson stays moved if the dated reservation is canceled. Its teacher can move it back.
 - A lesson that was moved into a free period keeps it if someone later reserves that period for every cycle. The newcomer has the clash.
 - A teacher gets a notice and an email when a calendar change gives them a clash or ends one, sets aside, brings back or drops their move or skip, or closes or reopens the day of their dated reservation. Days that have passed are left out. A secretary is told what their own change to the calendar does to their reservations.
 - They also get one when a secretary cancels their reservation, when a secretary moves or skips their lesson, which names that secretary, and when someone else's cancellation, move or skip gives their clashing lesson its period back. Nobody is told of their own cancellation, move or skip.
 - One change sends each person at most one notice and one email, which name all that it did to them.
 - Each person's emails are sent in the order of their notices, so one that's held up holds up their later ones.
-- A clash that a change to the calendar causes is marked new until the next such change, even once it's settled. The mark goes for good if the lesson's reservation is canceled, or nothing else has its period any more.
+- A clash that a change to the calendar causes is marked new until the next such change, even once it's settled. The mark goes for good if the lesson's reservation is canceled, if nothing else has its period any more, or if an event puts it out of the period that it was moved to.
 - Closing a range of days keeps the reasons of those that were already closed.
 - A new first day or cycle length renumbers the year as a closure does, but with no preview.
 - The book opens on the week that's under way, or on a weekend the coming one. Once the year is over, it opens on the year's last week.
 - The weeks run from the year's first day to its last, and further if a dated reservation that's still to come was left outside the year.
 - An open reserve dialog follows its date's number and keeps its title. While the date has no school, it says so and offers nothing.
 - One person may hold both rooms at once. The free periods that they're offered say when they have the other room.
-- The cycle or the day can't be shortened while a reservation needs the part that would go.
+- The cycle or the day can't be shortened while a reservation or an event needs the part that would go.
+- On a phone the week's rows are all one height, so long titles and reasons are cut short there.
 - A disabled person's reservations stay until the secretary cancels them.
 
 ### Events
