@@ -16,7 +16,7 @@ import ./rotation
 import ./state { State }
 
 // `standing` is none for a dated reservation or an event. A moved lesson's `place` is the one that
-// it has now.
+// it was moved to.
 pub data Entry { place: Place, bell: Bell, title: Title, standing: Standing?, is_event: Bool }
 pub data AgendaDay { key date: Date, cycle_day: CycleDay, entries: List<Entry> }
 pub data FixedDate { key place: Place, title: Title, has_school: Bool }
@@ -118,7 +118,8 @@ fn own_dated_entry(db: State, user: User, place: Place) -> Entry? {
 
 fn own_lesson_entry(db: State, user: User, day: RoomDay, usual: Period) -> Entry? {
   standing = try book.standing(db, day, usual)
-  place = day.place(book.period_held(db, day, usual) else usual)
+  blocked = book.blocked_move(db, day.lesson_id(usual))
+  place = day.place(book.period_held(db, day, usual) else blocked else usual)
   own_entry(db, try access.rotating_label(db, user, day.slot(usual)), place, standing)
 }
 

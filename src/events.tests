@@ -373,6 +373,8 @@ test "each screen says which period a moved lesson has lost, and to what"
     tab = ann.open_tab("/clashes")
     expect tab.has_text(css("tbody"), "Gym, period 4 (moved from 2)")
     expect tab.has_text(css("tbody"), "Assembly")
+    tab.visit("/mine")
+    expect tab.texts(css(".coming-day li"))[0] == "2B PE Gym, period 4, 1:00–1:45 Clash"
     tab.click("Week")
     tab.click("Clash in period 4: 2B PE")
     expect tab.is_visible(
