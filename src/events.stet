@@ -100,6 +100,16 @@ export mutation skip_stuck(_: Staff, edit db: State, edit tx: Tx, seen: Seen<Stu
     }
   }
 
+  // The rest are what `State.rules` needs.
+  claim every key: MoveId {
+    db.moves.row(key) == (old db).moves.row(key)
+      or (db.moves.row(key) == Move { to: none } and not book.is_set_aside(old db, key))
+  }
+
+  claim not book_rules.settles_a_clash(old db, db)
+  claim every id: LessonId { not book_rules.loses_its_room(old db, db, id) }
+  claim book_rules.makes_no_marked_clash(old db, db)
+
   event_id = seen.value.event_id
   event = access.event(db, event_id)
   ids = stuck_behind(db, event_id, access.school(db).local_time(tx.now))
@@ -141,6 +151,10 @@ fn skip_each(edit db: State, ids: [LessonId]) {
 
   claim identical(db, State { ..old db, moves: db.moves })
   claim skips_just(old db, db, ids)
+  claim every id: LessonId {
+    if book.has_rival(db, id) { book.has_rival(old db, id) }
+  }
+
   claim every day: RoomDay {
     every period: Period {
       book.keeper(db, day, period) == book.keeper(old db, day, period)
