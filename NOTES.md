@@ -1,8 +1,8 @@
 # Notes
 
 ## Open questions about the spec
-- **Does a lesson keep an earlier "New" mark if an event then puts it out?** Here it doesn't. A clash that was marked new and then settled by a move loses the mark when an event takes its new period, since the event caused this clash.
-- **Can an event be changed once all of its periods have ended?** Here it can, from the week, so a picture day that was snowed out can be given a new date afterward. One that has been canceled can't.
+- **Can a visit change its date on the day itself, once it has kept a lesson out of a period that has ended?** Here it can't, until that lesson is moved or skipped, or the day has passed, and the form says so. The ticket would give the lesson its period back, but the rule that a lesson is never handed a period that has ended comes first.
+- **Is a teacher told when a visit leaves a day that has passed?** Here they aren't, as with a cancellation, since it's too late to use the period. The week then shows the lesson in its usual place.
 
 ## Rules that always hold
 ### Who may see and do what
@@ -12,6 +12,7 @@
 - Only a secretary invites people, gives roles, disables accounts or sees email addresses.
 - Teachers and secretaries reserve only in their own names.
 - Only its holder renames a reservation. Its holder or a secretary may cancel it.
+- Only its holder changes a visit's date, and no other reservation is altered by that.
 - Only a secretary books, changes or cancels an event, and any secretary may. It stays the event of whoever booked it, even once they're no longer a secretary.
 - Only its teacher or a secretary moves or skips a lesson, and the teacher is always told when someone else does.
 - The only notice that a teacher can cause says that a colleague's clashing lesson has its period back.
@@ -20,6 +21,7 @@
 ### The book
 - Closed days never use up a cycle number. The first school day is Day 1, and each school day has the number after the last one's.
 - Dated reservations and events never move with the cycle. No change to the calendar adds, removes or alters any reservation or event.
+- A visit changes its date whole or not at all. It's never lost, and never on both dates.
 - A room never has two classes in one period, and a move that comes back never takes a dated reservation's.
 - Closing days and reopening them, with nothing done between, leaves every lesson where it was, moved and skipped ones included.
 - Nobody takes a period that someone else already has, whether by reserving it or by moving a lesson there. Only an event may, and only from a lesson.
@@ -51,14 +53,14 @@
 - When a later change puts that lesson back on that date, the move or skip comes back. A move keeps its period against a lesson that usually has it, which then has a new clash.
 - But if an ordinary dated reservation has that period by then, or the day no longer has it, the move is dropped for good. The lesson is then at its usual period, or is a new clash.
 - A move on a date that has passed comes back even if the day has lost that period.
-- If a reservation has kept a lesson out of a period that ended earlier today, it can't be canceled until that lesson is moved or skipped, or the day has passed. An event can, since it keeps that period.
+- If a reservation has kept a lesson out of a period that ended earlier today, it can't be canceled or given a new date until that lesson is moved or skipped, or the day has passed. An event can, since it keeps that period.
 - A moved lesson stays moved if the dated reservation is canceled. Its teacher can move it back.
 - A lesson that was moved into a free period keeps it if someone later reserves that period for every cycle. The newcomer has the clash.
 - A teacher gets a notice and an email when a calendar change gives them a clash or ends one, sets aside, brings back or drops their move or skip, or closes or reopens the day of their dated reservation. Days that have passed are left out. A secretary is told what their own change to the calendar does to their reservations.
 - They also get one when a secretary cancels their reservation, when a secretary moves or skips their lesson, which names that secretary, and when someone else's cancellation, move or skip gives their clashing lesson its period back. Nobody is told of their own cancellation, move or skip.
 - One change sends each person at most one notice and one email, which name all that it did to them.
 - Each person's emails are sent in the order of their notices, so one that's held up holds up their later ones.
-- A clash that a change to the calendar causes is marked new until the next such change, even once it's settled. The mark goes for good if the lesson's reservation is canceled, if nothing else has its period any more, or if an event puts it out of the period that it was moved to.
+- A clash that a change to the calendar causes is marked new until the next such change, even once it's settled. The mark goes for good if the lesson's reservation is canceled, if nothing else has its period any more, or if an event puts the lesson out, even from the period that it was moved to.
 - Closing a range of days keeps the reasons of those that were already closed.
 - A new first day or cycle length renumbers the year as a closure does, but with no preview.
 - The book opens on the week that's under way, or on a weekend the coming one. Once the year is over, it opens on the year's last week.
@@ -69,12 +71,21 @@
 - On a phone the week's rows are all one height, so long titles and reasons are cut short there.
 - A disabled person's reservations stay until the secretary cancels them.
 
+### Changing a visit's date
+- A visit is all of one person's dated reservations that have exactly the same title, room and date. An event's periods are never part of one.
+- The details of any of them offer its holder "Change the date", and the form names the visit's periods. Its date needn't be closed, and may have passed.
+- They pick a different school day, and one or more of the room's periods that are free then and haven't ended. Those of the old periods that can be had start ticked.
+- The visit then has just the chosen periods, with the same title, room and holder, and nothing on its old date.
+- If it can't be done, nothing changes, and the form says why. A period that's taken while the form is open stays ticked, and is refused. If the visit has been renamed meanwhile, or has gained or lost a period, the first press is stopped.
+- A lesson that the visit had kept out has its period back. Its teacher gets one notice and one email, which say who gave which visit a new date, unless they did it. A lesson that was moved or skipped meanwhile stays so, and its teacher isn't told.
+
 ### Events
 - An event has a title, a room, a first and last date in the school year, and some or all of the periods. It has those on every weekday of its dates, even a closed one, which counts if it's reopened.
 - It's refused whole if a dated reservation or another event has any of its periods that haven't ended, and the refusal names the first. It needs a period still to come on a school day, and one that's under way counts.
 - A preview lists each lesson that would lose its room, with its teacher, and whether its day would have a free period. Those clashes aren't marked new.
 - A lesson that was moved into an event's period is a clash, but keeps its move, and has that period back if the event gives it up. So does a move that comes back to an event's period. Once it's moved again or skipped, it only stays in the list of clashes if something else has its usual period.
 - An event is changed or canceled as a whole, and a change has the same preview and refusals. Its periods that have ended stay on the week, even once it's canceled, and take any new title.
+- An event that's over can be given a new date, from the week. One that has been canceled can't.
 - When it gives up a period, a lesson that was moved or skipped meanwhile stays so.
 - One button skips all of an event's clashes whose days have no free period that's still to come. Clashes that would have to share one free period aren't skipped.
 - For each booking, change, cancellation or use of that button, a teacher gets one notice and one email. It names the event, and each of their lessons that lost its room, got it back, was skipped, or is still moved or skipped though the event has just left its usual period free.
