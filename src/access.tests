@@ -13,6 +13,7 @@ import ./people { invited }
 import ./rotation { cancel_every, reserve_every }
 import ./school { march }
 import ./setup { open_school }
+import ./visits { Visit, redate }
 import ./clashes
 import ./closures
 import ./event_list
@@ -38,6 +39,7 @@ test "each route keeps users apart" with scenarios {
     :shared_reply("/_calls/dated/rename"),
     :shared_reply("/_calls/lessons/*"),
     :shared_reply("/_calls/rotation/*"),
+    :shared_reply("/_calls/visits/change_date"),
   ])
 }
 
@@ -169,4 +171,8 @@ fn use_the_book(teacher: TestClient, name: Str) {
 
   reserve_once(teacher, Place { ..place, period: 3 }, "{name}'s party")
   cancel_once(signed_in("office"), Place { ..place, period: 3 })
+
+  poet = Visit { place: Place { ..place, period: 4 }, title: "{name}'s poet", periods: [4] }
+  reserve_once(teacher, poet.place, poet.title)
+  redate(teacher, poet, march(2), [4])
 }

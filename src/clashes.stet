@@ -77,9 +77,10 @@ pub fn begun(before: State, after: State, since: Date) -> List<LessonId> {
   unsettled(after, access.school(before).calendar, since).filter(id => has_a_period(before, id))
 }
 
-// Returns the clashes that a cancellation ends. It's refused if it hands a lesson a period that has
-// ended. The lesson would count as taught, so its teacher could no longer give it a later one.
-pub fn ended_in_time(before: State, after: State, now: LocalTime) -> List<LessonId> {
+// Returns the clashes that a cancellation or a visit's new date ends. It's refused if it hands a
+// lesson a period that has ended. The lesson would count as taught, so its teacher could no longer
+// give it a later one. `act` is what the refusal tells them to do later, such as "Cancel it".
+pub fn ended_in_time(before: State, after: State, now: LocalTime, act: Str) -> List<LessonId> {
   claim if succeeds and is_sound(before) { settles_no_clash_too_late(before, after, now) }
   claim if succeeds and is_sound(before) and identical(after.school, before.school) {
     every id: LessonId {
@@ -94,7 +95,7 @@ pub fn ended_in_time(before: State, after: State, now: LocalTime) -> List<Lesson
     if school.is_over(id.date, period, now) {
       lesson = after.rotating.get(id.slot.id()) else panic("a lesson has a reservation")
       fail calls.invalid(
-        "{lesson.title} lost its period to this today. Cancel it tomorrow, or once that lesson is moved or skipped."
+        "{lesson.title} lost its period to this today. {act} tomorrow, or once that lesson is moved or skipped."
       )
     }
   }

@@ -39,19 +39,29 @@ export mutation reserve(
     }
   }
 
+  reserve_each(edit db, date, room, periods, Dated { holder_id: tx.user_id, title }, tx.now)
+}
+
+pub fn reserve_each(
+  edit db: State,
+  date: Date,
+  room: Room,
+  periods: Periods,
+  reservation: Dated,
+  now: Moment,
+) {
   if periods.is_empty() { fail calls.invalid("Choose at least one period.") }
 
   for checked, period in periods {
     invariant every earlier in periods[..checked] {
       db.school is some(school)
-        and book.is_available(db, Place { date, room, period: earlier }, school.local_time(tx.now))
+        and book.is_available(db, Place { date, room, period: earlier }, school.local_time(now))
     }
 
-    check_available(db, Place { date, room, period }, tx.now)
+    check_available(db, Place { date, room, period }, now)
   }
 
   db.unmark_ended_clashes()
-  reservation = Dated { holder_id: tx.user_id, title }
   for done, period in periods {
     invariant every id: PlaceId {
       is_added = id.0 == date and id.1 == room.name and periods[..done].has(id.2)
@@ -111,7 +121,7 @@ export mutation cancel(user: User, edit db: State, edit tx: Tx, seen: Seen<Reser
   seen.check_unchanged(Reservation { place, label })
   before = copy db
   remove(edit db, place)
-  ended = clashes.ended_in_time(before, db, access.school(db).local_time(tx.now))
+  ended = clashes.ended_in_time(before, db, access.school(db).local_time(tx.now), "Cancel it")
   deed = notices.canceled(saved.holder_id, saved.title, wording.place(place))
   notices.send_news(edit db, edit tx, before, deed, ended)
 }

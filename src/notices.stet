@@ -9,7 +9,7 @@ import ./book { RoomDay }
 import ./book_rules
 import ./notice_mail
 import ./renumbering { Effects }
-import ./state { Notice, Rotating, State }
+import ./state { Dated, Notice, Rotating, State }
 
 pub data Shown { key id: Text, sent_on: Date, heading: Text, lines: List<Text> }
 
@@ -117,9 +117,24 @@ pub fn moved(lesson: Rotating, id: LessonId, to: Period?, by_whom: Str) -> Deed 
   }
 }
 
+pub fn redated(visit: Dated, to: Date, by_whom: Str) -> Deed {
+  Deed {
+    holder_id: visit.holder_id,
+    heading: "{by_whom} changed the date of {visit.title} to {wording.short_date(to)}.",
+    line: "",  // Its holder is whoever did it.
+  }
+}
+
 // Tells the holder of the deed, and the teachers of the clashes that it has ended. Each gets one
 // notice, apart from whoever did it. `before` is the book without the deed, for the claims.
-pub fn send_news(edit db: State, edit tx: Tx, before: State, deed: Deed, ended: [LessonId]) {
+pub fn send_news(
+  edit db: State,
+  edit tx: Tx,
+  before: State,
+  deed: Deed,
+  ended: [LessonId],
+  ended_heading: Text = "A clash of yours has ended.",
+) {
   proved require before.school is not none and identical(db.school, before.school)
   proved require identical(db.notices, before.notices)
   proved require if book_rules.is_sound(before) and before.school is some(school) {
@@ -149,7 +164,7 @@ pub fn send_news(edit db: State, edit tx: Tx, before: State, deed: Deed, ended: 
     send(edit db, edit tx, deed.holder_id, deed.heading, [deed.line] + also)
   }
 
-  send_each(edit db, edit tx, "A clash of yours has ended.", news)
+  send_each(edit db, edit tx, ended_heading, news)
   prove every id: LessonId {
     book_rules.period_regained(before, db, id) == book_rules.period_regained(before, old db, id)
   }

@@ -122,7 +122,7 @@ export mutation cancel(user: User, edit db: State, edit tx: Tx, seen: Seen<Reser
   seen.check_unchanged(Reservation { slot, label })
   before = copy db
   remove_with_moves(edit db, slot)
-  ended = clashes.ended_in_time(before, db, access.school(db).local_time(tx.now))
+  ended = clashes.ended_in_time(before, db, access.school(db).local_time(tx.now), "Cancel it")
   deed = notices.canceled(saved.holder_id, saved.title, wording.slot(slot))
   notices.send_news(edit db, edit tx, before, deed, ended)
 }

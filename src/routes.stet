@@ -18,6 +18,7 @@ import ./reset
 import ./rotation
 import ./setup
 import ./state { database }
+import ./visits
 import ./week
 
 // To keep one user from filling the server, add `calls_per_tenant` (`stet doc OVERLOAD`).
@@ -43,6 +44,7 @@ pub fn add(edit router: backend.Router) {
   reset.add_routes(edit router)
   rotation.add_routes(edit router)
   setup.add_routes(edit router)
+  visits.add_routes(edit router)
   week.add_routes(edit router)
   backend.add_sign_out(edit router, database)
   router.background(() => account_mail.send_links(database))

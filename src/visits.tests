@@ -1,0 +1,243 @@
+import calls { Edit }
+import tasks
+import server/scenarios { TestClient, checkpoint, kill, last_as_reply, start, wait }
+import ./closures { snow_day, undo_snow_day }
+import ./dated { cancel_once, gym_on, reserve_once }
+import ./events { book_event, cancel_event, days, letters, marks, own_clashes }
+import ./lessons { Staffroom, anns_lesson, move_lesson }
+import ./main { play }
+import ./people { invited }
+import ./rotation { gym_every, reserve_every }
+import ./school { chicago, march, wait_until }
+import ./setup { Settings, change_to, open_school, sample_settings }
+import ./week { gym_day }
+import ./agenda
+
+const author = "Author's visit"
+const free_day: List<Text> = ["", "", "", ""]
+
+// It's before school on March 1. In the gym, Ann has period 2 of Day 4, which is March 4, and Bo's
+// visit has periods 2 and 3 of March 5.
+fn author_expected() -> Staffroom {
+  people = Staffroom {
+    office: open_school(zone: chicago),
+    ann: invited("Ann").0,
+    bo: invited("Bo").0,
+  }
+
+  reserve_every(people.ann, gym_every(4, 2), "2B PE")
+  people.bo.send(Server.dated.reserve(march(5), :gym, [2, 3], author))
+  people
+}
+
+fn bos_visit() -> Visit {
+  Visit { place: gym_on(5, 2), title: author, periods: [2, 3] }
+}
+
+pub fn redate(user: TestClient, visit: Visit, date: Date, periods: Periods) {
+  user.send(Server.visits.change_date(Seen.of(visit), date, periods))
+}
+
+fn refusal(user: TestClient, date: Date, periods: Periods, visit: Visit = bos_visit()) -> Text {
+  redate(user, visit, date, periods) catch e { return e.message }
+  "accepted"
+}
+
+test "a snowed-out visit takes its new date quietly, and keeps it through a restart"
+    with scenarios {
+  play(() => {
+    Staffroom { office, ann, bo } = author_expected()
+    snow_day(office, 5)
+    notices_before = [office, ann, bo].map(user => letters(user))
+    redate(bo, Visit { ..bos_visit(), place: gym_on(5, each(2, 3)) }, march(9), [2, 3])
+    expect [office, ann, bo].map(user => letters(user)) == notices_before
+
+    kill()
+    start([])
+    undo_snow_day(office, 5)
+    expect gym_day(bo, 5) == free_day and gym_day(bo, 9) == ["", author, author, ""]
+    expect bo.send(Server.agenda.mine()).dated.map(it => it.place) == [gym_on(9, 2), gym_on(9, 3)]
+  })
+}
+
+test "a visit takes any free periods of its new date, and no lesson's" with scenarios {
+  play(() => {
+    Staffroom { bo, .. } = author_expected()
+    expect refusal(bo, march(4), [2, 3]) == "The gym is already taken in period 2 that day."
+    expect gym_day(bo, 5) == ["", author, author, ""] and gym_day(bo, 4) == ["", "2B PE", "", ""]
+    redate(bo, bos_visit(), march(4), [4, 1, 3, 1])
+    expect gym_day(bo, 5) == free_day and gym_day(bo, 4) == [author, "2B PE", author, author]
+  })
+}
+
+test "only the holder's reservations with that title, room and date go along" with scenarios {
+  play(() => {
+    Staffroom { ann, bo, .. } = author_expected()
+    in_library = Place { ..gym_on(5, 2), room: :library }
+    reserve_once(bo, gym_on(5, 4), "Rehearsal")
+    reserve_once(bo, in_library, author)
+    reserve_once(bo, gym_on(8, 2), author)
+    reserve_once(ann, gym_on(5, 1), author)
+    redate(bo, bos_visit(), march(9), [1])
+    expect gym_day(bo, 5) == [author, "", "", "Rehearsal"]
+    expect bo.send(Server.agenda.mine()).dated.map(it => it.place)
+      == [gym_on(5, 4), in_library, gym_on(8, 2), gym_on(9, 1)]
+    expect ann.send(Server.agenda.mine()).dated.map(it => it.place) == [gym_on(5, 1)]
+  })
+}
+
+test "a visit is refused any date or period that can't be had, and stays where it was"
+    with scenarios {
+  play(() => {
+    Staffroom { office, bo, .. } = author_expected()
+    snow_day(office, 8)
+    _ = book_event(office, "Assembly", days(10, 10, periods: [2]))
+    expect refusal(bo, march(5), [1]) == "It's on that date already. Choose another day."
+    for date in [march(6), march(8), march(31).plus_days(1) else never] {
+      expect refusal(bo, date, [2, 3]) == "There's no school that day."
+    }
+
+    expect refusal(bo, march(9), []) == "Choose at least one period."
+    expect refusal(bo, march(9), [2, 5]) == "The school has no period 5."
+    expect refusal(bo, march(10), [3, 2]) == "The gym is already taken in period 2 that day."
+    expect bo.send(Server.agenda.mine()).dated.map(it => it.place) == [gym_on(5, 2), gym_on(5, 3)]
+  })
+}
+
+test "nobody else changes a visit's date, and an event is no visit" with scenarios {
+  play(() => {
+    Staffroom { office, ann, .. } = author_expected()
+    for user in [ann, office] {
+      expect refusal(user, march(9), [2, 3]) == "That reservation belongs to Bo."
+    }
+
+    _ = book_event(office, "Assembly", days(10, 10, periods: [2]))
+    event = Visit { place: gym_on(10, 2), title: "Assembly", periods: [2] }
+    expect redate(office, event, march(9), [2]) fails e and e.kind is :forbidden
+
+    // Its holder's reservation beside it goes alone, though they have one title.
+    reserve_once(office, gym_on(10, 3), "Assembly")
+    redate(office, Visit { ..event, place: gym_on(10, 3), periods: [3] }, march(9), [1])
+    expect gym_day(ann, 10) == ["", "Assembly", "", ""]
+    expect gym_day(ann, 9) == ["Assembly", "", "", ""]
+    expect gym_day(ann, 5) == ["", author, author, ""]
+  })
+}
+
+test "a visit that has been canceled or changed since it was shown isn't given a date"
+    with scenarios {
+  play(() => {
+    Staffroom { office, bo, .. } = author_expected()
+    _ = bo.send(Server.dated.rename(gym_on(5, 3), Edit.of(author, "Signing")))
+    expect redate(bo, bos_visit(), march(9), [2, 3]) fails e and e.code == "changed_elsewhere"
+    for period in [2, 3] { cancel_once(office, gym_on(5, period)) }
+    expect redate(bo, bos_visit(), march(9), [2, 3]) fails e and e.kind is :not_found
+    expect gym_day(bo, 9) == free_day
+  })
+}
+
+test "a visit that has passed goes whole, even with a period that the day has lost since"
+    with scenarios {
+  play(() => {
+    Staffroom { office, bo, .. } = author_expected()
+    reserve_once(bo, gym_on(5, 4), author)
+    wait_until("2027-03-08T09:30:00-06:00")
+    usual = Settings { ..sample_settings(), zone: chicago }
+    change_to(office, Settings { ..usual, bells: usual.bells[..3] })
+    visit = Visit { ..bos_visit(), periods: [2, 3, 4] }
+    expect refusal(bo, march(3), [2], visit: visit) == "Period 2 of that day is already over."
+    expect refusal(bo, march(8), [1, 2], visit: visit) == "Period 1 of that day is already over."
+    redate(bo, visit, march(8), [2, 3])
+    change_to(office, usual)
+    expect gym_day(bo, 5) == free_day and gym_day(bo, 8) == ["", author, author, ""]
+  })
+}
+
+test "two changes of one visit and a colleague race, and the visit ends up on one date"
+    with scenarios {
+  play(() => {
+    Staffroom { ann, bo, .. } = author_expected()
+    attempts = [
+      bo.new_call(Server.visits.change_date(Seen.of(bos_visit()), march(9), [2, 3])),
+      bo.new_call(Server.visits.change_date(Seen.of(bos_visit()), march(10), [2, 3])),
+      ann.new_call(Server.dated.reserve(march(9), :gym, [3], "Play")),
+    ]
+    won = simulate(only: [], () => tasks.map_index(3, i => attempts[i].send().status() == 200))
+    expect won[0] != won[1] and won[0] != won[2]
+    day = if won[0] { 9 } else { 10 }
+    expect bo.send(Server.agenda.mine()).dated.map(it => it.place)
+      == [gym_on(day, 2), gym_on(day, 3)]
+  })
+}
+
+// ## The lessons that it had kept out
+
+test "a lesson that the visit kept out has its period back, and its teacher is told why, once"
+    with scenarios {
+  play(() => {
+    Staffroom { office, ann, bo } = author_expected()
+    reserve_every(ann, gym_every(4, 3), "2B dance")
+    snow_day(office, 2)
+    wait(5m)
+    since = checkpoint()
+    redate(bo, bos_visit(), march(9), [2, 3])
+    expect gym_day(ann, 5) == ["", "2B PE", "2B dance", ""] and own_clashes(ann) == []
+    heading = "Bo changed the date of Author's visit to Tue, Mar 9."
+    expect letters(ann).size == 2 and letters(bo) == [] and letters(office) == []
+    expect letters(ann)[0] == [
+      heading,
+      "2B PE (Gym, Fri, Mar 5, period 2) has its period back, so its clash is gone.",
+      "2B dance (Gym, Fri, Mar 5, period 3) has its period back, so its clash is gone.",
+    ]
+    wait(5m)
+    expect since.outgoing_calls("MAIL").size == 1
+    expect last_as_reply(since.outgoing_calls("MAIL ann@example.com")).contains(heading)
+  })
+}
+
+test "a lesson that was moved or skipped meanwhile stays so, and nobody hears of their own act"
+    with scenarios {
+  play(() => {
+    Staffroom { office, ann, bo } = author_expected()
+    reserve_every(bo, gym_every(4, 3), "4A PE")
+    snow_day(office, 2)
+    is_moved = each(true, false)
+    move_lesson(ann, anns_lesson(5), :clash, if is_moved { 4 } else { none })
+    wait(5m)
+    since = checkpoint()
+    redate(bo, bos_visit(), march(9), [2, 3])
+    expect gym_day(ann, 5) == ["", "", "4A PE", if is_moved { "2B PE" } else { "" }]
+    wait(5m)
+    expect letters(ann).size == 1 and letters(bo).size == 1  // These are about the snow day.
+    expect since.outgoing_calls("MAIL").is_empty()
+  })
+}
+
+test "a visit that comes back to a settled clash's period doesn't bring back its mark"
+    with scenarios {
+  play(() => {
+    Staffroom { office, ann, bo } = author_expected()
+    snow_day(office, 2)
+    move_lesson(ann, anns_lesson(5), :clash, 4)
+    redate(bo, bos_visit(), march(9), [2, 3])
+    redate(bo, Visit { ..bos_visit(), place: gym_on(9, 2) }, march(5), [2, 3])
+    expect marks(office) == [false]
+  })
+}
+
+test "a visit doesn't hand a lesson a period that ended earlier today" with scenarios {
+  play(() => {
+    Staffroom { office, ann, bo } = author_expected()
+    snow_day(office, 2)
+    wait_until("2027-03-05T10:05:00-06:00")
+    expect refusal(bo, march(9), [2, 3])
+      == "2B PE lost its period to this today. Change the date tomorrow, or once that lesson is moved or skipped."
+    expect gym_day(bo, 5) == ["", author, author, ""] and gym_day(bo, 9) == free_day
+
+    waits_a_day = each(true, false)
+    if waits_a_day { wait(24h) } else { move_lesson(ann, anns_lesson(5), :clash, 4) }
+    redate(bo, bos_visit(), march(9), [2, 3])
+    expect gym_day(bo, 5) == if waits_a_day { ["", "2B PE", "", ""] } else { ["", "", "", "2B PE"] }
+    expect letters(ann).size == 1  // This is about the snow day.
+  })
+}
