@@ -69,7 +69,8 @@ pub fn rotating(db: State, tx: Tx, slot: Slot, action: Action) -> Rotating {
 }
 
 pub fn dated(db: State, tx: Tx, place: Place, action: Action) -> Dated {
-  saved = db.dated.get(place.id()) else fail calls.not_found("That reservation has been canceled.")
+  saved = db.dated.get(place.id())
+    else fail calls.not_found("That reservation has been canceled, or given a new date.")
   if saved.event_id is not none {
     fail calls.forbidden(
       "That's part of an event, which a secretary changes or cancels as a whole."

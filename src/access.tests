@@ -5,7 +5,7 @@ import server/scenarios { TestClient, anonymous }
 import server/two_worlds
 import ../share/terms { LessonId, Place, Room, Slot }
 import ./account { signed_in }
-import ./dated { cancel_once, reserve_once }
+import ./dated { cancel_once, gym_on, reserve_once }
 import ./events { book_event, cancel_event, change_event, days, skip_stuck_clashes }
 import ./lessons { Staffroom, after_the_snow, move_lesson }
 import ./main { play }
@@ -32,6 +32,7 @@ test "each route keeps users apart" with scenarios {
     :shared("/_calls/event_list/*"),
     :shared("/_calls/rotation/board"),
     :shared("/_calls/rotation/outlook"),
+    :shared("/_calls/visits/offer"),
     :shared("/_calls/week/around"),
     :shared("/_calls/dated/reserve"),  // Whoever comes first has a free period.
     // A refusal names a reservation's holder, as the timetable does.
@@ -53,6 +54,7 @@ test "a visitor can't read what the teachers share, or reserve anything" with sc
       visitor.new_call(Server.event_list.one("1")),
       visitor.new_call(Server.rotation.board(:gym)),
       visitor.new_call(Server.rotation.outlook(slot)),
+      visitor.new_call(Server.visits.offer(gym_on(5, 2), march(9))),
       visitor.new_call(Server.week.around(:gym, none)),
       visitor.new_call(Server.rotation.reserve(slot, "Party")),
       visitor.new_call(Server.dated.reserve(march(9), :gym, [2], "Party")),

@@ -4,7 +4,7 @@ import time { Date }
 import server/backend { Now, Staff, User }
 import server/private_rows { Private }
 import server/store
-import ../share/terms { Room, Slot, Span }
+import ../share/terms { Place, Room, Slot, Span }
 import ./account
 import ./agenda
 import ./clashes
@@ -14,6 +14,7 @@ import ./preview
 import ./rotation
 import ./setup
 import ./state { Notice, State }
+import ./visits
 import ./week
 
 pub type Notices = store.Table<(Text, Text), Private<Notice>>
@@ -119,6 +120,30 @@ pub fn week_hides_notices(
   claim result
 
   is_same_reply(edit db, others, it => week.around(user, it, now, room, date))
+}
+
+pub fn visit_hides_notices(
+  edit db: State,
+  others: Notices,
+  user: User,
+  place: Place,
+) -> ProofOnly<Bool> fails nothing {
+  claim result
+
+  is_same_reply(edit db, others, it => visits.at(user, it, place))
+}
+
+pub fn offer_hides_notices(
+  edit db: State,
+  others: Notices,
+  user: User,
+  now: Now,
+  place: Place,
+  date: Date,
+) -> ProofOnly<Bool> fails nothing {
+  claim result
+
+  is_same_reply(edit db, others, it => visits.offer(user, it, now, place, date))
 }
 
 pub fn events_hide_notices(edit db: State, others: Notices, user: User, now: Now) -> ProofOnly<Bool>

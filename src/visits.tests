@@ -1,6 +1,7 @@
 import calls { Edit }
 import tasks
-import server/scenarios { TestClient, checkpoint, kill, last_as_reply, start, wait }
+import test_tabs { BrowserTab, css }
+import server/scenarios { TestClient, becomes_true, checkpoint, kill, last_as_reply, start, wait }
 import ./closures { snow_day, undo_snow_day }
 import ./dated { cancel_once, gym_on, reserve_once }
 import ./events { book_event, cancel_event, days, letters, marks, own_clashes }
@@ -8,7 +9,7 @@ import ./lessons { Staffroom, anns_lesson, move_lesson }
 import ./main { play }
 import ./people { invited }
 import ./rotation { gym_every, reserve_every }
-import ./school { chicago, march, wait_until }
+import ./school { bell, chicago, march, wait_until }
 import ./setup { Settings, change_to, open_school, sample_settings }
 import ./week { gym_day }
 import ./agenda
@@ -239,5 +240,178 @@ test "a visit doesn't hand a lesson a period that ended earlier today" with scen
     redate(bo, bos_visit(), march(9), [2, 3])
     expect gym_day(bo, 5) == if waits_a_day { ["", "2B PE", "", ""] } else { ["", "", "", "2B PE"] }
     expect letters(ann).size == 1  // This is about the snow day.
+  })
+}
+
+// ## On the screen
+
+fn open_form(bo: TestClient, period: Int = 2) -> BrowserTab {
+  tab = bo.open_tab("/?date=2027-03-05")
+  tab.click("Fri, Mar 5, period {period}: {author}, Bo")
+  tab.click("Change the date")
+  tab
+}
+
+// The periods that the form offers, with a star on those that are ticked.
+fn boxes(tab: BrowserTab) -> Text {
+  tab.texts(css(".periods label"))
+    .map(label => label.replace("Period ", "") + if tab.is_checked(label) { "*" } else { "" })
+    .join(" ")
+}
+
+test "from either of its periods, a snowed-out visit gets a new date" with scenarios, test_tabs {
+  play(() => {
+    Staffroom { office, bo, .. } = author_expected()
+    reserve_once(bo, gym_on(5, 4), "Rehearsal")
+    snow_day(office, 5)
+    tab = open_form(bo, period: each(2, 3))
+    expect tab.is_visible("This gives up periods 2 and 3 of Friday, March 5.")
+      and tab.is_focused("New date")
+    tab.type("New date", "2027-03-09")
+    expect boxes(tab) == "1 2* 3* 4"
+    tab.set_network(each(:ok, :lost_reply(1)))
+    tab.click("Save the new date")
+    expect becomes_true(45s, () => tab.is_visible("Author's visit is now on Tue, Mar 9."))
+    expect tab.count(css("dialog")) == 0
+    expect gym_day(bo, 5) == ["", "", "", "Rehearsal"]
+    expect gym_day(bo, 9) == ["", author, author, ""]
+  })
+}
+
+test "each date offers just its free periods, with the old ones ticked" with scenarios, test_tabs {
+  play(() => {
+    Staffroom { bo, .. } = author_expected()
+    tab = open_form(bo)
+    tab.type("New date", "2027-03-09")
+    tab.click("Period 3")
+    tab.click("Period 4")
+    tab.type("New date", "2027-03-04")
+    expect boxes(tab) == "1 3* 4"
+    tab.click("Period 1")
+    tab.click("Period 4")
+    tab.click("Save the new date")
+    expect gym_day(bo, 4) == [author, "2B PE", author, author] and gym_day(bo, 5) == free_day
+  })
+}
+
+test "the form says why a date can't be had" with scenarios, test_tabs {
+  play(() => {
+    Staffroom { office, bo, .. } = author_expected()
+    snow_day(office, 8)
+    _ = book_event(office, "Book fair", days(10, 10))
+    tab = open_form(bo)
+    for (date, why) in [
+      ("2027-03-05", "It's on that date already. Choose another day."),
+      ("2027-03-06", "There's no school that day."),
+      ("2027-03-08", "There's no school that day."),
+      ("2027-04-01", "There's no school that day."),
+      ("2027-03-10", "The gym has no free period left that day."),
+    ] {
+      tab.type("New date", date)
+      expect tab.is_visible(why) and boxes(tab) == "" and tab.is_disabled("Save the new date")
+    }
+
+    tab.type("New date", "2027-03-09")
+    tab.click("Period 2")
+    tab.click("Period 3")
+    tab.click("Save the new date")
+    expect tab.is_visible("Choose at least one period.")
+    expect gym_day(bo, 5) == ["", author, author, ""]
+  })
+}
+
+test "only its holder is offered a new date, and never for an event" with scenarios, test_tabs {
+  play(() => {
+    Staffroom { office, ann, .. } = author_expected()
+    _ = book_event(office, "Assembly", days(3, 3, periods: [2]))
+    for user in [ann, office] {
+      tab = user.open_tab("/")
+      for tile in [
+        "Fri, Mar 5, period 2: {author}, Bo",
+        "Wed, Mar 3, period 2: Assembly, School office",
+      ] {
+        tab.click(tile)
+        expect tab.count(css("dialog")) == 1 and not tab.is_visible("Change the date")
+        tab.click("Close")
+      }
+
+      expect [gym_on(5, 2), gym_on(3, 2)].all(place => user.send(Server.visits.at(place)) is none)
+    }
+  })
+}
+
+test "last week's visit can take the period that's under way" with scenarios, test_tabs {
+  play(() => {
+    Staffroom { office, bo, .. } = author_expected()
+    snow_day(office, 5)
+    wait_until("2027-03-08T09:30:00-06:00")
+    tab = bo.open_tab("/")
+    tab.click("Previous week")
+    tab.click("Fri, Mar 5, period 2: {author}, Bo")
+    tab.click("Change the date")
+    tab.type("New date", "2027-03-03")
+    expect tab.is_visible("That day has passed.") and boxes(tab) == ""
+    tab.type("New date", "2027-03-08")
+    expect boxes(tab) == "2* 3* 4"
+    tab.click("Save the new date")
+    expect gym_day(bo, 8) == ["", author, author, ""] and gym_day(bo, 5) == free_day
+  })
+}
+
+test "a ticked period that's taken while the form is open is refused, and isn't left out"
+    with scenarios, test_tabs {
+  play(() => {
+    Staffroom { ann, bo, .. } = author_expected()
+    tab = open_form(bo)
+    tab.type("New date", "2027-03-09")
+    reserve_once(ann, gym_on(9, 3), "Play")
+    wait(15s)
+    tab.click("Save the new date")
+    expect tab.is_visible("The gym is already taken in period 3 that day.")
+    expect gym_day(bo, 5) == ["", author, author, ""] and gym_day(bo, 9) == ["", "", "Play", ""]
+    tab.click("Period 3")
+    expect boxes(tab) == "1 2* 4"
+
+    // A period that becomes free is offered, but isn't ticked unasked.
+    cancel_once(ann, gym_on(9, 3))
+    expect becomes_true(15s, () => boxes(tab) == "1 2* 3 4")
+    tab.click("Save the new date")
+    expect gym_day(bo, 5) == free_day and gym_day(bo, 9) == ["", author, "", ""]
+  })
+}
+
+test "an open form stops a press if the visit has lost a period, and goes if it's canceled"
+    with scenarios, test_tabs {
+  play(() => {
+    Staffroom { office, bo, .. } = author_expected()
+    tab = open_form(bo)
+    tab.type("New date", "2027-03-09")
+    cancel_once(office, gym_on(5, 3))
+    expect becomes_true(15s, () => tab.is_visible("This gives up period 2 of Friday, March 5."))
+    tab.click("Save the new date")
+    expect tab.count(css(".form-error")) == 1 and gym_day(bo, 5) == ["", author, "", ""]
+
+    cancel_once(office, gym_on(5, 2))
+    expect becomes_true(15s, () => tab.count(css("dialog form")) == 0)
+    expect tab.is_visible("This reservation has been canceled, or given a new date.")
+    expect gym_day(bo, 9) == free_day
+  })
+}
+
+test "the form fits a phone, with the longest title and day" with scenarios, test_tabs {
+  play(() => {
+    (office, title) = (open_school(), "W".repeat(60))
+    bells = List.filled_by(12, i => bell("{10 + i}:00", "{10 + i}:45"))
+    change_to(office, Settings { ..sample_settings(), bells })
+    office.send(Server.dated.reserve(march(5), :gym, [1, 2, 4, 5, 7, 8, 10, 12], Title(title)))
+    tab = office.open_tab("/")
+    tab.resize(360, 740)
+    tab.click("Fri, Mar 5, period 1: {title}, School office")
+    expect not tab.overflows_horizontally(css("dialog"))
+    tab.click("Change the date")
+    tab.type("New date", "2027-03-10")
+    expect not tab.overflows_horizontally(css("dialog"))
+    controls = tab.bounding_boxes(css("dialog form label, dialog form button"))
+    expect controls.size == 14 and controls.all(box => box.x >= 0.0 and box.x + box.width <= 360.0)
   })
 }

@@ -285,7 +285,10 @@ test "a colleague can't rename or cancel a dated reservation, but the secretary 
       and e.kind is :forbidden
     expect cancel_once(ann, place) fails e and e.message == "That reservation belongs to Bo."
     cancel_once(office, place)
-    expect becomes_true(15s, () => tab.is_visible("This reservation has been canceled."))
+    expect becomes_true(
+      15s,
+      () => tab.is_visible("This reservation has been canceled, or given a new date."),
+    )
     tab.click("Close")
     expect tab.is_visible("Fri, Mar 5, period 2: 2B PE, Ann")
   })

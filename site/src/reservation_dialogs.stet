@@ -43,7 +43,7 @@ pub view RotatingDetails(reservation: rotation.Reservation, on.done) {
   }
 }
 
-pub view DatedDetails(reservation: dated.Reservation, on.done) {
+pub view DatedDetails(reservation: dated.Reservation, on.change_date, on.done) {
   live place = reservation.place
   live decision = calls.deciding_on(reservation)
   var draft = Draft.of(reservation.label.title)
@@ -59,6 +59,7 @@ pub view DatedDetails(reservation: dated.Reservation, on.done) {
       <Field label="What's it for?" value={edit @draft} required/>
       <button>"Rename"</button>
     </form>
+    <div><button on.click={on.change_date()}>"Change the date"</button></div>
   }
   if reservation.label.may_cancel {
     <button

@@ -8,8 +8,9 @@ import ../../src/week { Cell, Column }
 import ./event_dialog { EventDialog }
 import ./lesson_mover { ThisLesson }
 import ./parts { TitledDialog }
-import ./reservation_dialogs { DatedDetails, Gone, RotatingDetails }
+import ./reservation_dialogs { DatedDetails, RotatingDetails }
 import ./reserve_forms { DatedForm, RotatingForm }
+import ./visit_form { ChangeDate }
 
 pub type Opened = free(Place) | dated(Place) | event(Text) | lesson(LessonId)
 
@@ -64,16 +65,24 @@ view DatedDialog(place: Place, cells: List<Cell>, on.close) {
   // An event may take the place once its reservation has been canceled.
   live found =
     cells.first_where(cell => cell.place == place and cell.dated?.event_id is none)?.dated
+  var is_changing_date = false
 
   <TitledDialog
     title={@found?.title else "Reservation"}
     subtitle={wording.place(place)}
     on.close={on.close()}
   >
-    if @found is some(label) {
-      <DatedDetails reservation={dated.Reservation { place, label }} on.done={on.close()}/>
-    } else {
-      <Gone/>
+    match @found {
+      none => <p>"This reservation has been canceled, or given a new date."</p>
+      some(label) if @is_changing_date and label.is_mine => <ChangeDate
+        place={place}
+        on.done={await on.close()}
+      />
+      some(label) => <DatedDetails
+        reservation={dated.Reservation { place, label }}
+        on.change_date={@is_changing_date = true}
+        on.done={on.close()}
+      />
     }
   </TitledDialog>
 }
