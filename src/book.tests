@@ -19,6 +19,7 @@ import ./preview
 import ./rotation { cancel_every, reserve_every }
 import ./school { march }
 import ./setup { Settings, change_to, open_school, sample_settings }
+import ./visits { Visit, redate }
 import ./week
 
 // The book is small, so that steps often run into each other. March 6 and 7 are a weekend.
@@ -39,10 +40,14 @@ table Hours | periods: Periods {
   but_one   | [1, 2, 4]
 }
 
+// One of the dated reservations that there are, counting round them in the order of their spots.
+type Pick = Int where 0 <= it <= 5
+
 data Wish { room: Room, day: MarchDay, extra_days: ExtraDays, hours: Hours }
 
 // A toggle cancels what's there, and otherwise reserves. A plain move is its own teacher's. To plan
 // an event is to book it, or to change it if it's been booked. The office does all that.
+// A visit's date is changed by its holder, unless the step names someone.
 type Step =
   | toggle_closure(MarchDay)
   | toggle_cycle_length
@@ -50,6 +55,7 @@ type Step =
   | toggle_dated(Person, Room, MarchDay, Row)
   | move(Room, MarchDay, Row, Row?)
   | move_for_teacher(Person, Room, MarchDay, Row, Row?)
+  | change_date(Person?, Pick, MarchDay, Hours)
   | plan_event(Which, Wish)
   | cancel_event(Which)
   | skip_stuck(Which)
@@ -115,7 +121,7 @@ fn Paper.lesson(self, room: Room, day: Int, usual: Int) -> Booking? {
 // they fit.
 fn Paper.page(self, room: Room, day: Int) -> Page {
   var page = Page {}
-  for period in 2..=4 {
+  for period in 1..=4 {
     if @dated.get((room, day, period)) is some(booking) { page.bookings[period] = booking }
   }
 
@@ -228,6 +234,18 @@ fn Paper.apply(edit self, step: Step, title: Text) -> Bool {
       if not @move(who, room, day, usual, to.map(it => Int(it))) { return false }
       @tell_of_ended_clashes(before, who)
     }
+    :change_date(who, pick, day, hours) => {
+      spot = @picked(pick) else return false
+      holder = @dated[spot].holder
+      if who is some(asker) and asker != holder { return false }
+      if not @change_date(spot, day, hours) { return false }
+      if @hands_back_a_missed_period(before) {
+        self = before
+        return false
+      }
+
+      @tell_of_ended_clashes(before, holder)
+    }
     :plan_event(which, wish) => {
       if not @plan_event(which, wish, title) { return false }
       @tell_of_event(before)
@@ -252,10 +270,8 @@ fn Paper.apply(edit self, step: Step, title: Text) -> Bool {
     }
   }
 
-  // Nothing but the calendar gives a lesson back a period that it has already missed.
   if step is :toggle_rotating(who, _, _, _) | :toggle_dated(who, _, _, _) {
-    missed = before.clashes().filter(id => before.is_over(id.date.day, id.slot.period))
-    if missed.any(id => @has_its_room(id)) {
+    if @hands_back_a_missed_period(before) {
       self = before
       return false
     }
@@ -269,11 +285,44 @@ fn Paper.apply(edit self, step: Step, title: Text) -> Bool {
   true
 }
 
+// Nothing but the calendar gives a lesson back a period that it has already missed.
+fn Paper.hands_back_a_missed_period(self, before: Paper) -> Bool {
+  missed = before.clashes().filter(id => before.is_over(id.date.day, id.slot.period))
+  missed.any(id => @has_its_room(id))
+}
+
 fn Paper.is_kept_out(self, id: LessonId) -> Bool {
   (room, day, usual) = (id.slot.room, id.date.day, Int(id.slot.period))
   @lesson(room, day, usual) is not none
     and @standing(room, day, usual) is not :as_usual
     and (@page(room, day).bookings.has(usual) or @standing(room, day, usual) is :clash)
+}
+
+// ## Visits on paper
+
+fn Paper.picked(self, pick: Pick) -> Spot? {
+  if @dated.is_empty() { return none }
+  @dated.keys().sorted_by(spot => (Int(spot.0), spot.1, spot.2))[pick % @dated.size]
+}
+
+fn Paper.visit_periods(self, spot: Spot) -> List<Int> {
+  Booking { holder, title, .. } = @dated[spot]
+  [1, 2, 3, 4].filter(period => {
+    @dated.get((spot.0, spot.1, period)) is some(other)
+      and (other.holder, other.title) == (holder, title)
+  })
+}
+
+fn Paper.offered(self, spot: Spot, day: Int) -> List<Int> {
+  [1, 2, 3, 4].filter(period => day != spot.1 and @can_have(spot.0, day, period))
+}
+
+fn Paper.change_date(edit self, spot: Spot, day: Int, hours: Hours) -> Bool {
+  if not hours.periods.all(period => @offered(spot, day).has(period)) { return false }
+  booking = copy @dated[spot]
+  for period in @visit_periods(spot) { _ = @dated.swap_remove((spot.0, spot.1, period)) }
+  for period in hours.periods { @dated[(spot.0, day, period)] = booking }
+  true
 }
 
 // ## Events on paper
@@ -442,7 +491,7 @@ fn Paper.renumber(edit self, before: Paper) {
   for day in after.today..12 {
     if after.number(day) == before.number(day) { continue }
     for room in Room.all {
-      for period in 2..=4 { @tell_of_new_number(before, room, day, period) }
+      for period in 1..=4 { @tell_of_new_number(before, room, day, period) }
     }
   }
 }
@@ -553,6 +602,12 @@ fn send_step(clients: [TestClient], edit booked: Booked, paper: Paper, step: Ste
       (id, seen) = (paper.lesson_id(room, day, usual), paper.standing(room, day, usual))
       move_lesson(clients[Int(who)], id, seen, to.map(it => Period(it)))
     }
+    :change_date(who, pick, day, hours) => {
+      spot = paper.picked(pick) else fail calls.not_found()
+      holder = paper.dated[spot].holder
+      visit = expect_same_form(clients[Int(holder)], paper, spot, day)
+      redate(clients[Int(who else holder)], visit, march(day), hours.periods)
+    }
     :plan_event(which, wish) => {
       booked[which] = if paper.events.has(which) {
         change_event(office, booked[which], wish.span(), title: Title(title))
@@ -564,6 +619,19 @@ fn send_step(clients: [TestClient], edit booked: Booked, paper: Paper, step: Ste
     :skip_stuck(which) => skip_stuck_clashes(office, booked.get(which) else fail calls.not_found())
     :let_time_pass => wait(1m * paper.hour.minutes_to_next)
   }
+}
+
+// Returns the visit, as its holder is shown it.
+fn expect_same_form(holder: TestClient, paper: Paper, spot: Spot, day: Int) -> Visit {
+  place = Place { date: march(spot.1), room: spot.0, period: spot.2 }
+  match holder.send(Server.visits.offer(place, march(day))) {
+    :free(periods) => expect periods.map(it => Int(it)) == paper.offered(spot, day)
+    :refused(_) => expect paper.offered(spot, day).is_empty()
+  }
+
+  visit = holder.send(Server.visits.at(place)) else panic("its holder is shown a visit")
+  expect visit.periods.map(it => Int(it)) == paper.visit_periods(spot)
+  visit
 }
 
 // `after` is the paper book with the event, or none if that's refused.
@@ -735,6 +803,24 @@ test "the server agrees with a paper book about events over moved lessons" with 
     :cancel_event(:first),
     :cancel_event(:second),
   ])
+}
+
+test "the server agrees with a paper book about visits that change their dates" with scenarios {
+  // Ann's library visit grows to two periods, and the snow day puts Bo's lesson under it on
+  // March 4. She tries to leave that evening, and again the next morning. Then Bo's visit frees her
+  // lesson.
+  until_evening = List.filled(5, Step.let_time_pass)
+  leave = Step.change_date(none, 2, 8, :early)
+  play_term(
+    [
+      Step.change_date(:office, 2, 5, :early),
+      :change_date(none, 2, 5, :early),
+      :change_date(none, 3, 4, :late),
+      :toggle_closure(3),
+    ]
+      + until_evening
+      + [leave, :let_time_pass, leave, :change_date(none, 1, 9, :early)]
+  )
 }
 
 // ## A closure or an event that's taken back
