@@ -3,6 +3,7 @@
 # clashes. Then it enters a snow day, and checks the clashes that are listed. Last, it skips every
 # one of those lessons, and checks that a second snow day that's taken back loses no skip.
 # A second book has the largest event, which takes a full gym for the whole year.
+# A third is as full as the first, and a visit that lasts all day is given a new date in it.
 import datetime, json, os, subprocess, tempfile, time, urllib.request, uuid
 
 URL = os.environ["URL"]
@@ -122,7 +123,26 @@ def check_events():
     assert call("event_list/coming") == [] and standings() == []
 
 
-for check in [check_snow_days, check_events]:
+def check_visits():
+    dates = fill_the_book()
+    first, last = ({"date": date, "room": "gym", "period": 1} for date in (dates[0], dates[-1]))
+
+    # The last day's gym is emptied, to leave the visit somewhere to go.
+    columns = call("week/around", room="gym", date=dates[-1])["columns"]
+    for cell in next(column["cells"] for column in columns if column["day"]["date"] == dates[-1]):
+        call("lessons/move", id=cell["absent"]["id"], seen="clash", to=None)
+        call("dated/cancel", seen={"place": cell["place"], "label": cell["dated"]})
+
+    clashes = call("agenda/clash_count")
+    visit = timed("visits/at", place=first)
+    assert visit["periods"] == PERIODS
+    assert timed("visits/offer", place=first, date=dates[-1]) == {"free": PERIODS}
+    timed("visits/change_date", seen=visit, date=dates[-1], periods=PERIODS)
+    assert call("visits/at", place=first) is None and call("visits/at", place=last)["periods"] == PERIODS
+    assert call("agenda/clash_count") == clashes - len(PERIODS)
+
+
+for check in [check_snow_days, check_events, check_visits]:
     with tempfile.TemporaryDirectory() as data:
         settings = {"DATA": data, "ADMIN_EMAIL": "office@example.com", "ADMIN_PASSWORD": "a-password"}
         server = subprocess.Popen([os.environ["PROGRAM"]], env=os.environ | settings, stderr=subprocess.DEVNULL)
