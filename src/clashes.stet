@@ -81,6 +81,18 @@ pub fn begun(before: State, after: State, since: Date) -> List<LessonId> {
 // lesson a period that has ended. The lesson would count as taught, so its teacher could no longer
 // give it a later one. `act` is what the refusal tells them to do later, such as "Cancel it".
 pub fn ended_in_time(before: State, after: State, now: LocalTime, act: Str) -> List<LessonId> {
+  claim if fails
+      and is_sound(before)
+      and before.school is some(saved)
+      and identical(after.school, before.school) {
+    any id: LessonId {
+      id.date >= now.date
+        and is_clash(before, saved.calendar, id)
+        and book.period_held(after, RoomDay.of_lesson(id), id.slot.period) is some(period)
+        and saved.is_over(id.date, period, now)
+    }
+  }
+
   claim if succeeds and is_sound(before) { settles_no_clash_too_late(before, after, now) }
   claim if succeeds and is_sound(before) and identical(after.school, before.school) {
     every id: LessonId {

@@ -50,6 +50,18 @@ pub fn reserve_each(
   reservation: Dated,
   now: Moment,
 ) {
+  claim succeeds
+    == ((old db).school is some(school) and not periods.is_empty() and every period in periods {
+      book.is_available(old db, Place { date, room, period }, school.local_time(now))
+    })
+
+  claim if succeeds {
+    every id: PlaceId {
+      is_added = id.0 == date and id.1 == room.name and periods.has(id.2)
+      db.dated.row(id) == if is_added { some(reservation) } else { (old db).dated.row(id) }
+    }
+  }
+
   if periods.is_empty() { fail calls.invalid("Choose at least one period.") }
 
   for checked, period in periods {

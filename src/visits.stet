@@ -2,11 +2,13 @@
 // reservations that have the same title, room and date.
 import calls { Seen }
 import time { Date }
+import zone { LocalTime }
 import server/backend { Now, Tx, User }
-import ../share/terms { Period, Periods, Place, Title, max_periods }
+import ../share/terms { LessonId, Period, Periods, Place, PlaceId, Title, max_periods }
 import ./access
 import ./account
-import ./book
+import ./book { RoomDay }
+import ./book_rules { is_sound }
 import ./clashes
 import ./dated
 import ./notices
@@ -26,6 +28,13 @@ pub type Offer = refused(Text) | free(List<Period>)
 
 // The periods of `date` that a visit at this place could have.
 export query offer(_: User, db: State, now: Now, place: Place, date: Date) -> Offer {
+  claim if db.school is some(saved) {
+    succeeds and every period: Period {
+      (result is :free(periods) and periods.has(period))
+        == can_take(db, place, date, period, saved.local_time(now))
+    }
+  }
+
   school = access.school(db)
   local = school.local_time(now)
   if date == place.date { return :refused(same_date) }
@@ -53,6 +62,68 @@ export mutation change_date(
   date: Date,
   periods: Periods,
 ) {
+  spec opened = seen.value.place
+  spec was = (old db).dated.row(opened.id())
+  spec is_fair = (old db).school is some(school)
+    and was is some(own)
+    and own.holder_id == (old tx).user_id
+    and own.event_id is none
+    and not periods.is_empty()
+    and every period in periods {
+      can_take(old db, opened, date, period, school.local_time((old tx).now))
+    }
+
+  claim if succeeds { is_fair }
+
+  // If its holder has seen it as it is, only a lesson that it has kept out today can stop them.
+  claim if is_fair
+      and is_sound(old db)
+      and was is some(own)
+      and seen.value == visit_of(old db, opened, own)
+      and (old db).school is some(school)
+      and not has_cost_a_period_today(old db, opened, school.local_time((old tx).now)) {
+    succeeds
+  }
+
+  claim if succeeds {
+    every id: PlaceId {
+      db.dated.row(id)
+        == if id.0 == date and id.1 == opened.room.name and periods.has(id.2) {
+          was
+        } else if goes_with(old db, opened, id) {
+          none
+        } else {
+          (old db).dated.row(id)
+        }
+    }
+  }
+
+  claim identical(db, State {
+    ..old db,
+    dated: db.dated,
+    latest_change: db.latest_change,
+    notices: db.notices,
+    letter_counts: db.letter_counts,
+  })
+
+  // The harms would be a visit that's lost or on both dates, and a change to someone else's.
+  claim if succeeds {
+    periods.first() is some(first)
+      and db.dated.row((date, opened.room.name, first)) == was
+      and every period: Period { db.dated.row((opened.date, opened.room.name, period)) != was }
+  }
+
+  claim if succeeds {
+    every id: PlaceId {
+      if (old db).dated.row(id) is some(other)
+          and (other.holder_id != (old tx).user_id or other.event_id is not none) {
+        db.dated.row(id) == other
+      }
+    }
+  }
+
+  claim if succeeds and is_sound(old db) { notices.tells_those_affected(old db, db, old tx, none) }
+
   place = seen.value.place
   saved = access.dated(db, tx, place, :change)
   visit = visit_of(db, place, saved)
@@ -60,8 +131,7 @@ export mutation change_date(
   if date == place.date { fail calls.invalid(same_date) }
 
   before = copy db
-  dated.reserve_each(edit db, date, place.room, periods, saved, tx.now)
-  give_up(edit db, visit)
+  put_on(edit db, visit, saved, date, periods, tx.now)
   now = access.school(db).local_time(tx.now)
   ended = clashes.ended_in_time(before, db, now, "Change the date")
   deed = notices.redated(saved, date, account.name_of(db, tx.user_id))
@@ -70,12 +140,108 @@ export mutation change_date(
 
 // A visit that has passed may have a period that the day has lost since.
 fn visit_of(db: State, place: Place, saved: Dated) -> Visit {
+  claim result.place == place
+  claim every period: Period {
+    result.periods.has(period) == (db.dated.row((place.date, place.room.name, period)) == saved)
+  }
+
   periods = List
     .filled_by(max_periods, i => Period(i + 1))
     .filter(period => db.dated.get(Place { ..place, period }.id()) == saved)
   Visit { place, title: saved.title, periods }
 }
 
+fn put_on(edit db: State, visit: Visit, saved: Dated, date: Date, periods: Periods, now: Moment) {
+  spec place = visit.place
+  proved require date != visit.place.date
+  proved require every period in visit.periods {
+    goes_with(db, visit.place, (visit.place.date, visit.place.room.name, period))
+  }
+
+  claim succeeds
+    == ((old db).school is some(school) and not periods.is_empty() and every period in periods {
+      can_take(old db, place, date, period, school.local_time(now))
+    })
+
+  claim if succeeds {
+    every id: PlaceId {
+      db.dated.row(id)
+        == if id.0 == date and id.1 == place.room.name and periods.has(id.2) {
+          some(saved)
+        } else if id.0 == place.date and id.1 == place.room.name and visit.periods.has(id.2) {
+          none
+        } else {
+          (old db).dated.row(id)
+        }
+    }
+  }
+
+  claim if succeeds {
+    every id: LessonId {
+      (day, usual) = (RoomDay.of_lesson(id), id.slot.period)
+      if (old db).school?.calendar.cycle_day(id.date) == id.slot.cycle_day
+          and book.period_held(old db, day, usual) is some(period) {
+        book.period_held(db, day, usual) == period
+      }
+    }
+  }
+
+  // A clash that this ends was in one of the visit's periods, and hadn't been moved there.
+  claim if succeeds and is_sound(old db) {
+    every id: LessonId {
+      if book_rules.period_regained(old db, db, id) is some(period) {
+        period == id.slot.period
+          and period <= (db.school?.bells.size else 0)
+          and goes_with(old db, place, (id.date, id.slot.room.name, period))
+      }
+    }
+  }
+
+  claim if succeeds and is_sound(old db) { is_sound(db) }
+
+  dated.reserve_each(edit db, date, visit.place.room, periods, saved, now)
+  give_up(edit db, visit)
+}
+
 fn give_up(edit db: State, visit: Visit) {
-  for period in visit.periods { db.dated.remove(Place { ..visit.place, period }.id()) }
+  claim every id: PlaceId {
+    is_gone = id.0 == visit.place.date and id.1 == visit.place.room.name and visit.periods.has(id.2)
+    db.dated.row(id) == if is_gone { none } else { (old db).dated.row(id) }
+  }
+
+  for done, period in visit.periods {
+    invariant every id: PlaceId {
+      is_gone = id.0 == visit.place.date
+        and id.1 == visit.place.room.name
+        and visit.periods[..done].has(id.2)
+      db.dated.row(id) == if is_gone { none } else { (old db).dated.row(id) }
+    }
+
+    db.dated.remove(Place { ..visit.place, period }.id())
+  }
+}
+
+// ## What's proved
+
+// It's the same person's reservation as the one at `place`, with the same title, room and date.
+spec fn goes_with(db: State, place: Place, id: PlaceId) -> Bool {
+  db.dated.row(place.id()) is some(opened)
+    and db.dated.row(id) is some(other)
+    and (id.0, id.1) == (place.date, place.room.name)
+    and (other.holder_id, other.title) == (opened.holder_id, opened.title)
+    and other.event_id is none
+}
+
+spec fn can_take(db: State, place: Place, date: Date, period: Period, now: LocalTime) -> Bool {
+  date != place.date and book.is_available(db, Place { date, room: place.room, period }, now)
+}
+
+// Whether the visit is today, and has kept a clashing lesson out of a period that has ended.
+spec fn has_cost_a_period_today(db: State, place: Place, now: LocalTime) -> Bool {
+  db.school is some(school) and any id: LessonId {
+    id.date == now.date
+      and book.is_clash(db, school.calendar, id)
+      and goes_with(db, place, (id.date, id.slot.room.name, id.slot.period))
+      and school.is_over(id.date, id.slot.period, now)
+  }
 }

@@ -57,7 +57,15 @@ view PeriodBoxes(free: List<Period>, old_periods: List<Period>) {
     <legend>"Free periods that day"</legend>
     for period in @listed {
       <label>
-        <input type="checkbox" name="periods" value="{period}" checked={@ticked.has(period)} on.change={if checked { @ticked.push(period) } else { @ticked.retain(it => it != period) }}/>
+        <input
+          type="checkbox"
+          name="periods"
+          value="{period}"
+          checked={@ticked.has(period)}
+          on.change={
+            if checked { @ticked.push(period) } else { @ticked.retain(it => it != period) }
+          }
+        />
         "Period {period}"
       </label>
     }
