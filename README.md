@@ -1,6 +1,6 @@
 # Day Four in the Gym
 
-An elementary school's room book for its gym and library. Teachers reserve a period for a day of the rotating cycle, or for one date. When the secretary enters a snow day, the following days are renumbered and the new clashes are listed. The dated reservation keeps the room, and the lesson's teacher is mailed, sees that day's free periods, and moves that one lesson, or the secretary does it for them. If a later change shifts that lesson away, its move is set aside until the lesson is back. A secretary can also book an event, such as picture day, over lessons, which then become clashes in the same way. NOTES.md has the rules in full, and the open questions.
+An elementary school's room book for its gym and library. Teachers reserve a period for a day of the rotating cycle, or for one date. When the secretary enters a snow day, the following days are renumbered and the new clashes are listed. The dated reservation keeps the room, and the lesson's teacher is mailed, sees that day's free periods, and moves that one lesson, or the secretary does it for them. If a later change shifts that lesson away, its move is set aside until the lesson is back. A secretary can also book an event, such as picture day, over lessons, which then become clashes in the same way. If a visit is snowed out, its holder gives all of its periods a new date in one step. NOTES.md has the rules in full, and the open questions.
 
 ## Starting it
     ADMIN_EMAIL=office@example.com ADMIN_PASSWORD=choose-one stet run --watch
@@ -64,6 +64,12 @@ Of teachers' and secretaries' requests (src/dated.stet, src/rotation.stet, src/l
 - If a move is accepted, the lesson has the period that was asked for, no reservation or other move is edited, and no other lesson in that room that day loses its period.
 - A reservation's cancellation, or one lesson's move or skip, sends just one notice to the holder, and to each teacher whose clash it ends from today on. It sends none to whoever did it, or to anyone else.
 
+Of changing a visit's date (src/visits.stet):
+- It's only accepted from the holder, never for an event, and only for periods of a different school day that are all free and haven't ended. The periods that are offered are just those.
+- Such a request is accepted if the visit is as its holder saw it, unless it's today and has kept a lesson that still clashes out of a period that has ended.
+- The visit then has the chosen periods, of which there's at least one, with the same title, room and holder, and nothing on its old date. No other reservation, event, move or skip is touched, and no lesson loses its period. That a refusal saves nothing is the store's promise.
+- Just one notice goes to each other teacher whose clash it ends from today on, and none to anyone else.
+
 ### Where the proofs stop
 - They end at the functions that the page calls, and don't cover the page, the network or the mail. They take Stet's word for its store, its sign-in and its time zones.
 - "Today" is the date that the school's zone gives for the moment of the request.
@@ -77,6 +83,7 @@ The rules about who may change what and who may cause a notice, about free perio
 ## What's only tested
 - Random terms are compared with an independent paper book (src/book.tests), which has both rooms, three people, two events at a time, and a clock in Chicago. That covers what's refused, the week's timetable, the order of the lists, who has taken a lesson's period, and the words of every notice. That a change to the calendar tells of anything but a new clash is only tested, and so is that a teacher is shown the notices that were saved for them.
 - The list of events, with its counts and its warning, an event's preview, and which reservation its refusal names. That a fair change or cancellation of an event is accepted, and that the new plan is the one that was typed. That a teacher is told when an event leaves a moved or skipped lesson's usual period free, that nobody else hears of an event, and that a closure names an event once.
+- Which periods the form for a visit's date names and ticks, the reasons that it gives, and that a notice says which visit was given a new date.
 - That a move is dropped if the day no longer has its period, that one that's set aside doesn't stop the day being shortened, and that a secretary is shown the same offers as the teacher.
 - That the secretary's other fair requests, and fair renames, cancellations and moves of a lesson that doesn't clash, are accepted. That a lesson that's over can't be moved, when a rotating reservation starts, and that the day can't be shortened from under a dated reservation or a moved lesson.
 - Which settled clashes stay listed or marked new, and the count of clashes in the frame.
