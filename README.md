@@ -15,66 +15,75 @@ Open http://127.0.0.1:8081 and sign in with those, as the secretary. Enter the s
     stet release          # writes the server, with the page in it, to out/
 
 ## What's proved
+A *lesson* is one date of a rotating reservation. The *calendar* is the year's dates, the cycle's length and the closures. A period is *available* if it's on a school day, nobody has it, and it hasn't ended.
+
 Of the numbering (src/calendar.stet, src/closures.stet):
 - Closed days, weekends and dates outside the year have no number. The first school day is Day 1, and each later one has the next number in the cycle, however many closed days lie between.
-- Closing or reopening changes just the days that were asked for, and leaves the rest of the calendar and the settings alone. Changing the settings closes and reopens nothing.
-- Closing or reopening never changes an earlier day's number, and one snow day puts each later school day one number back.
+- Closing or reopening changes just the days that were asked for, and never an earlier day's number. Changing the settings closes and reopens nothing.
+- One snow day puts each later school day one number back.
 - Closing days that were open and then reopening them gives every date its number back.
 
-Of who has a room on a day with a given number (src/book.stet):
+Of who has a room (src/book.stet):
 - No two lessons have one period, and no lesson has a dated reservation's or an event's.
 - A lesson that hasn't been moved or skipped clashes on a date when a dated reservation or an event has its period. On any other date it keeps the room, unless another lesson was moved there.
 - A clash is exactly a lesson that's due, isn't skipped, and has no period.
 
-Of a change to the calendar that's taken back (src/renumbering.stet):
-- If a second change gives every date its number back, with nothing done between, every lesson is where it was, moved and skipped ones included. This supposes that the day has the period of every lesson that's been moved from today on, which is only tested.
-
-Of events (src/event_periods.stet, src/events.stet):
-- An event is only booked, or changed to something else, if it's within the year, asks for periods that the day has, has one still to come on a school day, and no dated reservation or other event has any that are still to come. A booking like that is accepted, whatever lessons are in its way.
-- It then has just those periods on every weekday of its dates, apart from any that have ended, and keeps those of its own that have. Canceling it gives up just the ones that haven't. No other reservation or event is touched, and no move or skip.
-- Booking an event and canceling it at once leaves every lesson where it was, moved and skipped ones included. This supposes that no period ends in between, and takes Stet's word that an id is never used twice.
-- The one button skips just those of the event's clashes, from today on, whose days have no period that can be had, and no lesson gains or loses a period by it. Finding which event a clash is with is only tested.
-- None of these acts sends anyone two notices, or any to whoever did it.
-
-Of every change that the server can save, by any route (src/state.stet):
-- Only a secretary changes closures, the year, the cycle or the periods, and such a change leaves every reservation and event as it was.
+Of who may do what, by any route (src/state.stet):
+- Only a secretary changes the calendar or the periods.
 - Only its holder makes or edits a reservation, and only they or a secretary cancel it.
-- Only a secretary books, changes or cancels an event, or any of its periods. It stays the event of whoever booked it, who gets a notice if someone else changes or cancels it.
-- No period passes straight between an event and a dated reservation or another event, and no event takes or gives up a period that has ended.
-- When a lesson that had the room becomes a clash, and the calendar and the settings are left alone, it isn't marked new, and its teacher gets a notice unless they did it.
-- A dated reservation, or a lesson that's moved or moved back, only takes a period of a school day that nobody has. Unless the calendar changes, its reservation is canceled, a secretary moves or skips it or an event takes its period, no lesson loses its period by someone else's change.
-- Unless the calendar or the settings change, a lesson that has lost its room today is never handed a period that has already ended.
-- Only its teacher or a secretary moves or skips a lesson, and if it isn't the teacher, they get a notice in the same change.
-- A change to the calendar keeps every move and skip, apart from a move that would come back to a period that a dated reservation has, or that the day doesn't. No move comes back to a dated reservation's period. An event's period is no reason to drop one.
-- Every saved move belongs to a rotating reservation, and every rotating reservation has a day and a period that the school has.
-- A change to the calendar marks as new just the clashes that it causes, from today on, and gives each one's teacher a notice. No other change makes a clash that's marked new.
-- When someone else's change gives a clashing lesson a period, from today on, and leaves the calendar and the settings alone, its teacher gets a notice.
-- A teacher only causes a notice to someone whose clash they've ended. Nobody is told of their own act, unless it changes the calendar or the settings. Only its reader dismisses a notice.
+- Only its teacher or a secretary moves or skips a lesson. If it isn't the teacher, the teacher gets a notice.
+- Only a secretary books, changes or cancels an event. It stays the event of whoever booked it, who gets a notice if someone else changes or cancels it.
+- A teacher only causes a notice to someone whose clash they've ended. Only its reader dismisses a notice.
 
-Of what the server answers (src/clashes.stet, src/agenda.stet, src/privacy.stet):
-- The list of clashes has every lesson that has lost its room, from today on. Each entry says truly where its lesson stands, and is marked new just if the latest change marked it.
-- A teacher's own list has just their clashes. Each offers just the periods of that room and date that are free and haven't ended.
-- Once the school is set up, neither list is ever refused to someone who is signed in.
-- No query about the book depends on anyone's notices, even by a count or a refusal. Only one function can look inside a saved notice, and only for its owner. That doesn't cover the copy that's mailed.
+Of every change to the calendar (src/state.stet, src/renumbering.stet):
+- It leaves every reservation and event as it was, and so does a change to the periods.
+- It marks as new just the clashes that it causes, from today on, and each one's teacher gets a notice. No other change makes a clash that's marked new.
+- It keeps every move and skip, with one exception. When a lesson returns to a date on which it had been moved, the move is dropped if a dated reservation has taken that period, and may be if the day no longer has it. An event is no reason to drop one.
+- If it's taken back with nothing done between, so that every date has its number again, every lesson is where it was, moved and skipped ones included.
 
-Of teachers' and secretaries' requests (src/dated.stet, src/rotation.stet, src/lessons.stet):
-- A dated reservation is accepted just when it asks for periods that are all free and haven't ended, and a rotating one just when its slot exists and nobody has it. What's saved is what was asked for.
+Of every change that leaves the calendar and the settings alone (src/state.stet):
+- A dated reservation, or a lesson that's moved or moved back, only takes a period of a school day that nobody has.
+- An event never takes a period from a dated reservation or another event, and never takes or gives up one that has ended.
+- Someone else can only take a lesson's period in three ways: a secretary cancels its reservation, moves or skips it, or puts an event there.
+- A teacher gets a notice when someone else makes their lesson clash. They also get one when someone else gives a clashing lesson a period, from today on.
+- A lesson that has lost its room today is never handed a period that has already ended.
+- Nobody is told of their own act.
+
+Of reserving, canceling and moving (src/dated.stet, src/rotation.stet, src/lessons.stet):
+- A dated reservation is accepted just when all of its periods are available, and a rotating one just when the school has that day and period and nobody holds it. What's saved is what was asked for.
 - Renaming or canceling a reservation leaves the others of its kind alone.
-- In a clash, its teacher or a secretary can take any period that's free and hasn't ended, or skip the lesson.
-- If a move is accepted, the lesson has the period that was asked for, no reservation or other move is edited, and no other lesson in that room that day loses its period.
-- A reservation's cancellation, or one lesson's move or skip, sends just one notice to the holder, and to each teacher whose clash it ends from today on. It sends none to whoever did it, or to anyone else.
+- Until a clash's day has passed, its teacher or a secretary can move the lesson to any available period, or skip it.
+- A lesson that's moved has the period that was asked for. No reservation or other move is edited, and no other lesson loses its period.
+- A cancellation, a move or a skip sends one notice to the holder, and one to each teacher whose clash it ends from today on. None goes to whoever did it, or to anyone else.
 
 Of changing a visit's date (src/visits.stet):
-- It's only accepted from the holder, never for an event, and only for periods of a different school day that are all free and haven't ended. The periods that are offered are just those.
-- Such a request is accepted if the visit is as its holder saw it, unless it's today and has kept a lesson that still clashes out of a period that has ended.
-- The visit then has the chosen periods, of which there's at least one, with the same title, room and holder, and nothing on its old date. No other reservation, event, move or skip is touched, and no lesson loses its period. That a refusal saves nothing is the store's promise.
-- Just one notice goes to each other teacher whose clash it ends from today on, and none to anyone else.
+- It's only accepted from the holder, never for an event, and only for one or more available periods of a different day. Just those periods are offered.
+- Such a request is always accepted, with two exceptions. The visit may have changed since its holder saw it. Or it may be today's, and a lesson still clashes with it in a period that has ended.
+- The visit then has the chosen periods, with the same title, room and holder, and nothing on its old date. No other reservation, event, move or skip is touched, and no lesson loses its period.
+- One notice goes to each other teacher whose clash it ends from today on, and none to anyone else.
+
+Of events (src/event_periods.stet, src/events.stet):
+- A booking is accepted just when it's within the year, the day has its periods, one of them is still to come on a school day, and no dated reservation or other event is in the way of any that are still to come. Lessons never stop it. A change has to meet the same conditions.
+- The event then has its periods on every weekday of its dates. Booking, changing or canceling it only takes or gives up periods that haven't ended, and touches no other reservation, event, move or skip.
+- Booking an event and canceling it before any period ends leaves every lesson where it was, moved and skipped ones included.
+- The button that skips an event's clashes skips just those, from today on, whose days have no available period. No lesson gains or loses a period by it. Finding which event a clash is with is only tested.
+- The code that sends an event's notices gives each person at most one. That each act runs it just once is only tested.
+
+Of what people are shown (src/clashes.stet, src/agenda.stet, src/privacy.stet):
+- The list of clashes has every lesson that has lost its room, from today on. Each entry says truly whether its lesson still clashes, was moved or was skipped, and whether it's marked new.
+- A teacher's own list has just their clashes. Each offers just the available periods of that room and date.
+- Once the school is set up, neither list is ever refused to someone who is signed in.
+- Nothing that the server shows of the book gives away anyone's notices, even by a count or a refusal. A saved notice is only opened for its owner, though a copy is mailed.
 
 ### Where the proofs stop
-- They end at the functions that the page calls, and don't cover the page, the network or the mail. They take Stet's word for its store, its sign-in and its time zones.
+- They don't cover the page, the network or the mail. They take Stet's word for its sign-in, its time zones, its ids and its store, including that a refused change saves nothing.
+- **That the Week, Calendar and Rotation screens are given the right day numbers and lessons is only tested.** So is every preview.
+- **They say who gets a notice, and not what it says.**
+- Which accounts count as secretaries is only tested.
+- They suppose that the day isn't shortened from under a dated reservation, an event or a moved lesson. The server refuses that, but the refusal is only tested. For a rotating reservation's usual period, it's proved.
 - "Today" is the date that the school's zone gives for the moment of the request.
 - The proofs about lists say what's in them, and not in what order, or that nothing is there twice.
-- Those about clashes rely on every move having its reservation, no moved lesson wanting an ordinary dated reservation's period, and every slot existing. For rows that another build saved, that's checked when the server starts, which it refuses to do if it's false.
+- Those about clashes rely on three things, which every change is proved to keep. Each move belongs to a rotating reservation, no lesson has been moved to a dated reservation's period, and the school has each rotating reservation's day and period. The server checks them in data that another build saved, and won't start if one is false.
 - src/privacy.stet lists the queries one by one, so a new one has to be added. It doesn't cover mutations, or how long a reply takes.
 
 ## What's checked at every save
