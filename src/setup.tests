@@ -1,14 +1,19 @@
 import test_tabs { css }
-import server/scenarios { TestClient }
+import server/scenarios { TestClient, checkpoint, last_as_reply, wait }
+import ../share/terms { LessonId }
 import ./account { signed_in }
 import ./dated { gym_on, reserve_once }
+import ./events { book_event, cancel_event, change_event, days, letters, marks, own_clashes }
 import ./lessons { Staffroom, after_the_snow, anns_lesson, before_the_snow, move_lesson }
 import ./main { play }
 import ./people { invited }
-import ./school { bell, march, sample_school }
+import ./rotation { gym_every, reserve_every }
+import ./school { bell, chicago, march, sample_school, wait_until }
+import ./week { gym_day }
 import ./agenda
 import ./notices
 import ./clashes
+import ./preview
 
 pub fn sample_settings() -> Settings { Settings(sample_school()) }
 
@@ -126,5 +131,119 @@ test "the day can't be shortened from under a lesson that was moved today" with 
     expect change_to(office, shorter_day) fails e and e.message.contains("moved to period 4")
     scenarios.wait(24h)
     change_to(office, shorter_day)
+  })
+}
+
+// ## A late start
+// New times can make a period that had ended one that's still to come.
+
+pub fn late_bells() -> List<Bell> {
+  [bell("10:15", "11:00"), bell("11:15", "12:00"), bell("12:15", "13:00"), bell("13:00", "13:45")]
+}
+
+fn usual_times() -> Settings { Settings { ..sample_settings(), zone: chicago } }
+fn late_start() -> Settings { Settings { ..usual_times(), bells: late_bells() } }
+
+// It's before school on March 1. In the gym, Ann has period 1 of Day 5, which is March 5.
+fn dance_on_friday() -> Staffroom {
+  people = Staffroom {
+    office: open_school(zone: chicago),
+    ann: invited("Ann").0,
+    bo: invited("Bo").0,
+  }
+
+  reserve_every(people.ann, gym_every(5, 1), "2B dance")
+  people
+}
+
+const after_first_period = "2027-03-05T09:05:00-06:00"
+const dance = "2B dance (Gym, Fri, Mar 5, period 1)"
+const pictures = "Picture day"
+const new_times = "The period times have changed."
+
+test "after a late start, an event takes a period that it lists, and the teacher is told once"
+    with scenarios {
+  play(() => {
+    Staffroom { office, ann, bo } = dance_on_friday()
+    wait_until(after_first_period)
+    event = book_event(office, pictures, days(5, 5))
+    since = checkpoint()
+    change_to(office, late_start())
+    expect gym_day(bo, 5) == [pictures, pictures, pictures, pictures]
+    expect own_clashes(ann) == ["2B dance on 5: []"] and marks(ann) == [false]
+
+    expect office.send(Server.preview.event(event.id, days(5, 5))) == :puts_out([])
+    _ = change_event(office, event, days(5, 5))
+    wait_until("2027-03-05T14:00:00-06:00")
+    change_to(office, usual_times())
+    expect gym_day(bo, 5) == [pictures, pictures, pictures, pictures]
+
+    line = "{dance} now clashes, and needs another period. Picture day has taken that period."
+    expect letters(ann) == [[new_times, line]] and letters(bo) == [] and letters(office) == []
+    expect since.outgoing_calls("MAIL").size == 1
+    expect last_as_reply(since.outgoing_calls("MAIL ann@example.com")).contains(line)
+  })
+}
+
+test "after a late start, an event that was canceled or given another date frees its period"
+    with scenarios {
+  (is_canceled, is_moved) = (each(true, false), each(false, true))
+  play(() => {
+    Staffroom { office, ann, .. } = dance_on_friday()
+    event = book_event(office, pictures, days(5, 5))
+    wait_until(after_first_period)
+    if is_canceled {
+      cancel_event(office, event)
+    } else {
+      _ = change_event(office, event, days(10, 10))
+    }
+
+    if is_moved {
+      move_lesson(ann, LessonId { date: march(5), slot: gym_every(5, 1) }, :clash, 3)
+    }
+
+    since = checkpoint()
+    change_to(office, late_start())
+    expect gym_day(ann, 5)
+      == if is_moved { ["", "", "2B dance", ""] } else { ["2B dance", "", "", ""] }
+    expect own_clashes(ann) == [] and letters(ann).size == 2
+
+    news: Str = if is_moved {
+      "is still moved to period 3, but its usual period is free again."
+    } else {
+      "has its period back, so its clash is gone."
+    }
+
+    line = "{dance} {news} Picture day has given up that period."
+    expect letters(ann)[0] == [new_times, line]
+    wait(5m)
+    expect since.outgoing_calls("MAIL").size == 1
+    expect last_as_reply(since.outgoing_calls("MAIL ann@example.com")).contains(line)
+  })
+}
+
+test "a late start is refused whole if an event would need a dated reservation's period"
+    with scenarios, test_tabs {
+  play(() => {
+    Staffroom { office, bo, .. } = dance_on_friday()
+    reserve_once(bo, gym_on(8, 1), "Rehearsal")
+    wait_until("2027-03-08T09:05:00-06:00")
+    event = book_event(office, pictures, days(8, 8))
+    tab = office.open_tab("/settings")
+    for i, times in late_bells() {
+      tab.type("Period {i + 1} starts", "{times.starts}".first_bytes(5))
+      tab.type("Period {i + 1} ends", "{times.ends}".first_bytes(5))
+    }
+
+    tab.click("Save settings")
+    expect tab.is_visible(
+      "With these times, Picture day and Rehearsal (Bo) would both need the gym on Mon, Mar 8, in period 1."
+    )
+    expect office.send(Server.setup.current()) == usual_times()
+
+    _ = change_event(office, event, days(8, 8, periods: [2, 3, 4]))
+    tab.click("Save settings")
+    expect office.send(Server.setup.current()) == late_start()
+    expect gym_day(bo, 8) == ["Rehearsal", pictures, pictures, pictures] and letters(bo) == []
   })
 }
