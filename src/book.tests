@@ -18,7 +18,7 @@ import ./people { invited }
 import ./preview
 import ./rotation { cancel_every, reserve_every }
 import ./school { march }
-import ./setup { Settings, change_to, open_school, sample_settings }
+import ./setup { Settings, change_to, late_bells, open_school, sample_settings }
 import ./visits { Visit, redate }
 import ./week
 
@@ -47,10 +47,12 @@ data Wish { room: Room, day: MarchDay, extra_days: ExtraDays, hours: Hours }
 
 // A toggle cancels what's there, and otherwise reserves. A plain move is its own teacher's. To plan
 // an event is to book it, or to change it if it's been booked. The office does all that.
-// A visit's date is changed by its holder, unless the step names someone.
+// A visit's date is changed by its holder, unless the step names someone. A late start may be
+// saved together with a new cycle length.
 type Step =
   | toggle_closure(MarchDay)
   | toggle_cycle_length
+  | toggle_late_start(with_cycle: Bool)
   | toggle_rotating(Person, Room, Number, Row)
   | toggle_dated(Person, Room, MarchDay, Row)
   | move(Room, MarchDay, Row, Row?)
@@ -62,10 +64,10 @@ type Step =
   | let_time_pass
 
 // The school is in Chicago, so by the evening it's tomorrow in UTC.
-table Hour | periods_over: Int | minutes_to_next: Int {
-  morning  | 0                 | 185  // 7:00
-  recess   | 2                 | 535  // 10:05
-  evening  | 4                 | 720  // 19:00
+table Hour | periods_over: Int | late_periods_over: Int | minutes_to_next: Int {
+  morning  | 0                 | 0                      | 185  // 7:00
+  recess   | 2                 | 0                      | 535  // 10:05
+  evening  | 4                 | 4                      | 720  // 19:00
 }
 
 data Booking { holder: Person, title: Text, since: Int = 1 }
@@ -79,6 +81,7 @@ data Happening { title: Text, wish: Wish, spots: List<Spot> }
 data Paper {
   today: Int = 3,
   hour: Hour = :morning,
+  starts_late: Bool = false,
   cycle_length: CycleLength = 2,
   closed: Set<Int> = Set(),
   rotating: Map<(Room, Int, Int), Booking> = Map(),  // by room, number and period
@@ -109,7 +112,8 @@ fn Paper.number(self, day: Int) -> Int {
 }
 
 fn Paper.is_over(self, day: Int, period: Int) -> Bool {
-  day < @today or (day == @today and period <= @hour.periods_over)
+  periods_over = if @starts_late { @hour.late_periods_over } else { @hour.periods_over }
+  day < @today or (day == @today and period <= periods_over)
 }
 
 fn Paper.lesson(self, room: Room, day: Int, usual: Int) -> Booking? {
@@ -200,6 +204,20 @@ fn Paper.apply(edit self, step: Step, title: Text) -> Bool {
     :toggle_cycle_length => {
       @cycle_length = if @cycle_length == 2 { 3 } else { 2 }
       @renumber(before)
+    }
+    :toggle_late_start(with_cycle) => {
+      @starts_late = not @starts_late
+      if not @redraw_events() {
+        self = before
+        return false
+      }
+
+      if with_cycle {
+        @cycle_length = if @cycle_length == 2 { 3 } else { 2 }
+        @renumber(before)
+      }
+
+      @tell_of_new_times(before, tells_the_office: with_cycle)
     }
     :toggle_rotating(who, room, number, period) => {
       key: (Room, Int, Int) = (room, number, period)
@@ -327,7 +345,7 @@ fn Paper.change_date(edit self, spot: Spot, day: Int, hours: Hours) -> Bool {
 
 // ## Events on paper
 
-fn Paper.plan_event(edit self, which: Which, wish: Wish, title: Text) -> Bool {
+fn Paper.spots_to_come(self, wish: Wish) -> List<Spot> {
   var wanted = List<Spot>()
   for day in wish.day..=wish.day + wish.extra_days {
     for period in wish.hours.periods {
@@ -335,6 +353,11 @@ fn Paper.plan_event(edit self, which: Which, wish: Wish, title: Text) -> Bool {
     }
   }
 
+  wanted
+}
+
+fn Paper.plan_event(edit self, which: Which, wish: Wish, title: Text) -> Bool {
+  wanted = @spots_to_come(wish)
   is_taken = wanted.any(spot => {
     @dated.has(spot) or @events.any((other, event) => other != which and event.spots.has(spot))
   })
@@ -343,6 +366,69 @@ fn Paper.plan_event(edit self, which: Which, wish: Wish, title: Text) -> Bool {
   ended = (@events.get(which)?.spots else []).filter(spot => @is_over(spot.1, spot.2))
   @events[which] = Happening { title, wish, spots: ended + wanted }
   true
+}
+
+// Rubs out all that events have still to come, and inks in what they list. Returns false if one
+// would share a period.
+fn Paper.redraw_events(edit self) -> Bool {
+  was = copy self
+  for edit event in @canceled_events { event.spots.retain(spot => was.is_over(spot.1, spot.2)) }
+
+  var taken = @dated.keys()
+  for which, event in was.events {
+    wanted = was.spots_to_come(event.wish)
+    if wanted.any(spot => taken.has(spot)) { return false }
+    taken += wanted
+    ended = event.spots.filter(spot => was.is_over(spot.1, spot.2))
+    @events[which] = Happening { ..event, spots: ended + wanted }
+  }
+
+  true
+}
+
+fn Paper.event_at(self, spot: Spot) -> Text? {
+  (@events.values() + @canceled_events).first_where(event => event.spots.has(spot))?.title
+}
+
+// A day that has a new number is left to `renumber`.
+fn Paper.tell_of_new_times(edit self, before: Paper, tells_the_office: Bool = false) {
+  after = copy self
+  for day in after.today..12 {
+    if after.number(day) != before.number(day) { continue }
+    for room in Room.all {
+      for usual in 2..=4 {
+        lesson = after.lesson(room, day, usual) else continue
+        news = after.news_of_new_times(before, (room, day, usual))
+        if lesson.holder is not :office or tells_the_office {
+          for line in news { @tell(lesson, (room, day, usual), line) }
+        }
+
+        if after.standing(room, day, usual) is :clash
+            and before.standing(room, day, usual) is not :clash {
+          @new_clashes.retain(marked => marked != after.lesson_id(room, day, usual))
+        }
+      }
+    }
+  }
+}
+
+fn Paper.news_of_new_times(self, before: Paper, spot: Spot) -> List<Text> {
+  (room, day, usual) = spot
+  wanted = (room, day, @wanted(room, day, usual))
+  (clashed, clashes) =
+    (before.standing(room, day, usual) is :clash, @standing(room, day, usual) is :clash)
+  var news = List<Text>()
+  if clashes and not clashed {
+    news.push("{@clash_words(spot)} {@event_at(wanted) else "?"} has taken that period.")
+  } else if clashed and not clashes {
+    news.push("{@ended_words(spot)} {before.event_at(wanted) else "?"} has given up that period.")
+  }
+
+  if @moves.has(spot) and before.event_at(spot) is some(title) and @can_have(room, day, usual) {
+    news.push("{@away_words(spot)} {title} has given up that period.")
+  }
+
+  news
 }
 
 fn Paper.clashes_with(self, event: Happening) -> List<LessonId> {
@@ -368,19 +454,27 @@ fn Paper.tell_of_event(edit self, before: Paper) {
 
   for id in before.clashes().filter(id => not after.clashes().has(id)) {
     spot = (id.slot.room, id.date.day, Int(id.slot.period))
-    @tell_teacher(spot, match after.moves.get(spot) {
-      some(some(period)) => "has period {period} back, where it was moved, so its clash is gone."
-      else => "has its period back, so its clash is gone."
-    })
+    @tell_teacher(spot, after.ended_words(spot))
   }
 
-  for spot, to in after.moves {
+  for spot, _ in after.moves {
     (room, day, usual) = spot
     if after.can_have(room, day, usual) and not before.can_have(room, day, usual) {
-      what: Text = if to is some(period) { "moved to period {period}" } else { "skipped" }
-      @tell_teacher(spot, "is still {what}, but its usual period is free again.")
+      @tell_teacher(spot, after.away_words(spot))
     }
   }
+}
+
+fn Paper.ended_words(self, spot: Spot) -> Text {
+  match @moves.get(spot) {
+    some(some(period)) => "has period {period} back, where it was moved, so its clash is gone."
+    else => "has its period back, so its clash is gone."
+  }
+}
+
+fn Paper.away_words(self, spot: Spot) -> Text {
+  what: Text = if @moves[spot] is some(period) { "moved to period {period}" } else { "skipped" }
+  "is still {what}, but its usual period is free again."
 }
 
 fn Paper.clash_words(self, spot: Spot) -> Text {
@@ -551,8 +645,9 @@ fn spot_name(spot: Spot) -> Text {
 
 const chicago = "America/Chicago"
 
-fn settings_with(cycle_length: CycleLength) -> Settings {
-  Settings { ..sample_settings(), zone: chicago, cycle_length }
+fn settings_with(cycle_length: CycleLength, starts_late: Bool) -> Settings {
+  usual = Settings { ..sample_settings(), zone: chicago, cycle_length }
+  if starts_late { Settings { ..usual, bells: late_bells() } } else { usual }
 }
 
 fn Wish.span(self) -> Span {
@@ -571,7 +666,12 @@ fn send_step(clients: [TestClient], edit booked: Booked, paper: Paper, step: Ste
     } else {
       snow_day(office, day)
     }
-    :toggle_cycle_length => change_to(office, settings_with(5 - paper.cycle_length))
+    :toggle_cycle_length =>
+      change_to(office, settings_with(5 - paper.cycle_length, paper.starts_late))
+    :toggle_late_start(with_cycle) => {
+      cycle_length = if with_cycle { 5 - paper.cycle_length } else { paper.cycle_length }
+      change_to(office, settings_with(cycle_length, not paper.starts_late))
+    }
     :toggle_rotating(who, room, number, period) => {
       slot = Slot { cycle_day: number, room, period }
       if paper.rotating.has((room, number, period)) {
@@ -703,7 +803,7 @@ const opening: List<Step> = [
 // Returns the clients, at 7:00 on March 3.
 fn start_term() -> List<TestClient> {
   clients = [open_school(zone: chicago), invited("Ann").0, invited("Bo").0]
-  change_to(clients[0], settings_with(2))
+  change_to(clients[0], settings_with(2, false))
   wait(52h)
   clients
 }
@@ -820,6 +920,58 @@ test "the server agrees with a paper book about visits that change their dates" 
     ]
       + until_evening
       + [leave, :let_time_pass, leave, :change_date(none, 1, 9, :early)]
+  )
+}
+
+// At recess, periods 1 and 2 have ended unless school starts late. The steps are kept to that day,
+// March 3, on which Ann has the gym in period 2.
+type LateStep =
+  | plan(Which, is_tomorrow: Bool, Hours)
+  | cancel(Which)
+  | move(Row?)
+  | reserve(Row)
+  | toggle_times(with_cycle: Bool)
+
+fn LateStep.step(self) -> Step {
+  match self {
+    :plan(which, is_tomorrow, hours) => {
+      :plan_event(which, Wish {
+        room: :gym,
+        day: if is_tomorrow { 4 } else { 3 },
+        extra_days: 0,
+        hours,
+      })
+    }
+    :cancel(which) => :cancel_event(which)
+    :move(to) => :move(:gym, 3, 2, to)
+    :reserve(period) => :toggle_dated(:bo, :gym, 3, period)
+    :toggle_times(with_cycle) => :toggle_late_start(with_cycle)
+  }
+}
+
+test "the server agrees with a paper book through any late starts" (
+  early: [LateStep; 3],
+  later: [(LateStep, LateStep); 3],
+) with scenarios {
+  set_time_limit(5m)
+  toggle = Step.toggle_late_start(false)
+  rounds = later.flat_map(((first, second)) => [first.step(), second.step(), toggle, toggle])
+  play_term(early.map(it => it.step()) + [Step.let_time_pass] + rounds)
+}
+
+test "the server agrees with a paper book about new times that come with a new cycle"
+    with scenarios {
+  // March 3 is Day 1 or Day 3, and March 5 is Day 1 or Day 2. March 8 is Day 2 or Day 3.
+  // March 9 is Day 1 either way.
+  day = MarchDay(each(3, 5, 9))
+  wish = Wish { room: :gym, day, extra_days: 0, hours: :but_one }
+  (wait_for_recess, both) =
+    (List.filled((day - 3) * 3 + 1, Step.let_time_pass), Step.toggle_late_start(true))
+  (booking, cancel) = (Step.plan_event(:first, wish), Step.cancel_event(:first))
+  play_term(
+    [Step.toggle_rotating(:office, :gym, 2, 2)]
+      + wait_for_recess
+      + [booking, both, both, cancel, both]
   )
 }
 

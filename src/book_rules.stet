@@ -2,7 +2,7 @@
 import time { Date }
 import zone { LocalTime }
 import server/saved_state { Tx }
-import ../share/terms { LessonId, MoveId, Period, Place, PlaceId, Slot, SlotId }
+import ../share/terms { LessonId, MoveId, Period, Place, PlaceId, Slot, SlotId, Span }
 import ./book { RoomDay }
 import ./clashes
 import ./roles
@@ -364,4 +364,33 @@ pub spec fn events_spare_the_past(before: State, after: State, now: LocalTime) -
         and (now.date < date or (now.date == date and now.time < bell.ends))
     }
   }
+}
+
+// Of the periods that haven't ended, an event has just those that it lists, and a canceled one has
+// none. The harms would be two people who both expect a room, and a room that nobody can free.
+pub spec fn events_have_their_periods(db: State, now: LocalTime) -> Bool {
+  every key: PlaceId {
+    (date, _, period) = key
+    if db.school is some(school)
+        and school.bells.get(period - 1) is some(bell)
+        and (now.date < date or (now.date == date and now.time < bell.ends)) {
+      every id: Text {
+        (db.dated.row(key)?.event_id == id)
+          == (db.events.row(id) is some(event) and is_listed(event.plan.span, key))
+      }
+    }
+  }
+}
+
+spec fn is_listed(span: Span, key: PlaceId) -> Bool {
+  (date, room, period) = key
+  span.first <= date <= span.last
+    and date.weekday() <= 5
+    and room == span.room.name
+    and span.periods.has(period)
+}
+
+pub spec fn touches_an_event(before: State, after: State) -> Bool {
+  (any id: Text { after.events.row(id) != before.events.row(id) })
+    or (any key: PlaceId { changes_hands(before, after, key) })
 }

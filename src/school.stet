@@ -31,6 +31,11 @@ pub fn School.has_slot(self, slot: Slot) -> Bool {
   slot.cycle_day <= @calendar.cycle_length and slot.period <= @bells.size
 }
 
+// Whether each period ends at the same moment in both.
+pub fn School.has_times_of(self, other: School) -> Bool {
+  @zone == other.zone and @bells == other.bells
+}
+
 // A period that has been taken off the day counts as over.
 pub fn School.is_over(self, date: Date, period: Period, now: LocalTime) -> Bool {
   bell = @bells.get(period - 1) else return true

@@ -249,6 +249,19 @@ pub State is saved_state.Stored {
         book_rules.events_spare_the_past(before, after, school.local_time(tx.now))
       }
 
+      // Only new times or a change to an event could leave one with the wrong periods.
+      proved require if before.school is some(was)
+          and after.school is some(school)
+          and not school.has_times_of(was) {
+        book_rules.events_have_their_periods(after, school.local_time(tx.now))
+      }
+
+      proved require if after.school is some(school) and book_rules.touches_an_event(before, after) {
+        now = school.local_time(tx.now)
+        not book_rules.events_have_their_periods(before, now)
+          or book_rules.events_have_their_periods(after, now)
+      }
+
       proved require if after.school?.calendar == before.school?.calendar {
         book_rules.makes_no_marked_clash(before, after)
       }
