@@ -28,7 +28,8 @@
 - An event never shares a period with a lesson, a dated reservation or another event.
 - Each lesson that an event puts out is listed as a clash, and its teacher is told, unless they did it.
 - Booking an event and canceling it at once leaves every lesson where it was, moved and skipped ones included.
-- Booking, changing or canceling an event never takes or gives up a period that has ended.
+- Of the periods that haven't ended, an event has just those that it lists, and a canceled one has none.
+- An event never takes or gives up a period that has ended. When the times change, that's by the new ones.
 - In a clash, the dated reservation or the event keeps the room, for that day only. The rotating reservation keeps all its other days.
 - No lesson loses its room without being listed as a clash.
 - A lesson that has lost its room today is never handed a period that has already ended, unless the calendar changes.
@@ -93,3 +94,9 @@
 - An event is listed until its last period has ended, with how many of its clashes are unsettled, and a warning if it has no school day left.
 - A closure's preview, its notices, and the fixed dates under My lessons name an event once.
 - In all else it counts as a dated reservation of whoever booked it.
+
+### New period times, or a new time zone
+- They can make a period that had ended one that's still to come. An event that lists it then takes it at once, and one that's canceled or no longer lists it gives it up.
+- Lessons lose or regain the room as when an event is changed. Each teacher gets one notice and one email, in which each line names its event. A lesson whose period passes straight from one event to another is still a clash, so its teacher isn't told again.
+- The settings are refused whole if an event would need a period that a dated reservation has, or that another event lists too. The refusal names both.
+- If the same save changes the year or the cycle, each person still gets one notice, and so does the secretary who saved it. A lesson that stays on its date and loses the room to an event isn't marked new. One that comes to a new date is told of and marked as after any change to the calendar.

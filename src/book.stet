@@ -104,6 +104,15 @@ pub fn is_put_out(before: State, after: State, id: LessonId) -> Bool {
     and standing(after, RoomDay.of_lesson(id), id.slot.period) == some(:clash)
 }
 
+// The period in which a lesson that's on its date has the room in one book, if a dated reservation
+// or an event has it in the other.
+pub fn period_lost(db: State, other: State, id: LessonId) -> Period? {
+  day = RoomDay.of_lesson(id)
+  period = try period_held(db, day, id.slot.period)
+  if not other.dated.has(day.place(period).id()) or is_set_aside(db, id.move_id()) { return none }
+  period
+}
+
 // Whether a dated reservation that's no part of an event has this place. A move can wait for an
 // event to give up its period, but not for one of these.
 pub fn is_ordinary_dated(db: State, id: PlaceId) -> Bool {

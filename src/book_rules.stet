@@ -16,10 +16,18 @@ pub fn only_secretary_changes_school(before: State, after: State, tx: Tx) -> Boo
         or after.latest_change == before.without_ended_marks()))
 }
 
-// A dated reservation's key is its date, room and period, so to move it is to change a row.
+pub fn has_new_times(before: State, after: State) -> Bool {
+  before.school is some(was) and after.school is some(school) and not school.has_times_of(was)
+}
+
+// A dated reservation's key is its date, room and period, so to move it is to change a row. New
+// times may make an event take or give up a period.
 pub fn calendar_leaves_reservations(before: State, after: State) -> Bool {
   after.school == before.school
-    or (after.dated.all_changes(before.dated, (_, _, _) => false)
+    or (after.dated.all_changes(
+      before.dated,
+      (_, old_row, new_row) => is_retiming(before, after, old_row, new_row),
+    )
       and after.events.all_changes(before.events, (_, _, _) => false)
       and after.rotating.all_changes(before.rotating, (_, _, _) => false))
 }
@@ -53,6 +61,12 @@ pub fn only_own_dated(before: State, after: State, tx: Tx) -> Bool {
 
 fn is_events(row: Dated?) -> Bool { row?.event_id is not none }
 
+fn is_retiming(before: State, after: State, old_row: Dated?, new_row: Dated?) -> Bool {
+  has_new_times(before, after)
+    and (old_row is none or is_events(old_row))
+    and (new_row is none or is_events(new_row))
+}
+
 pub fn only_secretary_changes_events(before: State, after: State, tx: Tx) -> Bool {
   roles.is_secretary(tx.role)
     or (after.events.all_changes(before.events, (_, _, _) => false)
@@ -71,9 +85,13 @@ pub fn events_keep_their_holders(before: State, after: State, tx: Tx) -> Bool {
   })
 }
 
+// With new times, one event may take a period in the same change as another gives it up.
 pub fn events_keep_apart(before: State, after: State) -> Bool {
   after.dated.all_changes(before.dated, (_, old_row, new_row) => {
-    old_row is none or new_row is none or old_row?.event_id == new_row?.event_id
+    old_row is none
+      or new_row is none
+      or old_row?.event_id == new_row?.event_id
+      or is_retiming(before, after, old_row, new_row)
   })
 }
 
@@ -131,7 +149,7 @@ pub fn only_own_notices(before: State, after: State, tx: Tx) -> Bool {
 
 // A secretary is told what their own change to the calendar has done to their reservations.
 pub fn nobody_is_told_of_own_act(before: State, after: State, tx: Tx) -> Bool {
-  after.school != before.school
+  after.school?.calendar != before.school?.calendar
     or after.notices.all_changes(
       before.notices,
       ((user_id, _), _, row) => row is none or user_id != tx.user_id,
@@ -237,9 +255,11 @@ pub spec fn is_new_clash(before: State, after: State, today: Date, id: LessonId)
     and not book.is_clash(before, was.calendar, id)
 }
 
+// A clash isn't the calendar's doing if new times in the same change gave an event its period.
 pub spec fn marks_the_new_clashes(before: State, after: State, today: Date) -> Bool {
   after.latest_change is some(change) and every id: LessonId {
-    change.new_clashes.has(id) == is_new_clash(before, after, today, id)
+    change.new_clashes.has(id)
+      == (is_new_clash(before, after, today, id) and book.period_lost(before, after, id) is none)
   }
 }
 
@@ -293,7 +313,7 @@ pub spec fn is_marked_clash(db: State, id: LessonId) -> Bool {
 pub spec fn settles_no_clash_too_late(before: State, after: State, now: LocalTime) -> Bool {
   every id: LessonId {
     if id.date == now.date and period_regained(before, after, id) is some(period) {
-      before.school is some(school)
+      after.school is some(school)
         and school.bells.get(period - 1) is some(bell)
         and now.time < bell.ends
     }
@@ -322,19 +342,24 @@ pub spec fn settles_a_clash(before: State, after: State) -> Bool {
   any id: LessonId { period_regained(before, after, id) is not none }
 }
 
-// The period that a lesson has now, if it was a clash and the calendar and periods are as they
-// were.
+pub spec fn keeps_the_calendar(before: State, after: State) -> Bool {
+  before.school is some(was)
+    and after.school is some(school)
+    and identical(school.calendar, was.calendar)
+}
+
+// The period that a lesson has now, if it was a clash and the calendar is as it was.
 pub spec fn period_regained(before: State, after: State, id: LessonId) -> Period? {
   school = try before.school
-  if not identical(after.school, before.school) { return none }
+  if not keeps_the_calendar(before, after) { return none }
   if not book.is_clash(before, school.calendar, id) { return none }
   book.period_held(after, RoomDay.of_lesson(id), id.slot.period)
 }
 
-// It had the room and is a clash now, though the calendar and the periods are as they were.
+// It had the room and is a clash now, though the calendar is as it was.
 pub spec fn loses_its_room(before: State, after: State, id: LessonId) -> Bool {
   before.school is some(school)
-    and identical(after.school, before.school)
+    and keeps_the_calendar(before, after)
     and book.has_a_period(before, id)
     and book.is_clash(after, school.calendar, id)
 }
@@ -359,7 +384,7 @@ pub spec fn events_spare_the_past(before: State, after: State, now: LocalTime) -
   every id: PlaceId {
     (date, _, period) = id
     if changes_hands(before, after, id) {
-      before.school is some(school)
+      after.school is some(school)
         and school.bells.get(period - 1) is some(bell)
         and (now.date < date or (now.date == date and now.time < bell.ends))
     }

@@ -39,7 +39,7 @@ pub fn unsettled(db: State, calendar: Calendar, since: Date) -> List<LessonId> {
 // The lessons from `since` on that clashed, and have a period now. The calendar hasn't changed.
 pub fn ended(before: State, after: State, since: Date) -> List<LessonId> {
   claim succeeds == (before.school is not none)
-  claim if succeeds and is_sound(before) and identical(after.school, before.school) {
+  claim if succeeds and is_sound(before) and book_rules.keeps_the_calendar(before, after) {
     every id: LessonId {
       result.has(id) == (id.date >= since and period_regained(before, after, id) is not none)
     }
@@ -93,7 +93,10 @@ pub fn ended_in_time(before: State, after: State, now: LocalTime, act: Str) -> L
     }
   }
 
-  claim if succeeds and is_sound(before) { settles_no_clash_too_late(before, after, now) }
+  claim if succeeds and is_sound(before) and identical(after.school, before.school) {
+    settles_no_clash_too_late(before, after, now)
+  }
+
   claim if succeeds and is_sound(before) and identical(after.school, before.school) {
     every id: LessonId {
       result.has(id) == (id.date >= now.date and period_regained(before, after, id) is not none)

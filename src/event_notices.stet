@@ -1,7 +1,7 @@
-// What people are told when a secretary does something to an event. Each heading names the event.
+// What people are told when a secretary does something to an event. Each notice names the event.
 import time { Date }
 import server/backend { Tx }
-import ../share/terms { LessonId, Plan }
+import ../share/terms { LessonId, Period, Plan }
 import ../share/wording
 import ./access
 import ./account
@@ -88,6 +88,64 @@ pub fn send_skipped(edit db: State, edit tx: Tx, plan: Plan, ids: [LessonId]) {
   about_each(edit news, db, ids, _ => "was skipped by {by_whom}, since its day has no free period.")
   _ = news.swap_remove(tx.user_id)
   notices.send_each(edit db, edit tx, "The office skipped lessons for {wording.plan(plan)}.", news)
+}
+
+// Adds a line about each lesson whose period an event has taken or given up because of new times.
+// That may be more than one event, so each line names its own. A lesson that the same change has
+// put on another date is left to `notices.lines_for`.
+pub fn about_new_times(edit news: Map<Text, List<Text>>, before: State, after: State, today: Date) {
+  claim if before.school is not none and after.school is not none { succeeds }
+  claim every user_id: Text {
+    if (old news).has(user_id) { news.has(user_id) }
+  }
+
+  claim if succeeds and is_sound(before) and is_sound(after) {
+    every id: LessonId {
+      if id.date >= today and (is_displaced(before, after, id) or is_displaced(after, before, id)) {
+        after.rotating.row(id.slot.id()) is some(saved) and news.has(saved.holder_id)
+      }
+    }
+  }
+
+  about_each(edit news, after, displaced(before, after, today), id => {
+    title = title_at(after, id, book.period_lost(before, after, id))
+    "{notices.clash_begun(after, id)} {title} has taken that period."
+  })
+
+  about_each(edit news, after, displaced(after, before, today), id => {
+    title = title_at(before, id, book.period_lost(after, before, id))
+    "{notices.clash_ended(after, id)} {title} has given up that period."
+  })
+
+  away =
+    free_to_return(before, after, today).filter(id => not book.is_set_aside(before, id.move_id()))
+  about_each(edit news, after, away, id => {
+    "{still_away(after, id)} {title_at(before, id, id.slot.period)} has given up that period."
+  })
+}
+
+// It has a period in one book, and in the other it clashes with what has that period.
+pub spec fn is_displaced(db: State, other: State, id: LessonId) -> Bool {
+  other.school is some(school)
+    and book.is_clash(other, school.calendar, id)
+    and book.period_lost(db, other, id) is not none
+}
+
+fn displaced(db: State, other: State, today: Date) -> List<LessonId> {
+  claim succeeds == (other.school is not none)
+  claim if succeeds and is_sound(other) {
+    every id: LessonId {
+      result.has(id) == (id.date >= today and is_displaced(db, other, id))
+    }
+  }
+
+  clashes.unsettled(other, access.school(other).calendar, today)
+    .filter(id => book.period_lost(db, other, id) is not none)
+}
+
+fn title_at(db: State, id: LessonId, period: Period?) -> Text {
+  place = RoomDay.of_lesson(id).place(period else panic("the lesson has lost a period"))
+  db.dated.get(place.id())?.title else panic("an event has that period")
 }
 
 // The lessons that are moved or skipped, and whose usual periods the event has just left free.

@@ -9,11 +9,14 @@ import ./book_rules {
 }
 import ./calendar { Calendar }
 import ./clashes
+import ./event_notices
+import ./event_periods
 import ./notices
 import ./school { School }
 import ./state { CalendarChange, State }
 
-// These leave out the days that have passed. An event has at most one place in each list.
+// These leave out the days that have passed, and what new times in the same change have done to a
+// lesson that stays on its date. An event has at most one place in each list.
 pub data Effects {
   new_clashes: List<LessonId>,
   ended_clashes: List<LessonId>,
@@ -47,7 +50,8 @@ fn cannot_come_back(db: State, school: School, today: Date, id: MoveId) -> Bool 
 pub fn effects(before: State, after: State, today: Date) -> Effects {
   claim if succeeds and is_sound(before) and is_sound(after) {
     every id: LessonId {
-      result.new_clashes.has(id) == is_new_clash(before, after, today, id)
+      result.new_clashes.has(id)
+        == (is_new_clash(before, after, today, id) and book.period_lost(before, after, id) is none)
     }
   }
 
@@ -56,15 +60,19 @@ pub fn effects(before: State, after: State, today: Date) -> Effects {
   clashes_after = clashes.unsettled(after, calendar, today)
   moved = before.moves.all().keys().filter_map(LessonId.with_move_id).filter(id => id.date >= today)
   returning = moved.filter(id => is_on_its_date(calendar, id) and not is_on_its_date(was, id))
-  places = before.dated.all().keys().filter_map(Place.with_id).filter(place => place.date >= today)
+  places = after.dated.all().keys().filter_map(Place.with_id).filter(place => place.date >= today)
   Effects {
-    new_clashes: clashes_after.filter(id => not old_clashes.has(id)),
-    ended_clashes: old_clashes.filter(id => not clashes_after.has(id)),
+    new_clashes: clashes_after.filter(
+      id => not old_clashes.has(id) and book.period_lost(before, after, id) is none
+    ),
+    ended_clashes: old_clashes.filter(
+      id => not clashes_after.has(id) and book.period_lost(after, before, id) is none
+    ),
     set_aside: moved.filter(id => is_on_its_date(was, id) and not is_on_its_date(calendar, id)),
     brought_back: returning.filter(id => after.moves.has(id.move_id())),
     dropped: returning.filter(id => not after.moves.has(id.move_id())),
-    stranded: each_event_once(before, places.filter(it => has_lost_school(was, calendar, it.date))),
-    restored: each_event_once(before, places.filter(it => has_lost_school(calendar, was, it.date))),
+    stranded: each_event_once(after, places.filter(it => has_lost_school(was, calendar, it.date))),
+    restored: each_event_once(after, places.filter(it => has_lost_school(calendar, was, it.date))),
   }
 }
 
@@ -91,11 +99,19 @@ fn is_on_its_date(calendar: Calendar, id: LessonId) -> Bool {
   calendar.cycle_day(id.date) == id.slot.cycle_day
 }
 
-// Returns how many new clashes there are.
+// Returns how many new clashes there are. The school may have new times too.
 pub fn save(edit db: State, edit tx: Tx, school: School, summary: Text) -> Int {
   proved require if is_sound(db) { has_every_slot(db, school) }
   claim if succeeds { db.school is some(saved) and identical(saved, school) }
-  claim identical(db.rotating, (old db).rotating) and identical(db.dated, (old db).dated)
+  claim identical(db.rotating, (old db).rotating)
+  claim if succeeds and (old db).school is some(was) {
+    if school.has_times_of(was) {
+      identical(db.dated, (old db).dated)
+    } else {
+      event_periods.is_retimed(old db, db, school, school.local_time((old tx).now))
+    }
+  }
+
   claim if succeeds {
     is_renumbered(old db, db, school.local_time((old tx).now).date)
   }
@@ -110,12 +126,18 @@ pub fn save(edit db: State, edit tx: Tx, school: School, summary: Text) -> Int {
 
   claim if succeeds { db.latest_change?.new_clashes.size == result }
 
-  today = school.local_time(tx.now).date
+  now = school.local_time(tx.now)
+  (today, has_new_times) = (now.date, not school.has_times_of(access.school(db)))
   before = copy db
   renumber(edit db, school, today)
+  if has_new_times { event_periods.retime(edit db, school, now) }
+
   spec renumbered = db
   found = effects(before, db, today)
-  notices.send_each(edit db, edit tx, summary, notices.lines_for(db, found))
+  var news = notices.lines_for(db, found)
+  if has_new_times { event_notices.about_new_times(edit news, before, db, today) }
+
+  notices.send_each(edit db, edit tx, summary, news)
   db.latest_change = CalendarChange { summary, new_clashes: found.new_clashes }
   prove every id: LessonId {
     is_new_clash(before, db, today, id) == is_new_clash(before, renumbered, today, id)
@@ -126,15 +148,13 @@ pub fn save(edit db: State, edit tx: Tx, school: School, summary: Text) -> Int {
   found.new_clashes.size
 }
 
-// Every reservation is as it was, and so is every move and skip, unless it can't come back.
+// Every rotating reservation is as it was, and so is every move and skip, unless it can't come
+// back.
 spec fn is_renumbered(before: State, after: State, today: Date) -> Bool {
-  identical(after.rotating, before.rotating)
-    and identical(after.dated, before.dated)
-    and after.school is some(school)
-    and every id: MoveId {
-      after.moves.row(id)
-        == if cannot_come_back(before, school, today, id) { none } else { before.moves.row(id) }
-    }
+  identical(after.rotating, before.rotating) and after.school is some(school) and every id: MoveId {
+    after.moves.row(id)
+      == if cannot_come_back(before, school, today, id) { none } else { before.moves.row(id) }
+  }
 }
 
 // The harm would be a closure that's entered by mistake, and costs teachers their work. Whatever
@@ -150,6 +170,9 @@ pub proof fn a_change_that_is_taken_back_loses_nothing(
   require is_sound(start)
   require is_renumbered(start, changed, first_today)
     and is_renumbered(changed, restored, second_today)
+
+  // Only new times can make this false.
+  require identical(changed.dated, start.dated) and identical(restored.dated, start.dated)
   require start.school is some(was) and restored.school is some(school) and every date: Date {
     school.calendar.cycle_day(date) == was.calendar.cycle_day(date)
   }

@@ -9,6 +9,7 @@ import ./access
 import ./book
 import ./calendar { Calendar }
 import ./renumbering
+import ./retiming
 import ./school { Bells, School }
 import ./state { State }
 
@@ -51,10 +52,14 @@ export mutation update(
   var school = checked_school(settings.over(Settings(saved)))
   school.calendar.closures = saved.calendar.closures
   check_reservations_fit(db, school, school.local_time(tx.now).date)
-  if school.calendar == saved.calendar {
-    db.school = school
-  } else {
+  if school.calendar != saved.calendar {
     _ = renumbering.save(edit db, edit tx, school, "The school year or its cycle has changed.")
+  } else if school.zone != saved.zone {
+    retiming.save(edit db, edit tx, school, "The school's time zone has changed.")
+  } else if school.bells != saved.bells {
+    retiming.save(edit db, edit tx, school, "The period times have changed.")
+  } else {
+    db.school = school
   }
 
   Settings(school)

@@ -1,6 +1,7 @@
+import tasks
 import test_tabs { css }
 import server/scenarios { TestClient, checkpoint, last_as_reply, wait }
-import ../share/terms { LessonId }
+import ../share/terms { LessonId, Plan }
 import ./account { signed_in }
 import ./dated { gym_on, reserve_once }
 import ./events { book_event, cancel_event, change_event, days, letters, marks, own_clashes }
@@ -245,5 +246,109 @@ test "a late start is refused whole if an event would need a dated reservation's
     tab.click("Save settings")
     expect office.send(Server.setup.current()) == late_start()
     expect gym_day(bo, 8) == ["Rehearsal", pictures, pictures, pictures] and letters(bo) == []
+  })
+}
+
+test "a late start is refused if two events list a period, and hands it over once one doesn't"
+    with scenarios {
+  play(() => {
+    Staffroom { office, ann, .. } = dance_on_friday()
+    if each(false, true) { wait_until(after_first_period) }
+
+    first = book_event(office, "Assembly", days(5, 5, periods: [1, 2]))
+    wait_until("2027-03-05T09:10:00-06:00")
+    _ = book_event(office, pictures, days(5, 5, periods: [1, 3]))
+    as_it_was = (gym_day(ann, 5), letters(ann))
+    expect change_to(office, late_start()) fails e
+      and e.message.starts_with("With these times, Picture day and Assembly (School office) would")
+    expect (gym_day(ann, 5), letters(ann)) == as_it_was
+
+    // Ann hears of her clash once, whichever event first causes it.
+    cancel_event(office, first)
+    change_to(office, late_start())
+    expect gym_day(ann, 5) == [pictures, "", pictures, ""] and letters(ann).size == 1
+  })
+}
+
+test "new times leave alone the periods that have ended by them" with scenarios {
+  play(() => {
+    Staffroom { office, ann, .. } = dance_on_friday()
+    fair = book_event(office, "Book fair", days(5, 5, periods: [1, 2, 3]))
+    wait_until("2027-03-05T10:30:00-06:00")
+    cancel_event(office, fair)
+    wait_until("2027-03-05T11:00:00-06:00")
+    _ = book_event(office, pictures, days(5, 5, periods: [1, 3, 4]))
+    change_to(office, late_start())
+    expect gym_day(ann, 5) == ["Book fair", "", pictures, pictures] and letters(ann).size == 1
+  })
+}
+
+test "a new time zone can bring back yesterday, and one notice names each event" with scenarios {
+  play(() => {
+    Staffroom { office, ann, .. } = dance_on_friday()
+    reserve_every(ann, Slot { cycle_day: 4, room: :library, period: 4 }, "2B reading")
+    change_to(office, Settings { ..usual_times(), zone: "Pacific/Auckland" })
+    fair = book_event(office, "Book fair", days(4, 5, room: :library))
+
+    // It's 9:05 on March 5 in Auckland, and 10:05 on March 4 in Honolulu.
+    wait_until("2027-03-05T09:05:00+13:00")
+    cancel_event(office, fair)
+    _ = book_event(office, pictures, days(4, 5))
+    change_to(office, Settings { ..usual_times(), zone: "Pacific/Honolulu" })
+    expect gym_day(ann, 4) == ["", "", pictures, pictures]
+    expect gym_day(ann, 5) == [pictures, pictures, pictures, pictures]
+    expect letters(ann).size == 2
+      and letters(ann)[0] == [
+        "The school's time zone has changed.",
+        "{dance} now clashes, and needs another period. Picture day has taken that period.",
+        "2B reading (Library, Thu, Mar 4, period 4) has its period back, so its clash is gone. Book fair has given up that period.",
+      ]
+  })
+}
+
+test "a late start that's saved with a new cycle sends one notice, and marks just the cycle's clash"
+    with scenarios {
+  play(() => {
+    Staffroom { office, ann, bo } = dance_on_friday()
+    reserve_every(ann, gym_every(1, 2), "2B PE")
+    reserve_once(bo, gym_on(8, 2), "Rehearsal")
+    wait_until(after_first_period)
+    _ = book_event(office, pictures, days(5, 5))
+    change_to(office, Settings { ..late_start(), cycle_length: 5 })
+    expect letters(ann) == [
+      [
+        "The school year or its cycle has changed.",
+        "2B PE (Gym, Mon, Mar 8, period 2) now clashes, and needs another period.",
+        "{dance} now clashes, and needs another period. Picture day has taken that period.",
+      ],
+    ]
+    expect marks(ann) == [false, true]
+  })
+}
+
+test "a late start that also takes the day out of the year just ends its clash" with scenarios {
+  play(() => {
+    Staffroom { office, ann, .. } = dance_on_friday()
+    event = book_event(office, pictures, days(5, 5))
+    wait_until(after_first_period)
+    _ = change_event(office, event, days(10, 10))
+    change_to(office, Settings { ..late_start(), first_day: march(8) })
+    expect letters(ann)[0][1..] == ["{dance} is no longer on that date, so its clash is gone."]
+    expect gym_day(ann, 10)[0] == pictures and letters(ann).size == 2 and letters(office) == []
+  })
+}
+
+test "a late start and a booking race, and the event has all of its periods either way"
+    with scenarios {
+  play(() => {
+    (Staffroom { office, ann, .. }, (cy, _)) = (dance_on_friday(), invited("Cy", :secretary))
+    wait_until(after_first_period)
+    attempts = [
+      office.new_call(Server.setup.update(Edit.of(usual_times(), late_start()))),
+      cy.new_call(Server.events.reserve(Plan { title: pictures, span: days(5, 5) })),
+    ]
+    expect simulate(only: [], () => tasks.map_index(2, i => attempts[i].send().status()))
+      == [200, 200]
+    expect gym_day(ann, 5) == [pictures, pictures, pictures, pictures] and letters(ann).size == 1
   })
 }

@@ -229,13 +229,13 @@ pub State is saved_state.Stored {
       // A proof can only read the school's clock if the change did, as any that settles a clash
       // must.
       proved require if book_rules.is_sound(before)
-          and before.school is some(school)
+          and after.school is some(school)
           and book_rules.settles_a_clash(before, after) {
         book_rules.settles_no_clash_too_late(before, after, school.local_time(tx.now))
       }
 
       proved require if book_rules.is_sound(before)
-          and before.school is some(school)
+          and after.school is some(school)
           and book_rules.settles_a_clash(before, after) {
         book_rules.tells_of_ended_clashes(before, after, tx.user_id, school.local_time(tx.now).date)
       }
@@ -244,19 +244,18 @@ pub State is saved_state.Stored {
         book_rules.tells_of_lost_rooms(before, after, tx.user_id)
       }
 
-      proved require if before.school is some(school)
+      proved require if after.school is some(school)
           and (any id: PlaceId { book_rules.changes_hands(before, after, id) }) {
         book_rules.events_spare_the_past(before, after, school.local_time(tx.now))
       }
 
       // Only new times or a change to an event could leave one with the wrong periods.
-      proved require if before.school is some(was)
-          and after.school is some(school)
-          and not school.has_times_of(was) {
+      proved require if after.school is some(school) and book_rules.has_new_times(before, after) {
         book_rules.events_have_their_periods(after, school.local_time(tx.now))
       }
 
-      proved require if after.school is some(school) and book_rules.touches_an_event(before, after) {
+      proved require if after.school is some(school)
+          and book_rules.touches_an_event(before, after) {
         now = school.local_time(tx.now)
         not book_rules.events_have_their_periods(before, now)
           or book_rules.events_have_their_periods(after, now)

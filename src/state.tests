@@ -381,3 +381,44 @@ test "an event stays with whoever booked it, who is told if someone else changes
     expect with_notice == if event == renamed { none } else { some(rule) }
   }
 }
+
+test "new times only change an event's periods" {
+  var late = sample_school()
+  late.bells[0] = bell("08:20", "09:05")
+  if each(false, true) { late.calendar.cycle_length = 5 }
+
+  edits: List<(PlaceId, Dated?)> = [
+    (gym_on(4, 1), some(period_of("1"))),
+    (gym_on(4, 2), some(period_of("2"))),
+    (gym_on(4, 2), none),
+    (gym_on(4, 1), some(dated_for("office"))),
+    (gym_on(4, 2), some(dated_for("office"))),
+    (gym_on(4, 3), some(period_of("1"))),
+    (gym_on(4, 3), none),
+  ]
+
+  with_new_times = edits.map(((key, row)) => broken_rule_from(with_picture_day(), "office", db => {
+    db.school = late
+    if row is some(new_row) { db.dated.put(key, new_row) } else { db.dated.remove(key) }
+  }))
+
+  expect with_new_times[..3].all(it => it is none)
+  expect with_new_times[3..].all(
+    it => it == "a change to the calendar leaves every reservation as it was"
+  )
+}
+
+test "a change to the calendar alone gives an event no period" {
+  expect_refused_in_snow(db => db.dated.put(gym_on(4, 1), period_of("1")))
+}
+
+test "a secretary isn't told of their own change to the times" {
+  var late = sample_school()
+  late.bells[0] = bell("08:20", "09:05")
+  telling = broken_rule("office", db => {
+    db.school = late
+    tell(edit db, "office")
+  })
+
+  expect telling == "nobody is told of their own act, unless it changes the calendar"
+}
