@@ -493,6 +493,35 @@ test "closing a day doesn't bring up an event that was canceled during it" with 
   })
 }
 
+test "closing and reopening a day doesn't bring up an event that has left it for another"
+    with scenarios, test_tabs {
+  play(() => {
+    office = open_school(zone: chicago)
+    ann = invited("Ann").0
+    reserve_every(ann, gym_every(5, 1), "2B dance")
+    event = book_event(office, "Picture day", days(4, 4))
+    wait_until("2027-03-04T09:05:00-06:00")
+    _ = change_event(office, event, days(10, 10))
+
+    tab = office.open_tab("/calendar")
+    for (tile, button) in [("Day 4", "Close school"), ("Snow day", "Reopen school")] {
+      tab.click("Thursday, March 4: {tile}")
+      expect tab.has_text(css("dialog"), "This makes no new clashes")
+      expect tab.texts(css(".consequences li")) == []
+      tab.click(button)
+      expect letters(office) == [] and letters(ann) == []
+    }
+
+    tab.click("Wednesday, March 10: Day 2")
+    expect tab.texts(css(".consequences li"))
+      == ["Picture day (School office) stays on a closed day"]
+    tab.click("Close school")
+    expect told(office) == [
+      "Picture day (Gym, Wed, Mar 10, periods 1 to 4) is on a day with no school. It hasn't moved, so check its dates.",
+    ]
+  })
+}
+
 test "the day can't be shortened from under an event" with scenarios {
   play(() => {
     Staffroom { office, bo, .. } = busy_gym()
