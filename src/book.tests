@@ -492,8 +492,9 @@ fn Paper.tell_teacher(edit self, spot: Spot, news: Str) {
 }
 
 fn Paper.tell_of_events_days(edit self, before: Paper) {
-  for _, event in before.events {
-    days = event.spots.map(spot => spot.1).filter(day => day >= before.today)
+  for event in @events.values() {
+    (first, last) = (max(event.wish.day, before.today), event.wish.day + event.wish.extra_days)
+    days = event.spots.map(spot => spot.1).filter(day => first <= day <= last)
     name = wording.plan(Plan { title: event.title, span: event.wish.span() })
     if days.any(day => before.number(day) != 0 and @number(day) == 0) {
       @notices.push(
@@ -921,6 +922,14 @@ test "the server agrees with a paper book about visits that change their dates" 
       + until_evening
       + [leave, :let_time_pass, leave, :change_date(none, 1, 9, :early)]
   )
+}
+
+test "the server agrees with a paper book about closing a day that an event was on" (wish: Wish)
+    with scenarios {
+  set_time_limit(5m)
+  today = Wish { room: :gym, day: 3, extra_days: 1, hours: :early }
+  closures = [Step.toggle_closure(3), :toggle_closure(4), :toggle_closure(3), :toggle_closure(4)]
+  play_term([Step.plan_event(:first, today), :let_time_pass, :plan_event(:first, wish)] + closures)
 }
 
 // At recess, periods 1 and 2 have ended unless school starts late. The steps are kept to that day,

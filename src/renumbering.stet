@@ -55,6 +55,12 @@ pub fn effects(before: State, after: State, today: Date) -> Effects {
     }
   }
 
+  // The harm would be that someone looks for a new date that they don't need.
+  claim if succeeds and before.school is some(earlier) and after.school is some(later) {
+    (every place in result.stranded { loses_its_day(after, place, earlier.calendar, later.calendar) })
+      and (every place in result.restored { loses_its_day(after, place, later.calendar, earlier.calendar) })
+  }
+
   (was, calendar) = (access.school(before).calendar, access.school(after).calendar)
   old_clashes = clashes.unsettled(before, was, today)
   clashes_after = clashes.unsettled(after, calendar, today)
@@ -74,6 +80,16 @@ pub fn effects(before: State, after: State, today: Date) -> Effects {
     stranded: each_event_once(after, places.filter(it => has_lost_school(was, calendar, it.date))),
     restored: each_event_once(after, places.filter(it => has_lost_school(calendar, was, it.date))),
   }
+}
+
+// What has this place is planned for its date, which is a school day in just the first calendar.
+spec fn loses_its_day(db: State, place: Place, open: Calendar, shut: Calendar) -> Bool {
+  open.is_school_day(place.date)
+    and not shut.is_school_day(place.date)
+    and db.dated.row(place.id()) is some(saved)
+    and if saved.event_id is some(id) {
+      db.events.row(id) is some(event) and event.plan.span.first <= place.date <= event.plan.span.last
+    }
 }
 
 fn has_lost_school(was: Calendar, calendar: Calendar, date: Date) -> Bool {
