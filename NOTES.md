@@ -32,6 +32,7 @@
 - An event never takes or gives up a period that has ended. When the times change, that's by the new ones.
 - In a clash, the dated reservation or the event keeps the room, for that day only. The rotating reservation keeps all its other days.
 - No lesson loses its room without being listed as a clash.
+- Nobody is told that a reservation, lesson or event has gone, or has lost its school day, unless it has.
 - A lesson that has lost its room today is never handed a period that has already ended, unless the calendar changes.
 - Moving a lesson changes that one lesson, to a free period of the same room on the same day.
 - Every saved move or skip belongs to a rotating reservation. Canceling that drops them all, even those that are set aside.
@@ -92,7 +93,7 @@
 - For each booking, change, cancellation or use of that button, a teacher gets one notice and one email. It names the event, and each of their lessons that lost its room, got it back, was skipped, or is still moved or skipped though the event has just left its usual period free.
 - Whoever booked it is told if another secretary changes or cancels it. Nobody is told of their own act, or of a save that changes nothing.
 - An event is listed until its last period has ended, with how many of its clashes are unsettled, and a warning if it has no school day left.
-- A closure's preview, its notices, and the fixed dates under My lessons name an event once.
+- A closure's preview, its notices, and the fixed dates under My lessons name an event once. It's only said to have lost or regained a school day if that's one of its present dates.
 - In all else it counts as a dated reservation of whoever booked it.
 
 ### New period times, or a new time zone

@@ -77,8 +77,8 @@ pub fn effects(before: State, after: State, today: Date) -> Effects {
     set_aside: moved.filter(id => is_on_its_date(was, id) and not is_on_its_date(calendar, id)),
     brought_back: returning.filter(id => after.moves.has(id.move_id())),
     dropped: returning.filter(id => not after.moves.has(id.move_id())),
-    stranded: each_event_once(after, places.filter(it => has_lost_school(was, calendar, it.date))),
-    restored: each_event_once(after, places.filter(it => has_lost_school(calendar, was, it.date))),
+    stranded: left_without_school(after, places, was, calendar),
+    restored: left_without_school(after, places, calendar, was),
   }
 }
 
@@ -92,16 +92,18 @@ spec fn loses_its_day(db: State, place: Place, open: Calendar, shut: Calendar) -
     }
 }
 
-fn has_lost_school(was: Calendar, calendar: Calendar, date: Date) -> Bool {
-  was.is_school_day(date) and not calendar.is_school_day(date)
-}
+// An event has just its first such place. The periods that it keeps on a date that it has left, or
+// once it's canceled, don't count.
+fn left_without_school(db: State, places: [Place], open: Calendar, shut: Calendar) -> List<Place> {
+  claim every place in result { loses_its_day(db, place, open, shut) }
 
-// Keeps the first place of each event, unless the event has been canceled, and all the others.
-fn each_event_once(db: State, places: [Place]) -> List<Place> {
   var kept = List<Place>(), seen = Set<Text>()
   for place in places {
-    if db.dated.get(place.id())?.event_id is some(event_id) {
-      if seen.has(event_id) or not db.events.has(event_id) { continue }
+    if not open.is_school_day(place.date) or shut.is_school_day(place.date) { continue }
+    saved = db.dated.get(place.id()) else panic("these places are reserved")
+    if saved.event_id is some(event_id) {
+      span = db.events.get(event_id)?.plan.span else continue
+      if seen.has(event_id) or place.date < span.first or place.date > span.last { continue }
       _ = seen.add(event_id)
     }
 
