@@ -146,7 +146,7 @@ fn usual_times() -> Settings { Settings { ..sample_settings(), zone: chicago } }
 fn late_start() -> Settings { Settings { ..usual_times(), bells: late_bells() } }
 
 // It's before school on March 1. In the gym, Ann has period 1 of Day 5, which is March 5.
-fn dance_on_friday() -> Staffroom {
+pub fn dance_on_friday() -> Staffroom {
   people = Staffroom {
     office: open_school(zone: chicago),
     ann: invited("Ann").0,

@@ -9,8 +9,8 @@ import ./lessons { Staffroom, after_the_snow, anns_lesson, before_the_snow, move
 import ./main { play }
 import ./people { invited }
 import ./rotation { gym_every, reserve_every }
-import ./school { march }
-import ./setup { Settings, change_to, open_school, sample_settings }
+import ./school { march, wait_until }
+import ./setup { Settings, change_to, dance_on_friday, open_school, sample_settings }
 
 fn headings(tab: BrowserTab) -> Text { tab.texts(css(".day h2 > :last-child")).join(", ") }
 
@@ -315,6 +315,54 @@ test "a skipped lesson's period is offered for that date, but not for every cycl
     tab.click("Reserve Thu, Mar 4, period 2")
     tab.click("Every Day 4")
     expect tab.is_visible("Ann already has this period every Day 4.")
+  })
+}
+
+// ## A dialog, while the screen behind it moves on
+
+test "after the browser's Back, a dialog still shows its visit or lesson, until that has gone"
+    with scenarios, test_tabs {
+  play(() => {
+    Staffroom { office, ann, bo } = dance_on_friday()
+    bo.send(Server.dated.reserve(march(5), :gym, [2, 3], "Author's visit"))
+    (visit, lesson) = (bo.open_tab("/"), ann.open_tab("/"))
+    for (tab, tile) in [(visit, "2: Author's visit, Bo"), (lesson, "1: 2B dance, Ann")] {
+      tab.click("Next week")
+      tab.click("Week")
+      tab.click("Fri, Mar 5, period {tile}")
+      tab.back()
+      expect tab.has_text(css(".week-picker"), "Mar 8 – Mar 12")
+    }
+
+    expect visit.texts(css("dialog h2")) == ["Author's visit"]
+      and visit.is_visible("Change the date")
+    expect lesson.is_visible("It has the gym in period 1, as usual.")
+
+    cancel_once(office, gym_on(5, 2))
+    snow_day(office, 2)
+    wait(15s)
+    expect visit.is_visible("This reservation has been canceled, or given a new date.")
+    expect lesson.is_visible("This lesson is no longer on Friday, March 5.")
+  })
+}
+
+test "a half-filled form for a visit's date lasts through Friday's midnight"
+    with scenarios, test_tabs {
+  play(() => {
+    Staffroom { office, bo, .. } = dance_on_friday()
+    bo.send(Server.dated.reserve(march(5), :gym, [2, 3], "Author's visit"))
+    snow_day(office, 5)
+    wait_until("2027-03-05T23:58:00-06:00")
+    tab = bo.open_tab("/")
+    tab.click("Fri, Mar 5, period 2: Author's visit, Bo")
+    tab.click("Change the date")
+    tab.type("New date", "2027-03-09")
+    wait(5m + 10s)
+    expect tab.has_text(css(".week-picker"), "Mar 8 – Mar 12")
+    expect tab.is_visible("New date") and tab.value("New date") == "2027-03-09"
+    tab.click("Save the new date")
+    expect gym_day(bo, 9) == ["", "Author's visit", "Author's visit", ""]
+    expect gym_day(bo, 5) == ["", "", "", ""]
   })
 }
 
