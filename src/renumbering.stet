@@ -57,8 +57,12 @@ pub fn effects(before: State, after: State, today: Date) -> Effects {
 
   // The harm would be that someone looks for a new date that they don't need.
   claim if succeeds and before.school is some(earlier) and after.school is some(later) {
-    (every place in result.stranded { loses_its_day(after, place, earlier.calendar, later.calendar) })
-      and (every place in result.restored { loses_its_day(after, place, later.calendar, earlier.calendar) })
+    (every place in result.stranded {
+      loses_its_day(after, place, earlier.calendar, later.calendar)
+    })
+      and (every place in result.restored {
+        loses_its_day(after, place, later.calendar, earlier.calendar)
+      })
   }
 
   (was, calendar) = (access.school(before).calendar, access.school(after).calendar)
@@ -88,7 +92,8 @@ spec fn loses_its_day(db: State, place: Place, open: Calendar, shut: Calendar) -
     and not shut.is_school_day(place.date)
     and db.dated.row(place.id()) is some(saved)
     and if saved.event_id is some(id) {
-      db.events.row(id) is some(event) and event.plan.span.first <= place.date <= event.plan.span.last
+      db.events.row(id) is some(event)
+        and event.plan.span.first <= place.date <= event.plan.span.last
     }
 }
 
