@@ -5,6 +5,7 @@ import ../share/terms { CycleLength }
 import ./agenda
 import ./closures { snow_day, undo_snow_day }
 import ./dated { cancel_once, gym_on, reserve_once }
+import ./events { book_event, days }
 import ./lessons { Staffroom, after_the_snow, anns_lesson, before_the_snow, move_lesson }
 import ./main { play }
 import ./people { invited }
@@ -364,6 +365,65 @@ test "a half-filled form for a visit's date lasts through Friday's midnight"
     expect gym_day(bo, 9) == ["", "Author's visit", "Author's visit", ""]
     expect gym_day(bo, 5) == ["", "", "", ""]
   })
+}
+
+// Each kind of dialog that can say that its subject has gone. It's opened from the screen that
+// `link` leads to, and Back leads to another part of that screen, at `earlier`.
+table Subject | earlier: Href            | link: Str  | opener: Str                                 | words: Str {
+  visit       | "/?date=2027-03-08"      | "Week"     | "Fri, Mar 5, period 4: Poet, Bo"            | "Reserved by Bo"
+  lesson      | "/?room=library"         | "Week"     | "Fri, Mar 5, period 1: 2B dance, Ann"       | "Reserved by Ann"
+  event       | "/?room=library"         | "Week"     | "Fri, Mar 5, period 2: Fair, School office" | "Booked by School office"
+  rotating    | "/rotation?room=library" | "Rotation" | "Day 5, period 1: 2B dance, Ann"            | "Reserved by Ann"
+  clash       | "/clashes?q=PE"          | "Clashes"  | "Settle 2B PE, Fri, Mar 5, Gym, period 2"   | "Fair (School office) has the gym"
+}
+
+// None of these cancels anything, but the calendar may take a lesson off March 5.
+type Upset = back | midnight | shorter_day | calendar(CalendarStep)
+
+fn upset_a_dialog(subject: Subject, upsets: [Upset]) {
+  play(() => {
+    Staffroom { office, ann, bo } = dance_on_friday()
+    reserve_every(ann, gym_every(5, 2), "2B PE")
+    reserve_once(bo, gym_on(5, 4), "Poet")
+    _ = book_event(office, "Fair", days(5, 5, periods: [2]))
+    wait_until("2027-03-05T23:56:00-06:00")
+    tab = office.open_tab(subject.earlier)
+    tab.click(css("nav a", text: subject.link))
+    tab.click(subject.opener)
+    for i, upset in upsets {
+      settings = office.send(Server.setup.current()) else panic("it's set up")
+      _ = match upset {
+        :back => if not upsets[..i].has(:back) { tab.back() }
+        :midnight => wait(6m)
+        :shorter_day => change_to(office, Settings { ..settings, bells: settings.bells[..3] })
+        :calendar(step) => take_step(office, step)
+      } catch e {
+        expect e.kind is :invalid
+      }
+
+      wait(15s)
+      friday = office.send(Server.closures.year()).days.first_where(it => it.date == march(5))
+      has_gone = subject is :lesson | :clash and friday?.kind != some(:school(5))
+      expect tab.has_text(css("dialog"), subject.words) != has_gone
+    }
+  })
+}
+
+test "whatever happens behind a dialog, it only says that its subject has gone if it has" (
+  subject: Subject,
+  upsets: [Upset; 3],
+) with scenarios, test_tabs {
+  set_time_limit(5m)
+  upset_a_dialog(subject, upsets)
+}
+
+// A quick run draws few cases, and the last two steps here leave March 5 out of every week.
+test "each kind of dialog lasts through midnight, Back, a shorter day and a later year"
+    with scenarios, test_tabs {
+  set_time_limit(5m)
+  upset_a_dialog(Subject.all[each(0..5)], [
+    :midnight, :back, :shorter_day, :calendar(:start_on(15)),
+  ])
 }
 
 // ## The reserve dialog, while the calendar changes
