@@ -68,6 +68,7 @@
 - The book opens on the week that's under way, or on a weekend the coming one. Once the year is over, it opens on the year's last week.
 - The weeks run from the year's first day to its last, and further if a dated reservation that's still to come was left outside the year.
 - An open reserve dialog follows its date's number and keeps its title. While the date has no school, it says so and offers nothing.
+- An open dialog stays on its reservation, lesson or clash, with what was entered, when Back or midnight changes the screen behind it.
 - One person may hold both rooms at once. The free periods that they're offered say when they have the other room.
 - The cycle or the day can't be shortened while a reservation or an event needs the part that would go.
 - On a phone the week's rows are all one height, so long titles and reasons are cut short there.

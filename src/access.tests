@@ -29,7 +29,9 @@ test "each route keeps users apart" with scenarios {
     :shared("/_calls/reset/*"),
     :shared("/_calls/clashes/report"),
     :shared("/_calls/closures/year"),
+    :shared("/_calls/dated/at"),
     :shared("/_calls/event_list/*"),
+    :shared("/_calls/lessons/one"),
     :shared("/_calls/rotation/board"),
     :shared("/_calls/rotation/outlook"),
     :shared("/_calls/visits/offer"),
@@ -38,7 +40,7 @@ test "each route keeps users apart" with scenarios {
     // A refusal names a reservation's holder, as the timetable does.
     :shared_reply("/_calls/dated/cancel"),
     :shared_reply("/_calls/dated/rename"),
-    :shared_reply("/_calls/lessons/*"),
+    :shared_reply("/_calls/lessons/move"),
     :shared_reply("/_calls/rotation/*"),
     :shared_reply("/_calls/visits/change_date"),
   ])
@@ -50,8 +52,10 @@ test "a visitor can't read what the teachers share, or reserve anything" with sc
     for call in [
       visitor.new_call(Server.clashes.report()),
       visitor.new_call(Server.closures.year()),
+      visitor.new_call(Server.dated.at(gym_on(5, 2))),
       visitor.new_call(Server.event_list.coming()),
       visitor.new_call(Server.event_list.one("1")),
+      visitor.new_call(Server.lessons.one(LessonId { date: march(4), slot })),
       visitor.new_call(Server.rotation.board(:gym)),
       visitor.new_call(Server.rotation.outlook(slot)),
       visitor.new_call(Server.visits.offer(gym_on(5, 2), march(9))),

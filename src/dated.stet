@@ -13,6 +13,14 @@ import ./state { Dated, State }
 
 pub data Reservation { key place: Place, label: Label }
 
+// This is none if it has gone, even if an event has taken its place.
+export query at(user: User, db: State, place: Place) -> Label? {
+  claim succeeds and (result is not none) == book.is_ordinary_dated(db, place.id())
+
+  label = try access.dated_label(db, user, place)
+  if label.event_id is none { label } else { none }
+}
+
 // Reserves all of the periods or none of them.
 export mutation reserve(
   edit db: State,

@@ -1,7 +1,7 @@
 // Single lessons of a rotating reservation: where one stands, and moving or skipping it.
 import calls { Seen }
 import zone { LocalTime }
-import server/backend { Tx, User }
+import server/backend { Now, Tx, User }
 import ../share/terms { Bell, Label, LessonId, Period, Place, Room, Standing, Title }
 import ./access
 import ./account
@@ -25,6 +25,17 @@ pub data Lesson {
   rival_period: Period,  // its usual period, or the one that it was moved to if it clashes there
   may_move: Bool,
   offers: List<Offer>,  // This is empty unless `may_move`.
+}
+
+// This is none if the lesson isn't on that date, whether or not the date has passed.
+export query one(user: User, db: State, now: Now, id: LessonId) -> Lesson? {
+  claim if db.school is some(saved) {
+    succeeds and result?.standing == book.standing_under(db, saved.calendar, id)
+  }
+
+  school = access.school(db)
+  if school.calendar.cycle_day(id.date) != id.slot.cycle_day { return none }
+  describe(db, user, school.local_time(now), RoomDay.of_lesson(id), id.slot.period)
 }
 
 pub fn describe(db: State, user: User, now: LocalTime, day: RoomDay, usual: Period) -> Lesson? {

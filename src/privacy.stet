@@ -4,12 +4,14 @@ import time { Date }
 import server/backend { Now, Staff, User }
 import server/private_rows { Private }
 import server/store
-import ../share/terms { Place, Room, Slot, Span }
+import ../share/terms { LessonId, Place, Room, Slot, Span }
 import ./account
 import ./agenda
 import ./clashes
 import ./closures { Closure }
+import ./dated
 import ./event_list
+import ./lessons
 import ./preview
 import ./rotation
 import ./setup
@@ -120,6 +122,29 @@ pub fn week_hides_notices(
   claim result
 
   is_same_reply(edit db, others, it => week.around(user, it, now, room, date))
+}
+
+pub fn dated_hides_notices(
+  edit db: State,
+  others: Notices,
+  user: User,
+  place: Place,
+) -> ProofOnly<Bool> fails nothing {
+  claim result
+
+  is_same_reply(edit db, others, it => dated.at(user, it, place))
+}
+
+pub fn lesson_hides_notices(
+  edit db: State,
+  others: Notices,
+  user: User,
+  now: Now,
+  id: LessonId,
+) -> ProofOnly<Bool> fails nothing {
+  claim result
+
+  is_same_reply(edit db, others, it => lessons.one(user, it, now, id))
 }
 
 pub fn visit_hides_notices(

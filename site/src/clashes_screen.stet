@@ -6,6 +6,7 @@ import extra/data_table { DataTable }
 import ../../share/terms { CycleDay, LessonId, Period, Room, Slot }
 import ../../share/wording
 import ../../src/clashes { Clash }
+import ../../src/lessons
 import ./lesson_mover { ThisLesson }
 import ./parts { TitledDialog }
 import ./shell { Shell }
@@ -112,9 +113,14 @@ view ClashesScreen() at "/clashes" in Shell {
   }
 }
 
-// It finds its lesson in the latest list, so that it follows other people's changes.
+// It asks for its lesson itself, since the list drops a clash at midnight, settled or not.
 view ClashDialog(id: LessonId, clashes: List<Clash>, on.close) {
-  live found = clashes.first_where(clash => clash.lesson.id == id)?.lesson
+  live latest = Server.lessons.one(id)
+  live found = match @latest {
+    none => clashes.first_where(clash => clash.lesson.id == id)?.lesson
+    some(some(lesson)) if lesson.standing is :clash or lesson.rival is not none => some(lesson)
+    some(_) => none
+  }
 
   <TitledDialog
     title={

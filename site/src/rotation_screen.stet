@@ -10,9 +10,8 @@ import ./timetable { FreeTile, HeldTile, RoomTabs, Timetable }
 
 view RotationScreen(edit room: Room = :gym) at "/rotation" in Shell {
   live board = await Server.rotation.board(@room)
-  live cells = @board.columns.flat_map(column => column.cells)
   var reserving: Slot? = none
-  var viewing: Slot? = none
+  var viewing: Reservation? = none
 
   <title>"Rotation"</title>
   <header>
@@ -32,20 +31,28 @@ view RotationScreen(edit room: Room = :gym) at "/rotation" in Shell {
   if @reserving is some(slot) {
     <ReserveDialog slot={slot} on.close={@reserving = none}/>
   }
-  if @viewing is some(slot) {
-    found = @cells.first_where(cell => cell.slot == slot)?.label
-    <TitledDialog
-      title={found?.title else "Reservation"}
-      subtitle={wording.slot(slot)}
-      on.close={@viewing = none}
-    >
-      if found is some(label) {
-        <RotatingDetails reservation={Reservation { slot, label }} on.done={@viewing = none}/>
-      } else {
-        <Gone/>
-      }
-    </TitledDialog>
+  if @viewing is some(pressed) { <HeldDialog pressed={pressed} on.close={@viewing = none}/> }
+}
+
+// It asks for its own room's board, since Back may take the screen to the other room.
+view HeldDialog(pressed: Reservation, on.close) {
+  live latest = Server.rotation.board(pressed.slot.room)
+  live found = match @latest {
+    none => some(pressed.label)
+    some(board) => board.columns.flat_map(column => column.cells).first_where(cell => cell.slot == pressed.slot)?.label
   }
+
+  <TitledDialog
+    title={@found?.title else "Reservation"}
+    subtitle={wording.slot(pressed.slot)}
+    on.close={on.close()}
+  >
+    if @found is some(label) {
+      <RotatingDetails reservation={Reservation { ..pressed, label }} on.done={on.close()}/>
+    } else {
+      <Gone/>
+    }
+  </TitledDialog>
 }
 
 view ReserveDialog(slot: Slot, on.close) {
@@ -60,7 +67,7 @@ view ReserveDialog(slot: Slot, on.close) {
   </TitledDialog>
 }
 
-view CycleColumn(column: Column, on.reserve: Slot, on.view: Slot) {
+view CycleColumn(column: Column, on.reserve: Slot, on.view: Reservation) {
   <div class="day">
     <h2>
       <DayBadge number={column.cycle_day}/>
@@ -69,7 +76,7 @@ view CycleColumn(column: Column, on.reserve: Slot, on.view: Slot) {
     for cell in column.cells {
       time = "Day {column.cycle_day}, period {cell.slot.period}"
       if cell.label is some(label) {
-        <HeldTile time={time} label={label} on.click={on.view(cell.slot)}></HeldTile>
+        <HeldTile time={time} label={label} on.click={on.view(Reservation { slot: cell.slot, label })}></HeldTile>
       } else {
         <FreeTile time={time} on.click={on.reserve(cell.slot)}/>
       }

@@ -2,6 +2,7 @@
 import icons { Icon }
 import ../../share/terms { Day }
 import ../../share/wording
+import ../../src/dated { Reservation }
 import ../../src/lessons { Lesson }
 import ../../src/week { Cell, Column }
 import ./parts { DayBadge }
@@ -40,13 +41,13 @@ view WeekCell(cell: Cell, day: Day, on.open: Opened) {
         </span>
       </HeldTile>
     } else if cell.dated is some(label) {
-      <HeldTile time={@time} label={label} class="dated" on.click={on.open(:dated(cell.place))}>
+      <HeldTile time={@time} label={label} class="dated" on.click={on.open(:dated(Reservation { place: cell.place, label }))}>
         <span class="tag">
           <Icon name={icons.pin}/>if @is_open { "This date only" } else { "School is closed" }
         </span>
       </HeldTile>
     } else if cell.lesson is some(lesson) {
-      <HeldTile time={@time} label={lesson.label} on.click={on.open(:lesson(lesson.id))}>
+      <HeldTile time={@time} label={lesson.label} on.click={on.open(:lesson(lesson))}>
         if lesson.standing is :moved(_) {
           <span class="tag">
             <Icon name={icons.arrow_up_down}/>"From period {lesson.id.slot.period}"
@@ -59,7 +60,7 @@ view WeekCell(cell: Cell, day: Day, on.open: Opened) {
       <div class="tile blank"></div>
     }
     if cell.absent is some(lesson) {
-      <AbsentNote lesson={lesson} on.click={on.open(:lesson(lesson.id))}/>
+      <AbsentNote lesson={lesson} on.click={on.open(:lesson(lesson))}/>
     }
   </div>
 }

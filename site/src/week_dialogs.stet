@@ -1,10 +1,12 @@
-// What a tile of the week opens. Each dialog finds its subject in the latest week, so that it
-// follows other people's changes.
-import ../../share/terms { LessonId, Place, Slot }
+// What a tile of the week opens. Each dialog asks the server for its subject, so that it follows
+// other people's changes, whichever week the screen moves on to. Until the answer comes, it shows
+// what the tile had.
+import ../../share/terms { Place, Slot }
 import ../../share/wording
 import ../../src/dated
+import ../../src/lessons { Lesson }
 import ../../src/rotation
-import ../../src/week { Cell, Column }
+import ../../src/week { Column }
 import ./event_dialog { EventDialog }
 import ./lesson_mover { ThisLesson }
 import ./parts { TitledDialog }
@@ -12,16 +14,14 @@ import ./reservation_dialogs { DatedDetails, RotatingDetails }
 import ./reserve_forms { DatedForm, RotatingForm }
 import ./visit_form { ChangeDate }
 
-pub type Opened = free(Place) | dated(Place) | event(Text) | lesson(LessonId)
+pub type Opened = free(Place) | dated(dated.Reservation) | event(Text) | lesson(Lesson)
 
 pub view WeekDialog(opened: Opened, columns: List<Column>, on.close) {
-  live cells = columns.flat_map(column => column.cells)
-
   match opened {
     :free(place) => <ReserveDialog place={place} columns={columns} on.close={on.close()}/>
-    :dated(place) => <DatedDialog place={place} cells={@cells} on.close={on.close()}/>
+    :dated(pressed) => <DatedDialog pressed={pressed} on.close={on.close()}/>
     :event(id) => <EventDialog id={id} on.close={on.close()}/>
-    :lesson(id) => <LessonDialog id={id} cells={@cells} on.close={on.close()}/>
+    :lesson(pressed) => <LessonDialog pressed={pressed} on.close={on.close()}/>
   }
 }
 
@@ -61,25 +61,25 @@ view ReserveDialog(place: Place, columns: List<Column>, on.close) {
   </TitledDialog>
 }
 
-view DatedDialog(place: Place, cells: List<Cell>, on.close) {
-  // An event may take the place once its reservation has been canceled.
-  live found =
-    cells.first_where(cell => cell.place == place and cell.dated?.event_id is none)?.dated
+view DatedDialog(pressed: dated.Reservation, on.close) {
+  live place = pressed.place
+  live latest = Server.dated.at(pressed.place)
+  live found = @latest else some(pressed.label)
   var is_changing_date = false
 
   <TitledDialog
     title={@found?.title else "Reservation"}
-    subtitle={wording.place(place)}
+    subtitle={wording.place(@place)}
     on.close={on.close()}
   >
     match @found {
       none => <p>"This reservation has been canceled, or given a new date."</p>
       some(label) if @is_changing_date and label.is_mine => <ChangeDate
-        place={place}
+        place={@place}
         on.done={await on.close()}
       />
       some(label) => <DatedDetails
-        reservation={dated.Reservation { place, label }}
+        reservation={dated.Reservation { place: @place, label }}
         on.change_date={@is_changing_date = true}
         on.done={on.close()}
       />
@@ -87,24 +87,23 @@ view DatedDialog(place: Place, cells: List<Cell>, on.close) {
   </TitledDialog>
 }
 
-view LessonDialog(id: LessonId, cells: List<Cell>, on.close) {
-  live found = (
-    cells.filter_map(cell => cell.lesson) + cells.filter_map(cell => cell.absent)
-  ).first_where(lesson => lesson.id == id)
+view LessonDialog(pressed: Lesson, on.close) {
+  live latest = Server.lessons.one(pressed.id)
+  live found = @latest else some(pressed)
 
   <TitledDialog
     title={@found?.label.title else "Lesson"}
-    subtitle={wording.slot(id.slot)}
+    subtitle={wording.slot(pressed.id.slot)}
     on.close={on.close()}
   >
     if @found is some(lesson) {
       <ThisLesson lesson={lesson} on.done={on.close()}/>
       <RotatingDetails
-        reservation={rotation.Reservation { slot: id.slot, label: lesson.label }}
+        reservation={rotation.Reservation { slot: lesson.id.slot, label: lesson.label }}
         on.done={on.close()}
       />
     } else {
-      <p>"This lesson is no longer on {wording.long_date(id.date)}."</p>
+      <p>"This lesson is no longer on {wording.long_date(pressed.id.date)}."</p>
     }
   </TitledDialog>
 }
