@@ -2,6 +2,7 @@ import calls { Edit }
 import tasks
 import test_tabs { BrowserTab, css }
 import server/scenarios { TestClient, becomes_true, checkpoint, kill, last_as_reply, start, wait }
+import ../share/terms { Slot }
 import ./closures { snow_day, undo_snow_day }
 import ./dated { cancel_once, gym_on, reserve_once }
 import ./events { book_event, cancel_event, days, letters, marks, own_clashes }
@@ -291,6 +292,29 @@ test "each date offers just its free periods, with the old ones ticked" with sce
     tab.click("Period 4")
     tab.click("Save the new date")
     expect gym_day(bo, 4) == [author, "2B PE", author, author] and gym_day(bo, 5) == free_day
+  })
+}
+
+test "both forms say in which period someone has the other room, which they can still choose"
+    with scenarios, test_tabs {
+  play(() => {
+    Staffroom { ann, bo, .. } = author_expected()
+    reserve_every(bo, Slot { cycle_day: 1, room: :library, period: 2 }, "4A reading")
+    warned: List<Text> = ["Period 1", "Period 2 You have 4A reading", "Period 3", "Period 4"]
+    plain: List<Text> = ["Period 1", "Period 2", "Period 3", "Period 4"]
+    for (user, labels) in [(bo, warned), (ann, plain)] {
+      reserving = user.open_tab("/?date=2027-03-09")
+      reserving.click("Reserve Tue, Mar 9, period 1")
+      expect reserving.texts(css(".periods label")) == labels
+      expect labels.map(label => reserving.is_checked(label)) == [true, false, false, false]
+      reserving.close()
+    }
+
+    tab = open_form(bo)
+    tab.type("New date", "2027-03-09")
+    expect boxes(tab) == "1 2 You have 4A reading* 3* 4"
+    tab.click("Save the new date")
+    expect gym_day(bo, 9) == ["", author, author, ""]
   })
 }
 
