@@ -14,6 +14,7 @@ import ./school { bell, chicago, march, wait_until }
 import ./setup { Settings, change_to, open_school, sample_settings }
 import ./week { gym_day }
 import ./agenda
+import ./week
 
 const author = "Author's visit"
 const free_day: List<Text> = ["", "", "", ""]
@@ -315,6 +316,69 @@ test "both forms say in which period someone has the other room, which they can 
     expect boxes(tab) == "1 2 You have 4A reading* 3* 4"
     tab.click("Save the new date")
     expect gym_day(bo, 9) == ["", author, author, ""]
+  })
+}
+
+type Row = Int where 1 <= it <= 4
+
+// These change who has the library on March 9, which is Day 1, or Day 6 after a snow day.
+type LibraryStep =
+  | every_cycle(is_bos: Bool, is_day_one: Bool, Row)
+  | once(is_bos: Bool, Row)
+  | move(Row, Row?)
+  | event(Row)
+  | snow
+
+fn take_step(people: Staffroom, step: LibraryStep, title: Title) {
+  match step {
+    :every_cycle(is_bos, is_day_one, period) => {
+      slot = Slot { cycle_day: if is_day_one { 1 } else { 6 }, room: :library, period }
+      reserve_every(if is_bos { people.bo } else { people.ann }, slot, title)
+    }
+    :once(is_bos, period) => {
+      place = Place { date: march(9), room: :library, period }
+      reserve_once(if is_bos { people.bo } else { people.ann }, place, title)
+    }
+    :move(period, to) => if library_cells(people.office)[period - 1].lesson is some(lesson) {
+      move_lesson(people.office, lesson.id, lesson.standing, to.map(it => Period(it)))
+    }
+    :event(period) => {
+      _ = book_event(people.office, title, days(9, 9, periods: [period], room: :library))
+    }
+    :snow => snow_day(people.office, 2)
+  }
+}
+
+fn library_cells(user: TestClient) -> List<week.Cell> {
+  user.send(Server.week.around(:library, march(9))).columns[1].cells
+}
+
+test "whoever has the other room, each open form that offers periods says just what's theirs" (
+  steps: [LibraryStep; 6],
+) with scenarios, test_tabs {
+  set_time_limit(5m)
+  play(() => {
+    people = author_expected()
+    (changing, reserving) = (open_form(people.bo), people.bo.open_tab("/?date=2027-03-09"))
+    changing.type("New date", "2027-03-09")
+    reserving.click("Reserve Tue, Mar 9, period 1")
+    for i, step in steps {
+      // A step that makes no sense, such as taking a period twice, is refused.
+      _ = take_step(people, step, Title("Class {i}")) catch e { expect e.kind is :invalid }
+      wait(15s)
+      labels = library_cells(people.bo).map(cell => {
+        held = cell.dated else cell.lesson?.label
+        warning: Text = if held is some(label) and label.is_mine {
+          " You have {label.title}"
+        } else {
+          ""
+        }
+
+        "Period {cell.place.period}{warning}"
+      })
+
+      for tab in [changing, reserving] { expect tab.texts(css(".periods label")) == labels }
+    }
   })
 }
 
