@@ -69,7 +69,7 @@
 - The weeks run from the year's first day to its last, and further if a dated reservation that's still to come was left outside the year.
 - An open reserve dialog follows its date's number and keeps its title. While the date has no school, it says so and offers nothing.
 - An open dialog stays on its reservation, lesson or clash, with what was entered, when Back or midnight changes the screen behind it.
-- One person may hold both rooms at once. The free periods that they're offered say when they have the other room.
+- One person may hold both rooms at once. The free periods that they're offered, for a lesson, a visit's new date or a new dated reservation, say what they have in the other room. Such a period can still be chosen, and starts ticked if it would have anyway.
 - The cycle or the day can't be shortened while a reservation or an event needs the part that would go.
 - On a phone the week's rows are all one height, so long titles and reasons are cut short there.
 - A disabled person's reservations stay until the secretary cancels them.

@@ -111,6 +111,7 @@ dialog.titled .dismiss { margin: 0; position: absolute; inset-block-start: .75re
 /* Reserving and moving */
 .kinds { display: grid; grid-template-columns: 1fr 1fr; width: 100% }
 fieldset.periods { display: flex; flex-flow: row wrap; gap: .5rem 1.25rem }
+fieldset.periods .warning { overflow-wrap: anywhere }
 .cancel { justify-self: start; align-self: start; color: var(--destructive) }
 .this-lesson { outline: none; --gap: .6rem; padding: 1rem; border-radius: var(--radius); background: var(--muted) }
 .offers { display: flex; flex-wrap: wrap; gap: .5rem; align-items: center }

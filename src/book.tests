@@ -726,7 +726,7 @@ fn send_step(clients: [TestClient], edit booked: Booked, paper: Paper, step: Ste
 fn expect_same_form(holder: TestClient, paper: Paper, spot: Spot, day: Int) -> Visit {
   place = Place { date: march(spot.1), room: spot.0, period: spot.2 }
   match holder.send(Server.visits.offer(place, march(day))) {
-    :free(periods) => expect periods.map(it => Int(it)) == paper.offered(spot, day)
+    :free(offers) => expect offers.map(it => Int(it.period)) == paper.offered(spot, day)
     :refused(_) => expect paper.offered(spot, day).is_empty()
   }
 

@@ -14,7 +14,7 @@ import ./roles
 import ./school { School }
 import ./state { Move, State }
 
-// A free period that a lesson can move to. `busy_with` is what its teacher has in the other room.
+// A free period that someone can take. `busy_with` is what they have in the other room then.
 pub data Offer { key period: Period, bell: Bell, busy_with: Title? }
 
 pub data Lesson {
@@ -83,7 +83,7 @@ fn keeper_label(db: State, user: User, day: RoomDay, period: Period) -> Label? {
   }
 }
 
-fn offers(db: State, teacher_id: Str, now: LocalTime, day: RoomDay) -> List<Offer> {
+pub fn offers(db: State, teacher_id: Str, now: LocalTime, day: RoomDay) -> List<Offer> {
   claim if succeeds
       and db.school is some(saved)
       and saved.calendar.cycle_day(day.date) == day.cycle_day {

@@ -11,6 +11,7 @@ import ./book { RoomDay }
 import ./book_rules { is_sound }
 import ./clashes
 import ./dated
+import ./lessons
 import ./notices
 import ./state { Dated, State }
 
@@ -24,13 +25,13 @@ export query at(user: User, db: State, place: Place) -> Visit? {
   visit_of(db, place, try db.dated.get(place.id()))
 }
 
-pub type Offer = refused(Text) | free(List<Period>)
+pub type Offer = refused(Text) | free(List<lessons.Offer>)
 
 // The periods of `date` that a visit at this place could have.
-export query offer(_: User, db: State, now: Now, place: Place, date: Date) -> Offer {
+export query offer(user: User, db: State, now: Now, place: Place, date: Date) -> Offer {
   claim if db.school is some(saved) {
     succeeds and every period: Period {
-      (result is :free(periods) and periods.has(period))
+      (result is :free(offers) and offers.any(it => it.period == period))
         == can_take(db, place, date, period, saved.local_time(now))
     }
   }
@@ -38,13 +39,10 @@ export query offer(_: User, db: State, now: Now, place: Place, date: Date) -> Of
   school = access.school(db)
   local = school.local_time(now)
   if date == place.date { return :refused(same_date) }
-  if not school.calendar.is_school_day(date) { return :refused("There's no school that day.") }
+  day = RoomDay.on(school.calendar, date, place.room)
+    else return :refused("There's no school that day.")
   if date < local.date { return :refused("That day has passed.") }
-  free = school.periods().filter(period => {
-    book.is_free(db, Place { date, room: place.room, period })
-      and not school.is_over(date, period, local)
-  })
-
+  free = lessons.offers(db, user.id, local, day)
   if free.is_empty() {
     return :refused("The {place.room.name} has no free period left that day.")
   }

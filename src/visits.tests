@@ -492,6 +492,7 @@ test "the form fits a phone, with the longest title and day" with scenarios, tes
     bells = List.filled_by(12, i => bell("{10 + i}:00", "{10 + i}:45"))
     change_to(office, Settings { ..sample_settings(), bells })
     office.send(Server.dated.reserve(march(5), :gym, [1, 2, 4, 5, 7, 8, 10, 12], Title(title)))
+    reserve_once(office, Place { date: march(10), room: :library, period: 3 }, Title(title))
     tab = office.open_tab("/")
     tab.resize(360, 740)
     tab.click("Fri, Mar 5, period 1: {title}, School office")

@@ -5,7 +5,7 @@ import server/backend { Now, User }
 import ../share/terms { Bell, Day, Label, Period, Place, Room }
 import ./access
 import ./book { RoomDay }
-import ./lessons { Lesson }
+import ./lessons { Lesson, Offer }
 import ./state { State }
 
 pub data Cell {
@@ -16,7 +16,8 @@ pub data Cell {
   is_over: Bool,
 }
 
-pub data Column { day: Day, cells: List<Cell> }
+// `offers` has the periods that whoever is asking could reserve.
+pub data Column { day: Day, cells: List<Cell>, offers: List<Offer> }
 
 // `previous` and `next` are dates in the neighboring weeks, if the book goes that far.
 pub data Week {
@@ -84,7 +85,8 @@ fn column(db: State, user: User, now: LocalTime, date: Date, room: Room) -> Colu
     }
   })
 
-  Column { day: school.calendar.day(date), cells }
+  offers = if open_day is some(day) { lessons.offers(db, user.id, now, day) } else { [] }
+  Column { day: school.calendar.day(date), cells, offers }
 }
 
 fn lesson_in(db: State, user: User, now: LocalTime, day: RoomDay, period: Period) -> Lesson? {

@@ -240,6 +240,8 @@ test "the teacher in a clash is offered that day's free periods, and a colleague
     tab.click("Clash: 2B PE")
     expect tab.texts(css(".offer b")) == ["Period 3", "Period 4"]
     expect tab.texts(css(".offer small")) == ["10:15–11:00", "You have Story time", "1:00–1:45"]
+    expect tab.attribute("Move 2B PE on Fri, Mar 5 to period 3", "aria-description")
+      == "You have Story time"
     tab.click("Move 2B PE on Fri, Mar 5 to period 4")
     expect tab.is_visible("Fri, Mar 5, period 4: 2B PE, Ann") and tab.count(css("dialog")) == 0
   })

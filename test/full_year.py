@@ -136,7 +136,8 @@ def check_visits():
     clashes = call("agenda/clash_count")
     visit = timed("visits/at", place=first)
     assert visit["periods"] == PERIODS
-    assert timed("visits/offer", place=first, date=dates[-1]) == {"free": PERIODS}
+    offers = timed("visits/offer", place=first, date=dates[-1])["free"]
+    assert [(offer["period"], offer["busy_with"]) for offer in offers] == [(p, "Book fair") for p in PERIODS]
     timed("visits/change_date", seen=visit, date=dates[-1], periods=PERIODS)
     assert call("visits/at", place=first) is None and call("visits/at", place=last)["periods"] == PERIODS
     assert call("agenda/clash_count") == clashes - len(PERIODS)

@@ -44,6 +44,7 @@ pub view LessonMover(lesson: Lesson, on.done) {
         <button
           class="offer"
           aria-label="Move {@subject} to period {offer.period}"
+          aria-description={offer.busy_with.map(title => "{@teacher_has} {title}")}
           on.click={await move_to(offer.period)}
         >
           <b>"Period {offer.period}"</b>

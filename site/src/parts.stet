@@ -1,11 +1,22 @@
 // Small pieces that several screens draw.
 import icons { Icon }
 import widgets/dialog
-import ../../share/terms { CycleDay }
+import ../../share/terms { CycleDay, Period }
+import ../../src/lessons { Offer }
 
 // Each day of the cycle has its own color everywhere, so that a shift is easy to see.
 pub view DayBadge(number: CycleDay) {
   <span class="day-badge cycle-{number}">"Day {number}"</span>
+}
+
+// What follows a period's checkbox, so that the warning is part of its name.
+pub view OfferedPeriod(period: Period, offers: List<Offer>) {
+  <span>
+    "Period {period}"
+    if offers.first_where(offer => offer.period == period)?.busy_with is some(title) {
+      " " <small class="warning">"You have {title}"</small>
+    }
+  </span>
 }
 
 pub view TitledDialog(title: Str, subtitle: Str, on.close, children: view()) {

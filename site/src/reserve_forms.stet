@@ -1,11 +1,13 @@
 // The forms that make a reservation. Their dialog keeps the title, so that it lasts through a
 // switch from one kind to the other.
 import widgets/toasts
-import ../../share/terms { Period, Place, Slot }
+import ../../share/terms { Place, Slot }
 import ../../share/wording
 import ../../src/dated
+import ../../src/lessons { Offer }
 import ../../src/rotation { Outlook }
 import ./layout { Field }
+import ./parts { OfferedPeriod }
 
 pub view RotatingForm(slot: Slot, edit title: Text, on.done) {
   live outlook = Server.rotation.outlook(slot)
@@ -50,9 +52,9 @@ view OutlookNote(outlook: Outlook) {
 }
 
 // `free` has the day's free periods, since a visit often takes more than one.
-pub view DatedForm(place: Place, free: List<Period>, edit title: Text, on.done) {
+pub view DatedForm(place: Place, free: List<Offer>, edit title: Text, on.done) {
   // A period stays listed if it's taken meanwhile, so that the server can say what happened.
-  var offered = free
+  var offered = free.map(offer => offer.period)
 
   <form
     key={place}
@@ -79,7 +81,7 @@ pub view DatedForm(place: Place, free: List<Period>, edit title: Text, on.done) 
       for period in @offered {
         <label>
           <input type="checkbox" name="periods" value="{period}" checked={period == place.period}/>
-          "Period {period}"
+          <OfferedPeriod period={period} offers={free}/>
         </label>
       }
     </fieldset>

@@ -31,7 +31,9 @@ view RotationScreen(edit room: Room = :gym) at "/rotation" in Shell {
   if @reserving is some(slot) {
     <ReserveDialog slot={slot} on.close={@reserving = none}/>
   }
-  if @viewing is some(pressed) { <HeldDialog pressed={pressed} on.close={@viewing = none}/> }
+  if @viewing is some(pressed) {
+    <HeldDialog pressed={pressed} on.close={@viewing = none}/>
+  }
 }
 
 // It asks for its own room's board, since Back may take the screen to the other room.
@@ -39,7 +41,9 @@ view HeldDialog(pressed: Reservation, on.close) {
   live latest = Server.rotation.board(pressed.slot.room)
   live found = match @latest {
     none => some(pressed.label)
-    some(board) => board.columns.flat_map(column => column.cells).first_where(cell => cell.slot == pressed.slot)?.label
+    some(board) => board.columns
+      .flat_map(column => column.cells)
+      .first_where(cell => cell.slot == pressed.slot)?.label
   }
 
   <TitledDialog
@@ -76,7 +80,11 @@ view CycleColumn(column: Column, on.reserve: Slot, on.view: Reservation) {
     for cell in column.cells {
       time = "Day {column.cycle_day}, period {cell.slot.period}"
       if cell.label is some(label) {
-        <HeldTile time={time} label={label} on.click={on.view(Reservation { slot: cell.slot, label })}></HeldTile>
+        <HeldTile
+          time={time}
+          label={label}
+          on.click={on.view(Reservation { slot: cell.slot, label })}
+        ></HeldTile>
       } else {
         <FreeTile time={time} on.click={on.reserve(cell.slot)}/>
       }

@@ -4,8 +4,10 @@ import time { Date }
 import widgets/toasts
 import ../../share/terms { Period, Periods, Place }
 import ../../share/wording
+import ../../src/lessons { Offer }
 import ../../src/visits { Visit }
 import ./layout { Field }
+import ./parts { OfferedPeriod }
 
 pub view ChangeDate(place: Place, on.done) {
   live found = Server.visits.at(place)
@@ -39,7 +41,7 @@ view VisitForm(visit: Visit, on.done) {
       none => {}
       some(:refused(_)) if @date is none => {}
       some(:refused(why)) => <p class="alert warning" role="status">{why}</p>
-      some(:free(free)) => <PeriodBoxes key={@date} free={free} old_periods={visit.periods}/>
+      some(:free(offers)) => <PeriodBoxes key={@date} offers={offers} old_periods={visit.periods}/>
     }
     <footer>
       <button class="primary" disabled={@offer is not some(:free(_))}>"Save the new date"</button>
@@ -47,11 +49,12 @@ view VisitForm(visit: Visit, on.done) {
   </form>
 }
 
-view PeriodBoxes(free: List<Period>, old_periods: List<Period>) {
-  var ticked = free.filter(period => old_periods.has(period))
+view PeriodBoxes(offers: List<Offer>, old_periods: List<Period>) {
+  live free = offers.map(offer => offer.period)
+  var ticked = @free.filter(period => old_periods.has(period))
 
   // A ticked period stays listed if it's taken meanwhile, or the visit would be saved without it.
-  live listed = (free + @ticked.filter(period => not free.has(period))).sorted()
+  live listed = (@free + @ticked.filter(period => not @free.has(period))).sorted()
 
   <fieldset class="periods">
     <legend>"Free periods that day"</legend>
@@ -66,7 +69,7 @@ view PeriodBoxes(free: List<Period>, old_periods: List<Period>) {
             if checked { @ticked.push(period) } else { @ticked.retain(it => it != period) }
           }
         />
-        "Period {period}"
+        <OfferedPeriod period={period} offers={offers}/>
       </label>
     }
   </fieldset>

@@ -41,7 +41,12 @@ view WeekCell(cell: Cell, day: Day, on.open: Opened) {
         </span>
       </HeldTile>
     } else if cell.dated is some(label) {
-      <HeldTile time={@time} label={label} class="dated" on.click={on.open(:dated(Reservation { place: cell.place, label }))}>
+      <HeldTile
+        time={@time}
+        label={label}
+        class="dated"
+        on.click={on.open(:dated(Reservation { place: cell.place, label }))}
+      >
         <span class="tag">
           <Icon name={icons.pin}/>if @is_open { "This date only" } else { "School is closed" }
         </span>

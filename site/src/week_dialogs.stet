@@ -32,9 +32,6 @@ view ReserveDialog(place: Place, columns: List<Column>, on.close) {
   // The screen may move on to another week. This one only lacks the date if the school year does.
   live own_week = Server.week.around(place.room, place.date)
   live column = (@own_week?.columns else columns).first_where(it => it.day.date == place.date)
-  live free = (@column?.cells else [])
-    .filter(cell => not cell.is_over and cell.dated is none and cell.lesson is none)
-    .map(cell => cell.place.period)
 
   <TitledDialog
     title="Reserve the {place.room.name}"
@@ -53,7 +50,12 @@ view ReserveDialog(place: Place, columns: List<Column>, on.close) {
           on.done={on.close()}
         />
       } else {
-        <DatedForm place={place} free={@free} title={edit @title} on.done={on.close()}/>
+        <DatedForm
+          place={place}
+          free={@column?.offers else []}
+          title={edit @title}
+          on.done={on.close()}
+        />
       }
     } else {
       <p class="alert warning" role="status">"There's no school that day."</p>
