@@ -280,6 +280,24 @@ test "from either of its periods, a snowed-out visit gets a new date" with scena
   })
 }
 
+test "a space at a title's end doesn't split a visit" with scenarios, test_tabs {
+  play(() => {
+    _ = open_school(zone: chicago)
+    bo = invited("Bo").0
+    reserve_once(bo, gym_on(5, 2), author)
+    reserve_once(bo, gym_on(5, 3), "Author's visit ")
+    reserve_once(bo, gym_on(5, 4), "Signing")
+
+    // Titles are saved as they were typed, as in every earlier book.
+    expect gym_day(bo, 5) == ["", author, "Author's visit ", "Signing"]
+    tab = open_form(bo)
+    expect tab.is_visible("This gives up periods 2 and 3 of Friday, March 5.")
+    tab.type("New date", "2027-03-09")
+    tab.click("Save the new date")
+    expect gym_day(bo, 5) == ["", "", "", "Signing"] and gym_day(bo, 9) == ["", author, author, ""]
+  })
+}
+
 test "each date offers just its free periods, with the old ones ticked" with scenarios, test_tabs {
   play(() => {
     Staffroom { bo, .. } = author_expected()
