@@ -1,7 +1,8 @@
 // Giving a visit a new date. A visit isn't saved as such: it's all of one person's dated
-// reservations that have the same title, room and date.
+// reservations that have the same title, room and date. Spaces at a title's ends don't count.
 import calls { Seen }
 import time { Date }
+import unicode
 import zone { LocalTime }
 import server/backend { Now, Tx, User }
 import ../share/terms { LessonId, Period, Periods, Place, PlaceId, Title, max_periods }
@@ -108,7 +109,14 @@ export mutation change_date(
   claim if succeeds {
     periods.first() is some(first)
       and db.dated.row((date, opened.room.name, first)) == was
-      and every period: Period { db.dated.row((opened.date, opened.room.name, period)) != was }
+      and every period: Period {
+        if db.dated.row((opened.date, opened.room.name, period)) is some(left)
+            and was is some(own) {
+          left.holder_id != own.holder_id
+            or left.event_id is not none
+            or unicode.trim(left.title) != unicode.trim(own.title)
+        }
+      }
   }
 
   claim if succeeds {
@@ -226,7 +234,8 @@ spec fn goes_with(db: State, place: Place, id: PlaceId) -> Bool {
   db.dated.row(place.id()) is some(opened)
     and db.dated.row(id) is some(other)
     and (id.0, id.1) == (place.date, place.room.name)
-    and (other.holder_id, other.title) == (opened.holder_id, opened.title)
+    and other.holder_id == opened.holder_id
+    and unicode.trim(other.title) == unicode.trim(opened.title)
     and other.event_id is none
 }
 

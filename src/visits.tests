@@ -89,6 +89,39 @@ test "only the holder's reservations with that title, room and date go along" wi
   })
 }
 
+table Gap  | text: Str {
+  nothing  | ""
+  space    | " "
+  several  | " \t "
+  no_break | "\u{a0}"
+  wide     | "\u{3000}"
+}
+
+table Words | text: Str {
+  plain     | "Book fair"
+  spread    | "Book  fair"
+  capitals  | "Book Fair"
+}
+
+test "a visit is just the titles that look the same but for their ends" (
+  titles: [(Gap, Words, Gap); 4],
+) with scenarios {
+  set_time_limit(5m)
+  play(() => {
+    office = open_school()
+    typed = titles.map(((start, words, end)) => "{start.text}{words.text}{end.text}")
+    for i, title in typed { reserve_once(office, gym_on(5, i + 1), Title(title)) }
+
+    visit = office.send(Server.visits.at(gym_on(5, 1))) else panic("it's reserved")
+    redate(office, visit, march(9), [1])
+    for i, left in gym_day(office, 5) {
+      goes_along = titles[i].1 == titles[0].1
+      expect visit.periods.has(i + 1) == goes_along
+      expect left == if goes_along { "" } else { typed[i] }
+    }
+  })
+}
+
 test "a visit is refused any date or period that can't be had, and stays where it was"
     with scenarios {
   play(() => {
