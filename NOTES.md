@@ -75,10 +75,10 @@
 - A disabled person's reservations stay until the secretary cancels them.
 
 ### Changing a visit's date
-- A visit is all of one person's dated reservations that have exactly the same title, room and date. An event's periods are never part of one.
+- A visit is all of one person's dated reservations that have the same title, room and date. Spaces at a title's ends don't count, but any other difference does. An event's periods are never part of one.
 - The details of any of them offer its holder "Change the date", and the form names the visit's periods. Its date needn't be closed, and may have passed.
 - They pick a different school day, and one or more of the room's periods that are free then and haven't ended. Those of the old periods that can be had start ticked.
-- The visit then has just the chosen periods, with the same title, room and holder, and nothing on its old date.
+- The visit then has just the chosen periods, with the title, room and holder of the reservation that was opened, and nothing on its old date.
 - If it can't be done, nothing changes, and the form says why. A period that's taken while the form is open stays ticked, and is refused. If the visit has been renamed meanwhile, or has gained or lost a period, the first press is stopped. If the reservation that was opened has gone, the dialog says so in place of the form.
 - A lesson that the visit had kept out has its period back. Its teacher gets one notice and one email, which say who gave which visit a new date, unless they did it. A lesson that was moved or skipped meanwhile stays so, and its teacher isn't told.
 

@@ -147,14 +147,23 @@ export mutation change_date(
 // A visit that has passed may have a period that the day has lost since.
 fn visit_of(db: State, place: Place, saved: Dated) -> Visit {
   claim result.place == place
-  claim every period: Period {
-    result.periods.has(period) == (db.dated.row((place.date, place.room.name, period)) == saved)
+  claim if db.dated.row(place.id()) == saved and saved.event_id is none {
+    every period: Period {
+      result.periods.has(period) == goes_with(db, place, (place.date, place.room.name, period))
+    }
   }
 
   periods = List
     .filled_by(max_periods, i => Period(i + 1))
-    .filter(period => db.dated.get(Place { ..place, period }.id()) == saved)
+    .filter(period => is_same_visit(saved, db.dated.get(Place { ..place, period }.id())))
   Visit { place, title: saved.title, periods }
+}
+
+// Titles are saved as they were typed.
+fn is_same_visit(saved: Dated, row: Dated?) -> Bool {
+  row is some(other)
+    and (other.holder_id, other.event_id) == (saved.holder_id, saved.event_id)
+    and unicode.trim(other.title) == unicode.trim(saved.title)
 }
 
 fn put_on(edit db: State, visit: Visit, saved: Dated, date: Date, periods: Periods, now: Moment) {
