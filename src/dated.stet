@@ -47,6 +47,8 @@ export mutation reserve(
     }
   }
 
+  claim if book_rules.is_sound(old db) { not book_rules.settles_a_clash(old db, db) }
+
   reserve_each(edit db, date, room, periods, Dated { holder_id: tx.user_id, title }, tx.now)
 }
 
