@@ -3,6 +3,7 @@
 # clashes. Then it enters a snow day, and checks the clashes that are listed. Last, it skips every
 # one of those lessons, and checks that a second snow day that's taken back loses no skip.
 # A second book has the largest event, which takes a full gym for the whole year.
+# Both get new period times and a new time zone, which must change none of their clashes.
 # A third is as full as the first, and a visit that lasts all day is given a new date in it.
 import datetime, json, os, subprocess, tempfile, time, urllib.request, uuid
 
@@ -60,6 +61,13 @@ def fill_the_book():
     return dates
 
 
+def check_new_times():
+    clashes, was = call("agenda/clash_count"), call("setup/current")
+    bells = [{"starts": f"{8 + p:02}:00", "ends": f"{8 + p:02}:45"} for p in PERIODS]
+    timed("setup/update", settings={"was": was, "now": was | {"bells": bells, "zone": "Pacific/Honolulu"}})
+    assert call("agenda/clash_count") == clashes
+
+
 def check_snow_days():
     dates = fill_the_book()
     lessons_a_day = len(ROOMS) * len(PERIODS)
@@ -75,6 +83,9 @@ def check_snow_days():
     assert len(timed("closures/year")["days"]) == len(dates)
     timed("agenda/mine")
     timed("week/around", room="gym", date=dates[-1])
+    assert timed("lessons/one", id=clashes[-1]["lesson"]["id"]) == clashes[-1]["lesson"]
+    assert timed("dated/at", place={"date": dates[-1], "room": "gym", "period": 12})["title"] == "Book fair"
+    check_new_times()
     check_skips_come_back(dates)
 
 
@@ -113,6 +124,7 @@ def check_events():
     lessons -= len(PERIODS)
     assert timed("closures/close", first=dates[1], last=None, reason="Snow day") == lessons - len(PERIODS)
 
+    check_new_times()
     in_gym = plan | {"span": span | {"room": "gym"}}
     timed("events/change", id=event_id, plan={"was": plan, "now": in_gym})
     assert [(event["unsettled"], event["stuck"]) for event in timed("event_list/coming")] == [(lessons, lessons)]
