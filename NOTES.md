@@ -1,8 +1,7 @@
 # Notes
 
 ## Open questions about the spec
-- **Can a visit change its date on the day itself, once it has kept a lesson out of a period that has ended?** Here it can't, until that lesson is moved or skipped, or the day has passed, and the form says so. The ticket would give the lesson its period back, but the rule that a lesson is never handed a period that has ended comes first.
-- **Is a teacher told when a visit leaves a day that has passed?** Here they aren't, as with a cancellation, since it's too late to use the period. The week then shows the lesson in its usual place.
+There are none.
 
 ## Rules that always hold
 ### Who may see and do what
@@ -55,7 +54,7 @@
 - When a later change puts that lesson back on that date, the move or skip comes back. A move keeps its period against a lesson that usually has it, which then has a new clash.
 - But if an ordinary dated reservation has that period by then, or the day no longer has it, the move is dropped for good. The lesson is then at its usual period, or is a new clash.
 - A move on a date that has passed comes back even if the day has lost that period.
-- If a reservation has kept a lesson out of a period that ended earlier today, it can't be canceled or given a new date until that lesson is moved or skipped, or the day has passed. An event can, since it keeps that period.
+- If a reservation has kept a lesson out of a period that ended earlier today, it can't be canceled until that lesson is moved or skipped, or the day has passed. An event can, since it keeps that period.
 - A moved lesson stays moved if the dated reservation is canceled. Its teacher can move it back.
 - A lesson that was moved into a free period keeps it if someone later reserves that period for every cycle. The newcomer has the clash.
 - A teacher gets a notice and an email when a calendar change gives them a clash or ends one, sets aside, brings back or drops their move or skip, or closes or reopens the day of their dated reservation. Days that have passed are left out. A secretary is told what their own change to the calendar does to their reservations.
@@ -80,6 +79,8 @@
 - They pick a different school day, and one or more of the room's periods that are free then and haven't ended. Those of the old periods that can be had start ticked.
 - The visit then has just the chosen periods, with the title, room and holder of the reservation that was opened, and nothing on its old date.
 - If it can't be done, nothing changes, and the form says why. A period that's taken while the form is open stays ticked, and is refused. If the visit has been renamed meanwhile, or has gained or lost a period, the first press is stopped. If the reservation that was opened has gone, the dialog says so in place of the form.
+- A visit that has kept a lesson out of a period that ended today can't change its date until that lesson is moved or skipped, or the day has passed. The form says so.
+- Nobody is told when a visit leaves a day that has passed. The week then shows the lesson that it kept out in its usual place.
 - A lesson that the visit had kept out has its period back. Its teacher gets one notice and one email, which say who gave which visit a new date, unless they did it. A lesson that was moved or skipped meanwhile stays so, and its teacher isn't told.
 
 ### Events
