@@ -107,6 +107,12 @@ pub fn is_put_out(before: State, after: State, id: LessonId) -> Bool {
 // The period in which a lesson that's on its date has the room in one book, if a dated reservation
 // or an event has it in the other.
 pub fn period_lost(db: State, other: State, id: LessonId) -> Period? {
+  // The rules and the mutations both call this. It's none unless a period has changed hands.
+  claim if result is some(lost) {
+    key = RoomDay.of_lesson(id).place(lost).id()
+    db.dated.row(key) is none and other.dated.row(key) is not none
+  }
+
   day = RoomDay.of_lesson(id)
   period = try period_held(db, day, id.slot.period)
   if not other.dated.has(day.place(period).id()) or is_set_aside(db, id.move_id()) { return none }

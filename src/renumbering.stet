@@ -171,8 +171,7 @@ pub fn save(edit db: State, edit tx: Tx, school: School, summary: Text) -> Int {
   found.new_clashes.size
 }
 
-// Every rotating reservation is as it was, and so is every move and skip, unless it can't come
-// back.
+// Each rotating reservation is as it was, and so is each move and skip, unless it can't come back.
 spec fn is_renumbered(before: State, after: State, today: Date) -> Bool {
   identical(after.rotating, before.rotating) and after.school is some(school) and every id: MoveId {
     after.moves.row(id)

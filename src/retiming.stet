@@ -1,9 +1,10 @@
 // What new period times or a new time zone do to the book. If the calendar changes with them,
 // `renumbering.save` is used in place of this.
 import server/backend { Tx }
-import ../share/terms { PlaceId }
+import ../share/terms { LessonId, PlaceId }
+import ./book
 import ./book_rules { is_sound }
-import ./event_notices
+import ./event_notices { is_displaced }
 import ./event_periods { is_retimed }
 import ./notices
 import ./school { School }
@@ -56,5 +57,16 @@ pub fn save(edit db: State, edit tx: Tx, school: School, heading: Text) {
   var news = Map<Text, List<Text>>()
   event_notices.about_new_times(edit news, before, db, now.date)
   _ = news.swap_remove(tx.user_id)
+  spec retimed = db
   notices.send_each(edit db, edit tx, heading, news)
+
+  // Only an event's taking or giving up its period can have changed where a lesson stands.
+  prove every id: LessonId {
+    (if book_rules.loses_its_room(old db, db, id) { is_displaced(before, retimed, id) })
+      and (if book_rules.period_regained(old db, db, id) is not none {
+        is_displaced(retimed, before, id)
+      })
+  } by {
+    book.a_lesson_follows_its_period(before, retimed, id)
+  }
 }
