@@ -13,7 +13,7 @@ import ./notices { told }
 import ./people { invited }
 import ./rotation { gym_every, reserve_every }
 import ./school { chicago, march, wait_until }
-import ./setup { Settings, change_to, open_school, sample_settings }
+import ./setup { Settings, change_to, dance_on_friday, open_school, sample_settings }
 import ./week { gym_day }
 
 // It's before school on March 1. In the gym, Ann has period 2 of Day 4, which is March 4, and
@@ -246,6 +246,31 @@ test "a second secretary changes an event in one step, and each person gets one 
   })
 }
 
+test "an event stays a former secretary's, who can't cancel it and is told once when it's canceled"
+    with scenarios {
+  play(() => {
+    (Staffroom { office, .. }, (cy, cy_id)) = (dance_on_friday(), invited("Cy", :secretary))
+    reserve_every(cy, gym_every(5, 2), "5C PE")
+    event = book_event(cy, "Picture day", days(5, 5))
+    expect letters(cy) == []
+
+    office.send(Server.people.set_role(cy_id, :teacher))
+    expect cy.send(Server.event_list.coming()).map(it => (it.holder, it.may_change))
+      == [("Cy", false)]
+    expect cancel_event(cy, event) fails e and e.kind is :forbidden
+
+    cancel_event(office, event)
+    name = "Picture day (Gym, Fri, Mar 5, periods 1 to 4)"
+    expect letters(cy) == [
+      [
+        "The office canceled {name}.",
+        "{name}, which you booked, was canceled by School office.",
+        "5C PE (Gym, Fri, Mar 5, period 2) has its period back, so its clash is gone.",
+      ],
+    ]
+  })
+}
+
 test "a lesson that was moved or skipped stays so, and its teacher hears that its period is free"
     with scenarios {
   play(() => {
@@ -427,6 +452,24 @@ test "the one button skips just this event's clashes whose days have no free per
     expect own_clashes(ann) == ["2B dance on 5: [3]", "2B dance on 15: []"] and told(bo) == []
     expect listed(ann)
       == ["Testing: coming, 1 unsettled, 0 stuck", "Picture day: coming, 1 unsettled, 1 stuck"]
+  })
+}
+
+test "the one button tells neither the secretary who pressed it nor whoever booked the event"
+    with scenarios {
+  play(() => {
+    (Staffroom { office, ann, .. }, (cy, _)) = (dance_on_friday(), invited("Cy", :secretary))
+    reserve_every(office, gym_every(5, 2), "Staff yoga")
+    event = book_event(cy, "Picture day", days(5, 5))
+    expect [ann, office, cy].map(it => letters(it).size) == [1, 1, 0]
+
+    skip_stuck_clashes(office, event)
+    listed_lessons = office.send(Server.clashes.report()).clashes.map(it => it.lesson)
+    expect listed_lessons.map(it => (it.label.title, it.standing))
+      == [("2B dance", :skipped), ("Staff yoga", :skipped)]
+    expect [ann, office, cy].map(it => letters(it).size) == [2, 1, 0]
+    expect letters(ann)[0][0]
+      == "The office skipped lessons for Picture day (Gym, Fri, Mar 5, periods 1 to 4)."
   })
 }
 

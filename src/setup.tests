@@ -1,7 +1,7 @@
 import tasks
 import test_tabs { css }
 import server/scenarios { TestClient, checkpoint, last_as_reply, wait }
-import ../share/terms { LessonId, Plan }
+import ../share/terms { DayKind, LessonId, Plan }
 import ./account { signed_in }
 import ./dated { gym_on, reserve_once }
 import ./events { book_event, cancel_event, change_event, days, letters, marks, own_clashes }
@@ -15,6 +15,7 @@ import ./agenda
 import ./notices
 import ./clashes
 import ./preview
+import ./closures
 
 pub fn sample_settings() -> Settings { Settings(sample_school()) }
 
@@ -132,6 +133,33 @@ test "the day can't be shortened from under a lesson that was moved today" with 
     expect change_to(office, shorter_day) fails e and e.message.contains("moved to period 4")
     scenarios.wait(24h)
     change_to(office, shorter_day)
+  })
+}
+
+test "a closure that runs past the year's end doesn't close the days that a longer year adds"
+    with scenarios {
+  play(() => {
+    Staffroom { office, .. } = dance_on_friday()
+    april = List.filled_by(9, i => Date.of(2027, 4, i + 1) else never)
+    _ = office.send(Server.closures.close(march(29), april[1], "Break"))
+    change_to(office, Settings { ..usual_times(), last_day: april[8] })
+    shown = office.send(Server.closures.year()).days.filter(it => march(26) <= it.date <= april[1])
+    closed = DayKind.closed("Break")
+    expect shown.map(it => it.kind) == [:school(2), closed, closed, closed, :school(3), :school(4)]
+  })
+}
+
+test "next year's dates take the rotating reservations along, and tell nobody" with scenarios {
+  play(() => {
+    Staffroom { office, ann, .. } = dance_on_friday()
+    (first_day, last_day) = (Date.of(2027, 9, 1) else never, Date.of(2028, 6, 1) else never)
+    change_to(office, Settings { ..usual_times(), first_day, last_day })
+    first_week = ann.send(Server.week.around(:gym, none))
+    expect first_week.monday == Date.of(2027, 8, 30)
+
+    tuesday = copy ann.send(Server.week.around(:gym, first_week.next)).columns[1]
+    expect tuesday.day.date == Date.of(2027, 9, 7) and tuesday.day.kind == :school(5)
+    expect tuesday.cells[0].lesson?.label.title == "2B dance" and letters(ann) == []
   })
 }
 
@@ -303,6 +331,22 @@ test "a new time zone can bring back yesterday, and one notice names each event"
         "{dance} now clashes, and needs another period. Picture day has taken that period.",
         "2B reading (Library, Thu, Mar 4, period 4) has its period back, so its clash is gone. Book fair has given up that period.",
       ]
+  })
+}
+
+test "a new zone that's saved with new times heads the notice, and marks no clash" with scenarios {
+  play(() => {
+    Staffroom { office, ann, .. } = dance_on_friday()
+    wait_until(after_first_period)
+    _ = book_event(office, pictures, days(5, 5))
+    change_to(office, Settings { ..late_start(), zone: "America/Denver" })
+    expect letters(ann) == [
+      [
+        "The school's time zone has changed.",
+        "{dance} now clashes, and needs another period. Picture day has taken that period.",
+      ],
+    ]
+    expect marks(ann) == [false]
   })
 }
 

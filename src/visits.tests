@@ -11,7 +11,7 @@ import ./main { play }
 import ./people { invited }
 import ./rotation { gym_every, reserve_every }
 import ./school { bell, chicago, march, wait_until }
-import ./setup { Settings, change_to, open_school, sample_settings }
+import ./setup { Settings, change_to, dance_on_friday, open_school, sample_settings }
 import ./week { gym_day }
 import ./agenda
 import ./week
@@ -86,6 +86,20 @@ test "only the holder's reservations with that title, room and date go along" wi
     expect bo.send(Server.agenda.mine()).dated.map(it => it.place)
       == [gym_on(5, 4), in_library, gym_on(8, 2), gym_on(9, 1)]
     expect ann.send(Server.agenda.mine()).dated.map(it => it.place) == [gym_on(5, 1)]
+  })
+}
+
+test "a namesake's reservation is no part of a visit" with scenarios {
+  play(() => {
+    Staffroom { ann, bo, .. } = dance_on_friday()
+    reserve_once(bo, gym_on(8, 2), author)
+    reserve_once(ann, gym_on(8, 3), author)
+    _ = ann.send(Server.account.rename(Edit.of("Ann", "Bo")))
+
+    visit = Visit { place: gym_on(8, 2), title: author, periods: [2] }
+    expect bo.send(Server.visits.at(visit.place)) == visit
+    redate(bo, visit, march(9), [2])
+    expect gym_day(bo, 8) == ["", "", author, ""] and gym_day(bo, 9) == ["", author, "", ""]
   })
 }
 

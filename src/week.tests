@@ -9,7 +9,7 @@ import ./events { book_event, days }
 import ./lessons { Staffroom, after_the_snow, anns_lesson, before_the_snow, move_lesson }
 import ./main { play }
 import ./people { invited }
-import ./rotation { gym_every, reserve_every }
+import ./rotation { cancel_every, gym_every, reserve_every }
 import ./school { march, wait_until }
 import ./setup { Settings, change_to, dance_on_friday, open_school, sample_settings }
 
@@ -346,6 +346,28 @@ test "after the browser's Back, a dialog still shows its visit or lesson, until 
     wait(15s)
     expect visit.is_visible("This reservation has been canceled, or given a new date.")
     expect lesson.is_visible("This lesson is no longer on Friday, March 5.")
+  })
+}
+
+test "each dialog has its own words for what has gone, even if an event has its place"
+    with scenarios, test_tabs {
+  play(() => {
+    Staffroom { office, ann, bo } = dance_on_friday()
+    reserve_once(bo, gym_on(5, 2), "Author's visit")
+    (visit, rotating, lesson) = (bo.open_tab("/"), ann.open_tab("/rotation"), ann.open_tab("/"))
+    visit.click("Fri, Mar 5, period 2: Author's visit, Bo")
+    rotating.click("Day 5, period 1: 2B dance, Ann")
+    lesson.click("Fri, Mar 5, period 1: 2B dance, Ann")
+
+    cancel_once(office, gym_on(5, 2))
+    _ = book_event(office, "Picture day", days(5, 5))
+    cancel_every(office, gym_every(5, 1))
+    wait(15s)
+    expect visit.is_visible("This reservation has been canceled, or given a new date.")
+    expect rotating.is_visible("This reservation has been canceled.")
+    expect lesson.is_visible("This lesson is no longer on Friday, March 5.")
+    expect [visit, rotating, lesson].flat_map(tab => tab.texts(css("dialog h2")))
+      == ["Reservation", "Reservation", "Lesson"]
   })
 }
 
