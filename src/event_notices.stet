@@ -8,33 +8,35 @@ import ./account
 import ./book { RoomDay }
 import ./book_rules { is_sound, loses_its_room, period_regained }
 import ./clashes
-import ./notices { Deed, about_each, teaches_any, tells_just }
+import ./lesson_wording
+import ./outbox
+import ./reservation_notices
 import ./state { Event, State }
 
-pub fn booked(event: Event) -> Deed {
-  Deed {
+pub fn booked(event: Event) -> reservation_notices.Deed {
+  reservation_notices.Deed {
     holder_id: event.holder_id,
     heading: "The office booked {wording.plan(event.plan)}.",
     line: "",  // Its holder is whoever did it.
   }
 }
 
-pub fn changed(was: Event, plan: Plan, by_whom: Str) -> Deed {
+pub fn changed(was: Event, plan: Plan, by_whom: Str) -> reservation_notices.Deed {
   now: Text = if plan.title == was.plan.title {
     wording.span(plan.span)
   } else {
     wording.plan(plan)
   }
 
-  Deed {
+  reservation_notices.Deed {
     holder_id: was.holder_id,
     heading: "The office changed {was.plan.title} to {now}.",
     line: "{wording.plan(was.plan)}, which you booked, was changed by {by_whom}.",
   }
 }
 
-pub fn canceled(was: Event, by_whom: Str) -> Deed {
-  Deed {
+pub fn canceled(was: Event, by_whom: Str) -> reservation_notices.Deed {
+  reservation_notices.Deed {
     holder_id: was.holder_id,
     heading: "The office canceled {wording.plan(was.plan)}.",
     line: "{wording.plan(was.plan)}, which you booked, was canceled by {by_whom}.",
@@ -43,12 +45,12 @@ pub fn canceled(was: Event, by_whom: Str) -> Deed {
 
 // Sends one notice to the event's holder, and to each teacher whose lessons the deed has affected,
 // apart from whoever did it. `before` is the book without the deed.
-pub fn send(edit db: State, edit tx: Tx, before: State, deed: Deed) {
+pub fn send(edit db: State, edit tx: Tx, before: State, deed: reservation_notices.Deed) {
   proved require before.school is not none and identical(db.school, before.school)
   proved require identical(db.notices, before.notices)
   claim succeeds
   claim identical(db, State { ..old db, notices: db.notices, letter_counts: db.letter_counts })
-  claim notices.tells_only_others_once(before, db, (old tx).user_id)
+  claim outbox.tells_only_others_once(before, db, (old tx).user_id)
   claim deed.holder_id == (old tx).user_id or book_rules.is_told(before, db, deed.holder_id)
   claim if is_sound(before) and is_sound(old db) and before.school is some(school) {
     every id: LessonId {
@@ -65,34 +67,54 @@ pub fn send(edit db: State, edit tx: Tx, before: State, deed: Deed) {
   today = access.school(db).local_time(tx.now).date
   var news = Map<Text, List<Text>>()
   news[deed.holder_id] = [deed.line]
-  about_each(edit news, db, clashes.begun(before, db, today), id => notices.clash_begun(db, id))
-  about_each(edit news, db, clashes.ended(before, db, today), id => notices.clash_ended(db, id))
-  about_each(edit news, db, free_to_return(before, db, today), id => still_away(db, id))
+  outbox.about_each(
+    edit news,
+    db,
+    clashes.begun(before, db, today),
+    id => lesson_wording.clash_begun(db, id),
+  )
+  outbox.about_each(
+    edit news,
+    db,
+    clashes.ended(before, db, today),
+    id => lesson_wording.clash_ended(db, id),
+  )
+  outbox.about_each(
+    edit news,
+    db,
+    free_to_return(before, db, today),
+    id => lesson_wording.still_away(db, id),
+  )
   _ = news.swap_remove(tx.user_id)
-  notices.send_each(edit db, edit tx, deed.heading, news)
+  outbox.send_each(edit db, edit tx, deed.heading, news)
 }
 
 pub fn send_skipped(edit db: State, edit tx: Tx, plan: Plan, ids: [LessonId]) {
   claim if (old db).school is not none { succeeds }
   claim identical(db, State { ..old db, notices: db.notices, letter_counts: db.letter_counts })
   claim if succeeds {
-    tells_just(
+    outbox.tells_just(
       old db,
       db,
-      user_id => user_id != (old tx).user_id and teaches_any(old db, user_id, ids),
+      user_id => user_id != (old tx).user_id and outbox.teaches_any(old db, user_id, ids),
     )
   }
 
   by_whom = account.name_of(db, tx.user_id)
   var news = Map<Text, List<Text>>()
-  about_each(edit news, db, ids, _ => "was skipped by {by_whom}, since its day has no free period.")
+  outbox.about_each(
+    edit news,
+    db,
+    ids,
+    _ => "was skipped by {by_whom}, since its day has no free period.",
+  )
   _ = news.swap_remove(tx.user_id)
-  notices.send_each(edit db, edit tx, "The office skipped lessons for {wording.plan(plan)}.", news)
+  outbox.send_each(edit db, edit tx, "The office skipped lessons for {wording.plan(plan)}.", news)
 }
 
 // Adds a line about each lesson whose period an event has taken or given up because of new times.
 // That may be more than one event, so each line names its own. A lesson that the same change has
-// put on another date is left to `notices.lines_for`.
+// put on another date is left to `calendar_notices.lines_for`.
 pub fn about_new_times(edit news: Map<Text, List<Text>>, before: State, after: State, today: Date) {
   claim if before.school is not none and after.school is not none { succeeds }
   claim every user_id: Text {
@@ -107,20 +129,20 @@ pub fn about_new_times(edit news: Map<Text, List<Text>>, before: State, after: S
     }
   }
 
-  about_each(edit news, after, displaced(before, after, today), id => {
+  outbox.about_each(edit news, after, displaced(before, after, today), id => {
     title = title_at(after, id, book.period_lost(before, after, id))
-    "{notices.clash_begun(after, id)} {title} has taken that period."
+    "{lesson_wording.clash_begun(after, id)} {title} has taken that period."
   })
 
-  about_each(edit news, after, displaced(after, before, today), id => {
+  outbox.about_each(edit news, after, displaced(after, before, today), id => {
     title = title_at(before, id, book.period_lost(after, before, id))
-    "{notices.clash_ended(after, id)} {title} has given up that period."
+    "{lesson_wording.clash_ended(after, id)} {title} has given up that period."
   })
 
   away =
     free_to_return(before, after, today).filter(id => not book.is_set_aside(before, id.move_id()))
-  about_each(edit news, after, away, id => {
-    "{still_away(after, id)} {title_at(before, id, id.slot.period)} has given up that period."
+  outbox.about_each(edit news, after, away, id => {
+    "{lesson_wording.still_away(after, id)} {title_at(before, id, id.slot.period)} has given up that period."
   })
 }
 
@@ -158,10 +180,4 @@ fn free_to_return(before: State, after: State, today: Date) -> List<LessonId> {
       and not book.is_set_aside(after, id.move_id())
       and book.keeper(after, RoomDay.of_lesson(id), usual.period) is none
   })
-}
-
-fn still_away(db: State, id: LessonId) -> Text {
-  to = db.moves.get(id.move_id())?.to
-  what: Text = if to is some(period) { "moved to period {period}" } else { "skipped" }
-  "is still {what}, but its usual period is free again."
 }

@@ -11,7 +11,8 @@ import ./clashes
 import ./event_notices
 import ./event_periods { can_be_had, is_replanned }
 import ./lessons
-import ./notices { Deed }
+import ./outbox
+import ./reservation_notices
 import ./state { Event, Move, State }
 
 // Returns the event's id.
@@ -182,7 +183,7 @@ spec fn skips_just(before: State, after: State, ids: [LessonId]) -> Bool {
 }
 
 // Books or changes the event, or cancels it if it's none, and tells those who are affected.
-fn save(edit db: State, edit tx: Tx, id: Text, event: Event?, deed: Deed) {
+fn save(edit db: State, edit tx: Tx, id: Text, event: Event?, deed: reservation_notices.Deed) {
   claim succeeds
     == ((old db).school is some(school)
       and (if event is some(wanted) {
@@ -193,7 +194,7 @@ fn save(edit db: State, edit tx: Tx, id: Text, event: Event?, deed: Deed) {
     is_replanned(old db, db, id, event, school.local_time((old tx).now))
   }
 
-  claim if succeeds { notices.tells_only_others_once(old db, db, (old tx).user_id) }
+  claim if succeeds { outbox.tells_only_others_once(old db, db, (old tx).user_id) }
 
   claim if succeeds {
     deed.holder_id == (old tx).user_id or book_rules.is_told(old db, db, deed.holder_id)

@@ -6,7 +6,7 @@ import ./book
 import ./book_rules { is_sound }
 import ./event_notices { is_displaced }
 import ./event_periods { is_retimed }
-import ./notices
+import ./outbox
 import ./school { School }
 import ./state { State }
 
@@ -19,7 +19,7 @@ pub fn save(edit db: State, edit tx: Tx, school: School, heading: Text) {
     any key: PlaceId { event_periods.is_contested(old db, school, local, key) }
   }
 
-  claim if succeeds { notices.tells_only_others_once(old db, db, (old tx).user_id) }
+  claim if succeeds { outbox.tells_only_others_once(old db, db, (old tx).user_id) }
 
   // The rest are what `State.rules` needs.
   claim if succeeds {
@@ -58,7 +58,7 @@ pub fn save(edit db: State, edit tx: Tx, school: School, heading: Text) {
   event_notices.about_new_times(edit news, before, db, now.date)
   _ = news.swap_remove(tx.user_id)
   spec retimed = db
-  notices.send_each(edit db, edit tx, heading, news)
+  outbox.send_each(edit db, edit tx, heading, news)
 
   // Only an event's taking or giving up its period can have changed where a lesson stands.
   prove every id: LessonId {

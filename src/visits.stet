@@ -13,7 +13,7 @@ import ./book_rules { is_sound }
 import ./clashes
 import ./dated
 import ./lessons
-import ./notices
+import ./reservation_notices
 import ./state { Dated, State }
 
 // `place` is the reservation that its holder opened, and `periods` includes that one's.
@@ -128,7 +128,9 @@ export mutation change_date(
     }
   }
 
-  claim if succeeds and is_sound(old db) { notices.tells_those_affected(old db, db, old tx, none) }
+  claim if succeeds and is_sound(old db) {
+    reservation_notices.tells_those_affected(old db, db, old tx, none)
+  }
 
   place = seen.value.place
   saved = access.dated(db, tx, place, :change)
@@ -140,8 +142,8 @@ export mutation change_date(
   put_on(edit db, visit, saved, date, periods, tx.now)
   now = access.school(db).local_time(tx.now)
   ended = clashes.ended_in_time(before, db, now, "Change the date")
-  deed = notices.redated(saved, date, account.name_of(db, tx.user_id))
-  notices.send_news(edit db, edit tx, before, deed, ended, ended_heading: deed.heading)
+  deed = reservation_notices.redated(saved, date, account.name_of(db, tx.user_id))
+  reservation_notices.send_news(edit db, edit tx, before, deed, ended, ended_heading: deed.heading)
 }
 
 // A visit that has passed may have a period that the day has lost since.
