@@ -132,7 +132,7 @@ export mutation cancel(user: User, edit db: State, edit tx: Tx, seen: Seen<Reser
   claim if succeeds { db.dated.row(seen.value.place.id()) is none }
   claim if succeeds and book_rules.is_sound(old db) {
     holder_id = (old db).dated.row(seen.value.place.id())?.holder_id
-    reservation_notices.tells_those_affected(old db, db, old tx, holder_id)
+    reservation_notices.tells_those_affected(old db, db, old tx, user_id => holder_id == user_id)
   }
 
   claim if succeeds { book_rules.makes_no_marked_clash(old db, db) }
@@ -144,8 +144,8 @@ export mutation cancel(user: User, edit db: State, edit tx: Tx, seen: Seen<Reser
   before = copy db
   remove(edit db, place)
   ended = clashes.ended_in_time(before, db, access.school(db).local_time(tx.now), "Cancel it")
-  deed = reservation_notices.canceled(saved.holder_id, saved.title, wording.place(place))
-  reservation_notices.send_news(edit db, edit tx, before, deed, ended)
+  news = reservation_notices.canceled(saved.holder_id, saved.title, wording.place(place))
+  reservation_notices.send(edit db, edit tx, before, news, ended)
 }
 
 fn remove(edit db: State, place: Place) {

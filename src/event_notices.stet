@@ -9,49 +9,47 @@ import ./book { RoomDay }
 import ./book_rules { is_sound, loses_its_room, period_regained }
 import ./clashes
 import ./lesson_wording
-import ./outbox
-import ./reservation_notices
+import ./outbox { News }
 import ./state { Event, State }
 
-pub fn booked(event: Event) -> reservation_notices.Deed {
-  reservation_notices.Deed {
-    holder_id: event.holder_id,
-    heading: "The office booked {wording.plan(event.plan)}.",
-    line: "",  // Its holder is whoever did it.
-  }
-}
+pub fn booked(plan: Plan) -> News { News("The office booked {wording.plan(plan)}.") }
 
-pub fn changed(was: Event, plan: Plan, by_whom: Str) -> reservation_notices.Deed {
+pub fn changed(was: Event, plan: Plan, by_whom: Str) -> News {
   now: Text = if plan.title == was.plan.title {
     wording.span(plan.span)
   } else {
     wording.plan(plan)
   }
 
-  reservation_notices.Deed {
-    holder_id: was.holder_id,
-    heading: "The office changed {was.plan.title} to {now}.",
-    line: "{wording.plan(was.plan)}, which you booked, was changed by {by_whom}.",
-  }
+  for_holder(was, "The office changed {was.plan.title} to {now}.", "changed by {by_whom}")
 }
 
-pub fn canceled(was: Event, by_whom: Str) -> reservation_notices.Deed {
-  reservation_notices.Deed {
-    holder_id: was.holder_id,
-    heading: "The office canceled {wording.plan(was.plan)}.",
-    line: "{wording.plan(was.plan)}, which you booked, was canceled by {by_whom}.",
-  }
+pub fn canceled(was: Event, by_whom: Str) -> News {
+  for_holder(was, "The office canceled {wording.plan(was.plan)}.", "canceled by {by_whom}")
 }
 
-// Sends one notice to the event's holder, and to each teacher whose lessons the deed has affected,
-// apart from whoever did it. `before` is the book without the deed.
-pub fn send(edit db: State, edit tx: Tx, before: State, deed: reservation_notices.Deed) {
+fn for_holder(was: Event, heading: Text, what: Str) -> News {
+  claim result.is_for(was.holder_id)
+
+  var news = News(heading)
+  news.add(was.holder_id, "{wording.plan(was.plan)}, which you booked, was {what}.")
+  news
+}
+
+// Sends the news of an act, with a line for each lesson that it has affected. `before` is the book
+// without the act.
+pub fn send(edit db: State, edit tx: Tx, before: State, act: News) {
   proved require before.school is not none and identical(db.school, before.school)
   proved require identical(db.notices, before.notices)
   claim succeeds
   claim identical(db, State { ..old db, notices: db.notices, letter_counts: db.letter_counts })
   claim outbox.tells_only_others_once(before, db, (old tx).user_id)
-  claim deed.holder_id == (old tx).user_id or book_rules.is_told(before, db, deed.holder_id)
+  claim every user_id: Text {
+    if act.is_for(user_id) and user_id != (old tx).user_id {
+      book_rules.is_told(before, db, user_id)
+    }
+  }
+
   claim if is_sound(before) and is_sound(old db) and before.school is some(school) {
     every id: LessonId {
       if id.date >= school.local_time((old tx).now).date
@@ -65,28 +63,11 @@ pub fn send(edit db: State, edit tx: Tx, before: State, deed: reservation_notice
   }
 
   today = access.school(db).local_time(tx.now).date
-  var news = Map<Text, List<Text>>()
-  news[deed.holder_id] = [deed.line]
-  outbox.about_each(
-    edit news,
-    db,
-    clashes.begun(before, db, today),
-    id => lesson_wording.clash_begun(db, id),
-  )
-  outbox.about_each(
-    edit news,
-    db,
-    clashes.ended(before, db, today),
-    id => lesson_wording.clash_ended(db, id),
-  )
-  outbox.about_each(
-    edit news,
-    db,
-    free_to_return(before, db, today),
-    id => lesson_wording.still_away(db, id),
-  )
-  _ = news.swap_remove(tx.user_id)
-  outbox.send_each(edit db, edit tx, deed.heading, news)
+  var news = act
+  news.about_each(db, clashes.begun(before, db, today), id => lesson_wording.clash_begun(db, id))
+  news.about_each(db, clashes.ended(before, db, today), id => lesson_wording.clash_ended(db, id))
+  news.about_each(db, free_to_return(before, db, today), id => lesson_wording.still_away(db, id))
+  outbox.send_to_others(edit db, edit tx, news)
 }
 
 pub fn send_skipped(edit db: State, edit tx: Tx, plan: Plan, ids: [LessonId]) {
@@ -101,47 +82,41 @@ pub fn send_skipped(edit db: State, edit tx: Tx, plan: Plan, ids: [LessonId]) {
   }
 
   by_whom = account.name_of(db, tx.user_id)
-  var news = Map<Text, List<Text>>()
-  outbox.about_each(
-    edit news,
-    db,
-    ids,
-    _ => "was skipped by {by_whom}, since its day has no free period.",
-  )
-  _ = news.swap_remove(tx.user_id)
-  outbox.send_each(edit db, edit tx, "The office skipped lessons for {wording.plan(plan)}.", news)
+  var news = News("The office skipped lessons for {wording.plan(plan)}.")
+  news.about_each(db, ids, _ => "was skipped by {by_whom}, since its day has no free period.")
+  outbox.send_to_others(edit db, edit tx, news)
 }
 
 // Adds a line about each lesson whose period an event has taken or given up because of new times.
 // That may be more than one event, so each line names its own. A lesson that the same change has
-// put on another date is left to `calendar_notices.lines_for`.
-pub fn about_new_times(edit news: Map<Text, List<Text>>, before: State, after: State, today: Date) {
+// put on another date is left to `calendar_notices.changed`.
+pub fn about_new_times(edit news: News, before: State, after: State, today: Date) {
   claim if before.school is not none and after.school is not none { succeeds }
   claim every user_id: Text {
-    if (old news).has(user_id) { news.has(user_id) }
+    if (old news).is_for(user_id) { news.is_for(user_id) }
   }
 
   claim if succeeds and is_sound(before) and is_sound(after) {
     every id: LessonId {
       if id.date >= today and (is_displaced(before, after, id) or is_displaced(after, before, id)) {
-        after.rotating.row(id.slot.id()) is some(saved) and news.has(saved.holder_id)
+        after.rotating.row(id.slot.id()) is some(saved) and news.is_for(saved.holder_id)
       }
     }
   }
 
-  outbox.about_each(edit news, after, displaced(before, after, today), id => {
+  news.about_each(after, displaced(before, after, today), id => {
     title = title_at(after, id, book.period_lost(before, after, id))
     "{lesson_wording.clash_begun(after, id)} {title} has taken that period."
   })
 
-  outbox.about_each(edit news, after, displaced(after, before, today), id => {
+  news.about_each(after, displaced(after, before, today), id => {
     title = title_at(before, id, book.period_lost(after, before, id))
     "{lesson_wording.clash_ended(after, id)} {title} has given up that period."
   })
 
   away =
     free_to_return(before, after, today).filter(id => not book.is_set_aside(before, id.move_id()))
-  outbox.about_each(edit news, after, away, id => {
+  news.about_each(after, away, id => {
     "{lesson_wording.still_away(after, id)} {title_at(before, id, id.slot.period)} has given up that period."
   })
 }

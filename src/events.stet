@@ -11,8 +11,7 @@ import ./clashes
 import ./event_notices
 import ./event_periods { can_be_had, is_replanned }
 import ./lessons
-import ./outbox
-import ./reservation_notices
+import ./outbox { News }
 import ./state { Event, Move, State }
 
 // Returns the event's id.
@@ -31,7 +30,7 @@ export mutation reserve(_: Staff, edit db: State, edit tx: Tx, plan: Plan) -> Te
 
   (id, event) = (tx.new_id(), Event { holder_id: tx.user_id, plan: in_order(plan) })
   if db.events.has(id) { panic("a new id isn't in use") }
-  save(edit db, edit tx, id, event, event_notices.booked(event))
+  save(edit db, edit tx, id, event, event_notices.booked(event.plan))
   id
 }
 
@@ -51,8 +50,8 @@ export mutation change(_: Staff, edit db: State, edit tx: Tx, id: Text, plan: Ed
     // There's nothing to save or tell, but it's refused if its preview is.
     _ = event_periods.checked_places(db, id, saved.plan.span, access.school(db).local_time(tx.now))
   } else {
-    deed = event_notices.changed(saved, event.plan, account.name_of(db, tx.user_id))
-    save(edit db, edit tx, id, event, deed)
+    news = event_notices.changed(saved, event.plan, account.name_of(db, tx.user_id))
+    save(edit db, edit tx, id, event, news)
   }
 
   event.plan
@@ -183,7 +182,7 @@ spec fn skips_just(before: State, after: State, ids: [LessonId]) -> Bool {
 }
 
 // Books or changes the event, or cancels it if it's none, and tells those who are affected.
-fn save(edit db: State, edit tx: Tx, id: Text, event: Event?, deed: reservation_notices.Deed) {
+fn save(edit db: State, edit tx: Tx, id: Text, event: Event?, news: News) {
   claim succeeds
     == ((old db).school is some(school)
       and (if event is some(wanted) {
@@ -197,7 +196,11 @@ fn save(edit db: State, edit tx: Tx, id: Text, event: Event?, deed: reservation_
   claim if succeeds { outbox.tells_only_others_once(old db, db, (old tx).user_id) }
 
   claim if succeeds {
-    deed.holder_id == (old tx).user_id or book_rules.is_told(old db, db, deed.holder_id)
+    every user_id: Text {
+      if news.is_for(user_id) and user_id != (old tx).user_id {
+        book_rules.is_told(old db, db, user_id)
+      }
+    }
   }
 
   // The rest are what `State.rules` needs of each route that calls this.
@@ -233,7 +236,7 @@ fn save(edit db: State, edit tx: Tx, id: Text, event: Event?, deed: reservation_
   }
 
   db.unmark_lessons_put_out(before)
-  event_notices.send(edit db, edit tx, before, deed)
+  event_notices.send(edit db, edit tx, before, news)
 }
 
 // A form sends the periods in the order in which they were ticked.

@@ -4,6 +4,11 @@ import ../share/wording
 import ./book { RoomDay }
 import ./state { Rotating, State }
 
+// 2B PE (Gym, Thu, Mar 4, period 2)
+pub fn name(lesson: Rotating, id: LessonId) -> Text {
+  "{lesson.title} ({wording.place(RoomDay.of_lesson(id).place(id.slot.period))})"
+}
+
 // A lesson is named by its usual period, so these two say if it has been moved to another.
 pub fn clash_begun(db: State, id: LessonId) -> Text {
   period = db.moves.get(id.move_id())?.to else return "now clashes, and needs another period."
@@ -13,10 +18,6 @@ pub fn clash_begun(db: State, id: LessonId) -> Text {
 pub fn clash_ended(db: State, id: LessonId) -> Text {
   period = db.moves.get(id.move_id())?.to else return "has its period back, so its clash is gone."
   "has period {period} back, where it was moved, so its clash is gone."
-}
-
-pub fn lesson_name(lesson: Rotating, id: LessonId) -> Text {
-  "{lesson.title} ({wording.place(RoomDay.of_lesson(id).place(id.slot.period))})"
 }
 
 pub fn still_away(db: State, id: LessonId) -> Text {

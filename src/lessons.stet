@@ -201,7 +201,7 @@ export mutation move(edit db: State, edit tx: Tx, id: LessonId, seen: Seen<Stand
 
   claim if succeeds and book_rules.is_sound(old db) {
     holder_id = (old db).rotating.row(id.slot.id())?.holder_id
-    reservation_notices.tells_those_affected(old db, db, old tx, holder_id)
+    reservation_notices.tells_those_affected(old db, db, old tx, user_id => holder_id == user_id)
   }
 
   claim if succeeds {
@@ -219,8 +219,8 @@ export mutation move(edit db: State, edit tx: Tx, id: LessonId, seen: Seen<Stand
   before = copy db
   put_lesson(edit db, id, to)
   ended = clashes.ended_in(before, db, RoomDay.of_lesson(id)).filter(other => other != id)
-  deed = reservation_notices.moved(saved, id, to, account.name_of(db, tx.user_id))
-  reservation_notices.send_news(edit db, edit tx, before, deed, ended)
+  news = reservation_notices.moved(saved, id, to, account.name_of(db, tx.user_id))
+  reservation_notices.send(edit db, edit tx, before, news, ended)
 }
 
 fn put_lesson(edit db: State, id: LessonId, to: Period?) {

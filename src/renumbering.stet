@@ -4,7 +4,9 @@ import server/backend { Tx }
 import ../share/terms { LessonId, MoveId, Place }
 import ./access
 import ./book
-import ./book_rules { has_every_slot, is_new_clash, is_sound, marks_the_new_clashes, tells_their_teachers }
+import ./book_rules {
+  has_every_slot, is_new_clash, is_sound, marks_the_new_clashes, tells_their_teachers,
+}
 import ./calendar { Calendar }
 import ./calendar_notices
 import ./clashes
@@ -156,10 +158,10 @@ pub fn save(edit db: State, edit tx: Tx, school: School, summary: Text) -> Int {
 
   spec renumbered = db
   found = effects(before, db, today)
-  var news = calendar_notices.lines_for(db, found)
+  var news = calendar_notices.changed(db, summary, found)
   if has_new_times { event_notices.about_new_times(edit news, before, db, today) }
 
-  outbox.send_each(edit db, edit tx, summary, news)
+  outbox.send_to_all(edit db, edit tx, news)
   db.latest_change = CalendarChange { summary, new_clashes: found.new_clashes }
   prove every id: LessonId {
     is_new_clash(before, db, today, id) == is_new_clash(before, renumbered, today, id)

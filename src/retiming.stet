@@ -6,7 +6,7 @@ import ./book
 import ./book_rules { is_sound }
 import ./event_notices { is_displaced }
 import ./event_periods { is_retimed }
-import ./outbox
+import ./outbox { News }
 import ./school { School }
 import ./state { State }
 
@@ -54,11 +54,10 @@ pub fn save(edit db: State, edit tx: Tx, school: School, heading: Text) {
   event_periods.retime(edit db, school, now)
   db.school = school
   db.unmark_lessons_put_out(before)
-  var news = Map<Text, List<Text>>()
+  var news = News(heading)
   event_notices.about_new_times(edit news, before, db, now.date)
-  _ = news.swap_remove(tx.user_id)
   spec retimed = db
-  outbox.send_each(edit db, edit tx, heading, news)
+  outbox.send_to_others(edit db, edit tx, news)
 
   // Only an event's taking or giving up its period can have changed where a lesson stands.
   prove every id: LessonId {

@@ -107,7 +107,7 @@ export mutation cancel(user: User, edit db: State, edit tx: Tx, seen: Seen<Reser
   claim if succeeds { db.rotating.row(seen.value.slot.id()) is none }
   claim if succeeds and book_rules.is_sound(old db) {
     holder_id = (old db).rotating.row(seen.value.slot.id())?.holder_id
-    reservation_notices.tells_those_affected(old db, db, old tx, holder_id)
+    reservation_notices.tells_those_affected(old db, db, old tx, user_id => holder_id == user_id)
   }
 
   claim if succeeds {
@@ -123,8 +123,8 @@ export mutation cancel(user: User, edit db: State, edit tx: Tx, seen: Seen<Reser
   before = copy db
   remove_with_moves(edit db, slot)
   ended = clashes.ended_in_time(before, db, access.school(db).local_time(tx.now), "Cancel it")
-  deed = reservation_notices.canceled(saved.holder_id, saved.title, wording.slot(slot))
-  reservation_notices.send_news(edit db, edit tx, before, deed, ended)
+  news = reservation_notices.canceled(saved.holder_id, saved.title, wording.slot(slot))
+  reservation_notices.send(edit db, edit tx, before, news, ended)
 }
 
 // The moves that are set aside go too.

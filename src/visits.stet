@@ -129,7 +129,7 @@ export mutation change_date(
   }
 
   claim if succeeds and is_sound(old db) {
-    reservation_notices.tells_those_affected(old db, db, old tx, none)
+    reservation_notices.tells_those_affected(old db, db, old tx, _ => false)
   }
 
   place = seen.value.place
@@ -142,8 +142,8 @@ export mutation change_date(
   put_on(edit db, visit, saved, date, periods, tx.now)
   now = access.school(db).local_time(tx.now)
   ended = clashes.ended_in_time(before, db, now, "Change the date")
-  deed = reservation_notices.redated(saved, date, account.name_of(db, tx.user_id))
-  reservation_notices.send_news(edit db, edit tx, before, deed, ended, ended_heading: deed.heading)
+  news = reservation_notices.redated(saved, date, account.name_of(db, tx.user_id))
+  reservation_notices.send(edit db, edit tx, before, news, ended)
 }
 
 // A visit that has passed may have a period that the day has lost since.
