@@ -1,13 +1,12 @@
 // What people are told when a secretary does something to an event. Each notice names the event.
-import time { Date }
 import server/backend { Tx }
-import ../share/terms { LessonId, Period, Plan }
+import ../share/terms { LessonId, Plan }
 import ../share/wording
 import ./access
 import ./account
-import ./book { RoomDay }
 import ./book_rules { is_sound, loses_its_room, period_regained }
 import ./clashes
+import ./event_periods
 import ./lesson_wording
 import ./outbox { News }
 import ./state { Event, State }
@@ -66,7 +65,11 @@ pub fn send(edit db: State, edit tx: Tx, before: State, act: News) {
   var news = act
   news.about_each(db, clashes.begun(before, db, today), id => lesson_wording.clash_begun(db, id))
   news.about_each(db, clashes.ended(before, db, today), id => lesson_wording.clash_ended(db, id))
-  news.about_each(db, free_to_return(before, db, today), id => lesson_wording.still_away(db, id))
+  news.about_each(
+    db,
+    event_periods.free_to_return(before, db, today),
+    id => lesson_wording.still_away(db, id),
+  )
   outbox.send_to_others(edit db, edit tx, news)
 }
 
@@ -85,74 +88,4 @@ pub fn send_skipped(edit db: State, edit tx: Tx, plan: Plan, ids: [LessonId]) {
   var news = News("The office skipped lessons for {wording.plan(plan)}.")
   news.about_each(db, ids, _ => "was skipped by {by_whom}, since its day has no free period.")
   outbox.send_to_others(edit db, edit tx, news)
-}
-
-// Adds a line about each lesson whose period an event has taken or given up because of new times.
-// That may be more than one event, so each line names its own. A lesson that the same change has
-// put on another date is left to `calendar_notices.changed`.
-pub fn about_new_times(edit news: News, before: State, after: State, today: Date) {
-  claim if before.school is not none and after.school is not none { succeeds }
-  claim every user_id: Text {
-    if (old news).is_for(user_id) { news.is_for(user_id) }
-  }
-
-  claim if succeeds and is_sound(before) and is_sound(after) {
-    every id: LessonId {
-      if id.date >= today and (is_displaced(before, after, id) or is_displaced(after, before, id)) {
-        after.rotating.row(id.slot.id()) is some(saved) and news.is_for(saved.holder_id)
-      }
-    }
-  }
-
-  news.about_each(after, displaced(before, after, today), id => {
-    title = title_at(after, id, book.period_lost(before, after, id))
-    "{lesson_wording.clash_begun(after, id)} {title} has taken that period."
-  })
-
-  news.about_each(after, displaced(after, before, today), id => {
-    title = title_at(before, id, book.period_lost(after, before, id))
-    "{lesson_wording.clash_ended(after, id)} {title} has given up that period."
-  })
-
-  away =
-    free_to_return(before, after, today).filter(id => not book.is_set_aside(before, id.move_id()))
-  news.about_each(after, away, id => {
-    "{lesson_wording.still_away(after, id)} {title_at(before, id, id.slot.period)} has given up that period."
-  })
-}
-
-// It has a period in one book, and in the other it clashes with what has that period.
-pub spec fn is_displaced(db: State, other: State, id: LessonId) -> Bool {
-  other.school is some(school)
-    and book.is_clash(other, school.calendar, id)
-    and book.period_lost(db, other, id) is not none
-}
-
-fn displaced(db: State, other: State, today: Date) -> List<LessonId> {
-  claim succeeds == (other.school is not none)
-  claim if succeeds and is_sound(other) {
-    every id: LessonId {
-      result.has(id) == (id.date >= today and is_displaced(db, other, id))
-    }
-  }
-
-  clashes.unsettled(other, access.school(other).calendar, today)
-    .filter(id => book.period_lost(db, other, id) is not none)
-}
-
-fn title_at(db: State, id: LessonId, period: Period?) -> Text {
-  place = RoomDay.of_lesson(id).place(period else panic("the lesson has lost a period"))
-  db.dated.get(place.id())?.title else panic("an event has that period")
-}
-
-// The lessons that are moved or skipped, and whose usual periods the event has just left free.
-fn free_to_return(before: State, after: State, today: Date) -> List<LessonId> {
-  after.moves.all().keys().filter_map(LessonId.with_move_id).filter(id => {
-    usual = RoomDay.of_lesson(id).place(id.slot.period)
-    id.date >= today
-      and before.dated.has(usual.id())
-      and not after.dated.has(usual.id())
-      and not book.is_set_aside(after, id.move_id())
-      and book.keeper(after, RoomDay.of_lesson(id), usual.period) is none
-  })
 }

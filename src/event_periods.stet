@@ -26,7 +26,7 @@ pub fn put(edit db: State, id: Text, event: Event, now: LocalTime) {
   db.events.put(id, event)
 }
 
-fn row_for(id: Text, event: Event) -> Dated {
+pub fn row_for(id: Text, event: Event) -> Dated {
   Dated { holder_id: event.holder_id, title: event.plan.title, event_id: id }
 }
 
@@ -38,7 +38,7 @@ pub fn remove(edit db: State, id: Text, now: LocalTime) {
   db.events.remove(id)
 }
 
-fn put_each(edit db: State, keys: [PlaceId], row: Dated) {
+pub fn put_each(edit db: State, keys: [PlaceId], row: Dated) {
   claim every key: PlaceId {
     db.dated.row(key) == if keys.has(key) { some(row) } else { (old db).dated.row(key) }
   }
@@ -66,7 +66,7 @@ fn give_up(edit db: State, id: Text, now: LocalTime) {
   remove_each(edit db, keys)
 }
 
-fn remove_each(edit db: State, keys: [PlaceId]) {
+pub fn remove_each(edit db: State, keys: [PlaceId]) {
   claim every key: PlaceId {
     db.dated.row(key) == if keys.has(key) { none } else { (old db).dated.row(key) }
   }
@@ -100,8 +100,8 @@ pub fn checked_places(db: State, id: Text, span: Span, now: LocalTime) -> List<P
     fail calls.invalid("An event needs a period that's still to come on a school day.")
   }
 
-  if first_held_by_another(db, id, places) is some((key, other)) {
-    fail calls.invalid("{name_of(db, other)} already has {place_name(key)}.")
+  if first_obstacle(db, id, places) is some(other) {
+    fail calls.invalid("{other.name} already has {other.place}.")
   }
 
   places
@@ -124,7 +124,7 @@ fn check_within_the_year(school: School, span: Span) {
 }
 
 // These include the closed days' periods, since such a day may be reopened.
-fn places_listed(school: School, span: Span, now: LocalTime) -> List<PlaceId> {
+pub fn places_listed(school: School, span: Span, now: LocalTime) -> List<PlaceId> {
   claim every key: PlaceId { result.has(key) == would_take(school, span, now, key) }
 
   weekdays(span).flat_map(date => places_on(school, span, now, date))
@@ -152,100 +152,42 @@ fn places_on(school: School, span: Span, now: LocalTime, date: Date) -> List<Pla
     .map(period => Place { date, room: span.room, period }.id())
 }
 
-fn first_held_by_another(db: State, id: Text, places: [PlaceId]) -> (PlaceId, Dated)? {
+// What's in an event's way and where, in the words of a refusal.
+pub data Obstacle { name: Text, place: Text }
+
+// The first of these places that a dated reservation or another event has.
+pub fn first_obstacle(db: State, id: Text, places: [PlaceId]) -> Obstacle? {
   claim (result is none) == every key in places { is_open_to(db, id, key) }
 
   for key in places {
-    if db.dated.get(key) is some(other) and other.event_id != id { return (key, other) }
+    if db.dated.get(key) is some(other) and other.event_id != id {
+      (date, room, period) = key
+      return Obstacle {
+        name: "{other.title} ({account.name_of(db, other.holder_id)})",
+        place: "the {room} on {wording.short_date(date)}, in period {period}",
+      }
+    }
   }
 
   none
 }
 
-fn name_of(db: State, row: Dated) -> Text { "{row.title} ({account.name_of(db, row.holder_id)})" }
-
-fn place_name(key: PlaceId) -> Text {
-  (date, room, period) = key
-  "the {room} on {wording.short_date(date)}, in period {period}"
-}
-
-// ## New period times, or a new time zone
-
-// A period that had ended may be one that's still to come by this school's times. Of those that
-// are, each event then has just the ones that it lists. It fails if an event can't have one.
-pub fn retime(edit db: State, school: School, now: LocalTime) {
-  claim identical(db, State { ..old db, dated: db.dated })
-  claim if succeeds { is_retimed(old db, db, school, now) }
-  claim if fails {
-    any key: PlaceId { is_contested(old db, school, now, key) }
-  }
-
-  left_over = db.dated.all().keys().filter(key => is_left_over(db, school, now, key))
-  remove_each(edit db, left_over)
-  spec cleared = db
-  ids = db.events.all().keys()
-  for done, id in ids {
-    invariant identical(db, State { ..old db, dated: db.dated })
-    invariant every key: PlaceId {
-      row = db.dated.row(key)
-      row == cleared.dated.row(key)
-        or (cleared.dated.row(key) is none and is_wanted_row(old db, school, now, key, row))
-    }
-
-    invariant every key: PlaceId {
-      every earlier in ids[..done] {
-        if wants(old db, earlier, school, now, key) { db.dated.row(key)?.event_id == earlier }
-      }
-    }
-
-    take_listed(edit db, id, school, now)
-  }
-}
-
-// Whether this period is still to come, and is held by an event that's canceled or doesn't list it.
-fn is_left_over(db: State, school: School, now: LocalTime, key: PlaceId) -> Bool {
-  claim result
-    == (db.dated.row(key)?.event_id is some(id)
-      and not school.is_over(key.0, key.2, now)
-      and not wants(db, id, school, now, key))
-
-  (date, room, period) = key
-  id = db.dated.get(key)?.event_id else return false
-  if school.is_over(date, period, now) { return false }
-  span = db.events.get(id)?.plan.span else return true
-  is_its_day = span.first <= date <= span.last and date.weekday() <= 5
-  not (is_its_day and room == span.room.name and span.periods.has(period))
-}
-
-fn take_listed(edit db: State, id: Text, school: School, now: LocalTime) {
-  claim identical(db, State { ..old db, dated: db.dated })
-  claim succeeds == every key: PlaceId {
-    if wants(old db, id, school, now, key) { is_open_to(old db, id, key) }
-  }
-
-  claim if succeeds and db.events.row(id) is some(saved) {
-    every key: PlaceId {
-      was = (old db).dated.row(key)
-      is_taken = was is none and wants(old db, id, school, now, key)
-      db.dated.row(key) == if is_taken { some(row_for(id, saved)) } else { was }
-    }
-  }
-
-  event = db.events.get(id) else panic("the ids are those of saved events")
-  places = places_listed(school, event.plan.span, now)
-  if first_held_by_another(db, id, places) is some((key, other)) {
-    fail calls.invalid(
-      "With these times, {event.plan.title} and {name_of(db, other)} would both need {place_name(key)}."
-    )
-  }
-
-  put_each(edit db, places.filter(key => not db.dated.has(key)), row_for(id, event))
+// The lessons that are moved or skipped, and whose usual periods an event has just left free.
+pub fn free_to_return(before: State, after: State, today: Date) -> List<LessonId> {
+  after.moves.all().keys().filter_map(LessonId.with_move_id).filter(id => {
+    usual = RoomDay.of_lesson(id).place(id.slot.period)
+    id.date >= today
+      and before.dated.has(usual.id())
+      and not after.dated.has(usual.id())
+      and not book.is_set_aside(after, id.move_id())
+      and book.keeper(after, RoomDay.of_lesson(id), usual.period) is none
+  })
 }
 
 // ## What's proved
 
 // An event takes its periods on every weekday of its dates, apart from those that have ended.
-spec fn would_take(school: School, span: Span, now: LocalTime, key: PlaceId) -> Bool {
+pub spec fn would_take(school: School, span: Span, now: LocalTime, key: PlaceId) -> Bool {
   (date, room, period) = key
   span.first <= date <= span.last
     and date.weekday() <= 5
@@ -266,7 +208,7 @@ spec fn suits_the_year(school: School, span: Span, now: LocalTime) -> Bool {
     and every period in span.periods { period <= school.bells.size }
 }
 
-spec fn is_open_to(db: State, id: Text, key: PlaceId) -> Bool {
+pub spec fn is_open_to(db: State, id: Text, key: PlaceId) -> Bool {
   db.dated.row(key) is none or db.dated.row(key)?.event_id == id
 }
 
@@ -303,44 +245,6 @@ pub spec fn is_replanned(
     and identical(after.school, before.school)
     and identical(after.rotating, before.rotating)
     and identical(after.moves, before.moves)
-}
-
-spec fn wants(db: State, id: Text, school: School, now: LocalTime, key: PlaceId) -> Bool {
-  db.events.row(id) is some(event) and would_take(school, event.plan.span, now, key)
-}
-
-spec fn is_wanted_row(
-  db: State,
-  school: School,
-  now: LocalTime,
-  key: PlaceId,
-  row: Dated?,
-) -> Bool {
-  row?.event_id is some(id)
-    and db.events.row(id) is some(event)
-    and would_take(school, event.plan.span, now, key)
-    and row == Dated { holder_id: event.holder_id, title: event.plan.title, event_id: id }
-}
-
-// An event wants this period, and a dated reservation has it or another event wants it too.
-pub spec fn is_contested(db: State, school: School, now: LocalTime, key: PlaceId) -> Bool {
-  any id: Text {
-    wants(db, id, school, now, key)
-      and (book.is_ordinary_dated(db, key)
-        or any other: Text { other != id and wants(db, other, school, now, key) })
-  }
-}
-
-// Each event has every period that it wants. Any other that's still to come is no event's, and the
-// rest are as they were.
-pub spec fn is_retimed(before: State, after: State, school: School, now: LocalTime) -> Bool {
-  every key: PlaceId {
-    (was, row) = (before.dated.row(key), after.dated.row(key))
-    is_fixed = school.is_over(key.0, key.2, now) or book.is_ordinary_dated(before, key)
-    (row == was or (not is_fixed and (row is none or is_wanted_row(before, school, now, key, row))))
-      and (school.is_over(key.0, key.2, now)
-        or every id: Text { (row?.event_id == id) == wants(before, id, school, now, key) })
-  }
 }
 
 // The harm would be an event that's booked by mistake, and costs teachers their work.

@@ -54,10 +54,16 @@ pub fn send_to_all(edit db: State, edit tx: Tx, news: News) { send(edit db, edit
 
 fn send(edit db: State, edit tx: Tx, news: News, left_out: Text? = none) {
   claim if (old db).school is not none { succeeds }
-  claim if succeeds { tells_just(old db, db, user_id => left_out != user_id and news.is_for(user_id)) }
+  claim if succeeds {
+    tells_just(old db, db, user_id => left_out != user_id and news.is_for(user_id))
+  }
 
   for reader_id, lines in news.lines {
-    invariant tells_just(old db, db, user_id => left_out != user_id and news.is_for(user_id) and not _rest.has(user_id))
+    invariant tells_just(
+      old db,
+      db,
+      user_id => left_out != user_id and news.is_for(user_id) and not _rest.has(user_id),
+    )
 
     if left_out == reader_id { continue }
     heading = news.own_headings.get(reader_id) else news.heading

@@ -10,9 +10,8 @@ import ./book_rules {
 import ./calendar { Calendar }
 import ./calendar_notices
 import ./clashes
-import ./event_notices
-import ./event_periods
 import ./outbox
+import ./retiming
 import ./school { School }
 import ./state { CalendarChange, State }
 
@@ -132,7 +131,7 @@ pub fn save(edit db: State, edit tx: Tx, school: School, summary: Text) -> Int {
     if school.has_times_of(was) {
       identical(db.dated, (old db).dated)
     } else {
-      event_periods.is_retimed(old db, db, school, school.local_time((old tx).now))
+      retiming.is_retimed(old db, db, school, school.local_time((old tx).now))
     }
   }
 
@@ -154,12 +153,12 @@ pub fn save(edit db: State, edit tx: Tx, school: School, summary: Text) -> Int {
   (today, has_new_times) = (now.date, not school.has_times_of(access.school(db)))
   before = copy db
   renumber(edit db, school, today)
-  if has_new_times { event_periods.retime(edit db, school, now) }
+  if has_new_times { retiming.retime(edit db, school, now) }
 
   spec renumbered = db
   found = effects(before, db, today)
   var news = calendar_notices.changed(db, summary, found)
-  if has_new_times { event_notices.about_new_times(edit news, before, db, today) }
+  if has_new_times { retiming.about_new_times(edit news, before, db, today) }
 
   outbox.send_to_all(edit db, edit tx, news)
   db.latest_change = CalendarChange { summary, new_clashes: found.new_clashes }

@@ -1,14 +1,19 @@
 // What new period times or a new time zone do to the book. If the calendar changes with them,
 // `renumbering.save` is used in place of this.
+import calls
+import time { Date }
+import zone { LocalTime }
 import server/backend { Tx }
-import ../share/terms { LessonId, PlaceId }
-import ./book
+import ../share/terms { LessonId, Period, PlaceId }
+import ./access
+import ./book { RoomDay }
 import ./book_rules { is_sound }
-import ./event_notices { is_displaced }
-import ./event_periods { is_retimed }
+import ./clashes
+import ./event_periods { is_open_to, would_take }
+import ./lesson_wording
 import ./outbox { News }
 import ./school { School }
-import ./state { State }
+import ./state { Dated, State }
 
 pub fn save(edit db: State, edit tx: Tx, school: School, heading: Text) {
   spec local = school.local_time((old tx).now)
@@ -16,7 +21,7 @@ pub fn save(edit db: State, edit tx: Tx, school: School, heading: Text) {
   proved require if is_sound(db) { book_rules.has_every_slot(db, school) }
   claim if succeeds { is_retimed(old db, db, school, local) }
   claim if fails {
-    any key: PlaceId { event_periods.is_contested(old db, school, local, key) }
+    any key: PlaceId { is_contested(old db, school, local, key) }
   }
 
   claim if succeeds { outbox.tells_only_others_once(old db, db, (old tx).user_id) }
@@ -51,11 +56,11 @@ pub fn save(edit db: State, edit tx: Tx, school: School, heading: Text) {
   now = school.local_time(tx.now)
   db.unmark_ended_clashes()
   before = copy db
-  event_periods.retime(edit db, school, now)
+  retime(edit db, school, now)
   db.school = school
   db.unmark_lessons_put_out(before)
   var news = News(heading)
-  event_notices.about_new_times(edit news, before, db, now.date)
+  about_new_times(edit news, before, db, now.date)
   spec retimed = db
   outbox.send_to_others(edit db, edit tx, news)
 
@@ -67,5 +72,182 @@ pub fn save(edit db: State, edit tx: Tx, school: School, heading: Text) {
       })
   } by {
     book.a_lesson_follows_its_period(before, retimed, id)
+  }
+}
+
+// ## The periods that events take and give up
+
+// A period that had ended may be one that's still to come by this school's times. Of those that
+// are, each event then has just the ones that it lists. It fails if an event can't have one.
+pub fn retime(edit db: State, school: School, now: LocalTime) {
+  claim identical(db, State { ..old db, dated: db.dated })
+  claim if succeeds { is_retimed(old db, db, school, now) }
+  claim if fails {
+    any key: PlaceId { is_contested(old db, school, now, key) }
+  }
+
+  left_over = db.dated.all().keys().filter(key => is_left_over(db, school, now, key))
+  event_periods.remove_each(edit db, left_over)
+  spec cleared = db
+  ids = db.events.all().keys()
+  for done, id in ids {
+    invariant identical(db, State { ..old db, dated: db.dated })
+    invariant every key: PlaceId {
+      row = db.dated.row(key)
+      row == cleared.dated.row(key)
+        or (cleared.dated.row(key) is none and is_wanted_row(old db, school, now, key, row))
+    }
+
+    invariant every key: PlaceId {
+      every earlier in ids[..done] {
+        if wants(old db, earlier, school, now, key) { db.dated.row(key)?.event_id == earlier }
+      }
+    }
+
+    take_listed(edit db, id, school, now)
+  }
+}
+
+// Whether this period is still to come, and is held by an event that's canceled or doesn't list it.
+fn is_left_over(db: State, school: School, now: LocalTime, key: PlaceId) -> Bool {
+  claim result
+    == (db.dated.row(key)?.event_id is some(id)
+      and not school.is_over(key.0, key.2, now)
+      and not wants(db, id, school, now, key))
+
+  (date, room, period) = key
+  id = db.dated.get(key)?.event_id else return false
+  if school.is_over(date, period, now) { return false }
+  span = db.events.get(id)?.plan.span else return true
+  is_its_day = span.first <= date <= span.last and date.weekday() <= 5
+  not (is_its_day and room == span.room.name and span.periods.has(period))
+}
+
+fn take_listed(edit db: State, id: Text, school: School, now: LocalTime) {
+  claim identical(db, State { ..old db, dated: db.dated })
+  claim succeeds == every key: PlaceId {
+    if wants(old db, id, school, now, key) { is_open_to(old db, id, key) }
+  }
+
+  claim if succeeds and db.events.row(id) is some(saved) {
+    every key: PlaceId {
+      was = (old db).dated.row(key)
+      is_taken = was is none and wants(old db, id, school, now, key)
+      db.dated.row(key) == if is_taken { some(event_periods.row_for(id, saved)) } else { was }
+    }
+  }
+
+  event = db.events.get(id) else panic("the ids are those of saved events")
+  places = event_periods.places_listed(school, event.plan.span, now)
+  if event_periods.first_obstacle(db, id, places) is some(other) {
+    fail calls.invalid(
+      "With these times, {event.plan.title} and {other.name} would both need {other.place}."
+    )
+  }
+
+  event_periods.put_each(
+    edit db,
+    places.filter(key => not db.dated.has(key)),
+    event_periods.row_for(id, event),
+  )
+}
+
+// ## What teachers are told
+
+// Adds a line about each lesson whose period an event has taken or given up because of new times.
+// That may be more than one event, so each line names its own. A lesson that the same change has
+// put on another date is left to `calendar_notices.changed`.
+pub fn about_new_times(edit news: News, before: State, after: State, today: Date) {
+  claim if before.school is not none and after.school is not none { succeeds }
+  claim every user_id: Text {
+    if (old news).is_for(user_id) { news.is_for(user_id) }
+  }
+
+  claim if succeeds and is_sound(before) and is_sound(after) {
+    every id: LessonId {
+      if id.date >= today and (is_displaced(before, after, id) or is_displaced(after, before, id)) {
+        after.rotating.row(id.slot.id()) is some(saved) and news.is_for(saved.holder_id)
+      }
+    }
+  }
+
+  news.about_each(after, displaced(before, after, today), id => {
+    title = title_at(after, id, book.period_lost(before, after, id))
+    "{lesson_wording.clash_begun(after, id)} {title} has taken that period."
+  })
+
+  news.about_each(after, displaced(after, before, today), id => {
+    title = title_at(before, id, book.period_lost(after, before, id))
+    "{lesson_wording.clash_ended(after, id)} {title} has given up that period."
+  })
+
+  away = event_periods.free_to_return(before, after, today)
+    .filter(id => not book.is_set_aside(before, id.move_id()))
+  news.about_each(after, away, id => {
+    "{lesson_wording.still_away(after, id)} {title_at(before, id, id.slot.period)} has given up that period."
+  })
+}
+
+// It has a period in one book, and in the other it clashes with what has that period.
+spec fn is_displaced(db: State, other: State, id: LessonId) -> Bool {
+  other.school is some(school)
+    and book.is_clash(other, school.calendar, id)
+    and book.period_lost(db, other, id) is not none
+}
+
+fn displaced(db: State, other: State, today: Date) -> List<LessonId> {
+  claim succeeds == (other.school is not none)
+  claim if succeeds and is_sound(other) {
+    every id: LessonId {
+      result.has(id) == (id.date >= today and is_displaced(db, other, id))
+    }
+  }
+
+  clashes.unsettled(other, access.school(other).calendar, today)
+    .filter(id => book.period_lost(db, other, id) is not none)
+}
+
+fn title_at(db: State, id: LessonId, period: Period?) -> Text {
+  place = RoomDay.of_lesson(id).place(period else panic("the lesson has lost a period"))
+  db.dated.get(place.id())?.title else panic("an event has that period")
+}
+
+// ## What's proved
+
+spec fn wants(db: State, id: Text, school: School, now: LocalTime, key: PlaceId) -> Bool {
+  db.events.row(id) is some(event) and would_take(school, event.plan.span, now, key)
+}
+
+spec fn is_wanted_row(
+  db: State,
+  school: School,
+  now: LocalTime,
+  key: PlaceId,
+  row: Dated?,
+) -> Bool {
+  row?.event_id is some(id)
+    and db.events.row(id) is some(event)
+    and would_take(school, event.plan.span, now, key)
+    and row == Dated { holder_id: event.holder_id, title: event.plan.title, event_id: id }
+}
+
+// An event wants this period, and a dated reservation has it or another event wants it too.
+pub spec fn is_contested(db: State, school: School, now: LocalTime, key: PlaceId) -> Bool {
+  any id: Text {
+    wants(db, id, school, now, key)
+      and (book.is_ordinary_dated(db, key)
+        or any other: Text { other != id and wants(db, other, school, now, key) })
+  }
+}
+
+// Each event has every period that it wants. Any other that's still to come is no event's, and the
+// rest are as they were.
+pub spec fn is_retimed(before: State, after: State, school: School, now: LocalTime) -> Bool {
+  every key: PlaceId {
+    (was, row) = (before.dated.row(key), after.dated.row(key))
+    is_fixed = school.is_over(key.0, key.2, now) or book.is_ordinary_dated(before, key)
+    (row == was or (not is_fixed and (row is none or is_wanted_row(before, school, now, key, row))))
+      and (school.is_over(key.0, key.2, now)
+        or every id: Text { (row?.event_id == id) == wants(before, id, school, now, key) })
   }
 }
