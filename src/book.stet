@@ -98,27 +98,6 @@ pub fn has_a_period(db: State, id: LessonId) -> Bool {
   period_held(db, RoomDay.of_lesson(id), id.slot.period) is not none
 }
 
-// Whether a lesson that had the room is now a clash.
-pub fn is_put_out(before: State, after: State, id: LessonId) -> Bool {
-  has_a_period(before, id)
-    and standing(after, RoomDay.of_lesson(id), id.slot.period) == some(:clash)
-}
-
-// The period in which a lesson that's on its date has the room in one book, if a dated reservation
-// or an event has it in the other.
-pub fn period_lost(db: State, other: State, id: LessonId) -> Period? {
-  // The rules and the mutations both call this. It's none unless a period has changed hands.
-  claim if result is some(lost) {
-    key = RoomDay.of_lesson(id).place(lost).id()
-    db.dated.row(key) is none and other.dated.row(key) is not none
-  }
-
-  day = RoomDay.of_lesson(id)
-  period = try period_held(db, day, id.slot.period)
-  if not other.dated.has(day.place(period).id()) or is_set_aside(db, id.move_id()) { return none }
-  period
-}
-
 // Whether a dated reservation that's no part of an event has this place. A move can wait for an
 // event to give up its period, but not for one of these.
 pub fn is_ordinary_dated(db: State, id: PlaceId) -> Bool {
@@ -233,12 +212,17 @@ pub proof fn other_moves_are_ignored(a: State, b: State, calendar: Calendar, id:
   }
 }
 
-// If only dated reservations and events change, a lesson stands where it did, unless the period
-// that it wants is taken or given up.
+// If the rotating reservations and its day's moves are as they were, a lesson stands where it did,
+// unless the period that it wants is taken or given up.
 pub proof fn a_lesson_follows_its_period(before: State, after: State, id: LessonId) {
-  require identical(before.rotating, after.rotating) and identical(before.moves, after.moves)
-
   spec day = RoomDay.of_lesson(id)
+
+  require identical(before.rotating, after.rotating)
+  require every usual: Period {
+    key = RoomDay.of_lesson(id).lesson_id(usual).move_id()
+    before.moves.row(key) == after.moves.row(key)
+  }
+
   spec was = standing(before, day, id.slot.period)
   spec is_now = standing(after, day, id.slot.period)
   claim if period_held(before, day, id.slot.period) is some(period) {

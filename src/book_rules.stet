@@ -244,6 +244,41 @@ fn has_slot(db: State, id: SlotId) -> Bool {
   db.school is some(school) and Slot.with_id(id) is some(slot) and school.has_slot(slot)
 }
 
+// ## What a change does to one lesson
+
+pub spec fn stays_on_its_date(before: State, after: State, id: LessonId) -> Bool {
+  before.school?.calendar.cycle_day(id.date) == id.slot.cycle_day
+    and after.school?.calendar.cycle_day(id.date) == id.slot.cycle_day
+}
+
+// It stays on its date, where it had a period and is now a clash.
+pub spec fn loses_its_room(before: State, after: State, id: LessonId) -> Bool {
+  stays_on_its_date(before, after, id)
+    and book.has_a_period(before, id)
+    and book.standing(after, RoomDay.of_lesson(id), id.slot.period) == some(:clash)
+}
+
+// It stays on its date, where it was a clash and now has a period.
+pub spec fn regains_its_room(before: State, after: State, id: LessonId) -> Bool {
+  stays_on_its_date(before, after, id)
+    and book.standing(before, RoomDay.of_lesson(id), id.slot.period) == some(:clash)
+    and book.has_a_period(after, id)
+}
+
+// The period that a lesson has if it regains its room, and the whole calendar is as it was.
+pub spec fn period_regained(before: State, after: State, id: LessonId) -> Period? {
+  school = try before.school
+  if not keeps_the_calendar(before, after) { return none }
+  if not book.is_clash(before, school.calendar, id) { return none }
+  book.period_held(after, RoomDay.of_lesson(id), id.slot.period)
+}
+
+pub spec fn keeps_the_calendar(before: State, after: State) -> Bool {
+  before.school is some(was)
+    and after.school is some(school)
+    and identical(school.calendar, was.calendar)
+}
+
 // ## What a change to the calendar has to leave behind
 
 // It's a clash now, on a day that hasn't passed at the school, and it wasn't one before.
@@ -258,8 +293,9 @@ pub spec fn is_new_clash(before: State, after: State, today: Date, id: LessonId)
 // A clash isn't the calendar's doing if new times in the same change gave an event its period.
 pub spec fn marks_the_new_clashes(before: State, after: State, today: Date) -> Bool {
   after.latest_change is some(change) and every id: LessonId {
+    is_due_to_the_times = has_new_times(before, after) and loses_its_room(before, after, id)
     change.new_clashes.has(id)
-      == (is_new_clash(before, after, today, id) and book.period_lost(before, after, id) is none)
+      == (is_new_clash(before, after, today, id) and not is_due_to_the_times)
   }
 }
 
@@ -342,32 +378,10 @@ pub spec fn settles_a_clash(before: State, after: State) -> Bool {
   any id: LessonId { period_regained(before, after, id) is not none }
 }
 
-pub spec fn keeps_the_calendar(before: State, after: State) -> Bool {
-  before.school is some(was)
-    and after.school is some(school)
-    and identical(school.calendar, was.calendar)
-}
-
-// The period that a lesson has now, if it was a clash and the calendar is as it was.
-pub spec fn period_regained(before: State, after: State, id: LessonId) -> Period? {
-  school = try before.school
-  if not keeps_the_calendar(before, after) { return none }
-  if not book.is_clash(before, school.calendar, id) { return none }
-  book.period_held(after, RoomDay.of_lesson(id), id.slot.period)
-}
-
-// It had the room and is a clash now, though the calendar is as it was.
-pub spec fn loses_its_room(before: State, after: State, id: LessonId) -> Bool {
-  before.school is some(school)
-    and keeps_the_calendar(before, after)
-    and book.has_a_period(before, id)
-    and book.is_clash(after, school.calendar, id)
-}
-
 // No teacher brings a class to a room that an event has taken, and no closure is blamed for it.
 pub spec fn tells_of_lost_rooms(before: State, after: State, user_id: Str) -> Bool {
   every id: LessonId {
-    if loses_its_room(before, after, id) {
+    if keeps_the_calendar(before, after) and loses_its_room(before, after, id) {
       after.rotating.row(id.slot.id()) is some(saved)
         and (saved.holder_id == user_id or is_told(before, after, saved.holder_id))
         and not (after.latest_change is some(change) and change.new_clashes.has(id))

@@ -6,7 +6,9 @@ import server/backend { Now, User }
 import ../share/terms { LessonId, Period, Room, Standing }
 import ./access
 import ./book { RoomDay, has_a_period, is_clash, standing_under }
-import ./book_rules { is_sound, loses_its_room, period_regained, settles_no_clash_too_late }
+import ./book_rules {
+  is_sound, loses_its_room, period_regained, regains_its_room, settles_no_clash_too_late,
+}
 import ./calendar { Calendar }
 import ./lessons { Lesson }
 import ./state { State }
@@ -36,12 +38,19 @@ pub fn unsettled(db: State, calendar: Calendar, since: Date) -> List<LessonId> {
   find(db, calendar, since, :clashing)
 }
 
-// The lessons from `since` on that clashed, and have a period now. The calendar hasn't changed.
+// The lessons from `since` on that clashed, and have a period now. If the calendar has changed,
+// some may have left their dates.
 pub fn ended(before: State, after: State, since: Date) -> List<LessonId> {
   claim succeeds == (before.school is not none)
   claim if succeeds and is_sound(before) and book_rules.keeps_the_calendar(before, after) {
     every id: LessonId {
       result.has(id) == (id.date >= since and period_regained(before, after, id) is not none)
+    }
+  }
+
+  claim if succeeds and is_sound(before) {
+    every id: LessonId {
+      if id.date >= since and regains_its_room(before, after, id) { result.has(id) }
     }
   }
 
@@ -65,16 +74,19 @@ pub fn ended_in(before: State, after: State, day: RoomDay) -> List<LessonId> {
     .filter(id => has_a_period(after, id))
 }
 
-// The lessons from `since` on that had a period, and clash now. The calendar hasn't changed.
+// The lessons from `since` on that had a period, and clash now. If the calendar has changed, some
+// may only just have come to their dates.
 pub fn begun(before: State, after: State, since: Date) -> List<LessonId> {
-  claim succeeds == (before.school is not none and after.school is not none)
-  claim if succeeds and is_sound(after) and identical(after.school, before.school) {
+  claim succeeds == (after.school is not none)
+  claim if succeeds and is_sound(after) {
     every id: LessonId {
-      result.has(id) == (id.date >= since and loses_its_room(before, after, id))
+      if identical(after.school, before.school) or book_rules.stays_on_its_date(before, after, id) {
+        result.has(id) == (id.date >= since and loses_its_room(before, after, id))
+      }
     }
   }
 
-  unsettled(after, access.school(before).calendar, since).filter(id => has_a_period(before, id))
+  unsettled(after, access.school(after).calendar, since).filter(id => has_a_period(before, id))
 }
 
 // Returns the clashes that a cancellation or a visit's new date ends. It's refused if it hands a

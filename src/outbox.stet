@@ -33,7 +33,12 @@ pub fn News.about_each(edit self, db: State, ids: [LessonId], words: fn(LessonId
     @is_for(user_id) == ((old self).is_for(user_id) or teaches_any(db, user_id, ids))
   }
 
+  claim every id in ids {
+    db.rotating.row(id.slot.id()) is some(saved) and @is_for(saved.holder_id)
+  }
+
   for done, id in ids {
+    invariant every earlier in ids[..done] { db.rotating.row(earlier.slot.id()) is not none }
     invariant every user_id: Text {
       @is_for(user_id) == ((old self).is_for(user_id) or teaches_any(db, user_id, ids[..done]))
     }

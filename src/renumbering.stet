@@ -5,7 +5,8 @@ import ../share/terms { LessonId, MoveId, Place }
 import ./access
 import ./book
 import ./book_rules {
-  has_every_slot, is_new_clash, is_sound, marks_the_new_clashes, tells_their_teachers,
+  has_every_slot, is_new_clash, is_sound, loses_its_room, marks_the_new_clashes,
+  tells_their_teachers,
 }
 import ./calendar { Calendar }
 import ./calendar_notices
@@ -15,8 +16,8 @@ import ./retiming
 import ./school { School }
 import ./state { CalendarChange, State }
 
-// These leave out the days that have passed, and what new times in the same change have done to a
-// lesson that stays on its date. An event has at most one place in each list.
+// What the new calendar does to the lessons that it brings to a date or takes off one, and to the
+// dated reservations, from today on. An event has at most one place in each list.
 pub data Effects {
   new_clashes: List<LessonId>,
   ended_clashes: List<LessonId>,
@@ -48,10 +49,10 @@ fn cannot_come_back(db: State, school: School, today: Date, id: MoveId) -> Bool 
 }
 
 pub fn effects(before: State, after: State, today: Date) -> Effects {
-  claim if succeeds and is_sound(before) and is_sound(after) {
+  claim if succeeds and is_sound(after) and is_renumbered(before, after, today) {
     every id: LessonId {
       result.new_clashes.has(id)
-        == (is_new_clash(before, after, today, id) and book.period_lost(before, after, id) is none)
+        == (is_new_clash(before, after, today, id) and not loses_its_room(before, after, id))
     }
   }
 
@@ -66,18 +67,22 @@ pub fn effects(before: State, after: State, today: Date) -> Effects {
   }
 
   (was, calendar) = (access.school(before).calendar, access.school(after).calendar)
-  old_clashes = clashes.unsettled(before, was, today)
-  clashes_after = clashes.unsettled(after, calendar, today)
   moved = before.moves.all().keys().filter_map(LessonId.with_move_id).filter(id => id.date >= today)
   returning = moved.filter(id => is_on_its_date(calendar, id) and not is_on_its_date(was, id))
   places = after.dated.all().keys().filter_map(Place.with_id).filter(place => place.date >= today)
+  prove every id: LessonId {
+    if is_renumbered(before, after, today) and is_new_clash(before, after, today, id) {
+      is_on_its_date(was, id) == loses_its_room(before, after, id)
+    }
+  } by {
+    a_lesson_that_stays_is_left_alone(before, after, today, id)
+  }
+
   Effects {
-    new_clashes: clashes_after.filter(
-      id => not old_clashes.has(id) and book.period_lost(before, after, id) is none
-    ),
-    ended_clashes: old_clashes.filter(
-      id => not clashes_after.has(id) and book.period_lost(after, before, id) is none
-    ),
+    new_clashes: clashes.unsettled(after, calendar, today)
+      .filter(id => not is_on_its_date(was, id)),
+    ended_clashes: clashes.unsettled(before, was, today)
+      .filter(id => not is_on_its_date(calendar, id)),
     set_aside: moved.filter(id => is_on_its_date(was, id) and not is_on_its_date(calendar, id)),
     brought_back: returning.filter(id => after.moves.has(id.move_id())),
     dropped: returning.filter(id => not after.moves.has(id.move_id())),
@@ -124,6 +129,7 @@ fn is_on_its_date(calendar: Calendar, id: LessonId) -> Bool {
 
 // Returns how many new clashes there are. The school may have new times too.
 pub fn save(edit db: State, edit tx: Tx, school: School, summary: Text) -> Int {
+  proved require db.school is not none
   proved require if is_sound(db) { has_every_slot(db, school) }
   claim if succeeds { db.school is some(saved) and identical(saved, school) }
   claim identical(db.rotating, (old db).rotating)
@@ -150,22 +156,26 @@ pub fn save(edit db: State, edit tx: Tx, school: School, summary: Text) -> Int {
   claim if succeeds { db.latest_change?.new_clashes.size == result }
 
   now = school.local_time(tx.now)
-  (today, has_new_times) = (now.date, not school.has_times_of(access.school(db)))
+  today = now.date
   before = copy db
   renumber(edit db, school, today)
-  if has_new_times { retiming.retime(edit db, school, now) }
-
+  retimed = retiming.apply(edit db, before, now)
   spec renumbered = db
   found = effects(before, db, today)
   var news = calendar_notices.changed(db, summary, found)
-  if has_new_times { retiming.about_new_times(edit news, before, db, today) }
-
+  retiming.add_news(edit news, before, db, retimed)
   outbox.send_to_all(edit db, edit tx, news)
   db.latest_change = CalendarChange { summary, new_clashes: found.new_clashes }
   prove every id: LessonId {
     is_new_clash(before, db, today, id) == is_new_clash(before, renumbered, today, id)
   } by {
     book.other_moves_are_ignored(db, renumbered, school.calendar, id)
+  }
+
+  prove every id: LessonId {
+    if loses_its_room(before, renumbered, id) { book_rules.has_new_times(before, renumbered) }
+  } by {
+    a_lesson_that_stays_is_left_alone(before, renumbered, today, id)
   }
 
   found.new_clashes.size
@@ -177,6 +187,16 @@ spec fn is_renumbered(before: State, after: State, today: Date) -> Bool {
     after.moves.row(id)
       == if cannot_come_back(before, school, today, id) { none } else { before.moves.row(id) }
   }
+}
+
+// A lesson that stays on its date only comes to clash if something takes the period that it had.
+proof fn a_lesson_that_stays_is_left_alone(before: State, after: State, today: Date, id: LessonId) {
+  spec stays =
+    is_renumbered(before, after, today) and book_rules.stays_on_its_date(before, after, id)
+  claim if stays and is_new_clash(before, after, today, id) { loses_its_room(before, after, id) }
+  claim if stays and identical(after.dated, before.dated) { not loses_its_room(before, after, id) }
+
+  if stays { book.a_lesson_follows_its_period(before, after, id) }
 }
 
 // The harm would be a closure that's entered by mistake, and costs teachers their work. Whatever

@@ -1,13 +1,12 @@
-// What new period times or a new time zone do to the book. If the calendar changes with them,
-// `renumbering.save` is used in place of this.
+// What new period times or a new time zone do to the book: events take and give up the periods that
+// are to come again, and the teachers whose lessons that affects are told.
 import calls
-import time { Date }
 import zone { LocalTime }
 import server/backend { Tx }
-import ../share/terms { LessonId, Period, PlaceId }
+import ../share/terms { LessonId, Place, PlaceId }
 import ./access
 import ./book { RoomDay }
-import ./book_rules { is_sound }
+import ./book_rules { is_sound, loses_its_room, regains_its_room }
 import ./clashes
 import ./event_periods { is_open_to, would_take }
 import ./lesson_wording
@@ -15,9 +14,20 @@ import ./outbox { News }
 import ./school { School }
 import ./state { Dated, State }
 
+// What that has done to the lessons that stay on their dates, from today on.
+pub data Effects {
+  lost_room: List<LessonId> = [],
+  regained_room: List<LessonId> = [],
+  free_to_return: List<LessonId> = [],  // moved or skipped, and their usual periods are free again
+}
+
+// Saves a school that has new times and the same calendar. `renumbering.save` saves a new calendar,
+// and takes the same two steps, `apply` and `add_news`, for any new times that come with it.
 pub fn save(edit db: State, edit tx: Tx, school: School, heading: Text) {
   spec local = school.local_time((old tx).now)
-  proved require db.school is some(saved) and identical(saved.calendar, school.calendar)
+  proved require db.school is some(saved)
+    and identical(saved.calendar, school.calendar)
+    and not school.has_times_of(saved)
   proved require if is_sound(db) { book_rules.has_every_slot(db, school) }
   claim if succeeds { is_retimed(old db, db, school, local) }
   claim if fails {
@@ -53,22 +63,21 @@ pub fn save(edit db: State, edit tx: Tx, school: School, heading: Text) {
     book_rules.tells_of_ended_clashes(old db, db, (old tx).user_id, local.date)
   }
 
-  now = school.local_time(tx.now)
   db.unmark_ended_clashes()
   before = copy db
-  retime(edit db, school, now)
   db.school = school
+  found = apply(edit db, before, school.local_time(tx.now))
   db.unmark_lessons_put_out(before)
   var news = News(heading)
-  about_new_times(edit news, before, db, now.date)
+  add_news(edit news, before, db, found)
   spec retimed = db
   outbox.send_to_others(edit db, edit tx, news)
 
   // Only an event's taking or giving up its period can have changed where a lesson stands.
   prove every id: LessonId {
-    (if book_rules.loses_its_room(old db, db, id) { is_displaced(before, retimed, id) })
+    (if loses_its_room(old db, db, id) { loses_its_room(before, retimed, id) })
       and (if book_rules.period_regained(old db, db, id) is not none {
-        is_displaced(retimed, before, id)
+        regains_its_room(before, retimed, id)
       })
   } by {
     book.a_lesson_follows_its_period(before, retimed, id)
@@ -77,9 +86,58 @@ pub fn save(edit db: State, edit tx: Tx, school: School, heading: Text) {
 
 // ## The periods that events take and give up
 
+// `db` has just been given its school, and `before` is the book as it was. If the times are the
+// same in both, this does nothing. It fails if an event can't have a period.
+pub fn apply(edit db: State, before: State, now: LocalTime) -> Effects {
+  proved require before.school is not none and db.school is not none
+  claim identical(db, State { ..old db, dated: db.dated })
+  claim if db.school is some(saved) {
+    if not book_rules.has_new_times(before, old db) {
+      succeeds and identical(db, old db)
+    } else if succeeds {
+      is_retimed(old db, db, saved, now)
+    } else {
+      any key: PlaceId { is_contested(old db, saved, now, key) }
+    }
+  }
+
+  claim if succeeds
+      and book_rules.has_new_times(before, old db)
+      and is_sound(before)
+      and is_sound(db) {
+    every id: LessonId {
+      if id.date >= now.date {
+        (if loses_its_room(before, db, id) { result.lost_room.has(id) })
+          and (if regains_its_room(before, db, id) { result.regained_room.has(id) })
+      }
+    }
+  }
+
+  school = access.school(db)
+  if school.has_times_of(access.school(before)) { return Effects {} }
+
+  retime(edit db, school, now)
+  Effects {
+    lost_room: staying(before, db, clashes.begun(before, db, now.date)),
+    regained_room: staying(before, db, clashes.ended(before, db, now.date)),
+    free_to_return: staying(before, db, event_periods.free_to_return(before, db, now.date)),
+  }
+}
+
+// A lesson that the same save brings to a date, or takes off one, is left to `renumbering.effects`.
+fn staying(before: State, after: State, ids: [LessonId]) -> List<LessonId> {
+  claim every id: LessonId {
+    result.has(id) == (ids.has(id) and book_rules.stays_on_its_date(before, after, id))
+  }
+
+  ids.filter(
+    id => not book.is_set_aside(before, id.move_id()) and not book.is_set_aside(after, id.move_id())
+  )
+}
+
 // A period that had ended may be one that's still to come by this school's times. Of those that
 // are, each event then has just the ones that it lists. It fails if an event can't have one.
-pub fn retime(edit db: State, school: School, now: LocalTime) {
+fn retime(edit db: State, school: School, now: LocalTime) {
   claim identical(db, State { ..old db, dated: db.dated })
   claim if succeeds { is_retimed(old db, db, school, now) }
   claim if fails {
@@ -154,61 +212,38 @@ fn take_listed(edit db: State, id: Text, school: School, now: LocalTime) {
 
 // ## What teachers are told
 
-// Adds a line about each lesson whose period an event has taken or given up because of new times.
-// That may be more than one event, so each line names its own. A lesson that the same change has
-// put on another date is left to `calendar_notices.changed`.
-pub fn about_new_times(edit news: News, before: State, after: State, today: Date) {
-  claim if before.school is not none and after.school is not none { succeeds }
+// More than one event may have taken or given up a period, so each line names its own.
+pub fn add_news(edit news: News, before: State, after: State, effects: Effects) {
   claim every user_id: Text {
-    if (old news).is_for(user_id) { news.is_for(user_id) }
-  }
-
-  claim if succeeds and is_sound(before) and is_sound(after) {
-    every id: LessonId {
-      if id.date >= today and (is_displaced(before, after, id) or is_displaced(after, before, id)) {
-        after.rotating.row(id.slot.id()) is some(saved) and news.is_for(saved.holder_id)
-      }
+    if (old news).is_for(user_id)
+        or outbox.teaches_any(after, user_id, effects.lost_room)
+        or outbox.teaches_any(after, user_id, effects.regained_room) {
+      news.is_for(user_id)
     }
   }
 
-  news.about_each(after, displaced(before, after, today), id => {
-    title = title_at(after, id, book.period_lost(before, after, id))
-    "{lesson_wording.clash_begun(after, id)} {title} has taken that period."
+  news.about_each(after, effects.lost_room, id => {
+    taker = event_title(after, place_held(before, id))
+    "{lesson_wording.clash_begun(after, id)} {taker} has taken that period."
   })
 
-  news.about_each(after, displaced(after, before, today), id => {
-    title = title_at(before, id, book.period_lost(after, before, id))
-    "{lesson_wording.clash_ended(after, id)} {title} has given up that period."
+  news.about_each(after, effects.regained_room, id => {
+    giver = event_title(before, place_held(after, id))
+    "{lesson_wording.clash_ended(after, id)} {giver} has given up that period."
   })
 
-  away = event_periods.free_to_return(before, after, today)
-    .filter(id => not book.is_set_aside(before, id.move_id()))
-  news.about_each(after, away, id => {
-    "{lesson_wording.still_away(after, id)} {title_at(before, id, id.slot.period)} has given up that period."
+  news.about_each(after, effects.free_to_return, id => {
+    giver = event_title(before, RoomDay.of_lesson(id).place(id.slot.period))
+    "{lesson_wording.still_away(after, id)} {giver} has given up that period."
   })
 }
 
-// It has a period in one book, and in the other it clashes with what has that period.
-spec fn is_displaced(db: State, other: State, id: LessonId) -> Bool {
-  other.school is some(school)
-    and book.is_clash(other, school.calendar, id)
-    and book.period_lost(db, other, id) is not none
+fn place_held(db: State, id: LessonId) -> Place {
+  day = RoomDay.of_lesson(id)
+  day.place(book.period_held(db, day, id.slot.period) else panic("the lesson has a period"))
 }
 
-fn displaced(db: State, other: State, today: Date) -> List<LessonId> {
-  claim succeeds == (other.school is not none)
-  claim if succeeds and is_sound(other) {
-    every id: LessonId {
-      result.has(id) == (id.date >= today and is_displaced(db, other, id))
-    }
-  }
-
-  clashes.unsettled(other, access.school(other).calendar, today)
-    .filter(id => book.period_lost(db, other, id) is not none)
-}
-
-fn title_at(db: State, id: LessonId, period: Period?) -> Text {
-  place = RoomDay.of_lesson(id).place(period else panic("the lesson has lost a period"))
+fn event_title(db: State, place: Place) -> Text {
   db.dated.get(place.id())?.title else panic("an event has that period")
 }
 

@@ -6,7 +6,7 @@ import server/private_rows { Private }
 import server/saved_state
 import server/store
 import ../share/terms { LessonId, MoveId, Period, PlaceId, Plan, SlotId, Title }
-import ./book
+import ./book { RoomDay }
 import ./book_rules
 import ./roles { Role }
 import ./school { School }
@@ -75,14 +75,24 @@ pub fn State.unmark_lessons_put_out(edit self, before: State) {
     (@latest_change is some(kept) and kept.new_clashes.has(id))
       == (old @latest_change is some(was)
         and was.new_clashes.has(id)
-        and not book.is_put_out(before, old self, id))
+        and not is_put_out(before, old self, id))
   }
 
   change = @latest_change else return
   @latest_change = CalendarChange {
     ..change,
-    new_clashes: change.new_clashes.filter(id => not book.is_put_out(before, self, id)),
+    new_clashes: change.new_clashes.filter(id => not is_put_out(before, self, id)),
   }
+}
+
+// A marked lesson is always on its date, so this needn't ask.
+fn is_put_out(before: State, after: State, id: LessonId) -> Bool {
+  claim if book_rules.stays_on_its_date(before, after, id) {
+    result == book_rules.loses_its_room(before, after, id)
+  }
+
+  book.has_a_period(before, id)
+    and book.standing(after, RoomDay.of_lesson(id), id.slot.period) == some(:clash)
 }
 
 pub fn State.without_ended_marks(self) -> CalendarChange? {
