@@ -19,16 +19,8 @@ pub fn changed(db: State, summary: Text, effects: Effects) -> News {
   news.about_each(db, effects.ended_clashes, _ => "{has_left}, so its clash is gone.")
   news.about_each(db, effects.set_aside, _ => "{has_left}, so your move or skip is set aside.")
   news.about_each(db, effects.brought_back, id => move_back(db, id))
-  for place in effects.stranded {
-    is_event = not book.is_ordinary_dated(db, place.id())
-    advice: Str = if is_event { "check its dates" } else { "pick another date" }
-    about_dated(edit news, db, place, "is on a day with no school. It hasn't moved, so {advice}.")
-  }
-
-  for place in effects.restored {
-    about_dated(edit news, db, place, "is on a school day again.")
-  }
-
+  about_dated(edit news, db, effects.stranded, place => day_lost(db, place))
+  about_dated(edit news, db, effects.restored, _ => "is on a school day again.")
   news
 }
 
@@ -47,12 +39,29 @@ fn move_back(db: State, id: LessonId) -> Text {
   "{has_returned}, so your {what} is back."
 }
 
-fn about_dated(edit news: News, db: State, place: Place, words: Str) {
-  saved = db.dated.get(place.id()) else panic("the effects only list saved reservations")
-  name: Text = match saved.event_id {
-    some(id) => wording.plan(db.events.get(id)?.plan else panic("they list no canceled event"))
-    none => "{saved.title} ({wording.place(place)})"
+fn day_lost(db: State, place: Place) -> Text {
+  is_event = not book.is_ordinary_dated(db, place.id())
+  advice: Str = if is_event { "check its dates" } else { "pick another date" }
+  "is on a day with no school. It hasn't moved, so {advice}."
+}
+
+// Adds a line about each of these dated reservations or events for its holder.
+fn about_dated(edit news: News, db: State, places: [Place], words: fn(Place) -> Text) {
+  claim every user_id: Text {
+    if (old news).is_for(user_id) { news.is_for(user_id) }
   }
 
-  news.add(saved.holder_id, "{name} {words}")
+  for place in places {
+    invariant every user_id: Text {
+      if (old news).is_for(user_id) { news.is_for(user_id) }
+    }
+
+    saved = db.dated.get(place.id()) else panic("the effects only list saved reservations")
+    name: Text = match saved.event_id {
+      some(id) => wording.plan(db.events.get(id)?.plan else panic("they list no canceled event"))
+      none => "{saved.title} ({wording.place(place)})"
+    }
+
+    news.add(saved.holder_id, "{name} {words(place)}")
+  }
 }

@@ -14,6 +14,8 @@ pub fn canceled(holder_id: Text, title: Str, time: Str) -> News {
 }
 
 pub fn moved(lesson: Rotating, id: LessonId, to: Period?, by_whom: Str) -> News {
+  claim every user_id: Text { result.is_for(user_id) == (user_id == lesson.holder_id) }
+
   what: Text = match to {
     some(period) if period == id.slot.period => "moved back to period {period}"
     some(period) => "moved to period {period}"
