@@ -152,8 +152,8 @@ fn own_dated(db: State, user: User, today: Date) -> List<FixedDate> {
   })
 }
 
-fn own_events(db: State, user: User, now: LocalTime) -> List<OwnEvent> {
-  outlooks = event_list.outlooks(db, now)
+fn own_events(db: State, user: User, local: LocalTime) -> List<OwnEvent> {
+  outlooks = event_list.outlooks(db, local)
   outlooks.keys().filter_map(id => {
     event = try db.events.get(id)
     if event.holder_id != user.id { return none }

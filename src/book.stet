@@ -144,11 +144,11 @@ pub fn is_free(db: State, place: Place) -> Bool {
 }
 
 // Whether a period can be had: it's free, and it hasn't ended by the school's clock.
-pub spec fn is_available(db: State, place: Place, now: LocalTime) -> Bool {
+pub spec fn is_available(db: State, place: Place, local: LocalTime) -> Bool {
   is_free(db, place)
     and db.school is some(school)
     and school.bells.get(place.period - 1) is some(bell)
-    and (now.date < place.date or (now.date == place.date and now.time < bell.ends))
+    and (local.date < place.date or (local.date == place.date and local.time < bell.ends))
 }
 
 // ## What's proved of any reservations at all
@@ -224,16 +224,16 @@ pub proof fn a_lesson_follows_its_period(before: State, after: State, id: Lesson
   }
 
   spec was = standing(before, day, id.slot.period)
-  spec is_now = standing(after, day, id.slot.period)
+  spec stands = standing(after, day, id.slot.period)
   claim if period_held(before, day, id.slot.period) is some(period) {
-    is_now == if after.dated.row(day.place(period).id()) is none { was } else { some(:clash) }
+    stands == if after.dated.row(day.place(period).id()) is none { was } else { some(:clash) }
   }
 
   claim if period_held(after, day, id.slot.period) is some(period) {
-    was == if before.dated.row(day.place(period).id()) is none { is_now } else { some(:clash) }
+    was == if before.dated.row(day.place(period).id()) is none { stands } else { some(:clash) }
   }
 
-  claim is_now == was or has_a_period(before, id) or has_a_period(after, id)
+  claim stands == was or has_a_period(before, id) or has_a_period(after, id)
 
   prove every usual: Period {
     wanted_period(before, day, usual) == wanted_period(after, day, usual)

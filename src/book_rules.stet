@@ -346,12 +346,12 @@ pub spec fn is_marked_clash(db: State, id: LessonId) -> Bool {
 
 // A lesson that has lost its room today is never handed a period that has already ended. It would
 // count as taught, and its teacher could no longer give it a later one.
-pub spec fn settles_no_clash_too_late(before: State, after: State, now: LocalTime) -> Bool {
+pub spec fn settles_no_clash_too_late(before: State, after: State, local: LocalTime) -> Bool {
   every id: LessonId {
-    if id.date == now.date and period_regained(before, after, id) is some(period) {
+    if id.date == local.date and period_regained(before, after, id) is some(period) {
       after.school is some(school)
         and school.bells.get(period - 1) is some(bell)
-        and now.time < bell.ends
+        and local.time < bell.ends
     }
   }
 }
@@ -394,25 +394,25 @@ pub spec fn changes_hands(before: State, after: State, id: PlaceId) -> Bool {
 }
 
 // What an event had or didn't have in a period that has ended is never rewritten.
-pub spec fn events_spare_the_past(before: State, after: State, now: LocalTime) -> Bool {
+pub spec fn events_spare_the_past(before: State, after: State, local: LocalTime) -> Bool {
   every id: PlaceId {
     (date, _, period) = id
     if changes_hands(before, after, id) {
       after.school is some(school)
         and school.bells.get(period - 1) is some(bell)
-        and (now.date < date or (now.date == date and now.time < bell.ends))
+        and (local.date < date or (local.date == date and local.time < bell.ends))
     }
   }
 }
 
 // Of the periods that haven't ended, an event has just those that it lists, and a canceled one has
 // none. The harms would be two people who both expect a room, and a room that nobody can free.
-pub spec fn events_have_their_periods(db: State, now: LocalTime) -> Bool {
+pub spec fn events_have_their_periods(db: State, local: LocalTime) -> Bool {
   every key: PlaceId {
     (date, _, period) = key
     if db.school is some(school)
         and school.bells.get(period - 1) is some(bell)
-        and (now.date < date or (now.date == date and now.time < bell.ends)) {
+        and (local.date < date or (local.date == date and local.time < bell.ends)) {
       every id: Text {
         (db.dated.row(key)?.event_id == id)
           == (db.events.row(id) is some(event) and is_listed(event.plan.span, key))

@@ -92,34 +92,34 @@ pub fn begun(before: State, after: State, since: Date) -> List<LessonId> {
 // Returns the clashes that a cancellation or a visit's new date ends. It's refused if it hands a
 // lesson a period that has ended. The lesson would count as taught, so its teacher could no longer
 // give it a later one. `act` is what the refusal tells them to do later, such as "Cancel it".
-pub fn ended_in_time(before: State, after: State, now: LocalTime, act: Str) -> List<LessonId> {
+pub fn ended_in_time(before: State, after: State, local: LocalTime, act: Str) -> List<LessonId> {
   claim if fails
       and is_sound(before)
       and before.school is some(saved)
       and identical(after.school, before.school) {
     any id: LessonId {
-      id.date >= now.date
+      id.date >= local.date
         and is_clash(before, saved.calendar, id)
         and book.period_held(after, RoomDay.of_lesson(id), id.slot.period) is some(period)
-        and saved.is_over(id.date, period, now)
+        and saved.is_over(id.date, period, local)
     }
   }
 
   claim if succeeds and is_sound(before) and identical(after.school, before.school) {
-    settles_no_clash_too_late(before, after, now)
+    settles_no_clash_too_late(before, after, local)
   }
 
   claim if succeeds and is_sound(before) and identical(after.school, before.school) {
     every id: LessonId {
-      result.has(id) == (id.date >= now.date and period_regained(before, after, id) is not none)
+      result.has(id) == (id.date >= local.date and period_regained(before, after, id) is not none)
     }
   }
 
   school = access.school(before)
-  ids = ended(before, after, now.date)
+  ids = ended(before, after, local.date)
   for id in ids {
     period = book.period_held(after, RoomDay.of_lesson(id), id.slot.period) else continue
-    if school.is_over(id.date, period, now) {
+    if school.is_over(id.date, period, local) {
       lesson = after.rotating.get(id.slot.id()) else panic("a lesson has a reservation")
       fail calls.invalid(
         "{lesson.title} lost its period to this today. {act} tomorrow, or once that lesson is moved or skipped."
@@ -186,7 +186,7 @@ fn find_in(db: State, day: RoomDay, periods: [Period], choice: Choice) -> List<L
     .map(usual => day.lesson_id(usual))
 }
 
-pub fn describe_all(db: State, user: User, now: LocalTime, ids: [LessonId]) -> List<Lesson> {
+pub fn describe_all(db: State, user: User, local: LocalTime, ids: [LessonId]) -> List<Lesson> {
   claim if db.school is not none { succeeds }
   claim if succeeds {
     every lesson in result {
@@ -204,10 +204,10 @@ pub fn describe_all(db: State, user: User, now: LocalTime, ids: [LessonId]) -> L
   }
 
   claim if succeeds {
-    every lesson in result { lessons.offers_a_way_out(db, user, now, lesson) }
+    every lesson in result { lessons.offers_a_way_out(db, user, local, lesson) }
   }
 
-  ids.filter_map(id => lessons.describe(db, user, now, RoomDay.of_lesson(id), id.slot.period))
+  ids.filter_map(id => lessons.describe(db, user, local, RoomDay.of_lesson(id), id.slot.period))
 }
 
 // `is_new` means that the latest change to the calendar caused it.

@@ -39,26 +39,26 @@ export query one(user: User, db: State, now: Now, id: Text) -> Entry? {
 // What one pass over the book finds, by each event's id.
 data Summary { outlooks: Map<Text, Outlook>, unsettled: Map<Text, Int>, stuck: Map<Text, Int> }
 
-fn Summary.new(db: State, now: LocalTime) -> Summary {
+fn Summary.new(db: State, local: LocalTime) -> Summary {
   school = access.school(db)
   var unsettled = Map<Text, Int>(), stuck = Map<Text, Int>()
-  for id in clashes.unsettled(db, school.calendar, now.date) {
+  for id in clashes.unsettled(db, school.calendar, local.date) {
     event_id = book.event_in_the_way(db, id) else continue
     unsettled.get_or_insert(event_id, 0) += 1
-    if lessons.is_stuck(db, school, now, id) { stuck.get_or_insert(event_id, 0) += 1 }
+    if lessons.is_stuck(db, school, local, id) { stuck.get_or_insert(event_id, 0) += 1 }
   }
 
-  Summary { outlooks: outlooks(db, now), unsettled, stuck }
+  Summary { outlooks: outlooks(db, local), unsettled, stuck }
 }
 
 // This leaves out the events that are over.
-pub fn outlooks(db: State, now: LocalTime) -> Map<Text, Outlook> {
+pub fn outlooks(db: State, local: LocalTime) -> Map<Text, Outlook> {
   school = access.school(db)
   var found = Map<Text, Outlook>()
-  for row in db.dated.all().from(now.date) {
+  for row in db.dated.all().from(local.date) {
     (date, _, period) = row.key()
     event_id = row.value().event_id else continue
-    if school.is_over(date, period, now) { continue }
+    if school.is_over(date, period, local) { continue }
     edit outlook = found.get_or_insert(event_id, :stranded)
     if school.calendar.is_school_day(date) { outlook = :coming }
   }

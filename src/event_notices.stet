@@ -14,13 +14,13 @@ import ./state { Event, State }
 pub fn booked(plan: Plan) -> News { News("The office booked {wording.plan(plan)}.") }
 
 pub fn changed(was: Event, plan: Plan, by_whom: Str) -> News {
-  now: Text = if plan.title == was.plan.title {
+  new_plan: Text = if plan.title == was.plan.title {
     wording.span(plan.span)
   } else {
     wording.plan(plan)
   }
 
-  for_holder(was, "The office changed {was.plan.title} to {now}.", "changed by {by_whom}")
+  for_holder(was, "The office changed {was.plan.title} to {new_plan}.", "changed by {by_whom}")
 }
 
 pub fn canceled(was: Event, by_whom: Str) -> News {

@@ -12,12 +12,12 @@ import ./school { School }
 import ./state { Dated, Event, State }
 
 // Saves the event. Of the periods that haven't ended, it then has just those of its plan.
-pub fn put(edit db: State, id: Text, event: Event, now: LocalTime) {
-  claim succeeds == can_be_had(old db, id, event.plan.span, now)
-  claim if succeeds { is_replanned(old db, db, id, event, now) }
+pub fn put(edit db: State, id: Text, event: Event, local: LocalTime) {
+  claim succeeds == can_be_had(old db, id, event.plan.span, local)
+  claim if succeeds { is_replanned(old db, db, id, event, local) }
 
-  places = checked_places(db, id, event.plan.span, now)
-  give_up(edit db, id, now)
+  places = checked_places(db, id, event.plan.span, local)
+  give_up(edit db, id, local)
 
   // What it still holds has ended, and only takes the new title.
   row = row_for(id, event)
@@ -30,11 +30,11 @@ pub fn row_for(id: Text, event: Event) -> Dated {
   Dated { holder_id: event.holder_id, title: event.plan.title, event_id: id }
 }
 
-pub fn remove(edit db: State, id: Text, now: LocalTime) {
+pub fn remove(edit db: State, id: Text, local: LocalTime) {
   claim succeeds == ((old db).school is not none)
-  claim if succeeds { is_replanned(old db, db, id, none, now) }
+  claim if succeeds { is_replanned(old db, db, id, none, local) }
 
-  give_up(edit db, id, now)
+  give_up(edit db, id, local)
   db.events.remove(id)
 }
 
@@ -52,17 +52,17 @@ pub fn put_each(edit db: State, keys: [PlaceId], row: Dated) {
   }
 }
 
-fn give_up(edit db: State, id: Text, now: LocalTime) {
+fn give_up(edit db: State, id: Text, local: LocalTime) {
   claim if succeeds and db.school is some(saved) {
     every key: PlaceId {
       was = (old db).dated.row(key)
       db.dated.row(key)
-        == if was?.event_id == id and not saved.is_over(key.0, key.2, now) { none } else { was }
+        == if was?.event_id == id and not saved.is_over(key.0, key.2, local) { none } else { was }
     }
   }
 
   school = access.school(db)
-  keys = held_by(db, id).filter(((date, _, period)) => not school.is_over(date, period, now))
+  keys = held_by(db, id).filter(((date, _, period)) => not school.is_over(date, period, local))
   remove_each(edit db, keys)
 }
 
@@ -87,15 +87,15 @@ fn held_by(db: State, id: Text) -> List<PlaceId> {
 }
 
 // The places that this event would have from now on. It fails if the event can't have them.
-pub fn checked_places(db: State, id: Text, span: Span, now: LocalTime) -> List<PlaceId> {
-  claim succeeds == can_be_had(db, id, span, now)
+pub fn checked_places(db: State, id: Text, span: Span, local: LocalTime) -> List<PlaceId> {
+  claim succeeds == can_be_had(db, id, span, local)
   claim if succeeds and db.school is some(saved) {
-    every key: PlaceId { result.has(key) == would_take(saved, span, now, key) }
+    every key: PlaceId { result.has(key) == would_take(saved, span, local, key) }
   }
 
   school = access.school(db)
   check_within_the_year(school, span)
-  places = places_listed(school, span, now)
+  places = places_listed(school, span, local)
   if not places.any(((date, _, _)) => school.calendar.is_school_day(date)) {
     fail calls.invalid("An event needs a period that's still to come on a school day.")
   }
@@ -124,10 +124,10 @@ fn check_within_the_year(school: School, span: Span) {
 }
 
 // These include the closed days' periods, since such a day may be reopened.
-pub fn places_listed(school: School, span: Span, now: LocalTime) -> List<PlaceId> {
-  claim every key: PlaceId { result.has(key) == would_take(school, span, now, key) }
+pub fn places_listed(school: School, span: Span, local: LocalTime) -> List<PlaceId> {
+  claim every key: PlaceId { result.has(key) == would_take(school, span, local, key) }
 
-  weekdays(span).flat_map(date => places_on(school, span, now, date))
+  weekdays(span).flat_map(date => places_on(school, span, local, date))
 }
 
 fn weekdays(span: Span) -> List<Date> {
@@ -138,17 +138,17 @@ fn weekdays(span: Span) -> List<Date> {
   span.first.through(span.last).filter(date => date.weekday() <= 5)
 }
 
-fn places_on(school: School, span: Span, now: LocalTime, date: Date) -> List<PlaceId> {
+fn places_on(school: School, span: Span, local: LocalTime, date: Date) -> List<PlaceId> {
   claim every key: PlaceId {
     result.has(key)
       == (key.0 == date
         and key.1 == span.room.name
         and span.periods.has(key.2)
-        and not school.is_over(date, key.2, now))
+        and not school.is_over(date, key.2, local))
   }
 
   school.periods()
-    .filter(period => span.periods.has(period) and not school.is_over(date, period, now))
+    .filter(period => span.periods.has(period) and not school.is_over(date, period, local))
     .map(period => Place { date, room: span.room, period }.id())
 }
 
@@ -187,19 +187,19 @@ pub fn free_to_return(before: State, after: State, today: Date) -> List<LessonId
 // ## What's proved
 
 // An event takes its periods on every weekday of its dates, apart from those that have ended.
-pub spec fn would_take(school: School, span: Span, now: LocalTime, key: PlaceId) -> Bool {
+pub spec fn would_take(school: School, span: Span, local: LocalTime, key: PlaceId) -> Bool {
   (date, room, period) = key
   span.first <= date <= span.last
     and date.weekday() <= 5
     and room == span.room.name
     and span.periods.has(period)
     and school.bells.get(period - 1) is some(bell)
-    and (now.date < date or (now.date == date and now.time < bell.ends))
+    and (local.date < date or (local.date == date and local.time < bell.ends))
 }
 
-spec fn suits_the_year(school: School, span: Span, now: LocalTime) -> Bool {
+spec fn suits_the_year(school: School, span: Span, local: LocalTime) -> Bool {
   has_a_school_day = any key: PlaceId {
-    would_take(school, span, now, key) and school.calendar.is_school_day(key.0)
+    would_take(school, span, local, key) and school.calendar.is_school_day(key.0)
   }
 
   has_a_school_day
@@ -212,9 +212,9 @@ pub spec fn is_open_to(db: State, id: Text, key: PlaceId) -> Bool {
   db.dated.row(key) is none or db.dated.row(key)?.event_id == id
 }
 
-pub spec fn can_be_had(db: State, id: Text, span: Span, now: LocalTime) -> Bool {
-  db.school is some(school) and suits_the_year(school, span, now) and every key: PlaceId {
-    if would_take(school, span, now, key) { is_open_to(db, id, key) }
+pub spec fn can_be_had(db: State, id: Text, span: Span, local: LocalTime) -> Bool {
+  db.school is some(school) and suits_the_year(school, span, local) and every key: PlaceId {
+    if would_take(school, span, local, key) { is_open_to(db, id, key) }
   }
 }
 
@@ -225,12 +225,12 @@ pub spec fn is_replanned(
   after: State,
   id: Text,
   event: Event?,
-  now: LocalTime,
+  local: LocalTime,
 ) -> Bool {
   has_its_periods = before.school is some(school) and every key: PlaceId {
     was = before.dated.row(key)
-    is_kept = was?.event_id == id and school.is_over(key.0, key.2, now)
-    if event is some(wanted) and (is_kept or would_take(school, wanted.plan.span, now, key)) {
+    is_kept = was?.event_id == id and school.is_over(key.0, key.2, local)
+    if event is some(wanted) and (is_kept or would_take(school, wanted.plan.span, local, key)) {
       is_open_to(before, id, key)
         and after.dated.row(key)
           == Dated { holder_id: wanted.holder_id, title: wanted.plan.title, event_id: id }
@@ -254,12 +254,12 @@ pub proof fn an_event_that_is_taken_back_loses_nothing(
   canceled: State,
   id: Text,
   event: Event,
-  now: LocalTime,
+  local: LocalTime,
   lesson: LessonId,
 ) {
   require every key: PlaceId { start.dated.row(key)?.event_id != id }  // No id is used twice.
-  require is_replanned(start, booked, id, event, now)
-    and is_replanned(booked, canceled, id, none, now)
+  require is_replanned(start, booked, id, event, local)
+    and is_replanned(booked, canceled, id, none, local)
   claim every key: PlaceId { canceled.dated.row(key) == start.dated.row(key) }
   claim book.standing(canceled, RoomDay.of_lesson(lesson), lesson.slot.period)
     == book.standing(start, RoomDay.of_lesson(lesson), lesson.slot.period)

@@ -119,28 +119,28 @@ export mutation skip_stuck(_: Staff, edit db: State, edit tx: Tx, seen: Seen<Stu
 }
 
 // It's a clash with this event, its day hasn't passed, and no period of that day can be had.
-spec fn is_stuck_behind(db: State, event_id: Text, now: LocalTime, id: LessonId) -> Bool {
+spec fn is_stuck_behind(db: State, event_id: Text, local: LocalTime, id: LessonId) -> Bool {
   db.school is some(school)
-    and id.date >= now.date
+    and id.date >= local.date
     and book.is_clash(db, school.calendar, id)
     and book.event_in_the_way(db, id) == event_id
     and every period: Period {
-      not book.is_available(db, RoomDay.of_lesson(id).place(period), now)
+      not book.is_available(db, RoomDay.of_lesson(id).place(period), local)
     }
 }
 
-fn stuck_behind(db: State, event_id: Text, now: LocalTime) -> List<LessonId> {
+fn stuck_behind(db: State, event_id: Text, local: LocalTime) -> List<LessonId> {
   claim if succeeds and db.school is some(school) {
     every id in result { book.is_clash(db, school.calendar, id) }
   }
 
   claim if succeeds and is_sound(db) {
-    every id: LessonId { result.has(id) == is_stuck_behind(db, event_id, now, id) }
+    every id: LessonId { result.has(id) == is_stuck_behind(db, event_id, local, id) }
   }
 
   school = access.school(db)
-  clashes.unsettled(db, school.calendar, now.date).filter(
-    id => book.event_in_the_way(db, id) == event_id and lessons.is_stuck(db, school, now, id)
+  clashes.unsettled(db, school.calendar, local.date).filter(
+    id => book.event_in_the_way(db, id) == event_id and lessons.is_stuck(db, school, local, id)
   )
 }
 
@@ -227,12 +227,12 @@ fn save(edit db: State, edit tx: Tx, id: Text, event: Event?, news: News) {
     )
   }
 
-  now = access.school(db).local_time(tx.now)
+  local = access.school(db).local_time(tx.now)
   db.unmark_ended_clashes()
   before = copy db
   match event {
-    some(wanted) => event_periods.put(edit db, id, wanted, now)
-    none => event_periods.remove(edit db, id, now)
+    some(wanted) => event_periods.put(edit db, id, wanted, local)
+    none => event_periods.remove(edit db, id, local)
   }
 
   db.unmark_lessons_put_out(before)

@@ -38,14 +38,14 @@ export query one(user: User, db: State, now: Now, id: LessonId) -> Lesson? {
   describe(db, user, school.local_time(now), RoomDay.of_lesson(id), id.slot.period)
 }
 
-pub fn describe(db: State, user: User, now: LocalTime, day: RoomDay, usual: Period) -> Lesson? {
+pub fn describe(db: State, user: User, local: LocalTime, day: RoomDay, usual: Period) -> Lesson? {
   claim if succeeds { result?.standing == book.standing(db, day, usual) }
   claim if succeeds and result is some(lesson) { lesson.id == day.lesson_id(usual) }
-  claim if succeeds and result is some(lesson) { offers_a_way_out(db, user, now, lesson) }
+  claim if succeeds and result is some(lesson) { offers_a_way_out(db, user, local, lesson) }
 
   label = try access.rotating_label(db, user, day.slot(usual))
   teacher_id = try db.rotating.get(day.slot(usual).id())?.holder_id
-  may_move = access.may_move(user, label) and not is_over(db, now, day, usual)
+  may_move = access.may_move(user, label) and not is_over(db, local, day, usual)
   is_in_place = book.period_held(db, day, usual) == usual
   rival_period = book.blocked_move(db, day.lesson_id(usual)) else usual
   Lesson {
@@ -55,23 +55,23 @@ pub fn describe(db: State, user: User, now: LocalTime, day: RoomDay, usual: Peri
     rival: if is_in_place { none } else { keeper_label(db, user, day, rival_period) },
     rival_period,
     may_move,
-    offers: if may_move { offers(db, teacher_id, now, day) } else { [] },
+    offers: if may_move { offers(db, teacher_id, local, day) } else { [] },
   }
 }
 
 // Its teacher or a secretary may move a clashing lesson until its day has passed. Whoever may move
 // a lesson is offered just the periods that can be had in its room on its date.
-pub spec fn offers_a_way_out(db: State, user: User, now: LocalTime, lesson: Lesson) -> Bool {
+pub spec fn offers_a_way_out(db: State, user: User, local: LocalTime, lesson: Lesson) -> Bool {
   LessonId { date, slot } = lesson.id
   is_theirs = db.rotating.row(slot.id())?.holder_id == user.id or roles.is_secretary(user.role)
   if not lesson.may_move {
-    return not (is_theirs and lesson.standing is :clash and date >= now.date)
+    return not (is_theirs and lesson.standing is :clash and date >= local.date)
   }
 
   if db.school is some(school) and school.calendar.cycle_day(date) == slot.cycle_day {
     every period: Period {
       lesson.offers.any(offer => offer.period == period)
-        == book.is_available(db, Place { date, room: slot.room, period }, now)
+        == book.is_available(db, Place { date, room: slot.room, period }, local)
     }
   }
 }
@@ -83,19 +83,19 @@ fn keeper_label(db: State, user: User, day: RoomDay, period: Period) -> Label? {
   }
 }
 
-pub fn offers(db: State, teacher_id: Str, now: LocalTime, day: RoomDay) -> List<Offer> {
+pub fn offers(db: State, teacher_id: Str, local: LocalTime, day: RoomDay) -> List<Offer> {
   claim if succeeds
       and db.school is some(saved)
       and saved.calendar.cycle_day(day.date) == day.cycle_day {
     every period: Period {
-      result.any(offer => offer.period == period) == book.is_available(db, day.place(period), now)
+      result.any(offer => offer.period == period) == book.is_available(db, day.place(period), local)
     }
   }
 
   school = access.school(db)
   school.periods()
     .filter(
-      period => book.keeper(db, day, period) is none and not school.is_over(day.date, period, now)
+      period => book.keeper(db, day, period) is none and not school.is_over(day.date, period, local)
     )
     .map(period => Offer {
       period,
@@ -105,18 +105,18 @@ pub fn offers(db: State, teacher_id: Str, now: LocalTime, day: RoomDay) -> List<
 }
 
 // Whether a lesson would be offered no period.
-pub fn is_stuck(db: State, school: School, now: LocalTime, id: LessonId) -> Bool {
+pub fn is_stuck(db: State, school: School, local: LocalTime, id: LessonId) -> Bool {
   claim if db.school is some(saved)
       and identical(saved, school)
       and school.calendar.cycle_day(id.date) == id.slot.cycle_day {
     result == every period: Period {
-      not book.is_available(db, RoomDay.of_lesson(id).place(period), now)
+      not book.is_available(db, RoomDay.of_lesson(id).place(period), local)
     }
   }
 
   school.periods().all(period => {
     book.keeper(db, RoomDay.of_lesson(id), period) is not none
-      or school.is_over(id.date, period, now)
+      or school.is_over(id.date, period, local)
   })
 }
 
@@ -140,9 +140,9 @@ fn busy_with(db: State, teacher_id: Str, day: RoomDay, period: Period) -> Title?
 }
 
 // A lesson that lost its room wasn't taught, so it can still be given a later period that day.
-fn is_over(db: State, now: LocalTime, day: RoomDay, usual: Period) -> Bool {
-  period = book.period_held(db, day, usual) else return day.date < now.date
-  access.school(db).is_over(day.date, period, now)
+fn is_over(db: State, local: LocalTime, day: RoomDay, usual: Period) -> Bool {
+  period = book.period_held(db, day, usual) else return day.date < local.date
+  access.school(db).is_over(day.date, period, local)
 }
 
 // Moves one lesson to another period of its day, or skips it if `to` is none.

@@ -155,11 +155,11 @@ pub fn save(edit db: State, edit tx: Tx, school: School, summary: Text) -> Int {
 
   claim if succeeds { db.latest_change?.new_clashes.size == result }
 
-  now = school.local_time(tx.now)
-  today = now.date
+  local = school.local_time(tx.now)
+  today = local.date
   before = copy db
   renumber(edit db, school, today)
-  retimed = retiming.apply(edit db, before, now)
+  retimed = retiming.apply(edit db, before, local)
   spec renumbered = db
   found = effects(before, db, today)
   var news = calendar_notices.changed(db, summary, found)

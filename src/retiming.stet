@@ -88,16 +88,16 @@ pub fn save(edit db: State, edit tx: Tx, school: School, heading: Text) {
 
 // `db` has just been given its school, and `before` is the book as it was. If the times are the
 // same in both, this does nothing. It fails if an event can't have a period.
-pub fn apply(edit db: State, before: State, now: LocalTime) -> Effects {
+pub fn apply(edit db: State, before: State, local: LocalTime) -> Effects {
   proved require before.school is not none and db.school is not none
   claim identical(db, State { ..old db, dated: db.dated })
   claim if db.school is some(saved) {
     if not book_rules.has_new_times(before, old db) {
       succeeds and identical(db, old db)
     } else if succeeds {
-      is_retimed(old db, db, saved, now)
+      is_retimed(old db, db, saved, local)
     } else {
-      any key: PlaceId { is_contested(old db, saved, now, key) }
+      any key: PlaceId { is_contested(old db, saved, local, key) }
     }
   }
 
@@ -106,7 +106,7 @@ pub fn apply(edit db: State, before: State, now: LocalTime) -> Effects {
       and is_sound(before)
       and is_sound(db) {
     every id: LessonId {
-      if id.date >= now.date {
+      if id.date >= local.date {
         (if loses_its_room(before, db, id) { result.lost_room.has(id) })
           and (if regains_its_room(before, db, id) { result.regained_room.has(id) })
       }
@@ -116,11 +116,11 @@ pub fn apply(edit db: State, before: State, now: LocalTime) -> Effects {
   school = access.school(db)
   if school.has_times_of(access.school(before)) { return Effects {} }
 
-  retime(edit db, school, now)
+  retime(edit db, school, local)
   Effects {
-    lost_room: staying(before, db, clashes.begun(before, db, now.date)),
-    regained_room: staying(before, db, clashes.ended(before, db, now.date)),
-    free_to_return: staying(before, db, event_periods.free_to_return(before, db, now.date)),
+    lost_room: staying(before, db, clashes.begun(before, db, local.date)),
+    regained_room: staying(before, db, clashes.ended(before, db, local.date)),
+    free_to_return: staying(before, db, event_periods.free_to_return(before, db, local.date)),
   }
 }
 
@@ -137,14 +137,14 @@ fn staying(before: State, after: State, ids: [LessonId]) -> List<LessonId> {
 
 // A period that had ended may be one that's still to come by this school's times. Of those that
 // are, each event then has just the ones that it lists. It fails if an event can't have one.
-fn retime(edit db: State, school: School, now: LocalTime) {
+fn retime(edit db: State, school: School, local: LocalTime) {
   claim identical(db, State { ..old db, dated: db.dated })
-  claim if succeeds { is_retimed(old db, db, school, now) }
+  claim if succeeds { is_retimed(old db, db, school, local) }
   claim if fails {
-    any key: PlaceId { is_contested(old db, school, now, key) }
+    any key: PlaceId { is_contested(old db, school, local, key) }
   }
 
-  left_over = db.dated.all().keys().filter(key => is_left_over(db, school, now, key))
+  left_over = db.dated.all().keys().filter(key => is_left_over(db, school, local, key))
   event_periods.remove_each(edit db, left_over)
   spec cleared = db
   ids = db.events.all().keys()
@@ -153,50 +153,50 @@ fn retime(edit db: State, school: School, now: LocalTime) {
     invariant every key: PlaceId {
       row = db.dated.row(key)
       row == cleared.dated.row(key)
-        or (cleared.dated.row(key) is none and is_wanted_row(old db, school, now, key, row))
+        or (cleared.dated.row(key) is none and is_wanted_row(old db, school, local, key, row))
     }
 
     invariant every key: PlaceId {
       every earlier in ids[..done] {
-        if wants(old db, earlier, school, now, key) { db.dated.row(key)?.event_id == earlier }
+        if wants(old db, earlier, school, local, key) { db.dated.row(key)?.event_id == earlier }
       }
     }
 
-    take_listed(edit db, id, school, now)
+    take_listed(edit db, id, school, local)
   }
 }
 
 // Whether this period is still to come, and is held by an event that's canceled or doesn't list it.
-fn is_left_over(db: State, school: School, now: LocalTime, key: PlaceId) -> Bool {
+fn is_left_over(db: State, school: School, local: LocalTime, key: PlaceId) -> Bool {
   claim result
     == (db.dated.row(key)?.event_id is some(id)
-      and not school.is_over(key.0, key.2, now)
-      and not wants(db, id, school, now, key))
+      and not school.is_over(key.0, key.2, local)
+      and not wants(db, id, school, local, key))
 
   (date, room, period) = key
   id = db.dated.get(key)?.event_id else return false
-  if school.is_over(date, period, now) { return false }
+  if school.is_over(date, period, local) { return false }
   span = db.events.get(id)?.plan.span else return true
   is_its_day = span.first <= date <= span.last and date.weekday() <= 5
   not (is_its_day and room == span.room.name and span.periods.has(period))
 }
 
-fn take_listed(edit db: State, id: Text, school: School, now: LocalTime) {
+fn take_listed(edit db: State, id: Text, school: School, local: LocalTime) {
   claim identical(db, State { ..old db, dated: db.dated })
   claim succeeds == every key: PlaceId {
-    if wants(old db, id, school, now, key) { is_open_to(old db, id, key) }
+    if wants(old db, id, school, local, key) { is_open_to(old db, id, key) }
   }
 
   claim if succeeds and db.events.row(id) is some(saved) {
     every key: PlaceId {
       was = (old db).dated.row(key)
-      is_taken = was is none and wants(old db, id, school, now, key)
+      is_taken = was is none and wants(old db, id, school, local, key)
       db.dated.row(key) == if is_taken { some(event_periods.row_for(id, saved)) } else { was }
     }
   }
 
   event = db.events.get(id) else panic("the ids are those of saved events")
-  places = event_periods.places_listed(school, event.plan.span, now)
+  places = event_periods.places_listed(school, event.plan.span, local)
   if event_periods.first_obstacle(db, id, places) is some(other) {
     fail calls.invalid(
       "With these times, {event.plan.title} and {other.name} would both need {other.place}."
@@ -249,40 +249,42 @@ fn event_title(db: State, place: Place) -> Text {
 
 // ## What's proved
 
-spec fn wants(db: State, id: Text, school: School, now: LocalTime, key: PlaceId) -> Bool {
-  db.events.row(id) is some(event) and would_take(school, event.plan.span, now, key)
+spec fn wants(db: State, id: Text, school: School, local: LocalTime, key: PlaceId) -> Bool {
+  db.events.row(id) is some(event) and would_take(school, event.plan.span, local, key)
 }
 
 spec fn is_wanted_row(
   db: State,
   school: School,
-  now: LocalTime,
+  local: LocalTime,
   key: PlaceId,
   row: Dated?,
 ) -> Bool {
   row?.event_id is some(id)
     and db.events.row(id) is some(event)
-    and would_take(school, event.plan.span, now, key)
+    and would_take(school, event.plan.span, local, key)
     and row == Dated { holder_id: event.holder_id, title: event.plan.title, event_id: id }
 }
 
 // An event wants this period, and a dated reservation has it or another event wants it too.
-pub spec fn is_contested(db: State, school: School, now: LocalTime, key: PlaceId) -> Bool {
+pub spec fn is_contested(db: State, school: School, local: LocalTime, key: PlaceId) -> Bool {
   any id: Text {
-    wants(db, id, school, now, key)
+    wants(db, id, school, local, key)
       and (book.is_ordinary_dated(db, key)
-        or any other: Text { other != id and wants(db, other, school, now, key) })
+        or any other: Text { other != id and wants(db, other, school, local, key) })
   }
 }
 
 // Each event has every period that it wants. Any other that's still to come is no event's, and the
 // rest are as they were.
-pub spec fn is_retimed(before: State, after: State, school: School, now: LocalTime) -> Bool {
+pub spec fn is_retimed(before: State, after: State, school: School, local: LocalTime) -> Bool {
   every key: PlaceId {
     (was, row) = (before.dated.row(key), after.dated.row(key))
-    is_fixed = school.is_over(key.0, key.2, now) or book.is_ordinary_dated(before, key)
-    (row == was or (not is_fixed and (row is none or is_wanted_row(before, school, now, key, row))))
-      and (school.is_over(key.0, key.2, now)
-        or every id: Text { (row?.event_id == id) == wants(before, id, school, now, key) })
+    is_fixed = school.is_over(key.0, key.2, local) or book.is_ordinary_dated(before, key)
+    (row == was
+        or (not is_fixed and (row is none or is_wanted_row(before, school, local, key, row))))
+      and (school.is_over(key.0, key.2, local) or every id: Text {
+        (row?.event_id == id) == wants(before, id, school, local, key)
+      })
   }
 }

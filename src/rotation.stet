@@ -57,10 +57,10 @@ fn check_exists(school: School, slot: Slot) {
 }
 
 // If today's period is over, the first lesson mustn't be one that never took place.
-fn starting_date(school: School, slot: Slot, moment: Moment) -> Date {
-  now = school.local_time(moment)
-  tomorrow = now.date.plus_days(1) else now.date
-  if school.is_over(now.date, slot.period, now) { tomorrow } else { now.date }
+fn starting_date(school: School, slot: Slot, now: Moment) -> Date {
+  local = school.local_time(now)
+  tomorrow = local.date.plus_days(1) else local.date
+  if school.is_over(local.date, slot.period, local) { tomorrow } else { local.date }
 }
 
 export mutation reserve(edit db: State, edit tx: Tx, slot: Slot, title: Title) {

@@ -37,7 +37,7 @@ pub fn School.has_times_of(self, other: School) -> Bool {
 }
 
 // A period that has been taken off the day counts as over.
-pub fn School.is_over(self, date: Date, period: Period, now: LocalTime) -> Bool {
+pub fn School.is_over(self, date: Date, period: Period, local: LocalTime) -> Bool {
   bell = @bells.get(period - 1) else return true
-  (date, bell.ends) <= (now.date, now.time)
+  (date, bell.ends) <= (local.date, local.time)
 }

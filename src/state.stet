@@ -266,9 +266,9 @@ pub State is saved_state.Stored {
 
       proved require if after.school is some(school)
           and book_rules.touches_an_event(before, after) {
-        now = school.local_time(tx.now)
-        not book_rules.events_have_their_periods(before, now)
-          or book_rules.events_have_their_periods(after, now)
+        local = school.local_time(tx.now)
+        not book_rules.events_have_their_periods(before, local)
+          or book_rules.events_have_their_periods(after, local)
       }
 
       proved require if after.school?.calendar == before.school?.calendar {

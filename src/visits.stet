@@ -140,8 +140,8 @@ export mutation change_date(
 
   before = copy db
   put_on(edit db, visit, saved, date, periods, tx.now)
-  now = access.school(db).local_time(tx.now)
-  ended = clashes.ended_in_time(before, db, now, "Change the date")
+  local = access.school(db).local_time(tx.now)
+  ended = clashes.ended_in_time(before, db, local, "Change the date")
   news = reservation_notices.redated(saved, date, account.name_of(db, tx.user_id))
   reservation_notices.send(edit db, edit tx, before, news, ended)
 }
@@ -250,16 +250,16 @@ spec fn goes_with(db: State, place: Place, id: PlaceId) -> Bool {
     and other.event_id is none
 }
 
-spec fn can_take(db: State, place: Place, date: Date, period: Period, now: LocalTime) -> Bool {
-  date != place.date and book.is_available(db, Place { date, room: place.room, period }, now)
+spec fn can_take(db: State, place: Place, date: Date, period: Period, local: LocalTime) -> Bool {
+  date != place.date and book.is_available(db, Place { date, room: place.room, period }, local)
 }
 
 // Whether the visit is today, and has kept a clashing lesson out of a period that has ended.
-spec fn has_cost_a_period_today(db: State, place: Place, now: LocalTime) -> Bool {
+spec fn has_cost_a_period_today(db: State, place: Place, local: LocalTime) -> Bool {
   db.school is some(school) and any id: LessonId {
-    id.date == now.date
+    id.date == local.date
       and book.is_clash(db, school.calendar, id)
       and goes_with(db, place, (id.date, id.slot.room.name, id.slot.period))
-      and school.is_over(id.date, id.slot.period, now)
+      and school.is_over(id.date, id.slot.period, local)
   }
 }

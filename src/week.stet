@@ -71,7 +71,7 @@ fn last_weekday(through: Date) -> Date { min(through, days_after(through.monday(
 
 fn days_after(date: Date, days: Int) -> Date { date.plus_days(days) else date }
 
-fn column(db: State, user: User, now: LocalTime, date: Date, room: Room) -> Column {
+fn column(db: State, user: User, local: LocalTime, date: Date, room: Room) -> Column {
   school = access.school(db)
   open_day = RoomDay.on(school.calendar, date, room)
   cells = school.periods().map(period => {
@@ -79,22 +79,22 @@ fn column(db: State, user: User, now: LocalTime, date: Date, room: Room) -> Colu
     Cell {
       place,
       dated: access.dated_label(db, user, place),
-      lesson: if open_day is some(day) { lesson_in(db, user, now, day, period) } else { none },
-      absent: if open_day is some(day) { absent_from(db, user, now, day, period) } else { none },
-      is_over: school.is_over(date, period, now),
+      lesson: if open_day is some(day) { lesson_in(db, user, local, day, period) } else { none },
+      absent: if open_day is some(day) { absent_from(db, user, local, day, period) } else { none },
+      is_over: school.is_over(date, period, local),
     }
   })
 
-  offers = if open_day is some(day) { lessons.offers(db, user.id, now, day) } else { [] }
+  offers = if open_day is some(day) { lessons.offers(db, user.id, local, day) } else { [] }
   Column { day: school.calendar.day(date), cells, offers }
 }
 
-fn lesson_in(db: State, user: User, now: LocalTime, day: RoomDay, period: Period) -> Lesson? {
+fn lesson_in(db: State, user: User, local: LocalTime, day: RoomDay, period: Period) -> Lesson? {
   some(:lesson(usual)) = book.keeper(db, day, period) else return none
-  lessons.describe(db, user, now, day, usual)
+  lessons.describe(db, user, local, day, usual)
 }
 
-fn absent_from(db: State, user: User, now: LocalTime, day: RoomDay, period: Period) -> Lesson? {
+fn absent_from(db: State, user: User, local: LocalTime, day: RoomDay, period: Period) -> Lesson? {
   if book.period_held(db, day, period) == period { return none }
-  lessons.describe(db, user, now, day, period)
+  lessons.describe(db, user, local, day, period)
 }
