@@ -20,9 +20,10 @@ pub fn has_new_times(before: State, after: State) -> Bool {
   before.school is some(was) and after.school is some(school) and not school.has_times_of(was)
 }
 
-// A dated reservation's key is its date, room and period, so to move it is to change a row. New
-// times may make an event take or give up a period.
-pub fn calendar_leaves_reservations(before: State, after: State) -> Bool {
+// This covers a closure and every setting, since `db.school` has them all. Only new times may make
+// an event take or give up a period. A dated reservation's key is its date, room and period, so to
+// move it is to change a row.
+pub fn school_change_leaves_reservations(before: State, after: State) -> Bool {
   after.school == before.school
     or (after.dated.all_changes(
       before.dated,
@@ -33,7 +34,7 @@ pub fn calendar_leaves_reservations(before: State, after: State) -> Bool {
 }
 
 // A move that comes back is dropped if a dated reservation has its period, or the day doesn't.
-pub fn calendar_leaves_moves(before: State, after: State) -> Bool {
+pub fn school_change_leaves_moves(before: State, after: State) -> Bool {
   after.school == before.school or after.moves.all_changes(before.moves, (id, old_move, move) => {
     (date, _, room, _) = id
     move is none
@@ -102,7 +103,7 @@ fn may_change(tx: Tx, old_holder: Text?, new_holder: Text?) -> Bool {
   was_own and new_holder == tx.user_id
 }
 
-// What a change to the calendar may do is in `calendar_leaves_moves`.
+// What a closure or a setting may do is in `school_change_leaves_moves`.
 pub fn only_own_lessons(before: State, after: State, tx: Tx) -> Bool {
   after.school != before.school or after.moves.all_changes(before.moves, (id, _, _) => {
     (_, cycle_day, room, period) = id

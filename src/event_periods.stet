@@ -94,7 +94,7 @@ pub fn checked_places(db: State, id: Text, span: Span, local: LocalTime) -> List
   }
 
   school = access.school(db)
-  check_within_the_year(school, span)
+  check_dates_and_periods(school, span)
   places = places_listed(school, span, local)
   if not places.any(((date, _, _)) => school.calendar.is_school_day(date)) {
     fail calls.invalid("An event needs a period that's still to come on a school day.")
@@ -107,7 +107,7 @@ pub fn checked_places(db: State, id: Text, span: Span, local: LocalTime) -> List
   places
 }
 
-fn check_within_the_year(school: School, span: Span) {
+fn check_dates_and_periods(school: School, span: Span) {
   Span { first, last, periods, .. } = span
   if last < first {
     fail calls.invalid("The last day can't be before the first.")
@@ -197,7 +197,7 @@ pub spec fn would_take(school: School, span: Span, local: LocalTime, key: PlaceI
     and (local.date < date or (local.date == date and local.time < bell.ends))
 }
 
-spec fn suits_the_year(school: School, span: Span, local: LocalTime) -> Bool {
+spec fn suits_the_school(school: School, span: Span, local: LocalTime) -> Bool {
   has_a_school_day = any key: PlaceId {
     would_take(school, span, local, key) and school.calendar.is_school_day(key.0)
   }
@@ -213,7 +213,7 @@ pub spec fn is_open_to(db: State, id: Text, key: PlaceId) -> Bool {
 }
 
 pub spec fn can_be_had(db: State, id: Text, span: Span, local: LocalTime) -> Bool {
-  db.school is some(school) and suits_the_year(school, span, local) and every key: PlaceId {
+  db.school is some(school) and suits_the_school(school, span, local) and every key: PlaceId {
     if would_take(school, span, local, key) { is_open_to(db, id, key) }
   }
 }

@@ -41,18 +41,18 @@ export query reopening(staff: Staff, db: State, now: Now, closure: Closure) -> P
 fn compare(db: State, user: User, now: Moment, after: Calendar) -> Preview {
   school = access.school(db)
   local = school.local_time(now)
-  var book = without_notices(db)
+  var trial = without_notices(db)
 
   // allow(lost-edit): a preview saves nothing.
-  renumbering.renumber(edit book, School { ..school, calendar: after }, local.date)
-  effects = renumbering.effects(db, book, local.date)
+  renumbering.renumber(edit trial, School { ..school, calendar: after }, local.date)
+  effects = renumbering.effects(db, trial, local.date)
   var shifts = after.session_dates(local.date, after.last_day)
     .map(date => Shift { before: school.calendar.day(date), after: after.day(date) })
   shifts.retain(shift => shift.before != shift.after)
   shifts.truncate(shifts_shown)
   Preview {
     shifts,
-    new_clashes: clashes.describe_all(book, user, local, effects.new_clashes),
+    new_clashes: clashes.describe_all(trial, user, local, effects.new_clashes),
     stranded: effects.stranded.filter_map(place => {
       Stranded { place, label: try access.dated_label(db, user, place) }
     }),
@@ -69,12 +69,15 @@ pub type EventPreview = refused(Text) | puts_out(List<Lesson>)
 // `id` is the event that's being changed, or none for a new one.
 export query event(staff: Staff, db: State, now: Now, id: Text?, span: Span) -> EventPreview {
   (user, local) = (User.of_staff(staff), access.school(db).local_time(now))
-  trial = Event { holder_id: user.id, plan: Plan { title: "Event", span } }
-  var book = without_notices(db)
+  proposed = Event { holder_id: user.id, plan: Plan { title: "Event", span } }
+  var trial = without_notices(db)
 
   // allow(lost-edit): a preview saves nothing.
-  event_periods.put(edit book, id else "new", trial, local) catch e { return :refused(e.message) }
-  :puts_out(clashes.describe_all(book, user, local, clashes.begun(db, book, local.date)))
+  event_periods.put(edit trial, id else "new", proposed, local) catch e {
+    return :refused(e.message)
+  }
+
+  :puts_out(clashes.describe_all(trial, user, local, clashes.begun(db, trial, local.date)))
 }
 
 // A copy to try the change on. Without the notices in it, the preview can't depend on them.

@@ -151,14 +151,14 @@ pub State is saved_state.Stored {
     proved require kept_school
 
     kept_reservations = tx.keeps_rule(
-      "a change to the calendar leaves every reservation as it was",
-      book_rules.calendar_leaves_reservations(before, after),
+      "closures and settings alter no reservation, but new times may change an event's periods",
+      book_rules.school_change_leaves_reservations(before, after),
     )
     proved require kept_reservations
 
     kept_moves = tx.keeps_rule(
-      "a change to the calendar only drops a move that can't come back",
-      book_rules.calendar_leaves_moves(before, after),
+      "closures and settings only drop a move that can't come back",
+      book_rules.school_change_leaves_moves(before, after),
     )
     proved require kept_moves
 
@@ -187,7 +187,7 @@ pub State is saved_state.Stored {
     proved require kept_holders
 
     kept_apart = tx.keeps_rule(
-      "no period changes hands between an event and a dated reservation or another event",
+      "only new times pass a period between events, and none passes to or from a dated reservation",
       book_rules.events_keep_apart(before, after),
     )
     proved require kept_apart

@@ -117,6 +117,9 @@ test "a dated reservation is its holder's" {
   expect broken_rule("ann", db => db.dated.remove(held)) == rule
 }
 
+const leaves_reservations =
+  "closures and settings alter no reservation, but new times may change an event's periods"
+
 // The secretary may make this edit by itself, but not in a change to the calendar.
 fn expect_refused_in_snow(make_edit: fn(edit State)) {
   expect is_allowed("office", make_edit)
@@ -125,7 +128,7 @@ fn expect_refused_in_snow(make_edit: fn(edit State)) {
     make_edit(edit db)
   })
 
-  expect with_snow == "a change to the calendar leaves every reservation as it was"
+  expect with_snow == leaves_reservations
 }
 
 test "a change to the calendar neither adds nor removes a dated reservation" {
@@ -148,7 +151,7 @@ test "a change to the calendar alters no reservation of either kind" {
     }
   }))
 
-  expect renamings.all(it => it == "a change to the calendar leaves every reservation as it was")
+  expect renamings.all(it => it == leaves_reservations)
 }
 
 test "a dated reservation only takes a free period" {
@@ -222,8 +225,8 @@ fn dropping_the_move(before: State, school: School) -> Text? {
   })
 }
 
-test "a change to the calendar only drops a move that can't come back" {
-  rule = "a change to the calendar only drops a move that can't come back"
+test "closures and settings only drop a move that can't come back" {
+  rule = "closures and settings only drop a move that can't come back"
   expect dropping_the_move(after_anns_move(), snowed_in(each(2, 9))) == rule
   expect dropping_the_move(with_move_set_aside(), sample_school()) == rule
 
@@ -352,10 +355,10 @@ test "only a secretary books, changes or cancels an event" {
   expect broken_rule_from(with_picture_day(), "ann", db => db.dated.remove(gym_on(4, 2))) == rule
 }
 
-test "no period changes hands between an event and a dated reservation or another event" {
+test "only new times pass a period between events, and none passes to or from a dated reservation" {
   (period, row) = each((3, period_of("1")), (2, period_of("2")), (2, dated_for("office")))
   expect broken_rule_from(with_picture_day(), "office", db => db.dated.put(gym_on(4, period), row))
-    == "no period changes hands between an event and a dated reservation or another event"
+    == "only new times pass a period between events, and none passes to or from a dated reservation"
 }
 
 test "a change to the calendar adds no event" {
@@ -403,9 +406,7 @@ test "new times only change an event's periods" {
   }))
 
   expect with_new_times[..3].all(it => it is none)
-  expect with_new_times[3..].all(
-    it => it == "a change to the calendar leaves every reservation as it was"
-  )
+  expect with_new_times[3..].all(it => it == leaves_reservations)
 }
 
 test "a change to the calendar alone gives an event no period" {

@@ -26,10 +26,11 @@ export query at(user: User, db: State, place: Place) -> Visit? {
   visit_of(db, place, try db.dated.get(place.id()))
 }
 
-pub type Offer = refused(Text) | free(List<lessons.Offer>)
+// What a date has for a visit: the periods that it could take, or why there are none.
+pub type Availability = refused(Text) | free(List<lessons.Offer>)
 
 // The periods of `date` that a visit at this place could have.
-export query offer(user: User, db: State, now: Now, place: Place, date: Date) -> Offer {
+export query offer(user: User, db: State, now: Now, place: Place, date: Date) -> Availability {
   claim if db.school is some(saved) {
     succeeds and every period: Period {
       (result is :free(offers) and offers.any(it => it.period == period))
