@@ -13,6 +13,14 @@ pub type Period = Int where 1 <= it <= max_periods
 
 pub type Periods = List<Period> where it.size <= max_periods, "Choose up to 12 periods."
 
+// The periods from 1 through `last`, in order.
+pub fn periods_through(last: Int) -> List<Period> {
+  require 0 <= last <= max_periods
+  claim every period: Period { result.has(period) == (period <= last) }
+
+  List.filled_by(last, i => Period(i + 1))
+}
+
 pub table Room | label: Str {
   gym          | "Gym"
   library      | "Library"

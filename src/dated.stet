@@ -8,6 +8,7 @@ import ./access
 import ./book
 import ./book_rules
 import ./clashes
+import ./free_periods
 import ./reservation_notices
 import ./state { Dated, State }
 
@@ -80,7 +81,7 @@ pub fn reserve_each(
         and book.is_available(db, Place { date, room, period: earlier }, school.local_time(now))
     }
 
-    check_available(db, Place { date, room, period }, now)
+    free_periods.check_available(db, Place { date, room, period }, now)
   }
 
   db.unmark_ended_clashes()
@@ -91,29 +92,6 @@ pub fn reserve_each(
     }
 
     db.dated.put(Place { date, room, period }.id(), reservation)
-  }
-}
-
-pub fn check_available(db: State, place: Place, now: Moment) {
-  claim if succeeds { book.is_free(db, place) }
-  claim succeeds
-    == (db.school is some(saved) and book.is_available(db, place, saved.local_time(now)))
-
-  school = access.school(db)
-  if not school.calendar.is_school_day(place.date) {
-    fail calls.invalid("There's no school that day.")
-  }
-
-  if place.period > school.bells.size {
-    fail calls.invalid("The school has no period {place.period}.")
-  }
-
-  if school.is_over(place.date, place.period, school.local_time(now)) {
-    fail calls.invalid("Period {place.period} of that day is already over.")
-  }
-
-  if not book.is_free(db, place) {
-    fail calls.invalid("The {place.room.name} is already taken in period {place.period} that day.")
   }
 }
 

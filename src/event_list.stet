@@ -6,7 +6,7 @@ import ./access
 import ./account
 import ./book
 import ./clashes
-import ./lessons
+import ./free_periods
 import ./state { Event, State }
 
 // An event that's `stranded` has periods still to come, but none on a school day.
@@ -45,7 +45,7 @@ fn Summary.new(db: State, local: LocalTime) -> Summary {
   for id in clashes.unsettled(db, school.calendar, local.date) {
     event_id = book.event_in_the_way(db, id) else continue
     unsettled.get_or_insert(event_id, 0) += 1
-    if lessons.is_stuck(db, school, local, id) { stuck.get_or_insert(event_id, 0) += 1 }
+    if free_periods.is_stuck(db, school, local, id) { stuck.get_or_insert(event_id, 0) += 1 }
   }
 
   Summary { outlooks: outlooks(db, local), unsettled, stuck }

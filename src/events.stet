@@ -2,7 +2,9 @@
 import calls { Edit, Seen }
 import zone { LocalTime }
 import server/backend { Staff, Tx }
-import ../share/terms { LessonId, MoveId, Period, Periods, Plan, Span, max_periods }
+import ../share/terms {
+  LessonId, MoveId, Period, Periods, Plan, Span, max_periods, periods_through,
+}
 import ./access
 import ./account
 import ./book { RoomDay }
@@ -10,7 +12,7 @@ import ./book_rules { is_sound }
 import ./clashes
 import ./event_notices
 import ./event_periods { can_be_had, is_replanned }
-import ./lessons
+import ./free_periods
 import ./outbox { News }
 import ./state { Event, Move, State }
 
@@ -140,7 +142,7 @@ fn stuck_behind(db: State, event_id: Text, local: LocalTime) -> List<LessonId> {
 
   school = access.school(db)
   clashes.unsettled(db, school.calendar, local.date).filter(
-    id => book.event_in_the_way(db, id) == event_id and lessons.is_stuck(db, school, local, id)
+    id => book.event_in_the_way(db, id) == event_id and free_periods.is_stuck(db, school, local, id)
   )
 }
 
@@ -243,7 +245,7 @@ fn save(edit db: State, edit tx: Tx, id: Text, event: Event?, news: News) {
 fn in_order(plan: Plan) -> Plan {
   claim is_same_plan(result, plan)
 
-  periods = List.filled_by(max_periods, i => Period(i + 1)).filter(it => plan.span.periods.has(it))
+  periods = periods_through(max_periods).filter(it => plan.span.periods.has(it))
   Plan { ..plan, span: Span { ..plan.span, periods: Periods(periods) } }
 }
 

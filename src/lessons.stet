@@ -2,20 +2,17 @@
 import calls { Seen }
 import zone { LocalTime }
 import server/backend { Now, Tx, User }
-import ../share/terms { Bell, Label, LessonId, Period, Place, Room, Standing, Title }
+import ../share/terms { Label, LessonId, Period, Place, Standing }
 import ./access
 import ./account
 import ./book { RoomDay }
 import ./book_rules
 import ./clashes
-import ./dated
+import ./free_periods { Offer }
 import ./reservation_notices
 import ./roles
-import ./school { School }
+import ./school
 import ./state { Move, State }
-
-// A free period that someone can take. `busy_with` is what they have in the other room then.
-pub data Offer { key period: Period, bell: Bell, busy_with: Title? }
 
 pub data Lesson {
   key id: LessonId,
@@ -55,7 +52,7 @@ pub fn describe(db: State, user: User, local: LocalTime, day: RoomDay, usual: Pe
     rival: if is_in_place { none } else { keeper_label(db, user, day, rival_period) },
     rival_period,
     may_move,
-    offers: if may_move { offers(db, teacher_id, local, day) } else { [] },
+    offers: if may_move { free_periods.offers(db, teacher_id, local, day) } else { [] },
   }
 }
 
@@ -81,62 +78,6 @@ fn keeper_label(db: State, user: User, day: RoomDay, period: Period) -> Label? {
     :dated => access.dated_label(db, user, day.place(period))
     :lesson(usual) => access.rotating_label(db, user, day.slot(usual))
   }
-}
-
-pub fn offers(db: State, teacher_id: Str, local: LocalTime, day: RoomDay) -> List<Offer> {
-  claim if succeeds
-      and db.school is some(saved)
-      and saved.calendar.cycle_day(day.date) == day.cycle_day {
-    every period: Period {
-      result.any(offer => offer.period == period) == book.is_available(db, day.place(period), local)
-    }
-  }
-
-  school = access.school(db)
-  school.periods()
-    .filter(
-      period => book.keeper(db, day, period) is none and not school.is_over(day.date, period, local)
-    )
-    .map(period => Offer {
-      period,
-      bell: school.bells[period - 1],
-      busy_with: busy_with(db, teacher_id, day, period),
-    })
-}
-
-// Whether a lesson would be offered no period.
-pub fn is_stuck(db: State, school: School, local: LocalTime, id: LessonId) -> Bool {
-  claim if db.school is some(saved)
-      and identical(saved, school)
-      and school.calendar.cycle_day(id.date) == id.slot.cycle_day {
-    result == every period: Period {
-      not book.is_available(db, RoomDay.of_lesson(id).place(period), local)
-    }
-  }
-
-  school.periods().all(period => {
-    book.keeper(db, RoomDay.of_lesson(id), period) is not none
-      or school.is_over(id.date, period, local)
-  })
-}
-
-fn busy_with(db: State, teacher_id: Str, day: RoomDay, period: Period) -> Title? {
-  for room in Room.all {
-    there = RoomDay { ..day, room }
-    match book.keeper(db, there, period) {
-      some(:dated) => if db.dated.get(there.place(period).id()) is some(saved)
-          and saved.holder_id == teacher_id {
-        return saved.title
-      }
-      some(:lesson(usual)) => if book.lesson(db, there, usual) is some(lesson)
-          and lesson.holder_id == teacher_id {
-        return lesson.title
-      }
-      none => {}
-    }
-  }
-
-  none
 }
 
 // A lesson that lost its room wasn't taught, so it can still be given a later period that day.
@@ -212,7 +153,7 @@ export mutation move(edit db: State, edit tx: Tx, id: LessonId, seen: Seen<Stand
   saved = access.rotating(db, tx, slot, :move)
   seen.check_unchanged(movable_standing(db, id, tx.now))
   if to is some(period) {
-    dated.check_available(db, Place { date, room: slot.room, period }, tx.now)
+    free_periods.check_available(db, Place { date, room: slot.room, period }, tx.now)
   }
 
   db.unmark_ended_clashes()

@@ -2,7 +2,7 @@
 import time { Date }
 import tzdata
 import zone { LocalTime }
-import ../share/terms { Bell, Period, SchoolName, Slot, max_periods }
+import ../share/terms { Bell, Period, SchoolName, Slot, max_periods, periods_through }
 import ./calendar { Calendar }
 
 pub type Bells = List<Bell> where 1 <= it.size <= max_periods
@@ -24,7 +24,7 @@ pub fn School.local_time(self, moment: Moment) -> LocalTime {
 pub fn School.periods(self) -> List<Period> {
   claim every period: Period { result.has(period) == (period <= @bells.size) }
 
-  List.filled_by(@bells.size, i => Period(i + 1))
+  periods_through(@bells.size)
 }
 
 pub fn School.has_slot(self, slot: Slot) -> Bool {

@@ -5,14 +5,16 @@ import time { Date }
 import unicode
 import zone { LocalTime }
 import server/backend { Now, Tx, User }
-import ../share/terms { LessonId, Period, Periods, Place, PlaceId, Title, max_periods }
+import ../share/terms {
+  LessonId, Period, Periods, Place, PlaceId, Title, max_periods, periods_through,
+}
 import ./access
 import ./account
 import ./book { RoomDay }
 import ./book_rules { is_sound }
 import ./clashes
 import ./dated
-import ./lessons
+import ./free_periods { Offer }
 import ./reservation_notices
 import ./state { Dated, State }
 
@@ -27,7 +29,7 @@ export query at(user: User, db: State, place: Place) -> Visit? {
 }
 
 // What a date has for a visit: the periods that it could take, or why there are none.
-pub type Availability = refused(Text) | free(List<lessons.Offer>)
+pub type Availability = refused(Text) | free(List<Offer>)
 
 // The periods of `date` that a visit at this place could have.
 export query offer(user: User, db: State, now: Now, place: Place, date: Date) -> Availability {
@@ -44,7 +46,7 @@ export query offer(user: User, db: State, now: Now, place: Place, date: Date) ->
   day = RoomDay.on(school.calendar, date, place.room)
     else return :refused("There's no school that day.")
   if date < local.date { return :refused("That day has passed.") }
-  free = lessons.offers(db, user.id, local, day)
+  free = free_periods.offers(db, user.id, local, day)
   if free.is_empty() {
     return :refused("The {place.room.name} has no free period left that day.")
   }
@@ -156,8 +158,7 @@ fn visit_of(db: State, place: Place, saved: Dated) -> Visit {
     }
   }
 
-  periods = List
-    .filled_by(max_periods, i => Period(i + 1))
+  periods = periods_through(max_periods)
     .filter(period => is_same_visit(saved, db.dated.get(Place { ..place, period }.id())))
   Visit { place, title: saved.title, periods }
 }

@@ -5,7 +5,8 @@ import server/backend { Now, User }
 import ../share/terms { Bell, Day, Label, Period, Place, Room }
 import ./access
 import ./book { RoomDay }
-import ./lessons { Lesson, Offer }
+import ./free_periods { Offer }
+import ./lessons { Lesson }
 import ./state { State }
 
 pub data Cell {
@@ -85,7 +86,7 @@ fn column(db: State, user: User, local: LocalTime, date: Date, room: Room) -> Co
     }
   })
 
-  offers = if open_day is some(day) { lessons.offers(db, user.id, local, day) } else { [] }
+  offers = if open_day is some(day) { free_periods.offers(db, user.id, local, day) } else { [] }
   Column { day: school.calendar.day(date), cells, offers }
 }
 

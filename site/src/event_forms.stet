@@ -1,7 +1,7 @@
 // The secretary's forms for an event. Each shows what it would do to the lessons first.
 import editing { Draft }
 import widgets/toasts
-import ../../share/terms { Period, Plan, Room, Span }
+import ../../share/terms { Plan, Room, Span, periods_through }
 import ../../src/events
 import ../../src/lessons { Lesson }
 import ../../src/preview
@@ -67,8 +67,6 @@ pub view ChangeForm(id: Text, plan: Plan, on.done) {
     <footer><button class="primary">"Save the change"</button></footer>
   </form>
 }
-
-fn periods_through(last: Int) -> List<Period> { List.filled_by(last, i => Period(i + 1)) }
 
 view PlanFields(edit draft: Draft<Plan>, last_period: Int) {
   // Until it's given more days, a new first day moves the whole event.

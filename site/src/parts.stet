@@ -2,7 +2,7 @@
 import icons { Icon }
 import widgets/dialog
 import ../../share/terms { CycleDay, Period }
-import ../../src/lessons { Offer }
+import ../../src/free_periods { Offer }
 
 // Each day of the cycle has its own color everywhere, so that a shift is easy to see.
 pub view DayBadge(number: CycleDay) {

@@ -4,7 +4,7 @@ import widgets/toasts
 import ../../share/terms { Place, Slot }
 import ../../share/wording
 import ../../src/dated
-import ../../src/lessons { Offer }
+import ../../src/free_periods { Offer }
 import ../../src/rotation { Outlook }
 import ./layout { Field }
 import ./parts { OfferedPeriod }

@@ -4,7 +4,7 @@ import time { Date }
 import widgets/toasts
 import ../../share/terms { Period, Periods, Place }
 import ../../share/wording
-import ../../src/lessons { Offer }
+import ../../src/free_periods { Offer }
 import ../../src/visits { Visit }
 import ./layout { Field }
 import ./parts { OfferedPeriod }
