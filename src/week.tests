@@ -401,15 +401,33 @@ table Subject | earlier: Href            | link: Str  | opener: Str             
   clash       | "/clashes?q=PE"          | "Clashes"  | "Settle 2B PE, Fri, Mar 5, Gym, period 2"   | "Fair (School office) has the gym"
 }
 
+// Returns the secretary of a school whose March 5 has each of those.
+fn crowded_friday() -> scenarios.TestClient {
+  Staffroom { office, ann, bo } = dance_on_friday()
+  reserve_every(ann, gym_every(5, 2), "2B PE")
+  reserve_once(bo, gym_on(5, 4), "Poet")
+  _ = book_event(office, "Fair", days(5, 5, periods: [2]))
+  office
+}
+
+test "until the server has answered, each dialog shows what its screen had"
+    with scenarios, test_tabs {
+  subject = each(Subject.visit, Subject.lesson, Subject.rotating, Subject.clash)
+  play(() => {
+    tab = crowded_friday().open_tab(subject.earlier)
+    tab.click(css("nav a", text: subject.link))
+    tab.set_network(:offline)
+    tab.click(subject.opener)
+    expect tab.has_text(css("dialog"), subject.words)
+  })
+}
+
 // None of these cancels anything, but the calendar may take a lesson off March 5.
 type Upset = back | midnight | shorter_day | calendar(CalendarStep)
 
 fn upset_a_dialog(subject: Subject, upsets: [Upset]) {
   play(() => {
-    Staffroom { office, ann, bo } = dance_on_friday()
-    reserve_every(ann, gym_every(5, 2), "2B PE")
-    reserve_once(bo, gym_on(5, 4), "Poet")
-    _ = book_event(office, "Fair", days(5, 5, periods: [2]))
+    office = crowded_friday()
     wait_until("2027-03-05T23:56:00-06:00")
     tab = office.open_tab(subject.earlier)
     tab.click(css("nav a", text: subject.link))

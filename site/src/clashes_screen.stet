@@ -6,9 +6,9 @@ import extra/data_table { DataTable }
 import ../../share/terms { CycleDay, LessonId, Period, Room, Slot }
 import ../../share/wording
 import ../../src/clashes { Clash }
-import ../../src/lessons
+import ../../src/lessons { Lesson }
+import ./dialogs { SubjectDialog }
 import ./lesson_mover { ThisLesson }
-import ./parts { TitledDialog }
 import ./shell { Shell }
 
 // The search only reads fields, so every word that a cell shows is in one.
@@ -115,26 +115,25 @@ view ClashesScreen() at "/clashes" in Shell {
 
 // It asks for its lesson itself, since the list drops a clash at midnight, settled or not.
 view ClashDialog(id: LessonId, clashes: List<Clash>, on.close) {
-  live latest = Server.lessons.one(id)
-  live found = match @latest {
-    none => clashes.first_where(clash => clash.lesson.id == id)?.lesson
-    some(some(lesson)) if lesson.standing is :clash or lesson.rival is not none => some(lesson)
-    some(_) => none
-  }
+  live answer = Server.lessons.one(id)
 
-  <TitledDialog
-    title={
-      if @found is some(lesson) { "{lesson.label.title} ({lesson.label.holder})" } else { "Lesson" }
-    }
+  <SubjectDialog
+    answer={@answer.map(found => if_a_clash(found))}
+    on_screen={copy clashes.first_where(clash => clash.lesson.id == id)?.lesson}
+    title={lesson => "{lesson.label.title} ({lesson.label.holder})"}
     subtitle={wording.slot(id.slot)}
+    noun="Lesson"
+    gone="This clash is gone."
     on.close={on.close()}
   >
-    if @found is some(lesson) {
-      <ThisLesson lesson={lesson} on.done={on.close()}/>
-    } else {
-      <p>"This clash is gone."</p>
-    }
-  </TitledDialog>
+    view details(lesson) { <ThisLesson lesson={lesson} on.done={on.close()}/> }
+  </SubjectDialog>
+}
+
+// A clash that has been settled still counts, while something else has the lesson's usual period.
+fn if_a_clash(found: Lesson?) -> Lesson? {
+  lesson = try found
+  if lesson.standing is :clash or lesson.rival is not none { lesson } else { none }
 }
 
 view ClashCell(row: Row, field: Str, on.open) {

@@ -7,9 +7,9 @@ import ../../share/terms { Day, Label }
 import ../../share/wording
 import ../../src/closures { Closure }
 import ../../src/preview { Preview }
+import ./dialogs { TitledDialog }
 import ./layout { Field }
-import ./lesson_mover { lost_place }
-import ./parts { DayBadge, TitledDialog }
+import ./parts { DayBadge, lost_place }
 
 pub view CloseDialog(date: Date, on.close) {
   var first: Date? = date

@@ -5,9 +5,8 @@ import widgets/toasts
 import ../../share/wording
 import ../../src/event_list { Entry }
 import ../../src/events { Booking, Stuck }
+import ./dialogs { TitledDialog, confirm_cancel }
 import ./event_forms { ChangeForm }
-import ./parts { TitledDialog }
-import ./reservation_dialogs { confirm_cancel }
 
 // It asks for its event itself, so that it follows other people's changes.
 pub view EventDialog(id: Text, starts_changing: Bool = false, on.close) {

@@ -6,9 +6,9 @@ import ../../src/events
 import ../../src/lessons { Lesson }
 import ../../src/preview
 import ../../src/setup { Settings }
+import ./dialogs { TitledDialog }
 import ./layout { Field }
-import ./lesson_mover { lost_place }
-import ./parts { TitledDialog }
+import ./parts { lost_place }
 
 pub view BookDialog(on.close) {
   live settings = Server.setup.current()

@@ -1,7 +1,7 @@
 // Where one lesson stands, and the free periods that its teacher or a secretary can move it to.
 import calls
 import widgets/toasts
-import ../../share/terms { Period, Place }
+import ../../share/terms { Period }
 import ../../share/wording
 import ../../src/lessons { Lesson }
 
@@ -61,15 +61,6 @@ pub view LessonMover(lesson: Lesson, on.done) {
       }
     </div>
   }
-}
-
-// Where a clashing lesson would have been.
-pub fn lost_place(lesson: Lesson) -> Text {
-  wording.place(Place {
-    date: lesson.id.date,
-    room: lesson.id.slot.room,
-    period: lesson.rival_period,
-  })
 }
 
 fn situation(lesson: Lesson) -> Text {

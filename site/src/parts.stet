@@ -1,8 +1,8 @@
-// Small pieces that several screens draw.
-import icons { Icon }
-import widgets/dialog
-import ../../share/terms { CycleDay, Period }
+// Small pieces that several screens show.
+import ../../share/terms { CycleDay, Period, Place }
+import ../../share/wording
 import ../../src/free_periods { Offer }
+import ../../src/lessons { Lesson }
 
 // Each day of the cycle has its own color everywhere, so that a shift is easy to see.
 pub view DayBadge(number: CycleDay) {
@@ -19,15 +19,11 @@ pub view OfferedPeriod(period: Period, offers: List<Offer>) {
   </span>
 }
 
-pub view TitledDialog(title: Str, subtitle: Str, on.close, children: view()) {
-  <dialog.Dialog aria-label={title} class="titled" on.close={on.close()}>
-    <div class="stack">
-      <hgroup><h2>{title}</h2><p>{subtitle}</p></hgroup>
-      children()
-    </div>
-    // This comes last, so that the dialog's first field gets the focus.
-    <button class="ghost icon dismiss" aria-label="Close" on.click={on.close()}>
-      <Icon name={icons.x}/>
-    </button>
-  </dialog.Dialog>
+// Where a clashing lesson would have been.
+pub fn lost_place(lesson: Lesson) -> Text {
+  wording.place(Place {
+    date: lesson.id.date,
+    room: lesson.id.slot.room,
+    period: lesson.rival_period,
+  })
 }

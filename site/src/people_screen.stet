@@ -8,8 +8,8 @@ import widgets/menus
 import widgets/toasts
 import ../../src/people { Person }
 import ../../src/roles { Role }
+import ./dialogs { TitledDialog }
 import ./layout { Field }
-import ./parts { TitledDialog }
 import ./shell { Shell }
 
 data Row { name: Text, email: Text, role: Text, status: Text, person: Person }

@@ -2,10 +2,10 @@
 import avatar { Avatar }
 import calls
 import editing { Draft }
-import widgets/dialog
 import ../../share/terms { Label }
 import ../../src/dated
 import ../../src/rotation
+import ./dialogs { confirm_cancel }
 import ./layout { Field }
 
 pub view RotatingDetails(reservation: rotation.Reservation, on.done) {
@@ -79,18 +79,6 @@ pub view DatedDetails(reservation: dated.Reservation, on.change_date, on.done) {
   }
 }
 
-pub view Gone() { <p>"This reservation has been canceled."</p> }
-
 view Holder(label: Label) {
   <p class="row"><Avatar name={label.holder}/>"Reserved by {label.holder}"</p>
-}
-
-pub fn confirm_cancel(title: Str, detail: Str) -> Bool {
-  await dialog.confirm(
-    "Cancel {title}?",
-    detail,
-    accept: "Yes, cancel it",
-    decline: "Keep it",
-    is_destructive: true,
-  )
 }

@@ -1,9 +1,10 @@
 // The repeating timetable: who has each room on each day of the cycle.
-import ../../share/terms { Room, Slot }
+import ../../share/terms { Label, Room, Slot }
 import ../../share/wording
-import ../../src/rotation { Column, Reservation }
-import ./parts { DayBadge, TitledDialog }
-import ./reservation_dialogs { Gone, RotatingDetails }
+import ../../src/rotation { Board, Column, Reservation }
+import ./dialogs { SubjectDialog, TitledDialog }
+import ./parts { DayBadge }
+import ./reservation_dialogs { RotatingDetails }
 import ./reserve_forms { RotatingForm }
 import ./shell { Shell }
 import ./timetable { FreeTile, HeldTile, RoomTabs, Timetable }
@@ -29,7 +30,7 @@ view RotationScreen(edit room: Room = :gym) at "/rotation" in Shell {
     }
   </Timetable>
   if @reserving is some(slot) {
-    <ReserveDialog slot={slot} on.close={@reserving = none}/>
+    <ReserveSlotDialog slot={slot} on.close={@reserving = none}/>
   }
   if @viewing is some(pressed) {
     <HeldDialog pressed={pressed} on.close={@viewing = none}/>
@@ -38,28 +39,28 @@ view RotationScreen(edit room: Room = :gym) at "/rotation" in Shell {
 
 // It asks for its own room's board, since Back may take the screen to the other room.
 view HeldDialog(pressed: Reservation, on.close) {
-  live latest = Server.rotation.board(pressed.slot.room)
-  live found = match @latest {
-    none => some(pressed.label)
-    some(board) => board.columns
-      .flat_map(column => column.cells)
-      .first_where(cell => cell.slot == pressed.slot)?.label
-  }
+  live board = Server.rotation.board(pressed.slot.room)
 
-  <TitledDialog
-    title={@found?.title else "Reservation"}
+  <SubjectDialog
+    answer={@board.map(known => label_in(known, pressed.slot))}
+    on_screen={some(pressed.label)}
+    title={label => label.title}
     subtitle={wording.slot(pressed.slot)}
+    noun="Reservation"
+    gone="This reservation has been canceled."
     on.close={on.close()}
   >
-    if @found is some(label) {
+    view details(label) {
       <RotatingDetails reservation={Reservation { ..pressed, label }} on.done={on.close()}/>
-    } else {
-      <Gone/>
     }
-  </TitledDialog>
+  </SubjectDialog>
 }
 
-view ReserveDialog(slot: Slot, on.close) {
+fn label_in(board: Board, slot: Slot) -> Label? {
+  board.columns.flat_map(column => column.cells).first_where(cell => cell.slot == slot)?.label
+}
+
+view ReserveSlotDialog(slot: Slot, on.close) {
   var title = ""
 
   <TitledDialog

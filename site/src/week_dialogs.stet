@@ -1,15 +1,13 @@
-// What a tile of the week opens. Each dialog asks the server for its subject, so that it follows
-// other people's changes, whichever week the screen moves on to. Until the answer comes, it shows
-// what the tile had.
+// What a tile of the week opens.
 import ../../share/terms { Place, Slot }
 import ../../share/wording
 import ../../src/dated
 import ../../src/lessons { Lesson }
 import ../../src/rotation
 import ../../src/week { Column }
+import ./dialogs { SubjectDialog, TitledDialog }
 import ./event_dialog { EventDialog }
 import ./lesson_mover { ThisLesson }
-import ./parts { TitledDialog }
 import ./reservation_dialogs { DatedDetails, RotatingDetails }
 import ./reserve_forms { DatedForm, RotatingForm }
 import ./visit_form { ChangeDate }
@@ -18,14 +16,14 @@ pub type Opened = free(Place) | dated(dated.Reservation) | event(Text) | lesson(
 
 pub view WeekDialog(opened: Opened, columns: List<Column>, on.close) {
   match opened {
-    :free(place) => <ReserveDialog place={place} columns={columns} on.close={on.close()}/>
+    :free(place) => <ReservePlaceDialog place={place} columns={columns} on.close={on.close()}/>
     :dated(pressed) => <DatedDialog pressed={pressed} on.close={on.close()}/>
     :event(id) => <EventDialog id={id} on.close={on.close()}/>
     :lesson(pressed) => <LessonDialog pressed={pressed} on.close={on.close()}/>
   }
 }
 
-view ReserveDialog(place: Place, columns: List<Column>, on.close) {
+view ReservePlaceDialog(place: Place, columns: List<Column>, on.close) {
   var repeats = false
   var title = ""
 
@@ -65,47 +63,50 @@ view ReserveDialog(place: Place, columns: List<Column>, on.close) {
 
 view DatedDialog(pressed: dated.Reservation, on.close) {
   live place = pressed.place
-  live latest = Server.dated.at(pressed.place)
-  live found = @latest else some(pressed.label)
+  live answer = Server.dated.at(pressed.place)
   var is_changing_date = false
 
-  <TitledDialog
-    title={@found?.title else "Reservation"}
+  <SubjectDialog
+    answer={@answer}
+    on_screen={some(pressed.label)}
+    title={label => label.title}
     subtitle={wording.place(@place)}
+    noun="Reservation"
+    gone="This reservation has been canceled, or given a new date."
     on.close={on.close()}
   >
-    match @found {
-      none => <p>"This reservation has been canceled, or given a new date."</p>
-      some(label) if @is_changing_date and label.is_mine => <ChangeDate
-        place={@place}
-        on.done={await on.close()}
-      />
-      some(label) => <DatedDetails
-        reservation={dated.Reservation { place: @place, label }}
-        on.change_date={@is_changing_date = true}
-        on.done={on.close()}
-      />
+    view details(label) {
+      if @is_changing_date and label.is_mine {
+        <ChangeDate place={@place} on.done={await on.close()}/>
+      } else {
+        <DatedDetails
+          reservation={dated.Reservation { place: @place, label }}
+          on.change_date={@is_changing_date = true}
+          on.done={on.close()}
+        />
+      }
     }
-  </TitledDialog>
+  </SubjectDialog>
 }
 
 view LessonDialog(pressed: Lesson, on.close) {
-  live latest = Server.lessons.one(pressed.id)
-  live found = @latest else some(pressed)
+  live answer = Server.lessons.one(pressed.id)
 
-  <TitledDialog
-    title={@found?.label.title else "Lesson"}
+  <SubjectDialog
+    answer={@answer}
+    on_screen={some(copy pressed)}
+    title={lesson => lesson.label.title}
     subtitle={wording.slot(pressed.id.slot)}
+    noun="Lesson"
+    gone="This lesson is no longer on {wording.long_date(pressed.id.date)}."
     on.close={on.close()}
   >
-    if @found is some(lesson) {
+    view details(lesson) {
       <ThisLesson lesson={lesson} on.done={on.close()}/>
       <RotatingDetails
         reservation={rotation.Reservation { slot: lesson.id.slot, label: lesson.label }}
         on.done={on.close()}
       />
-    } else {
-      <p>"This lesson is no longer on {wording.long_date(pressed.id.date)}."</p>
     }
-  </TitledDialog>
+  </SubjectDialog>
 }
