@@ -209,6 +209,33 @@ test "a teacher reserves two periods of one date, renames one and cancels the ot
   })
 }
 
+test "either kind of reservation is renamed twice running, and a rename stops a cancellation once"
+    with scenarios, test_tabs {
+  (tile, cancel_button) = each(
+    ("period 1: 2B dance", "Cancel every Day 5"),
+    ("period 2: Poet", "Cancel this reservation"),
+  )
+  play(() => {
+    Staffroom { office, ann, .. } = dance_on_friday()
+    reserve_once(ann, gym_on(5, 2), "Poet")
+    (tab, desk) = (ann.open_tab("/"), office.open_tab("/"))
+    for it in [tab, desk] { it.click("Fri, Mar 5, {tile}, Ann") }
+    desk.click(cancel_button)
+    for title in ["Choir", "Band"] {
+      tab.type("What's it for?", title)
+      tab.click("Rename")
+      expect tab.texts(css("dialog h2")) == [title] and tab.count(css(".form-error")) == 0
+    }
+
+    wait(15s)
+    desk.click("Yes, cancel it")
+    expect gym_day(ann, 5).has("Band")
+    desk.click(cancel_button)
+    desk.click("Yes, cancel it")
+    expect not gym_day(ann, 5).has("Band") and desk.count(css("dialog")) == 0
+  })
+}
+
 test "a rotating reservation is offered with its dates, and those that are taken"
     with scenarios, test_tabs {
   play(() => {
