@@ -159,9 +159,13 @@ export mutation move(edit db: State, edit tx: Tx, id: LessonId, seen: Seen<Stand
   db.unmark_ended_clashes()
   before = copy db
   put_lesson(edit db, id, to)
+  prove book_rules.spares_other_lessons(old db, db, (old tx).user_id)
   ended = clashes.ended_in(before, db, RoomDay.of_lesson(id)).filter(other => other != id)
   news = reservation_notices.moved(saved, id, to, account.name_of(db, tx.user_id))
   reservation_notices.send(edit db, edit tx, before, news, ended)
+  prove every other: LessonId {
+    book_rules.period_regained(old db, db, other) == book_rules.period_regained(before, db, other)
+  }
 }
 
 fn put_lesson(edit db: State, id: LessonId, to: Period?) {

@@ -164,18 +164,25 @@ pub fn save(edit db: State, edit tx: Tx, school: School, summary: Text) -> Int {
   found = effects(before, db, today)
   var news = calendar_notices.changed(db, summary, found)
   retiming.add_news(edit news, before, db, retimed)
+  prove every id: LessonId {
+    if loses_its_room(before, db, id) { book_rules.has_new_times(before, db) }
+  } by {
+    a_lesson_that_stays_is_left_alone(before, db, today, id)
+  }
+
+  // Each new clash is the calendar's doing or the times', and its teacher hears of it either way.
+  prove every id: LessonId {
+    if is_sound(before) and is_new_clash(before, db, today, id) {
+      found.new_clashes.has(id) or retimed.lost_room.has(id)
+    }
+  }
+
   outbox.send_to_all(edit db, edit tx, news)
   db.latest_change = CalendarChange { summary, new_clashes: found.new_clashes }
   prove every id: LessonId {
     is_new_clash(before, db, today, id) == is_new_clash(before, renumbered, today, id)
   } by {
     book.other_moves_are_ignored(db, renumbered, school.calendar, id)
-  }
-
-  prove every id: LessonId {
-    if loses_its_room(before, renumbered, id) { book_rules.has_new_times(before, renumbered) }
-  } by {
-    a_lesson_that_stays_is_left_alone(before, renumbered, today, id)
   }
 
   found.new_clashes.size

@@ -215,10 +215,12 @@ fn take_listed(edit db: State, id: Text, school: School, local: LocalTime) {
 // More than one event may have taken or given up a period, so each line names its own.
 pub fn add_news(edit news: News, before: State, after: State, effects: Effects) {
   claim every user_id: Text {
-    if (old news).is_for(user_id)
-        or outbox.teaches_any(after, user_id, effects.lost_room)
-        or outbox.teaches_any(after, user_id, effects.regained_room) {
-      news.is_for(user_id)
+    if (old news).is_for(user_id) { news.is_for(user_id) }
+  }
+
+  claim every id: LessonId {
+    if effects.lost_room.has(id) or effects.regained_room.has(id) {
+      after.rotating.row(id.slot.id()) is some(saved) and news.is_for(saved.holder_id)
     }
   }
 
