@@ -4,20 +4,23 @@ import server/request_search
 import server/scenarios { TestClient, anonymous }
 import server/two_worlds
 import ../share/terms { LessonId, Place, Room, Slot }
-import ./account { signed_in }
-import ./dated { cancel_once, gym_on, reserve_once }
-import ./events { book_event, cancel_event, change_event, days, skip_stuck_clashes }
-import ./lessons { Staffroom, after_the_snow, move_lesson }
-import ./main { play }
-import ./people { invited }
-import ./rotation { cancel_every, reserve_every }
-import ./school { march }
-import ./setup { open_school }
-import ./visits { Visit, redate }
 import ./clashes
 import ./closures
+import ./dated
 import ./event_list
+import ./lessons
+import ./main { play }
 import ./notices
+import ./people
+import ./rotation
+import ./testing/accounts { invited, signed_in }
+import ./testing/acts {
+  book_event, cancel_event, cancel_every, cancel_once, change_event, move_lesson, redate,
+  reserve_every, reserve_once, skip_stuck_clashes,
+}
+import ./testing/sample { days, gym_on, march }
+import ./testing/staffrooms { Staffroom, after_the_snow, open_school }
+import ./visits { Visit }
 import ./week
 
 // This fails if a teacher can see or change what's another's, or use what's only for a secretary.

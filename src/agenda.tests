@@ -1,11 +1,10 @@
 import test_tabs { css }
 import server/scenarios { becomes_true, kill, start, wait }
-import ./closures { snow_day }
-import ./dated { gym_on, reserve_once }
-import ./lessons { Staffroom, after_the_snow, before_the_snow }
 import ./main { play }
-import ./rotation { gym_every, reserve_every }
-import ./school { march }
+import ./rotation
+import ./testing/acts { reserve_every, reserve_once, snow_day }
+import ./testing/sample { gym_every, gym_on, march }
+import ./testing/staffrooms { Staffroom, after_the_snow, before_the_snow }
 
 test "a teacher is shown their clash, and moves that one lesson" with scenarios, test_tabs {
   play(() => {

@@ -1,25 +1,25 @@
 // Plays random terms against the real server and against a paper book, which shares no code with
 // it. After each step the two have to agree on what was refused, who has each room, what clashes,
 // which periods are offered, and what each person has been told.
-import calls { Seen }
+import calls
 import server/scenarios { TestClient, wait }
 import ../share/terms { CycleLength, Periods, Plan, Span, Title }
 import ../share/wording
 import ./agenda
 import ./clashes { Clash }
-import ./closures { snow_day, undo_snow_day }
-import ./dated { cancel_once, reserve_once }
-import ./event_list
-import ./events { book_event, cancel_event, change_event, skip_stuck_clashes }
-import ./lessons { move_lesson }
+import ./events
 import ./main { play }
-import ./notices { told }
-import ./people { invited }
 import ./preview
-import ./rotation { cancel_every, reserve_every }
-import ./school { march }
-import ./setup { Settings, change_to, late_bells, open_school, sample_settings }
-import ./visits { Visit, redate }
+import ./setup { Settings }
+import ./testing/accounts { invited }
+import ./testing/acts {
+  book_event, cancel_event, cancel_every, cancel_once, change_event, change_to, move_lesson, redate,
+  reserve_every, reserve_once, skip_stuck_clashes, snow_day, undo_snow_day,
+}
+import ./testing/readings { listed_events, told }
+import ./testing/sample { chicago, late_bells, march, sample_settings }
+import ./testing/staffrooms { open_school }
+import ./visits { Visit }
 import ./week
 
 // The book is small, so that steps often run into each other. March 6 and 7 are a weekend.
@@ -506,7 +506,7 @@ fn Paper.tell_of_events_days(edit self, before: Paper) {
   }
 }
 
-// As `event_list.listed` writes them.
+// As `readings.listed_events` writes them.
 fn Paper.listed_events(self) -> List<Text> {
   @events.values().filter_map(event => {
     left = event.spots.filter(spot => not @is_over(spot.1, spot.2))
@@ -643,8 +643,6 @@ fn spot_name(spot: Spot) -> Text {
 }
 
 // ## The same steps on the server
-
-const chicago = "America/Chicago"
 
 fn settings_with(cycle_length: CycleLength, starts_late: Bool) -> Settings {
   usual = Settings { ..sample_settings(), zone: chicago, cycle_length }
@@ -822,7 +820,7 @@ fn play_term(steps: [Step]) {
       }
 
       expect is_accepted != (send_step(clients, edit booked, before, step, "Step {i}") fails _)
-      expect event_list.listed(clients[0]).sorted() == paper.listed_events().sorted()
+      expect listed_events(clients[0]).sorted() == paper.listed_events().sorted()
       for room in Room.all { expect_same_weeks(clients[0], paper, room) }
       listed = clients[0].send(Server.clashes.report()).clashes
       expect_same_report(listed, paper)

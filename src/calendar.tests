@@ -1,4 +1,4 @@
-import ./school { march, sample_school }
+import ./testing/sample { march, sample_school }
 
 fn closed_on(days: [Int]) -> Calendar {
   Calendar { ..sample_school().calendar, closures: Map.of(days, day => (march(day), "Snow day")) }

@@ -1,14 +1,14 @@
 import test_tabs { BrowserTab, css }
 import server/scenarios { TestClient, becomes_true, checkpoint, wait }
-import ./closures { snow_day, undo_snow_day }
-import ./dated { cancel_once, gym_on, reserve_once }
-import ./lessons { Staffroom, after_the_snow, anns_lesson, before_the_snow, move_lesson }
 import ./main { play }
-import ./notice_mail { mailed }
-import ./notices { told }
-import ./people { id_of }
-import ./rotation { cancel_every, gym_every, reserve_every }
-import ./school { march }
+import ./people
+import ./testing/accounts { id_of }
+import ./testing/acts {
+  cancel_every, cancel_once, move_lesson, reserve_every, reserve_once, snow_day, undo_snow_day,
+}
+import ./testing/readings { mailed, told }
+import ./testing/sample { anns_lesson, gym_every, gym_on, march }
+import ./testing/staffrooms { Staffroom, after_the_snow, before_the_snow }
 
 // How many are new, how many still need a period, and how many are settled.
 fn figures(tab: BrowserTab) -> Text { tab.texts(css(".stats dd")).join(" ") }

@@ -1,22 +1,11 @@
 import test_tabs { BrowserTab, css }
-import server/scenarios { TestClient, anonymous, becomes_true, kill, start, wait }
-import ./account { signed_in }
+import server/scenarios { anonymous, becomes_true, kill, start, wait }
 import ./main { play }
-import ./people { invited }
-import ./school { march }
-import ./setup { Settings, open_school, sample_settings }
-
-pub fn snow_day(office: TestClient, day: Int) {
-  _ = office.send(Server.closures.close(march(day), none, "Snow day"))
-}
-
-pub fn undo_snow_day(office: TestClient, day: Int) {
-  _ = office.send(Server.closures.reopen(Seen.of(snow_on(day))))
-}
-
-fn snow_on(day: Int) -> Closure {
-  Closure { first: march(day), last: march(day), reason: "Snow day" }
-}
+import ./setup { Settings }
+import ./testing/accounts { invited, signed_in }
+import ./testing/acts { snow_day, snow_on, undo_snow_day }
+import ./testing/sample { march, sample_settings }
+import ./testing/staffrooms { open_school }
 
 // What the calendar shows for the first two weeks.
 fn shown_days(tab: BrowserTab) -> Text { tab.texts(css(".date-tile b"))[..10].join(", ") }

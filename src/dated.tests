@@ -1,29 +1,12 @@
 import tasks
 import server/scenarios { TestClient, wait }
-import ./closures { snow_day }
 import ./main { play }
-import ./people { invited }
-import ./rotation { gym_every, reserve_every }
-import ./school { march }
-import ./setup { open_school, sample_settings }
-import ./account { signed_in }
-import ./week
-
-pub fn gym_on(day: Int, period: Int) -> Place { Place { date: march(day), room: :gym, period } }
-
-pub fn reserve_once(teacher: TestClient, place: Place, title: Title) {
-  teacher.send(Server.dated.reserve(place.date, place.room, [place.period], title))
-}
-
-pub fn cancel_once(user: TestClient, place: Place) {
-  user.send(Server.dated.cancel(Seen.of(reservation_at(user, place))))
-}
-
-fn reservation_at(user: TestClient, place: Place) -> Reservation {
-  columns = user.send(Server.week.around(place.room, place.date)).columns
-  label = columns[place.date.weekday() - 1].cells[place.period - 1].dated else panic("it's free")
-  Reservation { place, label }
-}
+import ./setup
+import ./testing/accounts { invited, signed_in }
+import ./testing/acts { cancel_once, reserve_every, reserve_once, snow_day }
+import ./testing/readings { reservation_at }
+import ./testing/sample { gym_every, gym_on, march, sample_settings }
+import ./testing/staffrooms { open_school }
 
 fn refusal(teacher: TestClient, place: Place) -> Text {
   reserve_once(teacher, place, "Play") catch e { return e.message }

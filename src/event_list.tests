@@ -1,18 +1,14 @@
 import test_tabs { BrowserTab, css }
-import server/scenarios { TestClient, becomes_true }
+import server/scenarios { becomes_true }
 import ../share/terms { Title }
-import ./closures { snow_day }
-import ./dated { gym_on, reserve_once }
-import ./events { Booking, book_event, busy_gym, cancel_event, change_event, days }
-import ./lessons { Staffroom, anns_lesson, move_lesson }
+import ./events { Booking }
 import ./main { play }
-import ./school { wait_until }
-import ./week { gym_day }
-
-pub fn listed(user: TestClient) -> List<Text> {
-  user.send(Server.event_list.coming())
-    .map(it => "{it.plan.title}: {it.outlook.name}, {it.unsettled} unsettled, {it.stuck} stuck")
+import ./testing/acts {
+  book_event, cancel_event, change_event, move_lesson, reserve_once, snow_day, wait_until,
 }
+import ./testing/readings { gym_day, listed_events }
+import ./testing/sample { anns_lesson, days, gym_on }
+import ./testing/staffrooms { Staffroom, busy_gym }
 
 test "each event counts just its own unsettled clashes, even a moved lesson's" with scenarios {
   play(() => {
@@ -22,10 +18,10 @@ test "each event counts just its own unsettled clashes, even a moved lesson's" w
     move_lesson(ann, anns_lesson(5), :as_usual, 4)
     _ = book_event(office, "Late", days(5, 5, periods: [4]))
     _ = book_event(office, "Early", days(5, 5, periods: [2]))
-    expect listed(bo)
+    expect listed_events(bo)
       == ["Early: coming, 0 unsettled, 0 stuck", "Late: coming, 1 unsettled, 0 stuck"]
     move_lesson(ann, anns_lesson(5), :clash, 1)
-    expect listed(bo)[1] == "Late: coming, 0 unsettled, 0 stuck"
+    expect listed_events(bo)[1] == "Late: coming, 0 unsettled, 0 stuck"
   })
 }
 
@@ -36,14 +32,15 @@ test "an event is listed until its last period ends, and can then still be given
     event = book_event(office, "Fair", days(2, 3, periods: [1, 2]))
     snow_day(office, 3)
     wait_until("2027-03-02T09:55:00-06:00")
-    expect listed(bo) == ["Fair: coming, 0 unsettled, 0 stuck"]
+    expect listed_events(bo) == ["Fair: coming, 0 unsettled, 0 stuck"]
     wait_until("2027-03-02T10:05:00-06:00")
-    expect listed(bo) == ["Fair: stranded, 0 unsettled, 0 stuck"]
+    expect listed_events(bo) == ["Fair: stranded, 0 unsettled, 0 stuck"]
     wait_until("2027-03-03T10:05:00-06:00")
-    expect listed(bo) == [] and bo.send(Server.event_list.one(event.id))?.outlook == some(:over)
+    expect listed_events(bo) == []
+      and bo.send(Server.event_list.one(event.id))?.outlook == some(:over)
 
     later = change_event(office, event, days(10, 10))
-    expect listed(bo) == ["Fair: coming, 0 unsettled, 0 stuck"]
+    expect listed_events(bo) == ["Fair: coming, 0 unsettled, 0 stuck"]
     cancel_event(office, later)
     expect bo.send(Server.event_list.one(event.id)) is none
   })
@@ -79,7 +76,7 @@ test "the secretary previews an event and books it, and everyone sees it listed 
       "4A PE (Bo) No free period Gym, Thu, Mar 4, period 3",
       "2B dance (Ann) No free period Gym, Fri, Mar 5, period 1",
     ]
-    expect listed(bo) == []
+    expect listed_events(bo) == []
 
     tab.type("What's the event?", "Book fair")
     tab.click("Book the event")

@@ -1,86 +1,28 @@
 import tasks
 import test_tabs { css }
 import server/scenarios { TestClient, checkpoint, kill, start, wait }
-import ../share/terms { LessonId, Place, Room, Title }
+import ../share/terms { LessonId }
 import ./agenda
 import ./clashes
-import ./closures { snow_day, undo_snow_day }
-import ./dated { cancel_once, gym_on, reserve_once }
-import ./event_list { listed }
-import ./lessons { Staffroom, anns_lesson, move_lesson }
+import ./dated
+import ./event_list
 import ./main { play }
-import ./notices { told }
-import ./people { invited }
-import ./rotation { gym_every, reserve_every }
-import ./school { chicago, march, wait_until }
-import ./setup { Settings, change_to, dance_on_friday, open_school, sample_settings }
-import ./week { gym_day }
-
-// It's before school on March 1. In the gym, Ann has period 2 of Day 4, which is March 4, and
-// period 1 of Day 5. Bo has period 3 of Day 4, and period 4 of March 9.
-pub fn busy_gym() -> Staffroom {
-  people = Staffroom {
-    office: open_school(zone: chicago),
-    ann: invited("Ann").0,
-    bo: invited("Bo").0,
-  }
-
-  reserve_every(people.ann, gym_every(4, 2), "2B PE")
-  reserve_every(people.ann, gym_every(5, 1), "2B dance")
-  reserve_every(people.bo, gym_every(4, 3), "4A PE")
-  reserve_once(people.bo, gym_on(9, 4), "Rehearsal")
-  people
+import ./notices
+import ./people
+import ./setup { Settings }
+import ./testing/accounts { invited }
+import ./testing/acts {
+  book_event, cancel_event, cancel_once, change_event, change_to, move_lesson, reserve_every,
+  reserve_once, skip_stuck_clashes, snow_day, undo_snow_day, wait_until,
 }
-
-pub fn days(first: Int, last: Int, periods: Periods = [1, 2, 3, 4], room: Room = :gym) -> Span {
-  Span { room, first: march(first), last: march(last), periods }
-}
-
-pub fn book_event(office: TestClient, title: Title, span: Span) -> Booking {
-  plan = Plan { title, span }
-  Booking { id: office.send(Server.events.reserve(plan)), plan }
-}
-
-pub fn change_event(
-  office: TestClient,
-  event: Booking,
-  span: Span,
-  title: Title? = none,
-) -> Booking {
-  plan = Plan { title: title else event.plan.title, span }
-  Booking { ..event, plan: office.send(Server.events.change(event.id, Edit.of(event.plan, plan))) }
-}
-
-pub fn cancel_event(office: TestClient, event: Booking) {
-  office.send(Server.events.cancel(Seen.of(event)))
-}
-
-pub fn skip_stuck_clashes(office: TestClient, event: Booking) {
-  entry = office.send(Server.event_list.one(event.id)) else fail calls.not_found()
-  office.send(Server.events.skip_stuck(Seen.of(Stuck { event_id: event.id, count: entry.stuck })))
-}
-
-// The heading and the lines of each of someone's notices, newest first.
-pub fn letters(user: TestClient) -> List<List<Text>> {
-  user.send(Server.notices.mine()).map(notice => [notice.heading] + notice.lines)
-}
+import ./testing/readings { gym_day, letters, listed_events, marks, own_clashes, told }
+import ./testing/sample { anns_lesson, chicago, days, gym_every, gym_on, march, sample_settings }
+import ./testing/staffrooms { Staffroom, busy_gym, dance_on_friday, open_school }
+import ./week
 
 fn refusal(office: TestClient, span: Span) -> Text {
   _ = book_event(office, "Play", span) catch e { return e.message }
   "accepted"
-}
-
-// Each of a teacher's clashes, with the periods that it offers.
-pub fn own_clashes(teacher: TestClient) -> List<Text> {
-  teacher.send(Server.agenda.mine()).clashes.map(lesson => {
-    offers = lesson.offers.map(offer => "{offer.period}").join(" ")
-    "{lesson.label.title} on {lesson.id.date.day}: [{offers}]"
-  })
-}
-
-// Whether each lesson in the list of clashes is marked new.
-pub fn marks(user: TestClient) -> List<Bool> {
-  user.send(Server.clashes.report()).clashes.map(clash => clash.is_new)
 }
 
 // ## Booking
@@ -417,18 +359,18 @@ test "a fair's clashes are skipped at once after a restart, and stay so when it'
   play(() => {
     Staffroom { office, ann, bo } = busy_gym()
     fair = book_event(office, "Book fair", days(4, 8))
-    expect listed(bo) == ["Book fair: coming, 3 unsettled, 3 stuck"]
+    expect listed_events(bo) == ["Book fair: coming, 3 unsettled, 3 stuck"]
     kill()
     start([])
     skip_stuck_clashes(office, fair)
-    expect listed(bo) == ["Book fair: coming, 0 unsettled, 0 stuck"]
+    expect listed_events(bo) == ["Book fair: coming, 0 unsettled, 0 stuck"]
     expect letters(bo)[0] == [
       "The office skipped lessons for Book fair (Gym, Thu, Mar 4 to Mon, Mar 8, periods 1 to 4).",
       "4A PE (Gym, Thu, Mar 4, period 3) was skipped by School office, since its day has no free period.",
     ]
 
     cancel_event(office, fair)
-    expect [4, 5].all(day => gym_day(bo, day) == ["", "", "", ""]) and listed(bo) == []
+    expect [4, 5].all(day => gym_day(bo, day) == ["", "", "", ""]) and listed_events(bo) == []
     expect letters(ann).map(it => it.size - 1) == [2, 2, 2] and letters(bo).size == 3
     expect letters(ann)[0][1..] == [
       "2B PE (Gym, Thu, Mar 4, period 2) is still skipped, but its usual period is free again.",
@@ -450,7 +392,7 @@ test "the one button skips just this event's clashes whose days have no free per
 
     skip_stuck_clashes(office, event)
     expect own_clashes(ann) == ["2B dance on 5: [3]", "2B dance on 15: []"] and told(bo) == []
-    expect listed(ann)
+    expect listed_events(ann)
       == ["Testing: coming, 1 unsettled, 0 stuck", "Picture day: coming, 1 unsettled, 1 stuck"]
   })
 }
@@ -498,7 +440,7 @@ test "an event stays through closures, which name it once, until it's given anot
     name = "Picture day (Gym, Fri, Mar 5, periods 1 to 4)"
     expect told(office)
       == ["{name} is on a day with no school. It hasn't moved, so check its dates."]
-    expect listed(bo) == ["Picture day: stranded, 0 unsettled, 0 stuck"]
+    expect listed_events(bo) == ["Picture day: stranded, 0 unsettled, 0 stuck"]
     tab.click("My lessons")
     expect tab.texts(css(".own-events li"))
       == ["Picture day Gym, Fri, Mar 5, periods 1 to 4 No school"]

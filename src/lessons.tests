@@ -1,38 +1,16 @@
 import tasks
 import test_tabs { css }
-import server/scenarios { TestClient, wait }
+import server/scenarios { wait }
 import ./agenda
-import ./closures { snow_day }
-import ./dated { cancel_once, gym_on, reserve_once }
+import ./dated
 import ./main { play }
-import ./notices { told }
-import ./people { invited }
-import ./rotation { cancel_every, gym_every, reserve_every }
-import ./school { march }
-import ./setup { open_school }
-
-pub data Staffroom { office: TestClient, ann: TestClient, bo: TestClient }
-
-// Ann has the gym in period 2 of Day 4, which is March 4. Bo has it in that period on March 5.
-pub fn before_the_snow(zone: Str = "UTC") -> Staffroom {
-  people = Staffroom { office: open_school(zone: zone), ann: invited("Ann").0, bo: invited("Bo").0 }
-  reserve_every(people.ann, gym_every(4, 2), "2B PE")
-  reserve_once(people.bo, gym_on(5, 2), "Picture day")
-  people
+import ./notices
+import ./testing/acts {
+  cancel_every, cancel_once, move_lesson, reserve_every, reserve_once, snow_day,
 }
-
-// A snow day on March 2 has put Ann's lesson on March 5, where it clashes with Bo's picture day.
-pub fn after_the_snow() -> Staffroom {
-  people = before_the_snow()
-  snow_day(people.office, 2)
-  people
-}
-
-pub fn anns_lesson(day: Int) -> LessonId { LessonId { date: march(day), slot: gym_every(4, 2) } }
-
-pub fn move_lesson(teacher: TestClient, id: LessonId, seen: Standing, to: Period?) {
-  teacher.send(Server.lessons.move(id, Seen.of(seen), to))
-}
+import ./testing/readings { told }
+import ./testing/sample { anns_lesson, gym_every, gym_on, march }
+import ./testing/staffrooms { Staffroom, after_the_snow, before_the_snow }
 
 test "a colleague can't move a lesson, and its teacher or a secretary only to a free period"
     with scenarios {

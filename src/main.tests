@@ -1,6 +1,6 @@
 // Scenes run the real main on a simulated network, disk and clock.
 import server/scenarios
-import ./account { signed_in }  // so that stet eval has it
+import ./testing/accounts { signed_in }  // so that stet eval has it
 
 // Starts the server and runs a scene. A scene starts on Monday 2027-03-01, just after 09:00 UTC.
 pub fn play(scene: fn()) {

@@ -1,13 +1,13 @@
 import server/scenarios { becomes_true, checkpoint, kill, last_as_reply, set_peer, start, wait }
 import ../share/terms { Place, Slot }
-import ./closures { snow_day, undo_snow_day }
-import ./dated { cancel_once, gym_on, reserve_once }
-import ./lessons { Staffroom, before_the_snow }
+import ./closures
 import ./main { play }
-import ./notices { told }
-import ./people { id_of }
-import ./rotation { reserve_every }
-import ./school
+import ./people
+import ./testing/accounts { id_of }
+import ./testing/acts { cancel_once, reserve_every, reserve_once, snow_day, undo_snow_day }
+import ./testing/readings { mailed, told }
+import ./testing/sample { gym_on, march }
+import ./testing/staffrooms { Staffroom, before_the_snow }
 
 test "only the teacher with a new clash is mailed, even if the server stops right then"
     with scenarios {
@@ -29,7 +29,7 @@ test "a teacher with two new clashes gets one mail that has both" with scenarios
   play(() => {
     Staffroom { office, ann, bo } = before_the_snow()
     reserve_every(ann, Slot { cycle_day: 5, room: :library, period: 3 }, "2B reading")
-    reserve_once(bo, Place { date: school.march(8), room: :library, period: 3 }, "Poet")
+    reserve_once(bo, Place { date: march(8), room: :library, period: 3 }, "Poet")
     since = checkpoint()
     snow_day(office, 2)
     wait(5m)
@@ -55,7 +55,7 @@ test "a line break in a closure's reason doesn't stop the mail" with scenarios {
   play(() => {
     Staffroom { office, .. } = before_the_snow()
     since = checkpoint()
-    _ = office.send(Server.closures.close(school.march(2), none, "Snow\r\nBcc: mal@example.com"))
+    _ = office.send(Server.closures.close(march(2), none, "Snow\r\nBcc: mal@example.com"))
     expect becomes_true(5m, () => not since.outgoing_calls("MAIL ann@example.com").is_empty())
     expect since.outgoing_calls("MAIL mal@example.com").is_empty()
   })
@@ -133,15 +133,4 @@ table response_of(relay: Relay) -> scenarios.PeerResponse {
   :working => :ok
   :down    => :down
   :slow    => :slow(3s)
-}
-
-// The first line of each mail to them. A restart may send one twice running, which counts once.
-pub fn mailed(since: scenarios.Checkpoint, name: Str) -> List<Text> {
-  var lines = List<Text>()
-  for sent in since.outgoing_calls("MAIL {name}@example.com") {
-    line = Text(sent.body.lines()[0])
-    if lines.last() != line { lines.push(line) }
-  }
-
-  lines
 }

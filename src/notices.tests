@@ -1,18 +1,13 @@
 import test_tabs { css }
 import server/scenarios { TestClient, checkpoint, wait }
 import ../share/terms { Period }
-import ./closures { snow_day, undo_snow_day }
-import ./dated { cancel_once, gym_on, reserve_once }
-import ./lessons { Staffroom, after_the_snow, anns_lesson, before_the_snow, move_lesson }
 import ./main { play }
-import ./notice_mail { mailed }
-import ./rotation { cancel_every, gym_every, reserve_every }
-import ./week { gym_day }
-
-// The lines of all of someone's notices, newest first.
-pub fn told(user: TestClient) -> List<Text> {
-  user.send(Server.notices.mine()).flat_map(it => it.lines)
+import ./testing/acts {
+  cancel_every, cancel_once, move_lesson, reserve_every, reserve_once, snow_day, undo_snow_day,
 }
+import ./testing/readings { gym_day, mailed, told }
+import ./testing/sample { anns_lesson, gym_every, gym_on }
+import ./testing/staffrooms { Staffroom, after_the_snow, before_the_snow }
 
 test "a teacher is told when a clash comes and goes, and when their move is set aside"
     with scenarios {

@@ -1,24 +1,9 @@
-import test_tabs { open_tab }
-import server/scenarios { TestClient, anonymous, checkpoint }
-import ./account { email_of, mailed_code, signed_in }
+import test_tabs
+import server/scenarios { anonymous, checkpoint }
 import ./main { play }
 import ./people
 import ./reset
-import ./roles { Role }
-
-// Returns someone whom the secretary has invited, and their account's id.
-pub fn invited(name: Str, role: Role = :teacher) -> (TestClient, Text) {
-  (office, since) = (signed_in("office"), checkpoint())
-  office.send(Server.people.invite(name, email_of(name), role))
-  anonymous().send(Server.reset.set_password(mailed_code(name, since), "a-password"))
-  (signed_in(name), id_of(office, name))
-}
-
-pub fn id_of(secretary: TestClient, name: Str) -> Text {
-  email = email_of(name)
-  everyone = secretary.send(Server.people.list())
-  copy (everyone.first_where(it => it.email == email) else panic("not listed")).id
-}
+import ./testing/accounts { id_of, invited, mailed_code, signed_in }
 
 test "a secretary invites another, makes them a teacher, and disables them"
     with scenarios, test_tabs {

@@ -1,13 +1,11 @@
 import calls { Seen }
 import test_tabs { BrowserTab, css }
 import server/scenarios { TestClient, becomes_true, wait }
-import ./dated { gym_on, reserve_once }
-import ./event_list { listed }
-import ./events { book_event, busy_gym, days }
-import ./lessons { Staffroom, after_the_snow, anns_lesson, before_the_snow, move_lesson }
 import ./main { play }
-import ./notices { told }
-import ./school { march }
+import ./testing/acts { book_event, move_lesson, reserve_once }
+import ./testing/readings { listed_events, told }
+import ./testing/sample { anns_lesson, days, gym_on, march }
+import ./testing/staffrooms { Staffroom, after_the_snow, before_the_snow, busy_gym }
 
 fn consequences(tab: BrowserTab) -> List<Text> { tab.texts(css(".consequences li")) }
 
@@ -96,7 +94,7 @@ test "an event's preview lists the lessons that it would put out, and saves noth
     expect losses(office, none, days(4, 5, periods: [1, 2, 4]))
       == ["2B PE (Ann): 0", "2B dance (Ann): 1"]
     expect losses(office, none, days(4, 9))[0].starts_with("Rehearsal (Bo) already has")
-    expect listed(ann) == [] and told(ann) == []
+    expect listed_events(ann) == [] and told(ann) == []
     expect losses(bo, none, days(4, 4)) fails e and e.kind is :forbidden
   })
 }

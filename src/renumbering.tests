@@ -1,19 +1,22 @@
 // What becomes of moves and skips when the calendar changes, and changes back.
 import test_tabs { css }
 import server/scenarios { TestClient, kill, start, wait }
-import ../share/terms { Period, Standing }
+import ../share/terms { Period }
 import ./agenda
 import ./clashes
-import ./closures { Closure, snow_day, undo_snow_day }
-import ./dated { cancel_once, gym_on, reserve_once }
-import ./lessons { Staffroom, after_the_snow, anns_lesson, move_lesson }
+import ./closures { Closure }
 import ./main { play }
-import ./notices { told }
+import ./notices
 import ./preview
-import ./rotation { cancel_every, gym_every, reserve_every }
-import ./school { march }
-import ./setup { Settings, change_to, sample_settings }
-import ./week { gym_day }
+import ./setup { Settings }
+import ./testing/acts {
+  cancel_every, cancel_once, change_to, move_lesson, reserve_every, reserve_once, snow_day,
+  undo_snow_day,
+}
+import ./testing/readings { gym_day, told }
+import ./testing/sample { anns_lesson, gym_every, gym_on, march, sample_settings }
+import ./testing/staffrooms { Staffroom, after_the_snow }
+import ./week
 
 const lesson = "2B PE (Gym, Fri, Mar 5, period 2)"
 

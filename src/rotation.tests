@@ -1,28 +1,12 @@
 import tasks
 import test_tabs { BrowserTab, css }
-import server/scenarios { TestClient, becomes_true, wait }
-import ./closures { snow_day }
+import server/scenarios { becomes_true, wait }
 import ./main { play }
-import ./people { invited }
-import ./setup { open_school }
-
-pub fn gym_every(cycle_day: Int, period: Int) -> Slot { Slot { cycle_day, room: :gym, period } }
-
-pub fn reserve_every(teacher: TestClient, slot: Slot, title: Title) {
-  teacher.send(Server.rotation.reserve(slot, title))
-}
-
-pub fn cancel_every(user: TestClient, slot: Slot) {
-  user.send(Server.rotation.cancel(Seen.of(reservation_in(user, slot))))
-}
-
-fn reservation_in(user: TestClient, slot: Slot) -> Reservation {
-  columns = user.send(Server.rotation.board(slot.room)).columns
-  Reservation {
-    slot,
-    label: columns[slot.cycle_day - 1].cells[slot.period - 1].label else panic("it's free"),
-  }
-}
+import ./testing/accounts { invited }
+import ./testing/acts { cancel_every, reserve_every, snow_day }
+import ./testing/readings { reservation_in }
+import ./testing/sample { gym_every }
+import ./testing/staffrooms { open_school }
 
 fn titles(tab: BrowserTab) -> List<Text> { tab.texts(css(".tile.held b")) }
 

@@ -1,52 +1,23 @@
-import time { Date, TimeOfDay }
-import server/scenarios { wait }
+import server/scenarios
 import ../share/terms { LessonId }
-import ./closures
-import ./dated { gym_on, reserve_once }
-import ./lessons { Staffroom, anns_lesson, before_the_snow, move_lesson }
-import ./main { play }
-import ./notices { told }
-import ./rotation { gym_every, reserve_every }
-import ./setup { Settings, change_to, open_school, sample_settings }
 import ./agenda
 import ./clashes
+import ./closures
+import ./main { play }
+import ./notices
 import ./preview
+import ./rotation
+import ./setup { Settings }
+import ./testing/acts { change_to, move_lesson, reserve_every, reserve_once, wait_until }
+import ./testing/readings { told }
+import ./testing/sample { anns_lesson, chicago, gym_every, gym_on, march, sample_settings }
+import ./testing/staffrooms { Staffroom, before_the_snow, open_school }
 import ./week
-
-pub fn march(day: Int) -> Date { Date.of(2027, 3, day) else panic("March has no day {day}") }
-
-pub fn bell(starts: Str, ends: Str) -> Bell {
-  Bell { starts: TimeOfDay.parse(starts) else never, ends: TimeOfDay.parse(ends) else never }
-}
-
-// Most tests use this school. Scenes start on March 1, when its period 1 has just ended.
-//
-//     March    Mon Tue Wed Thu Fri
-//      1 to  5   1   2   3   4   5
-//      8 to 12   6   1   2   3   4
-//     15 to 19   5   6   1   2   3
-//     22 to 26   4   5   6   1   2
-//     29 to 31   3   4   5
-pub fn sample_school() -> School {
-  School {
-    name: "Maple Street Elementary",
-    zone: "UTC",
-    bells: [
-      bell("08:15", "09:00"), bell("09:15", "10:00"), bell("10:15", "11:00"),
-      bell("13:00", "13:45"),
-    ],
-    calendar: Calendar { first_day: march(1), last_day: march(31), cycle_length: 6 },
-  }
-}
 
 // ## Today is the school's date
 // UTC is already a day ahead in a Chicago evening, and still a day behind in an Auckland morning.
 
-pub const chicago = "America/Chicago"
 const auckland = "Pacific/Auckland"
-
-// This takes the school's own offset from UTC, as in "2027-03-05T19:00:00-06:00".
-pub fn wait_until(moment: Str) { wait((time.parse(moment) else never) - Clock.now()) }
 
 test "in an American evening, today's clash is still previewed, listed and told" with scenarios {
   play(() => {

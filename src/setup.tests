@@ -1,30 +1,25 @@
 import tasks
 import test_tabs { css }
-import server/scenarios { TestClient, checkpoint, last_as_reply, wait }
+import server/scenarios { checkpoint, last_as_reply, wait }
 import ../share/terms { DayKind, LessonId, Plan }
-import ./account { signed_in }
-import ./dated { gym_on, reserve_once }
-import ./events { book_event, cancel_event, change_event, days, letters, marks, own_clashes }
-import ./lessons { Staffroom, after_the_snow, anns_lesson, before_the_snow, move_lesson }
-import ./main { play }
-import ./people { invited }
-import ./rotation { gym_every, reserve_every }
-import ./school { bell, chicago, march, sample_school, wait_until }
-import ./week { gym_day }
 import ./agenda
-import ./notices
 import ./clashes
-import ./preview
 import ./closures
-
-pub fn sample_settings() -> Settings { Settings(sample_school()) }
-
-// Sets up the sample school, and returns its secretary.
-pub fn open_school(zone: Str = "UTC") -> TestClient {
-  office = signed_in("office")
-  office.send(Server.setup.start(Settings { ..sample_settings(), zone: Text(zone) }))
-  office
+import ./events
+import ./main { play }
+import ./notices
+import ./preview
+import ./testing/accounts { invited, signed_in }
+import ./testing/acts {
+  book_event, cancel_event, change_event, change_to, move_lesson, reserve_every, reserve_once,
+  wait_until,
 }
+import ./testing/readings { gym_day, letters, marks, own_clashes }
+import ./testing/sample {
+  anns_lesson, bell, chicago, days, gym_every, gym_on, late_bells, march, sample_settings,
+}
+import ./testing/staffrooms { Staffroom, after_the_snow, before_the_snow, dance_on_friday }
+import ./week
 
 test "the secretary sets up the school, while a teacher waits" with scenarios, test_tabs {
   play(() => {
@@ -73,11 +68,6 @@ test "settings that make no sense are refused, with the reason" with scenarios {
     office.send(Server.setup.start(good))
     expect office.send(Server.setup.start(good)) fails e and e.message.contains("already")
   })
-}
-
-pub fn change_to(office: TestClient, settings: Settings) {
-  current = office.send(Server.setup.current()) else panic("it's set up")
-  _ = office.send(Server.setup.update(Edit.of(current, settings)))
 }
 
 test "a later first day renumbers the year, as a closure does" with scenarios, test_tabs {
@@ -166,24 +156,8 @@ test "next year's dates take the rotating reservations along, and tell nobody" w
 // ## A late start
 // New times can make a period that had ended one that's still to come.
 
-pub fn late_bells() -> List<Bell> {
-  [bell("10:15", "11:00"), bell("11:15", "12:00"), bell("12:15", "13:00"), bell("13:00", "13:45")]
-}
-
 fn usual_times() -> Settings { Settings { ..sample_settings(), zone: chicago } }
 fn late_start() -> Settings { Settings { ..usual_times(), bells: late_bells() } }
-
-// It's before school on March 1. In the gym, Ann has period 1 of Day 5, which is March 5.
-pub fn dance_on_friday() -> Staffroom {
-  people = Staffroom {
-    office: open_school(zone: chicago),
-    ann: invited("Ann").0,
-    bo: invited("Bo").0,
-  }
-
-  reserve_every(people.ann, gym_every(5, 1), "2B dance")
-  people
-}
 
 const after_first_period = "2027-03-05T09:05:00-06:00"
 const dance = "2B dance (Gym, Fri, Mar 5, period 1)"

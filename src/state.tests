@@ -1,13 +1,14 @@
 // These tests break each rule in `State.rules` on purpose. The mutations never do, so nothing else
 // would notice if a rule were weakened or removed.
 import ../share/terms { LessonId, Place, Slot, Span }
-import ./school { bell, march, sample_school }
+import ./school
+import ./testing/sample { bell, gym_on, march, sample_school }
 
 const day_four = Slot { cycle_day: 4, room: :gym, period: 2 }
 
 fn lessons_for(holder_id: Str) -> Rotating { Rotating { holder_id, title: "PE", since: march(1) } }
 
-fn gym_on(day: Int, period: Int) -> PlaceId { Place { date: march(day), room: :gym, period }.id() }
+fn gym_key(day: Int, period: Int) -> PlaceId { gym_on(day, period).id() }
 
 fn dated_for(holder_id: Str) -> Dated { Dated { holder_id, title: "Picture day" } }
 
@@ -25,7 +26,7 @@ fn snowed_in(day: Int) -> School {
 fn sample_state() -> State {
   var sample = State { school: sample_school() }
   sample.rotating.put(day_four.id(), lessons_for("ann"))
-  sample.dated.put(gym_on(4, 3), dated_for("bo"))
+  sample.dated.put(gym_key(4, 3), dated_for("bo"))
   sample.notices.put(("ann", "1"), notice_for("ann"))
   sample
 }
@@ -82,7 +83,7 @@ test "a teacher's change only unmarks a clash that has ended" {
   unmarked = CalendarChange { ..marked, new_clashes: [] }
   var before = State { ..sample_state(), latest_change: marked }
   expect broken_rule_from(before, "ann", db => { db.latest_change = unmarked }) is none
-  before.dated.put(gym_on(4, 2), dated_for("bo"))
+  before.dated.put(gym_key(4, 2), dated_for("bo"))
   expect broken_rule_from(before, "ann", db => { db.latest_change = unmarked })
     == "only a secretary changes the calendar or the periods"
 }
@@ -104,7 +105,7 @@ test "a rotating reservation is its holder's" {
 
 test "a dated reservation is its holder's" {
   rule = "a dated reservation is its holder's"
-  (held, free, other) = (gym_on(4, 3), gym_on(5, 1), each("ann", "office"))
+  (held, free, other) = (gym_key(4, 3), gym_key(5, 1), each("ann", "office"))
   expect is_allowed("ann", db => db.dated.put(free, dated_for("ann")))
   expect broken_rule(other, db => db.dated.put(free, dated_for("bo"))) == rule
   expect broken_rule(other, db => db.dated.put(held, dated_for(other))) == rule
@@ -132,8 +133,8 @@ fn expect_refused_in_snow(make_edit: fn(edit State)) {
 }
 
 test "a change to the calendar neither adds nor removes a dated reservation" {
-  expect_refused_in_snow(db => db.dated.remove(gym_on(4, 3)))
-  expect_refused_in_snow(db => db.dated.put(gym_on(5, 3), dated_for("office")))
+  expect_refused_in_snow(db => db.dated.remove(gym_key(4, 3)))
+  expect_refused_in_snow(db => db.dated.put(gym_key(5, 3), dated_for("office")))
 }
 
 test "a change to the calendar neither adds nor removes a rotating reservation" {
@@ -145,7 +146,7 @@ test "a change to the calendar alters no reservation of either kind" {
   renamings = [true, false].map(is_dated => broken_rule("office", db => {
     db.school = snowed_in(9)
     if is_dated {
-      db.dated.put(gym_on(4, 3), Dated { ..dated_for("bo"), title: "Retakes" })
+      db.dated.put(gym_key(4, 3), Dated { ..dated_for("bo"), title: "Retakes" })
     } else {
       db.rotating.put(day_four.id(), Rotating { ..lessons_for("ann"), since: march(5) })
     }
@@ -156,7 +157,7 @@ test "a change to the calendar alters no reservation of either kind" {
 
 test "a dated reservation only takes a free period" {
   // These are Ann's lesson, a Saturday, and a period that the school doesn't have.
-  id = each(gym_on(4, 2), gym_on(6, 1), gym_on(4, 5))
+  id = each(gym_key(4, 2), gym_key(6, 1), gym_key(4, 5))
   expect broken_rule("office", db => db.dated.put(id, dated_for("office")))
     == "a dated reservation only takes a free period"
 
@@ -232,7 +233,7 @@ test "closures and settings only drop a move that can't come back" {
 
   var shorter_day = sample_school(), taken = with_move_set_aside()
   shorter_day.bells = shorter_day.bells[..3]
-  taken.dated.put(gym_on(4, 4), dated_for("bo"))
+  taken.dated.put(gym_key(4, 4), dated_for("bo"))
   expect dropping_the_move(with_move_set_aside(), shorter_day) is none
   expect dropping_the_move(taken, sample_school()) is none
 
@@ -250,8 +251,8 @@ test "closures and settings only drop a move that can't come back" {
 
 test "a move to a dated reservation's period is set aside" {
   var taken = with_move_set_aside()
-  expect broken_rule_from(taken, "bo", db => db.dated.put(gym_on(4, 4), dated_for("bo"))) is none
-  taken.dated.put(gym_on(4, 4), dated_for("bo"))
+  expect broken_rule_from(taken, "bo", db => db.dated.put(gym_key(4, 4), dated_for("bo"))) is none
+  taken.dated.put(gym_key(4, 4), dated_for("bo"))
   expect broken_rule_from(taken, "office", db => { db.school = sample_school() })
     == "a move to a dated reservation's period is set aside"
 }
@@ -259,7 +260,7 @@ test "a move to a dated reservation's period is set aside" {
 test "a lesson only moves back if its usual period is free" {
   var before = after_anns_move()
   expect broken_rule_from(before, "ann", db => db.moves.remove(anns_lesson)) is none
-  before.dated.put(gym_on(4, 2), dated_for("bo"))
+  before.dated.put(gym_key(4, 2), dated_for("bo"))
   expect broken_rule_from(before, "ann", db => db.moves.remove(anns_lesson))
     == "a lesson only moves to a free period"
 }
@@ -311,9 +312,9 @@ test "nobody is told of their own act, unless it changes the calendar" {
 // Bo has Ann's period on March 4. He cancels that or another reservation, and someone is told.
 fn canceling_and_telling(period: Int, user_id: Text) -> Text? {
   var before = sample_state()
-  before.dated.put(gym_on(4, 2), dated_for("bo"))
+  before.dated.put(gym_key(4, 2), dated_for("bo"))
   broken_rule_from(before, "bo", db => {
-    db.dated.remove(gym_on(4, period))
+    db.dated.remove(gym_key(4, period))
     tell(edit db, user_id)
   })
 }
@@ -341,7 +342,7 @@ fn period_of(event_id: Text) -> Dated { Dated { ..dated_for("office"), event_id 
 fn with_picture_day() -> State {
   var sample = sample_state()
   sample.events.put("1", picture_day)
-  sample.dated.put(gym_on(4, 2), period_of("1"))
+  sample.dated.put(gym_key(4, 2), period_of("1"))
   sample
 }
 
@@ -350,14 +351,14 @@ test "only a secretary books, changes or cancels an event" {
   expect is_allowed("office", db => { db = with_picture_day() })
   expect broken_rule("ann", db => db.events.put("1", Event { ..picture_day, holder_id: "ann" }))
     == rule
-  expect broken_rule("ann", db => db.dated.put(gym_on(4, 1), period_of("1"))) == rule
+  expect broken_rule("ann", db => db.dated.put(gym_key(4, 1), period_of("1"))) == rule
   expect broken_rule_from(with_picture_day(), "ann", db => db.events.remove("1")) == rule
-  expect broken_rule_from(with_picture_day(), "ann", db => db.dated.remove(gym_on(4, 2))) == rule
+  expect broken_rule_from(with_picture_day(), "ann", db => db.dated.remove(gym_key(4, 2))) == rule
 }
 
 test "only new times pass a period between events, and none passes to or from a dated reservation" {
   (period, row) = each((3, period_of("1")), (2, period_of("2")), (2, dated_for("office")))
-  expect broken_rule_from(with_picture_day(), "office", db => db.dated.put(gym_on(4, period), row))
+  expect broken_rule_from(with_picture_day(), "office", db => db.dated.put(gym_key(4, period), row))
     == "only new times pass a period between events, and none passes to or from a dated reservation"
 }
 
@@ -391,13 +392,13 @@ test "new times only change an event's periods" {
   if each(false, true) { late.calendar.cycle_length = 5 }
 
   edits: List<(PlaceId, Dated?)> = [
-    (gym_on(4, 1), some(period_of("1"))),
-    (gym_on(4, 2), some(period_of("2"))),
-    (gym_on(4, 2), none),
-    (gym_on(4, 1), some(dated_for("office"))),
-    (gym_on(4, 2), some(dated_for("office"))),
-    (gym_on(4, 3), some(period_of("1"))),
-    (gym_on(4, 3), none),
+    (gym_key(4, 1), some(period_of("1"))),
+    (gym_key(4, 2), some(period_of("2"))),
+    (gym_key(4, 2), none),
+    (gym_key(4, 1), some(dated_for("office"))),
+    (gym_key(4, 2), some(dated_for("office"))),
+    (gym_key(4, 3), some(period_of("1"))),
+    (gym_key(4, 3), none),
   ]
 
   with_new_times = edits.map(((key, row)) => broken_rule_from(with_picture_day(), "office", db => {
@@ -410,7 +411,7 @@ test "new times only change an event's periods" {
 }
 
 test "a change to the calendar alone gives an event no period" {
-  expect_refused_in_snow(db => db.dated.put(gym_on(4, 1), period_of("1")))
+  expect_refused_in_snow(db => db.dated.put(gym_key(4, 1), period_of("1")))
 }
 
 test "a secretary isn't told of their own change to the times" {

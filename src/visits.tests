@@ -3,42 +3,26 @@ import tasks
 import test_tabs { BrowserTab, css }
 import server/scenarios { TestClient, becomes_true, checkpoint, kill, last_as_reply, start, wait }
 import ../share/terms { Slot }
-import ./closures { snow_day, undo_snow_day }
-import ./dated { cancel_once, gym_on, reserve_once }
-import ./events { book_event, cancel_event, days, letters, marks, own_clashes }
-import ./lessons { Staffroom, anns_lesson, move_lesson }
-import ./main { play }
-import ./people { invited }
-import ./rotation { gym_every, reserve_every }
-import ./school { bell, chicago, march, wait_until }
-import ./setup { Settings, change_to, dance_on_friday, open_school, sample_settings }
-import ./week { gym_day }
 import ./agenda
+import ./dated
+import ./main { play }
+import ./setup { Settings }
+import ./testing/accounts { invited }
+import ./testing/acts {
+  book_event, cancel_once, change_to, move_lesson, redate, reserve_every, reserve_once, snow_day,
+  undo_snow_day, wait_until,
+}
+import ./testing/readings { gym_day, letters, marks, own_clashes }
+import ./testing/sample {
+  anns_lesson, bell, chicago, days, gym_every, gym_on, march, sample_settings,
+}
+import ./testing/staffrooms { Staffroom, author, author_expected, dance_on_friday, open_school }
 import ./week
 
-const author = "Author's visit"
 const free_day: List<Text> = ["", "", "", ""]
-
-// It's before school on March 1. In the gym, Ann has period 2 of Day 4, which is March 4, and Bo's
-// visit has periods 2 and 3 of March 5.
-fn author_expected() -> Staffroom {
-  people = Staffroom {
-    office: open_school(zone: chicago),
-    ann: invited("Ann").0,
-    bo: invited("Bo").0,
-  }
-
-  reserve_every(people.ann, gym_every(4, 2), "2B PE")
-  people.bo.send(Server.dated.reserve(march(5), :gym, [2, 3], author))
-  people
-}
 
 fn bos_visit() -> Visit {
   Visit { place: gym_on(5, 2), title: author, periods: [2, 3] }
-}
-
-pub fn redate(user: TestClient, visit: Visit, date: Date, periods: Periods) {
-  user.send(Server.visits.change_date(Seen.of(visit), date, periods))
 }
 
 fn refusal(user: TestClient, date: Date, periods: Periods, visit: Visit = bos_visit()) -> Text {

@@ -3,25 +3,22 @@ import test_tabs { BrowserTab, css }
 import server/scenarios { becomes_true, wait }
 import ../share/terms { CycleLength }
 import ./agenda
-import ./closures { snow_day, undo_snow_day }
-import ./dated { cancel_once, gym_on, reserve_once }
-import ./events { book_event, days }
-import ./lessons { Staffroom, after_the_snow, anns_lesson, before_the_snow, move_lesson }
+import ./closures
+import ./dated
 import ./main { play }
-import ./people { invited }
-import ./rotation { cancel_every, gym_every, reserve_every }
-import ./school { march, wait_until }
-import ./setup { Settings, change_to, dance_on_friday, open_school, sample_settings }
+import ./setup { Settings }
+import ./testing/accounts { invited }
+import ./testing/acts {
+  book_event, cancel_every, cancel_once, change_to, move_lesson, reserve_every, reserve_once,
+  snow_day, undo_snow_day, wait_until,
+}
+import ./testing/readings { gym_day }
+import ./testing/sample { anns_lesson, days, gym_every, gym_on, march, sample_settings }
+import ./testing/staffrooms {
+  Staffroom, after_the_snow, before_the_snow, dance_on_friday, open_school,
+}
 
 fn headings(tab: BrowserTab) -> Text { tab.texts(css(".day h2 > :last-child")).join(", ") }
-
-// The title of what has the gym in each period of this day of March, or "" where it's free.
-pub fn gym_day(user: scenarios.TestClient, day: Int) -> List<Text> {
-  week = user.send(Server.week.around(:gym, march(day)))
-  week.columns[march(day).weekday() - 1].cells.map(
-    cell => cell.dated?.title else cell.lesson?.label.title else ""
-  )
-}
 
 test "a snow day shifts a lesson, while the dated reservation stays and keeps the room"
     with scenarios, test_tabs {
