@@ -1,5 +1,6 @@
 // Single lessons of a rotating reservation: where one stands, and moving or skipping it.
 import calls { Seen }
+import time { Date }
 import zone { LocalTime }
 import server/backend { Now, Tx, User }
 import ../share/terms { Label, LessonId, Period, Place, Standing }
@@ -163,8 +164,22 @@ export mutation move(edit db: State, edit tx: Tx, id: LessonId, seen: Seen<Stand
   ended = clashes.ended_in(before, db, RoomDay.of_lesson(id)).filter(other => other != id)
   news = reservation_notices.moved(saved, id, to, account.name_of(db, tx.user_id))
   reservation_notices.send(edit db, edit tx, before, news, ended)
-  prove every other: LessonId {
-    book_rules.period_regained(old db, db, other) == book_rules.period_regained(before, db, other)
+
+  // Dropping the old marks ended nobody's clash.
+  prove every user_id: Text {
+    every since: Date {
+      book_rules.ends_a_clash_of(old db, db, user_id, since)
+        == book_rules.ends_a_clash_of(before, db, user_id, since)
+    }
+  }
+
+  prove if book_rules.is_sound(old db) {
+    reservation_notices.tells_those_affected(
+      before,
+      db,
+      old tx,
+      user_id => user_id == saved.holder_id,
+    )
   }
 }
 
