@@ -3,6 +3,7 @@ import server/scenarios { becomes_true, kill, start, wait }
 import ./main { play }
 import ./rotation
 import ./testing/acts { reserve_every, reserve_once, snow_day }
+import ./testing/readings { consequences }
 import ./testing/sample { gym_every, gym_on, march }
 import ./testing/staffrooms { Staffroom, after_the_snow, before_the_snow }
 
@@ -110,7 +111,7 @@ test "a library clash is previewed, listed and settled as the library's" with sc
 
     desk = office.open_tab("/calendar")
     desk.click("Tuesday, March 2: Day 2")
-    expect desk.texts(css(".consequences li"))[1]
+    expect consequences(desk)[1]
       == "4A reading (Bo) gives way to Author's visit Library, Fri, Mar 5, period 1"
     desk.click("Close school")
     expect desk.is_visible("Library, period 1") and desk.is_visible("Gym, period 2")

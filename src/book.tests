@@ -16,7 +16,7 @@ import ./testing/acts {
   book_event, cancel_event, cancel_every, cancel_once, change_event, change_to, move_lesson, redate,
   reserve_every, reserve_once, skip_stuck_clashes, snow_day, undo_snow_day,
 }
-import ./testing/readings { listed_events, told }
+import ./testing/readings { listed_events, notice_lines }
 import ./testing/sample { chicago, late_bells, march, sample_settings }
 import ./testing/staffrooms { open_school }
 import ./visits { Visit }
@@ -765,7 +765,8 @@ fn expect_same_report(listed: [Clash], paper: Paper) {
 }
 
 fn expect_same_news(client: TestClient, who: Person, paper: Paper, for_office: [Clash]) {
-  expect told(client).sorted() == paper.notices.filter(it => it.0 == who).map(it => it.1).sorted()
+  expect notice_lines(client).sorted()
+    == paper.notices.filter(it => it.0 == who).map(it => it.1).sorted()
   own = client.send(Server.agenda.mine()).clashes
   expect own.map(lesson => lesson.id) == paper.clashes().filter(id => paper.teacher_of(id) == who)
   for lesson in own {

@@ -6,7 +6,7 @@ import ./testing/accounts { id_of }
 import ./testing/acts {
   cancel_every, cancel_once, move_lesson, reserve_every, reserve_once, snow_day, undo_snow_day,
 }
-import ./testing/readings { mailed, told }
+import ./testing/readings { mailed, marks, notice_lines }
 import ./testing/sample { anns_lesson, gym_every, gym_on, march }
 import ./testing/staffrooms { Staffroom, after_the_snow, before_the_snow }
 
@@ -97,10 +97,6 @@ test "a clash that's settled by skipping stays listed" with scenarios {
 
 // ## Which clashes are new
 
-fn marks(user: TestClient) -> List<(Text, Bool)> {
-  user.send(Server.clashes.report()).clashes.map(it => (it.lesson.label.title, it.is_new))
-}
-
 test "a slot's next holder doesn't inherit the mark on the last one's clash" with scenarios {
   play(() => {
     Staffroom { ann, bo, .. } = after_the_snow()
@@ -148,10 +144,12 @@ test "the secretary settles a teacher's clash from the list, and the teacher can
     wait(5m)
 
     news = "2B PE (Gym, Fri, Mar 5, period 2) was moved to period 3 by School office."
-    expect told(ann)[0] == news and told(ann).size == 2 and mailed(since, "ann") == [news]
+    expect notice_lines(ann)[0] == news
+      and notice_lines(ann).size == 2
+      and mailed(since, "ann") == [news]
     expect since.outgoing_calls("MAIL").size == 1
     move_lesson(ann, anns_lesson(5), :moved(3), 1)
-    expect standings(ann) == [(anns_lesson(5), :moved(1))] and told(ann).size == 2
+    expect standings(ann) == [(anns_lesson(5), :moved(1))] and notice_lines(ann).size == 2
   })
 }
 

@@ -1,17 +1,12 @@
 import tasks
-import server/scenarios { TestClient, wait }
+import server/scenarios { wait }
 import ./main { play }
 import ./setup
 import ./testing/accounts { invited, signed_in }
-import ./testing/acts { cancel_once, reserve_every, reserve_once, snow_day }
+import ./testing/acts { cancel_once, refusal, reserve_every, reserve_once, snow_day }
 import ./testing/readings { reservation_at }
 import ./testing/sample { gym_every, gym_on, march, sample_settings }
 import ./testing/staffrooms { open_school }
-
-fn refusal(teacher: TestClient, place: Place) -> Text {
-  reserve_once(teacher, place, "Play") catch e { return e.message }
-  "accepted"
-}
 
 test "only a free period of a school day can be reserved" with scenarios {
   play(() => {
@@ -20,13 +15,16 @@ test "only a free period of a school day can be reserved" with scenarios {
     reserve_every(ann, gym_every(4, 2), "2B PE")
 
     // The snow day has taken Day 4 from March 4 to March 5.
-    expect refusal(office, gym_on(5, 2)) == "The gym is already taken in period 2 that day."
-    expect refusal(office, Place { ..gym_on(5, 2), room: :library }) == "accepted"
-    expect refusal(office, gym_on(4, 2)) == "accepted"
-    expect refusal(ann, gym_on(4, 2)) == "The gym is already taken in period 2 that day."
-    expect refusal(ann, gym_on(2, 2)) == "There's no school that day."
-    expect refusal(ann, gym_on(6, 2)) == "There's no school that day."
-    expect refusal(ann, gym_on(4, 5)) == "The school has no period 5."
+    expect refusal(() => reserve_once(office, gym_on(5, 2), "Play"))
+      == "The gym is already taken in period 2 that day."
+    expect refusal(() => reserve_once(office, Place { ..gym_on(5, 2), room: :library }, "Play"))
+      == "accepted"
+    expect refusal(() => reserve_once(office, gym_on(4, 2), "Play")) == "accepted"
+    expect refusal(() => reserve_once(ann, gym_on(4, 2), "Play"))
+      == "The gym is already taken in period 2 that day."
+    expect refusal(() => reserve_once(ann, gym_on(2, 2), "Play")) == "There's no school that day."
+    expect refusal(() => reserve_once(ann, gym_on(6, 2), "Play")) == "There's no school that day."
+    expect refusal(() => reserve_once(ann, gym_on(4, 5), "Play")) == "The school has no period 5."
   })
 }
 
@@ -34,10 +32,12 @@ test "a period can be reserved until it ends" with scenarios {
   play(() => {
     office = open_school()
     wait(30m)
-    expect refusal(office, gym_on(1, 1)) == "Period 1 of that day is already over."
-    expect refusal(office, gym_on(1, 2)) == "accepted"
+    expect refusal(() => reserve_once(office, gym_on(1, 1), "Play"))
+      == "Period 1 of that day is already over."
+    expect refusal(() => reserve_once(office, gym_on(1, 2), "Play")) == "accepted"
     wait(23h)
-    expect refusal(office, gym_on(1, 4)) == "Period 4 of that day is already over."
+    expect refusal(() => reserve_once(office, gym_on(1, 4), "Play"))
+      == "Period 4 of that day is already over."
   })
 }
 
@@ -45,7 +45,9 @@ test "whether a period is over goes by the school's clock" with scenarios {
   play(() => {
     office = signed_in("office")
     office.send(Server.setup.start(setup.Settings { ..sample_settings(), zone: "America/Chicago" }))
-    expect refusal(office, gym_on(1, 1)) == "accepted"  // It's 3 in the morning there.
+
+    // It's 3 in the morning there.
+    expect refusal(() => reserve_once(office, gym_on(1, 1), "Play")) == "accepted"
   })
 }
 
@@ -57,7 +59,7 @@ test "of several periods, none is reserved if one is taken" with scenarios {
       and e.message.contains("period 3")
     expect office.send(Server.dated.reserve(march(9), :gym, [], "Play")) fails e
       and e.message == "Choose at least one period."
-    expect refusal(office, gym_on(9, 2)) == "accepted"
+    expect refusal(() => reserve_once(office, gym_on(9, 2), "Play")) == "accepted"
   })
 }
 

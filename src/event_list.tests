@@ -6,7 +6,7 @@ import ./main { play }
 import ./testing/acts {
   book_event, cancel_event, change_event, move_lesson, reserve_once, snow_day, wait_until,
 }
-import ./testing/readings { gym_day, listed_events }
+import ./testing/readings { consequences, gym_day, listed_events }
 import ./testing/sample { anns_lesson, days, gym_on }
 import ./testing/staffrooms { Staffroom, busy_gym }
 
@@ -50,8 +50,6 @@ test "an event is listed until its last period ends, and can then still be given
 
 fn rows(tab: BrowserTab) -> List<Text> { tab.texts(css("tbody tr")) }
 
-fn previewed(tab: BrowserTab) -> List<Text> { tab.texts(css(".consequences li")) }
-
 test "the secretary previews an event and books it, and everyone sees it listed once"
     with scenarios, test_tabs {
   play(() => {
@@ -64,14 +62,14 @@ test "the secretary previews an event and books it, and everyone sees it listed 
     tab.type("First day", "2027-03-04")
     tab.click("Period 3")
     tab.click("Period 4")
-    expect previewed(tab) == ["2B PE (Ann) Has a free period Gym, Thu, Mar 4, period 2"]
+    expect consequences(tab) == ["2B PE (Ann) Has a free period Gym, Thu, Mar 4, period 2"]
 
     tab.click("Period 4")
     tab.click("Period 3")
     tab.type("Last day", "2027-03-09")
     expect tab.is_visible("Rehearsal (Bo) already has the gym on Tue, Mar 9, in period 4.")
     tab.type("Last day", "2027-03-08")
-    expect previewed(tab) == [
+    expect consequences(tab) == [
       "2B PE (Ann) No free period Gym, Thu, Mar 4, period 2",
       "4A PE (Bo) No free period Gym, Thu, Mar 4, period 3",
       "2B dance (Ann) No free period Gym, Fri, Mar 5, period 1",
@@ -114,7 +112,7 @@ test "the secretary skips an event's clashes, changes it and cancels it from the
 
     tab.click("Change Testing")
     tab.click("Period 3")
-    expect previewed(tab) == ["4A PE (Bo) No free period Gym, Thu, Mar 4, period 3"]
+    expect consequences(tab) == ["4A PE (Bo) No free period Gym, Thu, Mar 4, period 3"]
     tab.type("Last day", "2027-03-09")
     tab.click("Save the change")
     expect tab.has_text(css("dialog"), "Rehearsal (Bo) already has the gym")

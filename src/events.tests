@@ -1,6 +1,6 @@
 import tasks
 import test_tabs { css }
-import server/scenarios { TestClient, checkpoint, kill, start, wait }
+import server/scenarios { checkpoint, kill, start, wait }
 import ../share/terms { LessonId }
 import ./agenda
 import ./clashes
@@ -9,21 +9,19 @@ import ./event_list
 import ./main { play }
 import ./notices
 import ./people
-import ./setup { Settings }
 import ./testing/accounts { invited }
 import ./testing/acts {
-  book_event, cancel_event, cancel_once, change_event, change_to, move_lesson, reserve_every,
-  reserve_once, skip_stuck_clashes, snow_day, undo_snow_day, wait_until,
+  book_event, cancel_event, cancel_once, change_event, change_to, move_lesson, refusal,
+  reserve_every, reserve_once, skip_stuck_clashes, snow_day, undo_snow_day, wait_until,
 }
-import ./testing/readings { gym_day, letters, listed_events, marks, own_clashes, told }
-import ./testing/sample { anns_lesson, chicago, days, gym_every, gym_on, march, sample_settings }
+import ./testing/readings {
+  consequences, gym_day, listed_events, marks, notice_lines, notices_of, own_clashes,
+}
+import ./testing/sample {
+  anns_lesson, chicago, chicago_settings, days, gym_every, gym_on, march, shortened,
+}
 import ./testing/staffrooms { Staffroom, busy_gym, dance_on_friday, open_school }
 import ./week
-
-fn refusal(office: TestClient, span: Span) -> Text {
-  _ = book_event(office, "Play", span) catch e { return e.message }
-  "accepted"
-}
 
 // ## Booking
 
@@ -36,11 +34,12 @@ test "an event takes a lesson's period, as an ordinary reservation can't" with s
     since = checkpoint()
     _ = book_event(office, "Assembly", days(4, 4, periods: [2, 1, 2]))
     expect gym_day(bo, 4) == ["Assembly", "Assembly", "4A PE", ""]
-    expect own_clashes(ann) == ["2B PE on 4: [4]"] and marks(ann) == [false]
+    expect own_clashes(ann) == ["2B PE on 4: [4]"] and marks(ann) == [("2B PE", false)]
     expect ann.send(Server.notices.mine()).map(it => it.heading)
       == ["The office booked Assembly (Gym, Thu, Mar 4, periods 1 and 2)."]
-    expect told(ann) == ["2B PE (Gym, Thu, Mar 4, period 2) now clashes, and needs another period."]
-    expect told(bo) == [] and told(office) == []
+    expect notice_lines(ann)
+      == ["2B PE (Gym, Thu, Mar 4, period 2) now clashes, and needs another period."]
+    expect notice_lines(bo) == [] and notice_lines(office) == []
     wait(5m)
     expect since.outgoing_calls("MAIL ann@example.com").size == 1
     expect since.outgoing_calls("MAIL bo@example.com").is_empty()
@@ -52,17 +51,18 @@ test "an event is refused whole if a dated reservation or another event has a pe
   play(() => {
     Staffroom { office, ann, bo } = busy_gym()
     if each(true, false) { snow_day(office, 9) }
-    expect refusal(office, days(4, 9))
+    expect refusal(() => book_event(office, "Play", days(4, 9)))
       == "Rehearsal (Bo) already has the gym on Tue, Mar 9, in period 4."
-    expect gym_day(bo, 4) == ["", "2B PE", "4A PE", ""] and told(ann) == []
+    expect gym_day(bo, 4) == ["", "2B PE", "4A PE", ""] and notice_lines(ann) == []
 
     _ = book_event(office, "Book fair", days(4, 8))
     expect [3, 4, 5, 8, 9].map(day => gym_day(bo, day).count(it => it == "Book fair"))
       == [0, 4, 4, 4, 0]
     expect ann.send(Server.notices.mine()).map(it => it.lines.size) == [2]
-    expect refusal(office, days(8, 8, periods: [1]))
+    expect refusal(() => book_event(office, "Play", days(8, 8, periods: [1])))
       == "Book fair (School office) already has the gym on Mon, Mar 8, in period 1."
-    expect refusal(office, days(8, 8, periods: [1], room: :library)) == "accepted"
+    expect refusal(() => book_event(office, "Play", days(8, 8, periods: [1], room: :library)))
+      == "accepted"
     expect reserve_once(bo, gym_on(8, 1), "Yoga") fails e and e.message.contains("already taken")
   })
 }
@@ -73,24 +73,28 @@ test "an event needs a school day in the year, and has a closed one if it's reop
     Staffroom { office, ann, .. } = busy_gym()
     snow_day(office, 3)
     for span in [days(3, 3), days(6, 7)] {
-      expect refusal(office, span)
+      expect refusal(() => book_event(office, "Play", span))
         == "An event needs a period that's still to come on a school day."
     }
 
-    expect refusal(office, days(4, 2)) == "The last day can't be before the first."
+    expect refusal(() => book_event(office, "Play", days(4, 2)))
+      == "The last day can't be before the first."
     (february, april) = (march(1).plus_days(-1) else never, march(31).plus_days(1) else never)
     for span in [Span { ..days(31, 31), last: april }, Span { ..days(1, 1), first: february }] {
-      expect refusal(office, span) == "An event has to be within the school year."
+      expect refusal(() => book_event(office, "Play", span))
+        == "An event has to be within the school year."
     }
 
-    expect refusal(office, days(4, 4, periods: [])) == "Choose at least one period."
-    expect refusal(office, days(4, 4, periods: [1, 5])) == "The school has no period 5."
+    expect refusal(() => book_event(office, "Play", days(4, 4, periods: [])))
+      == "Choose at least one period."
+    expect refusal(() => book_event(office, "Play", days(4, 4, periods: [1, 5])))
+      == "The school has no period 5."
 
     _ = book_event(office, "Vision tests", days(2, 4, periods: [2]))
     expect marks(office) == []
     undo_snow_day(office, 3)
     expect gym_day(ann, 3) == ["", "Vision tests", "", ""]
-    expect own_clashes(ann) == ["2B PE on 4: [1 4]"] and marks(office) == [true]
+    expect own_clashes(ann) == ["2B PE on 4: [1 4]"] and marks(office) == [("2B PE", true)]
   })
 }
 
@@ -99,12 +103,12 @@ test "an event takes the period that's under way, and none that has ended" with 
     Staffroom { office, ann, bo } = busy_gym()
     reserve_once(bo, gym_on(4, 1), "Yoga")
     wait_until("2027-03-04T10:30:00-06:00")
-    expect refusal(office, days(4, 4, periods: [1, 2]))
+    expect refusal(() => book_event(office, "Play", days(4, 4, periods: [1, 2])))
       == "An event needs a period that's still to come on a school day."
     _ = book_event(office, "Fire drill", days(3, 4))
     expect gym_day(bo, 3) == ["", "", "", ""]
     expect gym_day(bo, 4) == ["Yoga", "2B PE", "Fire drill", "Fire drill"]
-    expect told(ann) == [] and own_clashes(bo) == ["4A PE on 4: []"]
+    expect notice_lines(ann) == [] and own_clashes(bo) == ["4A PE on 4: []"]
   })
 }
 
@@ -123,7 +127,7 @@ test "a secretary isn't told that their own event has put out their own lesson" 
     Staffroom { office, .. } = busy_gym()
     reserve_every(office, gym_every(4, 4), "Staff yoga")
     _ = book_event(office, "Picture day", days(4, 4))
-    expect own_clashes(office) == ["Staff yoga on 4: []"] and told(office) == []
+    expect own_clashes(office) == ["Staff yoga on 4: []"] and notice_lines(office) == []
   })
 }
 
@@ -139,8 +143,8 @@ test "only a secretary changes or cancels an event, and its lesson then has its 
 
     cancel_event(office, assembly)
     expect gym_day(ann, 4) == ["", "2B PE", "4A PE", ""] and marks(ann) == []
-    expect letters(ann).size == 2 and letters(bo) == [] and letters(office) == []
-    expect letters(ann)[0] == [
+    expect notices_of(ann).size == 2 and notices_of(bo) == [] and notices_of(office) == []
+    expect notices_of(ann)[0] == [
       "The office canceled Assembly (Gym, Thu, Mar 4, periods 1 and 2).",
       "2B PE (Gym, Thu, Mar 4, period 2) has its period back, so its clash is gone.",
     ]
@@ -157,12 +161,12 @@ test "a second secretary changes an event in one step, and each person gets one 
     since = checkpoint()
     second = change_event(cy, first, days(5, 5))
     heading = "The office changed Picture day to Gym, Fri, Mar 5, periods 1 to 4."
-    expect letters(ann)[0] == [
+    expect notices_of(ann)[0] == [
       heading,
       "2B dance (Gym, Fri, Mar 5, period 1) now clashes, and needs another period.",
       "2B PE (Gym, Thu, Mar 4, period 2) has its period back, so its clash is gone.",
     ]
-    expect letters(office) == [
+    expect notices_of(office) == [
       [
         heading,
         "Picture day (Gym, Thu, Mar 4, periods 1 to 4), which you booked, was changed by Cy.",
@@ -178,12 +182,12 @@ test "a second secretary changes an event in one step, and each person gets one 
     third = change_event(cy, second, days(5, 5, periods: [1, 2]))
     expect own_clashes(ann) == ["2B dance on 5: [3 4]"]
     _ = change_event(cy, third, days(5, 5, periods: [2, 1]))  // This changes nothing.
-    expect [ann, bo, office, cy].map(it => letters(it).size) == [2, 2, 2, 0]
+    expect [ann, bo, office, cy].map(it => notices_of(it).size) == [2, 2, 2, 0]
 
     expect cancel_event(cy, second) fails e and e.code == "changed_elsewhere"
     expect change_event(office, second, days(8, 8)) fails e and e.code == "changed_elsewhere"
     cancel_event(cy, third)
-    expect told(office)[0]
+    expect notice_lines(office)[0]
       == "Picture day (Gym, Fri, Mar 5, periods 1 and 2), which you booked, was canceled by Cy."
   })
 }
@@ -194,7 +198,7 @@ test "an event stays a former secretary's, who can't cancel it and is told once 
     (Staffroom { office, .. }, (cy, cy_id)) = (dance_on_friday(), invited("Cy", :secretary))
     reserve_every(cy, gym_every(5, 2), "5C PE")
     event = book_event(cy, "Picture day", days(5, 5))
-    expect letters(cy) == []
+    expect notices_of(cy) == []
 
     office.send(Server.people.set_role(cy_id, :teacher))
     expect cy.send(Server.event_list.coming()).map(it => (it.holder, it.may_change))
@@ -203,7 +207,7 @@ test "an event stays a former secretary's, who can't cancel it and is told once 
 
     cancel_event(office, event)
     name = "Picture day (Gym, Fri, Mar 5, periods 1 to 4)"
-    expect letters(cy) == [
+    expect notices_of(cy) == [
       [
         "The office canceled {name}.",
         "{name}, which you booked, was canceled by School office.",
@@ -221,14 +225,14 @@ test "a lesson that was moved or skipped stays so, and its teacher hears that it
     move_lesson(ann, anns_lesson(4), :clash, 4)
     move_lesson(bo, LessonId { date: march(4), slot: gym_every(4, 3) }, :clash, none)
     shorter = change_event(office, event, days(4, 4, periods: [3]))
-    expect told(ann)[0]
+    expect notice_lines(ann)[0]
       == "2B PE (Gym, Thu, Mar 4, period 2) is still moved to period 4, but its usual period is free again."
-    expect letters(bo).size == 1
+    expect notices_of(bo).size == 1
 
     cancel_event(office, shorter)
-    expect told(bo)[0]
+    expect notice_lines(bo)[0]
       == "4A PE (Gym, Thu, Mar 4, period 3) is still skipped, but its usual period is free again."
-    expect letters(ann).size == 2 and gym_day(ann, 4) == ["", "", "", "2B PE"]
+    expect notices_of(ann).size == 2 and gym_day(ann, 4) == ["", "", "", "2B PE"]
   })
 }
 
@@ -242,7 +246,8 @@ test "an event that's canceled while it's under way keeps the periods that have 
     expect gym_day(bo, 4) == ["Book fair", "Book fair", "4A PE", ""]
     expect gym_day(bo, 5) == ["2B dance", "", "", ""] and own_clashes(ann) == ["2B PE on 4: [4]"]
 
-    expect refusal(office, days(4, 4, periods: [1], room: :library)).contains("still to come")
+    expect refusal(() => book_event(office, "Play", days(4, 4, periods: [1], room: :library)))
+      .contains("still to come")
     _ = book_event(office, "Poet", days(4, 4, room: :library))
     cells = copy bo.send(Server.week.around(:library, none)).columns[3].cells
     expect cells.map(cell => cell.dated is not none) == [false, false, true, true]
@@ -288,19 +293,20 @@ test "a lesson that was moved into an event's period clashes, and keeps its move
     move_lesson(ann, anns_lesson(4), :as_usual, 4)
     event = book_event(office, "Assembly", days(4, 4, periods: [4]))
     lesson = "2B PE (Gym, Thu, Mar 4, period 2)"
-    expect own_clashes(ann) == ["2B PE on 4: [1 2]"] and marks(ann) == [false]
-    expect told(ann)
+    expect own_clashes(ann) == ["2B PE on 4: [1 2]"] and marks(ann) == [("2B PE", false)]
+    expect notice_lines(ann)
       == ["{lesson} now clashes in period 4, where it was moved, and needs another period."]
 
     snow_day(office, 2)
     undo_snow_day(office, 2)
-    expect own_clashes(ann) == ["2B PE on 4: [1 2]"] and marks(ann) == [true]
+    expect own_clashes(ann) == ["2B PE on 4: [1 2]"] and marks(ann) == [("2B PE", true)]
     reserve_once(ann, gym_on(10, 1), "Play")  // This drops the marks of clashes that have ended.
-    expect marks(ann) == [true]
+    expect marks(ann) == [("2B PE", true)]
 
     cancel_event(office, event)
     expect gym_day(ann, 4) == ["", "", "4A PE", "2B PE"] and marks(ann) == []
-    expect told(ann)[0] == "{lesson} has period 4 back, where it was moved, so its clash is gone."
+    expect notice_lines(ann)[0]
+      == "{lesson} has period 4 back, where it was moved, so its clash is gone."
   })
 }
 
@@ -312,7 +318,7 @@ test "a move that comes back to an event's period is a new clash, and isn't drop
     snow_day(office, 2)
     event = book_event(office, "Assembly", days(4, 4, periods: [4]))
     undo_snow_day(office, 2)
-    expect own_clashes(ann) == ["2B PE on 4: [1 2]"] and marks(ann) == [true]
+    expect own_clashes(ann) == ["2B PE on 4: [1 2]"] and marks(ann) == [("2B PE", true)]
     cancel_event(office, event)
     expect gym_day(ann, 4) == ["", "", "4A PE", "2B PE"]
   })
@@ -325,9 +331,9 @@ test "a clash that an event causes doesn't inherit the mark of one that was sett
     reserve_once(bo, gym_on(5, 2), "Yoga")
     snow_day(office, 2)
     move_lesson(ann, anns_lesson(5), :clash, 4)
-    expect marks(ann) == [true]
+    expect marks(ann) == [("2B PE", true)]
     _ = book_event(office, "Assembly", days(5, 5, periods: [4]))
-    expect own_clashes(ann) == ["2B PE on 5: [1]"] and marks(ann) == [false]
+    expect own_clashes(ann) == ["2B PE on 5: [1]"] and marks(ann) == [("2B PE", false)]
   })
 }
 
@@ -364,19 +370,19 @@ test "a fair's clashes are skipped at once after a restart, and stay so when it'
     start([])
     skip_stuck_clashes(office, fair)
     expect listed_events(bo) == ["Book fair: coming, 0 unsettled, 0 stuck"]
-    expect letters(bo)[0] == [
+    expect notices_of(bo)[0] == [
       "The office skipped lessons for Book fair (Gym, Thu, Mar 4 to Mon, Mar 8, periods 1 to 4).",
       "4A PE (Gym, Thu, Mar 4, period 3) was skipped by School office, since its day has no free period.",
     ]
 
     cancel_event(office, fair)
     expect [4, 5].all(day => gym_day(bo, day) == ["", "", "", ""]) and listed_events(bo) == []
-    expect letters(ann).map(it => it.size - 1) == [2, 2, 2] and letters(bo).size == 3
-    expect letters(ann)[0][1..] == [
+    expect notices_of(ann).map(it => it.size - 1) == [2, 2, 2] and notices_of(bo).size == 3
+    expect notices_of(ann)[0][1..] == [
       "2B PE (Gym, Thu, Mar 4, period 2) is still skipped, but its usual period is free again.",
       "2B dance (Gym, Fri, Mar 5, period 1) is still skipped, but its usual period is free again.",
     ]
-    expect told(bo)[0].ends_with("its usual period is free again.")
+    expect notice_lines(bo)[0].ends_with("its usual period is free again.")
   })
 }
 
@@ -391,7 +397,8 @@ test "the one button skips just this event's clashes whose days have no free per
     expect office.send(skipping) fails e and e.code == "changed_elsewhere"
 
     skip_stuck_clashes(office, event)
-    expect own_clashes(ann) == ["2B dance on 5: [3]", "2B dance on 15: []"] and told(bo) == []
+    expect own_clashes(ann) == ["2B dance on 5: [3]", "2B dance on 15: []"]
+      and notice_lines(bo) == []
     expect listed_events(ann)
       == ["Testing: coming, 1 unsettled, 0 stuck", "Picture day: coming, 1 unsettled, 1 stuck"]
   })
@@ -403,14 +410,14 @@ test "the one button tells neither the secretary who pressed it nor whoever book
     (Staffroom { office, ann, .. }, (cy, _)) = (dance_on_friday(), invited("Cy", :secretary))
     reserve_every(office, gym_every(5, 2), "Staff yoga")
     event = book_event(cy, "Picture day", days(5, 5))
-    expect [ann, office, cy].map(it => letters(it).size) == [1, 1, 0]
+    expect [ann, office, cy].map(it => notices_of(it).size) == [1, 1, 0]
 
     skip_stuck_clashes(office, event)
     listed_lessons = office.send(Server.clashes.report()).clashes.map(it => it.lesson)
     expect listed_lessons.map(it => (it.label.title, it.standing))
       == [("2B dance", :skipped), ("Staff yoga", :skipped)]
-    expect [ann, office, cy].map(it => letters(it).size) == [2, 1, 0]
-    expect letters(ann)[0][0]
+    expect [ann, office, cy].map(it => notices_of(it).size) == [2, 1, 0]
+    expect notices_of(ann)[0][0]
       == "The office skipped lessons for Picture day (Gym, Fri, Mar 5, periods 1 to 4)."
   })
 }
@@ -424,21 +431,21 @@ test "an event stays through closures, which name it once, until it's given anot
     event = book_event(office, "Picture day", days(5, 5))
     tab = office.open_tab("/calendar")
     tab.click("Tuesday, March 2: Day 2")
-    expect tab.texts(css(".consequences li")) == [
+    expect consequences(tab) == [
       "Picture day (School office) keeps the room from 2 lessons 2B PE (Ann): Gym, Fri, Mar 5, period 2 4A PE (Bo): Gym, Fri, Mar 5, period 3",
       "1 clash goes away",
     ]
     tab.click("Close school")
     expect own_clashes(ann) + own_clashes(bo) == ["2B PE on 5: []", "4A PE on 5: []"]
-    expect marks(office) == [true, true]
+    expect marks(office) == [("2B PE", true), ("4A PE", true)]
 
     tab.click("Calendar")
     tab.click("Friday, March 5: Day 4")
-    expect tab.texts(css(".consequences li"))
+    expect consequences(tab)
       == ["Picture day (School office) stays on a closed day", "2 clashes go away"]
     tab.click("Close school")
     name = "Picture day (Gym, Fri, Mar 5, periods 1 to 4)"
-    expect told(office)
+    expect notice_lines(office)
       == ["{name} is on a day with no school. It hasn't moved, so check its dates."]
     expect listed_events(bo) == ["Picture day: stranded, 0 unsettled, 0 stuck"]
     tab.click("My lessons")
@@ -448,13 +455,13 @@ test "an event stays through closures, which name it once, until it's given anot
 
     if each(false, true) {
       undo_snow_day(office, 5)
-      expect letters(office)[0][1..] == ["{name} is on a school day again."]
+      expect notices_of(office)[0][1..] == ["{name} is on a school day again."]
       return
     }
 
     _ = change_event(office, event, days(8, 8))
     expect own_clashes(ann) + own_clashes(bo) == ["2B PE on 8: []", "4A PE on 8: []"]
-    expect marks(office) == [false, false]
+    expect marks(office) == [("2B PE", false), ("4A PE", false)]
   })
 }
 
@@ -474,7 +481,7 @@ test "closing a day doesn't bring up an event that was canceled during it" with 
     wait_until("2027-03-03T10:30:00-06:00")
     cancel_event(office, fair)
     snow_day(office, 3)
-    expect told(office) == []
+    expect notice_lines(office) == []
   })
 }
 
@@ -492,16 +499,15 @@ test "closing and reopening a day doesn't bring up an event that has left it for
     for (tile, button) in [("Day 4", "Close school"), ("Snow day", "Reopen school")] {
       tab.click("Thursday, March 4: {tile}")
       expect tab.has_text(css("dialog"), "This makes no new clashes")
-      expect tab.texts(css(".consequences li")) == []
+      expect consequences(tab) == []
       tab.click(button)
-      expect letters(office) == [] and letters(ann) == []
+      expect notices_of(office) == [] and notices_of(ann) == []
     }
 
     tab.click("Wednesday, March 10: Day 2")
-    expect tab.texts(css(".consequences li"))
-      == ["Picture day (School office) stays on a closed day"]
+    expect consequences(tab) == ["Picture day (School office) stays on a closed day"]
     tab.click("Close school")
-    expect told(office) == [
+    expect notice_lines(office) == [
       "Picture day (Gym, Wed, Mar 10, periods 1 to 4) is on a day with no school. It hasn't moved, so check its dates.",
     ]
   })
@@ -512,8 +518,8 @@ test "the day can't be shortened from under an event" with scenarios {
     Staffroom { office, bo, .. } = busy_gym()
     cancel_once(bo, gym_on(9, 4))
     event = book_event(office, "Book fair", days(3, 3))
-    usual = Settings { ..sample_settings(), zone: chicago }
-    shorter_day = Settings { ..usual, bells: usual.bells[..3] }
+    usual = chicago_settings()
+    shorter_day = shortened(usual)
     expect change_to(office, shorter_day) fails e
       and e.message.starts_with("Book fair would lose a period (Gym, Wed, Mar 3, period 4).")
     _ = change_event(office, event, days(3, 3, periods: [1, 2, 3]))

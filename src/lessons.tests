@@ -8,7 +8,7 @@ import ./notices
 import ./testing/acts {
   cancel_every, cancel_once, move_lesson, reserve_every, reserve_once, snow_day,
 }
-import ./testing/readings { told }
+import ./testing/readings { notice_lines }
 import ./testing/sample { anns_lesson, gym_every, gym_on, march }
 import ./testing/staffrooms { Staffroom, after_the_snow, before_the_snow }
 
@@ -152,7 +152,7 @@ test "the secretary moves, skips and moves back a lesson from the week, and its 
     tab.click("Skip 2B PE on Thu, Mar 4")
     tab.click("2B PE skipped")
     tab.click("Move 2B PE on Thu, Mar 4 to period 2")
-    expect tab.is_visible("Thu, Mar 4, period 2: 2B PE, Ann") and told(office) == []
+    expect tab.is_visible("Thu, Mar 4, period 2: 2B PE, Ann") and notice_lines(office) == []
 
     lesson = "2B PE (Gym, Thu, Mar 4, period 2)"
     expect ann.send(Server.notices.mine()).map(it => it.lines) == [
@@ -195,6 +195,6 @@ test "a teacher and the secretary race to settle one clash, and exactly one does
     ]
     replies = simulate(only: [], () => tasks.map_index(2, i => attempts[i].send()))
     expect replies.count(reply => reply.status() == 200) == 1
-    expect told(ann).size == if replies[1].status() == 200 { 2 } else { 1 }
+    expect notice_lines(ann).size == if replies[1].status() == 200 { 2 } else { 1 }
   })
 }

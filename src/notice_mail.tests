@@ -5,7 +5,7 @@ import ./main { play }
 import ./people
 import ./testing/accounts { id_of }
 import ./testing/acts { cancel_once, reserve_every, reserve_once, snow_day, undo_snow_day }
-import ./testing/readings { mailed, told }
+import ./testing/readings { mailed, notice_lines }
 import ./testing/sample { gym_on, march }
 import ./testing/staffrooms { Staffroom, before_the_snow }
 
@@ -124,8 +124,8 @@ test "whatever the relay does, each teacher's mails come in the order of their n
 
     set_peer("smtp", :ok, optional: true)
     wait(30m)
-    expect mailed(since, "ann") == told(ann).reversed()
-    expect mailed(since, "bo") == told(bo).reversed()
+    expect mailed(since, "ann") == notice_lines(ann).reversed()
+    expect mailed(since, "bo") == notice_lines(bo).reversed()
   })
 }
 

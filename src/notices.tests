@@ -1,11 +1,11 @@
 import test_tabs { css }
-import server/scenarios { TestClient, checkpoint, wait }
+import server/scenarios { checkpoint, wait }
 import ../share/terms { Period }
 import ./main { play }
 import ./testing/acts {
   cancel_every, cancel_once, move_lesson, reserve_every, reserve_once, snow_day, undo_snow_day,
 }
-import ./testing/readings { gym_day, mailed, told }
+import ./testing/readings { gym_day, mailed, notice_lines, notices_of }
 import ./testing/sample { anns_lesson, gym_every, gym_on }
 import ./testing/staffrooms { Staffroom, after_the_snow, before_the_snow }
 
@@ -19,13 +19,13 @@ test "a teacher is told when a clash comes and goes, and when their move is set 
     snow_day(office, 9)  // This changes nothing of theirs that they'd have to act on.
     snow_day(office, 4)
     lesson = "2B PE (Gym, Fri, Mar 5, period 2)"
-    expect told(ann) == [
+    expect notice_lines(ann) == [
       "{lesson} is no longer on that date, so your move or skip is set aside.",
       "{lesson} now clashes, and needs another period.",
       "{lesson} is no longer on that date, so its clash is gone.",
       "{lesson} now clashes, and needs another period.",
     ]
-    expect told(bo) == [] and told(office) == []
+    expect notice_lines(bo) == [] and notice_lines(office) == []
   })
 }
 
@@ -51,10 +51,10 @@ test "a holder is told if the office cancels their reservation, but not if they 
     Staffroom { office, ann, bo } = before_the_snow()
     cancel_every(office, gym_every(4, 2))
     cancel_once(bo, gym_on(5, 2))
-    expect told(ann) == ["2B PE (Gym, every Day 4, period 2)"] and told(bo) == []
+    expect notice_lines(ann) == ["2B PE (Gym, every Day 4, period 2)"] and notice_lines(bo) == []
     reserve_once(bo, gym_on(9, 1), "Yoga")
     cancel_once(office, gym_on(9, 1))
-    expect told(bo) == ["Yoga (Gym, Tue, Mar 9, period 1)"]
+    expect notice_lines(bo) == ["Yoga (Gym, Tue, Mar 9, period 1)"]
   })
 }
 
@@ -63,7 +63,7 @@ test "nobody dismisses someone else's notice" with scenarios {
     Staffroom { office, ann, bo } = after_the_snow()
     id = ann.send(Server.notices.mine())[0].id
     for other in [copy bo, office] { other.send(Server.notices.dismiss(id)) }
-    expect told(ann).size == 1
+    expect notice_lines(ann).size == 1
   })
 }
 
@@ -74,7 +74,7 @@ test "a snow day that's entered late tells nobody about days that have passed" w
     reserve_once(bo, gym_on(3, 1), "Yoga")
     wait(24h * 7)
     snow_day(office, 3)
-    expect told(ann) == [] and told(bo) == []
+    expect notice_lines(ann) == [] and notice_lines(bo) == []
   })
 }
 
@@ -99,16 +99,11 @@ test "a teacher is told when a cancellation ends their clash, unless they had se
       ["2B PE (Gym, Fri, Mar 5, period 2) {period_back}"]
     }
 
-    expect told(ann).reversed()[1..] == news and mailed(since, "ann") == news
+    expect notice_lines(ann).reversed()[1..] == news and mailed(since, "ann") == news
     expect since.outgoing_calls("MAIL ann@example.com").size == news.size
     expect gym_day(ann, 5) == if has_moved { ["", "", "", "2B PE"] } else { ["", "2B PE", "", ""] }
-    expect told(bo) == [] and told(office) == []
+    expect notice_lines(bo) == [] and notice_lines(office) == []
   })
-}
-
-fn newest(user: TestClient) -> (Text, List<Text>) {
-  notice = copy user.send(Server.notices.mine())[0]
-  (notice.heading, notice.lines)
 }
 
 test "a teacher is told when a colleague moves or skips the lesson that had their period"
@@ -125,8 +120,11 @@ test "a teacher is told when a colleague moves or skips the lesson that had thei
     wait(5m)
 
     news = "4A PE (Gym, Fri, Mar 5, period 4) {period_back}"
-    expect gym_day(bo, 5)[3] == "4A PE" and told(bo).size == 2 and told(ann).size == 3
-    expect newest(bo) == ("A clash of yours has ended.", [news]) and mailed(since, "bo") == [news]
+    expect gym_day(bo, 5)[3] == "4A PE"
+      and notice_lines(bo).size == 2
+      and notice_lines(ann).size == 3
+    expect notices_of(bo)[0] == ["A clash of yours has ended.", news]
+      and mailed(since, "bo") == [news]
     expect since.outgoing_calls("MAIL").size == 1
   })
 }
@@ -168,6 +166,6 @@ test "nobody is told of a clash that ends after its day has passed" with scenari
     Staffroom { ann, bo, .. } = after_the_snow()
     wait(24h * 5)
     cancel_once(bo, gym_on(5, 2))
-    expect told(ann).size == 1
+    expect notice_lines(ann).size == 1
   })
 }

@@ -1,13 +1,11 @@
 import calls { Seen }
-import test_tabs { BrowserTab, css }
+import test_tabs { css }
 import server/scenarios { TestClient, becomes_true, wait }
 import ./main { play }
 import ./testing/acts { book_event, move_lesson, reserve_once }
-import ./testing/readings { listed_events, told }
+import ./testing/readings { consequences, listed_events, notice_lines }
 import ./testing/sample { anns_lesson, days, gym_on, march }
 import ./testing/staffrooms { Staffroom, after_the_snow, before_the_snow, busy_gym }
-
-fn consequences(tab: BrowserTab) -> List<Text> { tab.texts(css(".consequences li")) }
 
 test "the secretary sees what a snow day would do, and then gets the list of clashes"
     with scenarios, test_tabs {
@@ -94,7 +92,7 @@ test "an event's preview lists the lessons that it would put out, and saves noth
     expect losses(office, none, days(4, 5, periods: [1, 2, 4]))
       == ["2B PE (Ann): 0", "2B dance (Ann): 1"]
     expect losses(office, none, days(4, 9))[0].starts_with("Rehearsal (Bo) already has")
-    expect listed_events(ann) == [] and told(ann) == []
+    expect listed_events(ann) == [] and notice_lines(ann) == []
     expect losses(bo, none, days(4, 4)) fails e and e.kind is :forbidden
   })
 }

@@ -1,9 +1,8 @@
 // What becomes of moves and skips when the calendar changes, and changes back.
-import test_tabs { css }
+import test_tabs
 import server/scenarios { TestClient, kill, start, wait }
 import ../share/terms { Period }
 import ./agenda
-import ./clashes
 import ./closures { Closure }
 import ./main { play }
 import ./notices
@@ -13,8 +12,8 @@ import ./testing/acts {
   cancel_every, cancel_once, change_to, move_lesson, reserve_every, reserve_once, snow_day,
   undo_snow_day,
 }
-import ./testing/readings { gym_day, told }
-import ./testing/sample { anns_lesson, gym_every, gym_on, march, sample_settings }
+import ./testing/readings { consequences, gym_day, marks, notice_lines, own_clashes }
+import ./testing/sample { anns_lesson, gym_every, gym_on, march, sample_settings, shortened }
 import ./testing/staffrooms { Staffroom, after_the_snow }
 import ./week
 
@@ -57,13 +56,6 @@ test "a move or a skip comes back when its closure is taken back, even after a r
   })
 }
 
-// Each clash that's still to settle, as its teacher sees it: whether it's new, and the offers.
-fn own_clashes(teacher: TestClient) -> List<(Text, Bool, List<Int>)> {
-  teacher.send(Server.clashes.report()).clashes
-    .filter(it => it.lesson.label.is_mine and it.lesson.standing is :clash)
-    .map(it => (it.lesson.label.title, it.is_new, it.lesson.offers.map(offer => Int(offer.period))))
-}
-
 const dropped =
   "is on that date again, but the period that you moved it to is gone, so your move is dropped."
 
@@ -74,7 +66,7 @@ test "a move whose period a dated reservation has taken is dropped for good" wit
     expect preview_reopening(office).new_clashes.map(it => it.id) == [anns_lesson(5)]
     undo_snow_day(office, 3)
     expect gym_day(bo, 5) == ["", "Picture day", "", "Retakes"]
-    expect own_clashes(ann) == [("2B PE", true, [1, 3])]
+    expect own_clashes(ann) == ["2B PE on 5: [1 3]"] and marks(ann) == [("2B PE", true)]
     expect ann.send(Server.notices.mine())[0].lines
       == ["{lesson} {dropped}", "{lesson} now clashes, and needs another period."]
 
@@ -83,7 +75,7 @@ test "a move whose period a dated reservation has taken is dropped for good" wit
     cancel_once(bo, gym_on(5, 4))
     snow_day(office, 3)
     undo_snow_day(office, 3)
-    expect own_clashes(ann) == [("2B PE", true, [1, 3, 4])]
+    expect own_clashes(ann) == ["2B PE on 5: [1 3 4]"] and marks(ann) == [("2B PE", true)]
   })
 }
 
@@ -93,16 +85,16 @@ test "a lesson whose move is dropped has its usual period if that's free, as the
     Staffroom { office, ann, bo } = after_a_second_snow_day()
     tab = office.open_tab("/calendar")
     tab.click("Wednesday, March 3: Snow day")
-    expect tab.texts(css(".consequences li")) == ["1 move or skip comes back"]
+    expect consequences(tab) == ["1 move or skip comes back"]
 
     reserve_once(bo, gym_on(5, 4), "Retakes")
     cancel_once(bo, gym_on(5, 2))
     wait(15s)
     expect tab.is_visible("This makes no new clashes")
-    expect tab.texts(css(".consequences li")) == ["1 move loses its period for good"]
+    expect consequences(tab) == ["1 move loses its period for good"]
     tab.click("Reopen school")
     expect gym_day(bo, 5) == ["", "2B PE", "", "Retakes"]
-    expect told(ann)[0] == "{lesson} {dropped} It has its usual period."
+    expect notice_lines(ann)[0] == "{lesson} {dropped} It has its usual period."
   })
 }
 
@@ -114,9 +106,11 @@ test "a move that comes back keeps its period against a lesson that usually has 
       == [("4A PE", some("2B PE"))]
     undo_snow_day(office, 3)
     expect gym_day(bo, 5) == ["", "Picture day", "", "2B PE"]
-    expect own_clashes(ann) == [] and own_clashes(bo) == [("4A PE", true, [1, 3])]
-    expect told(bo) == ["4A PE (Gym, Fri, Mar 5, period 4) now clashes, and needs another period."]
-    expect told(ann).size == 3
+    expect own_clashes(ann) == [] and own_clashes(bo) == ["4A PE on 5: [1 3]"]
+    expect marks(bo) == [("2B PE", false), ("4A PE", true)]
+    expect notice_lines(bo)
+      == ["4A PE (Gym, Fri, Mar 5, period 4) now clashes, and needs another period."]
+    expect notice_lines(ann).size == 3
   })
 }
 
@@ -126,12 +120,8 @@ test "canceling a rotating reservation drops what was set aside for it" with sce
     cancel_every(ann, gym_every(4, 2))
     reserve_every(ann, gym_every(4, 2), "2B PE")
     undo_snow_day(office, 3)
-    expect own_clashes(ann) == [("2B PE", true, [1, 3, 4])]
+    expect own_clashes(ann) == ["2B PE on 5: [1 3 4]"] and marks(ann) == [("2B PE", true)]
   })
-}
-
-fn shorter_day() -> Settings {
-  Settings { ..sample_settings(), bells: sample_settings().bells[..3] }
 }
 
 test "a move that's set aside doesn't stop the day being shortened, and is then dropped"
@@ -139,14 +129,18 @@ test "a move that's set aside doesn't stop the day being shortened, and is then 
   play(() => {
     Staffroom { office, ann, .. } = after_a_second_snow_day()
     if each(true, false) {
-      change_to(office, shorter_day())
+      change_to(office, shortened(sample_settings()))
       undo_snow_day(office, 3)
     } else {
       // Starting the year a day earlier, on Friday, brings the lesson back in the same change.
-      change_to(office, Settings { ..shorter_day(), first_day: march(1).plus_days(-3) else never })
+      change_to(office, Settings {
+        ..shortened(sample_settings()),
+        first_day: march(1).plus_days(-3) else never,
+      })
     }
 
-    expect own_clashes(ann) == [("2B PE", true, [1, 3])] and told(ann)[0] == "{lesson} {dropped}"
+    expect own_clashes(ann) == ["2B PE on 5: [1 3]"] and marks(ann) == [("2B PE", true)]
+    expect notice_lines(ann)[0] == "{lesson} {dropped}"
   })
 }
 
@@ -165,10 +159,10 @@ test "a past move comes back untold, even if the day has since lost its period" 
     Staffroom { office, ann, .. } = after_the_snow()
     move_lesson(ann, anns_lesson(5), :clash, 4)
     wait(24h * 7)
-    change_to(office, shorter_day())
+    change_to(office, shortened(sample_settings()))
     snow_day(office, 3)
     undo_snow_day(office, 3)
     cell = copy ann.send(Server.week.around(:gym, march(5))).columns[4].cells[1]
-    expect cell.absent?.standing == some(:moved(4)) and told(ann).size == 1
+    expect cell.absent?.standing == some(:moved(4)) and notice_lines(ann).size == 1
   })
 }

@@ -7,10 +7,11 @@ import ./main { play }
 import ./notices
 import ./preview
 import ./rotation
-import ./setup { Settings }
 import ./testing/acts { change_to, move_lesson, reserve_every, reserve_once, wait_until }
-import ./testing/readings { told }
-import ./testing/sample { anns_lesson, chicago, gym_every, gym_on, march, sample_settings }
+import ./testing/readings { notice_lines }
+import ./testing/sample {
+  anns_lesson, chicago, chicago_settings, gym_every, gym_on, march, shortened,
+}
 import ./testing/staffrooms { Staffroom, before_the_snow, open_school }
 import ./week
 
@@ -30,7 +31,8 @@ test "in an American evening, today's clash is still previewed, listed and told"
     expect office.send(Server.closures.close(march(2), none, "Snow day")) == 1
     expect office.send(Server.clashes.report()).clashes.map(it => (it.lesson.id, it.is_new))
       == [(anns_lesson(5), true)]
-    expect told(ann) == ["2B PE (Gym, Fri, Mar 5, period 2) now clashes, and needs another period."]
+    expect notice_lines(ann)
+      == ["2B PE (Gym, Fri, Mar 5, period 2) now clashes, and needs another period."]
     expect ann.send(Server.notices.mine())[0].sent_on == march(5)
     expect ann.send(Server.agenda.clash_count()) == 1
     agenda = ann.send(Server.agenda.mine())
@@ -49,7 +51,7 @@ test "in a New Zealand morning, yesterday's clash is past" with scenarios {
     wait_until("2027-03-06T00:10:00+13:00")
     expect office.send(Server.preview.closing(march(2), march(2))).new_clashes.is_empty()
     expect office.send(Server.closures.close(march(2), none, "Snow day")) == 0
-    expect office.send(Server.clashes.report()).clashes.is_empty() and told(ann) == []
+    expect office.send(Server.clashes.report()).clashes.is_empty() and notice_lines(ann) == []
     expect ann.send(Server.agenda.clash_count()) == 0
     expect ann.send(Server.agenda.mine()).clashes.is_empty()
     expect bo.send(Server.agenda.mine()).dated.is_empty()
@@ -95,8 +97,8 @@ test "in an American evening, the day can't be shortened from under today's rese
   play(() => {
     office = open_school(zone: chicago)
     reserve_once(office, gym_on(1, 4), "Assembly")
-    usual = Settings { ..sample_settings(), zone: chicago }
-    shorter_day = Settings { ..usual, bells: usual.bells[..3] }
+    usual = chicago_settings()
+    shorter_day = shortened(usual)
     wait_until("2027-03-01T23:50:00-06:00")
     expect change_to(office, shorter_day) fails e and e.message.contains("would be lost")
     wait_until("2027-03-02T00:10:00-06:00")

@@ -14,9 +14,10 @@ import ./testing/acts {
   book_event, cancel_event, change_event, change_to, move_lesson, reserve_every, reserve_once,
   wait_until,
 }
-import ./testing/readings { gym_day, letters, marks, own_clashes }
+import ./testing/readings { gym_day, marks, notices_of, own_clashes }
 import ./testing/sample {
-  anns_lesson, bell, chicago, days, gym_every, gym_on, late_bells, march, sample_settings,
+  anns_lesson, bell, chicago_settings, days, gym_every, gym_on, late_bells, march, sample_settings,
+  shortened,
 }
 import ./testing/staffrooms { Staffroom, after_the_snow, before_the_snow, dance_on_friday }
 import ./week
@@ -103,7 +104,7 @@ test "the cycle and the day can't be shortened from under a reservation" with sc
     expect change_to(office, Settings { ..good, cycle_length: 3 }) fails e
       and e.message == "A reservation would be lost (Gym, every Day 4, period 2). Cancel it first."
 
-    shorter_day = Settings { ..good, bells: good.bells[..3] }
+    shorter_day = shortened(good)
     move_lesson(ann, anns_lesson(5), :clash, 4)
     expect change_to(office, shorter_day) fails e and e.message.contains("moved to period 4")
     move_lesson(ann, anns_lesson(5), :moved(4), 3)
@@ -117,7 +118,7 @@ test "the cycle and the day can't be shortened from under a reservation" with sc
 test "the day can't be shortened from under a lesson that was moved today" with scenarios {
   play(() => {
     Staffroom { office, ann, .. } = after_the_snow()
-    shorter_day = Settings { ..sample_settings(), bells: sample_settings().bells[..3] }
+    shorter_day = shortened(sample_settings())
     scenarios.wait(24h * 4)
     move_lesson(ann, anns_lesson(5), :clash, 4)
     expect change_to(office, shorter_day) fails e and e.message.contains("moved to period 4")
@@ -132,7 +133,7 @@ test "a closure that runs past the year's end doesn't close the days that a long
     Staffroom { office, .. } = dance_on_friday()
     april = List.filled_by(9, i => Date.of(2027, 4, i + 1) else never)
     _ = office.send(Server.closures.close(march(29), april[1], "Break"))
-    change_to(office, Settings { ..usual_times(), last_day: april[8] })
+    change_to(office, Settings { ..chicago_settings(), last_day: april[8] })
     shown = office.send(Server.closures.year()).days.filter(it => march(26) <= it.date <= april[1])
     closed = DayKind.closed("Break")
     expect shown.map(it => it.kind) == [:school(2), closed, closed, closed, :school(3), :school(4)]
@@ -143,21 +144,20 @@ test "next year's dates take the rotating reservations along, and tell nobody" w
   play(() => {
     Staffroom { office, ann, .. } = dance_on_friday()
     (first_day, last_day) = (Date.of(2027, 9, 1) else never, Date.of(2028, 6, 1) else never)
-    change_to(office, Settings { ..usual_times(), first_day, last_day })
+    change_to(office, Settings { ..chicago_settings(), first_day, last_day })
     first_week = ann.send(Server.week.around(:gym, none))
     expect first_week.monday == Date.of(2027, 8, 30)
 
     tuesday = copy ann.send(Server.week.around(:gym, first_week.next)).columns[1]
     expect tuesday.day.date == Date.of(2027, 9, 7) and tuesday.day.kind == :school(5)
-    expect tuesday.cells[0].lesson?.label.title == "2B dance" and letters(ann) == []
+    expect tuesday.cells[0].lesson?.label.title == "2B dance" and notices_of(ann) == []
   })
 }
 
 // ## A late start
 // New times can make a period that had ended one that's still to come.
 
-fn usual_times() -> Settings { Settings { ..sample_settings(), zone: chicago } }
-fn late_start() -> Settings { Settings { ..usual_times(), bells: late_bells() } }
+fn late_start() -> Settings { Settings { ..chicago_settings(), bells: late_bells() } }
 
 const after_first_period = "2027-03-05T09:05:00-06:00"
 const dance = "2B dance (Gym, Fri, Mar 5, period 1)"
@@ -173,16 +173,18 @@ test "after a late start, an event takes a period that it lists, and the teacher
     since = checkpoint()
     change_to(office, late_start())
     expect gym_day(bo, 5) == [pictures, pictures, pictures, pictures]
-    expect own_clashes(ann) == ["2B dance on 5: []"] and marks(ann) == [false]
+    expect own_clashes(ann) == ["2B dance on 5: []"] and marks(ann) == [("2B dance", false)]
 
     expect office.send(Server.preview.event(event.id, days(5, 5))) == :puts_out([])
     _ = change_event(office, event, days(5, 5))
     wait_until("2027-03-05T14:00:00-06:00")
-    change_to(office, usual_times())
+    change_to(office, chicago_settings())
     expect gym_day(bo, 5) == [pictures, pictures, pictures, pictures]
 
     line = "{dance} now clashes, and needs another period. Picture day has taken that period."
-    expect letters(ann) == [[new_times, line]] and letters(bo) == [] and letters(office) == []
+    expect notices_of(ann) == [[new_times, line]]
+      and notices_of(bo) == []
+      and notices_of(office) == []
     expect since.outgoing_calls("MAIL").size == 1
     expect last_as_reply(since.outgoing_calls("MAIL ann@example.com")).contains(line)
   })
@@ -209,7 +211,7 @@ test "after a late start, an event that was canceled or given another date frees
     change_to(office, late_start())
     expect gym_day(ann, 5)
       == if is_moved { ["", "", "2B dance", ""] } else { ["2B dance", "", "", ""] }
-    expect own_clashes(ann) == [] and letters(ann).size == 2
+    expect own_clashes(ann) == [] and notices_of(ann).size == 2
 
     news: Str = if is_moved {
       "is still moved to period 3, but its usual period is free again."
@@ -218,7 +220,7 @@ test "after a late start, an event that was canceled or given another date frees
     }
 
     line = "{dance} {news} Picture day has given up that period."
-    expect letters(ann)[0] == [new_times, line]
+    expect notices_of(ann)[0] == [new_times, line]
     wait(5m)
     expect since.outgoing_calls("MAIL").size == 1
     expect last_as_reply(since.outgoing_calls("MAIL ann@example.com")).contains(line)
@@ -242,12 +244,12 @@ test "a late start is refused whole if an event would need a dated reservation's
     expect tab.is_visible(
       "With these times, Picture day and Rehearsal (Bo) would both need the gym on Mon, Mar 8, in period 1."
     )
-    expect office.send(Server.setup.current()) == usual_times()
+    expect office.send(Server.setup.current()) == chicago_settings()
 
     _ = change_event(office, event, days(8, 8, periods: [2, 3, 4]))
     tab.click("Save settings")
     expect office.send(Server.setup.current()) == late_start()
-    expect gym_day(bo, 8) == ["Rehearsal", pictures, pictures, pictures] and letters(bo) == []
+    expect gym_day(bo, 8) == ["Rehearsal", pictures, pictures, pictures] and notices_of(bo) == []
   })
 }
 
@@ -260,15 +262,15 @@ test "a late start is refused if two events list a period, and hands it over onc
     first = book_event(office, "Assembly", days(5, 5, periods: [1, 2]))
     wait_until("2027-03-05T09:10:00-06:00")
     _ = book_event(office, pictures, days(5, 5, periods: [1, 3]))
-    as_it_was = (gym_day(ann, 5), letters(ann))
+    as_it_was = (gym_day(ann, 5), notices_of(ann))
     expect change_to(office, late_start()) fails e
       and e.message.starts_with("With these times, Picture day and Assembly (School office) would")
-    expect (gym_day(ann, 5), letters(ann)) == as_it_was
+    expect (gym_day(ann, 5), notices_of(ann)) == as_it_was
 
     // Ann hears of her clash once, whichever event first causes it.
     cancel_event(office, first)
     change_to(office, late_start())
-    expect gym_day(ann, 5) == [pictures, "", pictures, ""] and letters(ann).size == 1
+    expect gym_day(ann, 5) == [pictures, "", pictures, ""] and notices_of(ann).size == 1
   })
 }
 
@@ -281,7 +283,7 @@ test "new times leave alone the periods that have ended by them" with scenarios 
     wait_until("2027-03-05T11:00:00-06:00")
     _ = book_event(office, pictures, days(5, 5, periods: [1, 3, 4]))
     change_to(office, late_start())
-    expect gym_day(ann, 5) == ["Book fair", "", pictures, pictures] and letters(ann).size == 1
+    expect gym_day(ann, 5) == ["Book fair", "", pictures, pictures] and notices_of(ann).size == 1
   })
 }
 
@@ -289,18 +291,18 @@ test "a new time zone can bring back yesterday, and one notice names each event"
   play(() => {
     Staffroom { office, ann, .. } = dance_on_friday()
     reserve_every(ann, Slot { cycle_day: 4, room: :library, period: 4 }, "2B reading")
-    change_to(office, Settings { ..usual_times(), zone: "Pacific/Auckland" })
+    change_to(office, Settings { ..chicago_settings(), zone: "Pacific/Auckland" })
     fair = book_event(office, "Book fair", days(4, 5, room: :library))
 
     // It's 9:05 on March 5 in Auckland, and 10:05 on March 4 in Honolulu.
     wait_until("2027-03-05T09:05:00+13:00")
     cancel_event(office, fair)
     _ = book_event(office, pictures, days(4, 5))
-    change_to(office, Settings { ..usual_times(), zone: "Pacific/Honolulu" })
+    change_to(office, Settings { ..chicago_settings(), zone: "Pacific/Honolulu" })
     expect gym_day(ann, 4) == ["", "", pictures, pictures]
     expect gym_day(ann, 5) == [pictures, pictures, pictures, pictures]
-    expect letters(ann).size == 2
-      and letters(ann)[0] == [
+    expect notices_of(ann).size == 2
+      and notices_of(ann)[0] == [
         "The school's time zone has changed.",
         "{dance} now clashes, and needs another period. Picture day has taken that period.",
         "2B reading (Library, Thu, Mar 4, period 4) has its period back, so its clash is gone. Book fair has given up that period.",
@@ -314,13 +316,13 @@ test "a new zone that's saved with new times heads the notice, and marks no clas
     wait_until(after_first_period)
     _ = book_event(office, pictures, days(5, 5))
     change_to(office, Settings { ..late_start(), zone: "America/Denver" })
-    expect letters(ann) == [
+    expect notices_of(ann) == [
       [
         "The school's time zone has changed.",
         "{dance} now clashes, and needs another period. Picture day has taken that period.",
       ],
     ]
-    expect marks(ann) == [false]
+    expect marks(ann) == [("2B dance", false)]
   })
 }
 
@@ -333,14 +335,14 @@ test "a late start that's saved with a new cycle sends one notice, and marks jus
     wait_until(after_first_period)
     _ = book_event(office, pictures, days(5, 5))
     change_to(office, Settings { ..late_start(), cycle_length: 5 })
-    expect letters(ann) == [
+    expect notices_of(ann) == [
       [
         "The school year or its cycle has changed.",
         "2B PE (Gym, Mon, Mar 8, period 2) now clashes, and needs another period.",
         "{dance} now clashes, and needs another period. Picture day has taken that period.",
       ],
     ]
-    expect marks(ann) == [false, true]
+    expect marks(ann) == [("2B dance", false), ("2B PE", true)]
   })
 }
 
@@ -351,8 +353,10 @@ test "a late start that also takes the day out of the year just ends its clash" 
     wait_until(after_first_period)
     _ = change_event(office, event, days(10, 10))
     change_to(office, Settings { ..late_start(), first_day: march(8) })
-    expect letters(ann)[0][1..] == ["{dance} is no longer on that date, so its clash is gone."]
-    expect gym_day(ann, 10)[0] == pictures and letters(ann).size == 2 and letters(office) == []
+    expect notices_of(ann)[0][1..] == ["{dance} is no longer on that date, so its clash is gone."]
+    expect gym_day(ann, 10)[0] == pictures
+      and notices_of(ann).size == 2
+      and notices_of(office) == []
   })
 }
 
@@ -362,11 +366,11 @@ test "a late start and a booking race, and the event has all of its periods eith
     (Staffroom { office, ann, .. }, (cy, _)) = (dance_on_friday(), invited("Cy", :secretary))
     wait_until(after_first_period)
     attempts = [
-      office.new_call(Server.setup.update(Edit.of(usual_times(), late_start()))),
+      office.new_call(Server.setup.update(Edit.of(chicago_settings(), late_start()))),
       cy.new_call(Server.events.reserve(Plan { title: pictures, span: days(5, 5) })),
     ]
     expect simulate(only: [], () => tasks.map_index(2, i => attempts[i].send().status()))
       == [200, 200]
-    expect gym_day(ann, 5) == [pictures, pictures, pictures, pictures] and letters(ann).size == 1
+    expect gym_day(ann, 5) == [pictures, pictures, pictures, pictures] and notices_of(ann).size == 1
   })
 }

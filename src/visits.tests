@@ -9,12 +9,13 @@ import ./main { play }
 import ./setup { Settings }
 import ./testing/accounts { invited }
 import ./testing/acts {
-  book_event, cancel_once, change_to, move_lesson, redate, reserve_every, reserve_once, snow_day,
-  undo_snow_day, wait_until,
+  book_event, cancel_once, change_to, move_lesson, redate, refusal, reserve_every, reserve_once,
+  snow_day, undo_snow_day, wait_until,
 }
-import ./testing/readings { gym_day, letters, marks, own_clashes }
+import ./testing/readings { gym_day, marks, notices_of, own_clashes }
 import ./testing/sample {
-  anns_lesson, bell, chicago, days, gym_every, gym_on, march, sample_settings,
+  anns_lesson, bell, chicago, chicago_settings, days, gym_every, gym_on, march, sample_settings,
+  shortened,
 }
 import ./testing/staffrooms { Staffroom, author, author_expected, dance_on_friday, open_school }
 import ./week
@@ -25,19 +26,14 @@ fn bos_visit() -> Visit {
   Visit { place: gym_on(5, 2), title: author, periods: [2, 3] }
 }
 
-fn refusal(user: TestClient, date: Date, periods: Periods, visit: Visit = bos_visit()) -> Text {
-  redate(user, visit, date, periods) catch e { return e.message }
-  "accepted"
-}
-
 test "a snowed-out visit takes its new date quietly, and keeps it through a restart"
     with scenarios {
   play(() => {
     Staffroom { office, ann, bo } = author_expected()
     snow_day(office, 5)
-    notices_before = [office, ann, bo].map(user => letters(user))
+    notices_before = [office, ann, bo].map(user => notices_of(user))
     redate(bo, Visit { ..bos_visit(), place: gym_on(5, each(2, 3)) }, march(9), [2, 3])
-    expect [office, ann, bo].map(user => letters(user)) == notices_before
+    expect [office, ann, bo].map(user => notices_of(user)) == notices_before
 
     kill()
     start([])
@@ -50,7 +46,8 @@ test "a snowed-out visit takes its new date quietly, and keeps it through a rest
 test "a visit takes any free periods of its new date, and no lesson's" with scenarios {
   play(() => {
     Staffroom { bo, .. } = author_expected()
-    expect refusal(bo, march(4), [2, 3]) == "The gym is already taken in period 2 that day."
+    expect refusal(() => redate(bo, bos_visit(), march(4), [2, 3]))
+      == "The gym is already taken in period 2 that day."
     expect gym_day(bo, 5) == ["", author, author, ""] and gym_day(bo, 4) == ["", "2B PE", "", ""]
     redate(bo, bos_visit(), march(4), [4, 1, 3, 1])
     expect gym_day(bo, 5) == free_day and gym_day(bo, 4) == [author, "2B PE", author, author]
@@ -126,14 +123,16 @@ test "a visit is refused any date or period that can't be had, and stays where i
     Staffroom { office, bo, .. } = author_expected()
     snow_day(office, 8)
     _ = book_event(office, "Assembly", days(10, 10, periods: [2]))
-    expect refusal(bo, march(5), [1]) == "It's on that date already. Choose another day."
+    expect refusal(() => redate(bo, bos_visit(), march(5), [1]))
+      == "It's on that date already. Choose another day."
     for date in [march(6), march(8), march(31).plus_days(1) else never] {
-      expect refusal(bo, date, [2, 3]) == "There's no school that day."
+      expect refusal(() => redate(bo, bos_visit(), date, [2, 3])) == "There's no school that day."
     }
 
-    expect refusal(bo, march(9), []) == "Choose at least one period."
-    expect refusal(bo, march(9), [2, 5]) == "The school has no period 5."
-    expect refusal(bo, march(10), [3, 2]) == "The gym is already taken in period 2 that day."
+    expect refusal(() => redate(bo, bos_visit(), march(9), [])) == "Choose at least one period."
+    expect refusal(() => redate(bo, bos_visit(), march(9), [2, 5])) == "The school has no period 5."
+    expect refusal(() => redate(bo, bos_visit(), march(10), [3, 2]))
+      == "The gym is already taken in period 2 that day."
     expect bo.send(Server.agenda.mine()).dated.map(it => it.place) == [gym_on(5, 2), gym_on(5, 3)]
   })
 }
@@ -142,7 +141,8 @@ test "nobody else changes a visit's date, and an event is no visit" with scenari
   play(() => {
     Staffroom { office, ann, .. } = author_expected()
     for user in [ann, office] {
-      expect refusal(user, march(9), [2, 3]) == "That reservation belongs to Bo."
+      expect refusal(() => redate(user, bos_visit(), march(9), [2, 3]))
+        == "That reservation belongs to Bo."
     }
 
     _ = book_event(office, "Assembly", days(10, 10, periods: [2]))
@@ -176,11 +176,13 @@ test "a visit that has passed goes whole, even with a period that the day has lo
     Staffroom { office, bo, .. } = author_expected()
     reserve_once(bo, gym_on(5, 4), author)
     wait_until("2027-03-08T09:30:00-06:00")
-    usual = Settings { ..sample_settings(), zone: chicago }
-    change_to(office, Settings { ..usual, bells: usual.bells[..3] })
+    usual = chicago_settings()
+    change_to(office, shortened(usual))
     visit = Visit { ..bos_visit(), periods: [2, 3, 4] }
-    expect refusal(bo, march(3), [2], visit: visit) == "Period 2 of that day is already over."
-    expect refusal(bo, march(8), [1, 2], visit: visit) == "Period 1 of that day is already over."
+    expect refusal(() => redate(bo, visit, march(3), [2]))
+      == "Period 2 of that day is already over."
+    expect refusal(() => redate(bo, visit, march(8), [1, 2]))
+      == "Period 1 of that day is already over."
     redate(bo, visit, march(8), [2, 3])
     change_to(office, usual)
     expect gym_day(bo, 5) == free_day and gym_day(bo, 8) == ["", author, author, ""]
@@ -217,8 +219,8 @@ test "a lesson that the visit kept out has its period back, and its teacher is t
     redate(bo, bos_visit(), march(9), [2, 3])
     expect gym_day(ann, 5) == ["", "2B PE", "2B dance", ""] and own_clashes(ann) == []
     heading = "Bo changed the date of Author's visit to Tue, Mar 9."
-    expect letters(ann).size == 2 and letters(bo) == [] and letters(office) == []
-    expect letters(ann)[0] == [
+    expect notices_of(ann).size == 2 and notices_of(bo) == [] and notices_of(office) == []
+    expect notices_of(ann)[0] == [
       heading,
       "2B PE (Gym, Fri, Mar 5, period 2) has its period back, so its clash is gone.",
       "2B dance (Gym, Fri, Mar 5, period 3) has its period back, so its clash is gone.",
@@ -242,7 +244,7 @@ test "a lesson that was moved or skipped meanwhile stays so, and nobody hears of
     redate(bo, bos_visit(), march(9), [2, 3])
     expect gym_day(ann, 5) == ["", "", "4A PE", if is_moved { "2B PE" } else { "" }]
     wait(5m)
-    expect letters(ann).size == 1 and letters(bo).size == 1  // These are about the snow day.
+    expect notices_of(ann).size == 1 and notices_of(bo).size == 1  // These are about the snow day.
     expect since.outgoing_calls("MAIL").is_empty()
   })
 }
@@ -255,7 +257,7 @@ test "a visit that comes back to a settled clash's period doesn't bring back its
     move_lesson(ann, anns_lesson(5), :clash, 4)
     redate(bo, bos_visit(), march(9), [2, 3])
     redate(bo, Visit { ..bos_visit(), place: gym_on(9, 2) }, march(5), [2, 3])
-    expect marks(office) == [false]
+    expect marks(office) == [("2B PE", false)]
   })
 }
 
@@ -264,7 +266,7 @@ test "a visit doesn't hand a lesson a period that ended earlier today" with scen
     Staffroom { office, ann, bo } = author_expected()
     snow_day(office, 2)
     wait_until("2027-03-05T10:05:00-06:00")
-    expect refusal(bo, march(9), [2, 3])
+    expect refusal(() => redate(bo, bos_visit(), march(9), [2, 3]))
       == "2B PE lost its period to this today. Change the date tomorrow, or once that lesson is moved or skipped."
     expect gym_day(bo, 5) == ["", author, author, ""] and gym_day(bo, 9) == free_day
 
@@ -272,7 +274,7 @@ test "a visit doesn't hand a lesson a period that ended earlier today" with scen
     if waits_a_day { wait(24h) } else { move_lesson(ann, anns_lesson(5), :clash, 4) }
     redate(bo, bos_visit(), march(9), [2, 3])
     expect gym_day(bo, 5) == if waits_a_day { ["", "2B PE", "", ""] } else { ["", "", "", "2B PE"] }
-    expect letters(ann).size == 1  // This is about the snow day.
+    expect notices_of(ann).size == 1  // This is about the snow day.
   })
 }
 

@@ -13,7 +13,7 @@ import ./testing/acts {
   snow_day, undo_snow_day, wait_until,
 }
 import ./testing/readings { gym_day }
-import ./testing/sample { anns_lesson, days, gym_every, gym_on, march, sample_settings }
+import ./testing/sample { anns_lesson, days, gym_every, gym_on, march, sample_settings, shortened }
 import ./testing/staffrooms {
   Staffroom, after_the_snow, before_the_snow, dance_on_friday, open_school,
 }
@@ -461,7 +461,7 @@ fn upset_a_dialog(subject: Subject, upsets: [Upset]) {
       _ = match upset {
         :back => if not upsets[..i].has(:back) { tab.back() }
         :midnight => wait(6m)
-        :shorter_day => change_to(office, Settings { ..settings, bells: settings.bells[..3] })
+        :shorter_day => change_to(office, shortened(settings))
         :calendar(step) => take_step(office, step)
       } catch e {
         expect e.kind is :invalid

@@ -1,5 +1,5 @@
 // What people do in a scene, by the calls that the page would make.
-import calls { Edit, Seen }
+import calls { CallError, Edit, Seen }
 import time { Date }
 import server/scenarios { TestClient, wait }
 import ../../share/terms { LessonId, Period, Periods, Place, Plan, Slot, Span, Standing, Title }
@@ -16,6 +16,12 @@ import ./sample { march }
 
 // This takes the school's own offset from UTC, as in "2027-03-05T19:00:00-06:00".
 pub fn wait_until(moment: Str) { wait((time.parse(moment) else never) - Clock.now()) }
+
+// What the server says when it refuses this, or "accepted".
+pub fn refusal<T>(act: fn() -> T fails CallError) -> Text {
+  _ = act() catch e { return e.message }
+  "accepted"
+}
 
 // ## The calendar and the settings
 

@@ -1,4 +1,5 @@
 // What people see in a scene, in a form that a test can compare.
+import test_tabs { BrowserTab, css }
 import server/scenarios { Checkpoint, TestClient }
 import ../../share/terms { Place, Slot }
 import ../agenda
@@ -39,30 +40,35 @@ pub fn listed_events(user: TestClient) -> List<Text> {
 
 // ## Clashes
 
-// Each of a teacher's clashes, with the periods that it offers.
+// Each of a teacher's clashes, with the periods that it offers. Their own list and everyone's have
+// to agree on those.
 pub fn own_clashes(teacher: TestClient) -> List<Text> {
-  teacher.send(Server.agenda.mine()).clashes.map(lesson => {
+  own = teacher.send(Server.agenda.mine()).clashes
+  everyones = teacher.send(Server.clashes.report()).clashes.map(clash => clash.lesson)
+  expect own == everyones.filter(lesson => lesson.label.is_mine and lesson.standing is :clash)
+  own.map(lesson => {
     offers = lesson.offers.map(offer => "{offer.period}").join(" ")
     "{lesson.label.title} on {lesson.id.date.day}: [{offers}]"
   })
 }
 
-// Whether each lesson in the list of clashes is marked new.
-pub fn marks(user: TestClient) -> List<Bool> {
-  user.send(Server.clashes.report()).clashes.map(clash => clash.is_new)
+// The title of each lesson in the list of clashes, and whether it's marked new.
+pub fn marks(user: TestClient) -> List<(Text, Bool)> {
+  user.send(Server.clashes.report()).clashes.map(it => (it.lesson.label.title, it.is_new))
 }
+
+// What a preview says would happen.
+pub fn consequences(tab: BrowserTab) -> List<Text> { tab.texts(css(".consequences li")) }
 
 // ## Notices and mail
 
-// The heading and the lines of each of someone's notices, newest first.
-pub fn letters(user: TestClient) -> List<List<Text>> {
+// The heading and then the lines of each of someone's notices, newest first.
+pub fn notices_of(user: TestClient) -> List<List<Text>> {
   user.send(Server.notices.mine()).map(notice => [notice.heading] + notice.lines)
 }
 
-// The lines of all of someone's notices, newest first.
-pub fn told(user: TestClient) -> List<Text> {
-  user.send(Server.notices.mine()).flat_map(it => it.lines)
-}
+// Just their lines, in one list.
+pub fn notice_lines(user: TestClient) -> List<Text> { notices_of(user).flat_map(it => it[1..]) }
 
 // The first line of each mail to them. A restart may send one twice running, which counts once.
 pub fn mailed(since: Checkpoint, name: Str) -> List<Text> {

@@ -39,6 +39,14 @@ pub fn sample_settings() -> Settings {
 
 pub const chicago = "America/Chicago"
 
+pub fn chicago_settings() -> Settings { Settings { ..sample_settings(), zone: chicago } }
+
+// These settings, without the last period.
+pub fn shortened(settings: Settings) -> Settings {
+  Settings { ..settings, bells: settings.bells[..3] }
+}
+
+// After a late start, period 1 ends at 11:00.
 pub fn late_bells() -> List<Bell> {
   [bell("10:15", "11:00"), bell("11:15", "12:00"), bell("12:15", "13:00"), bell("13:00", "13:45")]
 }

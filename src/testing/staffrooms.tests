@@ -15,9 +15,14 @@ pub fn open_school(zone: Str = "UTC") -> TestClient {
 
 pub data Staffroom { office: TestClient, ann: TestClient, bo: TestClient }
 
+// The book is empty.
+fn staffroom(zone: Str) -> Staffroom {
+  Staffroom { office: open_school(zone: zone), ann: invited("Ann").0, bo: invited("Bo").0 }
+}
+
 // Ann has the gym in period 2 of Day 4, which is March 4. Bo has it in that period on March 5.
 pub fn before_the_snow(zone: Str = "UTC") -> Staffroom {
-  people = Staffroom { office: open_school(zone: zone), ann: invited("Ann").0, bo: invited("Bo").0 }
+  people = staffroom(zone)
   reserve_every(people.ann, gym_every(4, 2), "2B PE")
   reserve_once(people.bo, gym_on(5, 2), "Picture day")
   people
@@ -33,12 +38,7 @@ pub fn after_the_snow() -> Staffroom {
 // It's before school on March 1. In the gym, Ann has period 2 of Day 4, which is March 4, and
 // period 1 of Day 5. Bo has period 3 of Day 4, and period 4 of March 9.
 pub fn busy_gym() -> Staffroom {
-  people = Staffroom {
-    office: open_school(zone: chicago),
-    ann: invited("Ann").0,
-    bo: invited("Bo").0,
-  }
-
+  people = staffroom(chicago)
   reserve_every(people.ann, gym_every(4, 2), "2B PE")
   reserve_every(people.ann, gym_every(5, 1), "2B dance")
   reserve_every(people.bo, gym_every(4, 3), "4A PE")
@@ -48,12 +48,7 @@ pub fn busy_gym() -> Staffroom {
 
 // It's before school on March 1. In the gym, Ann has period 1 of Day 5, which is March 5.
 pub fn dance_on_friday() -> Staffroom {
-  people = Staffroom {
-    office: open_school(zone: chicago),
-    ann: invited("Ann").0,
-    bo: invited("Bo").0,
-  }
-
+  people = staffroom(chicago)
   reserve_every(people.ann, gym_every(5, 1), "2B dance")
   people
 }
@@ -63,12 +58,7 @@ pub const author = "Author's visit"
 // It's before school on March 1. In the gym, Ann has period 2 of Day 4, which is March 4, and Bo's
 // visit has periods 2 and 3 of March 5.
 pub fn author_expected() -> Staffroom {
-  people = Staffroom {
-    office: open_school(zone: chicago),
-    ann: invited("Ann").0,
-    bo: invited("Bo").0,
-  }
-
+  people = staffroom(chicago)
   reserve_every(people.ann, gym_every(4, 2), "2B PE")
   people.bo.send(Server.dated.reserve(march(5), :gym, [2, 3], author))
   people
