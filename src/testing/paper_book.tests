@@ -173,109 +173,12 @@ pub fn Paper.teacher_of(self, id: LessonId) -> Person {
 
 // ## Steps on paper
 
-// Returns false if the step should be refused.
+// Returns false if the step should be refused, and then changes nothing.
 pub fn Paper.apply(edit self, step: Step, title: Text) -> Bool {
   before = copy self
-  match step {
-    :toggle_closure(day) => {
-      if is_weekend(day) { return false }
-      if @closed.has(day) { _ = @closed.swap_remove(day) } else { _ = @closed.add(day) }
-      @renumber(before)
-    }
-    :toggle_cycle_length => {
-      @cycle_length = if @cycle_length == 2 { 3 } else { 2 }
-      @renumber(before)
-    }
-    :toggle_late_start(with_cycle) => {
-      @starts_late = not @starts_late
-      if not @redraw_events() {
-        self = before
-        return false
-      }
-
-      if with_cycle {
-        @cycle_length = if @cycle_length == 2 { 3 } else { 2 }
-        @renumber(before)
-      }
-
-      @tell_of_new_times(before, tells_the_office: with_cycle)
-    }
-    :toggle_rotating(who, room, number, period) => {
-      key: (Room, Int, Int) = (room, number, period)
-      if before.rotating.get(key) is some(booking) {
-        if not @cancel(who, booking, "{room_name(room)}, every Day {number}, period {period}") {
-          return false
-        }
-
-        _ = @rotating.swap_remove(key)
-        @moves.retain((spot, _) => (spot.0, before.number(spot.1), spot.2) != key)
-        @drawer.retain(((spot, needed), _) => (spot.0, needed, spot.2) != key)
-      } else {
-        since = if @is_over(@today, period) { @today + 1 } else { @today }
-        @rotating[key] = Booking { holder: who, title, since }
-      }
-    }
-    :toggle_dated(who, room, day, period) => {
-      spot: Spot = (room, day, period)
-      if before.dated.get(spot) is some(booking) {
-        if not @cancel(who, booking, spot_name(spot)) { return false }
-        _ = @dated.swap_remove(spot)
-      } else {
-        if not @can_have(room, day, period) { return false }
-        @dated[spot] = Booking { holder: who, title }
-      }
-    }
-    :move(room, day, usual, to) => {
-      teacher = @teacher_of(@lesson_id(room, day, usual))
-      return @apply(:move_for_teacher(teacher, room, day, usual, to), title)
-    }
-    :move_for_teacher(who, room, day, usual, to) => {
-      if not @move(who, room, day, usual, to.map(it => Int(it))) { return false }
-      @tell_of_ended_clashes(before, who)
-    }
-    :change_date(who, pick, day, hours) => {
-      spot = @picked(pick) else return false
-      holder = @dated[spot].holder
-      if who is some(asker) and asker != holder { return false }
-      if not @change_date(spot, day, hours) { return false }
-      if @hands_back_a_missed_period(before) {
-        self = before
-        return false
-      }
-
-      @tell_of_ended_clashes(before, holder)
-    }
-    :plan_event(which, wish) => {
-      if not @plan_event(which, wish, title) { return false }
-      @tell_of_event(before)
-    }
-    :cancel_event(which) => {
-      event = @events.swap_remove(which) else return false
-      spots = event.spots.filter(spot => before.is_over(spot.1, spot.2))
-      @canceled_events.push(Happening { ..event, spots })
-      @tell_of_event(before)
-    }
-    :skip_stuck(which) => {
-      event = before.events.get(which) else return false
-      for id in before.clashes_with(event).filter(id => before.is_stuck(id)) {
-        spot = (id.slot.room, id.date.day, Int(id.slot.period))
-        @moves[spot] = none
-        @tell_teacher(spot, "was skipped by School office, since its day has no free period.")
-      }
-    }
-    :let_time_pass => {
-      if @hour is :evening { @today += 1 }
-      @hour = Hour.all[(Int(@hour) + 1) % 3]
-    }
-  }
-
-  if step is :toggle_rotating(who, _, _, _) | :toggle_dated(who, _, _, _) {
-    if @hands_back_a_missed_period(before) {
-      self = before
-      return false
-    }
-
-    @tell_of_ended_clashes(before, who)
+  if not @attempt(before, step, title) {
+    self = before
+    return false
   }
 
   // A clash is no longer new once its lesson has gone, or nothing else has its period.
@@ -284,10 +187,27 @@ pub fn Paper.apply(edit self, step: Step, title: Text) -> Bool {
   true
 }
 
-// Nothing but the calendar gives a lesson back a period that it has already missed.
-fn Paper.hands_back_a_missed_period(self, before: Paper) -> Bool {
-  missed = before.clashes().filter(id => before.is_over(id.date.day, id.slot.period))
-  missed.any(id => @has_its_room(id))
+// Each of these returns whether the step is allowed, and may leave one that isn't half done.
+fn Paper.attempt(edit self, before: Paper, step: Step, title: Text) -> Bool {
+  match step {
+    :toggle_closure(day) => @toggle_closure(before, day)
+    :toggle_cycle_length => @toggle_cycle_length(before)
+    :toggle_late_start(with_cycle) => @toggle_late_start(before, with_cycle)
+    :toggle_rotating(who, room, number, period) =>
+      @toggle_rotating(before, who, (room, number, period), title)
+    :toggle_dated(who, room, day, period) => @toggle_dated(before, who, (room, day, period), title)
+    :move(room, day, usual, to) => {
+      teacher = @teacher_of(@lesson_id(room, day, usual))
+      @attempt(before, :move_for_teacher(teacher, room, day, usual, to), title)
+    }
+    :move_for_teacher(who, room, day, usual, to) =>
+      @move(before, who, (room, day, usual), to.map(it => Int(it)))
+    :change_date(who, pick, day, hours) => @change_date(before, who, pick, day, hours)
+    :plan_event(which, wish) => @plan_event(before, which, wish, title)
+    :cancel_event(which) => @cancel_event(before, which)
+    :skip_stuck(which) => @skip_stuck(before, which)
+    :let_time_pass => @let_time_pass()
+  }
 }
 
 fn Paper.is_kept_out(self, id: LessonId) -> Bool {
@@ -295,6 +215,102 @@ fn Paper.is_kept_out(self, id: LessonId) -> Bool {
   @lesson(room, day, usual) is not none
     and @standing(room, day, usual) is not :as_usual
     and (@page(room, day).bookings.has(usual) or @standing(room, day, usual) is :clash)
+}
+
+fn Paper.let_time_pass(edit self) -> Bool {
+  if @hour is :evening { @today += 1 }
+  @hour = Hour.all[(Int(@hour) + 1) % 3]
+  true
+}
+
+// ## Reservations and moves on paper
+
+fn Paper.toggle_rotating(
+  edit self,
+  before: Paper,
+  who: Person,
+  key: (Room, Int, Int),
+  title: Text,
+) -> Bool {
+  (room, number, period) = key
+  if before.rotating.get(key) is some(booking) {
+    if not @cancel(who, booking, "{room_name(room)}, every Day {number}, period {period}") {
+      return false
+    }
+
+    _ = @rotating.swap_remove(key)
+    @moves.retain((spot, _) => (spot.0, before.number(spot.1), spot.2) != key)
+    @drawer.retain(((spot, needed), _) => (spot.0, needed, spot.2) != key)
+  } else {
+    since = if @is_over(@today, period) { @today + 1 } else { @today }
+    @rotating[key] = Booking { holder: who, title, since }
+  }
+
+  @end_clashes_in_time(before, who)
+}
+
+fn Paper.toggle_dated(edit self, before: Paper, who: Person, spot: Spot, title: Text) -> Bool {
+  if before.dated.get(spot) is some(booking) {
+    if not @cancel(who, booking, spot_name(spot)) { return false }
+    _ = @dated.swap_remove(spot)
+  } else {
+    if not @can_have(spot.0, spot.1, spot.2) { return false }
+    @dated[spot] = Booking { holder: who, title }
+  }
+
+  @end_clashes_in_time(before, who)
+}
+
+// Returns whether they may, and tells the holder if it's the office's doing.
+fn Paper.cancel(edit self, who: Person, booking: Booking, what: Str) -> Bool {
+  if who == booking.holder { return true }
+  if who is :office { @notices.push((booking.holder, "{booking.title} ({what})")) }
+  who is :office
+}
+
+fn Paper.move(edit self, before: Paper, who: Person, spot: Spot, to: Int?) -> Bool {
+  (room, day, usual) = spot
+  lesson = @lesson(room, day, usual) else return false
+  if who != lesson.holder and who is not :office { return false }
+  is_taught = match @standing(room, day, usual) {
+    :as_usual => @is_over(day, usual)
+    :moved(period) => @is_over(day, period)
+    :clash | :skipped => day < @today
+  }
+
+  if is_taught or (to is some(period) and not @can_have(room, day, period)) { return false }
+  if to == usual { _ = @moves.swap_remove(spot) } else { @moves[spot] = to }
+
+  if who != lesson.holder {
+    back: Str = if to == usual { " back" } else { "" }
+    what: Text = if to is some(period) { "moved{back} to period {period}" } else { "skipped" }
+    @tell(lesson, spot, "was {what} by School office.")
+  }
+
+  @tell_of_ended_clashes(before, who)
+  true
+}
+
+// Nothing but the calendar gives a lesson back a period that it has already missed.
+fn Paper.end_clashes_in_time(edit self, before: Paper, who: Person) -> Bool {
+  missed = before.clashes().filter(id => before.is_over(id.date.day, id.slot.period))
+  if missed.any(id => @has_its_room(id)) { return false }
+  @tell_of_ended_clashes(before, who)
+  true
+}
+
+fn Paper.has_its_room(self, id: LessonId) -> Bool {
+  @lesson(id.slot.room, id.date.day, id.slot.period) is not none and not @clashes().has(id)
+}
+
+fn Paper.tell_of_ended_clashes(edit self, before: Paper, who: Person) {
+  for id in before.clashes() {
+    (room, day, usual) = (id.slot.room, id.date.day, Int(id.slot.period))
+    lesson = @lesson(room, day, usual) else continue
+    if lesson.holder != who and @standing(room, day, usual) is :as_usual {
+      @tell(lesson, (room, day, usual), "has its period back, so its clash is gone.")
+    }
+  }
 }
 
 // ## Visits on paper
@@ -316,12 +332,21 @@ pub fn Paper.offered(self, spot: Spot, day: Int) -> List<Int> {
   [1, 2, 3, 4].filter(period => day != spot.1 and @can_have(spot.0, day, period))
 }
 
-fn Paper.change_date(edit self, spot: Spot, day: Int, hours: Hours) -> Bool {
+fn Paper.change_date(
+  edit self,
+  before: Paper,
+  who: Person?,
+  pick: Pick,
+  day: Int,
+  hours: Hours,
+) -> Bool {
+  spot = @picked(pick) else return false
+  booking = before.dated[spot]
+  if who is some(asker) and asker != booking.holder { return false }
   if not hours.periods.all(period => @offered(spot, day).has(period)) { return false }
-  booking = copy @dated[spot]
   for period in @visit_periods(spot) { _ = @dated.swap_remove((spot.0, spot.1, period)) }
   for period in hours.periods { @dated[(spot.0, day, period)] = booking }
-  true
+  @end_clashes_in_time(before, booking.holder)
 }
 
 // ## Events on paper
@@ -337,7 +362,7 @@ fn Paper.spots_to_come(self, wish: Wish) -> List<Spot> {
   wanted
 }
 
-fn Paper.plan_event(edit self, which: Which, wish: Wish, title: Text) -> Bool {
+fn Paper.plan_event(edit self, before: Paper, which: Which, wish: Wish, title: Text) -> Bool {
   wanted = @spots_to_come(wish)
   is_taken = wanted.any(spot => {
     @dated.has(spot) or @events.any((other, event) => other != which and event.spots.has(spot))
@@ -346,70 +371,27 @@ fn Paper.plan_event(edit self, which: Which, wish: Wish, title: Text) -> Bool {
   if is_taken or wanted.all(spot => @number(spot.1) == 0) { return false }
   ended = (@events.get(which)?.spots else []).filter(spot => @is_over(spot.1, spot.2))
   @events[which] = Happening { title, wish, spots: ended + wanted }
+  @tell_of_event(before)
   true
 }
 
-// Rubs out all that events have still to come, and inks in what they list. Returns false if one
-// would share a period.
-fn Paper.redraw_events(edit self) -> Bool {
-  was = copy self
-  for edit event in @canceled_events { event.spots.retain(spot => was.is_over(spot.1, spot.2)) }
-
-  var taken = @dated.keys()
-  for which, event in was.events {
-    wanted = was.spots_to_come(event.wish)
-    if wanted.any(spot => taken.has(spot)) { return false }
-    taken += wanted
-    ended = event.spots.filter(spot => was.is_over(spot.1, spot.2))
-    @events[which] = Happening { ..event, spots: ended + wanted }
-  }
-
+fn Paper.cancel_event(edit self, before: Paper, which: Which) -> Bool {
+  event = @events.swap_remove(which) else return false
+  spots = event.spots.filter(spot => before.is_over(spot.1, spot.2))
+  @canceled_events.push(Happening { ..event, spots })
+  @tell_of_event(before)
   true
 }
 
-fn Paper.event_at(self, spot: Spot) -> Text? {
-  (@events.values() + @canceled_events).first_where(event => event.spots.has(spot))?.title
-}
-
-// A day that has a new number is left to `renumber`.
-fn Paper.tell_of_new_times(edit self, before: Paper, tells_the_office: Bool = false) {
-  after = copy self
-  for day in after.today..12 {
-    if after.number(day) != before.number(day) { continue }
-    for room in Room.all {
-      for usual in 2..=4 {
-        lesson = after.lesson(room, day, usual) else continue
-        news = after.news_of_new_times(before, (room, day, usual))
-        if lesson.holder is not :office or tells_the_office {
-          for line in news { @tell(lesson, (room, day, usual), line) }
-        }
-
-        if after.standing(room, day, usual) is :clash
-            and before.standing(room, day, usual) is not :clash {
-          @new_clashes.retain(marked => marked != after.lesson_id(room, day, usual))
-        }
-      }
-    }
-  }
-}
-
-fn Paper.news_of_new_times(self, before: Paper, spot: Spot) -> List<Text> {
-  (room, day, usual) = spot
-  wanted = (room, day, @wanted(room, day, usual))
-  (clashed, clashes) =
-    (before.standing(room, day, usual) is :clash, @standing(room, day, usual) is :clash)
-  var news = List<Text>()
-  if clashes and not clashed {
-    news.push("{@clash_words(spot)} {@event_at(wanted) else "?"} has taken that period.")
-  } else if clashed and not clashes {
-    news.push("{@ended_words(spot)} {before.event_at(wanted) else "?"} has given up that period.")
+fn Paper.skip_stuck(edit self, before: Paper, which: Which) -> Bool {
+  event = before.events.get(which) else return false
+  for id in before.clashes_with(event).filter(id => before.is_stuck(id)) {
+    spot = (id.slot.room, id.date.day, Int(id.slot.period))
+    @moves[spot] = none
+    @tell_teacher(spot, "was skipped by School office, since its day has no free period.")
   }
 
-  if @moves.has(spot) and before.event_at(spot) is some(title) and @can_have(room, day, usual) {
-    news.push("{@away_words(spot)} {title} has given up that period.")
-  }
-
-  news
+  true
 }
 
 fn Paper.clashes_with(self, event: Happening) -> List<LessonId> {
@@ -498,52 +480,92 @@ pub fn Paper.listed_events(self) -> List<Text> {
   })
 }
 
-// ## Moves, cancellations and the calendar on paper
+// ## New times on paper
 
-fn Paper.tell_of_ended_clashes(edit self, before: Paper, who: Person) {
-  for id in before.clashes() {
-    (room, day, usual) = (id.slot.room, id.date.day, Int(id.slot.period))
-    lesson = @lesson(room, day, usual) else continue
-    if lesson.holder != who and @standing(room, day, usual) is :as_usual {
-      @tell(lesson, (room, day, usual), "has its period back, so its clash is gone.")
-    }
-  }
+fn Paper.toggle_late_start(edit self, before: Paper, with_cycle: Bool) -> Bool {
+  @starts_late = not @starts_late
+  if not @redraw_events() { return false }
+  if with_cycle { _ = @toggle_cycle_length(before) }
+  @tell_of_new_times(before, tells_the_office: with_cycle)
+  true
 }
 
-fn Paper.has_its_room(self, id: LessonId) -> Bool {
-  @lesson(id.slot.room, id.date.day, id.slot.period) is not none and not @clashes().has(id)
-}
+// Rubs out all that events have still to come, and inks in what they list. Returns false if one
+// would share a period.
+fn Paper.redraw_events(edit self) -> Bool {
+  was = copy self
+  for edit event in @canceled_events { event.spots.retain(spot => was.is_over(spot.1, spot.2)) }
 
-fn Paper.move(edit self, who: Person, room: Room, day: Int, usual: Int, to: Int?) -> Bool {
-  lesson = @lesson(room, day, usual) else return false
-  if who != lesson.holder and who is not :office { return false }
-  is_taught = match @standing(room, day, usual) {
-    :as_usual => @is_over(day, usual)
-    :moved(period) => @is_over(day, period)
-    :clash | :skipped => day < @today
-  }
-
-  if is_taught or (to is some(period) and not @can_have(room, day, period)) { return false }
-  if to == usual {
-    _ = @moves.swap_remove((room, day, usual))
-  } else {
-    @moves[(room, day, usual)] = to
-  }
-
-  if who != lesson.holder {
-    back: Str = if to == usual { " back" } else { "" }
-    what: Text = if to is some(period) { "moved{back} to period {period}" } else { "skipped" }
-    @tell(lesson, (room, day, usual), "was {what} by School office.")
+  var taken = @dated.keys()
+  for which, event in was.events {
+    wanted = was.spots_to_come(event.wish)
+    if wanted.any(spot => taken.has(spot)) { return false }
+    taken += wanted
+    ended = event.spots.filter(spot => was.is_over(spot.1, spot.2))
+    @events[which] = Happening { ..event, spots: ended + wanted }
   }
 
   true
 }
 
-// Returns whether they may, and tells the holder if it's the office's doing.
-fn Paper.cancel(edit self, who: Person, booking: Booking, what: Str) -> Bool {
-  if who == booking.holder { return true }
-  if who is :office { @notices.push((booking.holder, "{booking.title} ({what})")) }
-  who is :office
+fn Paper.event_at(self, spot: Spot) -> Text? {
+  (@events.values() + @canceled_events).first_where(event => event.spots.has(spot))?.title
+}
+
+// A day that has a new number is left to `renumber`.
+fn Paper.tell_of_new_times(edit self, before: Paper, tells_the_office: Bool = false) {
+  after = copy self
+  for day in after.today..12 {
+    if after.number(day) != before.number(day) { continue }
+    for room in Room.all {
+      for usual in 2..=4 {
+        lesson = after.lesson(room, day, usual) else continue
+        news = after.news_of_new_times(before, (room, day, usual))
+        if lesson.holder is not :office or tells_the_office {
+          for line in news { @tell(lesson, (room, day, usual), line) }
+        }
+
+        if after.standing(room, day, usual) is :clash
+            and before.standing(room, day, usual) is not :clash {
+          @new_clashes.retain(marked => marked != after.lesson_id(room, day, usual))
+        }
+      }
+    }
+  }
+}
+
+fn Paper.news_of_new_times(self, before: Paper, spot: Spot) -> List<Text> {
+  (room, day, usual) = spot
+  wanted = (room, day, @wanted(room, day, usual))
+  (clashed, clashes) =
+    (before.standing(room, day, usual) is :clash, @standing(room, day, usual) is :clash)
+  var news = List<Text>()
+  if clashes and not clashed {
+    news.push("{@clash_words(spot)} {@event_at(wanted) else "?"} has taken that period.")
+  } else if clashed and not clashes {
+    news.push("{@ended_words(spot)} {before.event_at(wanted) else "?"} has given up that period.")
+  }
+
+  if @moves.has(spot) and before.event_at(spot) is some(title) and @can_have(room, day, usual) {
+    news.push("{@away_words(spot)} {title} has given up that period.")
+  }
+
+  news
+}
+
+// ## The calendar on paper
+
+fn Paper.toggle_closure(edit self, before: Paper, day: Int) -> Bool {
+  if is_weekend(day) { return false }
+  if @closed.has(day) { _ = @closed.swap_remove(day) } else { _ = @closed.add(day) }
+  @renumber(before)
+  true
+}
+
+fn Paper.toggle_cycle_length(edit self, before: Paper) -> Bool {
+  @cycle_length = if @cycle_length == 2 { 3 } else { 2 }
+  @renumber(before)
+  true
 }
 
 fn Paper.renumber(edit self, before: Paper) {
