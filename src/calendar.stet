@@ -28,6 +28,27 @@ pub fn Calendar.cycle_day(self, date: Date) -> CycleDay? {
   @school_days_before(date.day_number()) % @cycle_length + 1
 }
 
+// Every school day's number. `cycle_day` counts from the year's start, so this is far quicker for
+// many dates.
+pub fn Calendar.numbers(self) -> Map<Date, CycleDay> {
+  claim every date: Date { result.get(date) == @cycle_day(date) }
+
+  var numbers = Map<Date, CycleDay>(), count = 0
+  for day in @first_day.day_number()..=@last_day.day_number() {
+    invariant count == count_before(self, day)
+    invariant every date: Date {
+      numbers.get(date) == if date.day_number() < day { @cycle_day(date) } else { none }
+    }
+
+    next = Date.from_day_number(day)
+    if not @is_school_day(next) { continue }
+    numbers[next] = count % @cycle_length + 1
+    count += 1
+  }
+
+  numbers
+}
+
 pub fn Calendar.day(self, date: Date) -> Day {
   if @cycle_day(date) is some(number) { return Day { date, kind: :school(number) } }
   if @is_in_session(date) and @closures.get(date) is some(reason) {

@@ -1,7 +1,7 @@
 // What a change to the calendar does to the book. Every such change is saved through here.
 import time { Date }
 import server/backend { Tx }
-import ../share/terms { LessonId, MoveId, Place }
+import ../share/terms { CycleDay, LessonId, MoveId, Place }
 import ./access
 import ./book
 import ./book_rules {
@@ -67,12 +67,14 @@ pub fn effects(before: State, after: State, today: Date) -> Effects {
   }
 
   (was, calendar) = (access.school(before).calendar, access.school(after).calendar)
+  (old_numbers, numbers) = (was.numbers(), calendar.numbers())
   moved = before.moves.all().keys().filter_map(LessonId.with_move_id).filter(id => id.date >= today)
-  returning = moved.filter(id => is_on_its_date(calendar, id) and not is_on_its_date(was, id))
+  returning =
+    moved.filter(id => is_on_its_date(numbers, id) and not is_on_its_date(old_numbers, id))
   places = after.dated.all().keys().filter_map(Place.with_id).filter(place => place.date >= today)
   prove every id: LessonId {
     if is_renumbered(before, after, today) and is_new_clash(before, after, today, id) {
-      is_on_its_date(was, id) == loses_its_room(before, after, id)
+      is_on_its_date(old_numbers, id) == loses_its_room(before, after, id)
     }
   } by {
     a_lesson_that_stays_is_left_alone(before, after, today, id)
@@ -80,10 +82,12 @@ pub fn effects(before: State, after: State, today: Date) -> Effects {
 
   Effects {
     new_clashes: clashes.unsettled(after, calendar, today)
-      .filter(id => not is_on_its_date(was, id)),
+      .filter(id => not is_on_its_date(old_numbers, id)),
     ended_clashes: clashes.unsettled(before, was, today)
-      .filter(id => not is_on_its_date(calendar, id)),
-    set_aside: moved.filter(id => is_on_its_date(was, id) and not is_on_its_date(calendar, id)),
+      .filter(id => not is_on_its_date(numbers, id)),
+    set_aside: moved.filter(
+      id => is_on_its_date(old_numbers, id) and not is_on_its_date(numbers, id)
+    ),
     brought_back: returning.filter(id => after.moves.has(id.move_id())),
     dropped: returning.filter(id => not after.moves.has(id.move_id())),
     stranded: left_without_school(after, places, was, calendar),
@@ -123,8 +127,8 @@ fn left_without_school(db: State, places: [Place], open: Calendar, shut: Calenda
   kept
 }
 
-fn is_on_its_date(calendar: Calendar, id: LessonId) -> Bool {
-  calendar.cycle_day(id.date) == id.slot.cycle_day
+fn is_on_its_date(numbers: Map<Date, CycleDay>, id: LessonId) -> Bool {
+  numbers.get(id.date) == id.slot.cycle_day
 }
 
 // Returns how many new clashes there are. The school may have new times too.
