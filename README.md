@@ -7,9 +7,9 @@ A teacher makes a *rotating reservation* for a day of the cycle, or a *dated res
 ## A snow day, from start to finish
 You need Stet, and Node 22.15 or later. Start the server from this folder:
 
-    ADMIN_EMAIL=office@example.com ADMIN_PASSWORD=choose-one stet run --watch
+    ADMIN_EMAIL=office@example.com ADMIN_PASSWORD=choose-one stet run
 
-1. **Set up the school.** Open http://127.0.0.1:8081, and sign in as office@example.com with the password `choose-one`. Press "Set it up", and give the school a name. Enter March 1, 2032 as the first day and March 31, 2032 as the last, so that every period is still to come. Press "Open the room book".
+1. **Set up the school.** Open http://127.0.0.1:8080, and sign in as office@example.com with the password `choose-one`. Press "Set it up", and give the school a name. Enter March 1, 2032 as the first day and March 31, 2032 as the last, so that every period is still to come. Press "Open the room book".
 2. **Invite a teacher.** Under People, press "Invite someone", and invite Ann at ann@example.com. The server prints the mail that it would send. Open its link in a private window, choose a password, and sign in there as Ann.
 3. **Reserve a day of the cycle.** In Ann's window, press period 2 of Thursday, March 4. Type "2B PE", choose "Every Day 4", and press "Reserve every Day 4".
 4. **Reserve one date.** In the office's window, go to Week and press period 2 of Friday, March 5. Type "Author's visit", and press "Reserve Mar 5".
@@ -18,10 +18,13 @@ You need Stet, and Node 22.15 or later. Start the server from this folder:
 
 src/main.tests follows those steps too. These are the other commands that you'll need:
 
+    stet run --watch      # serves the page at port 8081, and follows your edits
     stet prove            # proves the claims
     stet test --scripts   # runs the tests, and the scripts that use the built server
     stet accept           # records the saved types, after they change
     stet release          # writes the server, with the page in it, to out/
+
+Under `--watch`, a printed mail's link still has port 8080, so change that to 8081.
 
 ## Known limits
 - **There's one school year at a time. Entering the next year's dates ends this one at once,** with no preview, and a teacher who only has ordinary lessons isn't told. So wait until the last day has passed.
