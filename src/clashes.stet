@@ -50,7 +50,9 @@ pub fn ended(before: State, after: State, since: Date) -> List<LessonId> {
 
   claim if succeeds and is_sound(before) {
     every id: LessonId {
-      if id.date >= since and regains_its_room(before, after, id) { result.has(id) }
+      if book_rules.stays_on_its_date(before, after, id) {
+        result.has(id) == (id.date >= since and regains_its_room(before, after, id))
+      }
     }
   }
 

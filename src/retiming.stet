@@ -106,10 +106,9 @@ pub fn apply(edit db: State, before: State, local: LocalTime) -> Effects {
       and is_sound(before)
       and is_sound(db) {
     every id: LessonId {
-      if id.date >= local.date {
-        (if loses_its_room(before, db, id) { result.lost_room.has(id) })
-          and (if regains_its_room(before, db, id) { result.regained_room.has(id) })
-      }
+      result.lost_room.has(id) == (id.date >= local.date and loses_its_room(before, db, id))
+        and result.regained_room.has(id)
+          == (id.date >= local.date and regains_its_room(before, db, id))
     }
   }
 
