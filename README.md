@@ -46,7 +46,7 @@ Stet proves these of the server, for every request and every book. `stet prove -
 
 **No clash goes unnoticed.** Every lesson that has lost its room is listed until its day has passed, and its teacher's own list offers just the periods that can still be had. The teacher or a secretary can then always move it to one of those, or skip it, and no other lesson loses its period by that. A change to the calendar marks as new just the clashes that it causes, and sends each of their teachers a notice.
 
-**A mistake can be taken back.** A change to the calendar alters no reservation or event. If it's taken back with nothing done between, every lesson is where it was, moved and skipped ones included. The same goes for an event that's canceled before any period has ended.
+**A mistake can be taken back.** A change to the calendar that leaves the periods' times as they are alters no reservation or event. If it's taken back with nothing done between, every lesson is where it was, moved and skipped ones included. The same goes for an event that's canceled before any period has ended.
 
 **People get what they asked for.** A new reservation or event is accepted just when its periods can be had, and what's saved is what was asked for. A visit that's given a new date has the chosen periods there and nothing on its old date, and nobody else's reservation is touched. Of the periods that haven't ended, an event has just those that it lists, even after a late start, and it never takes or gives up one that has ended.
 
